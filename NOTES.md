@@ -1,0 +1,54 @@
+# Notes
+
+## Open questions
+The brief leaves these open. Each says what the app does today.
+
+- **Are free months part of the term, or added to it?** Part of it. Three free months in a
+  12-month term are a 25% discount.
+- **May a quote go out before it has any limits?** Only at full price. Any discount needs a
+  manager first.
+- **Does a new list price reach quotes that are under way?** No. A product keeps its price for as
+  long as it stays on the quote, and the quote says where the list now differs. Otherwise merely
+  splitting a line could change the discount.
+- **Is the minimum total for a year, or for the whole term?** For the whole term, with one-time
+  charges and without tax.
+- **Do limits run out?** No. They last until a manager replaces them.
+
+## Rules that always hold
+
+### Who may see and do what
+| Person | Sees | Does |
+|-|-|-|
+| A visitor | The sign-in form | Nothing. People join by invitation |
+| A salesperson | The price list, and their own quotes | Writes, revises, sends and closes their own quotes, and asks for limits |
+| A manager | Also everyone's quotes, and the list of people | Also keeps the price list, sets the limits of other people's quotes, and invites or disables salespeople |
+| An admin | The same as a manager | Also gives out roles |
+
+### The discount
+1. The effective discount is the share of the full price that the customer doesn't pay, whatever
+   form the concessions take.
+2. Splitting a line never changes the effective discount.
+3. Swapping a discount for free months of equal value never changes the effective discount.
+4. A total is never below zero or above the full price, and rounding never hides a discount.
+
+### The limits
+5. A revision within its limits is ready to send, with no new signature. Any other names each limit
+   that it crosses. Exactly on a limit is within it.
+6. Revising a quote never changes its limits.
+7. Only a manager sets limits, in their own name. Nobody sets the limits of their own quote, not
+   even a manager or an admin.
+8. Limits that were granted for one customer can't be used for another.
+9. Nothing is sent unless it's ready to send, and nothing is won unless it was sent.
+
+### The records
+10. A salesperson sees only their own quotes, and can't tell what others exist.
+11. A quote stays with whoever began it, and only they revise, send or close it.
+12. Only a manager changes the price list, and every price on a quote came from that list.
+13. A closed quote isn't revised.
+14. Every change to a quote goes in its history, under the name of whoever made it, and the history
+    is never rewritten.
+
+## Other rules
+- Amounts are in US dollars.
+- A total is rounded once, up to the next cent. The effective discount is shown rounded up to a
+  hundredth of a percent, so one that looks within its ceiling is within it.

@@ -1,0 +1,27 @@
+// What the price list says about a product. A form shows the message that follows each `where`.
+import fields { Fields }
+import ./money { Usd }
+
+pub type ProductName = Text
+  where not it.is_blank() and it.char_count() <= 80, "Enter a name of up to 80 characters."
+
+pub type Unit = Text
+  where not it.is_blank() and it.char_count() <= 20, "Enter a short word, such as seat."
+
+pub type Price = Usd where 0.01 <= it <= 1_000_000, "Enter a price from $0.01 to $1,000,000."
+
+pub table Billing | label: Str {
+  monthly         | "Monthly"
+  once            | "One time"
+}
+
+pub Billing is Fields
+
+pub data Listing { name: ProductName, unit: Unit, billing: Billing = :monthly, price: Price }
+
+pub Listing is Fields
+
+// Says what the price buys, as in "per seat a month".
+pub fn Listing.basis(self) -> Text {
+  if @billing is :monthly { "per {@unit} a month" } else { "per {@unit}, once" }
+}

@@ -15,3 +15,4 @@ fieldset[name=code] { display: contents }
 .lobby .card { text-align: start }
 .lobby .brand { display: flex; gap: .5rem; align-items: center; justify-content: center; font-size: 1.5rem; font-weight: 650; text-decoration: none }
 .account { --gap: .5rem; color: inherit; text-decoration: none }
+.password { max-width: 26rem }

@@ -13,16 +13,16 @@ fn is_allowed(user_id: Str, role: Int = 0, make_edit: fn(edit State)) -> Bool {
   tx.broken_rule is none  // It's an Error, whose text() is the rule's message, or else its name.
 }
 
-test "only staff can set someone else's name" {
+test "only a manager can set someone else's name" {
   expect is_allowed("ann", current => current.names.put("ann", "Ann"))
   expect not is_allowed("bo", current => current.names.put("ann", "Ann"))
-  expect is_allowed("bo", Role.staff.rank(), current => current.names.put("ann", "Ann"))
+  expect is_allowed("bo", Role.manager.rank(), current => current.names.put("ann", "Ann"))
 }
 
 test "only a manager changes the price list" {
   retired = Product { listing: seats, is_retired: true }
   id = each("seats", "new")
-  expect is_allowed("mo", Role.staff.rank(), current => current.products.put(id, retired))
+  expect is_allowed("mo", Role.manager.rank(), current => current.products.put(id, retired))
   expect not is_allowed("ann", current => current.products.put(id, retired))
   expect not is_allowed("ann", current => current.products.remove("seats"))
 }

@@ -1,6 +1,7 @@
 // A user's own account.
 import ../../src/account
-import ./layout { Field, Shell }
+import ./form_parts { Field }
+import ./layout { Shell }
 
 view AccountScreen() at "/account" in Shell {
   var is_changed = false
@@ -8,7 +9,7 @@ view AccountScreen() at "/account" in Shell {
   <title>"Your account"</title>
   <h1>"Your account"</h1>
   <form
-    class="card"
+    class="card password"
     on.submit={
       @is_changed = false
       await Server.account.change_password(form)

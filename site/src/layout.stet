@@ -2,6 +2,7 @@
 import avatar { Avatar }
 import icons { Icon }
 import router
+import widgets/toasts
 import ../../src/account
 import ./sign_in { SignInAgain }
 
@@ -28,7 +29,7 @@ pub view Lobby(children: view()) in Layout {
 // Goes around the screens that need an account.
 pub view Shell(children: view()) in Layout {
   live name = await Server.account.my_name()
-  live is_staff = await Server.account.is_staff()
+  live is_manager = await Server.account.is_manager()
   live section = router.segments().first() else "prices"
 
   task live { await Server.follow_changes() }
@@ -40,7 +41,7 @@ pub view Shell(children: view()) in Layout {
         <a href="/" aria-current={if @section == "prices" { "page" }}>
           <Icon name={icons.tags}/>"Price list"
         </a>
-        if @is_staff {
+        if @is_manager {
           <a href="/people" aria-current={if @section == "people" { "page" }}>
             <Icon name={icons.users}/>"People"
           </a>
@@ -55,8 +56,5 @@ pub view Shell(children: view()) in Layout {
     </header>
     <main class="flow">children()</main>
   </div>
+  <toasts.ToastList/>
 }
-
-// An input and its label. If what's typed is refused, Stet puts the reason after the label, inside
-// the div.
-pub view Field(label: Str, ...input) {<div><label>{label} <input .../></label></div>}

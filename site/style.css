@@ -16,3 +16,4 @@ fieldset[name=code] { display: contents }
 .lobby .brand { display: flex; gap: .5rem; align-items: center; justify-content: center; font-size: 1.5rem; font-weight: 650; text-decoration: none }
 .account { --gap: .5rem; color: inherit; text-decoration: none }
 .password { max-width: 26rem }
+.field-pair { display: grid; grid-template-columns: 1fr 1fr; gap: 1rem; align-items: start }

@@ -1,0 +1,32 @@
+// What one revision of a quote offers the customer.
+import ./listing { Listing }
+import ./money { Amount, Percent }
+
+pub const max_lines = 50
+pub const max_term = 60
+
+pub type Customer = Text
+  where not it.is_blank() and it.char_count() <= 100, "Name the customer, in up to 100 characters."
+
+pub type Term = Int where 1 <= it <= max_term, "Enter from 1 to 60 months."
+pub type FreeMonths = Int where 0 <= it <= max_term, "Enter from 0 to 60 months."
+pub type Quantity = Int where 1 <= it <= 100_000, "Enter from 1 to 100,000."
+
+// `listing` is a copy of what the price list said when the product was put on the quote.
+pub data Line {
+  product_id: Text,
+  listing: Listing,
+  quantity: Quantity,
+  discount: Percent = 0,
+  free_months: FreeMonths = 0,
+}
+
+// `discount` is for the whole quote, and comes off after those of the lines. `credit` comes off
+// last.
+pub data Offer {
+  customer: Customer,
+  term: Term,
+  lines: List<Line>,
+  discount: Percent = 0,
+  credit: Amount = 0,
+} where 1 <= lines.size <= max_lines and lines.all(line => line.free_months <= term)

@@ -14,6 +14,7 @@ pub type Quantity = Int where 1 <= it <= 100_000, "Enter from 1 to 100,000."
 
 // `listing` is a copy of what the price list said when the product was put on the quote.
 pub data Line {
+  key id: Int,
   product_id: Text,
   listing: Listing,
   quantity: Quantity,

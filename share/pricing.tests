@@ -10,7 +10,7 @@ pub fn line_of(
   discount: Percent = 0,
   free_months: Int = 0,
 ) -> Line {
-  Line { product_id: listing.name, listing, quantity, discount, free_months }
+  Line { id: 0, product_id: listing.name, listing, quantity, discount, free_months }
 }
 
 pub fn year_of(lines: List<Line>) -> Offer { Offer { customer: "Acme", term: 12, lines } }

@@ -1,9 +1,12 @@
 // What the server saves, and the rules that it follows. Rows are held in memory, and each change is
 // synced to a log on disk before the reply is sent.
 import server/members
+import server/private_rows { Private }
 import server/saved_state
 import server/store
 import ../share/listing { Listing }
+import ./quote { Entry, Quote }
+import ./quote_rules { Change }
 import ./roles { Role }
 
 // A form shows the message that follows each `where`.
@@ -13,10 +16,23 @@ pub type UserName = Text
 // A retired product can't be added to a quote, but stays on those that have it.
 pub data Product { listing: Listing, is_retired: Bool = false }
 
+pub data QuoteIndexes { owner: store.Index<Text>, asked_at: store.Index<Moment> }
+
+pub QuoteIndexes is store.Indexes<Text, Private<Quote>> {
+  fn add_keys(edit self, _id: Text, row: Private<Quote>) {
+    @owner.add(row.owner)
+    if row.read_for_index(@asked_at).request?.at is some(at) { @asked_at.add(at) }
+  }
+}
+
 pub type State {
   // By user id. Show these to others, and not email addresses.
   pub names: store.Table<Text, UserName> = store.Table(),
   pub products: store.Table<Text, Product> = store.Table(),  // by id
+
+  // These are private to each quote's salesperson. An entry's key begins with its quote's id.
+  pub quotes: store.Table<Text, Private<Quote>, store.InMemory, QuoteIndexes> = store.Table(),
+  pub history: store.Table<(Text, Text), Private<Entry>> = store.Table(),
 }
 
 pub State is store.Tables
@@ -43,7 +59,7 @@ pub State is saved_state.Stored {
   // nothing is saved. To add a rule, copy one of these, and test it in state.tests.
   fn rules(before: State, after: State, edit tx: saved_state.Tx) {
     // A new table won't compile until it's listed here. Give it a rule, or write `name: _`.
-    State { names, products } = after
+    State { names, products, quotes, history } = after
 
     only_own_name = names.all_changes(before.names, (member_id, _, _) => member_id == tx.user_id)
     tx.guard_rule(
@@ -55,5 +71,72 @@ pub State is saved_state.Stored {
       products.all_changes(before.products, (_, _, _) => tx.role >= Role.manager.rank())
     kept_prices = tx.keeps_rule("only a manager changes the price list", only_managers)
     proved require kept_prices
+
+    same_owner =
+      quotes.all_changes(before.quotes, (_, was, now) => was is none or was?.owner == now?.owner)
+    kept_same_owner = tx.keeps_rule("a quote stays with whoever began it", same_owner)
+    proved require kept_same_owner
+
+    owners_work = all_quote_changes(before, after, it => it.is_owners_work(tx.user_id))
+    kept_owners_work = tx.keeps_rule("only its salesperson works on a quote", owners_work)
+    proved require kept_owners_work
+
+    signed = all_quote_changes(before, after, it => it.limits_are_signed(tx.user_id, tx.role))
+    kept_signed = tx.keeps_rule("only a manager sets limits, and never their own", signed)
+    proved require kept_signed
+
+    limits_last = all_quote_changes(before, after, it => it.revision_keeps_limits())
+    kept_limits_last = tx.keeps_rule("revising a quote never changes its limits", limits_last)
+    proved require kept_limits_last
+
+    one_customer = all_quote_changes(before, after, it => it.limits_keep_customer())
+    kept_one_customer = tx.keeps_rule("limits stay with their customer", one_customer)
+    proved require kept_one_customer
+
+    in_limits = all_quote_changes(before, after, it => it.goes_out_within_limits())
+    kept_in_limits = tx.keeps_rule("nothing goes out beyond its limits", in_limits)
+    proved require kept_in_limits
+
+    closed = all_quote_changes(before, after, it => it.leaves_closed_offer())
+    kept_closed = tx.keeps_rule("a closed quote isn't revised", closed)
+    proved require kept_closed
+
+    listed = all_quote_changes(before, after, it => before.has_prices_for(it))
+    kept_listed = tx.keeps_rule("every price came from the price list", listed)
+    proved require kept_listed
+
+    recorded = quotes.all_changes(
+      before.quotes,
+      (id, _, _) => history.count_under(id) > before.history.count_under(id),
+    )
+    kept_recorded = tx.keeps_rule("every change to a quote is in its history", recorded)
+    proved require kept_recorded
+
+    truthful = history.all_changes(
+      before.history,
+      (_, was, now) => was is none
+        and now is some(entry)
+        and contents(entry).author_id == tx.user_id,
+    )
+    kept_truthful = tx.keeps_rule("the history is never rewritten or forged", truthful)
+    proved require kept_truthful
   }
+}
+
+fn all_quote_changes(before: State, after: State, is_allowed: fn(Change) -> Bool) -> Bool {
+  after.quotes.all_changes(before.quotes, (_, was, now) => {
+    row = now else return true
+    is_allowed(Change { owner_id: row.owner, was: was.map(it => contents(it)), now: contents(row) })
+  })
+}
+
+fn State.has_prices_for(self, change: Change) -> Bool {
+  change.now.offer.lines.all(
+    line => change.had_price_of(line) or @products.get(line.product_id)?.listing == line.listing
+  )
+}
+
+// Only the rules can call this, and they show nothing to anyone.
+fn contents<T: Copy>(row: Private<T>) -> T {
+  row.read(private_rows.read_as(row.owner)) else panic("a row's owner can read it")
 }

@@ -1,0 +1,41 @@
+// A quote and its history, as they're saved.
+import ../share/limits { Limits, Verdict, judge }
+import ../share/offer { Offer }
+import ../share/pricing { figures_of }
+
+pub type Note = Text where it.char_count() <= 500, "Keep the note to 500 characters."
+
+// `sent` is about the latest revision, so revising a quote makes it a draft again.
+pub type Stage = draft | sent | won | lost
+
+pub data Grant { limits: Limits, manager_id: Text, at: Moment }
+
+// Limits that a salesperson has asked for. They allow nothing until a manager grants them.
+pub data Request { limits: Limits, note: Note, at: Moment }
+
+pub data Quote {
+  offer: Offer,  // the latest revision
+  revision: Int = 1,
+  stage: Stage = :draft,
+  grant: Grant? = none,
+  request: Request? = none,
+  changed_at: Moment,
+}
+
+pub fn Quote.is_closed(self) -> Bool { @stage is :won | :lost }
+
+pub fn Quote.verdict(self) -> Verdict { judge(figures_of(@offer), @grant?.limits) }
+
+pub data Revision { number: Int, offer: Offer }
+
+pub type Event =
+  | revised(Revision)
+  | asked(Limits)
+  | granted(Limits)
+  | declined
+  | sent(revision: Int)
+  | won(revision: Int)
+  | lost
+  | reopened
+
+pub data Entry { author_id: Text, at: Moment, event: Event, note: Note }

@@ -1,0 +1,47 @@
+// How a quote may change. `State.rules` holds every change to each of these.
+import ../share/offer { Line }
+import ./quote { Quote }
+import ./roles { Role }
+
+// `was` is none for a new quote.
+pub data Change { owner_id: Text, was: Quote?, now: Quote }
+
+pub fn Change.limits_are_signed(self, user_id: Str, role: Int) -> Bool {
+  @now.grant == @was?.grant
+    or (role >= Role.manager.rank() and user_id != @owner_id and @now.grant?.manager_id == user_id)
+}
+
+pub fn Change.is_owners_work(self, user_id: Str) -> Bool {
+  if user_id == @owner_id { return true }
+  was = @was else return false
+  @now.offer == was.offer and @now.revision == was.revision and @now.stage == was.stage
+}
+
+pub fn Change.revision_keeps_limits(self) -> Bool {
+  was = @was else return true
+  @now.offer == was.offer or @now.grant == was.grant
+}
+
+pub fn Change.limits_keep_customer(self) -> Bool {
+  was = @was else return true
+  was.grant is none or @now.offer.customer == was.offer.customer
+}
+
+pub fn Change.goes_out_within_limits(self) -> Bool {
+  was_sent = @was is some(was) and was.stage is :sent | :won and was.offer == @now.offer
+  match @now.stage {
+    :sent => was_sent or @now.verdict() is :ready
+    :won => was_sent
+    :draft | :lost => true
+  }
+}
+
+pub fn Change.leaves_closed_offer(self) -> Bool {
+  was = @was else return true
+  was.stage is :draft | :sent or @now.offer == was.offer
+}
+
+pub fn Change.had_price_of(self, line: Line) -> Bool {
+  was = @was else return false
+  was.offer.lines.any(it => it.product_id == line.product_id and it.listing == line.listing)
+}

@@ -1,19 +1,26 @@
 import server/access_test { Customer }
 import server/scenarios { anonymous }
 import server/two_worlds
+import ../share/limits { Limits }
+import ../share/pricing { platform }
 import ./account { joined, signed_in }
+import ./desk { Desk }
 import ./main { play }
 import ./people { invited }
+import ./prices
+import ./approvals
 
-// This fails if a user can see or change what's another's, or use what's only for staff. It finds
-// each export by itself, so keep it when you replace the example. If the app is meant to share
-// something, list that here.
+// This fails if a salesperson can see or change what's another's, or use what's only for managers.
+// It finds each export by itself.
 test "each route keeps users apart" with scenarios {
   set_time_limit(5m)
-  access_test.run(play, set_up_users, [
+  access_test.run(play_with_a_product, set_up_users, [
     :shared("/_calls/account/join"),
     :shared("/_calls/reset/*"),
+    // There's one price list, and everyone quotes from it.
     :shared("/_calls/prices/list"),
+    :shared_input("POST /_calls/drafting/create", "product_id"),
+    :shared_input("POST /_calls/drafting/revise", "product_id"),
   ])
 }
 
@@ -39,18 +46,34 @@ const only_for_admins = """
   /_calls/people/set_disabled
   """
 
+fn play_with_a_product(scene: fn()) {
+  play(() => {
+    _ = signed_in("admin").send(Server.prices.add(platform))
+    scene()
+  })
+}
+
 // This is called for each of two users, on one server. If the test can't make an export work, it
 // prints a line to add here, and a release waits for that.
 fn set_up_users(name: Str) -> Customer {
   (user, signed_out, admin) = (joined(name), joined("old-{name}"), signed_in("admin"))
   expect signed_out.post("/_calls/sign_out", "").status() == 204
-  ((clerk, _), (leaver, leaver_id)) =
-    (invited("clerk-{name}", :manager), invited("left-{name}", :manager))
+  ((manager, _), (leaver, leaver_id)) =
+    (invited("manager-{name}", :manager), invited("left-{name}", :manager))
+  seats = copy admin.send(Server.prices.list())[0].id
+  haggle(Desk { ann: user, mo: admin, seats, setup: "" }, "{name} and sons")
   Customer {
     people: [user],
-    staff: [copy admin, copy clerk],  // They may see every user's data.
+    staff: [copy admin, copy manager],  // They may see every user's data.
     staff_only: ["/_calls/people/*", "/_calls/prices/* except /_calls/prices/list"],
-    refused: [(signed_out, "/_calls/account/my_name"), (clerk, only_for_admins)],
+    refused: [(signed_out, "/_calls/account/my_name"), (manager, only_for_admins)],
     leavers: [(leaver, admin.new_call(Server.people.set_disabled(leaver_id, true)))],
   }
+}
+
+// Sends the calls that the test can't make up by itself, so that it has them to copy.
+fn haggle(desk: Desk, customer: Str) {
+  id = desk.begin(desk.deal(customer: customer))
+  desk.revise(id, desk.deal(discount: 10, customer: customer))
+  desk.ann.send(Server.approvals.ask(id, Limits { ceiling: 15, minimum: 0 }, "For {customer}"))
 }

@@ -3,8 +3,11 @@ import server/backend
 import server/http
 import ./account
 import ./account_mail
+import ./approvals
+import ./drafting
 import ./people
 import ./prices
+import ./quotes
 import ./reset
 import ./state { database }
 
@@ -18,8 +21,11 @@ pub fn config() -> http.Config {
 // A file's add_routes serves its queries and mutations.
 pub fn add(edit router: backend.Router) {
   account.add_routes(edit router)
+  approvals.add_routes(edit router)
+  drafting.add_routes(edit router)
   people.add_routes(edit router)
   prices.add_routes(edit router)
+  quotes.add_routes(edit router)
   reset.add_routes(edit router)
   backend.add_sign_out(edit router, database)
   router.background(() => account_mail.send_codes(database))

@@ -1,0 +1,63 @@
+// Who may see and do what with a quote. Queries and mutations get their rows from these functions,
+// and don't test the user themselves.
+import calls
+import server/backend { User }
+import server/private_rows { Private }
+import ./quote { Entry, Quote }
+import ./roles { Role }
+import ./state { State }
+
+// To `work` on a quote is to revise, send or close it, or to ask for limits.
+pub type Action = read | work | set_limits
+
+// A quote that has been taken out of the store for someone who may have it.
+pub data Opened { id: Text, owner_id: Text, quote: Quote }
+
+pub fn may(user: User, action: Action, owner_id: Str) -> Bool {
+  claim if action is :set_limits and owner_id == user.id { not result }
+
+  permissions(action, is_owner: owner_id == user.id, is_manager: is_manager(user))
+}
+
+table permissions(action: Action, is_owner: Bool, is_manager: Bool) -> Bool {
+  :read or :work       | true  | _    => true
+  :read or :set_limits | false | true => true
+  _                    | _     | _    => false
+}
+
+fn is_manager(user: User) -> Bool { user.role >= Role.manager.rank() }
+
+// This is the only way for a query or a mutation to see inside a quote or its history.
+pub fn look_inside<T>(user: User, row: Private<T>) -> read T? {
+  from row
+
+  claim (result is not none) == (row.owner == user.id or user.role >= Role.manager.rank())
+
+  if not may(user, :read, row.owner) { return none }
+  row.read(private_rows.read_as(row.owner))
+}
+
+// Someone else's quote gets the same answer as one that doesn't exist.
+pub fn open(db: State, user: User, id: Str, action: Action) -> Opened {
+  row = db.quotes.get(id) else fail no_such_quote()
+  found = look_inside(user, row) else fail no_such_quote()
+  if not may(user, action, row.owner) { fail calls.forbidden(refusal(action)) }
+  Opened { id, owner_id: row.owner, quote: found }
+}
+
+fn no_such_quote() -> calls.CallError { calls.not_found("You have no quote at this address.") }
+
+table refusal(action: Action) -> Str {
+  :set_limits => "Nobody sets the limits of their own quote. Another manager has to."
+  else        => "Only the salesperson who began this quote can do that."
+}
+
+// The oldest entry comes first.
+pub fn history(db: State, user: User, opened: Opened) -> List<Entry> {
+  var entries = List<Entry>()
+  for row in db.history.all().under(opened.id).values() {
+    if look_inside(user, row) is some(entry) { entries.push(entry) }
+  }
+
+  entries
+}

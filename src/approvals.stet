@@ -1,0 +1,62 @@
+// Asking for limits, and a manager's answer.
+import calls { Seen }
+import server/backend { Tx, User }
+import ../share/limits { Limits }
+import ./access { Opened }
+import ./changes
+import ./quote { Grant, Note, Request }
+import ./state { State }
+
+// What a manager's decision rests on. It's refused if any of this has changed since they looked.
+pub data Review { key id: Text, revision: Int, limits: Limits?, request: Request? }
+
+pub fn review_of(opened: Opened) -> Review {
+  saved = opened.quote
+  Review {
+    id: opened.id,
+    revision: saved.revision,
+    limits: saved.grant?.limits,
+    request: saved.request,
+  }
+}
+
+// The limits that the quote has stay in force while this waits.
+export mutation ask(user: User, edit db: State, edit tx: Tx, id: Text, limits: Limits, note: Note) {
+  var opened = access.open(db, user, id, :work)
+  changes.check_not_closed(opened)
+  if opened.quote.grant?.limits == limits {
+    fail calls.invalid("This quote already has those limits.")
+  }
+
+  opened.quote.request = Request { limits, note, at: tx.now }
+  changes.save(edit db, edit tx, opened, :asked(limits), note: note)
+}
+
+// A manager needn't wait to be asked, and may grant more or less than the quote had.
+export mutation grant(
+  user: User,
+  edit db: State,
+  edit tx: Tx,
+  seen: Seen<Review>,
+  limits: Limits,
+  note: Note,
+) {
+  var opened = open_to_decide(db, user, seen)
+  opened.quote.grant = Grant { limits, manager_id: user.id, at: tx.now }
+  opened.quote.request = none
+  changes.save(edit db, edit tx, opened, :granted(limits), note: note)
+}
+
+export mutation decline(user: User, edit db: State, edit tx: Tx, seen: Seen<Review>, note: Note) {
+  var opened = open_to_decide(db, user, seen)
+  if opened.quote.request is none { fail calls.invalid("There's no request to decline.") }
+  opened.quote.request = none
+  changes.save(edit db, edit tx, opened, :declined, note: note)
+}
+
+fn open_to_decide(db: State, user: User, seen: Seen<Review>) -> Opened {
+  opened = access.open(db, user, seen.value.id, :set_limits)
+  changes.check_not_closed(opened)
+  seen.check_unchanged(review_of(opened))
+  opened
+}

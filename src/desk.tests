@@ -1,0 +1,48 @@
+// The people, the products and the quote that most scenes begin with.
+import calls { Edit, Seen }
+import server/scenarios { TestClient }
+import ../share/limits { Limits }
+import ../share/money { Percent }
+import ../share/pricing { onboarding, platform }
+import ../share/proposal { Proposal, ProposedLine, proposal_for }
+import ./approvals
+import ./drafting
+import ./people { invited }
+import ./prices
+import ./quotes { QuoteDetails }
+
+// Ann sells, and Mo is her manager. `seats` and `setup` are the ids of the two products.
+pub data Desk { ann: TestClient, mo: TestClient, seats: Text, setup: Text }
+
+pub fn open_desk() -> Desk {
+  ((ann, _), (mo, _)) = (invited("ann"), invited("mo", :manager))
+  Desk {
+    ann,
+    mo,
+    seats: mo.send(Server.prices.add(platform)),
+    setup: mo.send(Server.prices.add(onboarding)),
+  }
+}
+
+// A year of seats at $50 a month. The usual 20 have a full price of $12,000.
+pub fn Desk.deal(
+  self,
+  discount: Percent? = none,
+  quantity: Int = 20,
+  customer: Str = "Acme",
+) -> Proposal {
+  Proposal { customer, lines: [ProposedLine { id: 1, product_id: @seats, quantity, discount }] }
+}
+
+// Has Ann begin a quote, and returns its id.
+pub fn Desk.begin(self, typed: Proposal) -> Text { @ann.send(Server.drafting.create(typed)) }
+
+pub fn Desk.read(self, id: Str) -> QuoteDetails { @mo.send(Server.quotes.one(id)) }
+
+pub fn Desk.revise(self, id: Str, typed: Proposal, note: Str = "") {
+  _ = @ann.send(Server.drafting.revise(id, Edit.of(proposal_for(@read(id).offer), typed), note))
+}
+
+pub fn Desk.grant(self, id: Str, room: Limits, note: Str = "") {
+  @mo.send(Server.approvals.grant(Seen.of(@read(id).review), room, note))
+}

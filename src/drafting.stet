@@ -1,0 +1,87 @@
+// Writing a quote, and revising it.
+import calls { Edit }
+import codec
+import server/backend { After, Tx, User }
+import ../share/offer { Line }
+import ../share/proposal { Choice, Proposal, proposal_for }
+import ./access { Opened }
+import ./changes
+import ./quote { Note, Quote, Revision }
+import ./state { State }
+
+// The products for a quote's next revision, or with no id, for a new quote.
+export query choices(user: User, db: State, id: Text?) -> List<Choice> {
+  quote_id = id else return choices_after(db, [])
+  choices_after(db, access.open(db, user, quote_id, :work).quote.offer.lines)
+}
+
+// A product that's already on one of the lines keeps its price, even if it has been retired.
+fn choices_after(db: State, lines: [Line]) -> List<Choice> {
+  claim every choice in result {
+    db.products.row(choice.id)?.listing == choice.listing
+      or lines.any(it => it.product_id == choice.id and it.listing == choice.listing)
+  }
+
+  var found = List<Choice>()
+  for id in db.products.all().keys() {
+    if lines.first_where(it => it.product_id == id) is some(line) {
+      found.push(Choice { id, listing: line.listing })
+    } else if db.products.get(id) is some(product) and not product.is_retired {
+      found.push(Choice { id, listing: product.listing })
+    }
+  }
+
+  found
+}
+
+// The id is random, since one from `tx.new_id` would hint at how many quotes other people have.
+export mutation create(_: User, proposal: Proposal) -> After<NewQuote, Text> {
+  After(NewQuote { id: codec.hex(Random.bytes(10)), proposal })
+}
+
+data NewQuote { id: Text, proposal: Proposal }
+
+NewQuote is backend.Change {
+  fn save(self, user: User, edit db: State, edit tx: Tx) -> Text {
+    if db.quotes.has(@id) { fail calls.invalid("That wasn't saved. Please try again.") }
+    first = Quote { offer: @proposal.priced(choices_after(db, [])), changed_at: tx.now }
+    opened = Opened { id: @id, owner_id: user.id, quote: first }
+    changes.save(edit db, edit tx, opened, :revised(Revision { number: 1, offer: first.offer }))
+    @id
+  }
+}
+
+export mutation revise(
+  user: User,
+  edit db: State,
+  edit tx: Tx,
+  id: Text,
+  change: Edit<Proposal>,
+  note: Note,
+) -> Proposal {
+  var opened = access.open(db, user, id, :work)
+  typed = change.over(proposal_for(opened.quote.offer))
+  add_revision(edit db, edit tx, edit opened, typed, note)
+  proposal_for(opened.quote.offer)
+}
+
+// A revision is saved even if it crosses a limit. It just can't be sent.
+fn add_revision(edit db: State, edit tx: Tx, edit opened: Opened, typed: Proposal, note: Note) {
+  changes.check_not_closed(opened)
+  was = copy opened.quote
+  deal = typed.priced(choices_after(db, was.offer.lines))
+  if deal == was.offer {
+    fail calls.invalid("That's the same as revision {was.revision}.")
+  }
+
+  if was.grant is not none and deal.customer != was.offer.customer {
+    fail calls.invalid(
+      "The limits were granted for {was.offer.customer}. Another customer needs a new quote.",
+      field: "customer",
+    )
+  }
+
+  number = was.revision + 1
+  opened.quote = Quote { ..was, offer: deal, revision: number, stage: :draft }
+  changes.save(edit db, edit tx, opened, :revised(Revision { number, offer: deal }), note: note)
+}

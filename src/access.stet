@@ -39,6 +39,10 @@ pub fn look_inside<T>(user: User, row: Private<T>) -> read T? {
 
 // Someone else's quote gets the same answer as one that doesn't exist.
 pub fn open(db: State, user: User, id: Str, action: Action) -> Opened {
+  if action is :set_limits and not is_manager(user) {
+    fail calls.forbidden("Only a manager can set limits.")
+  }
+
   row = db.quotes.get(id) else fail no_such_quote()
   found = look_inside(user, row) else fail no_such_quote()
   if not may(user, action, row.owner) { fail calls.forbidden(refusal(action)) }

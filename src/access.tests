@@ -65,7 +65,11 @@ fn set_up_users(name: Str) -> Customer {
   Customer {
     people: [user],
     staff: [copy admin, copy manager],  // They may see every user's data.
-    staff_only: ["/_calls/people/*", "/_calls/prices/* except /_calls/prices/list"],
+    staff_only: [
+      "/_calls/people/*",
+      "/_calls/prices/* except /_calls/prices/list",
+      "/_calls/approvals/* except /_calls/approvals/ask",
+    ],
     refused: [(signed_out, "/_calls/account/my_name"), (manager, only_for_admins)],
     leavers: [(leaver, admin.new_call(Server.people.set_disabled(leaver_id, true)))],
   }

@@ -60,8 +60,8 @@ test "a salesperson can't set the limits of any quote" {
     desk.ann.send(Server.approvals.ask(id, room, ""))
     seen = Seen.of(desk.read(id).review)
     for deciding in [Server.approvals.grant(seen, room, ""), Server.approvals.decline(seen, "")] {
-      expect desk.ann.send(deciding) fails e and e.kind is :forbidden
-      expect bo.send(deciding) fails e and e.kind is :not_found
+      expect desk.ann.send(deciding) fails e and e.message == "Only a manager can set limits."
+      expect bo.send(deciding) fails e and e.message == "Only a manager can set limits."
     }
   })
 }

@@ -7,6 +7,7 @@ import ../share/pricing { onboarding, platform }
 import ../share/proposal { Proposal, ProposedLine, proposal_for }
 import ./approvals
 import ./drafting
+import ./outcomes { Progress }
 import ./people { invited }
 import ./prices
 import ./quotes { QuoteDetails }
@@ -46,3 +47,7 @@ pub fn Desk.revise(self, id: Str, typed: Proposal, note: Str = "") {
 pub fn Desk.grant(self, id: Str, room: Limits, note: Str = "") {
   @mo.send(Server.approvals.grant(Seen.of(@read(id).review), room, note))
 }
+
+pub fn Desk.progress(self, id: Str) -> Seen<Progress> { Seen.of(@read(id).progress) }
+
+pub fn Desk.send(self, id: Str) { @ann.send(Server.outcomes.send(@progress(id))) }

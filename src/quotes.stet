@@ -6,6 +6,7 @@ import ../share/offer { Offer }
 import ./access
 import ./account
 import ./approvals { Review, review_of }
+import ./outcomes { Progress, progress_of }
 import ./quote { Request, Stage }
 import ./state { State }
 
@@ -25,6 +26,7 @@ pub data QuoteDetails {
   request: Request?,
   price_changes: List<PriceChange>,
   review: Review,
+  progress: Progress,
   may_work: Bool,
   may_set_limits: Bool,
 }
@@ -47,6 +49,7 @@ export query one(user: User, db: State, id: Text) -> QuoteDetails {
     request: saved.request,
     price_changes: price_changes(db, saved.offer),
     review: review_of(opened),
+    progress: progress_of(opened),
     may_work: access.may(user, :work, opened.owner_id),
     may_set_limits: access.may(user, :set_limits, opened.owner_id),
   }

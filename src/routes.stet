@@ -5,6 +5,7 @@ import ./account
 import ./account_mail
 import ./approvals
 import ./drafting
+import ./outcomes
 import ./people
 import ./prices
 import ./quotes
@@ -23,6 +24,7 @@ pub fn add(edit router: backend.Router) {
   account.add_routes(edit router)
   approvals.add_routes(edit router)
   drafting.add_routes(edit router)
+  outcomes.add_routes(edit router)
   people.add_routes(edit router)
   prices.add_routes(edit router)
   quotes.add_routes(edit router)

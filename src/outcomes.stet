@@ -1,0 +1,71 @@
+// Sending a quote, and recording how it ended.
+import calls { Seen }
+import server/backend { Tx, User }
+import ../share/limits { reasons }
+import ../share/pricing { figures_of }
+import ./access { Opened }
+import ./changes
+import ./quote { Stage }
+import ./state { State }
+
+// How far a quote had got when its salesperson looked, so that they never send a revision unseen.
+pub data Progress { key id: Text, revision: Int, stage: Stage }
+
+pub fn progress_of(opened: Opened) -> Progress {
+  Progress { id: opened.id, revision: opened.quote.revision, stage: opened.quote.stage }
+}
+
+export mutation send(user: User, edit db: State, edit tx: Tx, seen: Seen<Progress>) {
+  var opened = open_as_seen(db, user, seen)
+  check_can_send(opened)
+  opened.quote.stage = :sent
+  changes.save(edit db, edit tx, opened, :sent(opened.quote.revision))
+}
+
+// The store's rules would all hold if nothing could ever be sent, so this claims that a draft
+// within its limits needs nothing more.
+fn check_can_send(opened: Opened) {
+  claim succeeds == (opened.quote.stage is :draft and opened.quote.verdict() is :ready)
+
+  changes.check_not_closed(opened)
+  saved = opened.quote
+  if saved.stage is :sent { fail calls.invalid("This revision has already been sent.") }
+  if saved.verdict() is not :ready {
+    why = reasons(figures_of(saved.offer), saved.grant?.limits).join(" ")
+    fail calls.invalid("This revision can't be sent. {why}")
+  }
+}
+
+// The customer may accept what they were sent, even if the limits have been tightened since.
+export mutation win(user: User, edit db: State, edit tx: Tx, seen: Seen<Progress>) {
+  var opened = open_as_seen(db, user, seen)
+  changes.check_not_closed(opened)
+  if opened.quote.stage is not :sent {
+    fail calls.invalid("Send this revision before you mark it as won.")
+  }
+
+  opened.quote.stage = :won
+  opened.quote.request = none
+  changes.save(edit db, edit tx, opened, :won(opened.quote.revision))
+}
+
+export mutation lose(user: User, edit db: State, edit tx: Tx, seen: Seen<Progress>) {
+  var opened = open_as_seen(db, user, seen)
+  changes.check_not_closed(opened)
+  opened.quote.stage = :lost
+  opened.quote.request = none
+  changes.save(edit db, edit tx, opened, :lost)
+}
+
+export mutation reopen(user: User, edit db: State, edit tx: Tx, seen: Seen<Progress>) {
+  var opened = open_as_seen(db, user, seen)
+  if not opened.quote.is_closed() { fail calls.invalid("This quote is already open.") }
+  opened.quote.stage = if opened.quote.stage is :won { :sent } else { :draft }
+  changes.save(edit db, edit tx, opened, :reopened)
+}
+
+fn open_as_seen(db: State, user: User, seen: Seen<Progress>) -> Opened {
+  opened = access.open(db, user, seen.value.id, :work)
+  seen.check_unchanged(progress_of(opened))
+  opened
+}

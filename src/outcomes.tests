@@ -1,0 +1,117 @@
+import tasks
+import server/scenarios { kill, start, wait }
+import ../share/limits { Limits }
+import ./account { joined, signed_in }
+import ./approvals
+import ./desk { Desk, open_desk }
+import ./main { play }
+
+with scenarios
+
+const room = Limits { ceiling: 20, minimum: 9_000 }
+
+test "one signature covers every revision within it, and a refusal names the limit" {
+  play(() => {
+    desk = open_desk()
+    id = desk.begin(desk.deal(discount: 10))
+    expect desk.send(id) fails e and e.message.contains("until a manager grants limits")
+    desk.grant(id, room)
+    desk.send(id)
+    desk.revise(id, desk.deal(discount: 21))
+    expect desk.send(id) fails e and e.message.contains("over the 20% ceiling by $120.00")
+    desk.revise(id, desk.deal(quantity: 14))
+    expect desk.send(id) fails e and e.message.contains("under the $9,000.00 minimum by $600.00")
+    desk.revise(id, desk.deal(discount: 20))
+    desk.send(id)
+    expect desk.read(id).stage is :sent
+  })
+}
+
+test "limits outlast a restart, and a year" {
+  play(() => {
+    desk = open_desk()
+    id = desk.begin(desk.deal(discount: 10))
+    desk.grant(id, room)
+    kill()
+    wait(24h * 366)
+    start([])
+    Desk { ..desk, ann: signed_in("ann"), mo: signed_in("mo") }.send(id)
+  })
+}
+
+test "only the revision that was sent can be won" {
+  play(() => {
+    desk = open_desk()
+    id = desk.begin(desk.deal())
+    desk.send(id)
+    as_sent = desk.progress(id)
+    desk.revise(id, desk.deal(discount: 60))
+    expect desk.ann.send(Server.outcomes.win(as_sent)) fails e and e.code == "changed_elsewhere"
+    expect desk.ann.send(Server.outcomes.win(desk.progress(id))) fails e
+      and e.message == "Send this revision before you mark it as won."
+  })
+}
+
+test "tighter limits don't take back what the customer was sent" {
+  play(() => {
+    desk = open_desk()
+    id = desk.begin(desk.deal(discount: 10))
+    desk.grant(id, room)
+    desk.send(id)
+    desk.grant(id, Limits { ceiling: 0, minimum: 0 })
+    desk.ann.send(Server.outcomes.win(desk.progress(id)))
+  })
+}
+
+test "closing a quote drops its request, and nothing changes until it's reopened" {
+  play(() => {
+    desk = open_desk()
+    id = desk.begin(desk.deal())
+    desk.ann.send(Server.approvals.ask(id, room, ""))
+    desk.ann.send(Server.outcomes.lose(desk.progress(id)))
+    expect desk.read(id).request is none
+    expect desk.revise(id, desk.deal(discount: 5)) fails e and e.message.contains("closed as lost")
+    expect desk.send(id) fails e and e.message.contains("closed as lost")
+    expect desk.grant(id, room) fails e and e.message.contains("closed as lost")
+    expect desk.ann.send(Server.approvals.ask(id, room, "")) fails e
+      and e.message.contains("closed as lost")
+    desk.ann.send(Server.outcomes.reopen(desk.progress(id)))
+    desk.revise(id, desk.deal(discount: 5))
+  })
+}
+
+test "only its salesperson sends, closes or reopens a quote" {
+  play(() => {
+    (desk, bo) = (open_desk(), joined("bo"))
+    seen = desk.progress(desk.begin(desk.deal()))
+    for call in [
+      Server.outcomes.send(seen),
+      Server.outcomes.win(seen),
+      Server.outcomes.lose(seen),
+      Server.outcomes.reopen(seen),
+    ] {
+      expect bo.send(call) fails e and e.kind is :not_found
+      expect desk.mo.send(call) fails e and e.kind is :forbidden
+    }
+  })
+}
+
+test "a revision that races with Send never goes out over its ceiling" {
+  play(() => {
+    desk = open_desk()
+    id = desk.begin(desk.deal(discount: 10))
+    desk.grant(id, room)
+    seen = desk.progress(id)
+    simulate(only: [], () => {
+      _ = tasks.map_index(2, i => {
+        if i == 0 {
+          _ = desk.ann.post_call(Server.outcomes.send(seen))
+        } else {
+          desk.revise(id, desk.deal(discount: 50))
+        }
+      })
+
+      expect desk.read(id).revision == 2 and desk.read(id).stage is :draft
+    })
+  })
+}

@@ -4,13 +4,7 @@ import ./pricing { Figures, divide_up }
 
 pub data Limits { ceiling: Percent, minimum: Amount }
 
-pub table Verdict | label: Str {
-  ready           | "Ready to send"
-  needs_limits    | "Needs limits"
-  over_ceiling    | "Over the ceiling"
-  under_minimum   | "Under the minimum"
-  past_both       | "Over the ceiling and under the minimum"
-}
+pub type Verdict = ready | needs_limits | over_ceiling | under_minimum | past_both
 
 pub fn judge(figures: Figures, limits: Limits?) -> Verdict {
   // The ceiling is held against the exact discount, and not just the rounded one that people see.

@@ -17,3 +17,4 @@ fieldset[name=code] { display: contents }
 .account { --gap: .5rem; color: inherit; text-decoration: none }
 .password { max-width: 26rem }
 .field-pair { display: grid; grid-template-columns: 1fr 1fr; gap: 1rem; align-items: start }
+.under { color: var(--muted-foreground); font-size: .8125rem; font-weight: 400 }

@@ -56,6 +56,16 @@ table refusal(action: Action) -> Str {
   else        => "Only the salesperson who began this quote can do that."
 }
 
+pub fn readable_quotes(db: State, user: User) -> List<Opened> {
+  ids = if is_manager(user) {
+    db.quotes.all().keys()
+  } else {
+    db.quotes.all_with_key(it => it.owner, user.id).keys()
+  }
+
+  ids.map(id => open(db, user, id, :read))
+}
+
 // The oldest entry comes first.
 pub fn history(db: State, user: User, opened: Opened) -> List<Entry> {
   var entries = List<Entry>()

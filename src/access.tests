@@ -3,12 +3,14 @@ import server/scenarios { anonymous }
 import server/two_worlds
 import ../share/limits { Limits }
 import ../share/pricing { platform }
+import ../share/proposal { Proposal }
 import ./account { joined, signed_in }
 import ./desk { Desk }
 import ./main { play }
 import ./people { invited }
 import ./prices
 import ./approvals
+import ./outcomes
 
 // This fails if a salesperson can see or change what's another's, or use what's only for managers.
 // It finds each export by itself.
@@ -77,7 +79,12 @@ fn set_up_users(name: Str) -> Customer {
 
 // Sends the calls that the test can't make up by itself, so that it has them to copy.
 fn haggle(desk: Desk, customer: Str) {
-  id = desk.begin(desk.deal(customer: customer))
-  desk.revise(id, desk.deal(discount: 10, customer: customer))
+  id = desk.begin(Proposal { ..desk.deal(customer: customer), discount: 1, credit: 5 })
+  desk.revise(id, Proposal { ..desk.deal(customer: customer), discount: 2, credit: 9 })
   desk.ann.send(Server.approvals.ask(id, Limits { ceiling: 15, minimum: 0 }, "For {customer}"))
+
+  won = desk.begin(desk.deal(customer: customer))
+  desk.send(won)
+  desk.ann.send(Server.outcomes.win(desk.progress(won)))
+  desk.ann.send(Server.outcomes.reopen(desk.progress(won)))
 }

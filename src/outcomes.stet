@@ -3,9 +3,9 @@ import calls { Seen }
 import server/backend { Tx, User }
 import ../share/limits { reasons }
 import ../share/pricing { figures_of }
+import ../share/status { Stage }
 import ./access { Opened }
 import ./changes
-import ./quote { Stage }
 import ./state { State }
 
 // How far a quote had got when its salesperson looked, so that they never send a revision unseen.

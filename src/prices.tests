@@ -19,7 +19,7 @@ fn add_by_form(tab: BrowserTab, name: Str, price: Str, unit: Str, billing: Str) 
 test "the price list starts empty, and a visitor can't read it" with test_tabs {
   play(() => {
     expect anonymous().send(Server.prices.list()) fails e and e.kind is :signed_out
-    tab = open_tab("/")
+    tab = open_tab("/prices")
     join_by_form(tab, "ann")
     expect tab.is_visible("There are no products yet.")
   })
@@ -27,7 +27,7 @@ test "the price list starts empty, and a visitor can't read it" with test_tabs {
 
 test "a manager adds, reprices and retires products" with test_tabs {
   play(() => {
-    tab = signed_in("admin").open_tab("/")
+    tab = signed_in("admin").open_tab("/prices")
     add_by_form(tab, "Platform", "50", "seat", "Monthly")
     add_by_form(tab, "Onboarding", "2000.5", "project", "One time")
     tab.click("Change Platform")
@@ -47,7 +47,7 @@ test "a price of nothing, or a name that's taken, is explained" with test_tabs {
   play(() => {
     admin = signed_in("admin")
     _ = admin.send(Server.prices.add(platform))
-    tab = admin.open_tab("/")
+    tab = admin.open_tab("/prices")
     add_by_form(tab, " PLATFORM", "0", "seat", "Monthly")
     expect tab.is_visible("Enter a price from $0.01 to $1,000,000.")
     tab.type("Price ($)", "9")
@@ -60,7 +60,7 @@ test "a salesperson reads the price list, and can't change it" with test_tabs {
   play(() => {
     ann = joined("ann")
     id = signed_in("admin").send(Server.prices.add(platform))
-    tab = ann.open_tab("/")
+    tab = ann.open_tab("/prices")
     expect tab.is_visible("$50.00")
     expect not tab.is_visible("New product") and not tab.is_visible("Change Platform")
 

@@ -2,11 +2,9 @@
 import ../share/limits { Limits, Verdict, judge }
 import ../share/offer { Offer }
 import ../share/pricing { figures_of }
+import ../share/status { Stage }
 
 pub type Note = Text where it.char_count() <= 500, "Keep the note to 500 characters."
-
-// `sent` is about the latest revision, so revising a quote makes it a draft again.
-pub type Stage = draft | sent | won | lost
 
 pub data Grant { limits: Limits, manager_id: Text, at: Moment }
 

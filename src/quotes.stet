@@ -3,11 +3,12 @@ import server/backend { User }
 import ../share/limits { Limits }
 import ../share/listing { Listing }
 import ../share/offer { Offer }
+import ../share/status { Stage }
 import ./access
 import ./account
 import ./approvals { Review, review_of }
 import ./outcomes { Progress, progress_of }
-import ./quote { Request, Stage }
+import ./quote { Request }
 import ./state { State }
 
 pub data Signature { limits: Limits, manager: Text, at: Moment }

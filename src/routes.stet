@@ -7,6 +7,7 @@ import ./approvals
 import ./drafting
 import ./outcomes
 import ./people
+import ./pipeline
 import ./prices
 import ./quotes
 import ./reset
@@ -26,6 +27,7 @@ pub fn add(edit router: backend.Router) {
   drafting.add_routes(edit router)
   outcomes.add_routes(edit router)
   people.add_routes(edit router)
+  pipeline.add_routes(edit router)
   prices.add_routes(edit router)
   quotes.add_routes(edit router)
   reset.add_routes(edit router)

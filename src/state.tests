@@ -3,7 +3,8 @@
 
 import ../share/limits { Limits }
 import ../share/pricing { line_of, platform, year_of }
-import ./quote { Grant, Stage }
+import ../share/status { Stage }
+import ./quote { Grant }
 
 const manager = Role.manager.rank()
 

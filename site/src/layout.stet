@@ -30,7 +30,7 @@ pub view Lobby(children: view()) in Layout {
 pub view Shell(children: view()) in Layout {
   live name = await Server.account.my_name()
   live is_manager = await Server.account.is_manager()
-  live section = router.segments().first() else "prices"
+  live section = router.segments().first() else "quotes"
 
   task live { await Server.follow_changes() }
 
@@ -38,7 +38,10 @@ pub view Shell(children: view()) in Layout {
     <header>
       <a class="brand" href="/"><Icon name={icons.badge_percent}/>"Discount Desk"</a>
       <nav>
-        <a href="/" aria-current={if @section == "prices" { "page" }}>
+        <a href="/" aria-current={if @section == "quotes" { "page" }}>
+          <Icon name={icons.file_text}/>"Quotes"
+        </a>
+        <a href="/prices" aria-current={if @section == "prices" { "page" }}>
           <Icon name={icons.tags}/>"Price list"
         </a>
         if @is_manager {

@@ -11,7 +11,7 @@ import ../../src/prices { Product }
 import ./form_parts { Field, FormButtons, FormDialog }
 import ./layout { Shell }
 
-view PricesScreen() at "/" in Shell {
+view PricesScreen() at "/prices" in Shell {
   live products = await Server.prices.list()
   live is_manager = await Server.account.is_manager()
   live columns = [

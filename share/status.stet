@@ -1,0 +1,30 @@
+// Where a quote stands, in the few words that a badge has room for.
+import fields { Fields }
+import ./limits { Verdict }
+
+// `sent` is about the latest revision, so revising a quote makes it a draft again.
+pub type Stage = draft | sent | won | lost
+
+pub table Status | label: Str                    | tone: Literal {
+  ready          | "Ready to send"               | "success"
+  needs_limits   | "Needs limits"                | "warning"
+  over_ceiling   | "Over the ceiling"            | "danger"
+  under_minimum  | "Under the minimum"           | "danger"
+  past_both      | "Over ceiling, under minimum" | "danger"
+  sent           | "Sent"                        | "primary"
+  won            | "Won"                         | "success"
+  lost           | "Lost"                        | "muted"
+}
+
+pub Status is Fields
+
+pub table status_of(stage: Stage, verdict: Verdict) -> Status {
+  :sent  | _              => :sent
+  :won   | _              => :won
+  :lost  | _              => :lost
+  :draft | :ready         => :ready
+  :draft | :needs_limits  => :needs_limits
+  :draft | :over_ceiling  => :over_ceiling
+  :draft | :under_minimum => :under_minimum
+  :draft | :past_both     => :past_both
+}

@@ -1,0 +1,3 @@
+import ../../share/status { Status }
+
+pub view StatusBadge(status: Status) { <span class="badge {status.tone}">{status.label}</span> }

@@ -1,0 +1,123 @@
+// The list of quotes, and the totals above it.
+import fields { Fields }
+import text_search
+import extra/data_table { FilterOption, Query, ServerPage }
+import extra/text_order
+import server/backend { User }
+import ../share/money { Amount, Percent, Usd }
+import ../share/pricing { Figures, figures_of }
+import ../share/status { Status, status_of }
+import ./access { Opened }
+import ./account
+import ./quotes { reference_for }
+import ./state { State }
+
+pub data Summary {
+  key id: Text,
+  reference: Text,
+  customer: Text,
+  owner_id: Text,
+  salesperson: Text,
+  revision: Int,
+  full_price: Amount,
+  total: Amount,
+  discount: Percent,
+  ceiling: Percent?,
+  status: Status,
+  is_waiting: Bool,
+  changed_at: Moment,
+}
+
+pub Summary is Fields
+
+// `sum` is none if there are no quotes, or if they add up to more than an amount can hold.
+pub data Tally { count: Int, sum: Figures? }
+
+pub data Overview {
+  open: Tally,
+  ready: Tally,
+  waiting: Tally,
+  won: Tally,
+  salespeople: List<FilterOption>,
+}
+
+export query list(user: User, db: State, query: Query) -> ServerPage<Summary> {
+  (words, statuses, owners) =
+    (query.search_words(), query.filter_values("status"), query.filter_values("salesperson"))
+  var found = summaries(db, user)
+  found.retain(it => statuses.is_empty() or statuses.has(it.status.name))
+  found.retain(it => owners.is_empty() or owners.has(it.owner_id))
+  found.retain(
+    it => words.all(
+      word => text_search.contains("{it.customer} {it.reference} {it.salesperson}", word)
+    )
+  )
+
+  order = query.order("-changed_at")
+  sort_by_column(edit found, order.field)
+  if order.is_descending { found.reverse() }
+  query.page_of(found)
+}
+
+fn sort_by_column(edit rows: List<Summary>, field: Str) {
+  match field {
+    "customer" => text_order.sort_by(edit rows, it => it.customer)
+    "salesperson" => text_order.sort_by(edit rows, it => it.salesperson)
+    "total" => rows.sort_by(it => it.total)
+    "discount" => rows.sort_by(it => it.discount)
+    "status" => rows.sort_by(it => Int(it.status))
+    else => rows.sort_by(it => it.changed_at)
+  }
+}
+
+export query overview(user: User, db: State) -> Overview {
+  all = summaries(db, user)
+  var salespeople = Map
+    .of(all, it => (it.owner_id, it.salesperson))
+    .map((id, name) => FilterOption { value: id, label: name })
+  text_order.sort_by(edit salespeople, it => it.label)
+  Overview {
+    open: tally(all.filter(it => it.status is not :won | :lost)),
+    ready: tally(all.filter(it => it.status is :ready)),
+    waiting: tally(all.filter(it => it.is_waiting)),
+    won: tally(all.filter(it => it.status is :won)),
+    salespeople,
+  }
+}
+
+fn tally(rows: [Summary]) -> Tally { Tally { count: rows.size, sum: add_up(rows) } }
+
+fn add_up(rows: [Summary]) -> Figures? {
+  if rows.is_empty() { return none }
+  var full_price: Usd = 0, total: Usd = 0
+  for row in rows {
+    full_price = try full_price.checked_add(row.full_price)
+    total += row.total
+  }
+
+  Figures { full_price, total }
+}
+
+fn summaries(db: State, user: User) -> List<Summary> {
+  access.readable_quotes(db, user).map(opened => summary_of(db, opened))
+}
+
+pub fn summary_of(db: State, opened: Opened) -> Summary {
+  saved = opened.quote
+  figures = figures_of(saved.offer)
+  Summary {
+    id: opened.id,
+    reference: reference_for(opened.id),
+    customer: saved.offer.customer,
+    owner_id: opened.owner_id,
+    salesperson: account.name_of(db, opened.owner_id),
+    revision: saved.revision,
+    full_price: figures.full_price,
+    total: figures.total,
+    discount: figures.discount(),
+    ceiling: saved.grant?.limits.ceiling,
+    status: status_of(saved.stage, saved.verdict()),
+    is_waiting: saved.request is not none,
+    changed_at: saved.changed_at,
+  }
+}

@@ -1,0 +1,68 @@
+import test_tabs { css }
+import server/scenarios
+import ../share/limits { Limits }
+import ./account { joined }
+import ./approvals
+import ./desk { Desk, open_desk }
+import ./drafting
+import ./main { play }
+import ./outcomes
+
+with scenarios
+
+// Ann has a quote in each of five states, and Bo has one at full price.
+fn busy_desk() -> Desk {
+  desk = open_desk()
+  _ = joined("bo").send(Server.drafting.create(desk.deal(quantity: 2, customer: "Bolt")))
+  won = desk.begin(desk.deal(discount: 10, customer: "Wren"))
+  desk.grant(won, Limits { ceiling: 15, minimum: 0 })
+  desk.send(won)
+  desk.ann.send(Server.outcomes.win(desk.progress(won)))
+  desk.ann.send(Server.outcomes.lose(desk.progress(desk.begin(desk.deal(customer: "Lark")))))
+  desk.send(desk.begin(desk.deal(quantity: 9, customer: "Swift")))
+  _ = desk.begin(desk.deal(quantity: 1, customer: "Robin"))
+  asking = desk.begin(desk.deal(discount: 40, quantity: 30, customer: "Acme"))
+  desk.ann.send(Server.approvals.ask(asking, Limits { ceiling: 40, minimum: 0 }, ""))
+  desk
+}
+
+test "a salesperson's list and totals have just their own quotes, newest first" with test_tabs {
+  play(() => {
+    tab = busy_desk().ann.open_tab("/")
+    expect tab.texts(css("td strong")) == ["Acme", "Robin", "Swift", "Lark", "Wren"]
+    expect tab.texts(css("td .badge")) == ["Needs limits", "Ready to send", "Sent", "Lost", "Won"]
+    expect tab.texts(css("td:nth-child(3)")) == ["40%", "0%", "0%", "0%", "10% ceiling 15%"]
+    expect tab.texts(css("td:nth-child(4)"))
+      == ["$10,800.00", "$600.00", "$5,400.00", "$12,000.00", "$10,800.00"]
+    expect tab.texts(css(".stats div")) == [
+      "Open $16,800.00 3 quotes, 30% off",
+      "Ready to send $600.00 1 quote, 0% off",
+      "Waiting for a manager $10,800.00 1 quote, 40% off",
+      "Won $10,800.00 1 quote, 10% off",
+    ]
+  })
+}
+
+test "a manager sees everyone's quotes, and can search, filter, sort and page them" with test_tabs {
+  play(() => {
+    desk = busy_desk()
+    tab = desk.mo.open_tab("/?sort=customer")
+    expect tab.texts(css("td strong")) == ["Acme", "Bolt", "Lark", "Robin", "Swift", "Wren"]
+    tab.visit("/?filter=status:ready&sort=-total")
+    expect tab.texts(css("td strong")) == ["Bolt", "Robin"]
+    tab.visit(
+      "/?filter=salesperson:{desk.mo.send(Server.pipeline.overview()).salespeople[1].value}"
+    )
+    expect tab.texts(css("td strong")) == ["Bolt"]
+    tab.visit("/?search=swi")
+    expect tab.texts(css("td strong")) == ["Swift"]
+    tab.visit("/?sort=-discount&page_size=1&page=2")
+    expect tab.texts(css("td strong")) == ["Wren"]
+  })
+}
+
+test "a newcomer is told that there are no quotes" with test_tabs {
+  play(() => {
+    expect joined("ann").open_tab("/").is_visible("There are no quotes yet.")
+  })
+}

@@ -18,3 +18,12 @@ fieldset[name=code] { display: contents }
 .password { max-width: 26rem }
 .field-pair { display: grid; grid-template-columns: 1fr 1fr; gap: 1rem; align-items: start }
 .under { color: var(--muted-foreground); font-size: .8125rem; font-weight: 400 }
+.spread { justify-content: space-between }
+h1 { overflow-wrap: anywhere }
+
+/* A quote, with where it stands beside it, or above it on a narrow screen. */
+.workspace { display: grid; grid-template-columns: minmax(0, 1fr); gap: 2rem; align-items: start }
+@media (min-width: 64rem) {
+  .workspace { grid-template-columns: minmax(0, 1fr) 22rem }
+  .workspace > aside { order: 1 }
+}

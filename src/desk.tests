@@ -35,6 +35,19 @@ pub fn Desk.deal(
   Proposal { customer, lines: [ProposedLine { id: 1, product_id: @seats, quantity, discount }] }
 }
 
+// Has every kind of concession. They take $14,000 down to $9,100, which is 35% off.
+pub fn Desk.mixed_deal(self) -> Proposal {
+  Proposal {
+    customer: "Acme",
+    lines: [
+      ProposedLine { id: 1, product_id: @seats, quantity: 20, discount: 10, free_months: 2 },
+      ProposedLine { id: 2, product_id: @setup, discount: 25 },
+    ],
+    discount: 5,
+    credit: 875,
+  }
+}
+
 // Has Ann begin a quote, and returns its id.
 pub fn Desk.begin(self, typed: Proposal) -> Text { @ann.send(Server.drafting.create(typed)) }
 

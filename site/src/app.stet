@@ -6,6 +6,7 @@ import ./layout { Lobby }
 import ./account_screen
 import ./people_screen
 import ./prices_screen
+import ./quote_screen
 import ./quotes_screen
 import ./reset_screens
 import ./sign_in { SignInForm }

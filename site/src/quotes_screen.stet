@@ -92,7 +92,7 @@ view Total(label: Str, tally: Tally) {
 view QuoteCell(row: Summary, field: Str) {
   match field {
     "customer" => {
-      <strong>{row.customer}</strong>
+      <a class="row-link" href="/quotes/{row.id}"><strong>{row.customer}</strong></a>
       <div class="under">"{row.reference} · revision {row.revision}"</div>
     }
     "salesperson" => "{row.salesperson}"

@@ -1,0 +1,43 @@
+// One quote: its latest revision, where that stands, and how it got there.
+import ../../share/money { dollars }
+import ../../share/pricing { figures_of }
+import ../../src/quotes { PriceChange }
+import ./layout { Shell }
+import ./offer_view { LinesTable, Sums }
+import ./standing { Standing }
+
+view QuoteScreen(id: Text) at "/quotes/{id}" in Shell {
+  live quote = await Server.quotes.one(id)
+
+  <title>{@quote.offer.customer}</title>
+  <header>
+    <hgroup>
+      <h1>{@quote.offer.customer}</h1>
+      <p>"{@quote.reference} · revision {@quote.revision} · {@quote.salesperson}"</p>
+    </hgroup>
+  </header>
+  <div class="workspace">
+    <aside class="stack">
+      <div class="card stack">
+        <Standing
+          figures={figures_of(@quote.offer)}
+          limits={@quote.signature?.limits}
+          stage={@quote.stage}
+        />
+      </div>
+    </aside>
+    <div class="stack">
+      <LinesTable deal={@quote.offer}/>
+      <Sums deal={@quote.offer}/>
+      for change in @quote.price_changes { <PriceNotice change={change}/> }
+    </div>
+  </div>
+}
+
+view PriceNotice(change: PriceChange) {
+  live listed = "{dollars(change.listed.price)} {change.listed.basis()}"
+
+  <p class="alert">
+    "{change.quoted.name} now lists at {@listed}. This quote keeps its price of {dollars(change.quoted.price)}."
+  </p>
+}

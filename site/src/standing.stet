@@ -1,0 +1,60 @@
+// A revision's effective discount, drawn against the quote's limits.
+import ../../share/limits { Limits, judge, reasons }
+import ../../share/money { dollars, percent }
+import ../../share/pricing { Figures }
+import ../../share/status { Stage, status_of }
+import ./status_badge { StatusBadge }
+
+pub view Standing(figures: Figures, limits: Limits?, stage: Stage = :draft) {
+  live verdict = judge(figures, limits)
+
+  <div class="stack standing">
+    <div>
+      <div class="row spread">
+        <span class="muted">"Effective discount"</span>
+        <StatusBadge status={status_of(stage, @verdict)}/>
+      </div>
+      <p class="headline">{percent(figures.discount())}</p>
+      <p class="paying">
+        <strong>{dollars(figures.total)}</strong>" of {dollars(figures.full_price)}"
+      </p>
+    </div>
+    if limits is some(granted) { <Gauges figures={figures} limits={granted}/> }
+    if stage is :draft | :sent {
+      <div class="reasons {status_of(:draft, @verdict).tone}" role="status">
+        for reason in reasons(figures, limits) { <p>{reason}</p> }
+      </div>
+    }
+  </div>
+}
+
+view Gauges(figures: Figures, limits: Limits) {
+  <Gauge
+    label="Discount ceiling"
+    limit_text={percent(limits.ceiling)}
+    value={F64(figures.discount())}
+    limit={F64(limits.ceiling)}
+    is_crossed={figures.discount() > limits.ceiling}
+  />
+  <Gauge
+    label="Minimum total"
+    limit_text={dollars(limits.minimum)}
+    value={F64(figures.total)}
+    limit={F64(limits.minimum)}
+    is_crossed={figures.total < limits.minimum}
+  />
+}
+
+// A bar for the value, with a tick at its limit. The larger of the two is 80% of the way along.
+view Gauge(label: Str, limit_text: Str, value: F64, limit: F64, is_crossed: Bool) {
+  live scale = 80.0 / max(max(value, limit), 0.01)
+
+  <div class="gauge" class.crossed={is_crossed}>
+    <div class="row spread"><p>{label}</p><p><strong>{limit_text}</strong></p></div>
+    <svg aria-hidden="true">
+      <rect class="track" y="4" width="100%" height="8" rx="4"/>
+      <rect class="fill" y="4" width="{(value * @scale).to_fixed(1)}%" height="8" rx="4"/>
+      <rect class="tick" x="{(limit * @scale).to_fixed(1)}%" width="2" height="16" rx="1"/>
+    </svg>
+  </div>
+}

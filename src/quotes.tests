@@ -1,0 +1,74 @@
+import calls { Edit }
+import test_tabs { css }
+import server/scenarios { becomes_true }
+import ../share/pricing { platform }
+import ./account { joined }
+import ./desk { open_desk }
+import ./main { play }
+import ./prices
+
+with scenarios
+
+test "a quote shows each line, each concession and one discount" with test_tabs {
+  play(() => {
+    desk = open_desk()
+    _ = desk.begin(desk.mixed_deal())
+    tab = desk.ann.open_tab("/")
+    tab.click("Acme")
+    expect tab.texts(css(".offer-lines td")) == [
+      "Platform $50.00 per seat a month", "20", "$12,000.00", "2 months free, 10% off", "$9,000.00",
+      "Onboarding $2,000.00 per project, once", "1", "$2,000.00", "25% off", "$1,500.00",
+    ]
+    expect tab.texts(css(".sums div")) == [
+      "Full price $14,000.00", "Free months −$2,000.00", "Line discounts −$1,500.00",
+      "Overall discount of 5% −$525.00", "Credit −$875.00", "Total for 12 months $9,100.00",
+    ]
+    expect tab.texts(css(".headline, .paying")) == ["35%", "$9,100.00 of $14,000.00"]
+    expect tab.texts(css(".standing .badge")) == ["Needs limits"]
+  })
+}
+
+test "a grant shows up on an open screen, which names and draws each crossed limit" with test_tabs {
+  play(() => {
+    desk = open_desk()
+    id = desk.begin(desk.deal(discount: 40))
+    tab = desk.ann.open_tab("/quotes/{id}")
+    desk.grant(id, Limits { ceiling: 20, minimum: 9_000 })
+    expect becomes_true(15s, () => tab.count(css(".gauge.crossed")) == 2)
+    expect tab.texts(css(".reasons p")) == [
+      "The 40% discount is over the 20% ceiling by $2,400.00.",
+      "The total is under the $9,000.00 minimum by $1,800.00.",
+    ]
+    expect tab.texts(css(".gauge")) == ["Discount ceiling 20%", "Minimum total $9,000.00"]
+    expect tab.attribute(css(".gauge:nth-child(2) .fill"), "width") == "80.0%"
+    expect tab.attribute(css(".gauge:nth-child(2) .tick"), "x") == "40.0%"
+    expect tab.attribute(css(".gauge:nth-child(3) .fill"), "width") == "64.0%"
+    expect tab.attribute(css(".gauge:nth-child(3) .tick"), "x") == "80.0%"
+
+    desk.grant(id, Limits { ceiling: 40, minimum: 7_200 })
+    expect becomes_true(15s, () => tab.count(css(".gauge.crossed")) == 0)
+    expect tab.texts(css(".standing .badge")) == ["Ready to send"]
+  })
+}
+
+test "a quote says where the price list has moved on" with test_tabs {
+  play(() => {
+    desk = open_desk()
+    id = desk.begin(desk.deal())
+    _ = desk.mo.send(Server.prices.update(desk.seats, Edit.of(platform, Listing {
+      ..platform,
+      price: 60,
+    })))
+
+    expect desk.mo.open_tab("/quotes/{id}").texts(css(".alert"))
+      == ["Platform now lists at $60.00 per seat a month. This quote keeps its price of $50.00."]
+  })
+}
+
+test "a link to someone else's quote leads nowhere" with test_tabs {
+  play(() => {
+    desk = open_desk()
+    tab = joined("bo").open_tab("/quotes/{desk.begin(desk.deal())}")
+    expect tab.is_visible("You have no quote at this address.")
+  })
+}

@@ -5,6 +5,10 @@ import widgets/dialog { Dialog }
 // the div.
 pub view Field(label: Str, ...input) {<div><label>{label} <input .../></label></div>}
 
+pub view NoteField(label: Str) {
+  <div><label>{label} <textarea name="note" placeholder="Optional"></textarea></label></div>
+}
+
 pub view FormDialog(title: Str, children: view(), on.close) {
   <Dialog aria-label={title} on.close={on.close()}>
     <div class="stack"><h2>{title}</h2> children()</div>
@@ -14,6 +18,14 @@ pub view FormDialog(title: Str, children: view(), on.close) {
 pub view FormButtons(submit: Str, on.cancel) {
   <footer>
     <button class="primary">{submit}</button>
-    <button type="button" on.click={on.cancel()}>"Cancel"</button>
+    <button
+      type="button"
+      on.click={
+        form.reset()
+        on.cancel()
+      }
+    >
+      "Cancel"
+    </button>
   </footer>
 }

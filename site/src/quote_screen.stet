@@ -15,6 +15,9 @@ view QuoteScreen(id: Text) at "/quotes/{id}" in Shell {
       <h1>{@quote.offer.customer}</h1>
       <p>"{@quote.reference} · revision {@quote.revision} · {@quote.salesperson}"</p>
     </hgroup>
+    if @quote.may_work and @quote.stage is :draft | :sent {
+      <a class="button" href="/quotes/{id}/revise">"Revise"</a>
+    }
   </header>
   <div class="workspace">
     <aside class="stack">

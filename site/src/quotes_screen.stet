@@ -60,6 +60,7 @@ view QuotesScreen(
     <h1>
       if @is_manager { "All quotes" } else { "Your quotes" }
     </h1>
+    <a class="button primary" href="/quotes/new">"New quote"</a>
   </header>
   <Totals overview={@overview}/>
   <DataTable table={@table} label="Quotes" empty="There are no quotes yet.">

@@ -1,0 +1,107 @@
+// The fields of a quote, with its discount worked out as they're typed in.
+import editing { Draft }
+import locale
+import text_search
+import widgets/combobox { Combobox }
+import ../../share/limits { Limits }
+import ../../share/money { dollars }
+import ../../share/offer { Offer }
+import ../../share/pricing { figures_of }
+import ../../share/proposal { Choice, Proposal, ProposedLine }
+import ./editor_lines { LineFields, new_line_id }
+import ./form_parts { Field }
+import ./offer_view { Sums }
+import ./standing { Standing }
+
+type Preview = priced(Offer) | unfinished(why: Text)
+
+fn preview_of(draft: Draft<Proposal>, choices: [Choice]) -> Preview {
+  // The figures shouldn't have to wait for the customer's name.
+  var named = copy draft
+  named.customer.set("Anyone")
+  typed = named.value() else return :unfinished("One of the numbers is missing or out of range.")
+  :priced(typed.priced(choices) catch error { return :unfinished(error.message) })
+}
+
+// `children` goes under the figures, and has the form's buttons.
+pub view Editor(
+  edit draft: Draft<Proposal>,
+  choices: List<Choice>,
+  limits: Limits?,
+  children: view(),
+) {
+  live preview = preview_of(@draft, choices)
+  live deal: Offer? = if @preview is :priced(priced) { priced } else { none }
+
+  <div class="workspace">
+    <div class="stack">
+      <div class="heading-fields">
+        <Field
+          label="Customer"
+          value={edit @draft.customer}
+          readonly={limits is not none}
+          required
+          autocomplete="off"
+        />
+        <Field label="Term (months)" value={edit @draft.term} inputmode="numeric" required/>
+      </div>
+      <LineFields draft={edit @draft} choices={choices} deal={@deal}/>
+      <ProductPicker
+        choices={choices}
+        on.pick={@draft.lines.push(Draft.of(ProposedLine {
+          id: new_line_id(),
+          product_id: value.id,
+        }))}
+      />
+      <div class="closing">
+        <div class="field-pair">
+          <Field label="Overall discount (%)" value={edit @draft.discount} inputmode="decimal"/>
+          <Field label="Credit ($)" value={edit @draft.credit} inputmode="decimal"/>
+        </div>
+        if @deal is some(deal) { <Sums deal={deal}/> }
+      </div>
+    </div>
+    <aside class="card stack">
+      match @preview {
+        :priced(priced) => <Standing figures={figures_of(priced)} limits={limits}/>
+        :unfinished(why) => <p class="empty">{why}</p>
+      }
+      children()
+    </aside>
+  </div>
+}
+
+view ProductPicker(choices: List<Choice>, on.pick: Choice) {
+  var typed = ""
+
+  if choices.is_empty() {
+    <p class="alert warning">"The price list is empty. A manager has to add products first."</p>
+  } else {
+    <Combobox
+      aria-label="Add a product"
+      placeholder="Add a product…"
+      text={@typed}
+      options={matching(choices, @typed)}
+      mode={:auto_highlight}
+      no_options="No product has that name."
+      on.input={@typed = value}
+      on.pick={
+        @typed = ""
+        on.pick(value)
+      }
+    >
+      view row(choice) {
+        <div>
+          {choice.listing.name}
+          <div class="under">"{dollars(choice.listing.price)} {choice.listing.basis()}"</div>
+        </div>
+      }
+    </Combobox>
+  }
+}
+
+fn matching(choices: [Choice], typed: Str) -> List<Choice> {
+  var found = choices.filter(it => text_search.contains(it.listing.name, typed))
+  locale.sort_by(edit found, it => it.listing.name)
+  found
+}

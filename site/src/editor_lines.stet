@@ -1,0 +1,69 @@
+// The editor's lines.
+import editing { Draft }
+import icons { Icon }
+import widgets/menus { Menu, MenuItem }
+import ../../share/breakdown { line_amounts }
+import ../../share/listing { Listing }
+import ../../share/money { Usd, dollars }
+import ../../share/offer { Offer }
+import ../../share/proposal { Choice, Proposal, ProposedLine }
+
+// Lines that are added on two devices mustn't get the same id.
+pub fn new_line_id() -> Int { Random.below(1 << 50) }
+
+// `deal` is the draft with its prices, unless it has a mistake.
+pub view LineFields(edit draft: Draft<Proposal>, choices: List<Choice>, deal: Offer?) {
+  live amounts = deal.map(it => line_amounts(it)) else []
+
+  <ol class="lines">
+    for i, line in @draft.lines {
+      <LineRow
+        line={edit @draft.lines[i]}
+        number={i + 1}
+        listing={choices.first_where(it => it.id == line.product_id.text())?.listing}
+        amount={@amounts.get(i)}
+      >
+        <MenuItem on.click={_ = @draft.lines.remove(i)}>"Remove"</MenuItem>
+      </LineRow>
+    }
+  </ol>
+}
+
+// `children` has the items of the line's menu.
+view LineRow(
+  edit line: Draft<ProposedLine>,
+  number: Int,
+  listing: Listing?,
+  amount: Usd?,
+  children: view(),
+) {
+  <li>
+    <div class="product">
+      <strong>{listing?.name else "No longer on the price list"}</strong>
+      if listing is some(known) {
+        <div class="under">"{dollars(known.price)} {known.basis()}"</div>
+      }
+    </div>
+    <NumberField label="Quantity" number={number} value={edit @line.quantity} required/>
+    <NumberField label="Discount (%)" number={number} value={edit @line.discount}/>
+    <NumberField
+      label="Free months"
+      number={number}
+      value={edit @line.free_months}
+      disabled={listing?.billing == :once and @line.free_months.text().is_empty()}
+    />
+    <p class="amount">
+      if amount is some(known) { {dollars(known)} } else { "—" }
+    </p>
+    <Menu class="ghost icon line-menu" aria-label="Change line {number}">
+      view label() { <Icon name={icons.ellipsis}/> }
+      children()
+    </Menu>
+  </li>
+}
+
+view NumberField(label: Str, number: Int, ...input) {
+  <div>
+    <label>{label} <input aria-label="{label}, line {number}" inputmode="decimal" .../></label>
+  </div>
+}

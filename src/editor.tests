@@ -1,0 +1,111 @@
+// Writing and revising quotes through the page.
+import test_tabs { BrowserTab, css }
+import server/scenarios { wait }
+import ../share/limits { Limits }
+import ./account { joined }
+import ./desk { open_desk }
+import ./main { play }
+
+with scenarios
+
+fn add_product(tab: BrowserTab, name: Str) {
+  tab.type("Add a product", name)
+  tab.press_in("Add a product", "enter")
+}
+
+fn standing(tab: BrowserTab) -> List<Text> {
+  tab.texts(css(".standing .badge, .headline, .paying"))
+}
+
+test "a salesperson builds a quote, and the saved figures match the typed ones" with test_tabs {
+  play(() => {
+    tab = open_desk().ann.open_tab("/")
+    tab.click("New quote")
+    add_product(tab, "plat")
+    add_product(tab, "onb")
+    tab.type("Quantity, line 1", "20")
+    tab.type("Discount (%), line 1", "10")
+    tab.type("Free months, line 1", "2")
+    tab.type("Discount (%), line 2", "25")
+    tab.type("Overall discount (%)", "5")
+    tab.type("Credit ($)", "875")
+    expect tab.is_disabled("Free months, line 2")
+    expect tab.texts(css(".amount")) == ["$9,000.00", "$1,500.00"]
+    expect standing(tab) == ["Needs limits", "35%", "$9,100.00 of $14,000.00"]
+
+    tab.type("Customer", "Acme")
+    tab.click("Save quote")
+    expect tab.texts(css("h1")) == ["Acme"]
+    expect standing(tab) == ["Needs limits", "35%", "$9,100.00 of $14,000.00"]
+  })
+}
+
+test "the editor shows the room that's left, and each limit as it's crossed" with test_tabs {
+  play(() => {
+    desk = open_desk()
+    id = desk.begin(desk.deal(discount: 10))
+    desk.grant(id, Limits { ceiling: 20, minimum: 9_000 })
+    tab = desk.ann.open_tab("/quotes/{id}")
+    tab.click("Revise")
+    expect tab.is_visible("Up to $1,200.00 more can come off with no new signature.")
+    tab.type("Free months, line 1", "2")
+    expect standing(tab) == ["Over the ceiling", "25%", "$9,000.00 of $12,000.00"]
+    tab.type("Free months, line 1", "")
+    tab.type("Term (months)", "6")
+    tab.click("Save revision")
+    expect tab.address() == "/quotes/{id}"
+    expect standing(tab) == ["Under the minimum", "10%", "$5,400.00 of $6,000.00"]
+  })
+}
+
+test "a mistake hides the figures and is explained" with test_tabs {
+  play(() => {
+    desk = open_desk()
+    tab = desk.ann.open_tab("/quotes/{desk.begin(desk.deal())}/revise")
+    tab.type("Overall discount (%)", "150")
+    tab.click("Save revision")
+    expect standing(tab).is_empty() and tab.is_visible("Enter a percentage from 0 to 100.")
+    tab.type("Overall discount (%)", "")
+    tab.type("Free months, line 1", "13")
+    tab.click("Save revision")
+    expect tab.texts(css("li .field-error"))
+      == ["There can't be more free months than the term has."]
+    tab.click("Change line 1")
+    tab.click("Remove")
+    expect tab.is_visible("Add at least one product.")
+  })
+}
+
+test "a quote is saved once, whatever the network does" with test_tabs {
+  play(() => {
+    tab = open_desk().ann.open_tab("/quotes/new")
+    tab.type("Customer", "Acme")
+    add_product(tab, "plat")
+    tab.set_network(each(:lost_request(1), :lost_reply(1), :repeat(5s)))
+    tab.click("Save quote")
+    wait(45s)
+    tab.visit("/")
+    expect tab.texts(css("td strong")) == ["Acme"]
+  })
+}
+
+test "a revision that isn't saved yet lasts through a reload, but not a Cancel" with test_tabs {
+  play(() => {
+    desk = open_desk()
+    tab = desk.ann.open_tab("/quotes/{desk.begin(desk.deal())}/revise")
+    add_product(tab, "onb")
+    wait(5s)
+    tab.reload()
+    expect tab.texts(css(".amount")) == ["$12,000.00", "$2,000.00"]
+    tab.click("Cancel")
+    tab.click("Revise")
+    expect tab.texts(css(".amount")) == ["$12,000.00"]
+  })
+}
+
+test "the editor says when there's nothing to quote" with test_tabs {
+  play(() => {
+    tab = joined("ann").open_tab("/quotes/new")
+    expect tab.is_visible("The price list is empty. A manager has to add products first.")
+  })
+}

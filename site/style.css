@@ -27,3 +27,6 @@ h1 { overflow-wrap: anywhere }
   .workspace { grid-template-columns: minmax(0, 1fr) 22rem }
   .workspace > aside { order: 1 }
 }
+
+.request { display: grid; gap: .375rem; padding: .75rem; border-radius: var(--radius); background: var(--muted) }
+.note { padding-inline-start: .625rem; border-inline-start: 2px solid var(--border); color: var(--muted-foreground); white-space: pre-line; overflow-wrap: anywhere }

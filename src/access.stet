@@ -66,6 +66,13 @@ pub fn readable_quotes(db: State, user: User) -> List<Opened> {
   ids.map(id => open(db, user, id, :read))
 }
 
+// The quotes whose requests this user could answer, with the longest wait first.
+pub fn quotes_to_answer(db: State, user: User) -> List<Opened> {
+  if not is_manager(user) { return [] }
+  waiting = db.quotes.all_by(it => it.asked_at).keys().map(id => open(db, user, id, :read))
+  waiting.filter(it => may(user, :set_limits, it.owner_id))
+}
+
 // The oldest entry comes first.
 pub fn history(db: State, user: User, opened: Opened) -> List<Entry> {
   var entries = List<Entry>()

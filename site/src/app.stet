@@ -9,6 +9,7 @@ import ./people_screen
 import ./prices_screen
 import ./quote_screen
 import ./quotes_screen
+import ./requests_screen
 import ./reset_screens
 import ./sign_in { SignInForm }
 

@@ -5,6 +5,7 @@ import icons { Icon }
 import router
 import widgets/toasts
 import ../../src/account
+import ../../src/requests
 import ./sign_in { SignInAgain }
 
 // Goes around every screen.
@@ -31,6 +32,7 @@ pub view Lobby(children: view()) in Layout {
 pub view Shell(children: view()) in Layout {
   live name = await Server.account.my_name()
   live is_manager = await Server.account.is_manager()
+  live waiting = await Server.requests.count()
   live section = router.segments().first() else "quotes"
 
   task live { await Server.follow_changes() }
@@ -42,6 +44,12 @@ pub view Shell(children: view()) in Layout {
         <a href="/" aria-current={if @section == "quotes" { "page" }}>
           <Icon name={icons.file_text}/>"Quotes"
         </a>
+        if @is_manager {
+          <a href="/requests" aria-current={if @section == "requests" { "page" }}>
+            <Icon name={icons.signature}/>"Requests"
+            if @waiting > 0 { <span class="badge warning">"{@waiting}"</span> }
+          </a>
+        }
         <a href="/prices" aria-current={if @section == "prices" { "page" }}>
           <Icon name={icons.tags}/>"Price list"
         </a>

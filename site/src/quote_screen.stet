@@ -3,6 +3,7 @@ import ../../share/money { dollars }
 import ../../share/pricing { figures_of }
 import ../../src/quotes { PriceChange }
 import ./layout { Shell }
+import ./limits_panel { LimitsPanel }
 import ./offer_view { LinesTable, Sums }
 import ./standing { Standing }
 
@@ -27,6 +28,7 @@ view QuoteScreen(id: Text) at "/quotes/{id}" in Shell {
           limits={@quote.signature?.limits}
           stage={@quote.stage}
         />
+        <LimitsPanel quote={@quote}/>
       </div>
     </aside>
     <div class="stack">

@@ -1,0 +1,149 @@
+// Who signed a quote's limits, and the ways to ask for, grant or decline new ones.
+import calls
+import editing { Draft }
+import locale
+import ../../share/limits { Limits, judge, reasons }
+import ../../share/pricing { Figures, figures_of }
+import ../../share/status { status_of }
+import ../../src/approvals
+import ../../src/quotes { QuoteDetails }
+import ./form_parts { Field, FormButtons, FormDialog, NoteField }
+import ./status_badge { StatusBadge }
+
+type Step = asking | granting | declining
+
+pub view LimitsPanel(quote: QuoteDetails) {
+  live decision = calls.deciding_on(quote.review)
+  var step: Step? = none
+
+  if quote.signature is some(signed) {
+    <p class="under signature">
+      "Limits signed by {signed.manager} on {locale.moment_date(signed.at)}."
+    </p>
+  }
+  if quote.request is some(request) {
+    <div class="request">
+      <p><strong>"Waiting for a manager"</strong></p>
+      <p>"{quote.salesperson} asked for {request.limits.summary()}."</p>
+      if not request.note.is_blank() { <p class="note">{request.note}</p> }
+    </div>
+  }
+  if quote.stage is :draft | :sent { <StepButtons quote={quote} on.choose={@step = value}/> }
+
+  match @step {
+    some(:asking) => <LimitsDialog
+      title="Ask for limits"
+      submit="Ask"
+      quote={quote}
+      on.save={await Server.approvals.ask(quote.id, value.limits, value.note)}
+      on.close={@step = none}
+    />
+    some(:granting) => <LimitsDialog
+      title="Limits for {quote.offer.customer}"
+      submit="Sign and grant"
+      quote={quote}
+      on.save={await Server.approvals.grant(@decision.seen, value.limits, value.note)}
+      on.close={@step = none}
+    />
+    some(:declining) => <DeclineDialog
+      on.save={await Server.approvals.decline(@decision.seen, value)}
+      on.close={@step = none}
+    />
+    none => {}
+  }
+}
+
+view StepButtons(quote: QuoteDetails, on.choose: Step) {
+  live is_waiting = quote.request is not none
+  live is_stuck = judge(figures_of(quote.offer), quote.signature?.limits) is not :ready
+
+  <div class="row">
+    if quote.may_work {
+      <button class.primary={@is_stuck and not @is_waiting} on.click={on.choose(:asking)}>
+        {asking_label(@is_waiting, quote.signature is not none)}
+      </button>
+    }
+    if quote.may_set_limits {
+      <button class="primary" on.click={on.choose(:granting)}>
+        if @is_waiting or quote.signature is none { "Grant limits" } else { "Change limits" }
+      </button>
+      if @is_waiting {
+        <button on.click={on.choose(:declining)}>"Decline"</button>
+      }
+    }
+  </div>
+}
+
+table asking_label(is_waiting: Bool, has_limits: Bool) -> Str {
+  true  | _     => "Change the request"
+  false | true  => "Ask for more room"
+  false | false => "Ask a manager"
+}
+
+data Answer { limits: Limits, note: Text }
+
+view LimitsDialog(title: Str, submit: Str, quote: QuoteDetails, on.save: Answer, on.close) {
+  var draft = Draft<Limits>.blank().preset((edit new) => new.set(suggested_limits(quote)))
+
+  fn save(typed: Limits, note: Text) {
+    await on.save(Answer { limits: typed, note })
+    await on.close()
+  }
+
+  <FormDialog title={title} on.close={on.close()}>
+    <form edits={edit @draft} key={quote.id} on.submit={await save(form)}>
+      <p class="muted">"Any revision within both limits can be sent with no new signature."</p>
+      <div class="field-pair">
+        <Field
+          label="Discount ceiling (%)"
+          value={edit @draft.ceiling}
+          inputmode="decimal"
+          required
+        />
+        <Field label="Minimum total ($)" value={edit @draft.minimum} inputmode="decimal" required/>
+      </div>
+      if @draft.value() is some(typed) {
+        <Outlook revision={quote.revision} figures={figures_of(quote.offer)} limits={typed}/>
+      }
+      <NoteField label="Note"/>
+      <FormButtons submit={submit} on.cancel={on.close()}/>
+    </form>
+  </FormDialog>
+}
+
+// That's what was asked for, or else the least change that lets the latest revision go out.
+fn suggested_limits(quote: QuoteDetails) -> Limits {
+  if quote.request is some(request) { return request.limits }
+  figures = figures_of(quote.offer)
+  needed = Limits { ceiling: figures.discount(), minimum: figures.total }
+  granted = quote.signature?.limits else return needed
+  Limits {
+    ceiling: max(granted.ceiling, needed.ceiling),
+    minimum: min(granted.minimum, needed.minimum),
+  }
+}
+
+view Outlook(revision: Int, figures: Figures, limits: Limits) {
+  <div class="request outlook" role="status">
+    <div class="row spread">
+      <p><strong>"Revision {revision} under these limits"</strong></p>
+      <StatusBadge status={status_of(:draft, judge(figures, limits))}/>
+    </div>
+    for reason in reasons(figures, limits) { <p>{reason}</p> }
+  </div>
+}
+
+view DeclineDialog(on.save: Text, on.close) {
+  fn save(note: Text) {
+    await on.save(note)
+    await on.close()
+  }
+
+  <FormDialog title="Decline this request?" on.close={on.close()}>
+    <form on.submit={await save(form)}>
+      <p class="muted">"The quote keeps any limits that it already has."</p>
+      <NoteField label="Note"/>
+      <FormButtons submit="Decline request" on.cancel={on.close()}/>
+    </form>
+  </FormDialog>
+}

@@ -1,0 +1,82 @@
+// Asking for limits and answering, through the page.
+import test_tabs { css }
+import server/scenarios { becomes_true, wait }
+import ../share/limits { Limits }
+import ./approvals
+import ./desk { open_desk }
+import ./drafting
+import ./main { play }
+
+with scenarios
+
+const room = Limits { ceiling: 20, minimum: 9_000 }
+
+test "a salesperson asks, and a manager grants a little less" with test_tabs {
+  play(() => {
+    desk = open_desk()
+    ann = desk.ann.open_tab("/quotes/{desk.begin(desk.deal(discount: 10))}")
+    expect not ann.is_visible("Grant limits")
+    ann.click("Ask a manager")
+    expect ann.value("Discount ceiling (%)") == "10.00"
+      and ann.value("Minimum total ($)") == "10800.00"
+    ann.type("Discount ceiling (%)", "20")
+    ann.type("Minimum total ($)", "9000")
+    ann.type("Note", "They have a rival bid.")
+    ann.click("Ask")
+    expect ann.is_visible("ann asked for a ceiling of 20% and a minimum of $9,000.00.")
+
+    mo = desk.mo.open_tab("/requests")
+    expect mo.texts(css("nav .badge")) == ["1"] and mo.is_visible("They have a rival bid.")
+    expect mo.texts(css("dd")) == ["10%", "20%", "$10,800.00", "$9,000.00"]
+    mo.click("Review Acme")
+    mo.click("Grant limits")
+    mo.type("Discount ceiling (%)", "15")
+    expect mo.has_text(css(".outlook"), "Up to $600.00 more can come off")
+    mo.click("Sign and grant")
+    expect mo.count(css("nav .badge")) == 0 and mo.count(css("dialog")) == 0
+
+    expect becomes_true(15s, () => ann.is_visible("Limits signed by mo on Mar 1, 2027."))
+    expect ann.texts(css(".gauge")) == ["Discount ceiling 15%", "Minimum total $9,000.00"]
+  })
+}
+
+test "a manager declines, and nobody is left waiting" with test_tabs {
+  play(() => {
+    desk = open_desk()
+    id = desk.begin(desk.deal(discount: 10))
+    desk.ann.send(Server.approvals.ask(id, room, ""))
+    tab = desk.mo.open_tab("/quotes/{id}")
+    tab.click("Decline")
+    tab.click("Decline request")
+    tab.visit("/requests")
+    expect tab.is_visible("Nobody is waiting for you.") and desk.read(id).signature is none
+  })
+}
+
+test "a manager is stopped once if the quote changes while they're signing" with test_tabs {
+  play(() => {
+    desk = open_desk()
+    id = desk.begin(desk.deal(discount: 10))
+    tab = desk.mo.open_tab("/quotes/{id}")
+    tab.click("Grant limits")
+    desk.ann.send(Server.approvals.ask(id, Limits { ceiling: 90, minimum: 0 }, ""))
+    wait(each(0s, 15s))
+    tab.click("Sign and grant")
+    expect tab.has_text(css("body"), "has changed since") and desk.read(id).signature is none
+  })
+}
+
+test "the queue is oldest first, and has only what its reader may answer" {
+  play(() => {
+    desk = open_desk()
+    for customer in ["Wren", "Acme", "Lark"] {
+      desk.ann.send(Server.approvals.ask(desk.begin(desk.deal(customer: customer)), room, ""))
+    }
+
+    own = desk.mo.send(Server.drafting.create(desk.deal(customer: "Mole")))
+    desk.mo.send(Server.approvals.ask(own, room, ""))
+    expect desk.mo.send(Server.requests.list()).map(it => it.summary.customer)
+      == ["Wren", "Acme", "Lark"]
+    expect desk.ann.send(Server.requests.list()).is_empty()
+  })
+}

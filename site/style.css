@@ -30,3 +30,10 @@ h1 { overflow-wrap: anywhere }
 
 .request { display: grid; gap: .375rem; padding: .75rem; border-radius: var(--radius); background: var(--muted) }
 .note { padding-inline-start: .625rem; border-inline-start: 2px solid var(--border); color: var(--muted-foreground); white-space: pre-line; overflow-wrap: anywhere }
+
+/* Grids and stacks set the spacing here, so these need no margins of their own. */
+:where(.stack, .field-pair) :where(p, dl) { margin-block: 0 }
+form:has(.workspace) { max-width: none; margin-top: 1.5rem }
+.stats { margin-bottom: 2rem }
+nav .badge { background: var(--primary); color: var(--primary-foreground) }
+@media (min-width: 48rem) { main tbody td { padding-block: .625rem } }

@@ -47,7 +47,7 @@ pub view Shell(children: view()) in Layout {
         if @is_manager {
           <a href="/requests" aria-current={if @section == "requests" { "page" }}>
             <Icon name={icons.signature}/>"Requests"
-            if @waiting > 0 { <span class="badge warning">"{@waiting}"</span> }
+            if @waiting > 0 { <span class="badge">"{@waiting}"</span> }
           </a>
         }
         <a href="/prices" aria-current={if @section == "prices" { "page" }}>

@@ -56,7 +56,7 @@ pub view LinesTable(deal: Offer) {
     page_size: offer.max_lines,
   })
 
-  <data_table.Table table={@table} label="Lines" class="in-pane offer-lines">
+  <data_table.Table table={@table} label="Lines" class="offer-lines">
     view cell(row, field) {
       if field == "product" {
         <strong>{row.product}</strong>

@@ -1,4 +1,5 @@
 import tasks
+import test_tabs { css }
 import server/scenarios { kill, start, wait }
 import ../share/limits { Limits }
 import ./account { joined, signed_in }
@@ -113,5 +114,59 @@ test "a revision that races with Send never goes out over its ceiling" {
 
       expect desk.read(id).revision == 2 and desk.read(id).stage is :draft
     })
+  })
+}
+
+// ## Through the page
+
+test "the buttons follow a quote from draft to won, and back" with test_tabs {
+  play(() => {
+    desk = open_desk()
+    id = desk.begin(desk.deal(discount: 10))
+    tab = desk.ann.open_tab("/quotes/{id}")
+    expect tab.texts(css(".actions > *")) == ["Mark lost", "Revise"]
+    desk.grant(id, room)
+    wait(15s)
+    expect desk.mo.open_tab("/quotes/{id}").count(css(".actions > *")) == 0
+    tab.click("Mark sent and get copy")
+    tab.click("Back to the quote")
+    tab.click("Mark won")
+    expect tab.texts(css(".actions > *, .standing .badge")) == ["Customer's copy", "Reopen", "Won"]
+    tab.click("Reopen")
+    expect tab.texts(css(".standing .badge")) == ["Sent"]
+    tab.click("Mark lost")
+    expect tab.texts(css(".actions > *, .standing .badge")) == ["Reopen", "Lost"]
+  })
+}
+
+test "the customer's copy has what was sent, and nothing of the limits" with test_tabs {
+  play(() => {
+    desk = open_desk()
+    id = desk.begin(desk.deal(discount: 10))
+    desk.grant(id, room, note: "Hold firm")
+    desk.send(id)
+    desk.revise(id, desk.deal(discount: 50))
+    tab = desk.ann.open_tab("/quotes/{id}/copies/1")
+    expect tab.texts(css(".total")) == ["Total for 12 months $10,800.00"]
+    for secret in ["20%", "9,000", "Hold firm"] { expect not tab.screen().contains(secret) }
+    tab.visit("/quotes/{id}/copies/2")
+    expect tab.is_visible("That revision hasn't been sent, so it has no customer's copy.")
+  })
+}
+
+test "a Send that's overtaken by tighter limits is refused, and names the limit" with test_tabs {
+  play(() => {
+    desk = open_desk()
+    id = desk.begin(desk.deal(discount: 10))
+    desk.grant(id, room)
+    tab = desk.ann.open_tab("/quotes/{id}")
+    tab.set_network(:late_request(2s))
+    tab.click("Mark sent and get copy")
+    desk.grant(id, Limits { ceiling: 5, minimum: 0 })
+    wait(5s)
+    expect tab.is_visible(
+      "This revision can't be sent. The 10% discount is over the 5% ceiling by $600.00."
+    )
+    expect desk.read(id).stage is :draft
   })
 }

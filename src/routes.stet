@@ -5,6 +5,7 @@ import ./account
 import ./account_mail
 import ./approvals
 import ./drafting
+import ./history
 import ./outcomes
 import ./people
 import ./pipeline
@@ -26,6 +27,7 @@ pub fn add(edit router: backend.Router) {
   account.add_routes(edit router)
   approvals.add_routes(edit router)
   drafting.add_routes(edit router)
+  history.add_routes(edit router)
   outcomes.add_routes(edit router)
   people.add_routes(edit router)
   pipeline.add_routes(edit router)

@@ -4,6 +4,7 @@ import calls { CallError }
 import site
 import ./layout { Lobby }
 import ./account_screen
+import ./copy_screen
 import ./editor_screens
 import ./people_screen
 import ./prices_screen

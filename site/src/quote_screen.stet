@@ -5,6 +5,7 @@ import ../../src/quotes { PriceChange }
 import ./layout { Shell }
 import ./limits_panel { LimitsPanel }
 import ./offer_view { LinesTable, Sums }
+import ./quote_actions { QuoteActions }
 import ./standing { Standing }
 
 view QuoteScreen(id: Text) at "/quotes/{id}" in Shell {
@@ -16,9 +17,12 @@ view QuoteScreen(id: Text) at "/quotes/{id}" in Shell {
       <h1>{@quote.offer.customer}</h1>
       <p>"{@quote.reference} · revision {@quote.revision} · {@quote.salesperson}"</p>
     </hgroup>
-    if @quote.may_work and @quote.stage is :draft | :sent {
-      <a class="button" href="/quotes/{id}/revise">"Revise"</a>
-    }
+    <div class="row actions">
+      if @quote.stage is :sent | :won {
+        <a class="button ghost" href="/quotes/{id}/copies/{@quote.revision}">"Customer's copy"</a>
+      }
+      if @quote.may_work { <QuoteActions quote={@quote}/> }
+    </div>
   </header>
   <div class="workspace">
     <aside class="stack">

@@ -2,11 +2,51 @@
 import calls
 import server/backend { User }
 import ../share/offer { Offer }
+import ../share/pricing { Figures, figures_of }
 import ./access
 import ./account
-import ./quote { Entry }
+import ./quote { Entry, Event }
 import ./quotes { reference_for }
 import ./state { State }
+
+pub data PastRevision { key number: Int, figures: Figures, was_sent: Bool, note: Text }
+
+pub data Activity { key position: Int, author: Text, deed: Text, note: Text, at: Moment }
+
+// Each list has the newest first.
+pub data Past { revisions: List<PastRevision> = [], activity: List<Activity> = [] }
+
+export query past(user: User, db: State, id: Text) -> Past {
+  entries = access.history(db, user, access.open(db, user, id, :read))
+  var found = Past {}, sent = Set<Int>()
+  for position, entry in reverse entries {
+    Entry { author_id, at, event, note } = entry
+    author = account.name_of(db, author_id)
+    found.activity.push(Activity { position, author, deed: deed_of(event), note, at })
+
+    // Going backward, a revision's sending comes before the revision itself.
+    if event is :sent(number) { _ = sent.add(number) }
+    if event is :revised(revision) {
+      (number, figures) = (revision.number, figures_of(revision.offer))
+      found.revisions.push(PastRevision { number, figures, was_sent: sent.has(number), note })
+    }
+  }
+
+  found
+}
+
+fn deed_of(event: Event) -> Text {
+  match event {
+    :revised(revision) => "saved revision {revision.number}"
+    :asked(limits) => "asked for {limits.summary()}"
+    :granted(limits) => "granted {limits.summary()}"
+    :declined => "declined the request"
+    :sent(number) => "sent revision {number}"
+    :won(number) => "won the deal with revision {number}"
+    :lost => "marked the quote as lost"
+    :reopened => "reopened the quote"
+  }
+}
 
 // What the customer is shown. It has nothing about limits, requests or notes.
 pub data CustomerCopy { reference: Text, salesperson: Text, offer: Offer, sent_at: Moment }

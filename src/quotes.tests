@@ -34,7 +34,7 @@ test "a grant shows up on an open screen, which names and draws each crossed lim
     id = desk.begin(desk.deal(discount: 40))
     tab = desk.ann.open_tab("/quotes/{id}")
     desk.grant(id, Limits { ceiling: 20, minimum: 9_000 })
-    expect becomes_true(15s, () => tab.count(css(".gauge.crossed")) == 2)
+    expect becomes_true(15s, () => tab.count(css(".gauge .crossed")) == 2)
     expect tab.texts(css(".reasons p")) == [
       "The 40% discount is over the 20% ceiling by $2,400.00.",
       "The total is under the $9,000.00 minimum by $1,800.00.",
@@ -46,7 +46,7 @@ test "a grant shows up on an open screen, which names and draws each crossed lim
     expect tab.attribute(css(".gauge:nth-child(3) .tick"), "x") == "80.0%"
 
     desk.grant(id, Limits { ceiling: 40, minimum: 7_200 })
-    expect becomes_true(15s, () => tab.count(css(".gauge.crossed")) == 0)
+    expect becomes_true(15s, () => tab.count(css(".gauge .crossed")) == 0)
     expect tab.texts(css(".standing .badge")) == ["Ready to send"]
   })
 }

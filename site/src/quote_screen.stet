@@ -1,15 +1,18 @@
 // One quote: its latest revision, where that stands, and how it got there.
 import ../../share/money { dollars }
 import ../../share/pricing { figures_of }
+import ../../src/history
 import ../../src/quotes { PriceChange }
 import ./layout { Shell }
 import ./limits_panel { LimitsPanel }
 import ./offer_view { LinesTable, Sums }
+import ./past_view { PastView }
 import ./quote_actions { QuoteActions }
 import ./standing { Standing }
 
 view QuoteScreen(id: Text) at "/quotes/{id}" in Shell {
   live quote = await Server.quotes.one(id)
+  live past = await Server.history.past(id)
 
   <title>{@quote.offer.customer}</title>
   <header>
@@ -39,6 +42,7 @@ view QuoteScreen(id: Text) at "/quotes/{id}" in Shell {
       <LinesTable deal={@quote.offer}/>
       <Sums deal={@quote.offer}/>
       for change in @quote.price_changes { <PriceNotice change={change}/> }
+      <PastView past={@past} limits={@quote.signature?.limits}/>
     </div>
   </div>
 }

@@ -2,7 +2,7 @@
 .paying { color: var(--muted-foreground); overflow-wrap: anywhere }
 .paying strong { color: var(--foreground) }
 
-.gauge svg { display: block; width: 100%; height: 16px; margin-top: .25rem }
+.bar { display: block; width: 100%; height: 16px; margin-top: .25rem }
 .track { fill: var(--border) }
 .fill { fill: var(--primary); transition: width .2s }
 .crossed .fill { fill: var(--destructive) }

@@ -45,16 +45,22 @@ view Gauges(figures: Figures, limits: Limits) {
   />
 }
 
-// A bar for the value, with a tick at its limit. The larger of the two is 80% of the way along.
 view Gauge(label: Str, limit_text: Str, value: F64, limit: F64, is_crossed: Bool) {
-  live scale = 80.0 / max(max(value, limit), 0.01)
-
-  <div class="gauge" class.crossed={is_crossed}>
+  <div class="gauge">
     <div class="row spread"><p>{label}</p><p><strong>{limit_text}</strong></p></div>
-    <svg aria-hidden="true">
-      <rect class="track" y="4" width="100%" height="8" rx="4"/>
-      <rect class="fill" y="4" width="{(value * @scale).to_fixed(1)}%" height="8" rx="4"/>
-      <rect class="tick" x="{(limit * @scale).to_fixed(1)}%" width="2" height="16" rx="1"/>
-    </svg>
+    <Bar value={value} limit={limit} largest={max(value, limit)} is_crossed={is_crossed}/>
   </div>
+}
+
+// A bar for a value, with a tick at its limit. `largest` would be 80% of the way along.
+pub view Bar(value: F64, limit: F64?, largest: F64, is_crossed: Bool) {
+  live scale = 80.0 / max(largest, 0.01)
+
+  <svg class="bar" class.crossed={is_crossed} aria-hidden="true">
+    <rect class="track" y="4" width="100%" height="8" rx="4"/>
+    <rect class="fill" y="4" width="{(value * @scale).to_fixed(1)}%" height="8" rx="4"/>
+    if limit is some(at) {
+      <rect class="tick" x="{(at * @scale).to_fixed(1)}%" width="2" height="16" rx="1"/>
+    }
+  </svg>
 }

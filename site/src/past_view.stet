@@ -1,0 +1,85 @@
+// A quote's revisions, and everything else that has happened to it.
+import avatar { Avatar }
+import widgets/relative_time { RelativeTime }
+import widgets/tabs
+import ../../share/limits { Limits, judge }
+import ../../share/money { dollars, percent }
+import ../../share/status { status_of }
+import ../../src/history { Activity, Past, PastRevision }
+import ./standing { Bar }
+import ./status_badge { StatusBadge }
+
+table Tab   | label: Str {
+  revisions | "Revisions"
+  activity  | "Activity"
+}
+
+pub view PastView(past: Past, limits: Limits?) {
+  var shown = Tab.revisions
+
+  // The bars share a scale, so that they show how the haggling has gone.
+  live largest = max(
+    past.revisions.map(it => F64(it.figures.discount())).max() else 0.0,
+    F64(limits?.ceiling else 0),
+  )
+
+  <div class="past">
+    <tabs.Tabs
+      id="past"
+      aria-label="History"
+      items={Tab.all}
+      selected={@shown}
+      on.select={@shown = value}
+    >
+      view label(tab) { {tab.label} }
+    </tabs.Tabs>
+    <tabs.Panel id="past">
+      <ul class="list">
+        if @shown is :revisions {
+          for revision in past.revisions {
+            <RevisionRow revision={revision} limits={limits} largest={@largest}/>
+          }
+        } else {
+          for activity in past.activity { <ActivityRow activity={activity}/> }
+        }
+      </ul>
+    </tabs.Panel>
+  </div>
+}
+
+view RevisionRow(revision: PastRevision, limits: Limits?, largest: F64) {
+  live verdict = judge(revision.figures, limits)
+
+  <li class="revision">
+    <div>
+      <p><strong>"Revision {revision.number}"</strong></p>
+      if not revision.note.is_blank() { <p class="under">{revision.note}</p> }
+    </div>
+    <div>
+      <div class="row spread">
+        <p><strong>{percent(revision.figures.discount())}</strong></p>
+        <p>{dollars(revision.figures.total)}</p>
+      </div>
+      <Bar
+        value={F64(revision.figures.discount())}
+        limit={limits.map(it => F64(it.ceiling))}
+        largest={largest}
+        is_crossed={@verdict is :over_ceiling | :past_both}
+      />
+    </div>
+    <p class="verdict">
+      <StatusBadge status={if revision.was_sent { :sent } else { status_of(:draft, @verdict) }}/>
+    </p>
+  </li>
+}
+
+view ActivityRow(activity: Activity) {
+  <li class="activity">
+    <Avatar name={activity.author}/>
+    <div>
+      <p><strong>{activity.author}</strong>" {activity.deed}."</p>
+      if not activity.note.is_blank() { <p class="note">{activity.note}</p> }
+    </div>
+    <RelativeTime class="under" at={activity.at} is_past={true}/>
+  </li>
+}

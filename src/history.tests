@@ -1,0 +1,60 @@
+import calls { Seen }
+import test_tabs { css }
+import server/scenarios
+import ../share/limits { Limits }
+import ./approvals
+import ./desk { Desk, open_desk }
+import ./main { play }
+
+with scenarios
+
+// Returns a quote with four revisions, of which only the first was sent.
+fn haggled(desk: Desk) -> Text {
+  id = desk.begin(desk.deal(discount: 10))
+  desk.grant(id, Limits { ceiling: 20, minimum: 9_000 }, note: "Hold firm")
+  desk.send(id)
+  desk.revise(id, desk.deal(discount: 40, quantity: 30), note: "They pushed")
+  desk.ann.send(Server.approvals.ask(id, Limits { ceiling: 40, minimum: 9_500 }, ""))
+  desk.mo.send(Server.approvals.decline(Seen.of(desk.read(id).review), "Too deep"))
+  desk.revise(id, desk.deal(discount: 5, quantity: 10))
+  desk.revise(id, desk.deal(discount: 20))
+  id
+}
+
+test "each revision is listed with its figures, and the limit that it crosses" with test_tabs {
+  play(() => {
+    desk = open_desk()
+    tab = desk.ann.open_tab("/quotes/{haggled(desk)}")
+    expect tab.texts(css(".revision")) == [
+      "Revision 4 20% $9,600.00 Ready to send",
+      "Revision 3 5% $5,700.00 Under the minimum",
+      "Revision 2 They pushed 40% $10,800.00 Over the ceiling",
+      "Revision 1 10% $10,800.00 Sent",
+    ]
+    for i, width in ["40.0%", "10.0%", "80.0%", "20.0%"] {
+      expect tab.attribute(css(".revision:nth-child({i + 1}) .fill"), "width") == width
+      expect tab.attribute(css(".revision:nth-child({i + 1}) .tick"), "x") == "40.0%"
+    }
+  })
+}
+
+test "the activity says who did what, newest first" with test_tabs {
+  play(() => {
+    desk = open_desk()
+    tab = desk.ann.open_tab("/quotes/{haggled(desk)}")
+    tab.click("Activity")
+    expect tab.texts(css(".activity p")) == [
+      "ann saved revision 4.",
+      "ann saved revision 3.",
+      "mo declined the request.",
+      "Too deep",
+      "ann asked for a ceiling of 40% and a minimum of $9,500.00.",
+      "ann saved revision 2.",
+      "They pushed",
+      "ann sent revision 1.",
+      "mo granted a ceiling of 20% and a minimum of $9,000.00.",
+      "Hold firm",
+      "ann saved revision 1.",
+    ]
+  })
+}

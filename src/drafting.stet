@@ -1,11 +1,13 @@
 // Writing a quote, and revising it.
-import calls { Edit }
+import calls { Edit, Seen }
 import codec
 import server/backend { After, Tx, User }
 import ../share/offer { Line }
 import ../share/proposal { Choice, Proposal, proposal_for }
 import ./access { Opened }
 import ./changes
+import ./history
+import ./outcomes { Progress, open_as_seen }
 import ./quote { Note, Quote, Revision }
 import ./state { State }
 
@@ -63,6 +65,20 @@ export mutation revise(
   typed = change.over(proposal_for(opened.quote.offer))
   add_revision(edit db, edit tx, edit opened, typed, note)
   proposal_for(opened.quote.offer)
+}
+
+// Adds a revision like an earlier one. It's priced just as if it had been typed in again.
+export mutation restore(
+  user: User,
+  edit db: State,
+  edit tx: Tx,
+  seen: Seen<Progress>,
+  number: Int,
+) {
+  var opened = open_as_seen(db, user, seen)
+  earlier = history.offer_in(access.history(db, user, opened), number)
+  typed = Proposal { ..proposal_for(earlier), customer: opened.quote.offer.customer }
+  add_revision(edit db, edit tx, edit opened, typed, "Restored from revision {number}.")
 }
 
 // A revision is saved even if it crosses a limit. It just can't be sent.

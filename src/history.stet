@@ -48,6 +48,17 @@ fn deed_of(event: Event) -> Text {
   }
 }
 
+pub data Comparison { offer: Offer, previous: Offer?, was_sent: Bool }
+
+export query comparison(user: User, db: State, id: Text, number: Int) -> Comparison {
+  entries = access.history(db, user, access.open(db, user, id, :read))
+  Comparison {
+    offer: offer_in(entries, number),
+    previous: if number > 1 { offer_in(entries, number - 1) } else { none },
+    was_sent: entries.any(it => it.event == :sent(number)),
+  }
+}
+
 // What the customer is shown. It has nothing about limits, requests or notes.
 pub data CustomerCopy { reference: Text, salesperson: Text, offer: Offer, sent_at: Moment }
 

@@ -5,6 +5,7 @@ import ../share/limits { Limits }
 import ./approvals
 import ./desk { Desk, open_desk }
 import ./main { play }
+import ./drafting
 
 with scenarios
 
@@ -56,5 +57,32 @@ test "the activity says who did what, newest first" with test_tabs {
       "Hold firm",
       "ann saved revision 1.",
     ]
+  })
+}
+
+test "a revision shows what it changed" with test_tabs {
+  play(() => {
+    desk = open_desk()
+    tab = desk.mo.open_tab("/quotes/{haggled(desk)}")
+    tab.click("Revision 2")
+    expect tab.texts(css(".headline, .paying")) == ["40%", "$10,800.00 of $18,000.00"]
+    expect tab.texts(css(".changes del")) == ["20", "10"]
+    expect tab.texts(css(".changes ins")) == ["30", "40"]
+    expect not tab.is_visible("Restore as the latest")
+  })
+}
+
+test "restoring a revision adds a new one, which is held to the limits" with test_tabs {
+  play(() => {
+    desk = open_desk()
+    id = haggled(desk)
+    expect desk.mo.send(Server.drafting.restore(desk.progress(id), 2)) fails e
+      and e.kind is :forbidden
+    expect desk.ann.send(Server.drafting.restore(desk.progress(id), 9)) fails e
+      and e.kind is :not_found
+    tab = desk.ann.open_tab("/quotes/{id}/revisions/2")
+    tab.click("Restore as the latest")
+    expect tab.texts(css(".revision"))[0]
+      == "Revision 5 Restored from revision 2. 40% $10,800.00 Over the ceiling"
   })
 }

@@ -64,7 +64,7 @@ export mutation reopen(user: User, edit db: State, edit tx: Tx, seen: Seen<Progr
   changes.save(edit db, edit tx, opened, :reopened)
 }
 
-fn open_as_seen(db: State, user: User, seen: Seen<Progress>) -> Opened {
+pub fn open_as_seen(db: State, user: User, seen: Seen<Progress>) -> Opened {
   opened = access.open(db, user, seen.value.id, :work)
   seen.check_unchanged(progress_of(opened))
   opened

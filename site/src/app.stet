@@ -12,6 +12,7 @@ import ./quote_screen
 import ./quotes_screen
 import ./requests_screen
 import ./reset_screens
+import ./revision_screen
 import ./sign_in { SignInForm }
 
 // The page's settings, which an ordinary app leaves as they are.

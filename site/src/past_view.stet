@@ -14,7 +14,7 @@ table Tab   | label: Str {
   activity  | "Activity"
 }
 
-pub view PastView(past: Past, limits: Limits?) {
+pub view PastView(id: Str, past: Past, limits: Limits?) {
   var shown = Tab.revisions
 
   // The bars share a scale, so that they show how the haggling has gone.
@@ -37,7 +37,7 @@ pub view PastView(past: Past, limits: Limits?) {
       <ul class="list">
         if @shown is :revisions {
           for revision in past.revisions {
-            <RevisionRow revision={revision} limits={limits} largest={@largest}/>
+            <RevisionRow id={id} revision={revision} limits={limits} largest={@largest}/>
           }
         } else {
           for activity in past.activity { <ActivityRow activity={activity}/> }
@@ -47,12 +47,12 @@ pub view PastView(past: Past, limits: Limits?) {
   </div>
 }
 
-view RevisionRow(revision: PastRevision, limits: Limits?, largest: F64) {
+view RevisionRow(id: Str, revision: PastRevision, limits: Limits?, largest: F64) {
   live verdict = judge(revision.figures, limits)
 
   <li class="revision">
     <div>
-      <p><strong>"Revision {revision.number}"</strong></p>
+      <p><a href="/quotes/{id}/revisions/{revision.number}">"Revision {revision.number}"</a></p>
       if not revision.note.is_blank() { <p class="under">{revision.note}</p> }
     </div>
     <div>

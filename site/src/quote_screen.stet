@@ -42,7 +42,7 @@ view QuoteScreen(id: Text) at "/quotes/{id}" in Shell {
       <LinesTable deal={@quote.offer}/>
       <Sums deal={@quote.offer}/>
       for change in @quote.price_changes { <PriceNotice change={change}/> }
-      <PastView past={@past} limits={@quote.signature?.limits}/>
+      <PastView id={id} past={@past} limits={@quote.signature?.limits}/>
     </div>
   </div>
 }

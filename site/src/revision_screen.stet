@@ -1,0 +1,77 @@
+// One revision, what it changed, and the way to go back to it.
+import calls
+import router
+import extra/diff_view
+import extra/prose_diff { Paragraph, Span }
+import ../../share/money { dollars, percent }
+import ../../share/offer { Offer }
+import ../../share/pricing { figures_of }
+import ../../src/drafting
+import ../../src/history
+import ../../src/quotes
+import ./layout { Shell }
+import ./offer_view { LinesTable, Sums, concessions_text }
+import ./standing { Standing }
+
+view RevisionScreen(id: Text, number: Int) at "/quotes/{id}/revisions/{number}" in Shell {
+  live quote = await Server.quotes.one(id)
+  live shown = await Server.history.comparison(id, number)
+  live decision = calls.deciding_on(@quote.progress)
+  live can_restore =
+    @quote.may_work and @quote.stage is :draft | :sent and @shown.offer != @quote.offer
+
+  fn restore() {
+    await Server.drafting.restore(@decision.seen, number)
+    router.push("/quotes/{id}")
+  }
+
+  <title>"{@shown.offer.customer}, revision {number}"</title>
+  <header>
+    <hgroup>
+      <h1>"Revision {number} of {@quote.revision}"</h1>
+      <p><a href="/quotes/{id}">"Back to {@quote.offer.customer}"</a></p>
+    </hgroup>
+    <div class="row">
+      if @shown.was_sent {
+        <a class="button ghost" href="/quotes/{id}/copies/{number}">"Customer's copy"</a>
+      }
+      if @can_restore {
+        <button class="primary" on.click={await restore()}>"Restore as the latest"</button>
+      }
+    </div>
+  </header>
+  <div class="workspace">
+    <aside class="card">
+      <Standing
+        figures={figures_of(@shown.offer)}
+        limits={@quote.signature?.limits}
+        stage={if @shown.was_sent { :sent } else { :draft }}
+      />
+    </aside>
+    <div class="stack">
+      <LinesTable deal={@shown.offer}/>
+      <Sums deal={@shown.offer}/>
+      if @shown.previous is some(previous) {
+        <h2>"What changed since revision {number - 1}"</h2>
+        <diff_view.Prose
+          class="changes"
+          before={described(previous)}
+          after={described(@shown.offer)}
+          whole_text={true}
+        />
+      }
+    </div>
+  </div>
+}
+
+fn described(deal: Offer) -> List<Paragraph> {
+  var sentences: List<Text> = ["For {deal.customer}, over {deal.term.with_noun("month", "months")}"]
+  for line in deal.lines {
+    bought = "{line.quantity.with_commas()} at {dollars(line.listing.price)}"
+    sentences.push("{line.listing.name}: {bought}, {concessions_text(line) else "full price"}")
+  }
+
+  if deal.discount > 0 { sentences.push("Overall discount: {percent(deal.discount)}") }
+  if deal.credit > 0 { sentences.push("Credit: {dollars(deal.credit)}") }
+  sentences.map(text => Paragraph { spans: [Span { text }] })
+}

@@ -58,6 +58,24 @@ test "the editor shows the room that's left, and each limit as it's crossed" wit
   })
 }
 
+test "a quote at its ceiling is still ready after a split and a swap" with test_tabs {
+  play(() => {
+    desk = open_desk()
+    id = desk.begin(desk.deal(discount: 25, quantity: 21))
+    desk.grant(id, Limits { ceiling: 25, minimum: 9_450 })
+    tab = desk.ann.open_tab("/quotes/{id}/revise")
+    tab.click("Change line 1")
+    tab.click("Split in two")
+    tab.click("Change line 2")
+    tab.click("Swap discount for free months")
+    tab.click("Save revision")
+    expect tab.texts(css(".offer-lines td:not(:first-child)")) == [
+      "11", "$6,600.00", "25% off", "$4,950.00", "10", "$6,000.00", "3 months free", "$4,500.00",
+    ]
+    expect standing(tab) == ["Ready to send", "25%", "$9,450.00 of $12,600.00"]
+  })
+}
+
 test "a mistake hides the figures and is explained" with test_tabs {
   play(() => {
     desk = open_desk()

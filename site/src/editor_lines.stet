@@ -5,8 +5,9 @@ import widgets/menus { Menu, MenuItem }
 import ../../share/breakdown { line_amounts }
 import ../../share/listing { Listing }
 import ../../share/money { Usd, dollars }
-import ../../share/offer { Offer }
+import ../../share/offer { Offer, Term }
 import ../../share/proposal { Choice, Proposal, ProposedLine }
+import ../../share/rewrites
 
 // Lines that are added on two devices mustn't get the same id.
 pub fn new_line_id() -> Int { Random.below(1 << 50) }
@@ -15,18 +16,43 @@ pub fn new_line_id() -> Int { Random.below(1 << 50) }
 pub view LineFields(edit draft: Draft<Proposal>, choices: List<Choice>, deal: Offer?) {
   live amounts = deal.map(it => line_amounts(it)) else []
 
+  fn split(at: Int) {
+    whole = @draft.lines.get(at)?.value() else return
+    (first, second) = rewrites.halves(whole, new_line_id()) else return
+    @draft.lines[at].set(first)
+    @draft.lines.insert(at + 1, Draft.of(second))
+  }
+
   <ol class="lines">
     for i, line in @draft.lines {
+      listing = choices.first_where(it => it.id == line.product_id.text())?.listing
       <LineRow
         line={edit @draft.lines[i]}
         number={i + 1}
-        listing={choices.first_where(it => it.id == line.product_id.text())?.listing}
+        listing={listing}
         amount={@amounts.get(i)}
       >
+        if (line.value()?.quantity else 0) > 1 {
+          <MenuItem on.click={split(i)}>"Split in two"</MenuItem>
+        }
+        if listing?.billing == :monthly and @draft.term.value() is some(term) {
+          <SwapItems line={edit @draft.lines[i]} term={term}/>
+        }
         <MenuItem on.click={_ = @draft.lines.remove(i)}>"Remove"</MenuItem>
       </LineRow>
     }
   </ol>
+}
+
+view SwapItems(edit line: Draft<ProposedLine>, term: Term) {
+  typed = @line.value() else return
+
+  if rewrites.as_free_months(typed, term) is some(swapped) {
+    <MenuItem on.click={@line.set(swapped)}>"Swap discount for free months"</MenuItem>
+  }
+  if rewrites.as_discount(typed, term) is some(swapped) {
+    <MenuItem on.click={@line.set(swapped)}>"Swap free months for discount"</MenuItem>
+  }
 }
 
 // `children` has the items of the line's menu.

@@ -2,14 +2,14 @@
 import calls { Edit, Seen }
 import codec
 import server/backend { After, Tx, User }
-import ../share/offer { Line }
+import ../share/offer { Line, Offer }
 import ../share/proposal { Choice, Proposal, proposal_for }
 import ./access { Opened }
 import ./changes
 import ./history
 import ./outcomes { Progress, open_as_seen }
 import ./quote { Note, Quote, Revision }
-import ./state { State }
+import ./state { Product, State }
 
 // The products for a quote's next revision, or with no id, for a new quote.
 export query choices(user: User, db: State, id: Text?) -> List<Choice> {
@@ -90,14 +90,27 @@ fn add_revision(edit db: State, edit tx: Tx, edit opened: Opened, typed: Proposa
     fail calls.invalid("That's the same as revision {was.revision}.")
   }
 
-  if was.grant is not none and deal.customer != was.offer.customer {
-    fail calls.invalid(
-      "The limits were granted for {was.offer.customer}. Another customer needs a new quote.",
-      field: "customer",
-    )
-  }
+  if deal.customer != was.offer.customer { check_can_rename(db, was, deal) }
 
   number = was.revision + 1
   opened.quote = Quote { ..was, offer: deal, revision: number, stage: :draft }
   changes.save(edit db, edit tx, opened, :revised(Revision { number, offer: deal }), note: note)
+}
+
+// Limits and old prices are each a favor to one customer, so neither may pass to another.
+fn check_can_rename(db: State, was: Quote, deal: Offer) {
+  advice = "Another customer needs a new quote."
+  if was.grant is not none {
+    fail calls.invalid(
+      "The limits were granted for {was.offer.customer}. {advice}",
+      field: "customer",
+    )
+  }
+
+  if deal.lines.any(line => db.products.get(line.product_id) != Product { listing: line.listing }) {
+    fail calls.invalid(
+      "This quote has old prices, which were kept for {was.offer.customer}. {advice}",
+      field: "customer",
+    )
+  }
 }

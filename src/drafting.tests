@@ -52,6 +52,20 @@ test "a quote keeps its prices when the list changes, and a new quote gets the n
   })
 }
 
+test "an old price can't be passed on to another customer" {
+  play(() => {
+    desk = open_desk()
+    id = desk.begin(desk.deal())
+    _ = desk.mo.send(Server.prices.update(desk.seats, Edit.of(platform, Listing {
+      ..platform,
+      price: 60,
+    })))
+
+    expect desk.revise(id, desk.deal(customer: "Globex")) fails e
+      and e.message.contains("old prices, which were kept for Acme")
+  })
+}
+
 test "a retired product stays on its quotes, and can't go on others" {
   play(() => {
     desk = open_desk()

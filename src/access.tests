@@ -1,3 +1,4 @@
+import calls { Edit }
 import server/access_test { Customer }
 import server/scenarios { anonymous }
 import server/two_worlds
@@ -5,12 +6,13 @@ import ../share/limits { Limits }
 import ../share/pricing { platform }
 import ../share/proposal { Proposal }
 import ./account { joined, signed_in }
-import ./desk { Desk }
+import ./desk { Desk, open_desk }
 import ./main { play }
 import ./people { invited }
 import ./prices
 import ./approvals
 import ./outcomes
+import ./drafting
 
 // This fails if a salesperson can see or change what's another's, or use what's only for managers.
 // It finds each export by itself.
@@ -26,9 +28,25 @@ test "each route keeps users apart" with scenarios {
   ])
 }
 
-// The test above lets a `:shared` route send anything. This one plays a scene twice, changing only
-// a secret, and fails if any route then sends an outsider something different. Copy it for each
-// thing that your app hides, such as a private title or a bid.
+// These play a scene twice, changing only a secret, and fail if any route then sends an outsider
+// something different.
+test "a salesperson can't tell that another has a quote, a request or limits" with scenarios {
+  set_time_limit(5m)
+  two_worlds.run(play, worlds => {
+    (desk, bo) = (open_desk(), joined("bo"))
+    _ = worlds.secretly(owner: desk.ann, outsiders: [bo, anonymous()], () => {
+      id = desk.begin(desk.deal(discount: 10))
+      desk.grant(id, Limits { ceiling: 15, minimum: 0 })
+      desk.send(id)
+      desk.ann.post_call(Server.approvals.ask(id, Limits { ceiling: 25, minimum: 0 }, "Rival"))
+    })
+
+    // Bo quotes the same customer, which tells him nothing either.
+    own = bo.send(Server.drafting.create(desk.deal()))
+    _ = bo.send(Server.drafting.revise(own, Edit.of(desk.deal(), desk.deal(discount: 5)), ""))
+  })
+}
+
 test "only a manager can tell what a member's email address is" with scenarios {
   set_time_limit(5m)
   two_worlds.run(play, worlds => {
@@ -81,6 +99,7 @@ fn set_up_users(name: Str) -> Customer {
 fn haggle(desk: Desk, customer: Str) {
   id = desk.begin(Proposal { ..desk.deal(customer: customer), discount: 1, credit: 5 })
   desk.revise(id, Proposal { ..desk.deal(customer: customer), discount: 2, credit: 9 })
+  desk.ann.send(Server.drafting.restore(desk.progress(id), 1))
   desk.ann.send(Server.approvals.ask(id, Limits { ceiling: 15, minimum: 0 }, "For {customer}"))
 
   won = desk.begin(desk.deal(customer: customer))

@@ -85,3 +85,17 @@ test "a revision from a screen that's behind doesn't replace a newer one" {
     expect desk.ann.send(late) fails e and e.code == "changed_elsewhere"
   })
 }
+
+test "a revision is saved once and with its history, even if the server crashes" {
+  set_time_limit(3m)
+  play(() => {
+    desk = open_desk()
+    id = desk.begin(desk.deal())
+    revising = Server.drafting.revise(id, Edit.of(desk.deal(), desk.deal(discount: 5)), "")
+    same_call = desk.ann.with_header("idempotency-key", "second-revision")
+    _ = simulate(() => same_call.post_call(revising))
+    _ = same_call.send(revising)
+    expect desk.read(id).revision == 2
+    expect desk.ann.send(Server.history.past(id)).revisions.map(it => it.number) == [2, 1]
+  })
+}

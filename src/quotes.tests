@@ -2,6 +2,7 @@ import calls { Edit }
 import test_tabs { css }
 import server/scenarios { becomes_true }
 import ../share/pricing { platform }
+import ../share/proposal { Proposal, ProposedLine }
 import ./account { joined }
 import ./desk { open_desk }
 import ./main { play }
@@ -70,5 +71,20 @@ test "a link to someone else's quote leads nowhere" with test_tabs {
     desk = open_desk()
     tab = joined("bo").open_tab("/quotes/{desk.begin(desk.deal())}")
     expect tab.is_visible("You have no quote at this address.")
+  })
+}
+
+test "the page shows every line of the largest quote, and its total to the cent" with test_tabs {
+  play(() => {
+    desk = open_desk()
+    product_id =
+      desk.mo.send(Server.prices.add(Listing { name: "Moon", unit: "orbit", price: 1_000_000 }))
+    lines = List.filled_by(50, id => ProposedLine { id, product_id, quantity: 100_000 })
+    tab = desk.ann.open_tab(
+      "/quotes/{desk.begin(Proposal { customer: "Acme", term: 60, lines, credit: 0.01 })}"
+    )
+    expect tab.count(css(".offer-lines tbody tr")) == 50
+    expect tab.texts(css(".headline, .paying"))
+      == ["0.01%", "$299,999,999,999,999.99 of $300,000,000,000,000.00"]
   })
 }

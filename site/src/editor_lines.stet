@@ -16,8 +16,11 @@ pub fn new_line_id() -> Int { Random.below(1 << 50) }
 pub view LineFields(edit draft: Draft<Proposal>, choices: List<Choice>, deal: Offer?) {
   live amounts = deal.map(it => line_amounts(it)) else []
 
-  fn split(at: Int) {
-    whole = @draft.lines.get(at)?.value() else return
+  fn remove(id: Int?) { @draft.lines.retain(it => it.id.value() != id) }
+
+  fn split(id: Int?) {
+    at = @draft.lines.find_where(it => it.id.value() == id) else return
+    whole = @draft.lines[at].value() else return
     (first, second) = rewrites.halves(whole, new_line_id()) else return
     @draft.lines[at].set(first)
     @draft.lines.insert(at + 1, Draft.of(second))
@@ -33,12 +36,12 @@ pub view LineFields(edit draft: Draft<Proposal>, choices: List<Choice>, deal: Of
         amount={@amounts.get(i)}
       >
         if (line.value()?.quantity else 0) > 1 {
-          <MenuItem on.click={split(i)}>"Split in two"</MenuItem>
+          <MenuItem on.click={split(line.id.value())}>"Split in two"</MenuItem>
         }
         if listing?.billing == :monthly and @draft.term.value() is some(term) {
           <SwapItems line={edit @draft.lines[i]} term={term}/>
         }
-        <MenuItem on.click={_ = @draft.lines.remove(i)}>"Remove"</MenuItem>
+        <MenuItem on.click={remove(line.id.value())}>"Remove"</MenuItem>
       </LineRow>
     }
   </ol>

@@ -11,9 +11,10 @@
 .sign-in-again::backdrop { background: var(--background) }
 fieldset[name=code] { display: contents }
 
-.lobby { padding-top: 12vh; text-align: center }
-.lobby .card { text-align: start }
-.lobby .brand { display: flex; gap: .5rem; align-items: center; justify-content: center; font-size: 1.5rem; font-weight: 650; text-decoration: none }
+.lobby { display: grid; gap: 1.5rem; max-width: 26rem; margin-inline: auto; padding: 10vh 1rem }
+.masthead { display: grid; justify-items: center }
+.masthead svg { width: 3rem; height: 3rem; margin-bottom: .5rem; color: var(--primary-text) }
+.masthead strong { font-size: 1.75rem; letter-spacing: -.02em }
 .account { --gap: .5rem; color: inherit; text-decoration: none }
 .password { max-width: 26rem }
 .field-pair { display: grid; grid-template-columns: 1fr 1fr; gap: 1rem; align-items: start }
@@ -37,3 +38,4 @@ form:has(.workspace) { max-width: none; margin-top: 1.5rem }
 .stats { margin-bottom: 2rem }
 nav .badge { background: var(--primary); color: var(--primary-foreground) }
 @media (min-width: 48rem) { main tbody td { padding-block: .625rem } }
+@media (max-width: 30rem) { .stats dd:first-of-type { font-size: 1.375rem } }

@@ -91,7 +91,7 @@ view ProductPicker(choices: List<Choice>, on.pick: Choice) {
       }
     >
       view row(choice) {
-        <div>
+        <div class="choice">
           {choice.listing.name}
           <div class="under">"{dollars(choice.listing.price)} {choice.listing.basis()}"</div>
         </div>

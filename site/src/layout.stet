@@ -22,10 +22,15 @@ pub view Layout(children: view()) {
 
 // Goes around the screens that a visitor can reach.
 pub view Lobby(children: view()) in Layout {
-  <main class="flow narrow lobby">
-    <a class="brand" href="/"><Icon name={icons.badge_percent}/>"Discount Desk"</a>
-    children()
-  </main>
+  <main class="lobby"><Masthead/> children()</main>
+}
+
+pub view Masthead() {
+  <div class="masthead">
+    <Icon name={icons.badge_percent}/>
+    <strong>"Discount Desk"</strong>
+    <p class="muted">"One true discount, and room to bargain."</p>
+  </div>
 }
 
 // Goes around the screens that need an account.

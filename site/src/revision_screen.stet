@@ -71,7 +71,7 @@ fn described(deal: Offer) -> List<Paragraph> {
     sentences.push("{line.listing.name}: {bought}, {concessions_text(line) else "full price"}")
   }
 
-  if deal.discount > 0 { sentences.push("Overall discount: {percent(deal.discount)}") }
-  if deal.credit > 0 { sentences.push("Credit: {dollars(deal.credit)}") }
+  sentences.push("Overall discount: {percent(deal.discount)}")
+  sentences.push("Credit: {dollars(deal.credit)}")
   sentences.map(text => Paragraph { spans: [Span { text }] })
 }

@@ -4,8 +4,10 @@ import server/backend { Tx, User }
 import ../share/limits { Limits }
 import ./access { Opened }
 import ./changes
-import ./quote { Grant, Note, Request }
+import ./quote { Grant, Request }
 import ./state { State }
+
+pub type Note = quote.Note
 
 // What a manager's decision rests on. It's refused if any of this has changed since they looked.
 pub data Review { key id: Text, revision: Int, limits: Limits?, request: Request? }

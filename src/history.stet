@@ -13,8 +13,13 @@ pub data PastRevision { key number: Int, figures: Figures, was_sent: Bool, note:
 
 pub data Activity { key position: Int, author: Text, deed: Text, note: Text, at: Moment }
 
-// Each list has the newest first.
-pub data Past { revisions: List<PastRevision> = [], activity: List<Activity> = [] }
+// Each list has the newest first. `reply` is the latest answer from a manager, if it says more than
+// the limits do.
+pub data Past {
+  revisions: List<PastRevision> = [],
+  activity: List<Activity> = [],
+  reply: Activity? = none,
+}
 
 export query past(user: User, db: State, id: Text) -> Past {
   entries = access.history(db, user, access.open(db, user, id, :read))
@@ -30,6 +35,12 @@ export query past(user: User, db: State, id: Text) -> Past {
       (number, figures) = (revision.number, figures_of(revision.offer))
       found.revisions.push(PastRevision { number, figures, was_sent: sent.has(number), note })
     }
+  }
+
+  last_answer = entries.find_last_where(it => it.event is :granted(_) | :declined)
+  if last_answer is some(position)
+      and (entries[position].event is :declined or not entries[position].note.is_blank()) {
+    found.reply = found.activity.first_where(it => it.position == position)
   }
 
   found

@@ -40,14 +40,20 @@ test "a salesperson asks, and a manager grants a little less" with test_tabs {
   })
 }
 
-test "a manager declines, and nobody is left waiting" with test_tabs {
+test "a manager declines, and the salesperson sees why" with test_tabs {
   play(() => {
     desk = open_desk()
     id = desk.begin(desk.deal(discount: 10))
     desk.ann.send(Server.approvals.ask(id, room, ""))
     tab = desk.mo.open_tab("/quotes/{id}")
     tab.click("Decline")
+    tab.type("Note", "x".repeat(501))
     tab.click("Decline request")
+    expect tab.is_visible("Keep the note to 500 characters.")
+    tab.type("Note", "Try a longer term.")
+    tab.click("Decline request")
+    expect desk.ann.open_tab("/quotes/{id}").texts(css(".request p"))
+      == ["mo declined the request.", "Try a longer term."]
     tab.visit("/requests")
     expect tab.is_visible("Nobody is waiting for you.") and desk.read(id).signature is none
   })

@@ -5,14 +5,15 @@ import locale
 import ../../share/limits { Limits, judge, reasons }
 import ../../share/pricing { Figures, figures_of }
 import ../../share/status { status_of }
-import ../../src/approvals
+import ../../src/approvals { Note }
+import ../../src/history { Activity }
 import ../../src/quotes { QuoteDetails }
 import ./form_parts { Field, FormButtons, FormDialog, NoteField }
 import ./status_badge { StatusBadge }
 
 type Step = asking | granting | declining
 
-pub view LimitsPanel(quote: QuoteDetails) {
+pub view LimitsPanel(quote: QuoteDetails, reply: Activity?) {
   live decision = calls.deciding_on(quote.review)
   var step: Step? = none
 
@@ -26,6 +27,11 @@ pub view LimitsPanel(quote: QuoteDetails) {
       <p><strong>"Waiting for a manager"</strong></p>
       <p>"{quote.salesperson} asked for {request.limits.summary()}."</p>
       if not request.note.is_blank() { <p class="note">{request.note}</p> }
+    </div>
+  } else if reply is some(latest) {
+    <div class="request">
+      <p><strong>{latest.author}</strong>" {latest.deed}."</p>
+      if not latest.note.is_blank() { <p class="note">{latest.note}</p> }
     </div>
   }
   if quote.stage is :draft | :sent { <StepButtons quote={quote} on.choose={@step = value}/> }
@@ -80,12 +86,12 @@ table asking_label(is_waiting: Bool, has_limits: Bool) -> Str {
   false | false => "Ask a manager"
 }
 
-data Answer { limits: Limits, note: Text }
+data Answer { limits: Limits, note: Note }
 
 view LimitsDialog(title: Str, submit: Str, quote: QuoteDetails, on.save: Answer, on.close) {
   var draft = Draft<Limits>.blank().preset((edit new) => new.set(suggested_limits(quote)))
 
-  fn save(typed: Limits, note: Text) {
+  fn save(typed: Limits, note: Note) {
     await on.save(Answer { limits: typed, note })
     await on.close()
   }
@@ -133,8 +139,8 @@ view Outlook(revision: Int, figures: Figures, limits: Limits) {
   </div>
 }
 
-view DeclineDialog(on.save: Text, on.close) {
-  fn save(note: Text) {
+view DeclineDialog(on.save: Note, on.close) {
+  fn save(note: Note) {
     await on.save(note)
     await on.close()
   }

@@ -35,7 +35,7 @@ view QuoteScreen(id: Text) at "/quotes/{id}" in Shell {
           limits={@quote.signature?.limits}
           stage={@quote.stage}
         />
-        <LimitsPanel quote={@quote}/>
+        <LimitsPanel quote={@quote} reply={@past.reply}/>
       </div>
     </aside>
     <div class="stack">

@@ -42,6 +42,9 @@ pub fn total_before_credit(deal: Offer) -> Usd {
 }
 
 pub fn full_cents(line: Line, term: Term) -> Int {
+  spec bills = if line.listing.billing is :once { 1 } else { term }
+  claim result == line.listing.price.units * line.quantity * bills
+
   charge = line.listing.price.units * line.quantity
   if line.listing.billing is :monthly { charge * term } else { charge }
 }
@@ -53,6 +56,10 @@ pub fn free_cents(line: Line) -> Int {
 
 // What a line costs after its free months and its discount, in ten-thousandths of a cent.
 pub fn exact_value(line: Line, term: Term) -> Int {
+  spec paid_bills = if line.listing.billing is :once { 1 } else { term - line.free_months }
+  claim result
+    == line.listing.price.units * line.quantity * paid_bills * (10_000 - line.discount.units)
+
   (full_cents(line, term) - free_cents(line)) * (whole_share - line.discount.units)
 }
 

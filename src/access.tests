@@ -44,6 +44,9 @@ test "a salesperson can't tell that another has a quote, a request or limits" wi
     // Bo quotes the same customer, which tells him nothing either.
     own = bo.send(Server.drafting.create(desk.deal()))
     _ = bo.send(Server.drafting.revise(own, Edit.of(desk.deal(), desk.deal(quantity: 5)), ""))
+    bo.send(Server.drafting.restore(desk.progress(own), 1))
+    bo.send(Server.outcomes.lose(desk.progress(own)))
+    bo.send(Server.outcomes.reopen(desk.progress(own)))
     bo.send(Server.outcomes.send(desk.progress(own)))
     bo.send(Server.outcomes.win(desk.progress(own)))
   })

@@ -28,21 +28,15 @@ pub view LineFields(edit draft: Draft<Proposal>, choices: List<Choice>, deal: Of
 
   <ol class="lines">
     for i, line in @draft.lines {
-      listing = choices.first_where(it => it.id == line.product_id.text())?.listing
       <LineRow
         line={edit @draft.lines[i]}
         number={i + 1}
-        listing={listing}
+        listing={choices.first_where(it => it.id == line.product_id.text())?.listing}
+        term={@draft.term.value()}
         amount={@amounts.get(i)}
-      >
-        if (line.value()?.quantity else 0) > 1 {
-          <MenuItem on.click={split(line.id.value())}>"Split in two"</MenuItem>
-        }
-        if listing?.billing == :monthly and @draft.term.value() is some(term) {
-          <SwapItems line={edit @draft.lines[i]} term={term}/>
-        }
-        <MenuItem on.click={remove(line.id.value())}>"Remove"</MenuItem>
-      </LineRow>
+        on.split={split(line.id.value())}
+        on.remove={remove(line.id.value())}
+      />
     }
   </ol>
 }
@@ -58,13 +52,14 @@ view SwapItems(edit line: Draft<ProposedLine>, term: Term) {
   }
 }
 
-// `children` has the items of the line's menu.
 view LineRow(
   edit line: Draft<ProposedLine>,
   number: Int,
   listing: Listing?,
+  term: Term?,
   amount: Usd?,
-  children: view(),
+  on.split,
+  on.remove,
 ) {
   <li>
     <div class="product">
@@ -86,7 +81,9 @@ view LineRow(
     </p>
     <Menu class="ghost icon line-menu" aria-label="Change line {number}">
       view label() { <Icon name={icons.ellipsis}/> }
-      children()
+      if (@line.value()?.quantity else 0) > 1 { <MenuItem on.click={on.split()}>"Split in two"</MenuItem> }
+      if listing?.billing == :monthly and term is some(months) { <SwapItems line={edit @line} term={months}/> }
+      <MenuItem on.click={on.remove()}>"Remove"</MenuItem>
     </Menu>
   </li>
 }

@@ -69,6 +69,9 @@ test "a revision shows what it changed" with test_tabs {
     expect tab.texts(css(".changes del")) == ["20", "10"]
     expect tab.texts(css(".changes ins")) == ["30", "40"]
     expect not tab.is_visible("Restore as the latest")
+    tab.back()
+    tab.click("Revision 3")
+    expect tab.texts(css(".changes del")) == ["30", "40"]
   })
 }
 

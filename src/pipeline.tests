@@ -54,6 +54,8 @@ test "a manager sees everyone's quotes, and can search, filter, sort and page th
       "/?filter=salesperson:{desk.mo.send(Server.pipeline.overview()).salespeople[1].value}"
     )
     expect tab.texts(css("td strong")) == ["Bolt"]
+    tab.visit("/?sort=-total&page_size=1")
+    expect tab.texts(css("td strong")) == ["Lark"]
     tab.visit("/?search=swi")
     expect tab.texts(css("td strong")) == ["Swift"]
     tab.visit("/?sort=-discount&page_size=1&page=2")

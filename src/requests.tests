@@ -40,6 +40,18 @@ test "a salesperson asks, and a manager grants a little less" with test_tabs {
   })
 }
 
+test "asking for more room starts from the least change that's needed" with test_tabs {
+  play(() => {
+    desk = open_desk()
+    id = desk.begin(desk.deal(discount: 10, quantity: 10))
+    desk.grant(id, room)
+    tab = desk.ann.open_tab("/quotes/{id}")
+    tab.click("Ask for more room")
+    expect tab.value("Discount ceiling (%)") == "20.00"
+      and tab.value("Minimum total ($)") == "5400.00"
+  })
+}
+
 test "a manager declines, and the salesperson sees why" with test_tabs {
   play(() => {
     desk = open_desk()

@@ -52,3 +52,23 @@ The brief leaves these open. Each says what the app does today.
 - Amounts are in US dollars.
 - A total is rounded once, up to the next cent. The effective discount is shown rounded up to a
   hundredth of a percent, so one that looks within its ceiling is within it.
+- Concessions apply in this order: free months, a line's discount, the overall discount, the credit.
+- Only a monthly product can have free months, up to the term. A credit can't be more than what's
+  left to pay.
+- A quote has 1 to 50 lines and a term of 1 to 60 months. A quantity is at most 100,000, and a list
+  price is from $0.01 to $1,000,000.
+- The lines' amounts are rounded so that they add up, so two equal lines can differ by a cent.
+- The editor only offers to swap a discount and free months when they're worth exactly the same.
+- A revision that crosses a limit is saved, but can't be sent. One that changes nothing is refused.
+- Every revision is shown against the limits that the quote has now, and only the latest can be
+  sent. Restoring an earlier one makes a new revision, priced as if it were typed in again.
+- The app doesn't mail customers. Marking a revision as sent gives its copy, to print or save.
+- A quote has at most one request. It lasts through revisions, until it's answered or replaced or
+  the quote is closed. Meanwhile the old limits hold.
+- A manager can set limits without being asked, and can tighten them. A revision that has already
+  been sent can still be won.
+- A customer's name can be corrected until the quote has limits, or a product that has since changed
+  on the price list.
+- A closed quote can be reopened, with its limits. Quotes are never deleted.
+- Products have different names, and are retired and not deleted. A retired one stays on the quotes
+  that have it.

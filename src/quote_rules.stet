@@ -17,6 +17,12 @@ pub fn Change.is_owners_work(self, user_id: Str) -> Bool {
   @now.offer == was.offer and @now.revision == was.revision and @now.stage == was.stage
 }
 
+// A number stands for one offer, both on a customer's copy and in each check for a stale screen.
+pub fn Change.numbers_its_offer(self) -> Bool {
+  was = @was else return @now.revision == 1
+  i128(@now.revision) - was.revision == if @now.offer == was.offer { 0 } else { 1 }
+}
+
 pub fn Change.revision_keeps_limits(self) -> Bool {
   was = @was else return true
   @now.offer == was.offer or @now.grant == was.grant

@@ -85,6 +85,10 @@ pub State is saved_state.Stored {
     kept_signed = tx.keeps_rule("only a manager sets limits, and never their own", signed)
     proved require kept_signed
 
+    numbered = all_quote_changes(before, after, it => it.numbers_its_offer())
+    kept_numbered = tx.keeps_rule("only a changed offer gets a number, and it's the next", numbered)
+    proved require kept_numbered
+
     limits_last = all_quote_changes(before, after, it => it.revision_keeps_limits())
     kept_limits_last = tx.keeps_rule("revising a quote never changes its limits", limits_last)
     proved require kept_limits_last

@@ -2,6 +2,7 @@
 // would notice if a rule were weakened or removed. The same works for a rule that you add.
 
 import ../share/limits { Limits }
+import ../share/offer { Offer }
 import ../share/pricing { line_of, platform, year_of }
 import ../share/status { Stage }
 import ./quote { Grant }
@@ -35,6 +36,8 @@ const mos_grant = Grant {
 
 const granted = Quote { ..discounted, grant: mos_grant }
 const cheaper = year_of([line_of(platform, 10, discount: 21)])
+
+fn revised(was: Quote, offer: Offer) -> Quote { Quote { ..was, offer, revision: was.revision + 1 } }
 
 // A desk with one product, and one quote of Ann's.
 fn desk_with(anns: Quote) -> State {
@@ -83,7 +86,7 @@ test "a quote stays with whoever began it" {
 }
 
 test "only its salesperson works on a quote" {
-  changed = each(Quote { ..granted, offer: cheaper }, Quote { ..granted, stage: :sent })
+  changed = each(revised(granted, cheaper), Quote { ..granted, stage: :sent })
   expect stopped_by("ann", granted, changed) is none
   expect stopped_by("mo", granted, changed, role: manager)
     == "only its salesperson works on a quote"
@@ -101,6 +104,16 @@ test "only a manager sets limits, in their own name, and never on their own quot
     == rule
 }
 
+test "only a changed offer gets a number, and it's the next" {
+  rule = "only a changed offer gets a number, and it's the next"
+  fifth = Quote { ..granted, revision: 5 }
+  expect stopped_by("ann", fifth, Quote { ..fifth, offer: cheaper, revision: 6 }) is none
+  expect stopped_by("ann", fifth, Quote { ..fifth, offer: cheaper, revision: each(4, 5, 7) })
+    == rule
+  expect stopped_by("ann", fifth, Quote { ..fifth, revision: 6 }) == rule
+  expect not is_allowed("ann", desk => save(edit desk, "ann", fifth, id: "new"))
+}
+
 test "revising a quote never changes its limits" {
   change = Change { owner_id: "ann", was: granted, now: Quote { ..discounted, offer: cheaper } }
   expect not change.revision_keeps_limits()
@@ -109,9 +122,8 @@ test "revising a quote never changes its limits" {
 test "limits stay with their customer" {
   var moved = copy discounted.offer
   moved.customer = "Globex"
-  expect stopped_by("ann", discounted, Quote { ..discounted, offer: moved }) is none
-  expect stopped_by("ann", granted, Quote { ..granted, offer: moved })
-    == "limits stay with their customer"
+  expect stopped_by("ann", discounted, revised(discounted, moved)) is none
+  expect stopped_by("ann", granted, revised(granted, moved)) == "limits stay with their customer"
 }
 
 test "nothing goes out beyond its limits" {
@@ -119,19 +131,18 @@ test "nothing goes out beyond its limits" {
   sent = Quote { ..granted, stage: :sent }
   expect stopped_by("ann", sent, Quote { ..sent, stage: :won }) is none
   expect stopped_by("ann", discounted, Quote { ..discounted, stage: :sent }) == rule
-  expect stopped_by("ann", sent, Quote { ..sent, offer: cheaper }) == rule
+  expect stopped_by("ann", sent, revised(sent, cheaper)) == rule
   expect stopped_by("ann", granted, Quote { ..granted, stage: :won }) == rule
 }
 
 test "a closed quote isn't revised" {
   closed = Quote { ..granted, stage: each(Stage.won, Stage.lost) }
-  expect stopped_by("ann", closed, Quote { ..granted, offer: cheaper })
-    == "a closed quote isn't revised"
+  expect stopped_by("ann", closed, revised(granted, cheaper)) == "a closed quote isn't revised"
 }
 
 test "every price came from the price list" {
   underpriced = year_of([line_of(Listing { ..platform, price: 40 }, 10)])
-  expect stopped_by("ann", granted, Quote { ..granted, offer: underpriced })
+  expect stopped_by("ann", granted, revised(granted, underpriced))
     == "every price came from the price list"
 }
 

@@ -17,6 +17,13 @@ pub fn Change.is_owners_work(self, user_id: Str) -> Bool {
   @now.offer == was.offer and @now.revision == was.revision and @now.stage == was.stage
 }
 
+// A manager's answer takes a request away, but they can't put words in the salesperson's mouth.
+pub fn Change.request_is_owners(self, user_id: Str, role: Int) -> Bool {
+  user_id == @owner_id
+    or @now.request == @was?.request
+    or (@now.request is none and role >= Role.manager.rank())
+}
+
 // A number stands for one offer, both on a customer's copy and in each check for a stale screen.
 pub fn Change.numbers_its_offer(self) -> Bool {
   was = @was else return @now.revision == 1

@@ -85,6 +85,10 @@ pub State is saved_state.Stored {
     kept_signed = tx.keeps_rule("only a manager sets limits, and never their own", signed)
     proved require kept_signed
 
+    own_request = all_quote_changes(before, after, it => it.request_is_owners(tx.user_id, tx.role))
+    kept_own_request = tx.keeps_rule("its salesperson asks, and a manager answers", own_request)
+    proved require kept_own_request
+
     numbered = all_quote_changes(before, after, it => it.numbers_its_offer())
     kept_numbered = tx.keeps_rule("only a changed offer gets a number, and it's the next", numbered)
     proved require kept_numbered

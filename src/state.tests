@@ -5,7 +5,7 @@ import ../share/limits { Limits }
 import ../share/offer { Offer }
 import ../share/pricing { line_of, platform, year_of }
 import ../share/status { Stage }
-import ./quote { Grant }
+import ./quote { Grant, Request }
 
 const manager = Role.manager.rank()
 
@@ -35,6 +35,8 @@ const mos_grant = Grant {
 }
 
 const granted = Quote { ..discounted, grant: mos_grant }
+const anns_request = Request { limits: mos_grant.limits, note: "", at: Moment.epoch() }
+const asking = Quote { ..discounted, request: anns_request }
 const cheaper = year_of([line_of(platform, 10, discount: 21)])
 
 fn revised(was: Quote, offer: Offer) -> Quote { Quote { ..was, offer, revision: was.revision + 1 } }
@@ -102,6 +104,24 @@ test "only a manager sets limits, in their own name, and never on their own quot
   self_signed = Quote { ..discounted, grant: Grant { ..mos_grant, manager_id: "ann" } }
   expect stopped_by("ann", discounted, self_signed, role: each(0, manager, Role.admin.rank()))
     == rule
+}
+
+test "only its salesperson writes a quote's request" {
+  was = each(discounted, asking)
+  now = Quote {
+    ..was,
+    request: Request { ..anns_request, limits: Limits { ceiling: 90, minimum: 0 } },
+  }
+
+  expect stopped_by("ann", was, now) is none
+  expect stopped_by("bo", was, now, role: each(0, manager))
+    == "its salesperson asks, and a manager answers"
+}
+
+test "a manager can take a request away, and another salesperson can't" {
+  expect stopped_by("mo", asking, discounted, role: manager) is none
+  expect stopped_by("ann", asking, Quote { ..discounted, stage: :lost }) is none
+  expect stopped_by("bo", asking, discounted) == "its salesperson asks, and a manager answers"
 }
 
 test "only a changed offer gets a number, and it's the next" {

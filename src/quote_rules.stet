@@ -1,6 +1,6 @@
 // How a quote may change. `State.rules` holds every change to each of these.
 import ../share/offer { Line }
-import ./quote { Quote }
+import ./quote { Entry, Event, Grant, Quote, Request }
 import ./roles { Role }
 
 // `was` is none for a new quote.
@@ -57,4 +57,47 @@ pub fn Change.leaves_closed_offer(self) -> Bool {
 pub fn Change.had_price_of(self, line: Line) -> Bool {
   was = @was else return false
   was.offer.lines.any(it => it.product_id == line.product_id and it.listing == line.listing)
+}
+
+// The entry has to account for the whole change, so a quote is just what its history adds up to.
+pub fn Change.is_told_by(self, entry: Entry) -> Bool {
+  is_answer = entry.event is :granted(_) | :declined
+  if is_answer == (entry.author_id == @owner_id) { return false }
+  if @was is some(was) {
+    return can_happen(entry.event, was) and @now == replayed(entry, was)
+  }
+
+  entry.event is :revised(first)
+    and @now == Quote { offer: first.offer, revision: first.number, changed_at: entry.at }
+}
+
+fn can_happen(event: Event, was: Quote) -> Bool {
+  match event {
+    :revised(revision) => revision.number > was.revision
+    :asked(_) | :granted(_) | :lost => was.stage is :draft | :sent
+    :declined => was.request is not none
+    :sent(number) => was.stage is :draft and number == was.revision
+    :won(number) => was.stage is :sent and number == was.revision
+    :reopened => was.stage is :won | :lost
+  }
+}
+
+// The mutations mustn't call this, since it's what they're checked against.
+fn replayed(entry: Entry, was: Quote) -> Quote {
+  Entry { author_id, at, event, note } = entry
+  next = Quote { ..was, changed_at: at }
+  match event {
+    :revised(it) => Quote { ..next, offer: it.offer, revision: it.number, stage: :draft }
+    :asked(limits) => Quote { ..next, request: Request { limits, note, at } }
+    :granted(limits) => Quote {
+      ..next,
+      grant: Grant { limits, manager_id: author_id, at },
+      request: none,
+    }
+    :declined => Quote { ..next, request: none }
+    :sent(_) => Quote { ..next, stage: :sent }
+    :won(_) => Quote { ..next, stage: :won, request: none }
+    :lost => Quote { ..next, stage: :lost, request: none }
+    :reopened => Quote { ..next, stage: if was.stage is :won { :sent } else { :draft } }
+  }
 }

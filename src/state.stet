@@ -115,27 +115,48 @@ pub State is saved_state.Stored {
 
     recorded = quotes.all_changes(
       before.quotes,
-      (id, _, _) => history.count_under(id) > before.history.count_under(id),
+      (id, _, _) => history.count_under(id) == before.history.count_under(id) + 1,
     )
-    kept_recorded = tx.keeps_rule("every change to a quote is in its history", recorded)
+    kept_recorded = tx.keeps_rule("every change to a quote is in its history once", recorded)
     proved require kept_recorded
 
     truthful = history.all_changes(
       before.history,
       (_, was, now) => was is none
         and now is some(entry)
-        and contents(entry).author_id == tx.user_id,
+        and contents(entry).author_id == tx.user_id
+        and contents(entry).at == tx.now,
     )
     kept_truthful = tx.keeps_rule("the history is never rewritten or forged", truthful)
     proved require kept_truthful
+
+    own_entries = history.all_changes(
+      before.history,
+      (key, _, now) => now is none or now?.owner == quotes.get(key.0)?.owner,
+    )
+    kept_own_entries = tx.keeps_rule("an entry belongs to its quote's salesperson", own_entries)
+    proved require kept_own_entries
+
+    told = history.all_changes(before.history, (key, _, now) => {
+      entry = now else return true
+      row = quotes.get(key.0) else return false
+      change_between(before.quotes.get(key.0), row).is_told_by(contents(entry))
+    })
+
+    kept_told = tx.keeps_rule("an entry tells the change that was made", told)
+    proved require kept_told
   }
 }
 
 fn all_quote_changes(before: State, after: State, is_allowed: fn(Change) -> Bool) -> Bool {
   after.quotes.all_changes(before.quotes, (_, was, now) => {
     row = now else return true
-    is_allowed(Change { owner_id: row.owner, was: was.map(it => contents(it)), now: contents(row) })
+    is_allowed(change_between(was, row))
   })
+}
+
+fn change_between(was: Private<Quote>?, now: Private<Quote>) -> Change {
+  Change { owner_id: now.owner, was: was.map(it => contents(it)), now: contents(now) }
 }
 
 fn State.has_prices_for(self, change: Change) -> Bool {

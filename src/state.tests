@@ -5,16 +5,20 @@ import ../share/limits { Limits }
 import ../share/offer { Offer }
 import ../share/pricing { line_of, platform, year_of }
 import ../share/status { Stage }
-import ./quote { Grant, Request }
+import ./quote { Event, Grant, Request, Revision }
 
 const manager = Role.manager.rank()
 
-// Returns whether the rules let `user_id` make this edit, starting from `desk_with(discounted)`.
 fn is_allowed(user_id: Str, role: Int = 0, make_edit: fn(edit State)) -> Bool {
+  rule_against(user_id, role, make_edit) is none
+}
+
+// Returns the rule that stops `user_id` from making this edit to `desk_with(discounted)`.
+fn rule_against(user_id: Str, role: Int = 0, make_edit: fn(edit State)) -> Text? {
   before = desk_with(discounted)
   var after = copy before
   make_edit(edit after)
-  broken_rule(before, after, user_id, role) is none
+  broken_rule(before, after, user_id, role)
 }
 
 fn broken_rule(before: State, after: State, user_id: Str, role: Int) -> Text? {
@@ -38,8 +42,13 @@ const granted = Quote { ..discounted, grant: mos_grant }
 const anns_request = Request { limits: mos_grant.limits, note: "", at: Moment.epoch() }
 const asking = Quote { ..discounted, request: anns_request }
 const cheaper = year_of([line_of(platform, 10, discount: 21)])
+const sent = Quote { ..granted, stage: :sent }
 
 fn revised(was: Quote, offer: Offer) -> Quote { Quote { ..was, offer, revision: was.revision + 1 } }
+
+fn revision_of(saved: Quote) -> Event {
+  :revised(Revision { number: saved.revision, offer: saved.offer })
+}
 
 // A desk with one product, and one quote of Ann's.
 fn desk_with(anns: Quote) -> State {
@@ -49,17 +58,29 @@ fn desk_with(anns: Quote) -> State {
   desk
 }
 
-fn save(edit desk: State, author_id: Str, saved: Quote, id: Str = "q", owner_id: Str = "ann") {
-  entry = Entry { author_id, at: Moment.epoch(), event: :reopened, note: "" }
+// The change is recorded as a revision, unless there's an `event`.
+fn save(
+  edit desk: State,
+  author_id: Str,
+  saved: Quote,
+  event: Event? = none,
+  id: Str = "q",
+  owner_id: Str = "ann",
+) {
   desk.quotes.put(id, Private(owner_id, saved))
+  record(edit desk, author_id, event else revision_of(saved), id: id, owner_id: owner_id)
+}
+
+fn record(edit desk: State, author_id: Str, event: Event, id: Str = "q", owner_id: Str = "ann") {
+  entry = Entry { author_id, at: Moment.epoch(), event, note: "" }
   desk.history.insert((id, "{desk.history.size()}"), Private(owner_id, entry))
 }
 
 // Returns the rule that stops `user_id` from changing Ann's quote in this way.
-fn stopped_by(user_id: Str, was: Quote, now: Quote, role: Int = 0) -> Text? {
+fn stopped_by(user_id: Str, was: Quote, now: Quote, event: Event? = none, role: Int = 0) -> Text? {
   before = desk_with(was)
   var after = copy before
-  save(edit after, user_id, now)
+  save(edit after, user_id, now, event)
   broken_rule(before, after, user_id, role)
 }
 
@@ -79,59 +100,61 @@ test "only a manager changes the price list" {
 
 test "a quote stays with whoever began it" {
   expect is_allowed("bo", desk => save(edit desk, "bo", discounted, id: "new", owner_id: "bo"))
-  expect not is_allowed("bo", desk => save(edit desk, "bo", discounted, id: "new"))
-  expect not is_allowed("bo", desk => save(edit desk, "bo", discounted, owner_id: "bo"))
-  expect not is_allowed("ann", desk => {
+  expect rule_against("bo", desk => save(edit desk, "bo", discounted, id: "new"))
+    == "only its salesperson works on a quote"
+
+  rule = "a quote stays with whoever began it"
+  expect rule_against("bo", desk => save(edit desk, "bo", discounted, owner_id: "bo")) == rule
+  expect rule == rule_against("ann", desk => {
     save(edit desk, "ann", discounted)
     desk.quotes.remove("q")
   })
 }
 
 test "only its salesperson works on a quote" {
-  changed = each(revised(granted, cheaper), Quote { ..granted, stage: :sent })
-  expect stopped_by("ann", granted, changed) is none
-  expect stopped_by("mo", granted, changed, role: manager)
-    == "only its salesperson works on a quote"
+  rule = "only its salesperson works on a quote"
+  expect stopped_by("ann", granted, revised(granted, cheaper)) is none
+  expect stopped_by("mo", granted, revised(granted, cheaper), role: manager) == rule
+  expect stopped_by("ann", granted, sent, :sent(1)) is none
+  expect stopped_by("mo", granted, sent, :sent(1), role: manager) == rule
 }
 
 test "only a manager sets limits, in their own name, and never on their own quote" {
   rule = "only a manager sets limits, and never their own"
-  expect stopped_by("mo", discounted, granted, role: manager) is none
-  expect stopped_by("mo", discounted, granted) == rule
-  expect stopped_by("max", discounted, granted, role: manager) == rule
+  granting = Event.granted(mos_grant.limits)
+  expect stopped_by("mo", discounted, granted, granting, role: manager) is none
+  expect stopped_by("mo", discounted, granted, granting) == rule
+  expect stopped_by("max", discounted, granted, granting, role: manager) == rule
   expect stopped_by("ann", granted, discounted) == rule
 
   self_signed = Quote { ..discounted, grant: Grant { ..mos_grant, manager_id: "ann" } }
-  expect stopped_by("ann", discounted, self_signed, role: each(0, manager, Role.admin.rank()))
-    == rule
+  role = each(0, manager, Role.admin.rank())
+  expect stopped_by("ann", discounted, self_signed, granting, role: role) == rule
 }
 
 test "only its salesperson writes a quote's request" {
-  was = each(discounted, asking)
-  now = Quote {
-    ..was,
-    request: Request { ..anns_request, limits: Limits { ceiling: 90, minimum: 0 } },
-  }
-
-  expect stopped_by("ann", was, now) is none
-  expect stopped_by("bo", was, now, role: each(0, manager))
+  (was, limits) = (each(discounted, asking), Limits { ceiling: 90, minimum: 0 })
+  now = Quote { ..was, request: Request { ..anns_request, limits } }
+  expect stopped_by("ann", was, now, :asked(limits)) is none
+  expect stopped_by("bo", was, now, :asked(limits), role: each(0, manager))
     == "its salesperson asks, and a manager answers"
 }
 
 test "a manager can take a request away, and another salesperson can't" {
-  expect stopped_by("mo", asking, discounted, role: manager) is none
-  expect stopped_by("ann", asking, Quote { ..discounted, stage: :lost }) is none
-  expect stopped_by("bo", asking, discounted) == "its salesperson asks, and a manager answers"
+  expect stopped_by("mo", asking, discounted, :declined, role: manager) is none
+  expect stopped_by("ann", asking, Quote { ..discounted, stage: :lost }, :lost) is none
+  expect stopped_by("bo", asking, discounted, :declined)
+    == "its salesperson asks, and a manager answers"
 }
 
 test "only a changed offer gets a number, and it's the next" {
   rule = "only a changed offer gets a number, and it's the next"
-  fifth = Quote { ..granted, revision: 5 }
+  fifth = Quote { ..discounted, revision: 5 }
   expect stopped_by("ann", fifth, Quote { ..fifth, offer: cheaper, revision: 6 }) is none
   expect stopped_by("ann", fifth, Quote { ..fifth, offer: cheaper, revision: each(4, 5, 7) })
     == rule
   expect stopped_by("ann", fifth, Quote { ..fifth, revision: 6 }) == rule
-  expect not is_allowed("ann", desk => save(edit desk, "ann", fifth, id: "new"))
+  expect rule_against("ann", desk => save(edit desk, "ann", fifth, id: "new")) == rule
 }
 
 test "revising a quote never changes its limits" {
@@ -148,11 +171,10 @@ test "limits stay with their customer" {
 
 test "nothing goes out beyond its limits" {
   rule = "nothing goes out beyond its limits"
-  sent = Quote { ..granted, stage: :sent }
-  expect stopped_by("ann", sent, Quote { ..sent, stage: :won }) is none
-  expect stopped_by("ann", discounted, Quote { ..discounted, stage: :sent }) == rule
+  expect stopped_by("ann", sent, Quote { ..sent, stage: :won }, :won(1)) is none
+  expect stopped_by("ann", discounted, Quote { ..discounted, stage: :sent }, :sent(1)) == rule
   expect stopped_by("ann", sent, revised(sent, cheaper)) == rule
-  expect stopped_by("ann", granted, Quote { ..granted, stage: :won }) == rule
+  expect stopped_by("ann", granted, Quote { ..granted, stage: :won }, :won(1)) == rule
 }
 
 test "a closed quote isn't revised" {
@@ -166,9 +188,78 @@ test "every price came from the price list" {
     == "every price came from the price list"
 }
 
-test "every change is in the history, which is never rewritten or forged" {
-  lost = Quote { ..discounted, stage: :lost }
-  expect not is_allowed("ann", desk => desk.quotes.put("q", Private("ann", lost)))
-  expect not is_allowed("ann", desk => save(edit desk, "mo", lost))
-  expect not is_allowed("ann", desk => desk.history.remove(("q", "0")))
+test "every change is in the history once" {
+  (rule, lost) =
+    ("every change to a quote is in its history once", Quote { ..discounted, stage: :lost })
+  expect rule_against("ann", desk => desk.quotes.put("q", Private("ann", lost))) == rule
+  expect rule == rule_against("ann", desk => {
+    save(edit desk, "ann", lost, :lost)
+    record(edit desk, "ann", :lost)
+  })
+}
+
+test "the history is never rewritten or forged" {
+  (rule, lost) = ("the history is never rewritten or forged", Quote { ..discounted, stage: :lost })
+  expect rule_against("ann", desk => save(edit desk, "mo", lost, :lost)) == rule
+  expect rule_against("ann", desk => desk.history.remove(("q", "0"))) == rule
+
+  entry = Entry { author_id: "ann", at: Moment.epoch(), event: :lost, note: "" }
+  expect rule_against("ann", desk => desk.history.put(("q", "0"), Private("ann", entry))) == rule
+
+  postdated = Entry { ..entry, at: Moment.epoch() + 1h }
+  expect rule == rule_against("ann", desk => {
+    desk.quotes.put("q", Private("ann", Quote { ..lost, changed_at: postdated.at }))
+    desk.history.insert(("q", "1"), Private("ann", postdated))
+  })
+}
+
+test "an entry belongs to its quote's salesperson" {
+  rule = "an entry belongs to its quote's salesperson"
+  expect rule_against("ann", desk => record(edit desk, "ann", :lost, id: "no such quote")) == rule
+  expect rule == rule_against("mo", manager, desk => {
+    desk.quotes.put("q", Private("ann", granted))
+    record(edit desk, "mo", :granted(mos_grant.limits), owner_id: "mo")
+  })
+}
+
+const tells_the_change = "an entry tells the change that was made"
+
+test "each change can be recorded as itself, and as nothing else" {
+  was = Quote { ..granted, request: anns_request }
+  (limits, next) = (Limits { ceiling: 30, minimum: 0 }, revised(was, cheaper))
+  changes: List<(Text, Quote, Quote, Event)> = [
+    ("ann", was, next, revision_of(next)),
+    ("ann", was, Quote { ..was, request: Request { ..anns_request, limits } }, :asked(limits)),
+    ("ann", granted, was, :asked(anns_request.limits)),
+    ("mo", was, Quote { ..granted, grant: Grant { ..mos_grant, limits } }, :granted(limits)),
+    ("mo", asking, granted, :granted(mos_grant.limits)),
+    ("mo", asking, discounted, :declined),
+    ("ann", granted, sent, :sent(1)),
+    ("ann", sent, Quote { ..sent, stage: :won }, :won(1)),
+    ("ann", was, Quote { ..granted, stage: :lost }, :lost),
+    ("ann", Quote { ..sent, stage: :won }, sent, :reopened),
+  ]
+
+  for (user_id, from, to, truth) in changes {
+    for (_, _, _, told) in changes {
+      rule = stopped_by(user_id, from, to, told, role: manager)
+      expect if told == truth { rule is none } else { rule == tells_the_change }
+    }
+  }
+}
+
+test "an entry can't name another offer or another revision" {
+  second = revised(granted, cheaper)
+  other = each(Quote { ..second, revision: 1 }, Quote { ..second, offer: granted.offer })
+  expect stopped_by("ann", granted, second, revision_of(other)) == tells_the_change
+  expect stopped_by("ann", granted, sent, :sent(2)) == tells_the_change
+  expect stopped_by("ann", sent, Quote { ..sent, stage: :won }, :won(2)) == tells_the_change
+}
+
+test "an entry can't be added if nothing has happened" {
+  event = each(Event.sent(1), Event.declined, Event.reopened, revision_of(discounted))
+  user_id = each("ann", "mo")
+  expect rule_against(user_id, manager, desk => record(edit desk, user_id, event))
+    == tells_the_change
+  expect stopped_by("bo", asking, asking, :asked(anns_request.limits)) == tells_the_change
 }

@@ -75,6 +75,8 @@ pub fn quotes_to_answer(db: State, user: User) -> List<Opened> {
 
 // The oldest entry comes first.
 pub fn history(db: State, user: User, opened: Opened) -> List<Entry> {
+  claim every entry in result { db.records(opened.id, entry.event) }
+
   var entries = List<Entry>()
   for row in db.history.all().under(opened.id).values() {
     if look_inside(user, row) is some(entry) { entries.push(entry) }

@@ -5,7 +5,7 @@ import ../share/offer { Offer }
 import ../share/pricing { Figures, figures_of }
 import ./access
 import ./account
-import ./quote { Entry, Event }
+import ./quote { Entry, Event, Revision }
 import ./quotes { reference_for }
 import ./state { State }
 
@@ -75,6 +75,8 @@ pub data CustomerCopy { reference: Text, salesperson: Text, offer: Offer, sent_a
 
 // Only a revision that was sent has a copy, so there's never one of a deal that crossed a limit.
 export query customer_copy(user: User, db: State, id: Text, number: Int) -> CustomerCopy {
+  claim if succeeds { db.has_copy(id, Revision { number, offer: result.offer }) }
+
   opened = access.open(db, user, id, :read)
   entries = access.history(db, user, opened)
   sending = entries.last_where(it => it.event == :sent(number))
@@ -89,6 +91,10 @@ export query customer_copy(user: User, db: State, id: Text, number: Int) -> Cust
 }
 
 pub fn offer_in(entries: [Entry], number: Int) -> Offer {
+  claim if succeeds {
+    entries.any(it => it.event == :revised(Revision { number, offer: result }))
+  }
+
   for entry in entries {
     if entry.event is :revised(revision) and revision.number == number { return revision.offer }
   }

@@ -1,11 +1,13 @@
 // What the server saves, and the rules that it follows. Rows are held in memory, and each change is
 // synced to a log on disk before the reply is sent.
+part copy_rules
+
 import server/members
 import server/private_rows { Private }
 import server/saved_state
 import server/store
 import ../share/listing { Listing }
-import ./quote { Entry, Quote }
+import ./quote { Entry, Event, Quote, Revision }
 import ./quote_rules { Change }
 import ./roles { Role }
 
@@ -145,6 +147,20 @@ pub State is saved_state.Stored {
 
     kept_told = tx.keeps_rule("an entry tells the change that was made", told)
     proved require kept_told
+
+    if not tx.skips_proof {
+      proved require if before.history_fits_quotes() { new_copies_are_ready(before, after) }
+    }
+  }
+
+  // The proof about copies rests on this, so a start tests the rows that another release saved.
+  fn invariants(before: State, after: State, edit checks: saved_state.Checks) {
+    // Only a start needs the walk, since each change is proved to keep this true.
+    fits = before.history.size() > 0 or after.all_entries_fit()
+    checks.guard_rule("a history is never ahead of its quote", fits)
+    proved require if before.history_fits_quotes() and fits and checks.have_passed() {
+      after.history_fits_quotes()
+    }
   }
 }
 

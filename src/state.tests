@@ -263,3 +263,17 @@ test "an entry can't be added if nothing has happened" {
     == tells_the_change
   expect stopped_by("bo", asking, asking, :asked(anns_request.limits)) == tells_the_change
 }
+
+test "a start would notice a history that doesn't fit its quote" {
+  var desk = desk_with(discounted)
+  expect desk.all_entries_fit()
+  (id, event) = each(
+    ("q", Event.sent(2)),
+    ("q", revision_of(revised(discounted, cheaper))),
+    ("q", revision_of(Quote { ..discounted, offer: cheaper })),
+    ("no such quote", Event.lost),
+  )
+
+  record(edit desk, "ann", event, id: id)
+  expect not desk.all_entries_fit()
+}

@@ -1,0 +1,59 @@
+// What `State.rules` proves about the customer's copies, which are made from the history.
+part of state
+
+// A change can only bring about a copy of the offer that its quote had, and only if that was ready.
+spec fn new_copies_are_ready(before: State, after: State) -> Bool {
+  every id: Text, copied: Revision {
+    if after.has_copy(id, copied) and not before.has_copy(id, copied) {
+      before.quote_at(id) is some(saved)
+        and saved.revision == copied.number
+        and saved.offer == copied.offer
+        and saved.verdict() is :ready
+    }
+  }
+}
+
+pub spec fn State.has_copy(self, id: Text, copied: Revision) -> Bool {
+  @records(id, :revised(copied)) and @records(id, :sent(copied.number))
+}
+
+pub spec fn State.records(self, id: Text, event: Event) -> Bool {
+  any key: (Text, Text) { key.0 == id and @entry_at(key)?.event == event }
+}
+
+pub spec fn State.history_fits_quotes(self) -> Bool {
+  every key: (Text, Text) {
+    if @entry_at(key) is some(entry) {
+      @quote_at(key.0) is some(saved) and fits_quote(entry.event, saved)
+    }
+  }
+}
+
+pub proof fn a_new_desks_history_fits() { claim State {}.history_fits_quotes() }
+
+fn State.all_entries_fit(self) -> Bool {
+  claim result == @history_fits_quotes()
+
+  @history.all().keys().all(key => {
+    entry = @history.get(key) else return true
+    @quotes.get(key.0) is some(row) and fits_quote(contents(entry).event, contents(row))
+  })
+}
+
+// An entry names no revision that's yet to come, and agrees with the quote about the latest.
+fn fits_quote(event: Event, saved: Quote) -> Bool {
+  match event {
+    :revised(it) =>
+      it.number < saved.revision or (it.number == saved.revision and it.offer == saved.offer)
+    :sent(number) => number <= saved.revision
+    else => true
+  }
+}
+
+pub spec fn State.quote_at(self, id: Text) -> Quote? {
+  if @quotes.row(id) is some(row) { contents(row) } else { none }
+}
+
+pub spec fn State.entry_at(self, key: (Text, Text)) -> Entry? {
+  if @history.row(key) is some(row) { contents(row) } else { none }
+}

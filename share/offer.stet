@@ -31,3 +31,8 @@ pub data Offer {
   discount: Percent = 0,
   credit: Amount = 0,
 } where 1 <= lines.size <= max_lines and lines.all(line => line.free_months <= term)
+
+// Whether each product that's in both has the same price throughout.
+pub fn prices_agree(some_lines: [Line], other_lines: [Line]) -> Bool {
+  some_lines.all(a => other_lines.all(b => a.product_id != b.product_id or a.listing == b.listing))
+}

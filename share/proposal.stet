@@ -25,6 +25,30 @@ pub data Proposal {
 // A product that a quote may use, at the price that it has on that quote.
 pub data Choice { key id: Text, listing: Listing }
 
+pub spec fn price_in(choices: [Choice], product_id: Text) -> Listing? {
+  choices.first_where(it => it.id == product_id)?.listing
+}
+
+// Whether the offer has just what was typed, with a blank field as zero.
+pub spec fn Proposal.describes(self, deal: Offer) -> Bool {
+  opaque
+
+  deal.customer == @customer
+    and deal.term == @term
+    and deal.discount == (@discount else 0)
+    and deal.credit == (@credit else 0)
+    and deal.lines.size == @lines.size
+    and every i in 0..@lines.size { @lines[i].describes(deal.lines[i]) }
+}
+
+pub spec fn ProposedLine.describes(self, line: Line) -> Bool {
+  line.id == @id
+    and line.product_id == @product_id
+    and line.quantity == @quantity
+    and line.discount == (@discount else 0)
+    and line.free_months == (@free_months else 0)
+}
+
 // Puts prices on a proposal, or fails with what's wrong with it.
 pub fn Proposal.priced(self, choices: [Choice]) -> Offer {
   claim if succeeds {
@@ -33,6 +57,11 @@ pub fn Proposal.priced(self, choices: [Choice]) -> Offer {
         choice.id == line.product_id and choice.listing == line.listing
       }
     }
+  }
+
+  claim if succeeds {
+    @describes(result)
+      and every line in result.lines { price_in(choices, line.product_id) == line.listing }
   }
 
   if @lines.is_empty() { fail calls.invalid("Add at least one product.") }
@@ -95,6 +124,8 @@ fn ProposedLine.priced(self, choices: [Choice], term: Term, position: Int) -> Li
 
 // What someone would type to make this offer.
 pub fn proposal_for(deal: Offer) -> Proposal {
+  claim result.describes(deal)
+
   Proposal {
     customer: deal.customer,
     term: deal.term,

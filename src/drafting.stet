@@ -2,8 +2,9 @@
 import calls { Edit, Seen }
 import codec
 import server/backend { After, Tx, User }
-import ../share/offer { Line, Offer }
-import ../share/proposal { Choice, Proposal, proposal_for }
+import ../share/listing { Listing }
+import ../share/offer { Line, Offer, prices_agree }
+import ../share/proposal { Choice, Proposal, price_in, proposal_for }
 import ./access { Opened }
 import ./changes
 import ./history
@@ -18,11 +19,19 @@ export query choices(user: User, db: State, id: Text?) -> List<Choice> {
 }
 
 // A product that's already on one of the lines keeps its price, even if it has been retired.
+spec fn price_after(db: State, lines: [Line], product_id: Text) -> Listing? {
+  product = db.products.row(product_id) else return none
+  if lines.first_where(it => it.product_id == product_id) is some(line) { return line.listing }
+  if product.is_retired { none } else { product.listing }
+}
+
 fn choices_after(db: State, lines: [Line]) -> List<Choice> {
   claim every choice in result {
     db.products.row(choice.id)?.listing == choice.listing
       or lines.any(it => it.product_id == choice.id and it.listing == choice.listing)
   }
+
+  claim every id: Text { price_in(result, id) == price_after(db, lines, id) }
 
   var found = List<Choice>()
   for id in db.products.all().keys() {
@@ -36,6 +45,19 @@ fn choices_after(db: State, lines: [Line]) -> List<Choice> {
   found
 }
 
+// Prices what was typed, for a quote that has had these lines.
+fn offer_after(db: State, lines: [Line], typed: Proposal) -> Offer {
+  claim if succeeds { typed.describes(result) }
+  claim if succeeds {
+    every line in result.lines { price_after(db, lines, line.product_id) == line.listing }
+  }
+
+  claim if succeeds { prices_agree(result.lines, result.lines) }
+  claim if succeeds and prices_agree(lines, lines) { prices_agree(lines, result.lines) }
+
+  typed.priced(choices_after(db, lines))
+}
+
 // The id is random, since one from `tx.new_id` would hint at how many quotes other people have.
 export mutation create(_: User, proposal: Proposal) -> After<NewQuote, Text> {
   After(NewQuote { id: codec.hex(Random.bytes(10)), proposal })
@@ -46,7 +68,7 @@ data NewQuote { id: Text, proposal: Proposal }
 NewQuote is backend.Change {
   fn save(self, user: User, edit db: State, edit tx: Tx) -> Text {
     if db.quotes.has(@id) { fail calls.invalid("That wasn't saved. Please try again.") }
-    first = Quote { offer: @proposal.priced(choices_after(db, [])), changed_at: tx.now }
+    first = Quote { offer: offer_after(db, [], @proposal), changed_at: tx.now }
     opened = Opened { id: @id, owner_id: user.id, quote: first }
     changes.save(edit db, edit tx, opened, :revised(Revision { number: 1, offer: first.offer }))
     @id
@@ -85,7 +107,7 @@ export mutation restore(
 fn add_revision(edit db: State, edit tx: Tx, edit opened: Opened, typed: Proposal, note: Note) {
   changes.check_not_closed(opened)
   was = copy opened.quote
-  deal = typed.priced(choices_after(db, was.offer.lines))
+  deal = offer_after(db, was.offer.lines, typed)
   if deal == was.offer {
     fail calls.invalid("That's the same as revision {was.revision}.")
   }

@@ -1,5 +1,5 @@
 // How a quote may change. `State.rules` holds every change to each of these.
-import ../share/offer { Line }
+import ../share/offer { Line, prices_agree }
 import ./quote { Entry, Event, Grant, Quote, Request }
 import ./roles { Role }
 
@@ -54,9 +54,18 @@ pub fn Change.leaves_closed_offer(self) -> Bool {
   was.stage is :draft | :sent or @now.offer == was.offer
 }
 
+// `State.invariants` rules out a quote that has two prices for a product, but this proof isn't
+// told.
+pub fn Change.keeps_its_prices(self) -> Bool {
+  lines = @was?.offer.lines else return true
+  prices_agree(lines, @now.offer.lines) or not prices_agree(lines, lines)
+}
+
+// An old price only counts for the customer that it was quoted to.
 pub fn Change.had_price_of(self, line: Line) -> Bool {
   was = @was else return false
-  was.offer.lines.any(it => it.product_id == line.product_id and it.listing == line.listing)
+  was.offer.customer == @now.offer.customer
+    and was.offer.lines.any(it => it.product_id == line.product_id and it.listing == line.listing)
 }
 
 // The entry has to account for the whole change, so a quote is just what its history adds up to.

@@ -7,6 +7,7 @@ import server/private_rows { Private }
 import server/saved_state
 import server/store
 import ../share/listing { Listing }
+import ../share/offer { prices_agree }
 import ./quote { Entry, Event, Quote, Revision }
 import ./quote_rules { Change }
 import ./roles { Role }
@@ -74,6 +75,10 @@ pub State is saved_state.Stored {
     kept_prices = tx.keeps_rule("only a manager changes the price list", only_managers)
     proved require kept_prices
 
+    none_deleted = products.all_changes(before.products, (_, _, now) => now is not none)
+    kept_none_deleted = tx.keeps_rule("a product is never deleted", none_deleted)
+    proved require kept_none_deleted
+
     same_owner =
       quotes.all_changes(before.quotes, (_, was, now) => was is none or was?.owner == now?.owner)
     kept_same_owner = tx.keeps_rule("a quote stays with whoever began it", same_owner)
@@ -115,6 +120,10 @@ pub State is saved_state.Stored {
     kept_listed = tx.keeps_rule("every price came from the price list", listed)
     proved require kept_listed
 
+    steady = all_quote_changes(before, after, it => it.keeps_its_prices())
+    kept_steady = tx.keeps_rule("a product keeps its price while it's on the quote", steady)
+    proved require kept_steady
+
     recorded = quotes.all_changes(
       before.quotes,
       (id, _, _) => history.count_under(id) == before.history.count_under(id) + 1,
@@ -153,8 +162,16 @@ pub State is saved_state.Stored {
     }
   }
 
-  // The proof about copies rests on this, so a start tests the rows that another release saved.
+  // The proofs about copies and prices rest on these, so a start tests them of older rows too.
   fn invariants(before: State, after: State, edit checks: saved_state.Checks) {
+    one_price = after.quotes.all_new_values(
+      before.quotes,
+      row => contents(row).offer.lines,
+      lines => prices_agree(lines, lines),
+    )
+    kept_one_price = checks.keeps_rule("a product has one price on a quote", one_price)
+    proved require kept_one_price
+
     // Only a start needs the walk, since each change is proved to keep this true.
     fits = before.history.size() > 0 or after.all_entries_fit()
     checks.guard_rule("a history is never ahead of its quote", fits)
@@ -177,7 +194,8 @@ fn change_between(was: Private<Quote>?, now: Private<Quote>) -> Change {
 
 fn State.has_prices_for(self, change: Change) -> Bool {
   change.now.offer.lines.all(
-    line => change.had_price_of(line) or @products.get(line.product_id)?.listing == line.listing
+    line => change.had_price_of(line)
+      or @products.get(line.product_id) == Product { listing: line.listing, is_retired: false }
   )
 }
 

@@ -98,6 +98,11 @@ test "only a manager changes the price list" {
   expect not is_allowed("ann", current => current.products.remove("Platform"))
 }
 
+test "a product is never deleted" {
+  expect rule_against("mo", manager, desk => desk.products.remove("Platform"))
+    == "a product is never deleted"
+}
+
 test "a quote stays with whoever began it" {
   expect is_allowed("bo", desk => save(edit desk, "bo", discounted, id: "new", owner_id: "bo"))
   expect rule_against("bo", desk => save(edit desk, "bo", discounted, id: "new"))
@@ -186,6 +191,39 @@ test "every price came from the price list" {
   underpriced = year_of([line_of(Listing { ..platform, price: 40 }, 10)])
   expect stopped_by("ann", granted, revised(granted, underpriced))
     == "every price came from the price list"
+}
+
+const dearer = Listing { ..platform, price: 60 }
+
+// Returns the rule that stops Ann from saving this, once the price list has changed her product.
+fn stopped_after_relisting(product: Product, now: Quote, id: Str = "q") -> Text? {
+  var before = desk_with(discounted)
+  before.products.put("Platform", product)
+  var after = copy before
+  save(edit after, "ann", now, id: id)
+  broken_rule(before, after, "ann", 0)
+}
+
+test "an old price stays on its quote, and can't reach another quote or customer" {
+  rule = "every price came from the price list"
+  product = each(Product { listing: dearer }, Product { listing: platform, is_retired: true })
+  expect stopped_after_relisting(product, revised(discounted, cheaper)) is none
+  expect stopped_after_relisting(product, discounted, id: "new") == rule
+
+  renamed = revised(discounted, Offer { ..cheaper, customer: "Globex" })
+  expect stopped_after_relisting(product, renamed) == rule
+}
+
+test "a product keeps its price while it's on the quote" {
+  repriced = year_of([line_of(each(platform, dearer), 5), line_of(dearer, 5)])
+  expect stopped_after_relisting(Product { listing: dearer }, revised(discounted, repriced))
+    == "a product keeps its price while it's on the quote"
+}
+
+test "a product has one price on a quote" {
+  mixed = Quote { ..discounted, offer: year_of([line_of(platform, 5), line_of(dearer, 5)]) }
+  expect stopped_by("ann", mixed, revised(mixed, year_of(mixed.offer.lines.reversed())))
+    == "a product has one price on a quote"
 }
 
 test "every change is in the history once" {

@@ -18,6 +18,8 @@ pub fn Figures.discount(self) -> Percent {
 }
 
 pub fn figures_of(deal: Offer) -> Figures {
+  // So no offer overflows, or breaks the bounds that `Figures` puts on a total.
+  claim never panics
   claim result.full_price.units == deal.lines.sum(line => full_cents(line, deal.term))
 
   // The customer pays what's left after every concession, to the next whole cent.

@@ -70,12 +70,12 @@ proof fn replacing_a_line(before: Offer, after: Offer, at: Size, parts: [Line]) 
   prove figures_of(after).full_price == figures_of(before).full_price
 }
 
-proof fn sum_is_kept(
-  before: [Line],
-  after: [Line],
+pub proof fn sum_is_kept<T: Exact>(
+  before: [T],
+  after: [T],
   at: Size,
-  parts: [Line],
-  worth: fn(Line) -> Int,
+  parts: [T],
+  worth: fn(T) -> Int,
 ) {
   require at < before.size and is_permutation(after, before.without(at) + parts)
   require parts.sum(worth) == worth(before[at])

@@ -1,10 +1,14 @@
 // Writing and revising quotes through the page.
+import calls { Edit, Seen }
 import test_tabs { BrowserTab, css }
 import server/scenarios { wait }
 import ../share/limits { Limits }
+import ../share/listing { Listing }
+import ../share/pricing { platform }
 import ./account { joined }
 import ./desk { open_desk }
 import ./main { play }
+import ./prices
 
 with scenarios
 
@@ -73,6 +77,34 @@ test "a quote at its ceiling is still ready after a split and a swap" with test_
       "11", "$6,600.00", "25% off", "$4,950.00", "10", "$6,000.00", "3 months free", "$4,500.00",
     ]
     expect standing(tab) == ["Ready to send", "25%", "$9,450.00 of $12,600.00"]
+  })
+}
+
+test "a split and a swap keep the figures after the price list has changed" with test_tabs {
+  play(() => {
+    desk = open_desk()
+    id = desk.begin(desk.mixed_deal())
+    desk.grant(id, Limits { ceiling: 35, minimum: 9_100 })
+    relisted = each(Listing { ..platform, price: 80 }, Listing { ..platform, billing: :once })
+    _ = desk.mo.send(Server.prices.update(desk.seats, Edit.of(platform, relisted)))
+    seats = Seen.of(desk.mo.send(Server.prices.list())[0])
+    desk.mo.send(Server.prices.set_retired(seats, each(false, true)))
+
+    tab = desk.ann.open_tab("/quotes/{id}/revise")
+    for (line, item) in [
+      (1, "Split in two"),
+      (1, "Swap free months for discount"),
+      (2, "Swap discount for free months"),
+    ] {
+      tab.click("Change line {line}")
+      tab.click(item)
+      expect standing(tab) == ["Ready to send", "35%", "$9,100.00 of $14,000.00"]
+    }
+
+    tab.click("Save revision")
+    expect standing(tab) == ["Ready to send", "35%", "$9,100.00 of $14,000.00"]
+    expect desk.read(id).offer.lines.map(it => (it.quantity, it.discount, it.free_months))
+      == [(10, 25, 0), (10, 0, 3), (1, 25, 0)]
   })
 }
 

@@ -49,6 +49,15 @@ pub spec fn ProposedLine.describes(self, line: Line) -> Bool {
     and line.free_months == (@free_months else 0)
 }
 
+// What an offer has to be, beyond what its type says.
+pub spec fn is_well_formed(deal: Offer) -> Bool {
+  opaque
+
+  deal.lines.all_distinct(it => it.id)
+    and deal.lines.all(it => it.free_months == 0 or it.listing.billing is :monthly)
+    and deal.credit <= total_before_credit(deal)
+}
+
 // Puts prices on a proposal, or fails with what's wrong with it.
 pub fn Proposal.priced(self, choices: [Choice]) -> Offer {
   claim if succeeds {
@@ -62,6 +71,17 @@ pub fn Proposal.priced(self, choices: [Choice]) -> Offer {
   claim if succeeds {
     @describes(result)
       and every line in result.lines { price_in(choices, line.product_id) == line.listing }
+  }
+
+  claim if succeeds { is_well_formed(result) }
+
+  // Nothing else is refused.
+  claim every wanted: Offer {
+    if @describes(wanted)
+        and is_well_formed(wanted)
+        and wanted.lines.all(it => price_in(choices, it.product_id) == it.listing) {
+      succeeds and result == wanted
+    }
   }
 
   if @lines.is_empty() { fail calls.invalid("Add at least one product.") }

@@ -4,7 +4,7 @@ import codec
 import server/backend { After, Tx, User }
 import ../share/listing { Listing }
 import ../share/offer { Line, Offer, prices_agree }
-import ../share/proposal { Choice, Proposal, price_in, proposal_for }
+import ../share/proposal { Choice, Proposal, is_well_formed, price_in, proposal_for }
 import ./access { Opened }
 import ./changes
 import ./history
@@ -45,6 +45,12 @@ fn choices_after(db: State, lines: [Line]) -> List<Choice> {
   found
 }
 
+pub spec fn can_be_offered(db: State, lines: [Line], deal: Offer) -> Bool {
+  opaque
+
+  is_well_formed(deal) and deal.lines.all(it => price_after(db, lines, it.product_id) == it.listing)
+}
+
 // Prices what was typed, for a quote that has had these lines.
 fn offer_after(db: State, lines: [Line], typed: Proposal) -> Offer {
   claim if succeeds { typed.describes(result) }
@@ -54,6 +60,11 @@ fn offer_after(db: State, lines: [Line], typed: Proposal) -> Offer {
 
   claim if succeeds { prices_agree(result.lines, result.lines) }
   claim if succeeds and prices_agree(lines, lines) { prices_agree(lines, result.lines) }
+  claim every wanted: Offer {
+    if typed.describes(wanted) and can_be_offered(db, lines, wanted) {
+      succeeds and result == wanted
+    }
+  }
 
   typed.priced(choices_after(db, lines))
 }

@@ -1,13 +1,19 @@
-// What a salesperson can rely on. The store's rules can't see a call, so they'd allow a server that
-// saved something else. These functions make the real calls. They're proved, and never run.
-import calls { Edit }
+// What people can rely on. The store's rules can't see a call, so they'd allow a server that
+// saved something else, or refused everything. These functions make the real calls. They're proved,
+// and never run.
+import calls { Edit, Seen }
 import server/backend { Tx, User }
+import ../share/limits { Limits }
 import ../share/offer { Offer, prices_agree }
 import ../share/pricing { figures_of }
 import ../share/rewrite_laws { replaces_line, restates_line }
 import ../share/proposal { Proposal, ProposedLine, proposal_for }
+import ./access { Opened }
+import ./approvals
 import ./drafting
-import ./quote { Note }
+import ./outcomes { Progress }
+import ./quote { Note, Quote, Revision }
+import ./roles { Role }
 import ./state { State }
 
 // The arguments of `drafting.revise`. `shown` is what the editor began with.
@@ -50,4 +56,60 @@ pub fn a_split_or_a_swap_keeps_the_discount(
   proof rewrite_laws.restating_a_line_changes_nothing(
     before, saved, call.shown, call.typed, at, parts,
   )
+}
+
+pub fn a_manager_grants_just_what_they_typed(
+  user: User,
+  edit db: State,
+  edit tx: Tx,
+  opened: Opened,
+  limits: Limits,
+  note: Note,
+) {
+  proved require db.quote_at(opened.id) == opened.quote and opened.quote.stage is :draft | :sent
+  proved require user.role >= Role.manager.rank() and db.quotes.row(opened.id)?.owner != user.id
+  claim succeeds and db.quote_at(opened.id)?.grant?.limits == limits
+
+  approvals.grant(user, edit db, edit tx, Seen.of(approvals.review_of(opened)), limits, note)
+}
+
+pub fn a_ready_draft_can_be_sent(user: User, edit db: State, edit tx: Tx, id: Text, was: Quote) {
+  proved require db.quote_at(id) == was and db.quotes.row(id)?.owner == user.id
+  proved require was.stage is :draft and was.verdict() is :ready
+  claim succeeds
+  claim db.quote_at(id) == Quote { ..was, stage: :sent, changed_at: old tx.now }
+  claim db.records(id, :sent(was.revision))
+
+  outcomes.send(user, edit db, edit tx, Seen.of(Progress {
+    id,
+    revision: was.revision,
+    stage: :draft,
+  }))
+}
+
+// No manager takes part in this.
+pub fn a_revision_within_its_limits_goes_out(
+  user: User,
+  edit db: State,
+  edit tx: Tx,
+  call: Revising,
+  was: Quote,
+  deal: Offer,
+) {
+  proved require db.quote_at(call.id) == was and db.quotes.row(call.id)?.owner == user.id
+  proved require was.stage is :draft | :sent and call.shown == proposal_for(was.offer)
+  proved require call.typed.describes(deal) and drafting.can_be_offered(db, was.offer.lines, deal)
+  proved require deal != was.offer and deal.customer == was.offer.customer
+  proved require was.grant?.limits is some(limits)
+    and figures_of(deal).discount() <= limits.ceiling
+    and figures_of(deal).total >= limits.minimum
+  claim succeeds
+  claim db.quote_at(call.id) is some(now)
+    and now.stage is :sent
+    and now.offer == deal
+    and now.grant == was.grant
+
+  next = Quote { ..was, offer: deal, revision: was.revision + 1, stage: :draft, changed_at: tx.now }
+  _ = drafting.revise(user, edit db, edit tx, call.id, Edit.of(call.shown, call.typed), call.note)
+  a_ready_draft_can_be_sent(user, edit db, edit tx, call.id, next)
 }

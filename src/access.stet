@@ -57,13 +57,24 @@ table refusal(action: Action) -> Str {
 }
 
 pub fn readable_quotes(db: State, user: User) -> List<Opened> {
-  ids = if is_manager(user) {
-    db.quotes.all().keys()
-  } else {
-    db.quotes.all_with_key(it => it.owner, user.id).keys()
+  spec own = own_ids(db, user)
+  claim if user.role < Role.manager.rank() {
+    succeeds and result.size == own.size and every i in 0..own.size {
+      result[i].id == own[i]
+        and result[i].owner_id == user.id
+        and db.quote_at(own[i]) == result[i].quote
+    }
   }
 
+  ids = if is_manager(user) { db.quotes.all().keys() } else { own_ids(db, user) }
   ids.map(id => open(db, user, id, :read))
+}
+
+pub fn own_ids(db: State, user: User) -> List<Text> {
+  claim every id: Text { result.has(id) == (db.quotes.row(id)?.owner == user.id) }
+  claim every i in 1..result.size { result[i - 1] < result[i] }
+
+  db.quotes.all_with_key(it => it.owner, user.id).keys()
 }
 
 // The quotes whose requests this user could answer, with the longest wait first.
@@ -77,8 +88,17 @@ pub fn quotes_to_answer(db: State, user: User) -> List<Opened> {
 pub fn history(db: State, user: User, opened: Opened) -> List<Entry> {
   claim every entry in result { db.records(opened.id, entry.event) }
 
+  readable_entries(user, history_rows(db, opened.id))
+}
+
+// The rows are fetched apart from the loop, so that privacy.stet can compare two desks.
+pub fn history_rows(db: State, id: Str) -> List<Private<Entry>> {
+  db.history.keys_in(:under(id)).map(key => db.history.get(key) else never)
+}
+
+fn readable_entries(user: User, rows: [Private<Entry>]) -> List<Entry> {
   var entries = List<Entry>()
-  for row in db.history.all().under(opened.id).values() {
+  for row in rows {
     if look_inside(user, row) is some(entry) { entries.push(entry) }
   }
 

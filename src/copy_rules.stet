@@ -1,15 +1,32 @@
-// What `State.rules` proves about the customer's copies, which are made from the history.
+// What's proved about the customer's copies, which are made from the history.
 part of state
 
 // A change can only bring about a copy of the offer that its quote had, and only if that was ready.
-spec fn new_copies_are_ready(before: State, after: State) -> Bool {
-  every id: Text, copied: Revision {
-    if after.has_copy(id, copied) and not before.has_copy(id, copied) {
-      before.quote_at(id) is some(saved)
-        and saved.revision == copied.number
-        and saved.offer == copied.offer
-        and saved.verdict() is :ready
+// `State.invariants` and `State.rules` prove that every change meets these conditions.
+pub proof fn new_copies_were_ready(before: State, after: State, id: Text, copied: Revision) {
+  require before.history_fits_quotes() and adds_only_safe_entries(before, after)
+  claim if after.has_copy(id, copied) and not before.has_copy(id, copied) {
+    before.quote_at(id) is some(saved)
+      and saved.revision == copied.number
+      and saved.offer == copied.offer
+      and saved.verdict() is :ready
+  }
+}
+
+spec fn adds_only_safe_entries(before: State, after: State) -> Bool {
+  every key: (Text, Text) {
+    if after.entry_at(key) is some(entry)
+        and not identical(after.history.row(key), before.history.row(key)) {
+      is_safe_to_add(entry.event, before.quote_at(key.0))
     }
+  }
+}
+
+spec fn is_safe_to_add(event: Event, was: Quote?) -> Bool {
+  match event {
+    :revised(it) => if was is some(saved) { it.number > saved.revision } else { true }
+    :sent(number) => was is some(saved) and saved.revision == number and saved.verdict() is :ready
+    else => true
   }
 }
 
@@ -18,6 +35,8 @@ pub spec fn State.has_copy(self, id: Text, copied: Revision) -> Bool {
 }
 
 pub spec fn State.records(self, id: Text, event: Event) -> Bool {
+  opaque
+
   any key: (Text, Text) { key.0 == id and @entry_at(key)?.event == event }
 }
 

@@ -23,10 +23,14 @@ pub data Past {
 
 export query past(user: User, db: State, id: Text) -> Past {
   entries = access.history(db, user, access.open(db, user, id, :read))
+  past_in(entries, entries.map(it => account.name_of(db, it.author_id)))
+}
+
+fn past_in(entries: [Entry], authors: [Text]) -> Past {
   var found = Past {}, sent = Set<Int>()
   for position, entry in reverse entries {
-    Entry { author_id, at, event, note } = entry
-    author = account.name_of(db, author_id)
+    Entry { at, event, note, .. } = entry
+    author = authors[position]
     found.activity.push(Activity { position, author, deed: deed_of(event), note, at })
 
     // Going backward, a revision's sending comes before the revision itself.

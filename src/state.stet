@@ -157,8 +157,9 @@ pub State is saved_state.Stored {
     kept_told = tx.keeps_rule("an entry tells the change that was made", told)
     proved require kept_told
 
+    // copy_rules.stet shows from this that no customer's copy is beyond its limits.
     if not tx.skips_proof {
-      proved require if before.history_fits_quotes() { new_copies_are_ready(before, after) }
+      proved require adds_only_safe_entries(before, after)
     }
   }
 

@@ -3,6 +3,7 @@ import server/access_test { Customer }
 import server/scenarios { anonymous }
 import server/two_worlds
 import ../share/limits { Limits }
+import ../share/listing { Listing }
 import ../share/pricing { platform }
 import ../share/proposal { Proposal }
 import ./account { joined, signed_in }
@@ -40,6 +41,9 @@ test "a salesperson can't tell that another has a quote, a request or limits" wi
       desk.send(id)
       desk.ann.post_call(Server.approvals.ask(id, Limits { ceiling: 25, minimum: 0 }, "Rival"))
     })
+
+    // A product's id mustn't count what was saved before it.
+    _ = desk.mo.send(Server.prices.add(Listing { ..platform, name: "Support" }))
 
     // Bo quotes the same customer, which tells him nothing either.
     own = bo.send(Server.drafting.create(desk.deal()))

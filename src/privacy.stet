@@ -1,13 +1,19 @@
 // Proves that other people's quotes make no difference to what a salesperson is sent. Nothing calls
 // this. When you add an export that takes the State, add a function for it here.
+import calls { Edit, Seen }
 import extra/data_table { Query }
-import server/backend { User }
+import server/backend { Tx, User }
+import ../share/limits { Limits }
+import ../share/proposal { Proposal }
 import ./access
+import ./account
+import ./approvals { Review }
 import ./drafting
 import ./history
+import ./outcomes { Progress }
 import ./pipeline
 import ./prices
-import ./account
+import ./quote { Note }
 import ./quotes
 import ./requests
 import ./roles { Role }
@@ -99,6 +105,56 @@ pub fn of_customer_copy(a: State, b: State, user: User, id: Text, number: Int) -
 
   proof same_history(a, b, user, id)
   is_same_on(a, b, db => history.customer_copy(user, db, id, number))
+}
+
+// ## Mutations
+
+// Each one that names a quote. `drafting.create` draws a random id, so a proof can't call it.
+pub type Write =
+  | revise(id: Text, change: Edit<Proposal>, note: Note)
+  | restore(seen: Seen<Progress>, number: Int)
+  | ask(id: Text, limits: Limits, note: Note)
+  | grant(seen: Seen<Review>, limits: Limits, note: Note)
+  | decline(seen: Seen<Review>, note: Note)
+  | send(Seen<Progress>)
+  | win(Seen<Progress>)
+  | lose(Seen<Progress>)
+  | reopen(Seen<Progress>)
+
+pub fn of_write(
+  edit a: State,
+  edit b: State,
+  edit a_tx: Tx,
+  edit b_tx: Tx,
+  user: User,
+  write: Write,
+) -> ProofOnly<Bool> fails nothing {
+  proved require look_alike(a, b, user)
+  claim result
+
+  if write is :restore(seen, _) {
+    proof same_history(a, b, user, seen.value.id)
+  }
+
+  first = outcome(() => make(user, edit a, edit a_tx, write))
+  second = outcome(() => make(user, edit b, edit b_tx, write))
+  proof_only(identical(first, second))
+}
+
+fn make(user: User, edit db: State, edit tx: Tx, write: Write) -> Proposal? {
+  match write {
+    :revise(id, change, note) => return drafting.revise(user, edit db, edit tx, id, change, note)
+    :restore(seen, number) => drafting.restore(user, edit db, edit tx, seen, number)
+    :ask(id, limits, note) => approvals.ask(user, edit db, edit tx, id, limits, note)
+    :grant(seen, limits, note) => approvals.grant(user, edit db, edit tx, seen, limits, note)
+    :decline(seen, note) => approvals.decline(user, edit db, edit tx, seen, note)
+    :send(seen) => outcomes.send(user, edit db, edit tx, seen)
+    :win(seen) => outcomes.win(user, edit db, edit tx, seen)
+    :lose(seen) => outcomes.lose(user, edit db, edit tx, seen)
+    :reopen(seen) => outcomes.reopen(user, edit db, edit tx, seen)
+  }
+
+  none
 }
 
 // ## Comparing

@@ -1,4 +1,4 @@
-import calls { Edit }
+import calls { Edit, Seen }
 import server/access_test { Customer }
 import server/scenarios { anonymous }
 import server/two_worlds
@@ -14,9 +14,13 @@ import ./prices
 import ./approvals
 import ./outcomes
 import ./drafting
+import ./requests
 
 // This fails if a salesperson can see or change what's another's, or use what's only for managers.
 // It finds each export by itself.
+//
+// It calls the request queue "not tested", since that's always empty for a salesperson. It does
+// fail if the queue leaks, so don't quiet the note with `:untested`.
 test "each route keeps users apart" with scenarios {
   set_time_limit(5m)
   access_test.run(play_with_a_product, set_up_users, [
@@ -56,6 +60,22 @@ test "a salesperson can't tell that another has a quote, a request or limits" wi
   })
 }
 
+// Here the quote is in both worlds, and the only secret is whether its request is still waiting.
+test "a salesperson can't tell what's in the managers' queue" with scenarios {
+  set_time_limit(5m)
+  two_worlds.run(play, worlds => {
+    (desk, bo, room) = (open_desk(), joined("bo"), Limits { ceiling: 25, minimum: 0 })
+    haggle(Desk { ..desk, ann: bo }, "Bolt")
+    id = desk.begin(desk.deal(discount: 10))
+    desk.ann.send(Server.approvals.ask(id, room, "Rival"))
+    expect desk.mo.send(Server.requests.count()) == 2
+
+    declining = Server.approvals.decline(Seen.of(desk.read(id).review), "")
+    _ = worlds.secretly(owner: desk.mo, outsiders: [bo], () => desk.mo.post_call(declining))
+    expect bo.send(Server.requests.count()) == 0 and bo.send(Server.requests.list()).is_empty()
+  })
+}
+
 test "only a manager can tell what a member's email address is" with scenarios {
   set_time_limit(5m)
   two_worlds.run(play, worlds => {
@@ -66,6 +86,11 @@ test "only a manager can tell what a member's email address is" with scenarios {
       () => admin.post_call(Server.people.invite("Ann", "ann@example.com", :salesperson)),
       () => admin.post_call(Server.people.invite("Ann", "amy@example.com", :salesperson)),
     )
+
+    desk = Desk { ann: bo, mo: admin, seats: admin.send(Server.prices.add(platform)), setup: "" }
+    haggle(desk, "Bolt")
+    review = desk.read(desk.begin(desk.deal())).review
+    _ = bo.post_call(Server.approvals.decline(Seen.of(review), ""))
   })
 }
 

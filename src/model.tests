@@ -1,0 +1,235 @@
+// Haggles over one quote at random, on the real server and on a plain model of NOTES.md. The model
+// has its own arithmetic, so don't have it call anything from share/.
+import calls { Edit, Seen }
+import extra/data_table { Query }
+import server/scenarios { kill, start }
+import ../share/limits { Limits }
+import ../share/listing { Listing }
+import ../share/money { Points, Usd }
+import ../share/pricing { figures_of }
+import ../share/proposal { Proposal, ProposedLine, proposal_for }
+import ../share/status { Stage, Status }
+import ./approvals
+import ./desk { Desk, open_desk }
+import ./drafting
+import ./history
+import ./main { play }
+import ./outcomes
+import ./pipeline
+import ./prices
+import ./requests
+
+with scenarios
+
+// With so few values, a deal often lands exactly on a limit.
+table Concession | percent: Int | months: Int {
+  nothing        | 0            | 0
+  tenth          | 10           | 0
+  quarter        | 25           | 0
+  three_months   | 0            | 3
+  some_of_each   | 10           | 2
+  four_months    | 0            | 4
+}
+
+table Room     | ceiling: Int | minimum: Int {
+  usual        | 25           | 9_000
+  tight        | 10           | 0
+  generous     | 50           | 0
+  high_minimum | 30           | 10_800
+}
+
+// A year of 20 seats, perhaps on two lines, and perhaps with $2,000 of onboarding at half price.
+data Deal { concession: Concession, is_split: Bool, has_setup: Bool }
+
+type Step =
+  | revise(Deal)
+  | restore_first
+  | ask(Room)
+  | grant(Room)
+  | decline
+  | send
+  | win
+  | lose
+  | reopen
+  | reprice_and_retire_seats
+  | reprice_setup
+  | crash
+
+// Few random steps would get a quote sent, so each round ends with a revision and a Send.
+data Round { steps: [Step; 3], deal: Deal }
+
+type Rounds = List<Round> where 1 <= it.size <= 5
+
+// ## The model, in whole dollars
+
+data Version { deal: Deal, setup_price: Int, was_sent: Bool = false }
+
+fn Version.full_price(self) -> Int { 12_000 + @setup_price }
+
+fn Version.total(self) -> Int {
+  given = @deal.concession
+  1_000 * (12 - given.months) * (100 - given.percent) / 100 + @setup_price / 2
+}
+
+data Model {
+  versions: List<Version> = [],
+  stage: Stage = :draft,
+  room: Room? = none,
+  is_waiting: Bool = false,
+  listed_setup_price: Int = 2_000,
+}
+
+fn Model.status(self) -> Status {
+  if @stage is not :draft { return Status.from_name(@stage.name) else never }
+  latest = @versions.last() else never
+  given = latest.full_price() - latest.total()
+  room = @room else return if given == 0 { :ready } else { :needs_limits }
+  match (given * 100 > room.ceiling * latest.full_price(), latest.total() < room.minimum) {
+    (false, false) => :ready
+    (true, false) => :over_ceiling
+    (false, true) => :under_minimum
+    (true, true) => :past_both
+  }
+}
+
+fn Model.allows(self, step: Step) -> Bool {
+  is_open = @stage is :draft | :sent
+  match step {
+    :revise(deal) => is_open and @versions.last()?.deal != deal
+    :restore_first => is_open and @versions.last()?.deal != @versions[0].deal
+    :ask(room) => is_open and @room != room
+    :grant(_) | :lose => is_open
+    :decline => @is_waiting
+    :send => @status() is :ready
+    :win => @stage is :sent
+    :reopen => not is_open
+    :reprice_and_retire_seats | :reprice_setup | :crash => true
+  }
+}
+
+fn Model.follow(edit self, step: Step) {
+  match step {
+    :revise(deal) => @add(deal)
+    :restore_first => @add(copy @versions[0].deal)
+    :ask(_) => @is_waiting = true
+    :grant(room) => (@room, @is_waiting) = (room, false)
+    :decline => @is_waiting = false
+    :send => {
+      @stage = :sent
+      @versions[@versions.size - 1].was_sent = true
+    }
+    :win => (@stage, @is_waiting) = (:won, false)
+    :lose => (@stage, @is_waiting) = (:lost, false)
+    :reopen => @stage = if @stage is :won { :sent } else { :draft }
+    :reprice_setup => @listed_setup_price += 1_000
+    :reprice_and_retire_seats | :crash => {}
+  }
+}
+
+fn Model.add(edit self, deal: Deal) {
+  kept = @versions.last()?.setup_price else 0
+  setup_price = if not deal.has_setup { 0 } else if kept > 0 { kept } else { @listed_setup_price }
+  @versions.push(Version { deal, setup_price })
+  @stage = :draft
+}
+
+// ## The server
+
+fn typed(desk: Desk, deal: Deal) -> Proposal {
+  given = deal.concession
+  seats = ProposedLine {
+    id: 1,
+    product_id: desk.seats,
+    quantity: if deal.is_split { 13 } else { 20 },
+    discount: if given.percent > 0 { Points.units(given.percent * 100) } else { none },
+    free_months: if given.months > 0 { given.months } else { none },
+  }
+
+  var lines: List<ProposedLine> = [seats]
+  if deal.has_setup {
+    lines.push(ProposedLine { id: 2, product_id: desk.setup, discount: 50 })
+  }
+
+  if deal.is_split { lines.push(ProposedLine { ..seats, id: 3, quantity: 7 }) }
+  Proposal { customer: "Acme", lines }
+}
+
+fn limits_of(room: Room) -> Limits {
+  Limits { ceiling: Points.units(room.ceiling * 100), minimum: Usd.units(room.minimum * 100) }
+}
+
+fn perform(desk: Desk, id: Str, step: Step) {
+  match step {
+    :revise(deal) => desk.revise(id, typed(desk, deal))
+    :restore_first => desk.ann.send(Server.drafting.restore(desk.progress(id), 1))
+    :ask(room) => desk.ann.send(Server.approvals.ask(id, limits_of(room), ""))
+    :grant(room) => desk.grant(id, limits_of(room))
+    :decline => desk.mo.send(Server.approvals.decline(Seen.of(desk.read(id).review), ""))
+    :send => desk.send(id)
+    :win => desk.ann.send(Server.outcomes.win(desk.progress(id)))
+    :lose => desk.ann.send(Server.outcomes.lose(desk.progress(id)))
+    :reopen => desk.ann.send(Server.outcomes.reopen(desk.progress(id)))
+    :reprice_and_retire_seats => raise_price(desk, desk.seats, retire: true)
+    :reprice_setup => raise_price(desk, desk.setup)
+    :crash => {
+      kill()
+      start([])
+    }
+  }
+}
+
+fn raise_price(desk: Desk, id: Str, retire: Bool = false) {
+  products = desk.mo.send(Server.prices.list())
+  product = products.first_where(it => it.id == id) else never
+  desk.mo.send(Server.prices.set_retired(Seen.of(product), retire))
+  dearer = Listing { ..product.listing, price: product.listing.price + 1_000 }
+  _ = desk.mo.send(Server.prices.update(id, Edit.of(product.listing, dearer)))
+}
+
+fn compare(desk: Desk, id: Str, model: Model) {
+  latest = model.versions.last() else never
+  listed = copy desk.ann.send(Server.pipeline.list(Query {})).rows[0]
+  expect (listed.status, listed.revision) == (model.status(), model.versions.size)
+  expect (listed.full_price.units, listed.total.units)
+    == (latest.full_price() * 100, latest.total() * 100)
+  expect proposal_for(desk.read(id).offer) == typed(desk, latest.deal)
+  expect desk.mo.send(Server.requests.count()) == if model.is_waiting { 1 } else { 0 }
+}
+
+fn compare_copies(desk: Desk, id: Str, model: Model) {
+  for i, version in model.versions {
+    copying = Server.history.customer_copy(id, i + 1)
+    if version.was_sent {
+      offer = desk.ann.send(copying).offer
+      expect proposal_for(offer) == typed(desk, version.deal)
+      expect figures_of(offer).total.units == version.total() * 100
+    } else {
+      expect desk.ann.send(copying) fails e and e.kind is :not_found
+    }
+  }
+}
+
+test "the server agrees with a plain model" (first: Deal, room: Room?, rounds: Rounds) {
+  set_time_limit(5m)
+  play(() => {
+    desk = open_desk()
+    id = desk.begin(typed(desk, first))
+    var model = Model { room }
+    model.add(first)
+    if room is some(granted) { desk.grant(id, limits_of(granted)) }
+    compare(desk, id, model)
+
+    for step in rounds.flat_map(it => it.steps[..] + [Step.revise(it.deal), :send]) {
+      if model.allows(step) {
+        perform(desk, id, step)
+        model.follow(step)
+      } else {
+        expect perform(desk, id, step) fails e and e.kind is :invalid
+      }
+
+      compare(desk, id, model)
+    }
+
+    compare_copies(desk, id, model)
+  })
+}

@@ -1,5 +1,6 @@
 import calls { Edit, Seen }
 import server/access_test { Customer }
+import server/request_search
 import server/scenarios { anonymous }
 import server/two_worlds
 import ../share/limits { Limits }
@@ -30,6 +31,18 @@ test "each route keeps users apart" with scenarios {
     :shared("/_calls/prices/list"),
     :shared_input("POST /_calls/drafting/create", "product_id"),
     :shared_input("POST /_calls/drafting/revise", "product_id"),
+  ])
+}
+
+// The proofs say nothing of a call that panics, so this looks for one. Each seed takes 20 seconds,
+// so for a longer search, make the seed a parameter of the type `request_search.Seed`.
+test "no request makes the server panic or break a rule" with scenarios {
+  set_time_limit(5m)
+  request_search.run(play_with_a_product, each(0, 1, 2, 3), set_up_users, except: [
+    // The set-up has no invitation left to accept or withdraw, and nobody can join without one.
+    "POST /_calls/account/join",
+    "POST /_calls/people/withdraw",
+    "POST /_calls/reset/set_password",
   ])
 }
 
@@ -134,6 +147,8 @@ fn haggle(desk: Desk, customer: Str) {
   id = desk.begin(Proposal { ..desk.deal(customer: customer), discount: 1, credit: 5 })
   desk.revise(id, Proposal { ..desk.deal(customer: customer), discount: 2, credit: 9 })
   desk.ann.send(Server.drafting.restore(desk.progress(id), 1))
+  desk.ann.send(Server.approvals.ask(id, Limits { ceiling: 30, minimum: 0 }, "For {customer}"))
+  desk.mo.send(Server.approvals.decline(Seen.of(desk.read(id).review), "Not for {customer}"))
   desk.ann.send(Server.approvals.ask(id, Limits { ceiling: 15, minimum: 0 }, "For {customer}"))
 
   won = desk.begin(desk.deal(customer: customer))

@@ -15,6 +15,7 @@ pub data Opened { id: Text, owner_id: Text, quote: Quote }
 
 pub fn may(user: User, action: Action, owner_id: Str) -> Bool {
   claim if action is :set_limits and owner_id == user.id { not result }
+  claim if action is :work { result == (owner_id == user.id) }
 
   permissions(action, is_owner: owner_id == user.id, is_manager: is_manager(user))
 }

@@ -88,6 +88,9 @@ pub fn quotes_to_answer(db: State, user: User) -> List<Opened> {
 // The oldest entry comes first.
 pub fn history(db: State, user: User, opened: Opened) -> List<Entry> {
   claim every entry in result { db.records(opened.id, entry.event) }
+  claim every row in history_rows(db, opened.id) {
+    if look_inside(user, row) is some(entry) { result.has(entry) }
+  }
 
   readable_entries(user, history_rows(db, opened.id))
 }

@@ -47,6 +47,7 @@ pub fn a_split_or_a_swap_keeps_the_discount(
   proved require restates_line(before, call.shown, at, parts)
   claim if succeeds {
     db.quote_at(call.id)?.offer is some(after)
+      and call.typed.describes(after)
       and figures_of(after) == figures_of(before)
       and figures_of(after).discount() == figures_of(before).discount()
   }

@@ -44,6 +44,7 @@ pub proof fn restating_a_line_changes_nothing(
   require replaces_line(shown, typed, at, parts) and restates_line(before, shown, at, parts)
   claim figures_of(after) == figures_of(before)
 
+  // No product is new, so every typed line has a price in `before`.
   prove every line in typed.lines { before.lines.any(it => it.product_id == line.product_id) }
 
   is_priced_like(before, shown, before)

@@ -30,6 +30,7 @@ spec fn is_safe_to_add(event: Event, was: Quote?) -> Bool {
   }
 }
 
+// `history.customer_copy` claims this of whatever it returns.
 pub spec fn State.has_copy(self, id: Text, copied: Revision) -> Bool {
   @records(id, :revised(copied)) and @records(id, :sent(copied.number))
 }

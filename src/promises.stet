@@ -6,13 +6,13 @@ import server/backend { Tx, User }
 import ../share/limits { Limits }
 import ../share/offer { Offer, prices_agree }
 import ../share/pricing { figures_of }
-import ../share/rewrite_laws { replaces_line, restates_line }
 import ../share/proposal { Proposal, ProposedLine, proposal_for }
+import ../share/rewrite_laws { replaces_line, restates_line }
 import ./access { Opened }
 import ./approvals
 import ./drafting
 import ./outcomes { Progress }
-import ./quote { Note, Quote, Revision }
+import ./quote { Note, Quote }
 import ./roles { Role }
 import ./state { State }
 

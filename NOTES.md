@@ -38,15 +38,19 @@ The brief leaves these open. Each says what the app does today.
 7. Only a manager sets limits, in their own name. Nobody sets the limits of their own quote, not
    even a manager or an admin.
 8. Limits that were granted for one customer can't be used for another.
-9. Nothing is sent unless it's ready to send, and nothing is won unless it was sent.
+9. Nothing is sent unless it's ready to send, and nothing is won unless it was sent. A customer's
+   copy has just the offer that was sent.
 
 ### The records
 10. A salesperson sees only their own quotes, and can't tell what others exist.
-11. A quote stays with whoever began it, and only they revise, send or close it.
-12. Only a manager changes the price list, and every price on a quote came from that list.
+11. A quote stays with whoever began it, and only they revise, send or close it, or ask for limits.
+    Only a manager answers a request.
+12. Only a manager changes the price list, and every price on a quote came from that list. A product
+    keeps its price for as long as it stays on the quote.
 13. A closed quote isn't revised.
 14. Every change to a quote goes in its history, under the name of whoever made it, and the history
-    is never rewritten.
+    is never rewritten. Each entry tells just the change that was made.
+15. Revisions are numbered from 1 with no gaps, and a number always stands for the same offer.
 
 ## Other rules
 - Amounts are in US dollars.

@@ -13,26 +13,40 @@ To check it, run `stet prove --thorough` and `stet test --thorough --scripts`. A
 ## What's proved
 About the arithmetic, which the server and the page share:
 - The total is what's left after every concession, rounded up to a cent. The effective discount is the share of the full price that isn't paid, rounded up to 0.01%.
-- Splitting a line, or swapping a discount for free months of equal value, changes neither.
+- No offer overflows those sums, and no total is below zero or above the full price.
+- At the same prices, splitting a line changes neither the total nor the discount. Nor does swapping a line's discount, or the overall one, for free months of equal value.
 - A revision is judged ready exactly when it's within both limits, or has no limits and is at full price. Otherwise the verdict says which limits it crosses. The room that's left is right to the cent.
 
-About everything that the server can save:
+About every change that the server can save:
 - Only a manager sets limits, in their own name, and never on their own quote. Revising leaves the limits alone, and a quote with limits keeps its customer's name.
-- A quote is only marked sent if it's ready, and only won if that same offer was sent. The check that Send makes passes every draft that's ready. That it's then saved is only tested.
-- Only a quote's own salesperson revises, sends or closes it, and a closed one isn't revised.
-- Only a manager changes the price list, and each price on a quote is the list's, or was on its previous revision.
-- Each change to a quote adds to its history, under its author's name, and no entry is changed or removed.
+- A quote is only marked sent if it's ready, and only won if that same offer was sent. A customer's copy only ever has an offer that was ready when it was sent.
+- Only a quote's own salesperson revises, sends or closes it, and a closed one isn't revised. Only they write its request, and only they or a manager remove that.
+- A changed offer gets the next revision number, and nothing else changes the number.
+- Only a manager changes the price list, and no product is deleted. A product goes on a quote at its list price, and not if it's retired. It keeps that one price while it's there, and an old price can't pass to another customer.
+- Each change to a quote adds one entry to its history, which tells just that change, with its author and time, and belongs to the quote's salesperson. No entry is changed or removed.
 
-A query can only look inside a saved quote or its history through one function, which is proved to let in just its salesperson and managers. That queries pass it the real caller, and that no count or refusal gives another's quote away, is only tested.
+About the calls that people make, in src/promises.stet:
+- Revising saves the customer, term, quantities and concessions that were typed. If that splits one line, or swaps a monthly line's concessions for equal ones, the saved total and discount stay the same, whatever the price list now says.
+- A revision within its granted limits is accepted, and can then be sent with no new signature. That's for an open quote and an up-to-date screen. The revision has to change something, keep the customer, use products that the quote may have, and give no impossible free months or credit.
+- A salesperson can send any draft of theirs that's ready. A manager's grant on someone else's open quote is accepted, with the limits that they typed.
 
-The proofs trust Stet's store and its sign-in, and don't rule out a panic, which would fail that one request.
+About what a salesperson can learn, in src/privacy.stet:
+- Other people's quotes make no difference to any query's reply or refusal, including the list, its totals and the request queue. The same goes for each mutation that names a quote. The proof lists today's exports, and takes one call at a time. It leaves out creating a quote, and how long a reply takes.
+- Any export, even a later one, can only look inside a saved quote or its history through one function, which lets in just its salesperson and managers.
+
+The proofs trust Stet's store and its sign-in. Apart from an offer's sums, they don't rule out a panic, which would fail that one request.
+
+## What's checked as it runs
+Each change is checked for setting someone else's name, which only a manager may do. The proofs about copies and splits rest on two facts: a history is never ahead of its quote, and a product has one price on a quote. Every change is proved to keep those true. Rows that another release saved are checked for both at the start, and the server won't start if they fail.
 
 ## What's only tested
-Everything on the page, including the wording of each limit and the customer's copy. So are the amounts of single lines, the totals above the list, what each history entry says, that a typed quote is saved as typed and keeps its prices, and accounts. The tests also cover screens that are out of date, people acting at once, lost replies, crashes, and 2,000 of the largest quotes.
+Everything on the page, including the editor's preview, the wording of each limit and the look of the customer's copy. So are the amounts of single lines, the list's statuses and totals, how the history is shown, and accounts. It's also only tested that a new or restored quote is saved as it was asked for, that each sent revision has a copy, and that creating a quote gives nobody else's away. src/model.tests compares the server with a plain model, over random rounds of haggling. The tests also cover screens that are out of date, people acting at once, lost replies, crashes, generated requests that might panic, and 2,000 of the largest quotes.
+
+`stet test` lists the request queue's two queries under "Not tested". That's the access test, which expects each read to show a salesperson something of their own, and their queue is always empty. It still fails if the queue leaks, as do two other tests in src/access.tests and the proof.
 
 ## Reading the code
 - share/ has the arithmetic. Start at pricing.stet, pricing_laws.stet and limits.stet.
-- src/ is the server. state.stet and quote_rules.stet say what may be saved, and access.stet who may see and do what.
+- src/ is the server. state.stet and quote_rules.stet say what may be saved, and access.stet who may see and do what. copy_rules.stet, promises.stet and privacy.stet have the proofs that build on those.
 - site/ is the page, which starts in site/src/app.stet.
 
 The page uses Stet's data table, diff view, dialogs, menus, tabs, toasts and combobox. The editor's lines are form fields and not the table's grid, which only reports a cell once it's finished, since the discount has to follow each keystroke. Revisions are a plain list with a bar each. Lines can't be reordered, so there's no sortable, and the side panel has a fixed width, so there are no panes.

@@ -48,6 +48,7 @@ Everything on the page, including the editor's preview, the wording of each limi
 - share/ has the arithmetic. Start at pricing.stet, pricing_laws.stet and limits.stet.
 - src/ is the server. state.stet and quote_rules.stet say what may be saved, and access.stet who may see and do what. copy_rules.stet, promises.stet and privacy.stet have the proofs that build on those.
 - site/ is the page, which starts in site/src/app.stet.
+- test/ runs the built program. Its play.sh starts the browser through scripts/chromium, which avoids a race as Chromium ends.
 
 The page uses Stet's data table, diff view, dialogs, menus, tabs, toasts and combobox. The editor's lines are form fields and not the table's grid, which only reports a cell once it's finished, since the discount has to follow each keystroke. Revisions are a plain list with a bar each. Lines can't be reordered, so there's no sortable, and the side panel has a fixed width, so there are no panes.
 

@@ -68,3 +68,11 @@ test "a newcomer is told that there are no quotes" with test_tabs {
     expect joined("ann").open_tab("/").is_visible("There are no quotes yet.")
   })
 }
+
+test "a search, filter or sort that no screen would send is refused" {
+  play(() => {
+    long = List.filled_by(6_000, i => "status:{i}").join(", ")
+    query = each(Query { search: long }, Query { filter: long }, Query { sort: long })
+    expect joined("ann").send(Server.pipeline.list(query)) fails e and e.kind is :invalid
+  })
+}

@@ -1,6 +1,6 @@
 #!/usr/bin/env python3
 # Fills the built server with 2,000 of the largest quotes. Together they come to more than an amount
-# can hold, which mustn't break anyone's list.
+# can hold, which mustn't break anyone's list. It then sends the longest texts that fit in a request.
 import json, os, subprocess, time, urllib.error, urllib.request, uuid
 from decimal import Decimal
 
@@ -9,7 +9,7 @@ URL = os.environ["URL"].rstrip("/")
 cookie = ""
 
 
-def call(name, **arguments):
+def call(name, may_refuse=False, **arguments):
     global cookie
     headers = {
         "content-type": "application/json",
@@ -23,6 +23,8 @@ def call(name, **arguments):
             cookie = reply.headers.get("set-cookie", cookie).split(";")[0]
             return json.loads(reply.read() or "null", parse_float=Decimal)
     except urllib.error.HTTPError as refusal:
+        if may_refuse and refusal.code in (400, 404):
+            return None
         raise SystemExit(f"{name} got {refusal.code}: {refusal.read().decode()}")
 
 
@@ -51,6 +53,41 @@ def fill_and_read():
     assert page["rows"][0]["total"] == Decimal("299999999999999.99")
     tally = call("pipeline/overview")["open"]
     assert tally["count"] == COUNT and tally.get("sum") is None
+    return page["rows"][0]["id"], proposal, listing
+
+
+# Gives a copy of `value` for each text in it, with `long` in that text's place.
+def with_one_long_text(value, long, path=""):
+    if isinstance(value, str):
+        yield path, long
+    elif isinstance(value, list):
+        for where, first in with_one_long_text(value[0], long, path):
+            yield where, [first]
+    elif isinstance(value, dict):
+        for key in value:
+            for where, part in with_one_long_text(value[key], long, f"{path} {key}"):
+                yield where, value | {key: part}
+
+
+# Each call takes milliseconds, unless its work grows faster than its input.
+def send_long_texts(id, proposal, listing):
+    long = ", ".join(f"status:{i}" for i in range(130_000))
+    calls = {
+        "approvals/ask": {"id": id, "limits": {"ceiling": 1, "minimum": 0}, "note": ""},
+        "drafting/choices": {"id": id},
+        "drafting/create": {"proposal": proposal},
+        "drafting/revise": {"id": id, "change": {"was": proposal, "now": proposal}, "note": ""},
+        "history/past": {"id": id},
+        "pipeline/list": {"query": {"search": "", "filter": "", "sort": ""}},
+        "prices/add": {"listing": listing},
+        "quotes/one": {"id": id},
+    }
+    for name, usual in calls.items():
+        for where, arguments in with_one_long_text(usual, long):
+            began = time.monotonic()
+            call(name, may_refuse=True, **arguments)
+            took = time.monotonic() - began
+            assert took < 3, f"{name} took {took:.0f} s with a long{where}"
 
 
 settings = {"ADMIN_EMAIL": "admin@example.com", "ADMIN_PASSWORD": "a-long-password"}
@@ -58,7 +95,7 @@ with open("server.log", "w") as log:
     server = subprocess.Popen([os.environ["PROGRAM"]], env=os.environ | settings, stderr=log)
     try:
         wait_for_server()
-        fill_and_read()
+        send_long_texts(*fill_and_read())
     finally:
         server.terminate()
         server.wait()

@@ -76,3 +76,4 @@ The brief leaves these open. Each says what the app does today.
 - A closed quote can be reopened, with its limits. Quotes are never deleted.
 - Products have different names, and are retired and not deleted. A retired one stays on the quotes
   that have it.
+- A search of the list of quotes can be up to 500 characters.

@@ -1,4 +1,5 @@
 // The list of quotes, and the totals above it.
+import calls
 import fields { Fields }
 import text_search
 import extra/data_table { FilterOption, Query, ServerPage }
@@ -42,6 +43,7 @@ pub data Overview {
 }
 
 export query list(user: User, db: State, query: Query) -> ServerPage<Summary> {
+  check_is_short(query)
   (words, statuses, owners) =
     (query.search_words(), query.filter_values("status"), query.filter_values("salesperson"))
   var found = summaries(db, user)
@@ -57,6 +59,14 @@ export query list(user: User, db: State, query: Query) -> ServerPage<Summary> {
   sort_by_column(edit found, order.field)
   if order.is_descending { found.reverse() }
   query.page_of(found)
+}
+
+// The time to read a Query grows with the square of its size. The filter has room for over 1,000
+// salespeople.
+fn check_is_short(query: Query) {
+  if query.search.char_count() > 500 or query.filter.size > 50_000 or query.sort.size > 500 {
+    fail calls.invalid("That search is too long.")
+  }
 }
 
 fn sort_by_column(edit rows: List<Summary>, field: Str) {

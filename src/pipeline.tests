@@ -76,3 +76,18 @@ test "a search, filter or sort that no screen would send is refused" {
     expect joined("ann").send(Server.pipeline.list(query)) fails e and e.kind is :invalid
   })
 }
+
+test "a manager can search for the longest name among a thousand salespeople" {
+  play(() => {
+    (desk, customer) = (open_desk(), "商".repeat(100))
+    _ = desk.begin(desk.deal(customer: customer))
+    anns_id = copy desk.mo.send(Server.pipeline.overview()).salespeople[0].value
+    query = Query {
+      search: "{customer} ann",
+      filter: List.filled_by(1_000, _ => "salesperson:{anns_id}").join(","),
+      sort: "-customer,-salesperson,-status,-discount,-total,-changed_at",
+    }
+
+    expect desk.mo.send(Server.pipeline.list(query)).total == 1
+  })
+}

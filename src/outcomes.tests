@@ -2,10 +2,13 @@ import tasks
 import test_tabs { css }
 import server/scenarios { kill, start, wait }
 import ../share/limits { Limits }
+import ../share/listing { Listing }
+import ../share/proposal { Proposal, ProposedLine }
 import ./account { joined, signed_in }
 import ./approvals
 import ./desk { Desk, open_desk }
 import ./main { play }
+import ./prices
 
 with scenarios
 
@@ -168,5 +171,36 @@ test "a Send that's overtaken by tighter limits is refused, and names the limit"
       "This revision can't be sent. The 10% discount is over the 5% ceiling by $600.00."
     )
     expect desk.read(id).stage is :draft
+  })
+}
+
+// ## On paper, which takes Chromium
+
+test "a printed copy leaves out the desk's own bar" with test_tabs {
+  set_time_limit(2m)
+  play(() => {
+    desk = open_desk()
+    id = desk.begin(desk.deal())
+    desk.send(id)
+    tab = desk.ann.open_tab("/quotes/{id}/copies/1")
+    tab.set_printing(true)
+    expect not tab.is_visible("Discount Desk") and not tab.is_visible("Sign out")
+  })
+}
+
+test "a printed copy fits the sheet, even with the longest names and amounts" with test_tabs {
+  set_time_limit(2m)
+  play(() => {
+    desk = open_desk()
+    widest = Listing { name: "W".repeat(80), unit: "W".repeat(20), price: 1_000_000 }
+    product_id = desk.mo.send(Server.prices.add(widest))
+    line = ProposedLine { id: 1, product_id, quantity: 100_000, discount: 12.25, free_months: 1 }
+    id = desk.begin(Proposal { customer: "W".repeat(100), term: 60, lines: [line] })
+    desk.grant(id, room)
+    desk.send(id)
+    tab = desk.ann.open_tab("/quotes/{id}/copies/1")
+    tab.resize(718, 1_000)  // A4, less its margins
+    tab.set_printing(true)
+    expect not tab.overflows_horizontally(css("html, .paper, .offer-lines"))
   })
 }

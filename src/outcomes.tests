@@ -176,15 +176,16 @@ test "a Send that's overtaken by tighter limits is refused, and names the limit"
 
 // ## On paper, which takes Chromium
 
-test "a printed copy leaves out the desk's own bar" with test_tabs {
+test "a printed copy has all of the copy, and nothing from around it" with test_tabs {
   set_time_limit(2m)
   play(() => {
     desk = open_desk()
     id = desk.begin(desk.deal())
     desk.send(id)
     tab = desk.ann.open_tab("/quotes/{id}/copies/1")
+    paper = tab.texts(css(".paper")).join(" ")
     tab.set_printing(true)
-    expect not tab.is_visible("Discount Desk") and not tab.is_visible("Sign out")
+    expect tab.texts(css("body")) == [paper]
   })
 }
 

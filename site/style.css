@@ -39,3 +39,6 @@ form:has(.workspace) { max-width: none; margin-top: 1.5rem }
 nav .badge { background: var(--primary); color: var(--primary-foreground) }
 @media (min-width: 48rem) { main tbody td { padding-block: .625rem } }
 @media (max-width: 30rem) { .stats dd:first-of-type { font-size: 1.375rem } }
+
+/* A customer's copy is printed with nothing around it. */
+@media print { body:has(.paper) :not(.paper, .paper *, :has(.paper)) { display: none } }

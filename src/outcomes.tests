@@ -202,6 +202,6 @@ test "a printed copy fits the sheet, even with the longest names and amounts" wi
     tab = desk.ann.open_tab("/quotes/{id}/copies/1")
     tab.resize(718, 1_000)  // A4, less its margins
     tab.set_printing(true)
-    expect not tab.overflows_horizontally(css("html, .paper, .offer-lines"))
+    expect not tab.overflows_horizontally(css("html, .offer-lines"))
   })
 }

@@ -4,6 +4,5 @@
 .facts strong { color: var(--foreground) }
 
 @media print {
-  .toolbar { display: none }
   .paper { padding: 0; border: 0 }
 }

@@ -1,3 +1,5 @@
+strong, .under { overflow-wrap: anywhere }
+
 .sums { display: grid; gap: .375rem; width: min(100%, 22rem); margin-inline-start: auto; font-variant-numeric: tabular-nums }
 .sums div { display: flex; justify-content: space-between; gap: 1rem }
 .sums dt { color: var(--muted-foreground); font: inherit }

@@ -159,3 +159,15 @@ test "the editor says when there's nothing to quote" with test_tabs {
     expect tab.is_visible("The price list is empty. A manager has to add products first.")
   })
 }
+
+test "Enter after a mistyped product doesn't save the revision" with test_tabs {
+  play(() => {
+    desk = open_desk()
+    id = desk.begin(desk.deal())
+    desk.send(id)
+    tab = desk.ann.open_tab("/quotes/{id}/revise")
+    tab.type("Credit ($)", "100")
+    add_product(tab, "onbaording")
+    expect desk.read(id).revision == 1 and desk.read(id).stage is :sent
+  })
+}

@@ -171,3 +171,23 @@ test "Enter after a mistyped product doesn't save the revision" with test_tabs {
     expect desk.read(id).revision == 1 and desk.read(id).stage is :sent
   })
 }
+
+test "keys in the product picker add a product or do nothing, and never save" with test_tabs {
+  set_time_limit(2m)
+  play(() => {
+    desk = open_desk()
+    id = desk.begin(desk.deal())
+    tab = desk.ann.open_tab("/quotes/{id}/revise")
+    tab.type("Credit ($)", "100")
+    for typed in ["", "onb", "zzz"] {
+      for first in ["enter", "shift+enter", "escape", "down"] {
+        tab.type("Add a product", typed)
+        for key in [first, "enter"] { tab.press_in("Add a product", key) }
+      }
+    }
+
+    expect desk.read(id).revision == 1
+    tab.press_in("Credit ($)", "enter")
+    expect desk.read(id).revision == 2
+  })
+}

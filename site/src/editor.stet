@@ -85,6 +85,8 @@ view ProductPicker(choices: List<Choice>, on.pick: Choice) {
       mode={:auto_highlight}
       no_options="No product has that name."
       on.input={@typed = value}
+      // With nothing to pick, Enter would save the form.
+      on.keydown={if event.key == "Enter" { event.prevent_default() }}
       on.pick={
         @typed = ""
         on.pick(value)

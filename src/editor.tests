@@ -191,3 +191,20 @@ test "keys in the product picker add a product or do nothing, and never save" wi
     expect desk.read(id).revision == 2
   })
 }
+
+test "a name that's being corrected when limits are granted can be put back" with test_tabs {
+  play(() => {
+    desk = open_desk()
+    id = desk.begin(desk.deal(discount: 10))
+    tab = desk.ann.open_tab("/quotes/{id}/revise")
+    tab.type("Customer", "Acme Inc")
+    tab.type("Credit ($)", "100")
+    desk.grant(id, Limits { ceiling: 20, minimum: 0 })
+    wait(15s)
+    tab.click("Save revision")
+    expect tab.is_visible("The limits were granted for Acme. Another customer needs a new quote.")
+    tab.type("Customer", "Acme")
+    tab.click("Save revision")
+    expect desk.read(id).offer.credit == 100
+  })
+}

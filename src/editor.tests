@@ -5,9 +5,11 @@ import server/scenarios { wait }
 import ../share/limits { Limits }
 import ../share/listing { Listing }
 import ../share/pricing { platform }
+import ../share/proposal { Proposal, proposal_for }
 import ./account { joined }
 import ./desk { open_desk }
 import ./main { play }
+import ./outcomes
 import ./prices
 
 with scenarios
@@ -206,5 +208,47 @@ test "a name that's being corrected when limits are granted can be put back" wit
     tab.type("Customer", "Acme")
     tab.click("Save revision")
     expect desk.read(id).offer.credit == 100
+  })
+}
+
+type Interruption = granted | sent | repriced | retired | closed_and_reopened
+
+test "whatever happens meanwhile, a revision can still be corrected and saved" with test_tabs {
+  play(() => {
+    desk = open_desk()
+    id = desk.begin(desk.deal())
+    tab = desk.ann.open_tab("/quotes/{id}/revise")
+    entries = [
+      ("Customer", "Acme Inc", "Acme"),
+      ("Quantity, line 1", "3", "30"),
+      ("Discount (%), line 1", "1", "10"),
+      ("Free months, line 1", "1", ""),
+    ]
+
+    for (field, first, _) in entries { tab.type(field, first) }
+    tab.type("Credit ($)", "100")
+    match each(Interruption.all) {
+      :granted => desk.grant(id, Limits { ceiling: 20, minimum: 0 })
+      :sent => desk.send(id)
+      :repriced => {
+        relisted = Listing { ..platform, price: 80, billing: :once }
+        _ = desk.mo.send(Server.prices.update(desk.seats, Edit.of(platform, relisted)))
+      }
+      :retired => {
+        seats = Seen.of(desk.mo.send(Server.prices.list())[0])
+        desk.mo.send(Server.prices.set_retired(seats, true))
+      }
+      :closed_and_reopened => {
+        desk.ann.send(Server.outcomes.lose(desk.progress(id)))
+        desk.ann.send(Server.outcomes.reopen(desk.progress(id)))
+      }
+    }
+
+    wait(15s)
+    if each(false, true) { tab.reload() }
+    for (field, _, second) in entries { tab.type(field, second) }
+    tab.click("Save revision")
+    expect proposal_for(desk.read(id).offer)
+      == Proposal { ..desk.deal(discount: 10, quantity: 30), credit: 100 }
   })
 }

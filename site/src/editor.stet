@@ -36,13 +36,8 @@ pub view Editor(
   <div class="workspace">
     <div class="stack">
       <div class="heading-fields">
-        <Field
-          label="Customer"
-          value={edit @draft.customer}
-          readonly={limits is not none}
-          required
-          autocomplete="off"
-        />
+        // This isn't locked by a grant, which may come after another name has been typed.
+        <Field label="Customer" value={edit @draft.customer} required autocomplete="off"/>
         <Field label="Term (months)" value={edit @draft.term} inputmode="numeric" required/>
       </div>
       <LineFields draft={edit @draft} choices={choices} deal={@deal}/>

@@ -88,3 +88,13 @@ test "the page shows every line of the largest quote, and its total to the cent"
       == ["0.01%", "$299,999,999,999,999.99 of $300,000,000,000,000.00"]
   })
 }
+
+test "a quote says that the same price now buys something else" with test_tabs {
+  play(() => {
+    desk = open_desk()
+    id = desk.begin(desk.deal())
+    by_team = Listing { ..platform, unit: "team" }
+    _ = desk.mo.send(Server.prices.update(desk.seats, Edit.of(platform, by_team)))
+    expect desk.mo.open_tab("/quotes/{id}").screen().contains("now lists at $50.00 per team")
+  })
+}

@@ -1,6 +1,8 @@
 import calls { Edit }
 import test_tabs { css }
 import server/scenarios { becomes_true }
+import ../share/listing { Billing }
+import ../share/money { Usd }
 import ../share/pricing { platform }
 import ../share/proposal { Proposal, ProposedLine }
 import ./account { joined }
@@ -96,5 +98,24 @@ test "a quote says that the same price now buys something else" with test_tabs {
     by_team = Listing { ..platform, unit: "team" }
     _ = desk.mo.send(Server.prices.update(desk.seats, Edit.of(platform, by_team)))
     expect desk.mo.open_tab("/quotes/{id}").screen().contains("now lists at $50.00 per team")
+  })
+}
+
+test "a quote gives both prices in full, whichever parts of them differ" with test_tabs {
+  play(() => {
+    desk = open_desk()
+    id = desk.begin(desk.deal())
+    (price, unit) = (each(Usd.units(5_000), Usd.units(6_000)), each("seat", "team"))
+    (billing, period) = each((Billing.monthly, " a month"), (Billing.once, ", once"))
+    listed = Listing { name: "Platform 2", price, unit, billing }
+    _ = desk.mo.send(Server.prices.update(desk.seats, Edit.of(platform, listed)))
+
+    (was, now) = ("$50.00 per seat a month", "${price} per {unit}{period}")
+    notices = desk.mo.open_tab("/quotes/{id}").texts(css(".alert"))
+    if now == was {
+      expect notices.is_empty()
+    } else {
+      expect notices == ["Platform now lists at {now}. This quote keeps its price of {was}."]
+    }
   })
 }

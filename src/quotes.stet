@@ -63,7 +63,7 @@ fn price_changes(db: State, deal: Offer) -> List<PriceChange> {
   var found = Map<Text, PriceChange>()
   for line in deal.lines {
     listed = db.products.get(line.product_id)?.listing else continue
-    if listed.price != line.listing.price or listed.billing != line.listing.billing {
+    if listed.price != line.listing.price or listed.basis() != line.listing.basis() {
       found[line.product_id] = PriceChange {
         product_id: line.product_id,
         quoted: line.listing,

@@ -63,8 +63,9 @@ test "a quote says where the price list has moved on" with test_tabs {
       price: 60,
     })))
 
-    expect desk.mo.open_tab("/quotes/{id}").texts(css(".alert"))
-      == ["Platform now lists at $60.00 per seat a month. This quote keeps its price of $50.00."]
+    expect desk.mo.open_tab("/quotes/{id}").texts(css(".alert")) == [
+      "Platform now lists at $60.00 per seat a month. This quote keeps its price of $50.00 per seat a month.",
+    ]
   })
 }
 

@@ -49,8 +49,9 @@ view QuoteScreen(id: Text) at "/quotes/{id}" in Shell {
 
 view PriceNotice(change: PriceChange) {
   live listed = "{dollars(change.listed.price)} {change.listed.basis()}"
+  live quoted = "{dollars(change.quoted.price)} {change.quoted.basis()}"
 
   <p class="alert">
-    "{change.quoted.name} now lists at {@listed}. This quote keeps its price of {dollars(change.quoted.price)}."
+    "{change.quoted.name} now lists at {@listed}. This quote keeps its price of {@quoted}."
   </p>
 }

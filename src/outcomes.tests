@@ -67,6 +67,20 @@ test "tighter limits don't take back what the customer was sent" {
   })
 }
 
+test "reopening undoes a mistaken Mark lost, even after the limits were tightened" {
+  play(() => {
+    desk = open_desk()
+    id = desk.begin(desk.deal(discount: 10))
+    desk.grant(id, room)
+    desk.send(id)
+    desk.grant(id, Limits { ceiling: 0, minimum: 0 })
+    desk.ann.send(Server.outcomes.lose(desk.progress(id)))
+    desk.ann.send(Server.outcomes.reopen(desk.progress(id)))
+    expect desk.read(id).stage == :sent
+    desk.ann.send(Server.outcomes.win(desk.progress(id)))
+  })
+}
+
 test "closing a quote drops its request, and nothing changes until it's reopened" {
   play(() => {
     desk = open_desk()

@@ -73,7 +73,8 @@ The brief leaves these open. Each says what the app does today.
   been sent can still be won.
 - A customer's name can be corrected until the quote has limits, or a product that has since changed
   on the price list.
-- A closed quote can be reopened, with its limits. Quotes are never deleted.
+- A closed quote can be reopened, with its limits. If its latest revision had been sent, it still
+  counts as sent. Quotes are never deleted.
 - Products have different names, and are retired and not deleted. A retired one stays on the quotes
   that have it.
 - A search of the list of quotes can be up to 500 characters.

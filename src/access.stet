@@ -3,7 +3,7 @@
 import calls
 import server/backend { User }
 import server/private_rows { Private }
-import ./quote { Entry, Quote }
+import ./quote { Entry, Event, Quote }
 import ./roles { Role }
 import ./state { State }
 
@@ -93,6 +93,16 @@ pub fn history(db: State, user: User, opened: Opened) -> List<Entry> {
   }
 
   readable_entries(user, history_rows(db, opened.id))
+}
+
+pub fn has_own_entry(db: State, user: User, id: Text, event: Event) -> Bool {
+  claim result == db.records_for(user.id, id, event)
+
+  db.history.keys_in(:under(id)).any(key => {
+    db.history.get(key) is some(row)
+      and row.owner == user.id
+      and look_inside(user, row)?.event == event
+  })
 }
 
 // The rows are fetched apart from the loop, so that privacy.stet can compare two desks.

@@ -41,6 +41,14 @@ pub spec fn State.records(self, id: Text, event: Event) -> Bool {
   any key: (Text, Text) { key.0 == id and @entry_at(key)?.event == event }
 }
 
+pub spec fn State.records_for(self, owner_id: Text, id: Text, event: Event) -> Bool {
+  opaque
+
+  any key: (Text, Text) {
+    key.0 == id and @history.row(key)?.owner == owner_id and @entry_at(key)?.event == event
+  }
+}
+
 pub spec fn State.history_fits_quotes(self) -> Bool {
   every key: (Text, Text) {
     if @entry_at(key) is some(entry) {

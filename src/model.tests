@@ -120,7 +120,7 @@ fn Model.follow(edit self, step: Step) {
     }
     :win => (@stage, @is_waiting) = (:won, false)
     :lose => (@stage, @is_waiting) = (:lost, false)
-    :reopen => @stage = if @stage is :won { :sent } else { :draft }
+    :reopen => @stage = if @versions.last()?.was_sent == true { :sent } else { :draft }
     :reprice_setup => @listed_setup_price += 1_000
     :reprice_and_retire_seats | :crash => {}
   }

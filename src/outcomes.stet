@@ -60,7 +60,9 @@ export mutation lose(user: User, edit db: State, edit tx: Tx, seen: Seen<Progres
 export mutation reopen(user: User, edit db: State, edit tx: Tx, seen: Seen<Progress>) {
   var opened = open_as_seen(db, user, seen)
   if not opened.quote.is_closed() { fail calls.invalid("This quote is already open.") }
-  opened.quote.stage = if opened.quote.stage is :won { :sent } else { :draft }
+  was_sent = opened.quote.stage is :won
+    or access.has_own_entry(db, user, opened.id, :sent(opened.quote.revision))
+  opened.quote.stage = if was_sent { :sent } else { :draft }
   changes.save(edit db, edit tx, opened, :reopened)
 }
 

@@ -116,17 +116,10 @@ pub fn a_revision_within_its_limits_goes_out(
 }
 
 // The customer has had this revision, so it makes no difference what the limits now are.
-pub fn a_sent_revision_reopens_as_sent(
-  user: User,
-  edit db: State,
-  edit tx: Tx,
-  opened: Opened,
-  sending: Text,
-) {
+pub fn a_sent_revision_reopens_as_sent(user: User, edit db: State, edit tx: Tx, opened: Opened) {
   proved require db.quote_at(opened.id) == opened.quote and opened.quote.is_closed()
   proved require db.quotes.row(opened.id)?.owner == user.id
-  proved require db.entry_at((opened.id, sending))?.event == :sent(opened.quote.revision)
-  proved require db.history.row((opened.id, sending))?.owner == user.id
+  proved require db.records_for(user.id, opened.id, :sent(opened.quote.revision))
   claim succeeds and db.quote_at(opened.id)?.stage == :sent
 
   outcomes.reopen(user, edit db, edit tx, Seen.of(outcomes.progress_of(opened)))

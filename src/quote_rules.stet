@@ -3,8 +3,14 @@ import ../share/offer { Line, prices_agree }
 import ./quote { Entry, Event, Grant, Quote, Request }
 import ./roles { Role }
 
-// `was` is none for a new quote.
-pub data Change { owner_id: Text, was: Quote?, now: Quote }
+pub data Change {
+  owner_id: Text,
+  was: Quote?,  // This is none for a new quote.
+  now: Quote,
+  was_lost_after_sending: Bool = false,
+}
+
+fn Change.was_sent(self) -> Bool { @was?.stage is some(:sent | :won) or @was_lost_after_sending }
 
 pub fn Change.limits_are_signed(self, user_id: Str, role: Int) -> Bool {
   @now.grant == @was?.grant
@@ -41,7 +47,7 @@ pub fn Change.limits_keep_customer(self) -> Bool {
 }
 
 pub fn Change.goes_out_within_limits(self) -> Bool {
-  was_sent = @was is some(was) and was.stage is :sent | :won and was.offer == @now.offer
+  was_sent = @was_sent() and @was?.offer == @now.offer
   match @now.stage {
     :sent => was_sent or @now.verdict() is :ready
     :won => was_sent
@@ -73,7 +79,7 @@ pub fn Change.is_told_by(self, entry: Entry) -> Bool {
   is_answer = entry.event is :granted(_) | :declined
   if is_answer == (entry.author_id == @owner_id) { return false }
   if @was is some(was) {
-    return can_happen(entry.event, was) and @now == replayed(entry, was)
+    return can_happen(entry.event, was) and @now == replayed(entry, was, @was_sent())
   }
 
   entry.event is :revised(first)
@@ -92,7 +98,7 @@ fn can_happen(event: Event, was: Quote) -> Bool {
 }
 
 // The mutations mustn't call this, since it's what they're checked against.
-fn replayed(entry: Entry, was: Quote) -> Quote {
+fn replayed(entry: Entry, was: Quote, was_sent: Bool) -> Quote {
   Entry { author_id, at, event, note } = entry
   next = Quote { ..was, changed_at: at }
   match event {
@@ -107,6 +113,6 @@ fn replayed(entry: Entry, was: Quote) -> Quote {
     :sent(_) => Quote { ..next, stage: :sent }
     :won(_) => Quote { ..next, stage: :won, request: none }
     :lost => Quote { ..next, stage: :lost, request: none }
-    :reopened => Quote { ..next, stage: if was.stage is :won { :sent } else { :draft } }
+    :reopened => Quote { ..next, stage: if was_sent { :sent } else { :draft } }
   }
 }

@@ -151,7 +151,7 @@ pub State is saved_state.Stored {
     told = history.all_changes(before.history, (key, _, now) => {
       entry = now else return true
       row = quotes.get(key.0) else return false
-      change_between(before.quotes.get(key.0), row).is_told_by(contents(entry))
+      before.change_to(key.0, row).is_told_by(contents(entry))
     })
 
     kept_told = tx.keeps_rule("an entry tells the change that was made", told)
@@ -183,14 +183,25 @@ pub State is saved_state.Stored {
 }
 
 fn all_quote_changes(before: State, after: State, is_allowed: fn(Change) -> Bool) -> Bool {
-  after.quotes.all_changes(before.quotes, (_, was, now) => {
+  after.quotes.all_changes(before.quotes, (id, _, now) => {
     row = now else return true
-    is_allowed(change_between(was, row))
+    is_allowed(before.change_to(id, row))
   })
 }
 
-fn change_between(was: Private<Quote>?, now: Private<Quote>) -> Change {
-  Change { owner_id: now.owner, was: was.map(it => contents(it)), now: contents(now) }
+fn State.change_to(self, id: Str, now: Private<Quote>) -> Change {
+  was = @quotes.get(id).map(it => contents(it))
+  was_lost_after_sending =
+    was is some(saved) and saved.stage is :lost and @has_entry(id, now.owner, :sent(saved.revision))
+  Change { owner_id: now.owner, was, now: contents(now), was_lost_after_sending }
+}
+
+fn State.has_entry(self, id: Text, owner_id: Text, event: Event) -> Bool {
+  claim result == @records_for(owner_id, id, event)
+
+  @history.keys_in(:under(id)).any(key => {
+    @history.get(key) is some(row) and row.owner == owner_id and contents(row).event == event
+  })
 }
 
 fn State.has_prices_for(self, change: Change) -> Bool {

@@ -182,6 +182,16 @@ test "nothing goes out beyond its limits" {
   expect stopped_by("ann", granted, Quote { ..granted, stage: :won }, :won(1)) == rule
 }
 
+test "a lost quote reopens as sent exactly if its latest revision was sent" {
+  second = revised(granted, cheaper)
+  (number, stage) = (each(1, 2), each(Stage.draft, Stage.sent))
+  var before = desk_with(Quote { ..second, stage: :lost })
+  record(edit before, "ann", :sent(number))
+  var after = copy before
+  save(edit after, "ann", Quote { ..second, stage }, :reopened)
+  expect (broken_rule(before, after, "ann", 0) is none) == ((number == 2) == (stage is :sent))
+}
+
 test "a closed quote isn't revised" {
   closed = Quote { ..granted, stage: each(Stage.won, Stage.lost) }
   expect stopped_by("ann", closed, revised(granted, cheaper)) == "a closed quote isn't revised"

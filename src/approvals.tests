@@ -107,3 +107,15 @@ test "of two managers who answer at once, one is told that the other has" {
     })
   })
 }
+
+test "a grant that arrives late doesn't undo a newer tightening" {
+  play(() => {
+    (desk, wide) = (open_desk(), Limits { ceiling: 90, minimum: 0 })
+    id = desk.begin(desk.deal())
+    desk.grant(id, room)
+    late = Server.approvals.grant(Seen.of(desk.read(id).review), wide, "")
+    desk.grant(id, wide)
+    desk.grant(id, room)
+    expect desk.mo.send(late) fails e and e.code == "changed_elsewhere"
+  })
+}

@@ -188,6 +188,20 @@ test "a Send that's overtaken by tighter limits is refused, and names the limit"
   })
 }
 
+test "a Mark lost that arrives late doesn't undo a newer Reopen" with test_tabs {
+  play(() => {
+    desk = open_desk()
+    id = desk.begin(desk.deal())
+    tab = desk.ann.open_tab("/quotes/{id}")
+    tab.set_network(:late_request(10s))
+    tab.click("Mark lost")
+    desk.ann.send(Server.outcomes.lose(desk.progress(id)))
+    desk.ann.send(Server.outcomes.reopen(desk.progress(id)))
+    wait(20s)
+    expect desk.read(id).stage == :draft
+  })
+}
+
 // ## On paper, which takes Chromium
 
 test "a printed copy has all of the copy, and nothing from around it" with test_tabs {

@@ -9,12 +9,12 @@ import ../share/money { Points, Usd }
 import ../share/pricing { figures_of }
 import ../share/proposal { Proposal, ProposedLine, proposal_for }
 import ../share/status { Stage, Status }
-import ./approvals
+import ./approvals { Review }
 import ./desk { Desk, open_desk }
 import ./drafting
 import ./history
 import ./main { play }
-import ./outcomes
+import ./outcomes { Progress }
 import ./pipeline
 import ./prices
 import ./requests
@@ -231,5 +231,30 @@ test "the server agrees with a plain model" (first: Deal, room: Room?, rounds: R
     }
 
     compare_copies(desk, id, model)
+  })
+}
+
+// Once a step has been taken, anything that was decided on an earlier screen must be refused.
+test "a quote never again looks as it did before a decision" (steps: [Step; 40]) {
+  set_time_limit(5m)
+  play(() => {
+    desk = open_desk()
+    id = desk.begin(desk.deal())
+    var spent_progress = List<Progress>(), spent_reviews = List<Review>()
+    for step in steps {
+      before = desk.read(id)
+      perform(desk, id, step) catch refusal {
+        expect refusal.kind is :invalid
+        continue
+      }
+
+      if step is :grant(_) | :decline { spent_reviews.push(before.review) }
+      if step is :restore_first | :send | :win | :lose | :reopen {
+        spent_progress.push(before.progress)
+      }
+
+      after = desk.read(id)
+      expect not spent_progress.has(after.progress) and not spent_reviews.has(after.review)
+    }
   })
 }

@@ -10,7 +10,13 @@ import ./state { State }
 pub type Note = quote.Note
 
 // What a manager's decision rests on. It's refused if any of this has changed since they looked.
-pub data Review { key id: Text, revision: Int, limits: Limits?, request: Request? }
+pub data Review {
+  key id: Text,
+  revision: Int,
+  limits: Limits?,
+  signed_at: Moment?,
+  request: Request?,
+}
 
 pub fn review_of(opened: Opened) -> Review {
   saved = opened.quote
@@ -18,6 +24,7 @@ pub fn review_of(opened: Opened) -> Review {
     id: opened.id,
     revision: saved.revision,
     limits: saved.grant?.limits,
+    signed_at: saved.grant?.at,
     request: saved.request,
   }
 }

@@ -6,13 +6,15 @@ import ../share/pricing { figures_of }
 import ../share/status { Stage }
 import ./access { Opened }
 import ./changes
+import ./quote { Quote }
 import ./state { State }
 
 // How far a quote had got when its salesperson looked, so that they never send a revision unseen.
-pub data Progress { key id: Text, revision: Int, stage: Stage }
+pub data Progress { key id: Text, revision: Int, stage: Stage, reopenings: Int }
 
 pub fn progress_of(opened: Opened) -> Progress {
-  Progress { id: opened.id, revision: opened.quote.revision, stage: opened.quote.stage }
+  Quote { revision, stage, reopenings, .. } = opened.quote
+  Progress { id: opened.id, revision, stage, reopenings }
 }
 
 export mutation send(user: User, edit db: State, edit tx: Tx, seen: Seen<Progress>) {
@@ -63,6 +65,7 @@ export mutation reopen(user: User, edit db: State, edit tx: Tx, seen: Seen<Progr
   was_sent = opened.quote.stage is :won
     or access.has_own_entry(db, user, opened.id, :sent(opened.quote.revision))
   opened.quote.stage = if was_sent { :sent } else { :draft }
+  opened.quote.reopenings += 1
   changes.save(edit db, edit tx, opened, :reopened)
 }
 

@@ -85,6 +85,7 @@ pub fn a_ready_draft_can_be_sent(user: User, edit db: State, edit tx: Tx, id: Te
     id,
     revision: was.revision,
     stage: :draft,
+    reopenings: was.reopenings,
   }))
 }
 

@@ -15,6 +15,7 @@ pub data Quote {
   offer: Offer,  // the latest revision
   revision: Int = 1,
   stage: Stage = :draft,
+  reopenings: Int = 0,  // This tells a stage that has come back from one that never changed.
   grant: Grant? = none,
   request: Request? = none,
   changed_at: Moment,

@@ -113,6 +113,10 @@ fn replayed(entry: Entry, was: Quote, was_sent: Bool) -> Quote {
     :sent(_) => Quote { ..next, stage: :sent }
     :won(_) => Quote { ..next, stage: :won, request: none }
     :lost => Quote { ..next, stage: :lost, request: none }
-    :reopened => Quote { ..next, stage: if was_sent { :sent } else { :draft } }
+    :reopened => Quote {
+      ..next,
+      stage: if was_sent { :sent } else { :draft },
+      reopenings: was.reopenings + 1,
+    }
   }
 }

@@ -188,7 +188,7 @@ test "a lost quote reopens as sent exactly if its latest revision was sent" {
   var before = desk_with(Quote { ..second, stage: :lost })
   record(edit before, "ann", :sent(number))
   var after = copy before
-  save(edit after, "ann", Quote { ..second, stage }, :reopened)
+  save(edit after, "ann", Quote { ..second, stage, reopenings: 1 }, :reopened)
   expect (broken_rule(before, after, "ann", 0) is none) == ((number == 2) == (stage is :sent))
 }
 
@@ -285,7 +285,7 @@ test "each change can be recorded as itself, and as nothing else" {
     ("ann", granted, sent, :sent(1)),
     ("ann", sent, Quote { ..sent, stage: :won }, :won(1)),
     ("ann", was, Quote { ..granted, stage: :lost }, :lost),
-    ("ann", Quote { ..sent, stage: :won }, sent, :reopened),
+    ("ann", Quote { ..sent, stage: :won }, Quote { ..sent, reopenings: 1 }, :reopened),
   ]
 
   for (user_id, from, to, truth) in changes {

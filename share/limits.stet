@@ -17,7 +17,9 @@ pub fn judge(figures: Figures, limits: Limits?) -> Verdict {
   }
 
   // Not one cent is given away before a manager has signed.
-  claim if limits is none { (result is :ready) == (figures.total == figures.full_price) }
+  claim if limits is none {
+    result == if figures.total == figures.full_price { Verdict.ready } else { :needs_limits }
+  }
 
   discount = figures.discount()
   room = limits else return if discount == 0 { :ready } else { :needs_limits }

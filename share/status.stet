@@ -28,3 +28,10 @@ pub table status_of(stage: Stage, verdict: Verdict) -> Status {
   :draft | :under_minimum => :under_minimum
   :draft | :past_both     => :past_both
 }
+
+// A draft's badge is its verdict, and any other quote's is its stage.
+claim every stage: Stage {
+  every verdict: Verdict {
+    status_of(stage, verdict).name == if stage is :draft { verdict.name } else { stage.name }
+  }
+}

@@ -18,6 +18,9 @@ pub table Role.rank(self) -> Int {
   :admin       => 5
 }
 
+// Every claim about a manager goes by rank, so they'd all hold if a salesperson had that rank too.
+claim Role.salesperson.rank() < Role.manager.rank() < Role.admin.rank()
+
 pub fn with_rank(rank: Int) -> Role {
   Role.all.filter(role => role.rank() <= rank).max_by(role => role.rank()) else :salesperson
 }

@@ -74,9 +74,9 @@ export mutation create(_: User, proposal: Proposal) -> After<NewQuote, Text> {
   After(NewQuote { id: codec.hex(Random.bytes(10)), proposal })
 }
 
-data NewQuote { id: Text, proposal: Proposal }
+pub data NewQuote { id: Text, proposal: Proposal }
 
-NewQuote is backend.Change {
+pub NewQuote is backend.Change {
   fn save(self, user: User, edit db: State, edit tx: Tx) -> Text {
     if db.quotes.has(@id) { fail calls.invalid("That wasn't saved. Please try again.") }
     first = Quote { offer: offer_after(db, [], @proposal), changed_at: tx.now }

@@ -10,9 +10,9 @@ import ../share/proposal { Proposal, ProposedLine, proposal_for }
 import ../share/rewrite_laws { replaces_line, restates_line }
 import ./access { Opened }
 import ./approvals
-import ./drafting
+import ./drafting { NewQuote }
 import ./outcomes { Progress }
-import ./quote { Note, Quote }
+import ./quote { Note, Quote, Revision }
 import ./roles { Role }
 import ./state { State }
 
@@ -29,6 +29,35 @@ pub fn a_revision_is_saved_as_typed(user: User, edit db: State, edit tx: Tx, cal
   }
 
   _ = drafting.revise(user, edit db, edit tx, call.id, Edit.of(call.shown, call.typed), call.note)
+}
+
+// `drafting.create` draws the id, and then saves this.
+pub fn a_new_quote_is_saved_as_typed(user: User, edit db: State, edit tx: Tx, new: NewQuote) {
+  claim if succeeds {
+    (old db).quotes.row(new.id) is none
+      and db.quotes.row(new.id)?.owner == user.id
+      and db.quote_at(new.id) is some(saved)
+      and new.proposal.describes(saved.offer)
+  }
+
+  _ = new.save(user, edit db, edit tx)
+}
+
+pub fn a_restored_revision_has_the_earlier_terms(
+  user: User,
+  edit db: State,
+  edit tx: Tx,
+  seen: Progress,
+  number: Int,
+) {
+  claim if succeeds {
+    db.quote_at(seen.id)?.offer is some(saved) and any earlier: Offer {
+      (old db).records(seen.id, :revised(Revision { number, offer: earlier }))
+        and Proposal { ..proposal_for(earlier), customer: saved.customer }.describes(saved)
+    }
+  }
+
+  drafting.restore(user, edit db, edit tx, Seen.of(seen), number)
 }
 
 // `db` has any price list at all, so this covers a product that has since been repriced or retired.

@@ -1,7 +1,9 @@
 import calls { Seen }
 import server/scenarios { kill, start }
-import ../share/listing { Listing }
+import ../share/listing { Listing, Price }
+import ../share/offer { Quantity }
 import ../share/pricing { figures_of, platform }
+import ../share/proposal { ProposedLine }
 import ./account { joined }
 import ./desk { open_desk }
 import ./main { play }
@@ -97,5 +99,25 @@ test "a revision is saved once and with its history, even if the server crashes"
     _ = same_call.send(revising)
     expect desk.read(id).revision == 2
     expect desk.ann.send(Server.history.past(id)).revisions.map(it => it.number) == [2, 1]
+  })
+}
+
+test "swapping the overall discount for free months keeps the figures" (
+  price: Price,
+  new_price: Price,
+  quantity: Quantity,
+) {
+  play(() => {
+    (desk, listing) = (open_desk(), Listing { ..platform, name: "Support", price })
+    product_id = desk.mo.send(Server.prices.add(listing))
+    lines = desk.deal().lines + [ProposedLine { id: 2, product_id, quantity, discount: 7.77 }]
+    id = desk.begin(Proposal { customer: "Acme", lines, discount: 25, credit: 99.99 })
+    before = figures_of(desk.read(id).offer)
+    relisted = Listing { ..listing, price: new_price }
+    _ = desk.mo.send(Server.prices.update(product_id, Edit.of(listing, relisted)))
+
+    swapped = lines.map(it => ProposedLine { ..it, free_months: 3 })
+    desk.revise(id, Proposal { customer: "Acme", lines: swapped, credit: 99.99 })
+    expect figures_of(desk.read(id).offer) == before
   })
 }

@@ -3,6 +3,33 @@
 ## Open questions
 The brief leaves these open. Each says what the app does today.
 
+### To answer before a release
+Each of these is a harm that the rules below allow.
+
+- **Should an old price need a signature?** It doesn't. A one-seat quote at $50 can be reopened
+  years later, grown to 100,000 seats and sent as "0% off" while the list says $80. Old prices could
+  instead lapse after some days, or cover only the quantity that was quoted.
+- **Must a manager be kept from discounting their own deal?** They can't sign their own quote. But
+  they can cut a list price, quote it and put it back, and the price list has no history. They can
+  also invite a second account of their own, and sign its quotes. Stopping that would take a second
+  person's approval of prices and invitations, or managers who don't sell.
+- **Should winning a deal use up its limits?** It doesn't. A won quote can be reopened and revised
+  into another order for that customer, under the old signature, and the first deal then drops out
+  of the Won total. Revising a quote that was won could need a new grant instead.
+- **How much may one person save?** There's no quota, so a salesperson's script could fill the
+  server's memory, at about 20 KB for each of the largest revisions. A quote with 1,000 of those
+  opens at once, but one with 10,000 doesn't open, even for a manager. A cap on a quote's changes
+  and on a day's new quotes would stop that, but could refuse a revision that's within its limits.
+
+### Others
+- **Should Restore bring back old prices?** It doesn't. If a product was removed and then repriced,
+  a revision that shows as ready can come back with another total, and cross a limit.
+- **What should "Change limits" begin with?** It has the least widening that lets the latest
+  revision go out, even if nobody asked. So a manager who edits one field also signs the other's
+  suggestion. It could begin with the limits that the quote has.
+- **Must references be unique?** They aren't. One such as Q-3FA2C1 is six random characters, and a
+  few pairs in 10,000 quotes share theirs. Longer ones would differ from those on printed copies.
+- **Who takes over a leaver's quotes?** Nobody can, so they stay open, and count in the totals.
 - **Are free months part of the term, or added to it?** Part of it. Three free months in a
   12-month term are a 25% discount.
 - **May a quote go out before it has any limits?** Only at full price. Any discount needs a

@@ -6,7 +6,7 @@ A quote desk that reduces every concession to one true discount. Salespeople bui
 
     ADMIN_EMAIL=you@example.com ADMIN_PASSWORD=choose-a-password stet run --watch
 
-Sign in at http://127.0.0.1:8081, add products under Price list, and invite a salesperson under People. `stet run` prints the invitation's link instead of mailing it. Nobody can join uninvited, and admins can demote or disable each other. This and the tests need Node 22.15 or later.
+Sign in at http://127.0.0.1:8081, add products under Price list, and invite a salesperson under People. `stet run` prints the invitation's link instead of mailing it. Nobody can join uninvited, and admins can demote or disable each other. This and the tests need Node 22.15 or later, and some tests need Chromium.
 
 To check it, run `stet prove --thorough` and `stet test --thorough --scripts`. After changing a saved type, run `stet accept`.
 
@@ -15,11 +15,11 @@ About the arithmetic, which the server and the page share:
 - The total is what's left after every concession, rounded up to a cent. The effective discount is the share of the full price that isn't paid, rounded up to 0.01%.
 - No offer overflows those sums, and no total is below zero or above the full price.
 - At the same prices, splitting a line changes neither the total nor the discount. Nor does swapping a line's discount, or the overall one, for free months of equal value.
-- A revision is judged ready exactly when it's within both limits, or has no limits and is at full price. Otherwise the verdict says which limits it crosses. The room that's left is right to the cent.
+- A revision is judged ready exactly when it's within both limits, or has no limits and is at full price. Otherwise the verdict says which limits it crosses, or that it needs some, and a draft's status is that verdict. Which limits a screen passes in is only tested. The room that's left is right to the cent.
 
 About every change that the server can save:
-- Only a manager sets limits, in their own name, and never on their own quote. Revising leaves the limits alone, and a quote with limits keeps its customer's name.
-- A quote is only marked sent if it's ready, and only won if that same offer was sent. A customer's copy only ever has an offer that was ready when it was sent.
+- Only a manager sets limits, in their own name, and never on their own account's quote. Revising leaves the limits alone, and a quote with limits keeps its customer's name.
+- A quote is only marked sent if it's ready, or is reopened with a revision that was sent. It's only won if that same offer was sent. A customer's copy only ever has an offer that was ready when it was sent.
 - Only a quote's own salesperson revises, sends or closes it, and a closed one isn't revised. Only they write its request, and only they or a manager remove that.
 - A changed offer gets the next revision number, and nothing else changes the number.
 - Only a manager changes the price list, and no product is deleted. A product goes on a quote at its list price, and not if it's retired. It keeps that one price while it's there, and an old price can't pass to another customer.
@@ -28,11 +28,15 @@ About every change that the server can save:
 About the calls that people make, in src/promises.stet:
 - Revising saves the customer, term, quantities and concessions that were typed. If that splits one line, or swaps a monthly line's concessions for equal ones, the saved total and discount stay the same, whatever the price list now says.
 - A revision within its granted limits is accepted, and can then be sent with no new signature. That's for an open quote and an up-to-date screen. The revision has to change something, keep the customer, use products that the quote may have, and give no impossible free months or credit.
+- A new quote is saved as it was typed, for whoever typed it. A restored one has the earlier revision's term, quantities and concessions.
+- A closed quote whose latest revision was sent reopens as sent, whatever its limits now are.
 - A salesperson can send any draft of theirs that's ready. A manager's grant on someone else's open quote is accepted, with the limits that they typed.
 
 About what a salesperson can learn, in src/privacy.stet:
 - Other people's quotes make no difference to any query's reply or refusal, including the list, its totals and the request queue. The same goes for each mutation that names a quote. The proof lists today's exports, and takes one call at a time. It leaves out creating a quote, and how long a reply takes.
 - Any export, even a later one, can only look inside a saved quote or its history through one function, which lets in just its salesperson and managers.
+
+A discount is measured against the prices on the quote, and a person is an account. NOTES.md begins with the harms that this leaves open.
 
 The proofs trust Stet's store and its sign-in. Apart from an offer's sums, they don't rule out a panic, which would fail that one request.
 
@@ -40,7 +44,7 @@ The proofs trust Stet's store and its sign-in. Apart from an offer's sums, they 
 Each change is checked for setting someone else's name, which only a manager may do. The proofs about copies and splits rest on two facts: a history is never ahead of its quote, and a product has one price on a quote. Every change is proved to keep those true. Rows that another release saved are checked for both at the start, and the server won't start if they fail.
 
 ## What's only tested
-Everything on the page, including the editor's preview, the wording of each limit and the look of the customer's copy. So are the amounts of single lines, the list's statuses and totals, how the history is shown, and accounts. It's also only tested that a new or restored quote is saved as it was asked for, that each sent revision has a copy, and that creating a quote gives nobody else's away. src/model.tests compares the server with a plain model, over random rounds of haggling. The tests also cover screens that are out of date, people acting at once, lost replies, crashes, generated requests that might panic, and 2,000 of the largest quotes.
+Everything on the page, including the editor's preview, the wording of each limit and the look of the customer's copy. So are the amounts of single lines, the list's statuses and totals, how the history is shown, and accounts. It's also only tested that a valid new or restored quote is accepted, that each sent revision has a copy, and that creating a quote gives nobody else's away. src/model.tests compares the server with a plain model, over random rounds of haggling. The tests also cover screens that are out of date, decisions that arrive late, people acting at once, lost replies, crashes, generated requests that might panic, very long texts, and 2,000 of the largest quotes.
 
 `stet test` lists the request queue's two queries under "Not tested". That's the access test, which expects each read to show a salesperson something of their own, and their queue is always empty. It still fails if the queue leaks, as do two other tests in src/access.tests and the proof.
 
@@ -61,3 +65,5 @@ For a hosting service, run `stet release --verify --target x86_64-linux-gnu` and
 - DATA is the folder that it saves in, which has to be on a disk that lasts. After the first start, set DATA_THERE=1, so that it won't start empty if that disk is missing. Back it up with `out/backup --from FOLDER --to NEW_FOLDER`, and never with cp.
 - ADMIN_EMAIL and ADMIN_PASSWORD add an admin. Use an address that's yours, since its mail can reset the password. If no admin can sign in, a new address adds another.
 - SMTP is the mail relay's HOST:PORT, and SMTP_LOGIN is user:password@HOST if it needs a login. MAIL_FROM is the sender's address, and SITE_URL is where a mail's links lead.
+
+Back up before each upgrade, since an older release may refuse what a newer one has saved (`stet doc STORE-MIGRATIONS.back`).

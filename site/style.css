@@ -41,4 +41,4 @@ nav .badge { background: var(--primary); color: var(--primary-foreground) }
 @media (max-width: 30rem) { .stats dd:first-of-type { font-size: 1.375rem } }
 
 /* A customer's copy is printed with nothing around it. */
-@media print { body:has(.paper) :not(.paper, .paper *, :has(.paper)) { display: none } }
+@media print { .shell > header, .paper ~ * { display: none } }

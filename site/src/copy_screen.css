@@ -4,5 +4,6 @@
 .facts strong { color: var(--foreground) }
 
 @media print {
+  .toolbar { display: none }
   .paper { padding: 0; border: 0 }
 }

@@ -1,45 +1,7 @@
 # Notes
 
 ## Open questions
-The brief leaves these open. Each says what the app does today.
-
-### To answer before a release
-Each of these is a harm that the rules below allow.
-
-- **Should an old price need a signature?** It doesn't. A one-seat quote at $50 can be reopened
-  years later, grown to 100,000 seats and sent as "0% off" while the list says $80. Old prices could
-  instead lapse after some days, or cover only the quantity that was quoted.
-- **Must a manager be kept from discounting their own deal?** They can't sign their own quote. But
-  they can cut a list price, quote it and put it back, and the price list has no history. They can
-  also invite a second account of their own, and sign its quotes. Stopping that would take a second
-  person's approval of prices and invitations, or managers who don't sell.
-- **Should winning a deal use up its limits?** It doesn't. A won quote can be reopened and revised
-  into another order for that customer, under the old signature, and the first deal then drops out
-  of the Won total. Revising a quote that was won could need a new grant instead.
-- **How much may one person save?** There's no quota, so a salesperson's script could fill the
-  server's memory, at about 20 KB for each of the largest revisions. A quote with 1,000 of those
-  opens at once, but one with 10,000 doesn't open, even for a manager. A cap on a quote's changes
-  and on a day's new quotes would stop that, but could refuse a revision that's within its limits.
-
-### Others
-- **Should Restore bring back old prices?** It doesn't. If a product was removed and then repriced,
-  a revision that shows as ready can come back with another total, and cross a limit.
-- **What should "Change limits" begin with?** It has the least widening that lets the latest
-  revision go out, even if nobody asked. So a manager who edits one field also signs the other's
-  suggestion. It could begin with the limits that the quote has.
-- **Must references be unique?** They aren't. One such as Q-3FA2C1 is six random characters, and a
-  few pairs in 10,000 quotes share theirs. Longer ones would differ from those on printed copies.
-- **Who takes over a leaver's quotes?** Nobody can, so they stay open, and count in the totals.
-- **Are free months part of the term, or added to it?** Part of it. Three free months in a
-  12-month term are a 25% discount.
-- **May a quote go out before it has any limits?** Only at full price. Any discount needs a
-  manager first.
-- **Does a new list price reach quotes that are under way?** No. A product keeps its price for as
-  long as it stays on the quote, and the quote says where the list now differs. Otherwise merely
-  splitting a line could change the discount.
-- **Is the minimum total for a year, or for the whole term?** For the whole term, with one-time
-  charges and without tax.
-- **Do limits run out?** No. They last until a manager replaces them.
+There are none.
 
 ## Rules that always hold
 
@@ -78,14 +40,20 @@ Each of these is a harm that the rules below allow.
 14. Every change to a quote goes in its history, under the name of whoever made it, and the history
     is never rewritten. Each entry tells just the change that was made.
 15. Revisions are numbered from 1 with no gaps, and a number always stands for the same offer.
+16. Restore never gives a line another price, unit or billing until the salesperson has been told
+    each such product with both prices, and the new total, effective discount and verdict. Going
+    ahead saves just that.
 
 ## Other rules
 - Amounts are in US dollars.
 - A total is rounded once, up to the next cent. The effective discount is shown rounded up to a
   hundredth of a percent, so one that looks within its ceiling is within it.
 - Concessions apply in this order: free months, a line's discount, the overall discount, the credit.
+- Free months are part of the term, so three in a 12-month term are a 25% discount.
 - Only a monthly product can have free months, up to the term. A credit can't be more than what's
   left to pay.
+- The minimum total is for the whole term, with one-time charges and without tax.
+- Limits last until a manager replaces them.
 - A quote has 1 to 50 lines and a term of 1 to 60 months. A quantity is at most 100,000, and a list
   price is from $0.01 to $1,000,000.
 - The lines' amounts are rounded so that they add up, so two equal lines can differ by a cent.
@@ -93,6 +61,9 @@ Each of these is a harm that the rules below allow.
 - A revision that crosses a limit is saved, but can't be sent. One that changes nothing is refused.
 - Every revision is shown against the limits that the quote has now, and only the latest can be
   sent. Restoring an earlier one makes a new revision, priced as if it were typed in again.
+- Restore warns of a lower price as well as a higher one. If no line gets another price, unit or
+  billing, it's one click. If the warning is out of date by the time that they go ahead, nothing is
+  saved, and they press Restore again.
 - The app doesn't mail customers. Marking a revision as sent gives its copy, to print or save.
 - A quote has at most one request. It lasts through revisions, until it's answered or replaced or
   the quote is closed. Meanwhile the old limits hold.
@@ -102,6 +73,12 @@ Each of these is a harm that the rules below allow.
   on the price list.
 - A closed quote can be reopened, with its limits. If its latest revision had been sent, it still
   counts as sent. Quotes are never deleted.
+- A won quote can be reopened and revised within its limits, and its history shows that.
+- A reference such as Q-3FA2C1 is six random characters, so two quotes can share one.
+- Nobody takes over a leaver's quotes. They stay as they are, and count in the totals.
+- Managers are trusted with the price list and with invitations. Neither needs a second person.
+- There's no quota, since everyone is an invited colleague who can be disabled. One quote is known
+  to work with 1,000 of the largest revisions.
 - Products have different names, and are retired and not deleted. A retired one stays on the quotes
   that have it.
 - A search of the list of quotes can be up to 500 characters.

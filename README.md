@@ -10,6 +10,11 @@ Sign in at http://127.0.0.1:8081, add products under Price list, and invite a sa
 
 To check it, run `stet prove --thorough` and `stet test --thorough --scripts`. After changing a saved type, run `stet accept`.
 
+## Its limits
+- Managers are trusted with the price list and with invitations. A manager can't sign their own quote, but can cut a list price, quote it and put it back, which leaves no history, or invite a second account and sign its quotes.
+- There's no quota, since everyone is an invited colleague who can be disabled. One quote is known to work with 1,000 of the largest revisions, which take about 20 KB of the server's memory each. With 10,000 it doesn't open.
+- A won quote can be reopened and revised within its limits, with no new signature, and its history shows that. The deal that was won then drops out of the Won total.
+
 ## What's proved
 About the arithmetic, which the server and the page share:
 - The total is what's left after every concession, rounded up to a cent. The effective discount is the share of the full price that isn't paid, rounded up to 0.01%.
@@ -36,7 +41,7 @@ About what a salesperson can learn, in src/privacy.stet:
 - Other people's quotes make no difference to any query's reply or refusal, including the list, its totals and the request queue. The same goes for each mutation that names a quote. The proof lists today's exports, and takes one call at a time. It leaves out creating a quote, and how long a reply takes.
 - Any export, even a later one, can only look inside a saved quote or its history through one function, which lets in just its salesperson and managers.
 
-A discount is measured against the prices on the quote, and a person is an account. NOTES.md begins with the harms that this leaves open.
+A discount is measured against the prices on the quote, and a person is an account. "Its limits", above, says what this leaves open.
 
 The proofs trust Stet's store and its sign-in. Apart from an offer's sums, they don't rule out a panic, which would fail that one request.
 

@@ -2,6 +2,7 @@
 import calls { Edit, Seen }
 import server/scenarios { TestClient }
 import ../share/limits { Limits }
+import ../share/listing { Listing }
 import ../share/money { Percent }
 import ../share/pricing { onboarding, platform }
 import ../share/proposal { Proposal, ProposedLine, proposal_for }
@@ -9,7 +10,7 @@ import ./approvals
 import ./drafting
 import ./outcomes { Progress }
 import ./people { invited }
-import ./prices
+import ./prices { Product }
 import ./quotes { QuoteDetails }
 
 // Ann sells, and Mo is her manager. `seats` and `setup` are the ids of the two products.
@@ -23,6 +24,15 @@ pub fn open_desk() -> Desk {
     seats: mo.send(Server.prices.add(platform)),
     setup: mo.send(Server.prices.add(onboarding)),
   }
+}
+
+pub fn Desk.product(self, id: Str) -> Product {
+  @mo.send(Server.prices.list()).first_where(it => it.id == id) else never
+}
+
+// Has Mo change what the price list says about a product.
+pub fn Desk.relist(self, id: Str, listing: Listing) {
+  _ = @mo.send(Server.prices.update(id, Edit.of(@product(id).listing, listing)))
 }
 
 // A year of seats at $50 a month. The usual 20 have a full price of $12,000.

@@ -1,12 +1,12 @@
 // Haggles over one quote at random, on the real server and on a plain model of NOTES.md. The model
 // has its own arithmetic, so don't have it call anything from share/.
-import calls { Edit, Seen }
+import calls { Seen }
 import extra/data_table { Query }
 import server/scenarios { kill, start }
 import ../share/limits { Limits }
 import ../share/listing { Listing }
 import ../share/money { Points, Usd }
-import ../share/pricing { figures_of }
+import ../share/pricing { figures_of, platform }
 import ../share/proposal { Proposal, ProposedLine, proposal_for }
 import ../share/status { Stage, Status }
 import ./approvals { Review }
@@ -38,6 +38,16 @@ table Room     | ceiling: Int | minimum: Int {
   high_minimum | 30           | 10_800
 }
 
+// What the list may come to say about seats, and whether that leaves one at $50 behind.
+table Relisting | is_ahead: Bool {
+  as_quoted     | false
+  a_cent_less   | false
+  renamed       | false
+  a_cent_more   | true
+  less_per_user | true
+  billed_once   | true
+}
+
 // A year of 20 seats, perhaps on two lines, and perhaps with $2,000 of onboarding at half price.
 data Deal { concession: Concession, is_split: Bool, has_setup: Bool }
 
@@ -52,6 +62,7 @@ type Step =
   | lose
   | reopen
   | reprice_and_retire_seats
+  | relist_seats(Relisting)
   | reprice_setup
   | crash
 
@@ -77,13 +88,15 @@ data Model {
   room: Room? = none,
   is_waiting: Bool = false,
   listed_setup_price: Int = 2_000,
+  are_seats_behind: Bool = false,
 }
 
 fn Model.status(self) -> Status {
   if @stage is not :draft { return Status.from_name(@stage.name) else never }
   latest = @versions.last() else never
   given = latest.full_price() - latest.total()
-  room = @room else return if given == 0 { :ready } else { :needs_limits }
+  is_behind = @are_seats_behind or 0 < latest.setup_price < @listed_setup_price
+  room = @room else return if given == 0 and not is_behind { :ready } else { :needs_limits }
   match (given * 100 > room.ceiling * latest.full_price(), latest.total() < room.minimum) {
     (false, false) => :ready
     (true, false) => :over_ceiling
@@ -103,7 +116,7 @@ fn Model.allows(self, step: Step) -> Bool {
     :send => @status() is :ready
     :win => @stage is :sent
     :reopen => not is_open
-    :reprice_and_retire_seats | :reprice_setup | :crash => true
+    :reprice_and_retire_seats | :relist_seats(_) | :reprice_setup | :crash => true
   }
 }
 
@@ -122,7 +135,9 @@ fn Model.follow(edit self, step: Step) {
     :lose => (@stage, @is_waiting) = (:lost, false)
     :reopen => @stage = if @versions.last()?.was_sent == true { :sent } else { :draft }
     :reprice_setup => @listed_setup_price += 1_000
-    :reprice_and_retire_seats | :crash => {}
+    :reprice_and_retire_seats => @are_seats_behind = true
+    :relist_seats(relisting) => @are_seats_behind = relisting.is_ahead
+    :crash => {}
   }
 }
 
@@ -158,6 +173,15 @@ fn limits_of(room: Room) -> Limits {
   Limits { ceiling: Points.units(room.ceiling * 100), minimum: Usd.units(room.minimum * 100) }
 }
 
+table listing_for(relisting: Relisting) -> Listing {
+  :as_quoted     => platform
+  :a_cent_less   => Listing { ..platform, price: 49.99 }
+  :renamed       => Listing { ..platform, name: "Seat" }
+  :a_cent_more   => Listing { ..platform, price: 50.01 }
+  :less_per_user => Listing { ..platform, unit: "user", price: 40 }
+  :billed_once   => Listing { ..platform, billing: :once }
+}
+
 fn perform(desk: Desk, id: Str, step: Step) {
   match step {
     :revise(deal) => desk.revise(id, typed(desk, deal))
@@ -170,6 +194,7 @@ fn perform(desk: Desk, id: Str, step: Step) {
     :lose => desk.ann.send(Server.outcomes.lose(desk.progress(id)))
     :reopen => desk.ann.send(Server.outcomes.reopen(desk.progress(id)))
     :reprice_and_retire_seats => raise_price(desk, desk.seats, retire: true)
+    :relist_seats(relisting) => desk.relist(desk.seats, listing_for(relisting))
     :reprice_setup => raise_price(desk, desk.setup)
     :crash => {
       kill()
@@ -179,11 +204,9 @@ fn perform(desk: Desk, id: Str, step: Step) {
 }
 
 fn raise_price(desk: Desk, id: Str, retire: Bool = false) {
-  products = desk.mo.send(Server.prices.list())
-  product = products.first_where(it => it.id == id) else never
+  product = desk.product(id)
   desk.mo.send(Server.prices.set_retired(Seen.of(product), retire))
-  dearer = Listing { ..product.listing, price: product.listing.price + 1_000 }
-  _ = desk.mo.send(Server.prices.update(id, Edit.of(product.listing, dearer)))
+  desk.relist(id, Listing { ..product.listing, price: product.listing.price + 1_000 })
 }
 
 fn compare(desk: Desk, id: Str, model: Model) {
@@ -209,29 +232,40 @@ fn compare_copies(desk: Desk, id: Str, model: Model) {
   }
 }
 
-test "the server agrees with a plain model" (first: Deal, room: Room?, rounds: Rounds) {
-  set_time_limit(5m)
-  play(() => {
-    desk = open_desk()
-    id = desk.begin(typed(desk, first))
-    var model = Model { room }
-    model.add(first)
-    if room is some(granted) { desk.grant(id, limits_of(granted)) }
-    compare(desk, id, model)
+fn haggle(first: Deal, room: Room?, steps: [Step]) {
+  desk = open_desk()
+  id = desk.begin(typed(desk, first))
+  var model = Model { room }
+  model.add(first)
+  if room is some(granted) { desk.grant(id, limits_of(granted)) }
+  compare(desk, id, model)
 
-    for step in rounds.flat_map(it => it.steps[..] + [Step.revise(it.deal), :send]) {
-      if model.allows(step) {
-        perform(desk, id, step)
-        model.follow(step)
-      } else {
-        expect perform(desk, id, step) fails e and e.kind is :invalid
-      }
-
-      compare(desk, id, model)
+  for step in steps {
+    if model.allows(step) {
+      perform(desk, id, step)
+      model.follow(step)
+    } else {
+      expect perform(desk, id, step) fails e and e.kind is :invalid
     }
 
-    compare_copies(desk, id, model)
-  })
+    compare(desk, id, model)
+  }
+
+  compare_copies(desk, id, model)
+}
+
+test "the server agrees with a plain model" (first: Deal, room: Room?, rounds: Rounds) {
+  set_time_limit(5m)
+  steps = rounds.flat_map(it => it.steps[..] + [Step.revise(it.deal), :send])
+  play(() => haggle(first, room, steps))
+}
+
+// Few random deals are at full price with no limits, and only there does the list decide.
+test "it agrees as the list moves under a quote at full price" (before: Step, after: [Step; 4]) {
+  set_time_limit(5m)
+  full_price = Deal { concession: :nothing, is_split: true, has_setup: false }
+  steps = [before, :relist_seats(each(Relisting.all)), :send][..] + after
+  play(() => haggle(full_price, none, steps))
 }
 
 // Once a step has been taken, anything that was decided on an earlier screen must be refused.

@@ -12,6 +12,8 @@ pub data Change {
 
 fn Change.was_sent(self) -> Bool { @was?.stage is some(:sent | :won) or @was_lost_after_sending }
 
+pub fn Change.offer_was_sent(self) -> Bool { @was_sent() and @was?.offer == @now.offer }
+
 pub fn Change.limits_are_signed(self, user_id: Str, role: Int) -> Bool {
   @now.grant == @was?.grant
     or (role >= Role.manager.rank() and user_id != @owner_id and @now.grant?.manager_id == user_id)
@@ -47,10 +49,9 @@ pub fn Change.limits_keep_customer(self) -> Bool {
 }
 
 pub fn Change.goes_out_within_limits(self) -> Bool {
-  was_sent = @was_sent() and @was?.offer == @now.offer
   match @now.stage {
-    :sent => was_sent or @now.verdict() is :ready
-    :won => was_sent
+    :sent => @offer_was_sent() or @now.verdict() is :ready
+    :won => @offer_was_sent()
     :draft | :lost => true
   }
 }

@@ -8,6 +8,7 @@ import server/saved_state
 import server/store
 import ../share/listing { Listing }
 import ../share/offer { prices_agree }
+import ../share/pricing { figures_of }
 import ./quote { Entry, Event, Quote, Revision }
 import ./quote_rules { Change }
 import ./roles { Role }
@@ -112,6 +113,10 @@ pub State is saved_state.Stored {
     kept_in_limits = tx.keeps_rule("nothing goes out beyond its limits", in_limits)
     proved require kept_in_limits
 
+    at_list = all_quote_changes(before, after, it => before.gives_nothing_unsigned(it))
+    kept_at_list = tx.keeps_rule("nothing goes out under the list unsigned", at_list)
+    proved require kept_at_list
+
     closed = all_quote_changes(before, after, it => it.leaves_closed_offer())
     kept_closed = tx.keeps_rule("a closed quote isn't revised", closed)
     proved require kept_closed
@@ -209,6 +214,17 @@ fn State.has_prices_for(self, change: Change) -> Bool {
     line => change.had_price_of(line)
       or @products.get(line.product_id) == Product { listing: line.listing, is_retired: false }
   )
+}
+
+// This reads the price list itself and doesn't ask for a verdict, so it would notice a wrong one.
+fn State.gives_nothing_unsigned(self, change: Change) -> Bool {
+  Quote { offer: deal, stage, grant, .. } = change.now
+  if stage is :draft | :lost or change.offer_was_sent() or grant is not none { return true }
+  figures_of(deal).total == figures_of(deal).full_price and deal.lines.all(line => {
+    listed = @products.get(line.product_id)?.listing else return true  // None is ever deleted.
+    quoted = line.listing
+    quoted.price >= listed.price and quoted.unit == listed.unit and quoted.billing == listed.billing
+  })
 }
 
 // Only the rules can call this, and they show nothing to anyone.

@@ -230,6 +230,32 @@ test "a product keeps its price while it's on the quote" {
     == "a product keeps its price while it's on the quote"
 }
 
+test "nothing goes out under the list unsigned" {
+  (listing, is_behind) = each(
+    (dearer, true),
+    (Listing { ..platform, unit: "user" }, true),
+    (Listing { ..platform, billing: :once }, true),
+    (Listing { ..platform, name: "Seat", price: 49.99 }, false),
+  )
+
+  was = Quote {
+    ..discounted,
+    offer: year_of([line_of(platform, 10)]),
+    grant: each(none, mos_grant),
+  }
+
+  var before = desk_with(was)
+  before.products.put("Platform", Product { listing, is_retired: each(false, true) })
+  var after = copy before
+  save(edit after, "ann", Quote { ..was, stage: :sent }, :sent(1))
+  rule = broken_rule(before, after, "ann", 0)
+  if is_behind and was.grant is none {
+    expect rule == "nothing goes out under the list unsigned"
+  } else {
+    expect rule is none
+  }
+}
+
 test "a product has one price on a quote" {
   mixed = Quote { ..discounted, offer: year_of([line_of(platform, 5), line_of(dearer, 5)]) }
   expect stopped_by("ann", mixed, revised(mixed, year_of(mixed.offer.lines.reversed())))

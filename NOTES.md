@@ -21,26 +21,28 @@ There are none.
 4. A total is never below zero or above the full price, and rounding never hides a discount.
 
 ### The limits
-5. A revision within its limits is ready to send, with no new signature. Any other names each limit
-   that it crosses. Exactly on a limit is within it.
+5. A revision within its limits is ready to send, with no new signature, whatever the price list
+   does. Any other names each limit that it crosses. Exactly on a limit is within it.
 6. Revising a quote never changes its limits.
 7. Only a manager sets limits, in their own name. Nobody sets the limits of their own quote, not
    even a manager or an admin.
 8. Limits that were granted for one customer can't be used for another.
 9. Nothing is sent unless it's ready to send, and nothing is won unless it was sent. A customer's
    copy has just the offer that was sent.
+10. Without limits, nothing is newly sent with a discount, or with a line that's behind the list. A
+    line is behind if its product's list price is now higher, or its unit or billing has changed.
 
 ### The records
-10. A salesperson sees only their own quotes, and can't tell what others exist.
-11. A quote stays with whoever began it, and only they revise, send or close it, or ask for limits.
+11. A salesperson sees only their own quotes, and can't tell what others exist.
+12. A quote stays with whoever began it, and only they revise, send or close it, or ask for limits.
     Only a manager answers a request.
-12. Only a manager changes the price list, and every price on a quote came from that list. A product
+13. Only a manager changes the price list, and every price on a quote came from that list. A product
     keeps its price for as long as it stays on the quote.
-13. A closed quote isn't revised.
-14. Every change to a quote goes in its history, under the name of whoever made it, and the history
+14. A closed quote isn't revised.
+15. Every change to a quote goes in its history, under the name of whoever made it, and the history
     is never rewritten. Each entry tells just the change that was made.
-15. Revisions are numbered from 1 with no gaps, and a number always stands for the same offer.
-16. Restore never gives a line another price, unit or billing until the salesperson has been told
+16. Revisions are numbered from 1 with no gaps, and a number always stands for the same offer.
+17. Restore never gives a line another price, unit or billing until the salesperson has been told
     each such product with both prices, and the new total, effective discount and verdict. Going
     ahead saves just that.
 
@@ -54,13 +56,18 @@ There are none.
   left to pay.
 - The minimum total is for the whole term, with one-time charges and without tax.
 - Limits last until a manager replaces them.
+- A new list price doesn't change the prices or figures of a quote that has the product. The quote
+  says where the list now differs.
+- A draft with no limits needs them for as long as a line is behind the list, and names each such
+  product with both prices. A lower price, a new name or retirement doesn't count.
+- A revision that was sent stays sent, keeps its copy and can be won, whatever the list does.
 - A quote has 1 to 50 lines and a term of 1 to 60 months. A quantity is at most 100,000, and a list
   price is from $0.01 to $1,000,000.
 - The lines' amounts are rounded so that they add up, so two equal lines can differ by a cent.
 - The editor only offers to swap a discount and free months when they're worth exactly the same.
 - A revision that crosses a limit is saved, but can't be sent. One that changes nothing is refused.
-- Every revision is shown against the limits that the quote has now, and only the latest can be
-  sent. Restoring an earlier one makes a new revision, priced as if it were typed in again.
+- Every revision is shown against today's limits and price list, and only the latest can be sent.
+  Restoring an earlier one makes a new revision, priced as if it were typed in again.
 - Restore warns of a lower price as well as a higher one. If no line gets another price, unit or
   billing, it's one click. If the warning is out of date by the time that they go ahead, nothing is
   saved, and they press Restore again.

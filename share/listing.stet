@@ -1,6 +1,6 @@
 // What the price list says about a product. A form shows the message that follows each `where`.
 import fields { Fields }
-import ./money { Usd }
+import ./money { Usd, dollars }
 
 pub type ProductName = Text
   where not it.is_blank() and it.char_count() <= 80, "Enter a name of up to 80 characters."
@@ -24,4 +24,22 @@ pub Listing is Fields
 // Says what the price buys, as in "per seat a month".
 pub fn Listing.basis(self) -> Text {
   if @billing is :monthly { "per {@unit} a month" } else { "per {@unit}, once" }
+}
+
+pub fn Listing.rate(self) -> Text { "{dollars(@price)} {@basis()}" }
+
+pub fn Listing.is_priced_like(self, other: Listing) -> Bool {
+  @price == other.price and @unit == other.unit and @billing == other.billing
+}
+
+// Prices for another unit or billing can't be compared, so even a lower one counts.
+pub fn Listing.is_behind(self, listed: Listing) -> Bool {
+  listed.price > @price or listed.unit != @unit or listed.billing != @billing
+}
+
+// A product that now has another price, unit or billing than it has on a revision.
+pub data PriceChange { key product_id: Text, quoted: Listing, current: Listing }
+
+pub fn PriceChange.against_the_list(self) -> Text {
+  "{@quoted.name} is quoted at {@quoted.rate()}, but now lists at {@current.rate()}."
 }

@@ -13,7 +13,7 @@ const room = Limits { ceiling: 20, minimum: 9_000 }
 
 fn verdict(desk: Desk, id: Str) -> Verdict {
   details = desk.read(id)
-  judge(figures_of(details.offer), details.signature?.limits)
+  judge(figures_of(details.offer), details.signature?.limits, not details.behind.is_empty())
 }
 
 test "limits last through revisions, even ones that cross them" {

@@ -9,7 +9,7 @@ pub proof fn new_copies_were_ready(before: State, after: State, id: Text, copied
     before.quote_at(id) is some(saved)
       and saved.revision == copied.number
       and saved.offer == copied.offer
-      and saved.verdict() is :ready
+      and verdict_on(before, saved) is :ready
   }
 }
 
@@ -17,15 +17,16 @@ spec fn adds_only_safe_entries(before: State, after: State) -> Bool {
   every key: (Text, Text) {
     if after.entry_at(key) is some(entry)
         and not identical(after.history.row(key), before.history.row(key)) {
-      is_safe_to_add(entry.event, before.quote_at(key.0))
+      is_safe_to_add(before, entry.event, before.quote_at(key.0))
     }
   }
 }
 
-spec fn is_safe_to_add(event: Event, was: Quote?) -> Bool {
+spec fn is_safe_to_add(before: State, event: Event, was: Quote?) -> Bool {
   match event {
     :revised(it) => if was is some(saved) { it.number > saved.revision } else { true }
-    :sent(number) => was is some(saved) and saved.revision == number and saved.verdict() is :ready
+    :sent(number) =>
+      was is some(saved) and saved.revision == number and verdict_on(before, saved) is :ready
     else => true
   }
 }

@@ -49,7 +49,7 @@ test "a quote keeps its prices when the list changes, and a new quote gets the n
 
     desk.revise(id, desk.deal(quantity: 10))
     expect figures_of(desk.read(id).offer).full_price == 6_000
-    expect desk.read(id).price_changes[0].listed.price == 60
+    expect desk.read(id).price_changes[0].current.price == 60
     expect figures_of(desk.read(desk.begin(desk.deal(quantity: 10))).offer).full_price == 7_200
   })
 }

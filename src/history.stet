@@ -1,15 +1,23 @@
 // A quote's past.
 import calls
 import server/backend { User }
+import ../share/listing { PriceChange }
 import ../share/offer { Offer }
 import ../share/pricing { Figures, figures_of }
 import ./access
 import ./account
+import ./old_prices { is_behind, products_behind }
 import ./quote { Entry, Event, Revision }
 import ./quotes { reference_for }
 import ./state { State }
 
-pub data PastRevision { key number: Int, figures: Figures, was_sent: Bool, note: Text }
+pub data PastRevision {
+  key number: Int,
+  figures: Figures,
+  is_behind: Bool,
+  was_sent: Bool,
+  note: Text,
+}
 
 pub data Activity { key position: Int, author: Text, deed: Text, note: Text, at: Moment }
 
@@ -23,10 +31,10 @@ pub data Past {
 
 export query past(user: User, db: State, id: Text) -> Past {
   entries = access.history(db, user, access.open(db, user, id, :read))
-  past_in(entries, entries.map(it => account.name_of(db, it.author_id)))
+  past_in(db, entries, entries.map(it => account.name_of(db, it.author_id)))
 }
 
-fn past_in(entries: [Entry], authors: [Text]) -> Past {
+fn past_in(db: State, entries: [Entry], authors: [Text]) -> Past {
   var found = Past {}, sent = Set<Int>()
   for position, entry in reverse entries {
     Entry { at, event, note, .. } = entry
@@ -37,7 +45,13 @@ fn past_in(entries: [Entry], authors: [Text]) -> Past {
     if event is :sent(number) { _ = sent.add(number) }
     if event is :revised(revision) {
       (number, figures) = (revision.number, figures_of(revision.offer))
-      found.revisions.push(PastRevision { number, figures, was_sent: sent.has(number), note })
+      found.revisions.push(PastRevision {
+        number,
+        figures,
+        is_behind: is_behind(db, revision.offer),
+        was_sent: sent.has(number),
+        note,
+      })
     }
   }
 
@@ -63,12 +77,14 @@ fn deed_of(event: Event) -> Text {
   }
 }
 
-pub data Comparison { offer: Offer, previous: Offer?, was_sent: Bool }
+pub data Comparison { offer: Offer, behind: List<PriceChange>, previous: Offer?, was_sent: Bool }
 
 export query comparison(user: User, db: State, id: Text, number: Int) -> Comparison {
   entries = access.history(db, user, access.open(db, user, id, :read))
+  deal = offer_in(entries, number)
   Comparison {
-    offer: offer_in(entries, number),
+    offer: deal,
+    behind: products_behind(db, deal),
     previous: if number > 1 { offer_in(entries, number - 1) } else { none },
     was_sent: entries.any(it => it.event == :sent(number)),
   }

@@ -1,11 +1,15 @@
-// Quotes whose prices the list has left behind.
-import server/scenarios
+import calls { Seen }
+import test_tabs { BrowserTab, css }
+import server/scenarios { wait }
+import ../share/limits { Limits }
 import ../share/listing { Listing }
-import ../share/pricing { Figures, figures_of, platform }
-import ../share/proposal { Proposal }
+import ../share/pricing { Figures, figures_of, onboarding, platform }
+import ../share/proposal { Proposal, ProposedLine }
 import ./desk { Desk, open_desk }
 import ./main { play }
+import ./outcomes
 import ./pipeline
+import ./prices
 
 with scenarios
 
@@ -27,5 +31,154 @@ test "an old price is kept, but can't be sent with no signature" {
     expect desk.send(id) fails e
       and ["Platform", "$50.00", "$80.00"].all(it => e.message.contains(it))
     expect desk.ann.send(Server.pipeline.overview()).ready.count == 0
+  })
+}
+
+const needs_a_manager = "An old price can't go out until a manager grants limits."
+
+const seats_are_behind =
+  "Platform is quoted at $50.00 per seat a month, but now lists at $80.00 per seat a month."
+
+const setup_is_behind =
+  "Onboarding is quoted at $2,000.00 per project, once, but now lists at $900.00 per day, once."
+
+// Returns a quote with seats on two lines, and onboarding. Both products are behind the list.
+fn behind_twice(desk: Desk) -> Text {
+  id = desk.begin(Proposal {
+    customer: "Acme",
+    lines: [
+      ProposedLine { id: 1, product_id: desk.seats, quantity: 7 },
+      ProposedLine { id: 2, product_id: desk.seats, quantity: 3 },
+      ProposedLine { id: 3, product_id: desk.setup },
+    ],
+  })
+
+  desk.relist(desk.seats, at_80)
+  desk.relist(desk.setup, Listing { ..onboarding, unit: "day", price: 900 })
+  id
+}
+
+// Reads every screen that judges Ann's only quote, which is a first revision of $6,000.
+fn expect_everywhere(tab: BrowserTab, id: Str, is_ready: Bool) {
+  badge = if is_ready { "Ready to send" } else { "Needs limits" }
+  for path in ["/revise", "/revisions/1", ""] {
+    tab.visit("/quotes/{id}{path}")
+    expect tab.texts(css(".standing .badge, .headline, .paying"))
+      == [badge, "0%", "$6,000.00 of $6,000.00"]
+  }
+
+  expect tab.texts(css(".revision")) == ["Revision 1 0% $6,000.00 {badge}"]
+  expect tab.is_visible("Mark sent and get copy") == is_ready
+  tab.visit("/")
+  expect tab.texts(css("td .badge")) == [badge]
+  tally = if is_ready { "$6,000.00 1 quote, 0% off" } else { "— 0 quotes" }
+  expect tab.texts(css(".stats div"))[1] == "Ready to send {tally}"
+}
+
+test "a draft needs limits for just as long as the list is ahead of it" with test_tabs {
+  play(() => {
+    desk = open_desk()
+    (id, tab) = (desk.begin(desk.deal(quantity: 10)), desk.ann.open_tab("/"))
+    desk.relist(
+      desk.seats,
+      each(
+        Listing { ..platform, price: 50.01 },
+        Listing { ..platform, unit: "user" },
+        Listing { ..platform, billing: :once },
+      ),
+    )
+
+    expect_everywhere(tab, id, is_ready: false)
+    desk.relist(desk.seats, platform)
+    expect_everywhere(tab, id, is_ready: true)
+  })
+}
+
+test "a lower price, a new name or retirement leaves a draft ready" with test_tabs {
+  play(() => {
+    desk = open_desk()
+    id = desk.begin(desk.deal(quantity: 10))
+    (listing, is_retired) = each(
+      (Listing { ..platform, price: 49.99 }, false),
+      (Listing { ..platform, name: "Seat" }, false),
+      (platform, true),
+    )
+
+    desk.relist(desk.seats, listing)
+    desk.mo.send(Server.prices.set_retired(Seen.of(desk.product(desk.seats)), is_retired))
+    expect_everywhere(desk.ann.open_tab("/"), id, is_ready: true)
+    desk.send(id)
+  })
+}
+
+test "the quote and the editor name each product that's behind, while it's there" with test_tabs {
+  play(() => {
+    desk = open_desk()
+    tab = desk.ann.open_tab("/quotes/{behind_twice(desk)}")
+    expect tab.texts(css(".reasons p")) == [needs_a_manager, seats_are_behind, setup_is_behind]
+    tab.click("Revise")
+    expect tab.texts(css(".reasons p")) == [needs_a_manager, seats_are_behind, setup_is_behind]
+    tab.click("Change line 3")
+    tab.click("Remove")
+    tab.type("Credit ($)", "1")
+    expect tab.texts(css(".reasons p")) == [
+      "A discount or an old price can't go out until a manager grants limits.",
+      seats_are_behind,
+    ]
+
+    tab.type("Credit ($)", "")
+    desk.relist(desk.seats, platform)
+    wait(15s)
+    expect tab.texts(css(".reasons p")) == ["At full price, it needs no signature."]
+    tab.click("Save revision")
+    expect tab.texts(css(".revision .badge")) == ["Ready to send", "Needs limits"]
+  })
+}
+
+test "a quote with limits is judged by those alone" {
+  play(() => {
+    desk = open_desk()
+    id = grown_at_an_old_price(desk)
+    desk.grant(id, Limits { ceiling: 10, minimum: 500_000 })
+    expect desk.ann.send(Server.pipeline.overview()).ready.sum?.total == 600_000
+    desk.relist(desk.seats, Listing { ..platform, price: 90 })
+    desk.revise(id, desk.deal(discount: 10, quantity: 1_000))
+    expect desk.ann.send(Server.pipeline.overview()).ready.sum?.total == 540_000
+    desk.send(id)
+  })
+}
+
+test "what was sent before the list rose stays sent, has its copy and can be won" with test_tabs {
+  play(() => {
+    desk = open_desk()
+    id = desk.begin(desk.deal(quantity: 10))
+    desk.send(id)
+    desk.relist(desk.seats, Listing { ..platform, price: 50.01 })
+    tab = desk.ann.open_tab("/quotes/{id}")
+    expect tab.texts(css(".standing .badge, .reasons p"))
+      == ["Sent", "At full price, it needs no signature."]
+    for button in ["Mark lost", "Reopen", "Mark won"] { tab.click(button) }
+    expect desk.ann.send(Server.pipeline.overview()).won.sum?.total == 6_000
+    tab.click("Customer's copy")
+    expect tab.texts(css(".total")) == ["Total for 12 months $6,000.00"]
+
+    // That sending doesn't cover the next revision.
+    desk.ann.send(Server.outcomes.reopen(desk.progress(id)))
+    desk.revise(id, desk.deal(quantity: 1_000))
+    expect desk.send(id) fails e and e.message.contains(needs_a_manager)
+  })
+}
+
+test "a Send that's overtaken by a higher price is refused, and names it" with test_tabs {
+  play(() => {
+    desk = open_desk()
+    id = desk.begin(desk.deal())
+    tab = desk.ann.open_tab("/quotes/{id}")
+    tab.set_network(:late_request(2s))
+    tab.click("Mark sent and get copy")
+    desk.relist(desk.seats, at_80)
+    wait(5s)
+    expect tab.is_visible("This revision can't be sent. {needs_a_manager} {seats_are_behind}")
+    expect desk.read(id).stage is :draft
   })
 }

@@ -6,6 +6,7 @@ import ../share/pricing { figures_of }
 import ../share/status { Stage }
 import ./access { Opened }
 import ./changes
+import ./old_prices { products_behind, verdict_on }
 import ./quote { Quote }
 import ./state { State }
 
@@ -19,21 +20,22 @@ pub fn progress_of(opened: Opened) -> Progress {
 
 export mutation send(user: User, edit db: State, edit tx: Tx, seen: Seen<Progress>) {
   var opened = open_as_seen(db, user, seen)
-  check_can_send(opened)
+  check_can_send(db, opened)
   opened.quote.stage = :sent
   changes.save(edit db, edit tx, opened, :sent(opened.quote.revision))
 }
 
 // The store's rules would all hold if nothing could ever be sent, so this claims that a draft
 // within its limits needs nothing more.
-fn check_can_send(opened: Opened) {
-  claim succeeds == (opened.quote.stage is :draft and opened.quote.verdict() is :ready)
+fn check_can_send(db: State, opened: Opened) {
+  claim succeeds == (opened.quote.stage is :draft and verdict_on(db, opened.quote) is :ready)
 
   changes.check_not_closed(opened)
   saved = opened.quote
   if saved.stage is :sent { fail calls.invalid("This revision has already been sent.") }
-  if saved.verdict() is not :ready {
-    why = reasons(figures_of(saved.offer), saved.grant?.limits).join(" ")
+  if verdict_on(db, saved) is not :ready {
+    why = reasons(figures_of(saved.offer), saved.grant?.limits, products_behind(db, saved.offer))
+      .join(" ")
     fail calls.invalid("This revision can't be sent. {why}")
   }
 }

@@ -10,6 +10,7 @@ import ../share/pricing { Figures, figures_of }
 import ../share/status { Status, status_of }
 import ./access { Opened }
 import ./account
+import ./old_prices { verdict_on }
 import ./quotes { reference_for }
 import ./state { State }
 
@@ -126,7 +127,7 @@ pub fn summary_of(db: State, opened: Opened) -> Summary {
     total: figures.total,
     discount: figures.discount(),
     ceiling: saved.grant?.limits.ceiling,
-    status: status_of(saved.stage, saved.verdict()),
+    status: status_of(saved.stage, verdict_on(db, saved)),
     is_waiting: saved.request is not none,
     changed_at: saved.changed_at,
   }

@@ -11,6 +11,7 @@ import ../share/rewrite_laws { replaces_line, restates_line }
 import ./access { Opened }
 import ./approvals
 import ./drafting { NewQuote }
+import ./old_prices { verdict_on }
 import ./outcomes { Progress }
 import ./quote { Note, Quote, Revision }
 import ./roles { Role }
@@ -105,7 +106,7 @@ pub fn a_manager_grants_just_what_they_typed(
 
 pub fn a_ready_draft_can_be_sent(user: User, edit db: State, edit tx: Tx, id: Text, was: Quote) {
   proved require db.quote_at(id) == was and db.quotes.row(id)?.owner == user.id
-  proved require was.stage is :draft and was.verdict() is :ready
+  proved require was.stage is :draft and verdict_on(db, was) is :ready
   claim succeeds
   claim db.quote_at(id) == Quote { ..was, stage: :sent, changed_at: old tx.now }
   claim db.records(id, :sent(was.revision))
@@ -118,7 +119,7 @@ pub fn a_ready_draft_can_be_sent(user: User, edit db: State, edit tx: Tx, id: Te
   }))
 }
 
-// No manager takes part in this.
+// No manager takes part in this, and `db` has any price list at all.
 pub fn a_revision_within_its_limits_goes_out(
   user: User,
   edit db: State,
@@ -145,7 +146,8 @@ pub fn a_revision_within_its_limits_goes_out(
   a_ready_draft_can_be_sent(user, edit db, edit tx, call.id, next)
 }
 
-// The customer has had this revision, so it makes no difference what the limits now are.
+// The customer has had this revision, so it makes no difference what the limits or the list now
+// say.
 pub fn a_sent_revision_reopens_as_sent(user: User, edit db: State, edit tx: Tx, opened: Opened) {
   proved require db.quote_at(opened.id) == opened.quote and opened.quote.is_closed()
   proved require db.quotes.row(opened.id)?.owner == user.id

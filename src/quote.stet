@@ -23,17 +23,17 @@ pub data Quote {
 
 pub fn Quote.is_closed(self) -> Bool { @stage is :won | :lost }
 
-pub fn Quote.verdict(self) -> Verdict {
+pub fn Quote.verdict(self, is_behind: Bool) -> Verdict {
   // The rules and the mutations both call this, so only this claim would notice a mistake in it.
   spec figures = figures_of(@offer)
   claim (result is :ready)
     == if @grant is some(signed) {
       figures.discount() <= signed.limits.ceiling and figures.total >= signed.limits.minimum
     } else {
-      figures.total == figures.full_price
+      figures.total == figures.full_price and not is_behind
     }
 
-  judge(figures_of(@offer), @grant?.limits)
+  judge(figures_of(@offer), @grant?.limits, is_behind)
 }
 
 pub data Revision { number: Int, offer: Offer }

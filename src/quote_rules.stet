@@ -48,9 +48,9 @@ pub fn Change.limits_keep_customer(self) -> Bool {
   was.grant is none or @now.offer.customer == was.offer.customer
 }
 
-pub fn Change.goes_out_within_limits(self) -> Bool {
+pub fn Change.goes_out_within_limits(self, is_behind: Bool) -> Bool {
   match @now.stage {
-    :sent => @offer_was_sent() or @now.verdict() is :ready
+    :sent => @offer_was_sent() or @now.verdict(is_behind) is :ready
     :won => @offer_was_sent()
     :draft | :lost => true
   }

@@ -1,20 +1,18 @@
 // One quote, as its screen shows it.
 import server/backend { User }
 import ../share/limits { Limits }
-import ../share/listing { Listing }
+import ../share/listing { PriceChange }
 import ../share/offer { Offer }
 import ../share/status { Stage }
 import ./access
 import ./account
 import ./approvals { Review, review_of }
+import ./old_prices { price_changes, products_behind }
 import ./outcomes { Progress, progress_of }
 import ./quote { Request }
 import ./state { State }
 
 pub data Signature { limits: Limits, manager: Text, at: Moment }
-
-// A product whose price on the list is no longer the one on the quote.
-pub data PriceChange { key product_id: Text, quoted: Listing, listed: Listing }
 
 pub data QuoteDetails {
   id: Text,
@@ -26,6 +24,7 @@ pub data QuoteDetails {
   signature: Signature?,
   request: Request?,
   price_changes: List<PriceChange>,
+  behind: List<PriceChange>,
   review: Review,
   progress: Progress,
   may_work: Bool,
@@ -49,6 +48,7 @@ export query one(user: User, db: State, id: Text) -> QuoteDetails {
     }),
     request: saved.request,
     price_changes: price_changes(db, saved.offer),
+    behind: products_behind(db, saved.offer),
     review: review_of(opened),
     progress: progress_of(opened),
     may_work: access.may(user, :work, opened.owner_id),
@@ -58,19 +58,3 @@ export query one(user: User, db: State, id: Text) -> QuoteDetails {
 
 // A name that's short enough to read out on the phone.
 pub fn reference_for(id: Str) -> Text { "Q-{id.first_bytes(6).upper_ascii()}" }
-
-fn price_changes(db: State, deal: Offer) -> List<PriceChange> {
-  var found = Map<Text, PriceChange>()
-  for line in deal.lines {
-    listed = db.products.get(line.product_id)?.listing else continue
-    if listed.price != line.listing.price or listed.basis() != line.listing.basis() {
-      found[line.product_id] = PriceChange {
-        product_id: line.product_id,
-        quoted: line.listing,
-        listed,
-      }
-    }
-  }
-
-  found.values()
-}

@@ -1,7 +1,7 @@
 import calls { Edit }
 import test_tabs { css }
 import server/scenarios { becomes_true }
-import ../share/listing { Billing }
+import ../share/listing { Billing, Listing }
 import ../share/money { Usd }
 import ../share/pricing { platform }
 import ../share/proposal { Proposal, ProposedLine }

@@ -9,6 +9,7 @@ import server/store
 import ../share/listing { Listing }
 import ../share/offer { prices_agree }
 import ../share/pricing { figures_of }
+import ./old_prices { is_behind, verdict_on }
 import ./quote { Entry, Event, Quote, Revision }
 import ./quote_rules { Change }
 import ./roles { Role }
@@ -109,7 +110,11 @@ pub State is saved_state.Stored {
     kept_one_customer = tx.keeps_rule("limits stay with their customer", one_customer)
     proved require kept_one_customer
 
-    in_limits = all_quote_changes(before, after, it => it.goes_out_within_limits())
+    in_limits = all_quote_changes(
+      before,
+      after,
+      it => it.goes_out_within_limits(is_behind(before, it.now.offer)),
+    )
     kept_in_limits = tx.keeps_rule("nothing goes out beyond its limits", in_limits)
     proved require kept_in_limits
 

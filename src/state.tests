@@ -231,7 +231,7 @@ test "a product keeps its price while it's on the quote" {
 }
 
 test "nothing goes out under the list unsigned" {
-  (listing, is_behind) = each(
+  (listing, is_ahead) = each(
     (dearer, true),
     (Listing { ..platform, unit: "user" }, true),
     (Listing { ..platform, billing: :once }, true),
@@ -247,13 +247,13 @@ test "nothing goes out under the list unsigned" {
   var before = desk_with(was)
   before.products.put("Platform", Product { listing, is_retired: each(false, true) })
   var after = copy before
-  save(edit after, "ann", Quote { ..was, stage: :sent }, :sent(1))
-  rule = broken_rule(before, after, "ann", 0)
-  if is_behind and was.grant is none {
-    expect rule == "nothing goes out under the list unsigned"
-  } else {
-    expect rule is none
-  }
+  now = Quote { ..was, stage: :sent }
+  save(edit after, "ann", now, :sent(1))
+  may_go = was.grant is not none or not is_ahead
+  expect (broken_rule(before, after, "ann", 0) is none) == may_go
+
+  // The rule about limits is met first, so this one is also tried alone.
+  expect before.gives_nothing_unsigned(Change { owner_id: "ann", was, now }) == may_go
 }
 
 test "a product has one price on a quote" {

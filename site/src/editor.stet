@@ -4,6 +4,7 @@ import locale
 import text_search
 import widgets/combobox { Combobox }
 import ../../share/limits { Limits }
+import ../../share/listing { PriceChange }
 import ../../share/money { dollars }
 import ../../share/offer { Offer }
 import ../../share/pricing { figures_of }
@@ -23,11 +24,17 @@ fn preview_of(draft: Draft<Proposal>, choices: [Choice]) -> Preview {
   :priced(typed.priced(choices) catch error { return :unfinished(error.message) })
 }
 
-// `children` goes under the figures, and has the form's buttons.
+fn still_on(deal: Offer, behind: [PriceChange]) -> List<PriceChange> {
+  behind.filter(it => deal.lines.any(line => line.product_id == it.product_id))
+}
+
+// `behind` has the saved revision's products that are behind the list, since any other gets today's
+// price. `children` goes under the figures, and has the form's buttons.
 pub view Editor(
   edit draft: Draft<Proposal>,
   choices: List<Choice>,
   limits: Limits?,
+  behind: List<PriceChange>,
   children: view(),
 ) {
   live preview = preview_of(@draft, choices)
@@ -58,7 +65,11 @@ pub view Editor(
     </div>
     <aside class="card stack">
       match @preview {
-        :priced(priced) => <Standing figures={figures_of(priced)} limits={limits}/>
+        :priced(priced) => <Standing
+          figures={figures_of(priced)}
+          limits={limits}
+          behind={still_on(priced, behind)}
+        />
         :unfinished(why) => <p class="empty">{why}</p>
       }
       children()

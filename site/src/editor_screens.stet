@@ -25,7 +25,7 @@ view NewQuoteScreen() at "/quotes/new" in Shell {
     }
   >
     <drafts.Autosave name="quote"/>
-    <Editor draft={edit @draft} choices={@choices} limits={none}>
+    <Editor draft={edit @draft} choices={@choices} limits={none} behind={[]}>
       <FormButtons submit="Save quote" on.cancel={router.push("/")}/>
     </Editor>
   </form>
@@ -50,7 +50,12 @@ view ReviseScreen(id: Text) at "/quotes/{id}/revise" in Shell {
     }
   >
     <drafts.Autosave name="revision"/>
-    <Editor draft={edit @draft} choices={@choices} limits={@quote.signature?.limits}>
+    <Editor
+      draft={edit @draft}
+      choices={@choices}
+      limits={@quote.signature?.limits}
+      behind={@quote.behind}
+    >
       <NoteField label="Why it changed"/>
       <FormButtons submit="Save revision" on.cancel={router.push("/quotes/{id}")}/>
     </Editor>

@@ -3,7 +3,7 @@ import calls
 import editing { Draft }
 import locale
 import ../../share/limits { Limits, judge, reasons }
-import ../../share/pricing { Figures, figures_of }
+import ../../share/pricing { figures_of }
 import ../../share/status { status_of }
 import ../../src/approvals { Note }
 import ../../src/history { Activity }
@@ -61,7 +61,11 @@ pub view LimitsPanel(quote: QuoteDetails, reply: Activity?) {
 
 view StepButtons(quote: QuoteDetails, on.choose: Step) {
   live is_waiting = quote.request is not none
-  live is_stuck = judge(figures_of(quote.offer), quote.signature?.limits) is not :ready
+  live is_stuck = judge(
+    figures_of(quote.offer),
+    quote.signature?.limits,
+    not quote.behind.is_empty(),
+  ) is not :ready
 
   <div class="row">
     if quote.may_work {
@@ -109,7 +113,7 @@ view LimitsDialog(title: Str, submit: Str, quote: QuoteDetails, on.save: Answer,
         <Field label="Minimum total ($)" value={edit @draft.minimum} inputmode="decimal" required/>
       </div>
       if @draft.value() is some(typed) {
-        <Outlook revision={quote.revision} figures={figures_of(quote.offer)} limits={typed}/>
+        <Outlook quote={quote} limits={typed}/>
       }
       <NoteField label="Note"/>
       <FormButtons submit={submit} on.cancel={on.close()}/>
@@ -129,13 +133,17 @@ fn suggested_limits(quote: QuoteDetails) -> Limits {
   }
 }
 
-view Outlook(revision: Int, figures: Figures, limits: Limits) {
+view Outlook(quote: QuoteDetails, limits: Limits) {
+  live figures = figures_of(quote.offer)
+
   <div class="request outlook" role="status">
     <div class="row spread">
-      <p><strong>"Revision {revision} under these limits"</strong></p>
-      <StatusBadge status={status_of(:draft, judge(figures, limits))}/>
+      <p><strong>"Revision {quote.revision} under these limits"</strong></p>
+      <StatusBadge
+        status={status_of(:draft, judge(@figures, limits, not quote.behind.is_empty()))}
+      />
     </div>
-    for reason in reasons(figures, limits) { <p>{reason}</p> }
+    for reason in reasons(@figures, limits, quote.behind) { <p>{reason}</p> }
   </div>
 }
 

@@ -48,7 +48,7 @@ pub view PastView(id: Str, past: Past, limits: Limits?) {
 }
 
 view RevisionRow(id: Str, revision: PastRevision, limits: Limits?, largest: F64) {
-  live verdict = judge(revision.figures, limits)
+  live verdict = judge(revision.figures, limits, revision.is_behind)
 
   <li class="revision">
     <div>

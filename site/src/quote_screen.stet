@@ -1,8 +1,8 @@
 // One quote: its latest revision, where that stands, and how it got there.
-import ../../share/money { dollars }
+import ../../share/listing { PriceChange }
 import ../../share/pricing { figures_of }
 import ../../src/history
-import ../../src/quotes { PriceChange }
+import ../../src/quotes
 import ./layout { Shell }
 import ./limits_panel { LimitsPanel }
 import ./offer_view { LinesTable, Sums }
@@ -33,6 +33,7 @@ view QuoteScreen(id: Text) at "/quotes/{id}" in Shell {
         <Standing
           figures={figures_of(@quote.offer)}
           limits={@quote.signature?.limits}
+          behind={@quote.behind}
           stage={@quote.stage}
         />
         <LimitsPanel quote={@quote} reply={@past.reply}/>
@@ -48,8 +49,8 @@ view QuoteScreen(id: Text) at "/quotes/{id}" in Shell {
 }
 
 view PriceNotice(change: PriceChange) {
-  live listed = "{dollars(change.listed.price)} {change.listed.basis()}"
-  live quoted = "{dollars(change.quoted.price)} {change.quoted.basis()}"
+  live listed = change.current.rate()
+  live quoted = change.quoted.rate()
 
   <p class="alert">
     "{change.quoted.name} now lists at {@listed}. This quote keeps its price of {@quoted}."

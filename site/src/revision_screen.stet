@@ -45,6 +45,7 @@ view RevisionScreen(id: Text, number: Int) at "/quotes/{id}/revisions/{number}" 
       <Standing
         figures={figures_of(@shown.offer)}
         limits={@quote.signature?.limits}
+        behind={@shown.behind}
         stage={if @shown.was_sent { :sent } else { :draft }}
       />
     </aside>

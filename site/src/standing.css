@@ -8,4 +8,4 @@
 .crossed .fill { fill: var(--destructive) }
 .tick { fill: var(--foreground) }
 
-.reasons { display: grid; gap: .375rem; padding: .625rem .75rem; border-radius: var(--radius); background: color-mix(in srgb, currentColor 9%, transparent); font-weight: 500 }
+.reasons { display: grid; gap: .375rem; padding: .625rem .75rem; border-radius: var(--radius); background: color-mix(in srgb, currentColor 9%, transparent); font-weight: 500; overflow-wrap: anywhere }

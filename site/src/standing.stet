@@ -1,12 +1,20 @@
 // A revision's effective discount, drawn against the quote's limits.
 import ../../share/limits { Limits, judge, reasons }
+import ../../share/listing { PriceChange }
 import ../../share/money { dollars, percent }
 import ../../share/pricing { Figures }
 import ../../share/status { Stage, status_of }
 import ./status_badge { StatusBadge }
 
-pub view Standing(figures: Figures, limits: Limits?, stage: Stage = :draft) {
-  live verdict = judge(figures, limits)
+pub view Standing(
+  figures: Figures,
+  limits: Limits?,
+  behind: List<PriceChange>,
+  stage: Stage = :draft,
+) {
+  // The price list has no say over what has already been sent.
+  live held_back: List<PriceChange> = if stage is :draft { behind } else { [] }
+  live verdict = judge(figures, limits, not @held_back.is_empty())
 
   <div class="stack standing">
     <div>
@@ -22,7 +30,7 @@ pub view Standing(figures: Figures, limits: Limits?, stage: Stage = :draft) {
     if limits is some(granted) { <Gauges figures={figures} limits={granted}/> }
     if stage is :draft | :sent {
       <div class="reasons {status_of(:draft, @verdict).tone}" role="status">
-        for reason in reasons(figures, limits) { <p>{reason}</p> }
+        for i, reason in reasons(figures, limits, @held_back) key i { <p>{reason}</p> }
       </div>
     }
   </div>

@@ -1,0 +1,33 @@
+// Where the price list has moved on from the prices on a quote.
+import ../share/limits { Verdict }
+import ../share/listing { PriceChange }
+import ../share/offer { Offer }
+import ./quote { Quote }
+import ./state { State }
+
+pub fn verdict_on(db: State, saved: Quote) -> Verdict { saved.verdict(is_behind(db, saved.offer)) }
+
+pub fn is_behind(db: State, deal: Offer) -> Bool {
+  deal.lines.any(line => {
+    db.products.get(line.product_id) is some(product) and line.listing.is_behind(product.listing)
+  })
+}
+
+pub fn products_behind(db: State, deal: Offer) -> List<PriceChange> {
+  // The page judges a quote by this list, and the server by `is_behind`.
+  claim result.is_empty() != is_behind(db, deal)
+
+  price_changes(db, deal).filter(it => it.quoted.is_behind(it.current))
+}
+
+// A product is named once, however many lines it's on.
+pub fn price_changes(db: State, deal: Offer) -> List<PriceChange> {
+  var found = List<PriceChange>()
+  for line in deal.lines {
+    current = db.products.get(line.product_id)?.listing else continue
+    change = PriceChange { product_id: line.product_id, quoted: line.listing, current }
+    if not line.listing.is_priced_like(current) and not found.has(change) { found.push(change) }
+  }
+
+  found
+}

@@ -60,6 +60,8 @@ There are none.
   says where the list now differs.
 - A draft with no limits needs them for as long as a line is behind the list, and names each such
   product with both prices. A lower price, a new name or retirement doesn't count.
+- The form in which a manager signs names those products too, with both prices. If they change while
+  a manager is granting or declining, the manager is stopped once, to look again.
 - A revision that was sent stays sent, keeps its copy and can be won, whatever the list does.
 - A quote has 1 to 50 lines and a term of 1 to 60 months. A quantity is at most 100,000, and a list
   price is from $0.01 to $1,000,000.

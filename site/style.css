@@ -30,6 +30,7 @@ h1 { overflow-wrap: anywhere }
 }
 
 .request { display: grid; gap: .375rem; padding: .75rem; border-radius: var(--radius); background: var(--muted) }
+.prices { display: grid; gap: .375rem; overflow-wrap: anywhere }
 .note { padding-inline-start: .625rem; border-inline-start: 2px solid var(--border); color: var(--muted-foreground); white-space: pre-line; overflow-wrap: anywhere }
 
 /* Grids and stacks set the spacing here, so these need no margins of their own. */

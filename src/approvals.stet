@@ -2,8 +2,10 @@
 import calls { Seen }
 import server/backend { Tx, User }
 import ../share/limits { Limits }
+import ../share/listing { PriceChange }
 import ./access { Opened }
 import ./changes
+import ./old_prices { products_behind }
 import ./quote { Grant, Request }
 import ./state { State }
 
@@ -16,9 +18,10 @@ pub data Review {
   limits: Limits?,
   signed_at: Moment?,
   request: Request?,
+  behind: List<PriceChange>,
 }
 
-pub fn review_of(opened: Opened) -> Review {
+pub fn review_of(db: State, opened: Opened) -> Review {
   saved = opened.quote
   Review {
     id: opened.id,
@@ -26,6 +29,7 @@ pub fn review_of(opened: Opened) -> Review {
     limits: saved.grant?.limits,
     signed_at: saved.grant?.at,
     request: saved.request,
+    behind: products_behind(db, saved.offer),
   }
 }
 
@@ -66,6 +70,6 @@ export mutation decline(user: User, edit db: State, edit tx: Tx, seen: Seen<Revi
 fn open_to_decide(db: State, user: User, seen: Seen<Review>) -> Opened {
   opened = access.open(db, user, seen.value.id, :set_limits)
   changes.check_not_closed(opened)
-  seen.check_unchanged(review_of(opened))
+  seen.check_unchanged(review_of(db, opened))
   opened
 }

@@ -182,3 +182,60 @@ test "a Send that's overtaken by a higher price is refused, and names it" with t
     expect desk.read(id).stage is :draft
   })
 }
+
+// ## Signing
+
+test "the manager's form names an old price, and signing makes the quote ready" with test_tabs {
+  play(() => {
+    desk = open_desk()
+    tab = desk.mo.open_tab("/quotes/{grown_at_an_old_price(desk)}")
+    tab.click("Grant limits")
+    expect tab.texts(css("dialog .prices p"))[1..] == [seats_are_behind]
+    tab.type("Discount ceiling (%)", "10")
+    tab.type("Minimum total ($)", "500000")
+    tab.click("Sign and grant")
+    expect tab.texts(css(".standing .badge")) == ["Ready to send"]
+  })
+}
+
+test "so does the form for a quote that has limits or was sent, but not a lower price"
+    with test_tabs {
+  play(() => {
+    desk = open_desk()
+    id = behind_twice(desk)
+    desk.grant(id, Limits { ceiling: 10, minimum: 0 })
+    if each(false, true) { desk.send(id) }
+    tab = desk.mo.open_tab("/quotes/{id}")
+    tab.click("Change limits")
+    expect tab.texts(css("dialog .prices p"))[1..] == [seats_are_behind, setup_is_behind]
+    desk.relist(desk.seats, Listing { ..platform, price: 49.99 })
+    wait(15s)
+    expect tab.texts(css("dialog .prices p"))[1..] == [setup_is_behind]
+  })
+}
+
+test "a manager is stopped once if the list rises while they're signing" with test_tabs {
+  play(() => {
+    desk = open_desk()
+    id = desk.begin(desk.deal(discount: 10))
+    desk.relist(desk.seats, each(platform, Listing { ..platform, price: 51 }))
+    tab = desk.mo.open_tab("/quotes/{id}")
+    tab.click("Grant limits")
+    if each(false, true) {
+      desk.relist(desk.seats, at_80)
+      wait(15s)
+      tab.click("Sign and grant")
+    } else {
+      tab.set_network(:late_request(2s))
+      tab.click("Sign and grant")
+      desk.relist(desk.seats, at_80)
+      tab.set_network(:ok)
+      wait(15s)
+    }
+
+    expect desk.read(id).signature is none
+    expect tab.texts(css("dialog .prices p"))[1..] == [seats_are_behind]
+    tab.click("Sign and grant")
+    expect desk.read(id).signature is not none
+  })
+}

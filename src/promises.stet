@@ -101,7 +101,8 @@ pub fn a_manager_grants_just_what_they_typed(
   proved require user.role >= Role.manager.rank() and db.quotes.row(opened.id)?.owner != user.id
   claim succeeds and db.quote_at(opened.id)?.grant?.limits == limits
 
-  approvals.grant(user, edit db, edit tx, Seen.of(approvals.review_of(opened)), limits, note)
+  seen = Seen.of(approvals.review_of(db, opened))
+  approvals.grant(user, edit db, edit tx, seen, limits, note)
 }
 
 pub fn a_ready_draft_can_be_sent(user: User, edit db: State, edit tx: Tx, id: Text, was: Quote) {

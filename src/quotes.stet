@@ -49,7 +49,7 @@ export query one(user: User, db: State, id: Text) -> QuoteDetails {
     request: saved.request,
     price_changes: price_changes(db, saved.offer),
     behind: products_behind(db, saved.offer),
-    review: review_of(opened),
+    review: review_of(db, opened),
     progress: progress_of(opened),
     may_work: access.may(user, :work, opened.owner_id),
     may_set_limits: access.may(user, :set_limits, opened.owner_id),

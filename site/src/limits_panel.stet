@@ -3,6 +3,7 @@ import calls
 import editing { Draft }
 import locale
 import ../../share/limits { Limits, judge, reasons }
+import ../../share/listing { PriceChange }
 import ../../share/pricing { figures_of }
 import ../../share/status { status_of }
 import ../../src/approvals { Note }
@@ -48,6 +49,7 @@ pub view LimitsPanel(quote: QuoteDetails, reply: Activity?) {
       title="Limits for {quote.offer.customer}"
       submit="Sign and grant"
       quote={quote}
+      behind={quote.behind}
       on.save={await Server.approvals.grant(@decision.seen, value.limits, value.note)}
       on.close={@step = none}
     />
@@ -92,7 +94,7 @@ table asking_label(is_waiting: Bool, has_limits: Bool) -> Str {
 
 data Answer { limits: Limits, note: Note }
 
-view LimitsDialog(title: Str, submit: Str, quote: QuoteDetails, on.save: Answer, on.close) {
+view LimitsDialog(title: Str, submit: Str, quote: QuoteDetails, behind: List<PriceChange> = [], on.save: Answer, on.close) {
   var draft = Draft<Limits>.blank().preset((edit new) => new.set(suggested_limits(quote)))
 
   fn save(typed: Limits, note: Note) {
@@ -103,6 +105,7 @@ view LimitsDialog(title: Str, submit: Str, quote: QuoteDetails, on.save: Answer,
   <FormDialog title={title} on.close={on.close()}>
     <form edits={edit @draft} key={quote.id} on.submit={await save(form)}>
       <p class="muted">"Any revision within both limits can be sent with no new signature."</p>
+      if not behind.is_empty() { <OldPrices behind={behind}/> }
       <div class="field-pair">
         <Field
           label="Discount ceiling (%)"
@@ -131,6 +134,13 @@ fn suggested_limits(quote: QuoteDetails) -> Limits {
     ceiling: max(granted.ceiling, needed.ceiling),
     minimum: min(granted.minimum, needed.minimum),
   }
+}
+
+view OldPrices(behind: List<PriceChange>) {
+  <div class="alert warning prices">
+    <p><strong>"Signing also lets these old prices go out, and they don't count as a discount."</strong></p>
+    for change in behind { <p>{change.against_the_list()}</p> }
+  </div>
 }
 
 view Outlook(quote: QuoteDetails, limits: Limits) {

@@ -1,5 +1,5 @@
 // Asking for limits and answering, through the page.
-import test_tabs { css }
+import test_tabs { BrowserTab, css }
 import server/scenarios { becomes_true, wait }
 import ../share/limits { Limits }
 import ./approvals
@@ -10,6 +10,10 @@ import ./main { play }
 with scenarios
 
 const room = Limits { ceiling: 20, minimum: 9_000 }
+
+fn typed_limits(tab: BrowserTab) -> (Text, Text) {
+  (tab.value("Discount ceiling (%)"), tab.value("Minimum total ($)"))
+}
 
 test "a salesperson asks, and a manager grants a little less" with test_tabs {
   play(() => {
@@ -96,5 +100,28 @@ test "the queue is oldest first, and has only what its reader may answer" {
     expect desk.mo.send(Server.requests.list()).map(it => it.summary.customer)
       == ["Wren", "Acme", "Lark"]
     expect desk.ann.send(Server.requests.list()).is_empty()
+  })
+}
+
+test "a manager who only edits the minimum doesn't sign a higher ceiling" with test_tabs {
+  play(() => {
+    desk = open_desk()
+    id = desk.begin(desk.deal(discount: 40, quantity: 10))
+    desk.grant(id, Limits { ceiling: 10, minimum: 5_000 })
+    mo = desk.mo.open_tab("/quotes/{id}")
+    mo.click("Change limits")
+    expect typed_limits(mo) == ("10.00", "5000.00")
+    mo.type("Minimum total ($)", "3000")
+    mo.click("Sign and grant")
+    expect mo.texts(css(".reasons p")) == ["The 40% discount is over the 10% ceiling by $1,800.00."]
+
+    ann = desk.ann.open_tab("/quotes/{id}")
+    ann.click("Ask for more room")
+    expect typed_limits(ann) == ("40.00", "3000.00")
+    ann.type("Minimum total ($)", "3600")
+    ann.click("Ask")
+    wait(15s)
+    mo.click("Grant limits")
+    expect typed_limits(mo) == ("40.00", "3600.00")
   })
 }

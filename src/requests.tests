@@ -1,7 +1,10 @@
 // Asking for limits and answering, through the page.
+import calls { Seen }
 import test_tabs { BrowserTab, css }
 import server/scenarios { becomes_true, wait }
 import ../share/limits { Limits }
+import ../share/money { Amount, Percent }
+import ../share/offer { Quantity }
 import ./approvals
 import ./desk { open_desk }
 import ./drafting
@@ -123,5 +126,48 @@ test "a manager who only edits the minimum doesn't sign a higher ceiling" with t
     wait(15s)
     mo.click("Grant limits")
     expect typed_limits(mo) == ("40.00", "3600.00")
+  })
+}
+
+// A limit that's none is a field that the manager leaves alone.
+data Retyped { ceiling: Percent?, minimum: Amount? }
+
+type Asking = unasked | waiting | declined
+
+test "each limit that's signed was typed, asked for or already there" (
+  discount: Percent,
+  quantity: Quantity,
+  had: Limits,
+  asked: Limits,
+  typed: Retyped,
+) with test_tabs {
+  set_time_limit(2m)
+  play(() => {
+    desk = open_desk()
+    id = desk.begin(desk.deal(discount: discount, quantity: quantity))
+    desk.grant(id, had)
+    asking = if asked == had { Asking.unasked } else { each(Asking.all) }
+    if asking is not :unasked { desk.ann.send(Server.approvals.ask(id, asked, "")) }
+    if asking is :declined {
+      desk.mo.send(Server.approvals.decline(Seen.of(desk.read(id).review), ""))
+    }
+
+    // What was typed in a form that was then closed mustn't come back.
+    tab = desk.mo.open_tab("/quotes/{id}")
+    button = if asking is :waiting { "Grant limits" } else { "Change limits" }
+    tab.click(button)
+    tab.type("Discount ceiling (%)", "99")
+    tab.press("escape")
+
+    tab.click(button)
+    if typed.ceiling is some(ceiling) { tab.type("Discount ceiling (%)", "{ceiling}") }
+    if typed.minimum is some(minimum) { tab.type("Minimum total ($)", "{minimum}") }
+    tab.click("Sign and grant")
+    untouched = if asking is :waiting { asked } else { had }
+    expect tab.count(css("dialog")) == 0
+    expect desk.read(id).signature?.limits == Limits {
+      ceiling: typed.ceiling else untouched.ceiling,
+      minimum: typed.minimum else untouched.minimum,
+    }
   })
 }

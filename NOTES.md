@@ -78,6 +78,8 @@ There are none.
   the quote is closed. Meanwhile the old limits hold.
 - A manager can set limits without being asked, and can tighten them. A revision that has already
   been sent can still be won.
+- "Change limits" opens with the limits that the quote has. While a request waits, the forms open
+  with that. Otherwise a first grant or a request opens with the least that the revision needs.
 - A customer's name can be corrected until the quote has limits, or a product that has since changed
   on the price list.
 - A closed quote can be reopened, with its limits. If its latest revision had been sent, it still

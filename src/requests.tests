@@ -59,6 +59,15 @@ test "asking for more room starts from the least change that's needed" with test
   })
 }
 
+test "a first grant that nobody asked for starts from what the draft needs" with test_tabs {
+  play(() => {
+    desk = open_desk()
+    tab = desk.mo.open_tab("/quotes/{desk.begin(desk.deal(discount: 10))}")
+    tab.click("Grant limits")
+    expect typed_limits(tab) == ("10.00", "10800.00")
+  })
+}
+
 test "a manager declines, and the salesperson sees why" with test_tabs {
   play(() => {
     desk = open_desk()

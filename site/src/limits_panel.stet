@@ -42,6 +42,7 @@ pub view LimitsPanel(quote: QuoteDetails, reply: Activity?) {
       title="Ask for limits"
       submit="Ask"
       quote={quote}
+      initial={suggested_limits(quote)}
       on.save={await Server.approvals.ask(quote.id, value.limits, value.note)}
       on.close={@step = none}
     />
@@ -49,6 +50,7 @@ pub view LimitsPanel(quote: QuoteDetails, reply: Activity?) {
       title="Limits for {quote.offer.customer}"
       submit="Sign and grant"
       quote={quote}
+      initial={limits_to_sign(quote)}
       behind={quote.behind}
       on.save={await Server.approvals.grant(@decision.seen, value.limits, value.note)}
       on.close={@step = none}
@@ -94,8 +96,16 @@ table asking_label(is_waiting: Bool, has_limits: Bool) -> Str {
 
 data Answer { limits: Limits, note: Note }
 
-view LimitsDialog(title: Str, submit: Str, quote: QuoteDetails, behind: List<PriceChange> = [], on.save: Answer, on.close) {
-  var draft = Draft<Limits>.blank().preset((edit new) => new.set(suggested_limits(quote)))
+view LimitsDialog(
+  title: Str,
+  submit: Str,
+  quote: QuoteDetails,
+  initial: Limits,
+  behind: List<PriceChange> = [],
+  on.save: Answer,
+  on.close,
+) {
+  var draft = Draft<Limits>.blank().preset((edit new) => new.set(initial))
 
   fn save(typed: Limits, note: Note) {
     await on.save(Answer { limits: typed, note })
@@ -124,6 +134,11 @@ view LimitsDialog(title: Str, submit: Str, quote: QuoteDetails, behind: List<Pri
   </FormDialog>
 }
 
+// Unless someone has asked for more, a manager begins with the limits that the quote has.
+fn limits_to_sign(quote: QuoteDetails) -> Limits {
+  quote.request?.limits else quote.signature?.limits else suggested_limits(quote)
+}
+
 // That's what was asked for, or else the least change that lets the latest revision go out.
 fn suggested_limits(quote: QuoteDetails) -> Limits {
   if quote.request is some(request) { return request.limits }
@@ -138,7 +153,11 @@ fn suggested_limits(quote: QuoteDetails) -> Limits {
 
 view OldPrices(behind: List<PriceChange>) {
   <div class="alert warning prices">
-    <p><strong>"Signing also lets these old prices go out, and they don't count as a discount."</strong></p>
+    <p>
+      <strong>
+        "Signing also lets these old prices go out, and they don't count as a discount."
+      </strong>
+    </p>
     for change in behind { <p>{change.against_the_list()}</p> }
   </div>
 }

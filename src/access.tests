@@ -5,7 +5,7 @@ import server/scenarios { anonymous }
 import server/two_worlds
 import ../share/limits { Limits }
 import ../share/listing { Listing }
-import ../share/pricing { platform }
+import ../share/pricing { onboarding, platform }
 import ../share/proposal { Proposal }
 import ./account { joined, signed_in }
 import ./desk { Desk, open_desk }
@@ -24,7 +24,7 @@ import ./requests
 // fail if the queue leaks, so don't quiet the note with `:untested`.
 test "each route keeps users apart" with scenarios {
   set_time_limit(5m)
-  access_test.run(play_with_a_product, set_up_users, [
+  access_test.run(play_with_products, set_up_users, [
     :shared("/_calls/account/join"),
     :shared("/_calls/reset/*"),
     // There's one price list, and everyone quotes from it.
@@ -34,11 +34,11 @@ test "each route keeps users apart" with scenarios {
   ])
 }
 
-// The proofs say nothing of a call that panics, so this looks for one. Each seed takes 20 seconds,
-// so for a longer search, make the seed a parameter of the type `request_search.Seed`.
+// The proofs say nothing of a call that panics, so this looks for one. A seed can take minutes.
+// For a longer search, make the seed a parameter of the type `request_search.Seed`.
 test "no request makes the server panic or break a rule" with scenarios {
-  set_time_limit(5m)
-  request_search.run(play_with_a_product, each(0, 1, 2, 3), set_up_users, except: [
+  set_time_limit(20m)
+  request_search.run(play_with_products, each(0, 1, 2, 3), set_up_users, except: [
     // The set-up has no invitation left to accept or withdraw, and nobody can join without one.
     "POST /_calls/account/join",
     "POST /_calls/people/withdraw",
@@ -65,7 +65,7 @@ test "a salesperson can't tell that another has a quote, a request or limits" wi
     // Bo quotes the same customer, which tells him nothing either.
     own = bo.send(Server.drafting.create(desk.deal()))
     _ = bo.send(Server.drafting.revise(own, Edit.of(desk.deal(), desk.deal(quantity: 5)), ""))
-    bo.send(Server.drafting.restore(desk.progress(own), 1))
+    bo.send(Server.drafting.restore(desk.progress(own), 1, none))
     bo.send(Server.outcomes.lose(desk.progress(own)))
     bo.send(Server.outcomes.reopen(desk.progress(own)))
     bo.send(Server.outcomes.send(desk.progress(own)))
@@ -113,9 +113,10 @@ const only_for_admins = """
   /_calls/people/set_disabled
   """
 
-fn play_with_a_product(scene: fn()) {
+fn play_with_products(scene: fn()) {
   play(() => {
-    _ = signed_in("admin").send(Server.prices.add(platform))
+    admin = signed_in("admin")
+    for listing in [platform, onboarding] { _ = admin.send(Server.prices.add(listing)) }
     scene()
   })
 }
@@ -127,8 +128,10 @@ fn set_up_users(name: Str) -> Customer {
   expect signed_out.post("/_calls/sign_out", "").status() == 204
   ((manager, _), (leaver, leaver_id)) =
     (invited("manager-{name}", :manager), invited("left-{name}", :manager))
-  seats = copy admin.send(Server.prices.list())[0].id
-  haggle(Desk { ann: user, mo: admin, seats, setup: "" }, "{name} and sons")
+  products = admin.send(Server.prices.list())
+  desk = Desk { ann: user, mo: admin, seats: products[0].id, setup: products[1].id }
+  restore_at_a_new_price(desk, "{name} and daughters")
+  haggle(desk, "{name} and sons")
   Customer {
     people: [user],
     staff: [copy admin, copy manager],  // They may see every user's data.
@@ -146,7 +149,7 @@ fn set_up_users(name: Str) -> Customer {
 fn haggle(desk: Desk, customer: Str) {
   id = desk.begin(Proposal { ..desk.deal(customer: customer), discount: 1, credit: 5 })
   desk.revise(id, Proposal { ..desk.deal(customer: customer), discount: 2, credit: 9 })
-  desk.ann.send(Server.drafting.restore(desk.progress(id), 1))
+  desk.ann.send(Server.drafting.restore(desk.progress(id), 1, none))
   desk.ann.send(Server.approvals.ask(id, Limits { ceiling: 30, minimum: 0 }, "For {customer}"))
   desk.mo.send(Server.approvals.decline(Seen.of(desk.read(id).review), "Not for {customer}"))
   desk.ann.send(Server.approvals.ask(id, Limits { ceiling: 15, minimum: 0 }, "For {customer}"))
@@ -155,4 +158,16 @@ fn haggle(desk: Desk, customer: Str) {
   desk.send(won)
   desk.ann.send(Server.outcomes.win(desk.progress(won)))
   desk.ann.send(Server.outcomes.reopen(desk.progress(won)))
+}
+
+fn restore_at_a_new_price(desk: Desk, customer: Str) {
+  id = desk.begin(Proposal { ..desk.mixed_deal(), customer })
+  desk.grant(id, Limits { ceiling: 35, minimum: 0 })
+  desk.revise(id, desk.deal(customer: customer))
+  desk.relist(desk.setup, Listing { ..onboarding, price: 3_000 })
+  expect desk.restore(id, 1) is not none
+
+  // The quote keeps the new price, so it still has a warning to read once the list is put back.
+  desk.revise(id, Proposal { ..desk.mixed_deal(), customer, term: 24 })
+  desk.relist(desk.setup, onboarding)
 }

@@ -7,7 +7,7 @@ import ../share/money { Percent }
 import ../share/pricing { onboarding, platform }
 import ../share/proposal { Proposal, ProposedLine, proposal_for }
 import ./approvals
-import ./drafting
+import ./drafting { RestorePlan }
 import ./outcomes { Progress }
 import ./people { invited }
 import ./prices { Product }
@@ -74,3 +74,10 @@ pub fn Desk.grant(self, id: Str, room: Limits, note: Str = "") {
 pub fn Desk.progress(self, id: Str) -> Seen<Progress> { Seen.of(@read(id).progress) }
 
 pub fn Desk.send(self, id: Str) { @ann.send(Server.outcomes.send(@progress(id))) }
+
+// Has Ann restore a revision, and returns the warning that she went past.
+pub fn Desk.restore(self, id: Str, number: Int) -> RestorePlan? {
+  told = @ann.send(Server.drafting.restore_warning(id, number))
+  @ann.send(Server.drafting.restore(@progress(id), number, told))
+  told
+}

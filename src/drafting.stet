@@ -2,12 +2,15 @@
 import calls { Edit, Seen }
 import codec
 import server/backend { After, Tx, User }
-import ../share/listing { Listing }
+import ../share/limits { Limits }
+import ../share/listing { Listing, PriceChange }
 import ../share/offer { Line, Offer, prices_agree }
+import ../share/pricing { Figures, figures_of }
 import ../share/proposal { Choice, Proposal, is_well_formed, price_in, proposal_for }
 import ./access { Opened }
 import ./changes
 import ./history
+import ./old_prices { changes_to, products_behind }
 import ./outcomes { Progress, open_as_seen }
 import ./quote { Note, Quote, Revision }
 import ./state { Product, State }
@@ -96,37 +99,78 @@ export mutation revise(
 ) -> Proposal {
   var opened = access.open(db, user, id, :work)
   typed = change.over(proposal_for(opened.quote.offer))
-  add_revision(edit db, edit tx, edit opened, typed, note)
+  deal = next_offer(db, opened, typed)
+  add_revision(edit db, edit tx, edit opened, deal, note)
   proposal_for(opened.quote.offer)
 }
 
-// Adds a revision like an earlier one. It's priced just as if it had been typed in again.
+// What Restore would save. `repriced` has the products that would get another price, unit or
+// billing, and the last two fields are for the new revision's verdict.
+pub data RestorePlan {
+  offer: Offer,
+  repriced: List<PriceChange>,
+  limits: Limits?,
+  behind: List<PriceChange>,
+}
+
+fn warning_for(plan: RestorePlan) -> RestorePlan? {
+  if plan.repriced.is_empty() { none } else { plan }
+}
+
+// This is none if the revision would come back at its own prices.
+export query restore_warning(user: User, db: State, id: Text, number: Int) -> RestorePlan? {
+  warning_for(plan_restore(db, user, access.open(db, user, id, :work), number))
+}
+
+// Adds a revision like an earlier one. `told` is the warning that was shown, if there was one.
 export mutation restore(
   user: User,
   edit db: State,
   edit tx: Tx,
   seen: Seen<Progress>,
   number: Int,
+  told: RestorePlan?,
 ) {
   var opened = open_as_seen(db, user, seen)
-  earlier = history.offer_in(access.history(db, user, opened), number)
-  typed = Proposal { ..proposal_for(earlier), customer: opened.quote.offer.customer }
-  add_revision(edit db, edit tx, edit opened, typed, "Restored from revision {number}.")
+  plan = plan_restore(db, user, opened, number)
+  if warning_for(plan) != told {
+    fail calls.invalid(
+      "Prices or limits have just changed, so nothing was restored. Try again to see how."
+    )
+  }
+
+  add_revision(edit db, edit tx, edit opened, plan.offer, "Restored from revision {number}.")
 }
 
-// A revision is saved even if it crosses a limit. It just can't be sent.
-fn add_revision(edit db: State, edit tx: Tx, edit opened: Opened, typed: Proposal, note: Note) {
+// The earlier revision is priced just as if it had been typed in again.
+fn plan_restore(db: State, user: User, opened: Opened, number: Int) -> RestorePlan {
+  earlier = history.offer_in(access.history(db, user, opened), number)
+  typed = Proposal { ..proposal_for(earlier), customer: opened.quote.offer.customer }
+  deal = next_offer(db, opened, typed)
+  RestorePlan {
+    offer: deal,
+    repriced: changes_to(earlier, id => deal.lines.first_where(it => it.product_id == id)?.listing),
+    limits: opened.quote.grant?.limits,
+    behind: products_behind(db, deal),
+  }
+}
+
+// A revision is accepted even if it crosses a limit. It just can't be sent.
+fn next_offer(db: State, opened: Opened, typed: Proposal) -> Offer {
   changes.check_not_closed(opened)
-  was = copy opened.quote
+  was = opened.quote
   deal = offer_after(db, was.offer.lines, typed)
   if deal == was.offer {
     fail calls.invalid("That's the same as revision {was.revision}.")
   }
 
   if deal.customer != was.offer.customer { check_can_rename(db, was, deal) }
+  deal
+}
 
-  number = was.revision + 1
-  opened.quote = Quote { ..was, offer: deal, revision: number, stage: :draft }
+fn add_revision(edit db: State, edit tx: Tx, edit opened: Opened, deal: Offer, note: Note) {
+  number = opened.quote.revision + 1
+  opened.quote = Quote { ..opened.quote, offer: deal, revision: number, stage: :draft }
   changes.save(edit db, edit tx, opened, :revised(Revision { number, offer: deal }), note: note)
 }
 

@@ -79,9 +79,9 @@ test "restoring a revision adds a new one, which is held to the limits" with tes
   play(() => {
     desk = open_desk()
     id = haggled(desk)
-    expect desk.mo.send(Server.drafting.restore(desk.progress(id), 2)) fails e
+    expect desk.mo.send(Server.drafting.restore(desk.progress(id), 2, none)) fails e
       and e.kind is :forbidden
-    expect desk.ann.send(Server.drafting.restore(desk.progress(id), 9)) fails e
+    expect desk.ann.send(Server.drafting.restore(desk.progress(id), 9, none)) fails e
       and e.kind is :not_found
     tab = desk.ann.open_tab("/quotes/{id}/revisions/2")
     tab.click("Restore as the latest")

@@ -11,7 +11,6 @@ import ../share/proposal { Proposal, ProposedLine, proposal_for }
 import ../share/status { Stage, Status }
 import ./approvals { Review }
 import ./desk { Desk, open_desk }
-import ./drafting
 import ./history
 import ./main { play }
 import ./outcomes { Progress }
@@ -185,7 +184,7 @@ table listing_for(relisting: Relisting) -> Listing {
 fn perform(desk: Desk, id: Str, step: Step) {
   match step {
     :revise(deal) => desk.revise(id, typed(desk, deal))
-    :restore_first => desk.ann.send(Server.drafting.restore(desk.progress(id), 1))
+    :restore_first => _ = desk.restore(id, 1)
     :ask(room) => desk.ann.send(Server.approvals.ask(id, limits_of(room), ""))
     :grant(room) => desk.grant(id, limits_of(room))
     :decline => desk.mo.send(Server.approvals.decline(Seen.of(desk.read(id).review), ""))

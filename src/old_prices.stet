@@ -1,6 +1,6 @@
 // Where the price list has moved on from the prices on a quote.
 import ../share/limits { Verdict }
-import ../share/listing { PriceChange }
+import ../share/listing { Listing, PriceChange }
 import ../share/offer { Offer }
 import ./quote { Quote }
 import ./state { State }
@@ -20,11 +20,15 @@ pub fn products_behind(db: State, deal: Offer) -> List<PriceChange> {
   price_changes(db, deal).filter(it => it.quoted.is_behind(it.current))
 }
 
-// A product is named once, however many lines it's on.
 pub fn price_changes(db: State, deal: Offer) -> List<PriceChange> {
+  changes_to(deal, id => db.products.get(id)?.listing)
+}
+
+// `price_of` takes a product's id. A product is named once, however many lines it's on.
+pub fn changes_to(deal: Offer, price_of: fn(Text) -> Listing?) -> List<PriceChange> {
   var found = List<PriceChange>()
   for line in deal.lines {
-    current = db.products.get(line.product_id)?.listing else continue
+    current = price_of(line.product_id) else continue
     change = PriceChange { product_id: line.product_id, quoted: line.listing, current }
     if not line.listing.is_priced_like(current) and not found.has(change) { found.push(change) }
   }

@@ -8,7 +8,7 @@ import ../share/proposal { Proposal }
 import ./access
 import ./account
 import ./approvals { Review }
-import ./drafting
+import ./drafting { RestorePlan }
 import ./history
 import ./outcomes { Progress }
 import ./pipeline
@@ -81,6 +81,15 @@ pub fn of_choices(a: State, b: State, user: User, id: Text?) -> ProofOnly<Bool> 
   is_same_on(a, b, db => drafting.choices(user, db, id))
 }
 
+pub fn of_restore_warning(a: State, b: State, user: User, id: Text, number: Int) -> ProofOnly<Bool>
+    fails nothing {
+  proved require look_alike(a, b, user)
+  claim result
+
+  proof same_history(a, b, user, id)
+  is_same_on(a, b, db => drafting.restore_warning(user, db, id, number))
+}
+
 pub fn of_past(a: State, b: State, user: User, id: Text) -> ProofOnly<Bool> fails nothing {
   proved require look_alike(a, b, user)
   claim result
@@ -112,7 +121,7 @@ pub fn of_customer_copy(a: State, b: State, user: User, id: Text, number: Int) -
 // Each one that names a quote. `drafting.create` draws a random id, so a proof can't call it.
 pub type Write =
   | revise(id: Text, change: Edit<Proposal>, note: Note)
-  | restore(seen: Seen<Progress>, number: Int)
+  | restore(seen: Seen<Progress>, number: Int, told: RestorePlan?)
   | ask(id: Text, limits: Limits, note: Note)
   | grant(seen: Seen<Review>, limits: Limits, note: Note)
   | decline(seen: Seen<Review>, note: Note)
@@ -132,7 +141,7 @@ pub fn of_write(
   proved require look_alike(a, b, user)
   claim result
 
-  if write is :restore(seen, _) {
+  if write is :restore(seen, _, _) {
     proof same_history(a, b, user, seen.value.id)
   }
 
@@ -144,7 +153,7 @@ pub fn of_write(
 fn make(user: User, edit db: State, edit tx: Tx, write: Write) -> Proposal? {
   match write {
     :revise(id, change, note) => return drafting.revise(user, edit db, edit tx, id, change, note)
-    :restore(seen, number) => drafting.restore(user, edit db, edit tx, seen, number)
+    :restore(seen, number, told) => drafting.restore(user, edit db, edit tx, seen, number, told)
     :ask(id, limits, note) => approvals.ask(user, edit db, edit tx, id, limits, note)
     :grant(seen, limits, note) => approvals.grant(user, edit db, edit tx, seen, limits, note)
     :decline(seen, note) => approvals.decline(user, edit db, edit tx, seen, note)

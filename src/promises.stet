@@ -10,7 +10,7 @@ import ../share/proposal { Proposal, ProposedLine, proposal_for }
 import ../share/rewrite_laws { replaces_line, restates_line }
 import ./access { Opened }
 import ./approvals
-import ./drafting { NewQuote }
+import ./drafting { NewQuote, RestorePlan }
 import ./old_prices { verdict_on }
 import ./outcomes { Progress }
 import ./quote { Note, Quote, Revision }
@@ -50,6 +50,7 @@ pub fn a_restored_revision_has_the_earlier_terms(
   edit tx: Tx,
   seen: Progress,
   number: Int,
+  told: RestorePlan?,
 ) {
   claim if succeeds {
     db.quote_at(seen.id)?.offer is some(saved) and any earlier: Offer {
@@ -58,7 +59,7 @@ pub fn a_restored_revision_has_the_earlier_terms(
     }
   }
 
-  drafting.restore(user, edit db, edit tx, Seen.of(seen), number)
+  drafting.restore(user, edit db, edit tx, Seen.of(seen), number, told)
 }
 
 // `db` has any price list at all, so this covers a product that has since been repriced or retired.

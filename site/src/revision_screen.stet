@@ -6,9 +6,10 @@ import extra/prose_diff { Paragraph, Span }
 import ../../share/money { dollars, percent }
 import ../../share/offer { Offer }
 import ../../share/pricing { figures_of }
-import ../../src/drafting
+import ../../src/drafting { RestorePlan }
 import ../../src/history
 import ../../src/quotes
+import ./form_parts { FormButtons, FormDialog }
 import ./layout { Shell }
 import ./offer_view { LinesTable, Sums, concessions_text }
 import ./standing { Standing }
@@ -19,9 +20,18 @@ view RevisionScreen(id: Text, number: Int) at "/quotes/{id}/revisions/{number}" 
   live decision = calls.deciding_on(@quote.progress)
   live can_restore =
     @quote.may_work and @quote.stage is :draft | :sent and @shown.offer != @quote.offer
+  var warning: RestorePlan? = none
 
-  fn restore() {
-    await Server.drafting.restore(@decision.seen, number)
+  fn warn_or_restore() {
+    @warning = await Server.drafting.restore_warning(id, number)
+    if @warning is none { await restore(none) }
+  }
+
+  // The warning is closed first, so that if it's refused as out of date, the next press gets a new
+  // one.
+  fn restore(told: RestorePlan?) {
+    @warning = none
+    await Server.drafting.restore(@decision.seen, number, told)
     router.push("/quotes/{id}")
   }
 
@@ -36,7 +46,7 @@ view RevisionScreen(id: Text, number: Int) at "/quotes/{id}/revisions/{number}" 
         <a class="button ghost" href="/quotes/{id}/copies/{number}">"Customer's copy"</a>
       }
       if @can_restore {
-        <button class="primary" on.click={await restore()}>"Restore as the latest"</button>
+        <button class="primary" on.click={await warn_or_restore()}>"Restore as the latest"</button>
       }
     </div>
   </header>
@@ -63,6 +73,35 @@ view RevisionScreen(id: Text, number: Int) at "/quotes/{id}/revisions/{number}" 
       }
     </div>
   </div>
+  if @warning is some(warning) {
+    <RestoreWarning
+      number={number}
+      warning={warning}
+      on.accept={await restore(warning)}
+      on.close={@warning = none}
+    />
+  }
+}
+
+view RestoreWarning(number: Int, warning: RestorePlan, on.accept, on.close) {
+  <FormDialog title="Restore revision {number} at other prices?" on.close={on.close()}>
+    <form on.submit={await on.accept()}>
+      // With the focus on a button, a second Enter would go ahead before this had been read.
+      <div class="alert warning prices" tabindex="-1" autofocus>
+        for change in warning.repriced {
+          <p>
+            "{change.quoted.name} would be {change.current.rate()}, and not {change.quoted.rate()}."
+          </p>
+        }
+      </div>
+      <Standing
+        figures={figures_of(warning.offer)}
+        limits={warning.limits}
+        behind={warning.behind}
+      />
+      <FormButtons submit="Restore at these prices" on.cancel={on.close()}/>
+    </form>
+  </FormDialog>
 }
 
 fn described(deal: Offer) -> List<Paragraph> {

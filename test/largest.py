@@ -1,10 +1,12 @@
 #!/usr/bin/env python3
 # Fills the built server with 2,000 of the largest quotes. Together they come to more than an amount
-# can hold, which mustn't break anyone's list. It then sends the longest texts that fit in a request.
+# can hold, which mustn't break anyone's list. It then sends the longest texts that fit in a request,
+# and gives one quote 1,000 of the largest revisions.
 import json, os, subprocess, time, urllib.error, urllib.request, uuid
 from decimal import Decimal
 
 COUNT = 2000
+REVISIONS = 1000
 URL = os.environ["URL"].rstrip("/")
 cookie = ""
 
@@ -17,7 +19,8 @@ def call(name, may_refuse=False, **arguments):
         "cookie": cookie,
         "idempotency-key": str(uuid.uuid4()),
     }
-    request = urllib.request.Request(f"{URL}/_calls/{name}", json.dumps(arguments).encode(), headers)
+    body = json.dumps(arguments, default=float).encode()
+    request = urllib.request.Request(f"{URL}/_calls/{name}", body, headers)
     try:
         with urllib.request.urlopen(request, timeout=30) as reply:
             cookie = reply.headers.get("set-cookie", cookie).split(";")[0]
@@ -76,6 +79,7 @@ def send_long_texts(id, proposal, listing):
         "approvals/ask": {"id": id, "limits": {"ceiling": 1, "minimum": 0}, "note": ""},
         "drafting/choices": {"id": id},
         "drafting/create": {"proposal": proposal},
+        "drafting/restore_warning": {"id": id, "number": 1},
         "drafting/revise": {"id": id, "change": {"was": proposal, "now": proposal}, "note": ""},
         "history/past": {"id": id},
         "pipeline/list": {"query": {"search": "", "filter": "", "sort": ""}},
@@ -90,12 +94,49 @@ def send_long_texts(id, proposal, listing):
             assert took < 3, f"{name} took {took:.0f} s with a long{where}"
 
 
+def timed(name, **arguments):
+    began = time.monotonic()
+    reply = call(name, **arguments)
+    print(f"{name} took {time.monotonic() - began:.3f} s.")
+    return reply
+
+
+# Each of 50 products is repriced, so that every line is behind the list and changes on a Restore.
+def revise_and_restore(proposal, listing):
+    listings = [listing | {"name": f"{i:080}", "price": 999_999} for i in range(50)]
+    products = [call("prices/add", listing=it) for it in listings]
+    lines = [line | {"product_id": it} for line, it in zip(proposal["lines"], products)]
+    was = proposal | {"lines": lines, "credit": None}
+    id = call("drafting/create", proposal=was)
+    for credit in range(1, REVISIONS):
+        now = was | {"credit": credit}
+        call("drafting/revise", id=id, change={"was": was, "now": now}, note="n" * 500)
+        was = now
+
+    assert not any(it["is_behind"] for it in timed("history/past", id=id)["revisions"])
+    for product, it in zip(products, listings):
+        call("prices/update", id=product, change={"was": it, "now": it | {"price": 1_000_000}})
+    assert sum(it["is_behind"] for it in timed("history/past", id=id)["revisions"]) == REVISIONS
+    assert len(timed("quotes/one", id=id)["behind"]) == 50
+    assert len(timed("history/comparison", id=id, number=REVISIONS)["behind"]) == 50
+
+    call("drafting/revise", id=id, change={"was": was, "now": proposal}, note="")
+    told = timed("drafting/restore_warning", id=id, number=1)
+    assert len(told["repriced"]) == 50
+    timed("drafting/restore", seen=call("quotes/one", id=id)["progress"], number=1, told=told)
+    restored = call("quotes/one", id=id)
+    assert restored["offer"] == told["offer"]
+    timed("outcomes/send", seen=restored["progress"])
+
+
 settings = {"ADMIN_EMAIL": "admin@example.com", "ADMIN_PASSWORD": "a-long-password"}
 with open("server.log", "w") as log:
     server = subprocess.Popen([os.environ["PROGRAM"]], env=os.environ | settings, stderr=log)
     try:
         wait_for_server()
-        send_long_texts(*fill_and_read())
+        id, proposal, listing = fill_and_read()
+        send_long_texts(id, proposal, listing)
+        revise_and_restore(proposal, listing)
     finally:
         server.terminate()
         server.wait()

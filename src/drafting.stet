@@ -10,7 +10,7 @@ import ../share/proposal { Choice, Proposal, is_well_formed, price_in, proposal_
 import ./access { Opened }
 import ./changes
 import ./history
-import ./old_prices { changes_to, products_behind }
+import ./old_prices { changes_to, is_behind, products_behind }
 import ./outcomes { Progress, open_as_seen }
 import ./quote { Note, Quote, Revision }
 import ./state { Product, State }
@@ -142,8 +142,31 @@ export mutation restore(
   add_revision(edit db, edit tx, edit opened, plan.offer, "Restored from revision {number}.")
 }
 
+pub spec fn has_each_new_price(repriced: [PriceChange], earlier: Offer, saved: Offer) -> Bool {
+  saved.lines.size == earlier.lines.size and every i in 0..saved.lines.size {
+    (quoted, current) = (earlier.lines[i].listing, saved.lines[i].listing)
+    current == Listing { ..quoted, name: current.name }
+      or repriced.has(PriceChange { product_id: saved.lines[i].product_id, quoted, current })
+  }
+}
+
 // The earlier revision is priced just as if it had been typed in again.
 fn plan_restore(db: State, user: User, opened: Opened, number: Int) -> RestorePlan {
+  claim if succeeds {
+    any source: Offer {
+      db.records(opened.id, :revised(Revision { number, offer: source }))
+        and Proposal { ..proposal_for(source), customer: result.offer.customer }.describes(
+          result.offer
+        )
+        and has_each_new_price(result.repriced, source, result.offer)
+    }
+  }
+
+  claim if succeeds {
+    result.limits == opened.quote.grant?.limits
+      and result.behind.is_empty() != is_behind(db, result.offer)
+  }
+
   earlier = history.offer_in(access.history(db, user, opened), number)
   typed = Proposal { ..proposal_for(earlier), customer: opened.quote.offer.customer }
   deal = next_offer(db, opened, typed)

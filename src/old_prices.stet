@@ -16,6 +16,12 @@ pub fn is_behind(db: State, deal: Offer) -> Bool {
 pub fn products_behind(db: State, deal: Offer) -> List<PriceChange> {
   // The page judges a quote by this list, and the server by `is_behind`.
   claim result.is_empty() != is_behind(db, deal)
+  claim every line in deal.lines {
+    if db.products.row(line.product_id)?.listing is some(current)
+        and line.listing.is_behind(current) {
+      result.has(PriceChange { product_id: line.product_id, quoted: line.listing, current })
+    }
+  }
 
   price_changes(db, deal).filter(it => it.quoted.is_behind(it.current))
 }
@@ -26,6 +32,18 @@ pub fn price_changes(db: State, deal: Offer) -> List<PriceChange> {
 
 // `price_of` takes a product's id. A product is named once, however many lines it's on.
 pub fn changes_to(deal: Offer, price_of: fn(Text) -> Listing?) -> List<PriceChange> {
+  claim every line in deal.lines {
+    if price_of(line.product_id) is some(current) and not line.listing.is_priced_like(current) {
+      result.has(PriceChange { product_id: line.product_id, quoted: line.listing, current })
+    }
+  }
+
+  claim every change in result {
+    price_of(change.product_id) == change.current
+      and not change.quoted.is_priced_like(change.current)
+      and deal.lines.any(it => it.product_id == change.product_id and it.listing == change.quoted)
+  }
+
   var found = List<PriceChange>()
   for line in deal.lines {
     current = price_of(line.product_id) else continue

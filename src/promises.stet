@@ -3,15 +3,16 @@
 // and never run.
 import calls { Edit, Seen }
 import server/backend { Tx, User }
-import ../share/limits { Limits }
+import ../share/limits { Limits, judge }
+import ../share/listing { Listing, PriceChange }
 import ../share/offer { Offer, prices_agree }
 import ../share/pricing { figures_of }
 import ../share/proposal { Proposal, ProposedLine, proposal_for }
 import ../share/rewrite_laws { replaces_line, restates_line }
 import ./access { Opened }
-import ./approvals
+import ./approvals { Review }
 import ./drafting { NewQuote, RestorePlan }
-import ./old_prices { verdict_on }
+import ./old_prices { is_behind, verdict_on }
 import ./outcomes { Progress }
 import ./quote { Note, Quote, Revision }
 import ./roles { Role }
@@ -60,6 +61,53 @@ pub fn a_restored_revision_has_the_earlier_terms(
   }
 
   drafting.restore(user, edit db, edit tx, Seen.of(seen), number, told)
+}
+
+pub fn a_restore_changes_no_price_untold(
+  user: User,
+  edit db: State,
+  edit tx: Tx,
+  seen: Progress,
+  number: Int,
+  told: RestorePlan?,
+) {
+  claim if succeeds {
+    db.quote_at(seen.id)?.offer is some(saved) and any earlier: Offer {
+      (old db).records(seen.id, :revised(Revision { number, offer: earlier }))
+        and drafting.has_each_new_price(told?.repriced else [], earlier, saved)
+    }
+  }
+
+  // The figures and the verdict depend on nothing else.
+  claim if succeeds and told is some(plan) {
+    db.quote_at(seen.id) is some(saved)
+      and saved.offer == plan.offer
+      and saved.grant?.limits == plan.limits
+      and is_behind(db, saved.offer) != plan.behind.is_empty()
+  }
+
+  drafting.restore(user, edit db, edit tx, Seen.of(seen), number, told)
+}
+
+// `seen` is what the manager's screen had.
+pub fn no_old_price_is_signed_unseen(
+  user: User,
+  edit db: State,
+  edit tx: Tx,
+  seen: Review,
+  limits: Limits,
+  note: Note,
+) {
+  claim if succeeds {
+    db.quote_at(seen.id)?.offer is some(signed) and every line in signed.lines {
+      if db.products.row(line.product_id)?.listing is some(current)
+          and line.listing.is_behind(current) {
+        seen.behind.has(PriceChange { product_id: line.product_id, quoted: line.listing, current })
+      }
+    }
+  }
+
+  approvals.grant(user, edit db, edit tx, Seen.of(seen), limits, note)
 }
 
 // `db` has any price list at all, so this covers a product that has since been repriced or retired.

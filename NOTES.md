@@ -1,7 +1,9 @@
 # Notes
 
 ## Open questions
-There are none.
+- **Should a draft be able to take today's price in one step?** It can't, since a product keeps its
+  price while it's on the quote. To send one that's behind the list with no signature, a salesperson
+  saves a revision without the product and then adds it again, or begins a new quote.
 
 ## Rules that always hold
 

@@ -1,6 +1,6 @@
 # Sales Discount Desk
 
-A quote desk that reduces every concession to one true discount. Salespeople build quotes from the price list, with discounts, free months and credits. A manager grants a quote a discount ceiling and a minimum total, and each later revision is ready to send or names the limit that it crosses. A sent revision has a copy to print for the customer. NOTES.md has the rules.
+A quote desk that reduces every concession to one true discount. Salespeople build quotes from the price list, with discounts, free months and credits. A manager grants a quote a discount ceiling and a minimum total, and each later revision is ready to send or names the limit that it crosses. Without limits, neither a discount nor a price that's behind the list can go out. A sent revision has a copy to print for the customer. NOTES.md has the rules.
 
 ## Starting it
 
@@ -20,11 +20,12 @@ About the arithmetic, which the server and the page share:
 - The total is what's left after every concession, rounded up to a cent. The effective discount is the share of the full price that isn't paid, rounded up to 0.01%.
 - No offer overflows those sums, and no total is below zero or above the full price.
 - At the same prices, splitting a line changes neither the total nor the discount. Nor does swapping a line's discount, or the overall one, for free months of equal value.
-- A revision is judged ready exactly when it's within both limits, or has no limits and is at full price. Otherwise the verdict says which limits it crosses, or that it needs some, and a draft's status is that verdict. Which limits a screen passes in is only tested. The room that's left is right to the cent.
+- A revision is judged ready exactly when it's within both limits, or has no limits and is at full price with no line behind the list. Otherwise the verdict says which limits it crosses, or that it needs some, and a draft's status is that verdict. Which limits and old prices a screen passes in is only tested. The room that's left is right to the cent.
 
 About every change that the server can save:
 - Only a manager sets limits, in their own name, and never on their own account's quote. Revising leaves the limits alone, and a quote with limits keeps its customer's name.
 - A quote is only marked sent if it's ready, or is reopened with a revision that was sent. It's only won if that same offer was sent. A customer's copy only ever has an offer that was ready when it was sent.
+- Without limits, a revision is never newly sent with a discount, or with a line whose product now lists at a higher price, or with another unit or billing.
 - Only a quote's own salesperson revises, sends or closes it, and a closed one isn't revised. Only they write its request, and only they or a manager remove that.
 - A changed offer gets the next revision number, and nothing else changes the number.
 - Only a manager changes the price list, and no product is deleted. A product goes on a quote at its list price, and not if it's retired. It keeps that one price while it's there, and an old price can't pass to another customer.
@@ -32,9 +33,11 @@ About every change that the server can save:
 
 About the calls that people make, in src/promises.stet:
 - Revising saves the customer, term, quantities and concessions that were typed. If that splits one line, or swaps a monthly line's concessions for equal ones, the saved total and discount stay the same, whatever the price list now says.
-- A revision within its granted limits is accepted, and can then be sent with no new signature. That's for an open quote and an up-to-date screen. The revision has to change something, keep the customer, use products that the quote may have, and give no impossible free months or credit.
+- A revision within its granted limits is accepted, and can then be sent with no new signature, whatever the price list says. That's for an open quote and an up-to-date screen. The revision has to change something, keep the customer, use products that the quote may have, and give no impossible free months or credit.
 - A new quote is saved as it was typed, for whoever typed it. A restored one has the earlier revision's term, quantities and concessions.
-- A closed quote whose latest revision was sent reopens as sent, whatever its limits now are.
+- Restore only gives a line another price, unit or billing if the call brings a warning that has that product with both prices. It then saves just the warning's offer, with the same verdict.
+- A grant is only accepted if the call names each product that's behind the list, with both prices. That the page shows these, and Restore's warning, is only tested.
+- A closed quote whose latest revision was sent reopens as sent, whatever its limits or the price list now say.
 - A salesperson can send any draft of theirs that's ready. A manager's grant on someone else's open quote is accepted, with the limits that they typed.
 
 About what a salesperson can learn, in src/privacy.stet:
@@ -49,13 +52,13 @@ The proofs trust Stet's store and its sign-in. Apart from an offer's sums, they 
 Each change is checked for setting someone else's name, which only a manager may do. The proofs about copies and splits rest on two facts: a history is never ahead of its quote, and a product has one price on a quote. Every change is proved to keep those true. Rows that another release saved are checked for both at the start, and the server won't start if they fail.
 
 ## What's only tested
-Everything on the page, including the editor's preview, the wording of each limit and the look of the customer's copy. So are the amounts of single lines, the list's statuses and totals, how the history is shown, and accounts. It's also only tested that a valid new or restored quote is accepted, that each sent revision has a copy, and that creating a quote gives nobody else's away. src/model.tests compares the server with a plain model, over random rounds of haggling. The tests also cover screens that are out of date, decisions that arrive late, people acting at once, lost replies, crashes, generated requests that might panic, very long texts, and 2,000 of the largest quotes.
+Everything on the page, including the editor's preview, the limits that each form opens with, the wording of each limit and the look of the customer's copy. So are the amounts of single lines, the list's statuses and totals, how the history is shown, and accounts. It's also only tested that a valid new or restored quote is accepted, that Restore gives no needless warning, that each sent revision has a copy, and that creating a quote gives nobody else's away. src/model.tests compares the server with a plain model, over random rounds of haggling. The tests also cover screens that are out of date, decisions that arrive late, people acting at once, lost replies, crashes, generated requests that might panic, very long texts, 2,000 of the largest quotes, and one with 1,000 of the largest revisions.
 
 `stet test` lists the request queue's two queries under "Not tested". That's the access test, which expects each read to show a salesperson something of their own, and their queue is always empty. It still fails if the queue leaks, as do two other tests in src/access.tests and the proof.
 
 ## Reading the code
 - share/ has the arithmetic. Start at pricing.stet, pricing_laws.stet and limits.stet.
-- src/ is the server. state.stet and quote_rules.stet say what may be saved, and access.stet who may see and do what. copy_rules.stet, promises.stet and privacy.stet have the proofs that build on those.
+- src/ is the server. state.stet and quote_rules.stet say what may be saved, and access.stet who may see and do what. old_prices.stet finds the lines that are behind the list. copy_rules.stet, promises.stet and privacy.stet have the proofs that build on those.
 - site/ is the page, which starts in site/src/app.stet.
 - test/ runs the built program. Its play.sh starts the browser through scripts/chromium, which avoids a race as Chromium ends.
 

@@ -5,7 +5,6 @@ import server/backend { After, Tx, User }
 import ../share/limits { Limits }
 import ../share/listing { Listing, PriceChange }
 import ../share/offer { Line, Offer, prices_agree }
-import ../share/pricing { Figures, figures_of }
 import ../share/proposal { Choice, Proposal, is_well_formed, price_in, proposal_for }
 import ./access { Opened }
 import ./changes

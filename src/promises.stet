@@ -4,7 +4,7 @@
 import calls { Edit, Seen }
 import server/backend { Tx, User }
 import ../share/limits { Limits, judge }
-import ../share/listing { Listing, PriceChange }
+import ../share/listing { PriceChange }
 import ../share/offer { Offer, prices_agree }
 import ../share/pricing { figures_of }
 import ../share/proposal { Proposal, ProposedLine, proposal_for }

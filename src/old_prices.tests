@@ -157,6 +157,7 @@ test "what was sent before the list rose stays sent, has its copy and can be won
     tab = desk.ann.open_tab("/quotes/{id}")
     expect tab.texts(css(".standing .badge, .reasons p"))
       == ["Sent", "At full price, it needs no signature."]
+    expect tab.texts(css("button.primary")) == ["Mark won"]
     for button in ["Mark lost", "Reopen", "Mark won"] { tab.click(button) }
     expect desk.ann.send(Server.pipeline.overview()).won.sum?.total == 6_000
     tab.click("Customer's copy")

@@ -68,7 +68,7 @@ view StepButtons(quote: QuoteDetails, on.choose: Step) {
   live is_stuck = judge(
     figures_of(quote.offer),
     quote.signature?.limits,
-    not quote.behind.is_empty(),
+    quote.stage is :draft and not quote.behind.is_empty(),
   ) is not :ready
 
   <div class="row">

@@ -130,6 +130,13 @@ fn set_up_users(name: Str) -> Customer {
     (invited("manager-{name}", :manager), invited("left-{name}", :manager))
   products = admin.send(Server.prices.list())
   desk = Desk { ann: user, mo: admin, seats: products[0].id, setup: products[1].id }
+
+  // The search seldom gets these to save anything unless it has them to copy.
+  admin.send(Server.people.set_role(invited("promoted-{name}").1, :manager))
+  for is_retired in [true, false] {
+    admin.send(Server.prices.set_retired(Seen.of(desk.product(desk.setup)), is_retired))
+  }
+
   restore_at_a_new_price(desk, "{name} and daughters")
   haggle(desk, "{name} and sons")
   Customer {
@@ -156,6 +163,8 @@ fn haggle(desk: Desk, customer: Str) {
 
   won = desk.begin(desk.deal(customer: customer))
   desk.send(won)
+  desk.ann.send(Server.outcomes.lose(desk.progress(won)))
+  desk.ann.send(Server.outcomes.reopen(desk.progress(won)))
   desk.ann.send(Server.outcomes.win(desk.progress(won)))
   desk.ann.send(Server.outcomes.reopen(desk.progress(won)))
 }

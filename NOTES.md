@@ -1,9 +1,9 @@
 # Notes
 
 ## Open questions
-- **Should a draft be able to take today's price in one step?** It can't, since a product keeps its
-  price while it's on the quote. To send one that's behind the list with no signature, a salesperson
-  saves a revision without the product and then adds it again, or begins a new quote.
+- **Should a mistaken Reopen be undoable after the deadline?** It isn't, since nothing is won after
+  its deadline. A won quote that's reopened after that day has to be sent again before it can be won,
+  which may need a new signature.
 
 ## Rules that always hold
 
@@ -24,11 +24,12 @@
 
 ### The limits
 5. A revision within its limits is ready to send, with no new signature, whatever the price list
-   does. Any other names each limit that it crosses. Exactly on a limit is within it.
+   does. Any other names each limit that it crosses. Exactly on a limit is within it. After their
+   last day, a quote is judged as if it had no limits.
 6. Revising a quote never changes its limits.
-7. Only a manager sets limits, in their own name. Nobody sets the limits of their own quote, not
-   even a manager or an admin.
-8. Limits that were granted for one customer can't be used for another.
+7. Only a manager sets limits or moves their last day, in their own name. Nobody does either on
+   their own quote, not even a manager or an admin.
+8. Limits that were granted for one customer can't be used for another, even once they've ended.
 9. Nothing is sent unless it's ready to send, and nothing is won unless it was sent. A customer's
    copy has just the offer that was sent.
 10. Without limits, nothing is newly sent with a discount, or with a line that's behind the list. A
@@ -48,6 +49,12 @@
     each such product with both prices, and the new total, effective discount and verdict. Going
     ahead saves just that.
 
+### The deadlines
+18. A quote is only won with exactly an offer that its customer was sent, and never after that
+    offer's deadline. Until then, it can be won with no new signature.
+19. No discount or old price is sent, or sent again, with a deadline beyond the limits that allow it.
+20. Only sending a revision again moves its deadline, and only to a later day.
+
 ## Other rules
 - Amounts are in US dollars.
 - A total is rounded once, up to the next cent. The effective discount is shown rounded up to a
@@ -57,17 +64,33 @@
 - Only a monthly product can have free months, up to the term. A credit can't be more than what's
   left to pay.
 - The minimum total is for the whole term, with one-time charges and without tax.
-- Limits last until a manager replaces them.
+- Limits last until a manager replaces them, or through their last day if they have one. That day is
+  today or later when it's signed, and the quote says when they ended.
+- A salesperson can only ask for the limits that a quote already has if those have a last day. A
+  request names no day.
 - A new list price doesn't change the prices or figures of a quote that has the product. The quote
-  says where the list now differs.
+  says where the list now differs, once for each product.
 - A draft with no limits needs them for as long as a line is behind the list, and names each such
   product with both prices. A lower price, a new name or retirement doesn't count.
 - The form in which a manager signs names those products too, with both prices. If they change while
   a manager is granting or declining, the manager is stopped once, to look again.
-- A revision that was sent stays sent, keeps its copy and can be won, whatever the list does.
+- Sending takes a "valid until" day, from today to 90 days on. The form opens 30 days on, or at the
+  nearest day that's allowed. The copy, the quote, its revisions and its history show the day.
+- A revision that was sent keeps its copy, whatever the list, the limits or the date. After its day
+  it shows as Expired, and so does an open quote whose latest revision it is. That still counts as
+  open, and closing and reopening it gives it no more time.
+- An open quote's latest revision can be sent again with a later day, if it would be ready as a
+  draft. It keeps its number, and its copy has the new day and the date of that sending.
+- "Mark won" offers each sent revision whose day hasn't passed, and is one click if that's just the
+  latest. The customer's name on it has to be exactly the one that the quote now has.
+- Winning adds no revision. The quote, the list and the Won total show the revision that was won,
+  which never expires.
+- A revision that was sent before there were deadlines has none, and can only be won while it's the
+  latest. Sending it again gives it one, which may be any day that a draft could have.
 - A quote has 1 to 50 lines and a term of 1 to 60 months. A quantity is at most 100,000, and a list
   price is from $0.01 to $1,000,000.
 - The lines' amounts are rounded so that they add up, so two equal lines can differ by a cent.
+- On a narrow screen, the editor keeps the effective discount and the verdict in sight.
 - The editor only offers to swap a discount and free months when they're worth exactly the same.
 - A revision that crosses a limit is saved, but can't be sent. One that changes nothing is refused.
 - Every revision is shown against today's limits and price list, and only the latest can be sent.
@@ -78,14 +101,14 @@
 - The app doesn't mail customers. Marking a revision as sent gives its copy, to print or save.
 - A quote has at most one request. It lasts through revisions, until it's answered or replaced or
   the quote is closed. Meanwhile the old limits hold.
-- A manager can set limits without being asked, and can tighten them. A revision that has already
-  been sent can still be won.
+- A manager can set limits without being asked, and can tighten them or end them sooner.
 - "Change limits" opens with the limits that the quote has. While a request waits, the forms open
-  with that. Otherwise a first grant or a request opens with the least that the revision needs.
-- A customer's name can be corrected until the quote has limits, or a product that has since changed
-  on the price list.
-- A closed quote can be reopened, with its limits. If its latest revision had been sent, it still
-  counts as sent. Quotes are never deleted.
+  with that. Otherwise a first grant or a request opens with the least that the revision needs. The
+  manager's form always opens with the last day that the limits have, even one that has passed.
+- A customer's name can be corrected until the quote has had limits, or has a product that has since
+  changed on the price list.
+- A closed quote can be reopened, with its limits, at its latest revision. That's sent or expired if
+  it had been sent, and otherwise a draft. Quotes are never deleted.
 - A won quote can be reopened and revised within its limits, and its history shows that.
 - A reference such as Q-3FA2C1 is six random characters, so two quotes can share one.
 - Nobody takes over a leaver's quotes. They stay as they are, and count in the totals.

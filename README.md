@@ -13,6 +13,7 @@ To check it, run `stet prove --thorough` and `stet test --thorough --scripts`. A
 ## Its limits
 - Managers are trusted with the price list and with invitations. A manager can't sign their own quote, but can cut a list price, quote it and put it back, which leaves no history, or invite a second account and sign its quotes.
 - There's no quota, since everyone is an invited colleague who can be disabled. One quote is known to work with 1,000 of the largest revisions, which take about 20 KB of the server's memory each. With 10,000 it doesn't open.
+- A product keeps its price while it's on the quote, so a draft can't take today's price in one step. To get it, save a revision without the product and then add it again, or begin a new quote.
 - A won quote can be reopened and revised within its limits, with no new signature, and its history shows that. The deal that was won then drops out of the Won total.
 
 ## What's proved

@@ -135,6 +135,20 @@ test "the quote and the editor name each product that's behind, while it's there
   })
 }
 
+test "a quote names each changed price once, whether or not it needs limits" with test_tabs {
+  play(() => {
+    desk = open_desk()
+    id = desk.begin(desk.mixed_deal())
+    if each(false, true) { desk.grant(id, Limits { ceiling: 35, minimum: 0 }) }
+    desk.relist(desk.seats, at_80)
+    desk.relist(desk.setup, Listing { ..onboarding, price: 900 })
+    screen = desk.ann.open_tab("/quotes/{id}").screen()
+    for rate in ["$80.00 per seat a month", "$900.00 per project, once"] {
+      expect screen.split_text("now lists at {rate}").list().size == 2
+    }
+  })
+}
+
 test "a quote with limits is judged by those alone" {
   play(() => {
     desk = open_desk()

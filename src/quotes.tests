@@ -58,6 +58,7 @@ test "a quote says where the price list has moved on" with test_tabs {
   play(() => {
     desk = open_desk()
     id = desk.begin(desk.deal())
+    desk.grant(id, Limits { ceiling: 0, minimum: 0 })
     _ = desk.mo.send(Server.prices.update(desk.seats, Edit.of(platform, Listing {
       ..platform,
       price: 60,
@@ -96,6 +97,7 @@ test "a quote says that the same price now buys something else" with test_tabs {
   play(() => {
     desk = open_desk()
     id = desk.begin(desk.deal())
+    desk.grant(id, Limits { ceiling: 0, minimum: 0 })
     by_team = Listing { ..platform, unit: "team" }
     _ = desk.mo.send(Server.prices.update(desk.seats, Edit.of(platform, by_team)))
     expect desk.mo.open_tab("/quotes/{id}").screen().contains("now lists at $50.00 per team")
@@ -106,6 +108,7 @@ test "a quote gives both prices in full, whichever parts of them differ" with te
   play(() => {
     desk = open_desk()
     id = desk.begin(desk.deal())
+    desk.grant(id, Limits { ceiling: 0, minimum: 0 })
     (price, unit) = (each(Usd.units(5_000), Usd.units(6_000)), each("seat", "team"))
     (billing, period) = each((Billing.monthly, " a month"), (Billing.once, ", once"))
     listed = Listing { name: "Platform 2", price, unit, billing }

@@ -14,6 +14,10 @@ view QuoteScreen(id: Text) at "/quotes/{id}" in Shell {
   live quote = await Server.quotes.one(id)
   live past = await Server.history.past(id)
 
+  // A quote that needs limits names its old prices beside the verdict.
+  live already_named: List<PriceChange> =
+    if @quote.stage is :draft and @quote.signature is none { @quote.behind } else { [] }
+
   <title>{@quote.offer.customer}</title>
   <header>
     <hgroup>
@@ -42,7 +46,7 @@ view QuoteScreen(id: Text) at "/quotes/{id}" in Shell {
     <div class="stack">
       <LinesTable deal={@quote.offer}/>
       <Sums deal={@quote.offer}/>
-      for change in @quote.price_changes { <PriceNotice change={change}/> }
+      for change in @quote.price_changes if not @already_named.has(change) { <PriceNotice change={change}/> }
       <PastView id={id} past={@past} limits={@quote.signature?.limits}/>
     </div>
   </div>

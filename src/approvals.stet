@@ -1,6 +1,8 @@
 // Asking for limits, and a manager's answer.
 import calls { Seen }
+import time { Date }
 import server/backend { Tx, User }
+import ../share/days { day_at, day_text }
 import ../share/limits { Limits }
 import ../share/listing { PriceChange }
 import ./access { Opened }
@@ -16,6 +18,7 @@ pub data Review {
   key id: Text,
   revision: Int,
   limits: Limits?,
+  last_day: Date?,
   signed_at: Moment?,
   request: Request?,
   behind: List<PriceChange>,
@@ -27,6 +30,7 @@ pub fn review_of(db: State, opened: Opened) -> Review {
     id: opened.id,
     revision: saved.revision,
     limits: saved.grant?.limits,
+    last_day: saved.grant?.last_day,
     signed_at: saved.grant?.at,
     request: saved.request,
     behind: products_behind(db, saved.offer),
@@ -37,7 +41,7 @@ pub fn review_of(db: State, opened: Opened) -> Review {
 export mutation ask(user: User, edit db: State, edit tx: Tx, id: Text, limits: Limits, note: Note) {
   var opened = access.open(db, user, id, :work)
   changes.check_not_closed(opened)
-  if opened.quote.grant?.limits == limits {
+  if opened.quote.grant is some(signed) and signed.limits == limits and signed.last_day is none {
     fail calls.invalid("This quote already has those limits.")
   }
 
@@ -52,12 +56,21 @@ export mutation grant(
   edit tx: Tx,
   seen: Seen<Review>,
   limits: Limits,
+  last_day: Date?,
   note: Note,
 ) {
   var opened = open_to_decide(db, user, seen)
-  opened.quote.grant = Grant { limits, manager_id: user.id, at: tx.now }
+  today = day_at(tx.now)
+  if last_day is some(day) and day < today {
+    fail calls.invalid(
+      "Choose {day_text(today)} or later, or leave the last day blank.",
+      field: "last_day",
+    )
+  }
+
+  opened.quote.grant = Grant { limits, manager_id: user.id, at: tx.now, last_day }
   opened.quote.request = none
-  changes.save(edit db, edit tx, opened, :granted(limits), note: note)
+  changes.save(edit db, edit tx, opened, :granted(limits), note: note, last_day: last_day)
 }
 
 export mutation decline(user: User, edit db: State, edit tx: Tx, seen: Seen<Review>, note: Note) {

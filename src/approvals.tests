@@ -13,7 +13,7 @@ const room = Limits { ceiling: 20, minimum: 9_000 }
 
 fn verdict(desk: Desk, id: Str) -> Verdict {
   details = desk.read(id)
-  judge(figures_of(details.offer), details.signature?.limits, not details.behind.is_empty())
+  judge(figures_of(details.offer), details.limits, not details.behind.is_empty())
 }
 
 test "limits last through revisions, even ones that cross them" {
@@ -59,7 +59,10 @@ test "a salesperson can't set the limits of any quote" {
     id = desk.begin(desk.deal(discount: 10))
     desk.ann.send(Server.approvals.ask(id, room, ""))
     seen = Seen.of(desk.read(id).review)
-    for deciding in [Server.approvals.grant(seen, room, ""), Server.approvals.decline(seen, "")] {
+    for deciding in [
+      Server.approvals.grant(seen, room, none, ""),
+      Server.approvals.decline(seen, ""),
+    ] {
       expect desk.ann.send(deciding) fails e and e.message == "Only a manager can set limits."
       expect bo.send(deciding) fails e and e.message == "Only a manager can set limits."
     }
@@ -70,7 +73,7 @@ test "a manager's own quote needs another manager" {
   play(() => {
     (desk, admin) = (open_desk(), signed_in("admin"))
     id = admin.send(Server.drafting.create(desk.deal(discount: 10)))
-    granting = Server.approvals.grant(Seen.of(desk.read(id).review), room, "")
+    granting = Server.approvals.grant(Seen.of(desk.read(id).review), room, none, "")
     expect admin.send(granting) fails e
       and e.message.contains("Nobody sets the limits of their own")
     desk.mo.send(granting)
@@ -83,7 +86,7 @@ test "limits can't be carried to another customer" {
     id = desk.begin(desk.deal(customer: "Acne"))
     before_renaming = Seen.of(desk.read(id).review)
     desk.revise(id, desk.deal(customer: "Acme"))
-    expect desk.mo.send(Server.approvals.grant(before_renaming, room, "")) fails e
+    expect desk.mo.send(Server.approvals.grant(before_renaming, room, none, "")) fails e
       and e.code == "changed_elsewhere"
     desk.grant(id, room)
     expect desk.revise(id, desk.deal(customer: "Globex")) fails e
@@ -99,8 +102,10 @@ test "of two managers who answer at once, one is told that the other has" {
     seen = Seen.of(desk.read(id).review)
     answers = [room, Limits { ceiling: 5, minimum: 0 }]
     simulate(only: [], () => {
-      replies =
-        tasks.map_index(2, i => managers[i].post_call(Server.approvals.grant(seen, answers[i], "")))
+      replies = tasks.map_index(
+        2,
+        i => managers[i].post_call(Server.approvals.grant(seen, answers[i], none, "")),
+      )
       expect replies.count(reply => reply.status() == 200) == 1
       winner = replies.find_where(reply => reply.status() == 200) else never
       expect desk.read(id).signature?.limits == answers[winner]
@@ -113,7 +118,7 @@ test "a grant that arrives late doesn't undo a newer tightening" {
     (desk, wide) = (open_desk(), Limits { ceiling: 90, minimum: 0 })
     id = desk.begin(desk.deal())
     desk.grant(id, room)
-    late = Server.approvals.grant(Seen.of(desk.read(id).review), wide, "")
+    late = Server.approvals.grant(Seen.of(desk.read(id).review), wide, none, "")
     desk.grant(id, wide)
     desk.grant(id, room)
     expect desk.mo.send(late) fails e and e.code == "changed_elsewhere"

@@ -1,5 +1,6 @@
 // What every change to a quote goes through.
 import calls
+import time { Date }
 import server/backend { Tx }
 import server/private_rows { Private }
 import ./access { Opened }
@@ -7,8 +8,15 @@ import ./quote { Entry, Event, Note, Quote }
 import ./state { State }
 
 // Saves the quote, and says in its history what happened to it.
-pub fn save(edit db: State, edit tx: Tx, opened: Opened, event: Event, note: Note = "") {
-  entry = Entry { author_id: tx.user_id, at: tx.now, event, note }
+pub fn save(
+  edit db: State,
+  edit tx: Tx,
+  opened: Opened,
+  event: Event,
+  note: Note = "",
+  last_day: Date? = none,
+) {
+  entry = Entry { author_id: tx.user_id, at: tx.now, event, note, last_day }
   db.quotes.put(opened.id, Private(opened.owner_id, Quote { ..opened.quote, changed_at: tx.now }))
   db.history.insert((opened.id, tx.new_id()), Private(opened.owner_id, entry))
 }

@@ -1,11 +1,13 @@
 // The people, the products and the quote that most scenes begin with.
 import calls { Edit, Seen }
-import server/scenarios { TestClient }
+import time { Date }
+import server/scenarios { TestClient, wait }
 import ../share/limits { Limits }
 import ../share/listing { Listing }
 import ../share/money { Percent }
 import ../share/pricing { onboarding, platform }
 import ../share/proposal { Proposal, ProposedLine, proposal_for }
+import ./account { signed_in }
 import ./approvals
 import ./drafting { RestorePlan }
 import ./outcomes { Progress }
@@ -24,6 +26,20 @@ pub fn open_desk() -> Desk {
     seats: mo.send(Server.prices.add(platform)),
     setup: mo.send(Server.prices.add(onboarding)),
   }
+}
+
+// A day in 2027. A scene begins on March 1.
+pub fn day(month: Int, number: Int) -> Date { Date.of(2027, month, number) else never }
+
+// Lets time pass until that time in UTC on that day. The desk's day begins at 08:00.
+pub fn wait_until(date: Date, after_midnight: Duration = 12h) {
+  wait(date.start_of_day() + after_midnight - Clock.now())
+}
+
+// The same, and then has both people sign in again, since a session doesn't last.
+pub fn Desk.skip_to(edit self, date: Date, after_midnight: Duration = 12h) {
+  wait_until(date, after_midnight)
+  (@ann, @mo) = (signed_in("ann"), signed_in("mo"))
 }
 
 pub fn Desk.product(self, id: Str) -> Product {
@@ -67,8 +83,8 @@ pub fn Desk.revise(self, id: Str, typed: Proposal, note: Str = "") {
   _ = @ann.send(Server.drafting.revise(id, Edit.of(proposal_for(@read(id).offer), typed), note))
 }
 
-pub fn Desk.grant(self, id: Str, room: Limits, note: Str = "") {
-  @mo.send(Server.approvals.grant(Seen.of(@read(id).review), room, note))
+pub fn Desk.grant(self, id: Str, room: Limits, note: Str = "", until: Date? = none) {
+  @mo.send(Server.approvals.grant(Seen.of(@read(id).review), room, until, note))
 }
 
 pub fn Desk.progress(self, id: Str) -> Seen<Progress> { Seen.of(@read(id).progress) }

@@ -1,7 +1,9 @@
 // Writing a quote, and revising it.
 import calls { Edit, Seen }
 import codec
-import server/backend { After, Tx, User }
+import time { Date }
+import server/backend { After, Now, Tx, User }
+import ../share/days { day_at }
 import ../share/limits { Limits }
 import ../share/listing { Listing, PriceChange }
 import ../share/offer { Line, Offer, prices_agree }
@@ -117,8 +119,14 @@ fn warning_for(plan: RestorePlan) -> RestorePlan? {
 }
 
 // This is none if the revision would come back at its own prices.
-export query restore_warning(user: User, db: State, id: Text, number: Int) -> RestorePlan? {
-  warning_for(plan_restore(db, user, access.open(db, user, id, :work), number))
+export query restore_warning(
+  user: User,
+  db: State,
+  now: Now,
+  id: Text,
+  number: Int,
+) -> RestorePlan? {
+  warning_for(plan_restore(db, user, access.open(db, user, id, :work), number, day_at(now)))
 }
 
 // Adds a revision like an earlier one. `told` is the warning that was shown, if there was one.
@@ -131,7 +139,7 @@ export mutation restore(
   told: RestorePlan?,
 ) {
   var opened = open_as_seen(db, user, seen)
-  plan = plan_restore(db, user, opened, number)
+  plan = plan_restore(db, user, opened, number, day_at(tx.now))
   if warning_for(plan) != told {
     fail calls.invalid(
       "Prices or limits have just changed, so nothing was restored. Try again to see how."
@@ -150,7 +158,7 @@ pub spec fn has_each_new_price(repriced: [PriceChange], earlier: Offer, saved: O
 }
 
 // The earlier revision is priced just as if it had been typed in again.
-fn plan_restore(db: State, user: User, opened: Opened, number: Int) -> RestorePlan {
+fn plan_restore(db: State, user: User, opened: Opened, number: Int, today: Date) -> RestorePlan {
   claim if succeeds {
     any source: Offer {
       db.records(opened.id, :revised(Revision { number, offer: source }))
@@ -162,7 +170,7 @@ fn plan_restore(db: State, user: User, opened: Opened, number: Int) -> RestorePl
   }
 
   claim if succeeds {
-    result.limits == opened.quote.grant?.limits
+    result.limits == opened.quote.limits_on(today)
       and result.behind.is_empty() != is_behind(db, result.offer)
   }
 
@@ -172,7 +180,7 @@ fn plan_restore(db: State, user: User, opened: Opened, number: Int) -> RestorePl
   RestorePlan {
     offer: deal,
     repriced: changes_to(earlier, id => deal.lines.first_where(it => it.product_id == id)?.listing),
-    limits: opened.quote.grant?.limits,
+    limits: opened.quote.limits_on(today),
     behind: products_behind(db, deal),
   }
 }

@@ -1,13 +1,14 @@
 // A quote's past.
 import calls
 import server/backend { User }
+import ../share/days { day_text }
 import ../share/listing { PriceChange }
 import ../share/offer { Offer }
 import ../share/pricing { Figures, figures_of }
 import ./access
 import ./account
 import ./old_prices { is_behind, products_behind }
-import ./quote { Entry, Event, Revision }
+import ./quote { Entry, Revision }
 import ./quotes { reference_for }
 import ./state { State }
 
@@ -39,7 +40,7 @@ fn past_in(db: State, entries: [Entry], authors: [Text]) -> Past {
   for position, entry in reverse entries {
     Entry { at, event, note, .. } = entry
     author = authors[position]
-    found.activity.push(Activity { position, author, deed: deed_of(event), note, at })
+    found.activity.push(Activity { position, author, deed: deed_of(entry), note, at })
 
     // Going backward, a revision's sending comes before the revision itself.
     if event is :sent(number) { _ = sent.add(number) }
@@ -64,11 +65,12 @@ fn past_in(db: State, entries: [Entry], authors: [Text]) -> Past {
   found
 }
 
-fn deed_of(event: Event) -> Text {
-  match event {
+fn deed_of(entry: Entry) -> Text {
+  until = entry.last_day.map(day => ", valid until {day_text(day)}") else ""
+  match entry.event {
     :revised(revision) => "saved revision {revision.number}"
     :asked(limits) => "asked for {limits.summary()}"
-    :granted(limits) => "granted {limits.summary()}"
+    :granted(limits) => "granted {limits.summary()}{until}"
     :declined => "declined the request"
     :sent(number) => "sent revision {number}"
     :won(number) => "won the deal with revision {number}"

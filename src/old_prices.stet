@@ -1,11 +1,14 @@
 // Where the price list has moved on from the prices on a quote.
+import time { Date }
 import ../share/limits { Verdict }
 import ../share/listing { Listing, PriceChange }
 import ../share/offer { Offer }
 import ./quote { Quote }
 import ./state { State }
 
-pub fn verdict_on(db: State, saved: Quote) -> Verdict { saved.verdict(is_behind(db, saved.offer)) }
+pub fn verdict_on(db: State, saved: Quote, today: Date) -> Verdict {
+  saved.verdict(is_behind(db, saved.offer), today)
+}
 
 pub fn is_behind(db: State, deal: Offer) -> Bool {
   deal.lines.any(line => {

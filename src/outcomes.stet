@@ -1,6 +1,8 @@
 // Sending a quote, and recording how it ended.
 import calls { Seen }
+import time { Date }
 import server/backend { Tx, User }
+import ../share/days { day_at }
 import ../share/limits { reasons }
 import ../share/pricing { figures_of }
 import ../share/status { Stage }
@@ -20,21 +22,21 @@ pub fn progress_of(opened: Opened) -> Progress {
 
 export mutation send(user: User, edit db: State, edit tx: Tx, seen: Seen<Progress>) {
   var opened = open_as_seen(db, user, seen)
-  check_can_send(db, opened)
+  check_can_send(db, opened, day_at(tx.now))
   opened.quote.stage = :sent
   changes.save(edit db, edit tx, opened, :sent(opened.quote.revision))
 }
 
 // The store's rules would all hold if nothing could ever be sent, so this claims that a draft
 // within its limits needs nothing more.
-fn check_can_send(db: State, opened: Opened) {
-  claim succeeds == (opened.quote.stage is :draft and verdict_on(db, opened.quote) is :ready)
+fn check_can_send(db: State, opened: Opened, today: Date) {
+  claim succeeds == (opened.quote.stage is :draft and verdict_on(db, opened.quote, today) is :ready)
 
   changes.check_not_closed(opened)
   saved = opened.quote
   if saved.stage is :sent { fail calls.invalid("This revision has already been sent.") }
-  if verdict_on(db, saved) is not :ready {
-    why = reasons(figures_of(saved.offer), saved.grant?.limits, products_behind(db, saved.offer))
+  if verdict_on(db, saved, today) is not :ready {
+    why = reasons(figures_of(saved.offer), saved.limits_on(today), products_behind(db, saved.offer))
       .join(" ")
     fail calls.invalid("This revision can't be sent. {why}")
   }

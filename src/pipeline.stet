@@ -2,9 +2,11 @@
 import calls
 import fields { Fields }
 import text_search
+import time { Date }
 import extra/data_table { FilterOption, Query, ServerPage }
 import extra/text_order
-import server/backend { User }
+import server/backend { Now, User }
+import ../share/days { day_at }
 import ../share/money { Amount, Percent, Usd }
 import ../share/pricing { Figures, figures_of }
 import ../share/status { Status, status_of }
@@ -43,11 +45,11 @@ pub data Overview {
   salespeople: List<FilterOption>,
 }
 
-export query list(user: User, db: State, query: Query) -> ServerPage<Summary> {
+export query list(user: User, db: State, now: Now, query: Query) -> ServerPage<Summary> {
   check_is_short(query)
   (words, statuses, owners) =
     (query.search_words(), query.filter_values("status"), query.filter_values("salesperson"))
-  var found = summaries(db, user)
+  var found = summaries(db, user, day_at(now))
   found.retain(it => statuses.is_empty() or statuses.has(it.status.name))
   found.retain(it => owners.is_empty() or owners.has(it.owner_id))
   found.retain(
@@ -81,8 +83,8 @@ fn sort_by_column(edit rows: List<Summary>, field: Str) {
   }
 }
 
-export query overview(user: User, db: State) -> Overview {
-  all = summaries(db, user)
+export query overview(user: User, db: State, now: Now) -> Overview {
+  all = summaries(db, user, day_at(now))
   var salespeople = Map
     .of(all, it => (it.owner_id, it.salesperson))
     .map((id, name) => FilterOption { value: id, label: name })
@@ -109,11 +111,11 @@ fn add_up(rows: [Summary]) -> Figures? {
   Figures { full_price, total }
 }
 
-fn summaries(db: State, user: User) -> List<Summary> {
-  access.readable_quotes(db, user).map(opened => summary_of(db, opened))
+fn summaries(db: State, user: User, today: Date) -> List<Summary> {
+  access.readable_quotes(db, user).map(opened => summary_of(db, opened, today))
 }
 
-pub fn summary_of(db: State, opened: Opened) -> Summary {
+pub fn summary_of(db: State, opened: Opened, today: Date) -> Summary {
   saved = opened.quote
   figures = figures_of(saved.offer)
   Summary {
@@ -126,8 +128,8 @@ pub fn summary_of(db: State, opened: Opened) -> Summary {
     full_price: figures.full_price,
     total: figures.total,
     discount: figures.discount(),
-    ceiling: saved.grant?.limits.ceiling,
-    status: status_of(saved.stage, verdict_on(db, saved)),
+    ceiling: saved.limits_on(today)?.ceiling,
+    status: status_of(saved.stage, verdict_on(db, saved, today)),
     is_waiting: saved.request is not none,
     changed_at: saved.changed_at,
   }

@@ -1,8 +1,9 @@
 // Proves that other people's quotes make no difference to what a salesperson is sent. Nothing calls
 // this. When you add an export that takes the State, add a function for it here.
 import calls { Edit, Seen }
+import time { Date }
 import extra/data_table { Query }
-import server/backend { Tx, User }
+import server/backend { Now, Tx, User }
 import ../share/limits { Limits }
 import ../share/proposal { Proposal }
 import ./access
@@ -44,34 +45,36 @@ pub fn of_shared_rows(a: State, b: State, user: User) -> ProofOnly<Bool> fails n
   is_same_on(a, b, db => (prices.list(user, db), account.my_name(user, db)))
 }
 
-pub fn of_queue(a: State, b: State, user: User) -> ProofOnly<Bool> fails nothing {
+pub fn of_queue(a: State, b: State, user: User, now: Now) -> ProofOnly<Bool> fails nothing {
   proved require look_alike(a, b, user)
   claim result
 
-  is_same_on(a, b, db => (requests.list(user, db), requests.count(user, db)))
+  is_same_on(a, b, db => (requests.list(user, db, now), requests.count(user, db)))
 }
 
-pub fn of_list(a: State, b: State, user: User, query: Query) -> ProofOnly<Bool> fails nothing {
+pub fn of_list(a: State, b: State, user: User, now: Now, query: Query) -> ProofOnly<Bool>
+    fails nothing {
   proved require look_alike(a, b, user)
   claim result
 
   proof same_quotes(a, b, user)
-  is_same_on(a, b, db => pipeline.list(user, db, query))
+  is_same_on(a, b, db => pipeline.list(user, db, now, query))
 }
 
-pub fn of_overview(a: State, b: State, user: User) -> ProofOnly<Bool> fails nothing {
+pub fn of_overview(a: State, b: State, user: User, now: Now) -> ProofOnly<Bool> fails nothing {
   proved require look_alike(a, b, user)
   claim result
 
   proof same_quotes(a, b, user)
-  is_same_on(a, b, db => pipeline.overview(user, db))
+  is_same_on(a, b, db => pipeline.overview(user, db, now))
 }
 
-pub fn of_quote(a: State, b: State, user: User, id: Text) -> ProofOnly<Bool> fails nothing {
+pub fn of_quote(a: State, b: State, user: User, now: Now, id: Text) -> ProofOnly<Bool>
+    fails nothing {
   proved require look_alike(a, b, user)
   claim result
 
-  is_same_on(a, b, db => quotes.one(user, db, id))
+  is_same_on(a, b, db => quotes.one(user, db, now, id))
 }
 
 pub fn of_choices(a: State, b: State, user: User, id: Text?) -> ProofOnly<Bool> fails nothing {
@@ -81,13 +84,19 @@ pub fn of_choices(a: State, b: State, user: User, id: Text?) -> ProofOnly<Bool> 
   is_same_on(a, b, db => drafting.choices(user, db, id))
 }
 
-pub fn of_restore_warning(a: State, b: State, user: User, id: Text, number: Int) -> ProofOnly<Bool>
-    fails nothing {
+pub fn of_restore_warning(
+  a: State,
+  b: State,
+  user: User,
+  now: Now,
+  id: Text,
+  number: Int,
+) -> ProofOnly<Bool> fails nothing {
   proved require look_alike(a, b, user)
   claim result
 
   proof same_history(a, b, user, id)
-  is_same_on(a, b, db => drafting.restore_warning(user, db, id, number))
+  is_same_on(a, b, db => drafting.restore_warning(user, db, now, id, number))
 }
 
 pub fn of_past(a: State, b: State, user: User, id: Text) -> ProofOnly<Bool> fails nothing {
@@ -123,7 +132,7 @@ pub type Write =
   | revise(id: Text, change: Edit<Proposal>, note: Note)
   | restore(seen: Seen<Progress>, number: Int, told: RestorePlan?)
   | ask(id: Text, limits: Limits, note: Note)
-  | grant(seen: Seen<Review>, limits: Limits, note: Note)
+  | grant(seen: Seen<Review>, limits: Limits, last_day: Date?, note: Note)
   | decline(seen: Seen<Review>, note: Note)
   | send(Seen<Progress>)
   | win(Seen<Progress>)
@@ -138,7 +147,7 @@ pub fn of_write(
   user: User,
   write: Write,
 ) -> ProofOnly<Bool> fails nothing {
-  proved require look_alike(a, b, user)
+  proved require look_alike(a, b, user) and a_tx.now == b_tx.now
   claim result
 
   if write is :restore(seen, _, _) {
@@ -155,7 +164,8 @@ fn make(user: User, edit db: State, edit tx: Tx, write: Write) -> Proposal? {
     :revise(id, change, note) => return drafting.revise(user, edit db, edit tx, id, change, note)
     :restore(seen, number, told) => drafting.restore(user, edit db, edit tx, seen, number, told)
     :ask(id, limits, note) => approvals.ask(user, edit db, edit tx, id, limits, note)
-    :grant(seen, limits, note) => approvals.grant(user, edit db, edit tx, seen, limits, note)
+    :grant(seen, limits, last_day, note) =>
+      approvals.grant(user, edit db, edit tx, seen, limits, last_day, note)
     :decline(seen, note) => approvals.decline(user, edit db, edit tx, seen, note)
     :send(seen) => outcomes.send(user, edit db, edit tx, seen)
     :win(seen) => outcomes.win(user, edit db, edit tx, seen)

@@ -2,7 +2,9 @@
 // saved something else, or refused everything. These functions make the real calls. They're proved,
 // and never run.
 import calls { Edit, Seen }
+import time { Date }
 import server/backend { Tx, User }
+import ../share/days { day_at, has_passed }
 import ../share/limits { Limits, judge }
 import ../share/listing { PriceChange }
 import ../share/offer { Offer, prices_agree }
@@ -82,7 +84,7 @@ pub fn a_restore_changes_no_price_untold(
   claim if succeeds and told is some(plan) {
     db.quote_at(seen.id) is some(saved)
       and saved.offer == plan.offer
-      and saved.grant?.limits == plan.limits
+      and saved.limits_on(day_at(old tx.now)) == plan.limits
       and is_behind(db, saved.offer) != plan.behind.is_empty()
   }
 
@@ -96,6 +98,7 @@ pub fn no_old_price_is_signed_unseen(
   edit tx: Tx,
   seen: Review,
   limits: Limits,
+  last_day: Date?,
   note: Note,
 ) {
   claim if succeeds {
@@ -107,7 +110,7 @@ pub fn no_old_price_is_signed_unseen(
     }
   }
 
-  approvals.grant(user, edit db, edit tx, Seen.of(seen), limits, note)
+  approvals.grant(user, edit db, edit tx, Seen.of(seen), limits, last_day, note)
 }
 
 // `db` has any price list at all, so this covers a product that has since been repriced or retired.
@@ -144,19 +147,25 @@ pub fn a_manager_grants_just_what_they_typed(
   edit tx: Tx,
   opened: Opened,
   limits: Limits,
+  last_day: Date?,
   note: Note,
 ) {
   proved require db.quote_at(opened.id) == opened.quote and opened.quote.stage is :draft | :sent
   proved require user.role >= Role.manager.rank() and db.quotes.row(opened.id)?.owner != user.id
-  claim succeeds and db.quote_at(opened.id)?.grant?.limits == limits
+  claim succeeds == not has_passed(last_day, day_at(old tx.now))
+  claim if succeeds {
+    db.quote_at(opened.id)?.grant is some(signed)
+      and signed.limits == limits
+      and signed.last_day == last_day
+  }
 
   seen = Seen.of(approvals.review_of(db, opened))
-  approvals.grant(user, edit db, edit tx, seen, limits, note)
+  approvals.grant(user, edit db, edit tx, seen, limits, last_day, note)
 }
 
 pub fn a_ready_draft_can_be_sent(user: User, edit db: State, edit tx: Tx, id: Text, was: Quote) {
   proved require db.quote_at(id) == was and db.quotes.row(id)?.owner == user.id
-  proved require was.stage is :draft and verdict_on(db, was) is :ready
+  proved require was.stage is :draft and verdict_on(db, was, day_at(tx.now)) is :ready
   claim succeeds
   claim db.quote_at(id) == Quote { ..was, stage: :sent, changed_at: old tx.now }
   claim db.records(id, :sent(was.revision))
@@ -182,7 +191,7 @@ pub fn a_revision_within_its_limits_goes_out(
   proved require was.stage is :draft | :sent and call.shown == proposal_for(was.offer)
   proved require call.typed.describes(deal) and drafting.can_be_offered(db, was.offer.lines, deal)
   proved require deal != was.offer and deal.customer == was.offer.customer
-  proved require was.grant?.limits is some(limits)
+  proved require was.limits_on(day_at(tx.now)) is some(limits)
     and figures_of(deal).discount() <= limits.ceiling
     and figures_of(deal).total >= limits.minimum
   claim succeeds

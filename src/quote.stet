@@ -1,4 +1,6 @@
 // A quote and its history, as they're saved.
+import time { Date }
+import ../share/days { has_passed }
 import ../share/limits { Limits, Verdict, judge }
 import ../share/offer { Offer }
 import ../share/pricing { figures_of }
@@ -6,7 +8,8 @@ import ../share/status { Stage }
 
 pub type Note = Text where it.char_count() <= 500, "Keep the note to 500 characters."
 
-pub data Grant { limits: Limits, manager_id: Text, at: Moment }
+// Limits with no last day hold until they're replaced.
+pub data Grant { limits: Limits, manager_id: Text, at: Moment, last_day: Date? = none }
 
 // Limits that a salesperson has asked for. They allow nothing until a manager grants them.
 pub data Request { limits: Limits, note: Note, at: Moment }
@@ -23,17 +26,22 @@ pub data Quote {
 
 pub fn Quote.is_closed(self) -> Bool { @stage is :won | :lost }
 
-pub fn Quote.verdict(self, is_behind: Bool) -> Verdict {
+// The limits that the quote is judged by, which are none once they've ended.
+pub fn Quote.limits_on(self, today: Date) -> Limits? {
+  if has_passed(@grant?.last_day, today) { none } else { @grant?.limits }
+}
+
+pub fn Quote.verdict(self, is_behind: Bool, today: Date) -> Verdict {
   // The rules and the mutations both call this, so only this claim would notice a mistake in it.
   spec figures = figures_of(@offer)
   claim (result is :ready)
-    == if @grant is some(signed) {
+    == if @grant is some(signed) and today <= (signed.last_day else today) {
       figures.discount() <= signed.limits.ceiling and figures.total >= signed.limits.minimum
     } else {
       figures.total == figures.full_price and not is_behind
     }
 
-  judge(figures_of(@offer), @grant?.limits, is_behind)
+  judge(figures_of(@offer), @limits_on(today), is_behind)
 }
 
 pub data Revision { number: Int, offer: Offer }
@@ -48,4 +56,5 @@ pub type Event =
   | lost
   | reopened
 
-pub data Entry { author_id: Text, at: Moment, event: Event, note: Note }
+// `last_day` is that of the limits that were granted.
+pub data Entry { author_id: Text, at: Moment, event: Event, note: Note, last_day: Date? = none }

@@ -1,4 +1,6 @@
 // How a quote may change. `State.rules` holds every change to each of these.
+import time { Date }
+import ../share/days { day_at, has_passed }
 import ../share/offer { Line, prices_agree }
 import ./quote { Entry, Event, Grant, Quote, Request }
 import ./roles { Role }
@@ -48,9 +50,9 @@ pub fn Change.limits_keep_customer(self) -> Bool {
   was.grant is none or @now.offer.customer == was.offer.customer
 }
 
-pub fn Change.goes_out_within_limits(self, is_behind: Bool) -> Bool {
+pub fn Change.goes_out_within_limits(self, is_behind: Bool, today: Date) -> Bool {
   match @now.stage {
-    :sent => @offer_was_sent() or @now.verdict(is_behind) is :ready
+    :sent => @offer_was_sent() or @now.verdict(is_behind, today) is :ready
     :won => @offer_was_sent()
     :draft | :lost => true
   }
@@ -79,12 +81,20 @@ pub fn Change.had_price_of(self, line: Line) -> Bool {
 pub fn Change.is_told_by(self, entry: Entry) -> Bool {
   is_answer = entry.event is :granted(_) | :declined
   if is_answer == (entry.author_id == @owner_id) { return false }
+  if not has_fitting_day(entry) { return false }
   if @was is some(was) {
     return can_happen(entry.event, was) and @now == replayed(entry, was, @was_sent())
   }
 
   entry.event is :revised(first)
     and @now == Quote { offer: first.offer, revision: first.number, changed_at: entry.at }
+}
+
+fn has_fitting_day(entry: Entry) -> Bool {
+  match entry.event {
+    :granted(_) => not has_passed(entry.last_day, day_at(entry.at))
+    else => entry.last_day is none
+  }
 }
 
 fn can_happen(event: Event, was: Quote) -> Bool {
@@ -100,14 +110,14 @@ fn can_happen(event: Event, was: Quote) -> Bool {
 
 // The mutations mustn't call this, since it's what they're checked against.
 fn replayed(entry: Entry, was: Quote, was_sent: Bool) -> Quote {
-  Entry { author_id, at, event, note } = entry
+  Entry { author_id, at, event, note, last_day } = entry
   next = Quote { ..was, changed_at: at }
   match event {
     :revised(it) => Quote { ..next, offer: it.offer, revision: it.number, stage: :draft }
     :asked(limits) => Quote { ..next, request: Request { limits, note, at } }
     :granted(limits) => Quote {
       ..next,
-      grant: Grant { limits, manager_id: author_id, at },
+      grant: Grant { limits, manager_id: author_id, at, last_day },
       request: none,
     }
     :declined => Quote { ..next, request: none }

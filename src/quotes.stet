@@ -1,5 +1,7 @@
 // One quote, as its screen shows it.
-import server/backend { User }
+import time { Date }
+import server/backend { Now, User }
+import ../share/days { day_at }
 import ../share/limits { Limits }
 import ../share/listing { PriceChange }
 import ../share/offer { Offer }
@@ -12,7 +14,7 @@ import ./outcomes { Progress, progress_of }
 import ./quote { Request }
 import ./state { State }
 
-pub data Signature { limits: Limits, manager: Text, at: Moment }
+pub data Signature { limits: Limits, manager: Text, at: Moment, last_day: Date? }
 
 pub data QuoteDetails {
   id: Text,
@@ -21,7 +23,9 @@ pub data QuoteDetails {
   revision: Int,
   offer: Offer,
   stage: Stage,
+  today: Date,
   signature: Signature?,
+  limits: Limits?,  // those of the signature, unless they've ended
   request: Request?,
   price_changes: List<PriceChange>,
   behind: List<PriceChange>,
@@ -31,9 +35,9 @@ pub data QuoteDetails {
   may_set_limits: Bool,
 }
 
-export query one(user: User, db: State, id: Text) -> QuoteDetails {
+export query one(user: User, db: State, now: Now, id: Text) -> QuoteDetails {
   opened = access.open(db, user, id, :read)
-  saved = opened.quote
+  (saved, today) = (opened.quote, day_at(now))
   QuoteDetails {
     id,
     reference: reference_for(id),
@@ -41,11 +45,14 @@ export query one(user: User, db: State, id: Text) -> QuoteDetails {
     revision: saved.revision,
     offer: saved.offer,
     stage: saved.stage,
+    today,
     signature: saved.grant.map(it => Signature {
       limits: it.limits,
       manager: account.name_of(db, it.manager_id),
       at: it.at,
+      last_day: it.last_day,
     }),
+    limits: saved.limits_on(today),
     request: saved.request,
     price_changes: price_changes(db, saved.offer),
     behind: products_behind(db, saved.offer),

@@ -2,10 +2,12 @@
 // synced to a log on disk before the reply is sent.
 part copy_rules
 
+import time { Date }
 import server/members
 import server/private_rows { Private }
 import server/saved_state
 import server/store
+import ../share/days { day_at, has_passed }
 import ../share/listing { Listing }
 import ../share/offer { prices_agree }
 import ../share/pricing { figures_of }
@@ -65,6 +67,7 @@ pub State is saved_state.Stored {
   fn rules(before: State, after: State, edit tx: saved_state.Tx) {
     // A new table won't compile until it's listed here. Give it a rule, or write `name: _`.
     State { names, products, quotes, history } = after
+    today = day_at(tx.now)
 
     only_own_name = names.all_changes(before.names, (member_id, _, _) => member_id == tx.user_id)
     tx.guard_rule(
@@ -113,12 +116,12 @@ pub State is saved_state.Stored {
     in_limits = all_quote_changes(
       before,
       after,
-      it => it.goes_out_within_limits(is_behind(before, it.now.offer)),
+      it => it.goes_out_within_limits(is_behind(before, it.now.offer), today),
     )
     kept_in_limits = tx.keeps_rule("nothing goes out beyond its limits", in_limits)
     proved require kept_in_limits
 
-    at_list = all_quote_changes(before, after, it => before.gives_nothing_unsigned(it))
+    at_list = all_quote_changes(before, after, it => before.gives_nothing_unsigned(it, today))
     kept_at_list = tx.keeps_rule("nothing goes out under the list unsigned", at_list)
     proved require kept_at_list
 
@@ -169,7 +172,7 @@ pub State is saved_state.Stored {
 
     // copy_rules.stet shows from this that no customer's copy is beyond its limits.
     if not tx.skips_proof {
-      proved require adds_only_safe_entries(before, after)
+      proved require adds_only_safe_entries(before, after, today)
     }
   }
 
@@ -222,9 +225,10 @@ fn State.has_prices_for(self, change: Change) -> Bool {
 }
 
 // This reads the price list itself and doesn't ask for a verdict, so it would notice a wrong one.
-fn State.gives_nothing_unsigned(self, change: Change) -> Bool {
+fn State.gives_nothing_unsigned(self, change: Change, today: Date) -> Bool {
   Quote { offer: deal, stage, grant, .. } = change.now
-  if stage is :draft | :lost or change.offer_was_sent() or grant is not none { return true }
+  if stage is :draft | :lost or change.offer_was_sent() { return true }
+  if grant is some(signed) and not has_passed(signed.last_day, today) { return true }
   figures_of(deal).total == figures_of(deal).full_price and deal.lines.all(line => {
     listed = @products.get(line.product_id)?.listing else return true  // None is ever deleted.
     quoted = line.listing

@@ -9,6 +9,11 @@ import ./quote { Event, Grant, Request, Revision }
 
 const manager = Role.manager.rank()
 
+// Every change here is made at `Moment.epoch()`.
+const today = day_at(Moment.epoch())
+
+fn in_days(count: Int) -> Date { today.plus_days(count) else never }
+
 fn is_allowed(user_id: Str, role: Int = 0, make_edit: fn(edit State)) -> Bool {
   rule_against(user_id, role, make_edit) is none
 }
@@ -68,11 +73,20 @@ fn save(
   owner_id: Str = "ann",
 ) {
   desk.quotes.put(id, Private(owner_id, saved))
-  record(edit desk, author_id, event else revision_of(saved), id: id, owner_id: owner_id)
+  last_day = if event is some(:granted(_)) { saved.grant?.last_day } else { none }
+  told = event else revision_of(saved)
+  record(edit desk, author_id, told, id: id, owner_id: owner_id, last_day: last_day)
 }
 
-fn record(edit desk: State, author_id: Str, event: Event, id: Str = "q", owner_id: Str = "ann") {
-  entry = Entry { author_id, at: Moment.epoch(), event, note: "" }
+fn record(
+  edit desk: State,
+  author_id: Str,
+  event: Event,
+  id: Str = "q",
+  owner_id: Str = "ann",
+  last_day: Date? = none,
+) {
+  entry = Entry { author_id, at: Moment.epoch(), event, note: "", last_day }
   desk.history.insert((id, "{desk.history.size()}"), Private(owner_id, entry))
 }
 
@@ -135,6 +149,29 @@ test "only a manager sets limits, in their own name, and never on their own quot
   self_signed = Quote { ..discounted, grant: Grant { ..mos_grant, manager_id: "ann" } }
   role = each(0, manager, Role.admin.rank())
   expect stopped_by("ann", discounted, self_signed, granting, role: role) == rule
+}
+
+fn granted_until(last_day: Date?) -> Quote {
+  Quote { ..discounted, grant: Grant { ..mos_grant, last_day } }
+}
+
+test "only a manager moves the last day of limits, and never into the past" {
+  (was, granting) = (granted_until(today), Event.granted(mos_grant.limits))
+  now = granted_until(each(none, in_days(1)))
+  expect stopped_by("mo", was, now, granting, role: manager) is none
+  expect stopped_by("ann", was, now, granting, role: each(0, manager))
+    == "only a manager sets limits, and never their own"
+  expect stopped_by("mo", was, granted_until(in_days(-1)), granting, role: manager)
+    == tells_the_change
+}
+
+test "limits that have ended let nothing out" {
+  days_left = each(-1, 0)
+  was = granted_until(in_days(days_left))
+  now = Quote { ..was, stage: :sent }
+  expect (stopped_by("ann", was, now, :sent(1)) is none) == (days_left == 0)
+  expect desk_with(was).gives_nothing_unsigned(Change { owner_id: "ann", was, now }, today)
+    == (days_left == 0)
 }
 
 test "only its salesperson writes a quote's request" {
@@ -253,7 +290,7 @@ test "nothing goes out under the list unsigned" {
   expect (broken_rule(before, after, "ann", 0) is none) == may_go
 
   // The rule about limits is met first, so this one is also tried alone.
-  expect before.gives_nothing_unsigned(Change { owner_id: "ann", was, now }) == may_go
+  expect before.gives_nothing_unsigned(Change { owner_id: "ann", was, now }, today) == may_go
 }
 
 test "a product has one price on a quote" {

@@ -50,12 +50,7 @@ view ReviseScreen(id: Text) at "/quotes/{id}/revise" in Shell {
     }
   >
     <drafts.Autosave name="revision"/>
-    <Editor
-      draft={edit @draft}
-      choices={@choices}
-      limits={@quote.signature?.limits}
-      behind={@quote.behind}
-    >
+    <Editor draft={edit @draft} choices={@choices} limits={@quote.limits} behind={@quote.behind}>
       <NoteField label="Why it changed"/>
       <FormButtons submit="Save revision" on.cancel={router.push("/quotes/{id}")}/>
     </Editor>

@@ -2,6 +2,8 @@
 import calls
 import editing { Draft }
 import locale
+import time { Date }
+import ../../share/days { day_at, has_passed }
 import ../../share/limits { Limits, judge, reasons }
 import ../../share/listing { PriceChange }
 import ../../share/pricing { figures_of }
@@ -20,7 +22,14 @@ pub view LimitsPanel(quote: QuoteDetails, reply: Activity?) {
 
   if quote.signature is some(signed) {
     <p class="under signature">
-      "Limits signed by {signed.manager} on {locale.moment_date(signed.at)}."
+      "Limits signed by {signed.manager} on {locale.date(day_at(signed.at))}."
+      if signed.last_day is some(day) {
+        if quote.limits is none {
+          " " <strong>"They ended on {locale.date(day)}."</strong>
+        } else {
+          " Their last day is {locale.date(day)}."
+        }
+      }
     </p>
   }
   if quote.request is some(request) {
@@ -42,17 +51,21 @@ pub view LimitsPanel(quote: QuoteDetails, reply: Activity?) {
       title="Ask for limits"
       submit="Ask"
       quote={quote}
-      initial={suggested_limits(quote)}
-      on.save={await Server.approvals.ask(quote.id, value.limits, value.note)}
+      initial={Terms { limits: suggested_limits(quote) }}
+      on.save={await Server.approvals.ask(quote.id, value.terms.limits, value.note)}
       on.close={@step = none}
     />
     some(:granting) => <LimitsDialog
       title="Limits for {quote.offer.customer}"
       submit="Sign and grant"
       quote={quote}
-      initial={limits_to_sign(quote)}
-      behind={quote.behind}
-      on.save={await Server.approvals.grant(@decision.seen, value.limits, value.note)}
+      initial={Terms { limits: limits_to_sign(quote), last_day: quote.signature?.last_day }}
+      is_signing={true}
+      on.save={
+        await Server.approvals.grant(
+          @decision.seen, value.terms.limits, value.terms.last_day, value.note,
+        )
+      }
       on.close={@step = none}
     />
     some(:declining) => <DeclineDialog
@@ -67,14 +80,14 @@ view StepButtons(quote: QuoteDetails, on.choose: Step) {
   live is_waiting = quote.request is not none
   live is_stuck = judge(
     figures_of(quote.offer),
-    quote.signature?.limits,
+    quote.limits,
     quote.stage is :draft and not quote.behind.is_empty(),
   ) is not :ready
 
   <div class="row">
     if quote.may_work {
       <button class.primary={@is_stuck and not @is_waiting} on.click={on.choose(:asking)}>
-        {asking_label(@is_waiting, quote.signature is not none)}
+        {asking_label(@is_waiting, quote.limits is not none)}
       </button>
     }
     if quote.may_set_limits {
@@ -94,39 +107,54 @@ table asking_label(is_waiting: Bool, has_limits: Bool) -> Str {
   false | false => "Ask a manager"
 }
 
-data Answer { limits: Limits, note: Note }
+// Only a manager's form has the last day.
+data Terms { limits: Limits, last_day: Date? = none }
+
+data Answer { terms: Terms, note: Note }
 
 view LimitsDialog(
   title: Str,
   submit: Str,
   quote: QuoteDetails,
-  initial: Limits,
-  behind: List<PriceChange> = [],
+  initial: Terms,
+  is_signing: Bool = false,
   on.save: Answer,
   on.close,
 ) {
-  var draft = Draft<Limits>.blank().preset((edit new) => new.set(initial))
+  var draft = Draft<Terms>.blank().preset((edit new) => new.set(initial))
 
-  fn save(typed: Limits, note: Note) {
-    await on.save(Answer { limits: typed, note })
+  fn save(typed: Terms, note: Note) {
+    await on.save(Answer { terms: typed, note })
     await on.close()
   }
 
   <FormDialog title={title} on.close={on.close()}>
     <form edits={edit @draft} key={quote.id} on.submit={await save(form)}>
       <p class="muted">"Any revision within both limits can be sent with no new signature."</p>
-      if not behind.is_empty() { <OldPrices behind={behind}/> }
+      if is_signing and not quote.behind.is_empty() { <OldPrices behind={quote.behind}/> }
       <div class="field-pair">
         <Field
           label="Discount ceiling (%)"
-          value={edit @draft.ceiling}
+          value={edit @draft.limits.ceiling}
           inputmode="decimal"
           required
         />
-        <Field label="Minimum total ($)" value={edit @draft.minimum} inputmode="decimal" required/>
+        <Field
+          label="Minimum total ($)"
+          value={edit @draft.limits.minimum}
+          inputmode="decimal"
+          required
+        />
       </div>
+      if is_signing {
+        <Field label="Last day (optional)" type="date" value={edit @draft.last_day}/>
+      }
       if @draft.value() is some(typed) {
-        <Outlook quote={quote} limits={typed}/>
+        if has_passed(typed.last_day, quote.today) {
+          <p class="alert warning">"That last day has passed, so these limits can't be signed."</p>
+        } else {
+          <Outlook quote={quote} limits={typed.limits}/>
+        }
       }
       <NoteField label="Note"/>
       <FormButtons submit={submit} on.cancel={on.close()}/>

@@ -9,7 +9,7 @@ import ../../src/quotes { QuoteDetails }
 pub view QuoteActions(quote: QuoteDetails) {
   live decision = calls.deciding_on(quote.progress)
   live is_ready =
-    judge(figures_of(quote.offer), quote.signature?.limits, not quote.behind.is_empty()) is :ready
+    judge(figures_of(quote.offer), quote.limits, not quote.behind.is_empty()) is :ready
 
   if quote.stage is :won | :lost {
     <button on.click={await Server.outcomes.reopen(@decision.seen)}>"Reopen"</button>

@@ -15,8 +15,11 @@ view QuoteScreen(id: Text) at "/quotes/{id}" in Shell {
   live past = await Server.history.past(id)
 
   // A quote that needs limits names its old prices beside the verdict.
-  live already_named: List<PriceChange> =
-    if @quote.stage is :draft and @quote.signature is none { @quote.behind } else { [] }
+  live already_named: List<PriceChange> = if @quote.stage is :draft and @quote.limits is none {
+    @quote.behind
+  } else {
+    []
+  }
 
   <title>{@quote.offer.customer}</title>
   <header>
@@ -36,7 +39,7 @@ view QuoteScreen(id: Text) at "/quotes/{id}" in Shell {
       <div class="card stack">
         <Standing
           figures={figures_of(@quote.offer)}
-          limits={@quote.signature?.limits}
+          limits={@quote.limits}
           behind={@quote.behind}
           stage={@quote.stage}
         />
@@ -46,8 +49,10 @@ view QuoteScreen(id: Text) at "/quotes/{id}" in Shell {
     <div class="stack">
       <LinesTable deal={@quote.offer}/>
       <Sums deal={@quote.offer}/>
-      for change in @quote.price_changes if not @already_named.has(change) { <PriceNotice change={change}/> }
-      <PastView id={id} past={@past} limits={@quote.signature?.limits}/>
+      for change in @quote.price_changes if not @already_named.has(change) {
+        <PriceNotice change={change}/>
+      }
+      <PastView id={id} past={@past} limits={@quote.limits}/>
     </div>
   </div>
 }

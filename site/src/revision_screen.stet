@@ -54,7 +54,7 @@ view RevisionScreen(id: Text, number: Int) at "/quotes/{id}/revisions/{number}" 
     <aside class="card">
       <Standing
         figures={figures_of(@shown.offer)}
-        limits={@quote.signature?.limits}
+        limits={@quote.limits}
         behind={@shown.behind}
         stage={if @shown.was_sent { :sent } else { :draft }}
       />

@@ -8,7 +8,7 @@ import ../share/listing { Listing }
 import ../share/pricing { onboarding, platform }
 import ../share/proposal { Proposal }
 import ./account { joined, signed_in }
-import ./desk { Desk, open_desk }
+import ./desk { Desk, day, open_desk }
 import ./main { play }
 import ./people { invited }
 import ./prices
@@ -68,7 +68,7 @@ test "a salesperson can't tell that another has a quote, a request or limits" wi
     bo.send(Server.drafting.restore(desk.progress(own), 1, none))
     bo.send(Server.outcomes.lose(desk.progress(own)))
     bo.send(Server.outcomes.reopen(desk.progress(own)))
-    bo.send(Server.outcomes.send(desk.progress(own)))
+    bo.send(Server.outcomes.send(desk.progress(own), day(3, 31)))
     bo.send(Server.outcomes.win(desk.progress(own)))
   })
 }

@@ -89,7 +89,12 @@ pub fn Desk.grant(self, id: Str, room: Limits, note: Str = "", until: Date? = no
 
 pub fn Desk.progress(self, id: Str) -> Seen<Progress> { Seen.of(@read(id).progress) }
 
-pub fn Desk.send(self, id: Str) { @ann.send(Server.outcomes.send(@progress(id))) }
+// Without `until`, Ann accepts the day that the form opens with.
+pub fn Desk.send(self, id: Str, until: Date? = none) {
+  shown = @read(id)
+  valid_until = until else shown.window.suggestion(shown.today)
+  @ann.send(Server.outcomes.send(Seen.of(shown.progress), valid_until))
+}
 
 // Has Ann restore a revision, and returns the warning that she went past.
 pub fn Desk.restore(self, id: Str, number: Int) -> RestorePlan? {

@@ -200,7 +200,14 @@ fn next_offer(db: State, opened: Opened, typed: Proposal) -> Offer {
 
 fn add_revision(edit db: State, edit tx: Tx, edit opened: Opened, deal: Offer, note: Note) {
   number = opened.quote.revision + 1
-  opened.quote = Quote { ..opened.quote, offer: deal, revision: number, stage: :draft }
+  opened.quote = Quote {
+    ..opened.quote,
+    offer: deal,
+    revision: number,
+    stage: :draft,
+    valid_until: none,
+  }
+
   changes.save(edit db, edit tx, opened, :revised(Revision { number, offer: deal }), note: note)
 }
 

@@ -1,5 +1,6 @@
 // A quote's past.
 import calls
+import time { Date }
 import server/backend { User }
 import ../share/days { day_text }
 import ../share/listing { PriceChange }
@@ -17,6 +18,7 @@ pub data PastRevision {
   figures: Figures,
   is_behind: Bool,
   was_sent: Bool,
+  valid_until: Date?,
   note: Text,
 }
 
@@ -36,14 +38,14 @@ export query past(user: User, db: State, id: Text) -> Past {
 }
 
 fn past_in(db: State, entries: [Entry], authors: [Text]) -> Past {
-  var found = Past {}, sent = Set<Int>()
+  var found = Past {}, sent = Map<Int, Date?>()
   for position, entry in reverse entries {
     Entry { at, event, note, .. } = entry
     author = authors[position]
     found.activity.push(Activity { position, author, deed: deed_of(entry), note, at })
 
-    // Going backward, a revision's sending comes before the revision itself.
-    if event is :sent(number) { _ = sent.add(number) }
+    // Going backward, a revision's last sending comes first, and then the revision itself.
+    if event is :sent(number) and not sent.has(number) { sent[number] = entry.last_day }
     if event is :revised(revision) {
       (number, figures) = (revision.number, figures_of(revision.offer))
       found.revisions.push(PastRevision {
@@ -51,6 +53,7 @@ fn past_in(db: State, entries: [Entry], authors: [Text]) -> Past {
         figures,
         is_behind: is_behind(db, revision.offer),
         was_sent: sent.has(number),
+        valid_until: sent.get(number) else none,
         note,
       })
     }
@@ -72,28 +75,42 @@ fn deed_of(entry: Entry) -> Text {
     :asked(limits) => "asked for {limits.summary()}"
     :granted(limits) => "granted {limits.summary()}{until}"
     :declined => "declined the request"
-    :sent(number) => "sent revision {number}"
+    :sent(number) => "sent revision {number}{until}"
     :won(number) => "won the deal with revision {number}"
     :lost => "marked the quote as lost"
     :reopened => "reopened the quote"
   }
 }
 
-pub data Comparison { offer: Offer, behind: List<PriceChange>, previous: Offer?, was_sent: Bool }
+pub data Comparison {
+  offer: Offer,
+  behind: List<PriceChange>,
+  previous: Offer?,
+  was_sent: Bool,
+  valid_until: Date?,
+}
 
 export query comparison(user: User, db: State, id: Text, number: Int) -> Comparison {
   entries = access.history(db, user, access.open(db, user, id, :read))
   deal = offer_in(entries, number)
+  sending = last_sending(entries, number)
   Comparison {
     offer: deal,
     behind: products_behind(db, deal),
     previous: if number > 1 { offer_in(entries, number - 1) } else { none },
-    was_sent: entries.any(it => it.event == :sent(number)),
+    was_sent: sending is not none,
+    valid_until: sending?.last_day,
   }
 }
 
 // What the customer is shown. It has nothing about limits, requests or notes.
-pub data CustomerCopy { reference: Text, salesperson: Text, offer: Offer, sent_at: Moment }
+pub data CustomerCopy {
+  reference: Text,
+  salesperson: Text,
+  offer: Offer,
+  sent_at: Moment,
+  valid_until: Date?,
+}
 
 // Only a revision that was sent has a copy, so there's never one of a deal that crossed a limit.
 export query customer_copy(user: User, db: State, id: Text, number: Int) -> CustomerCopy {
@@ -101,7 +118,7 @@ export query customer_copy(user: User, db: State, id: Text, number: Int) -> Cust
 
   opened = access.open(db, user, id, :read)
   entries = access.history(db, user, opened)
-  sending = entries.last_where(it => it.event == :sent(number))
+  sending = last_sending(entries, number)
     else fail calls.not_found("That revision hasn't been sent, so it has no customer's copy.")
 
   CustomerCopy {
@@ -109,7 +126,12 @@ export query customer_copy(user: User, db: State, id: Text, number: Int) -> Cust
     salesperson: account.name_of(db, opened.owner_id),
     offer: offer_in(entries, number),
     sent_at: sending.at,
+    valid_until: sending.last_day,
   }
+}
+
+fn last_sending(entries: [Entry], number: Int) -> Entry? {
+  entries.last_where(it => it.event == :sent(number))
 }
 
 pub fn offer_in(entries: [Entry], number: Int) -> Offer {

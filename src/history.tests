@@ -30,7 +30,7 @@ test "each revision is listed with its figures, and the limit that it crosses" w
       "Revision 4 20% $9,600.00 Ready to send",
       "Revision 3 5% $5,700.00 Under the minimum",
       "Revision 2 They pushed 40% $10,800.00 Over the ceiling",
-      "Revision 1 10% $10,800.00 Sent",
+      "Revision 1 10% $10,800.00 Sent Valid until Mar 31, 2027",
     ]
     for i, width in ["40.0%", "10.0%", "80.0%", "20.0%"] {
       expect tab.attribute(css(".revision:nth-child({i + 1}) .fill"), "width") == width
@@ -52,7 +52,7 @@ test "the activity says who did what, newest first" with test_tabs {
       "ann asked for a ceiling of 40% and a minimum of $9,500.00.",
       "ann saved revision 2.",
       "They pushed",
-      "ann sent revision 1.",
+      "ann sent revision 1, valid until Mar 31, 2027.",
       "mo granted a ceiling of 20% and a minimum of $9,000.00.",
       "Hold firm",
       "ann saved revision 1.",

@@ -189,8 +189,9 @@ test "a Send that's overtaken by a higher price is refused, and names it" with t
     desk = open_desk()
     id = desk.begin(desk.deal())
     tab = desk.ann.open_tab("/quotes/{id}")
-    tab.set_network(:late_request(2s))
     tab.click("Mark sent and get copy")
+    tab.set_network(:late_request(2s))
+    tab.click("Mark sent")
     desk.relist(desk.seats, at_80)
     wait(5s)
     expect tab.is_visible("This revision can't be sent. {needs_a_manager} {seats_are_behind}")

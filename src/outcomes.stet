@@ -2,13 +2,14 @@
 import calls { Seen }
 import time { Date }
 import server/backend { Tx, User }
-import ../share/days { day_at }
+import ../share/days { day_at, day_text }
+import ../share/deadlines { Window, window_on }
 import ../share/limits { reasons }
 import ../share/pricing { figures_of }
 import ../share/status { Stage }
 import ./access { Opened }
 import ./changes
-import ./old_prices { products_behind, verdict_on }
+import ./old_prices { is_behind, products_behind, verdict_on }
 import ./quote { Quote }
 import ./state { State }
 
@@ -20,11 +21,34 @@ pub fn progress_of(opened: Opened) -> Progress {
   Progress { id: opened.id, revision, stage, reopenings }
 }
 
-export mutation send(user: User, edit db: State, edit tx: Tx, seen: Seen<Progress>) {
+export mutation send(
+  user: User,
+  edit db: State,
+  edit tx: Tx,
+  seen: Seen<Progress>,
+  valid_until: Date,
+) {
   var opened = open_as_seen(db, user, seen)
   check_can_send(db, opened, day_at(tx.now))
+  check_is_in(window_for(db, opened.quote, day_at(tx.now)), valid_until)
   opened.quote.stage = :sent
-  changes.save(edit db, edit tx, opened, :sent(opened.quote.revision))
+  opened.quote.valid_until = valid_until
+  changes.save(edit db, edit tx, opened, :sent(opened.quote.revision), last_day: valid_until)
+}
+
+// An offer at today's full price owes nothing to the limits, so it may outlast them.
+pub fn window_for(db: State, saved: Quote, today: Date) -> Window {
+  needs_limits = figures_of(saved.offer).discount() > 0 or is_behind(db, saved.offer)
+  window_on(today, if needs_limits { saved.grant?.last_day } else { none })
+}
+
+fn check_is_in(window: Window, valid_until: Date) {
+  if window.has(valid_until) { return }
+  why = if window.is_cut_short { ", the last day of its limits" } else { "" }
+  fail calls.invalid(
+    "Choose a day from {day_text(window.first)} to {day_text(window.last)}{why}.",
+    field: "valid_until",
+  )
 }
 
 // The store's rules would all hold if nothing could ever be sent, so this claims that a draft

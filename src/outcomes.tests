@@ -6,7 +6,7 @@ import ../share/listing { Listing }
 import ../share/proposal { Proposal, ProposedLine }
 import ./account { joined, signed_in }
 import ./approvals
-import ./desk { Desk, open_desk }
+import ./desk { Desk, day, open_desk }
 import ./main { play }
 import ./prices
 
@@ -103,7 +103,7 @@ test "only its salesperson sends, closes or reopens a quote" {
     (desk, bo) = (open_desk(), joined("bo"))
     seen = desk.progress(desk.begin(desk.deal()))
     for call in [
-      Server.outcomes.send(seen),
+      Server.outcomes.send(seen, day(3, 31)),
       Server.outcomes.win(seen),
       Server.outcomes.lose(seen),
       Server.outcomes.reopen(seen),
@@ -123,7 +123,7 @@ test "a revision that races with Send never goes out over its ceiling" {
     simulate(only: [], () => {
       _ = tasks.map_index(2, i => {
         if i == 0 {
-          _ = desk.ann.post_call(Server.outcomes.send(seen))
+          _ = desk.ann.post_call(Server.outcomes.send(seen, day(3, 31)))
         } else {
           desk.revise(id, desk.deal(discount: 50))
         }
@@ -146,6 +146,7 @@ test "the buttons follow a quote from draft to won, and back" with test_tabs {
     wait(15s)
     expect desk.mo.open_tab("/quotes/{id}").count(css(".actions > *")) == 0
     tab.click("Mark sent and get copy")
+    tab.click("Mark sent")
     tab.click("Back to the quote")
     tab.click("Mark won")
     expect tab.texts(css(".actions > *, .standing .badge")) == ["Customer's copy", "Reopen", "Won"]
@@ -177,8 +178,9 @@ test "a Send that's overtaken by tighter limits is refused, and names the limit"
     id = desk.begin(desk.deal(discount: 10))
     desk.grant(id, room)
     tab = desk.ann.open_tab("/quotes/{id}")
-    tab.set_network(:late_request(2s))
     tab.click("Mark sent and get copy")
+    tab.set_network(:late_request(2s))
+    tab.click("Mark sent")
     desk.grant(id, Limits { ceiling: 5, minimum: 0 })
     wait(5s)
     expect tab.is_visible(

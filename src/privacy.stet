@@ -134,7 +134,7 @@ pub type Write =
   | ask(id: Text, limits: Limits, note: Note)
   | grant(seen: Seen<Review>, limits: Limits, last_day: Date?, note: Note)
   | decline(seen: Seen<Review>, note: Note)
-  | send(Seen<Progress>)
+  | send(seen: Seen<Progress>, valid_until: Date)
   | win(Seen<Progress>)
   | lose(Seen<Progress>)
   | reopen(Seen<Progress>)
@@ -167,7 +167,7 @@ fn make(user: User, edit db: State, edit tx: Tx, write: Write) -> Proposal? {
     :grant(seen, limits, last_day, note) =>
       approvals.grant(user, edit db, edit tx, seen, limits, last_day, note)
     :decline(seen, note) => approvals.decline(user, edit db, edit tx, seen, note)
-    :send(seen) => outcomes.send(user, edit db, edit tx, seen)
+    :send(seen, valid_until) => outcomes.send(user, edit db, edit tx, seen, valid_until)
     :win(seen) => outcomes.win(user, edit db, edit tx, seen)
     :lose(seen) => outcomes.lose(user, edit db, edit tx, seen)
     :reopen(seen) => outcomes.reopen(user, edit db, edit tx, seen)

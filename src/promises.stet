@@ -16,7 +16,7 @@ import ./approvals { Review }
 import ./drafting { NewQuote, RestorePlan }
 import ./old_prices { is_behind, verdict_on }
 import ./outcomes { Progress }
-import ./quote { Note, Quote, Revision }
+import ./quote { Grant, Note, Quote, Revision }
 import ./roles { Role }
 import ./state { State }
 
@@ -163,19 +163,29 @@ pub fn a_manager_grants_just_what_they_typed(
   approvals.grant(user, edit db, edit tx, seen, limits, last_day, note)
 }
 
-pub fn a_ready_draft_can_be_sent(user: User, edit db: State, edit tx: Tx, id: Text, was: Quote) {
+// The days that a revision may be sent with, as NOTES.md gives them.
+spec fn may_stand_until(db: State, deal: Offer, grant: Grant?, today: Date, day: Date) -> Bool {
+  is_at_list = figures_of(deal).total == figures_of(deal).full_price and not is_behind(db, deal)
+  0 <= time.days_between(today, day) <= 90 and (is_at_list or day <= (grant?.last_day else day))
+}
+
+pub fn a_ready_draft_can_be_sent(
+  user: User,
+  edit db: State,
+  edit tx: Tx,
+  id: Text,
+  was: Quote,
+  day: Date,
+) {
   proved require db.quote_at(id) == was and db.quotes.row(id)?.owner == user.id
   proved require was.stage is :draft and verdict_on(db, was, day_at(tx.now)) is :ready
+  proved require may_stand_until(db, was.offer, was.grant, day_at(tx.now), day)
   claim succeeds
-  claim db.quote_at(id) == Quote { ..was, stage: :sent, changed_at: old tx.now }
+  claim db.quote_at(id) == Quote { ..was, stage: :sent, valid_until: day, changed_at: old tx.now }
   claim db.records(id, :sent(was.revision))
 
-  outcomes.send(user, edit db, edit tx, Seen.of(Progress {
-    id,
-    revision: was.revision,
-    stage: :draft,
-    reopenings: was.reopenings,
-  }))
+  seen = Seen.of(outcomes.progress_of(Opened { id, owner_id: user.id, quote: was }))
+  outcomes.send(user, edit db, edit tx, seen, day)
 }
 
 // No manager takes part in this, and `db` has any price list at all.
@@ -186,6 +196,7 @@ pub fn a_revision_within_its_limits_goes_out(
   call: Revising,
   was: Quote,
   deal: Offer,
+  day: Date,
 ) {
   proved require db.quote_at(call.id) == was and db.quotes.row(call.id)?.owner == user.id
   proved require was.stage is :draft | :sent and call.shown == proposal_for(was.offer)
@@ -194,15 +205,24 @@ pub fn a_revision_within_its_limits_goes_out(
   proved require was.limits_on(day_at(tx.now)) is some(limits)
     and figures_of(deal).discount() <= limits.ceiling
     and figures_of(deal).total >= limits.minimum
+  proved require may_stand_until(db, deal, was.grant, day_at(tx.now), day)
   claim succeeds
   claim db.quote_at(call.id) is some(now)
     and now.stage is :sent
     and now.offer == deal
     and now.grant == was.grant
 
-  next = Quote { ..was, offer: deal, revision: was.revision + 1, stage: :draft, changed_at: tx.now }
+  next = Quote {
+    ..was,
+    offer: deal,
+    revision: was.revision + 1,
+    stage: :draft,
+    valid_until: none,
+    changed_at: tx.now,
+  }
+
   _ = drafting.revise(user, edit db, edit tx, call.id, Edit.of(call.shown, call.typed), call.note)
-  a_ready_draft_can_be_sent(user, edit db, edit tx, call.id, next)
+  a_ready_draft_can_be_sent(user, edit db, edit tx, call.id, next, day)
 }
 
 // The customer has had this revision, so it makes no difference what the limits or the list now

@@ -18,7 +18,8 @@ pub data Quote {
   offer: Offer,  // the latest revision
   revision: Int = 1,
   stage: Stage = :draft,
-  reopenings: Int = 0,  // This tells a stage that has come back from one that never changed.
+  valid_until: Date? = none,  // A revision that was sent before there were deadlines has none.
+  reopenings: Int = 0,        // This tells a stage that has come back from one that never changed.
   grant: Grant? = none,
   request: Request? = none,
   changed_at: Moment,
@@ -56,5 +57,5 @@ pub type Event =
   | lost
   | reopened
 
-// `last_day` is that of the limits that were granted.
+// `last_day` is that of the limits that were granted, or of the revision that was sent.
 pub data Entry { author_id: Text, at: Moment, event: Event, note: Note, last_day: Date? = none }

@@ -1,6 +1,7 @@
 // How a quote may change. `State.rules` holds every change to each of these.
 import time { Date }
 import ../share/days { day_at, has_passed }
+import ../share/deadlines { longest_stand }
 import ../share/offer { Line, prices_agree }
 import ./quote { Entry, Event, Grant, Quote, Request }
 import ./roles { Role }
@@ -93,6 +94,8 @@ pub fn Change.is_told_by(self, entry: Entry) -> Bool {
 fn has_fitting_day(entry: Entry) -> Bool {
   match entry.event {
     :granted(_) => not has_passed(entry.last_day, day_at(entry.at))
+    :sent(_) =>
+      entry.last_day is some(day) and 0 <= time.days_between(day_at(entry.at), day) <= longest_stand
     else => entry.last_day is none
   }
 }
@@ -113,7 +116,13 @@ fn replayed(entry: Entry, was: Quote, was_sent: Bool) -> Quote {
   Entry { author_id, at, event, note, last_day } = entry
   next = Quote { ..was, changed_at: at }
   match event {
-    :revised(it) => Quote { ..next, offer: it.offer, revision: it.number, stage: :draft }
+    :revised(it) => Quote {
+      ..next,
+      offer: it.offer,
+      revision: it.number,
+      stage: :draft,
+      valid_until: none,
+    }
     :asked(limits) => Quote { ..next, request: Request { limits, note, at } }
     :granted(limits) => Quote {
       ..next,
@@ -121,7 +130,7 @@ fn replayed(entry: Entry, was: Quote, was_sent: Bool) -> Quote {
       request: none,
     }
     :declined => Quote { ..next, request: none }
-    :sent(_) => Quote { ..next, stage: :sent }
+    :sent(_) => Quote { ..next, stage: :sent, valid_until: last_day }
     :won(_) => Quote { ..next, stage: :won, request: none }
     :lost => Quote { ..next, stage: :lost, request: none }
     :reopened => Quote {

@@ -2,6 +2,7 @@
 import time { Date }
 import server/backend { Now, User }
 import ../share/days { day_at }
+import ../share/deadlines { Window }
 import ../share/limits { Limits }
 import ../share/listing { PriceChange }
 import ../share/offer { Offer }
@@ -10,7 +11,7 @@ import ./access
 import ./account
 import ./approvals { Review, review_of }
 import ./old_prices { price_changes, products_behind }
-import ./outcomes { Progress, progress_of }
+import ./outcomes { Progress, progress_of, window_for }
 import ./quote { Request }
 import ./state { State }
 
@@ -24,6 +25,8 @@ pub data QuoteDetails {
   offer: Offer,
   stage: Stage,
   today: Date,
+  valid_until: Date?,
+  window: Window,
   signature: Signature?,
   limits: Limits?,  // those of the signature, unless they've ended
   request: Request?,
@@ -46,6 +49,8 @@ export query one(user: User, db: State, now: Now, id: Text) -> QuoteDetails {
     offer: saved.offer,
     stage: saved.stage,
     today,
+    valid_until: saved.valid_until,
+    window: window_for(db, saved, today),
     signature: saved.grant.map(it => Signature {
       limits: it.limits,
       manager: account.name_of(db, it.manager_id),

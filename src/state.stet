@@ -7,7 +7,7 @@ import server/members
 import server/private_rows { Private }
 import server/saved_state
 import server/store
-import ../share/days { day_at, has_passed }
+import ../share/days { day_at }
 import ../share/listing { Listing }
 import ../share/offer { prices_agree }
 import ../share/pricing { figures_of }
@@ -121,8 +121,9 @@ pub State is saved_state.Stored {
     kept_in_limits = tx.keeps_rule("nothing goes out beyond its limits", in_limits)
     proved require kept_in_limits
 
-    at_list = all_quote_changes(before, after, it => before.gives_nothing_unsigned(it, today))
-    kept_at_list = tx.keeps_rule("nothing goes out under the list unsigned", at_list)
+    at_list = all_quote_changes(before, after, it => before.gives_nothing_unsigned(it))
+    kept_at_list =
+      tx.keeps_rule("nothing goes out under the list for longer than was signed", at_list)
     proved require kept_at_list
 
     closed = all_quote_changes(before, after, it => it.leaves_closed_offer())
@@ -225,10 +226,11 @@ fn State.has_prices_for(self, change: Change) -> Bool {
 }
 
 // This reads the price list itself and doesn't ask for a verdict, so it would notice a wrong one.
-fn State.gives_nothing_unsigned(self, change: Change, today: Date) -> Bool {
+fn State.gives_nothing_unsigned(self, change: Change) -> Bool {
   Quote { offer: deal, stage, grant, .. } = change.now
   if stage is :draft | :lost or change.offer_was_sent() { return true }
-  if grant is some(signed) and not has_passed(signed.last_day, today) { return true }
+  deadline = change.now.valid_until else return false
+  if grant is some(signed) and deadline <= (signed.last_day else deadline) { return true }
   figures_of(deal).total == figures_of(deal).full_price and deal.lines.all(line => {
     listed = @products.get(line.product_id)?.listing else return true  // None is ever deleted.
     quoted = line.listing

@@ -47,9 +47,15 @@ const granted = Quote { ..discounted, grant: mos_grant }
 const anns_request = Request { limits: mos_grant.limits, note: "", at: Moment.epoch() }
 const asking = Quote { ..discounted, request: anns_request }
 const cheaper = year_of([line_of(platform, 10, discount: 21)])
-const sent = Quote { ..granted, stage: :sent }
+const sent = sent_until(granted, today)
 
-fn revised(was: Quote, offer: Offer) -> Quote { Quote { ..was, offer, revision: was.revision + 1 } }
+fn sent_until(was: Quote, valid_until: Date?) -> Quote {
+  Quote { ..was, stage: :sent, valid_until }
+}
+
+fn revised(was: Quote, offer: Offer) -> Quote {
+  Quote { ..was, offer, revision: was.revision + 1, valid_until: none }
+}
 
 fn revision_of(saved: Quote) -> Event {
   :revised(Revision { number: saved.revision, offer: saved.offer })
@@ -73,8 +79,13 @@ fn save(
   owner_id: Str = "ann",
 ) {
   desk.quotes.put(id, Private(owner_id, saved))
-  last_day = if event is some(:granted(_)) { saved.grant?.last_day } else { none }
   told = event else revision_of(saved)
+  last_day = match told {
+    :granted(_) => saved.grant?.last_day
+    :sent(_) => saved.valid_until
+    else => none
+  }
+
   record(edit desk, author_id, told, id: id, owner_id: owner_id, last_day: last_day)
 }
 
@@ -168,10 +179,47 @@ test "only a manager moves the last day of limits, and never into the past" {
 test "limits that have ended let nothing out" {
   days_left = each(-1, 0)
   was = granted_until(in_days(days_left))
-  now = Quote { ..was, stage: :sent }
+  now = sent_until(was, today)
   expect (stopped_by("ann", was, now, :sent(1)) is none) == (days_left == 0)
-  expect desk_with(was).gives_nothing_unsigned(Change { owner_id: "ann", was, now }, today)
+  expect desk_with(was).gives_nothing_unsigned(Change { owner_id: "ann", was, now })
     == (days_left == 0)
+}
+
+test "a discount or an old price can't be sent for longer than its limits last" {
+  (offer, listing, needs_limits) = each(
+    (discounted.offer, platform, true),
+    (year_of([line_of(platform, 10)]), dearer, true),
+    (year_of([line_of(platform, 10)]), platform, false),
+  )
+
+  was = Quote { ..granted_until(in_days(14)), offer }
+  var before = desk_with(was)
+  before.products.put("Platform", Product { listing })
+  days = each(14, 15)
+  var after = copy before
+  save(edit after, "ann", sent_until(was, in_days(days)), :sent(1))
+  expect broken_rule(before, after, "ann", 0)
+    == if needs_limits and days == 15 {
+      "nothing goes out under the list for longer than was signed"
+    } else {
+      none
+    }
+}
+
+test "every sending has a deadline, from today to 90 days on" {
+  (day, is_valid) = each<(Date?, Bool)>(
+    (in_days(90), true),
+    (in_days(91), false),
+    (in_days(-1), false),
+    (none, false),
+  )
+  expect (stopped_by("ann", granted, sent_until(granted, day), :sent(1)) is none) == is_valid
+}
+
+test "nothing but sending moves a deadline" {
+  later = sent_until(granted, each(none, in_days(1)))
+  expect stopped_by("mo", sent, later, :granted(mos_grant.limits), role: manager) is not none
+  expect stopped_by("ann", sent, Quote { ..later, stage: :lost }, :lost) is not none
 }
 
 test "only its salesperson writes a quote's request" {
@@ -214,7 +262,7 @@ test "limits stay with their customer" {
 test "nothing goes out beyond its limits" {
   rule = "nothing goes out beyond its limits"
   expect stopped_by("ann", sent, Quote { ..sent, stage: :won }, :won(1)) is none
-  expect stopped_by("ann", discounted, Quote { ..discounted, stage: :sent }, :sent(1)) == rule
+  expect stopped_by("ann", discounted, sent_until(discounted, today), :sent(1)) == rule
   expect stopped_by("ann", sent, revised(sent, cheaper)) == rule
   expect stopped_by("ann", granted, Quote { ..granted, stage: :won }, :won(1)) == rule
 }
@@ -284,13 +332,13 @@ test "nothing goes out under the list unsigned" {
   var before = desk_with(was)
   before.products.put("Platform", Product { listing, is_retired: each(false, true) })
   var after = copy before
-  now = Quote { ..was, stage: :sent }
+  now = sent_until(was, today)
   save(edit after, "ann", now, :sent(1))
   may_go = was.grant is not none or not is_ahead
   expect (broken_rule(before, after, "ann", 0) is none) == may_go
 
   // The rule about limits is met first, so this one is also tried alone.
-  expect before.gives_nothing_unsigned(Change { owner_id: "ann", was, now }, today) == may_go
+  expect before.gives_nothing_unsigned(Change { owner_id: "ann", was, now }) == may_go
 }
 
 test "a product has one price on a quote" {

@@ -126,7 +126,7 @@ def revise_and_restore(proposal, listing):
     timed("drafting/restore", seen=call("quotes/one", id=id)["progress"], number=1, told=told)
     restored = call("quotes/one", id=id)
     assert restored["offer"] == told["offer"]
-    timed("outcomes/send", seen=restored["progress"])
+    timed("outcomes/send", seen=restored["progress"], valid_until=restored["window"]["last"])
 
 
 settings = {"ADMIN_EMAIL": "admin@example.com", "ADMIN_PASSWORD": "a-long-password"}

@@ -1,5 +1,6 @@
 // A sent revision, laid out for the customer. Printing leaves out everything around it.
 import locale
+import ../../share/days { day_at }
 import ../../src/history
 import ./layout { Shell }
 import ./offer_view { LinesTable, Sums }
@@ -17,7 +18,10 @@ view CopyScreen(id: Text, number: Int) at "/quotes/{id}/copies/{number}" in Shel
       <hgroup><p>"Quote for"</p><h1>{@sent.offer.customer}</h1></hgroup>
       <div class="facts">
         <p><strong>"{@sent.reference}, revision {number}"</strong></p>
-        <p>{locale.moment_date(@sent.sent_at)}</p>
+        <p>{locale.date(day_at(@sent.sent_at))}</p>
+        if @sent.valid_until is some(day) {
+          <p class="deadline"><strong>"Valid until {locale.date(day)}"</strong></p>
+        }
         <p>"Prepared by {@sent.salesperson}"</p>
       </div>
     </div>

@@ -1,5 +1,6 @@
 // A quote's revisions, and everything else that has happened to it.
 import avatar { Avatar }
+import locale
 import widgets/relative_time { RelativeTime }
 import widgets/tabs
 import ../../share/limits { Limits, judge }
@@ -67,9 +68,10 @@ view RevisionRow(id: Str, revision: PastRevision, limits: Limits?, largest: F64)
         is_crossed={@verdict is :over_ceiling | :past_both}
       />
     </div>
-    <p class="verdict">
+    <div class="verdict">
       <StatusBadge status={if revision.was_sent { :sent } else { status_of(:draft, @verdict) }}/>
-    </p>
+      if revision.valid_until is some(day) { <p class="under">"Valid until {locale.date(day)}"</p> }
+    </div>
   </li>
 }
 

@@ -42,6 +42,7 @@ view QuoteScreen(id: Text) at "/quotes/{id}" in Shell {
           limits={@quote.limits}
           behind={@quote.behind}
           stage={@quote.stage}
+          valid_until={@quote.valid_until}
         />
         <LimitsPanel quote={@quote} reply={@past.reply}/>
       </div>

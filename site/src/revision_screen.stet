@@ -57,6 +57,7 @@ view RevisionScreen(id: Text, number: Int) at "/quotes/{id}/revisions/{number}" 
         limits={@quote.limits}
         behind={@shown.behind}
         stage={if @shown.was_sent { :sent } else { :draft }}
+        valid_until={@shown.valid_until}
       />
     </aside>
     <div class="stack">

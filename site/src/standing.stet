@@ -1,4 +1,6 @@
 // A revision's effective discount, drawn against the quote's limits.
+import locale
+import time { Date }
 import ../../share/limits { Limits, judge, reasons }
 import ../../share/listing { PriceChange }
 import ../../share/money { dollars, percent }
@@ -11,6 +13,7 @@ pub view Standing(
   limits: Limits?,
   behind: List<PriceChange>,
   stage: Stage = :draft,
+  valid_until: Date? = none,
 ) {
   // The price list has no say over what has already been sent.
   live held_back: List<PriceChange> = if stage is :draft { behind } else { [] }
@@ -26,6 +29,7 @@ pub view Standing(
       <p class="paying">
         <strong>{dollars(figures.total)}</strong>" of {dollars(figures.full_price)}"
       </p>
+      if valid_until is some(day) { <p class="deadline">"Valid until {locale.date(day)}"</p> }
     </div>
     if limits is some(granted) { <Gauges figures={figures} limits={granted}/> }
     if stage is :draft | :sent {

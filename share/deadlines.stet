@@ -1,0 +1,26 @@
+// The "valid until" days that an offer may be sent with.
+import time { Date }
+
+pub const longest_stand = 90
+const usual_stand = 30
+
+// `is_cut_short` says that `last` is the last day of the limits that the offer needs.
+pub data Window { first: Date, last: Date, is_cut_short: Bool }
+
+pub fn window_on(today: Date, limits_end: Date?) -> Window {
+  (first, furthest) = (today, days_after(today, longest_stand))
+  if limits_end is some(last) and last < furthest {
+    return Window { first, last, is_cut_short: true }
+  }
+
+  Window { first, last: furthest, is_cut_short: false }
+}
+
+pub fn Window.has(self, day: Date) -> Bool { @first <= day <= @last }
+
+// The day that the form opens with.
+pub fn Window.suggestion(self, today: Date) -> Date { min(days_after(today, usual_stand), @last) }
+
+fn days_after(day: Date, count: Int) -> Date {
+  day.plus_days(count) else panic("the calendar ends with the year 9999")
+}

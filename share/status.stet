@@ -12,13 +12,19 @@ pub table Status | label: Str                    | tone: Literal {
   under_minimum  | "Under the minimum"           | "danger"
   past_both      | "Over ceiling, under minimum" | "danger"
   sent           | "Sent"                        | "primary"
+  expired        | "Expired"                     | "warning"
   won            | "Won"                         | "success"
   lost           | "Lost"                        | "muted"
 }
 
 pub Status is Fields
 
-pub table status_of(stage: Stage, verdict: Verdict) -> Status {
+// `is_overdue` says that the revision was sent, and that its day has passed.
+pub fn status_of(stage: Stage, verdict: Verdict, is_overdue: Bool = false) -> Status {
+  if stage is :sent and is_overdue { :expired } else { status_in_time(stage, verdict) }
+}
+
+table status_in_time(stage: Stage, verdict: Verdict) -> Status {
   :sent  | _              => :sent
   :won   | _              => :won
   :lost  | _              => :lost
@@ -29,9 +35,11 @@ pub table status_of(stage: Stage, verdict: Verdict) -> Status {
   :draft | :past_both     => :past_both
 }
 
-// A draft's badge is its verdict, and any other quote's is its stage.
+// A draft's badge is its verdict, and any other quote's is its stage. Only a sent one expires.
 claim every stage: Stage {
   every verdict: Verdict {
     status_of(stage, verdict).name == if stage is :draft { verdict.name } else { stage.name }
+      and status_of(stage, verdict, is_overdue: true)
+        == if stage is :sent { Status.expired } else { status_of(stage, verdict) }
   }
 }

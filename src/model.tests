@@ -112,7 +112,7 @@ fn Model.allows(self, step: Step) -> Bool {
     :ask(room) => is_open and @room != room
     :grant(_) | :lose => is_open
     :decline => @is_waiting
-    :send => @status() is :ready
+    :send => is_open and Model { ..self, stage: :draft }.status() is :ready
     :win => @stage is :sent
     :reopen => not is_open
     :reprice_and_retire_seats | :relist_seats(_) | :reprice_setup | :crash => true

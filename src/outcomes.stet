@@ -14,13 +14,14 @@ import ./quote { Quote }
 import ./state { State }
 
 // How far a quote had got when its salesperson looked, so that they never send a revision unseen.
-pub data Progress { key id: Text, revision: Int, stage: Stage, reopenings: Int }
+pub data Progress { key id: Text, revision: Int, stage: Stage, valid_until: Date?, reopenings: Int }
 
 pub fn progress_of(opened: Opened) -> Progress {
-  Quote { revision, stage, reopenings, .. } = opened.quote
-  Progress { id: opened.id, revision, stage, reopenings }
+  Quote { revision, stage, valid_until, reopenings, .. } = opened.quote
+  Progress { id: opened.id, revision, stage, valid_until, reopenings }
 }
 
+// A revision that has been sent can be sent again, with a later day.
 export mutation send(
   user: User,
   edit db: State,
@@ -39,11 +40,15 @@ export mutation send(
 // An offer at today's full price owes nothing to the limits, so it may outlast them.
 pub fn window_for(db: State, saved: Quote, today: Date) -> Window {
   needs_limits = figures_of(saved.offer).discount() > 0 or is_behind(db, saved.offer)
-  window_on(today, if needs_limits { saved.grant?.last_day } else { none })
+  window_on(today, saved.valid_until, if needs_limits { saved.grant?.last_day } else { none })
 }
 
 fn check_is_in(window: Window, valid_until: Date) {
   if window.has(valid_until) { return }
+  if window.is_empty() {
+    fail calls.invalid("This revision has already been sent with the latest day that it can have.")
+  }
+
   why = if window.is_cut_short { ", the last day of its limits" } else { "" }
   fail calls.invalid(
     "Choose a day from {day_text(window.first)} to {day_text(window.last)}{why}.",
@@ -51,14 +56,13 @@ fn check_is_in(window: Window, valid_until: Date) {
   )
 }
 
-// The store's rules would all hold if nothing could ever be sent, so this claims that a draft
+// The store's rules would all hold if nothing could ever be sent, so this claims that a revision
 // within its limits needs nothing more.
 fn check_can_send(db: State, opened: Opened, today: Date) {
-  claim succeeds == (opened.quote.stage is :draft and verdict_on(db, opened.quote, today) is :ready)
+  claim succeeds == (not opened.quote.is_closed() and verdict_on(db, opened.quote, today) is :ready)
 
   changes.check_not_closed(opened)
   saved = opened.quote
-  if saved.stage is :sent { fail calls.invalid("This revision has already been sent.") }
   if verdict_on(db, saved, today) is not :ready {
     why = reasons(figures_of(saved.offer), saved.limits_on(today), products_behind(db, saved.offer))
       .join(" ")
@@ -72,6 +76,10 @@ export mutation win(user: User, edit db: State, edit tx: Tx, seen: Seen<Progress
   changes.check_not_closed(opened)
   if opened.quote.stage is not :sent {
     fail calls.invalid("Send this revision before you mark it as won.")
+  }
+
+  if opened.quote.valid_until is some(day) and day < day_at(tx.now) {
+    fail calls.invalid("This revision was only valid until {day_text(day)}.")
   }
 
   opened.quote.stage = :won

@@ -6,7 +6,7 @@ import time { Date }
 import extra/data_table { FilterOption, Query, ServerPage }
 import extra/text_order
 import server/backend { Now, User }
-import ../share/days { day_at }
+import ../share/days { day_at, has_passed }
 import ../share/money { Amount, Percent, Usd }
 import ../share/pricing { Figures, figures_of }
 import ../share/status { Status, status_of }
@@ -129,7 +129,11 @@ pub fn summary_of(db: State, opened: Opened, today: Date) -> Summary {
     total: figures.total,
     discount: figures.discount(),
     ceiling: saved.limits_on(today)?.ceiling,
-    status: status_of(saved.stage, verdict_on(db, saved, today)),
+    status: status_of(
+      saved.stage,
+      verdict_on(db, saved, today),
+      is_overdue: has_passed(saved.valid_until, today),
+    ),
     is_waiting: saved.request is not none,
     changed_at: saved.changed_at,
   }

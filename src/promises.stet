@@ -169,7 +169,8 @@ spec fn may_stand_until(db: State, deal: Offer, grant: Grant?, today: Date, day:
   0 <= time.days_between(today, day) <= 90 and (is_at_list or day <= (grant?.last_day else day))
 }
 
-pub fn a_ready_draft_can_be_sent(
+// That covers sending it again, with a later day.
+pub fn a_ready_revision_can_be_sent(
   user: User,
   edit db: State,
   edit tx: Tx,
@@ -178,8 +179,9 @@ pub fn a_ready_draft_can_be_sent(
   day: Date,
 ) {
   proved require db.quote_at(id) == was and db.quotes.row(id)?.owner == user.id
-  proved require was.stage is :draft and verdict_on(db, was, day_at(tx.now)) is :ready
+  proved require was.stage is :draft | :sent and verdict_on(db, was, day_at(tx.now)) is :ready
   proved require may_stand_until(db, was.offer, was.grant, day_at(tx.now), day)
+  proved require was.valid_until is none or has_passed(was.valid_until, day)
   claim succeeds
   claim db.quote_at(id) == Quote { ..was, stage: :sent, valid_until: day, changed_at: old tx.now }
   claim db.records(id, :sent(was.revision))
@@ -222,7 +224,7 @@ pub fn a_revision_within_its_limits_goes_out(
   }
 
   _ = drafting.revise(user, edit db, edit tx, call.id, Edit.of(call.shown, call.typed), call.note)
-  a_ready_draft_can_be_sent(user, edit db, edit tx, call.id, next, day)
+  a_ready_revision_can_be_sent(user, edit db, edit tx, call.id, next, day)
 }
 
 // The customer has had this revision, so it makes no difference what the limits or the list now

@@ -3,7 +3,7 @@ import time { Date }
 import ../share/days { day_at, has_passed }
 import ../share/deadlines { longest_stand }
 import ../share/offer { Line, prices_agree }
-import ./quote { Entry, Event, Grant, Quote, Request }
+import ./quote { Entry, Grant, Quote, Request }
 import ./roles { Role }
 
 pub data Change {
@@ -15,7 +15,10 @@ pub data Change {
 
 fn Change.was_sent(self) -> Bool { @was?.stage is some(:sent | :won) or @was_lost_after_sending }
 
-pub fn Change.offer_was_sent(self) -> Bool { @was_sent() and @was?.offer == @now.offer }
+// Sending an offer again with another day is a new promise, so that doesn't count.
+pub fn Change.offer_was_sent(self) -> Bool {
+  @was_sent() and @was?.offer == @now.offer and @was?.valid_until == @now.valid_until
+}
 
 pub fn Change.limits_are_signed(self, user_id: Str, role: Int) -> Bool {
   @now.grant == @was?.grant
@@ -84,7 +87,7 @@ pub fn Change.is_told_by(self, entry: Entry) -> Bool {
   if is_answer == (entry.author_id == @owner_id) { return false }
   if not has_fitting_day(entry) { return false }
   if @was is some(was) {
-    return can_happen(entry.event, was) and @now == replayed(entry, was, @was_sent())
+    return can_happen(entry, was) and @now == replayed(entry, was, @was_sent())
   }
 
   entry.event is :revised(first)
@@ -100,15 +103,22 @@ fn has_fitting_day(entry: Entry) -> Bool {
   }
 }
 
-fn can_happen(event: Event, was: Quote) -> Bool {
-  match event {
+fn can_happen(entry: Entry, was: Quote) -> Bool {
+  match entry.event {
     :revised(revision) => revision.number > was.revision
     :asked(_) | :granted(_) | :lost => was.stage is :draft | :sent
     :declined => was.request is not none
-    :sent(number) => was.stage is :draft and number == was.revision
-    :won(number) => was.stage is :sent and number == was.revision
+    :sent(number) =>
+      not was.is_closed() and number == was.revision and is_later(entry.last_day, was.valid_until)
+    :won(number) => was.stage is :sent
+      and number == was.revision
+      and not has_passed(was.valid_until, day_at(entry.at))
     :reopened => was.stage is :won | :lost
   }
+}
+
+fn is_later(new: Date?, earlier: Date?) -> Bool {
+  new is some(day) and (earlier is none or has_passed(earlier, day))
 }
 
 // The mutations mustn't call this, since it's what they're checked against.

@@ -216,6 +216,25 @@ test "every sending has a deadline, from today to 90 days on" {
   expect (stopped_by("ann", granted, sent_until(granted, day), :sent(1)) is none) == is_valid
 }
 
+test "sending again takes a later day, and a revision that's ready" {
+  was = sent_until(granted, in_days(5))
+  expect stopped_by("ann", was, sent_until(was, in_days(6)), :sent(1)) is none
+  expect stopped_by("ann", was, sent_until(was, in_days(each(4, 5))), :sent(1)) == tells_the_change
+
+  unsigned = Quote { ..was, grant: none }
+  expect stopped_by("ann", unsigned, sent_until(unsigned, in_days(6)), :sent(1))
+    == "nothing goes out beyond its limits"
+  ending = sent_until(granted_until(in_days(5)), in_days(5))
+  expect stopped_by("ann", ending, sent_until(ending, in_days(6)), :sent(1))
+    == "nothing goes out under the list for longer than was signed"
+}
+
+test "the latest revision isn't won after its deadline" {
+  (day, stands) = each<(Date?, Bool)>((today, true), (in_days(-1), false), (none, true))
+  was = sent_until(granted, day)
+  expect (stopped_by("ann", was, Quote { ..was, stage: :won }, :won(1)) is none) == stands
+}
+
 test "nothing but sending moves a deadline" {
   later = sent_until(granted, each(none, in_days(1)))
   expect stopped_by("mo", sent, later, :granted(mos_grant.limits), role: manager) is not none

@@ -12,6 +12,7 @@ import ../../src/approvals { Note }
 import ../../src/history { Activity }
 import ../../src/quotes { QuoteDetails }
 import ./form_parts { Field, FormButtons, FormDialog, NoteField }
+import ./standing { needs_sending }
 import ./status_badge { StatusBadge }
 
 type Step = asking | granting | declining
@@ -81,7 +82,8 @@ view StepButtons(quote: QuoteDetails, on.choose: Step) {
   live is_stuck = judge(
     figures_of(quote.offer),
     quote.limits,
-    quote.stage is :draft and not quote.behind.is_empty(),
+    needs_sending(quote.stage, has_passed(quote.valid_until, quote.today))
+      and not quote.behind.is_empty(),
   ) is not :ready
 
   <div class="row">

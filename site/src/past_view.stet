@@ -1,13 +1,14 @@
 // A quote's revisions, and everything else that has happened to it.
 import avatar { Avatar }
-import locale
+import time { Date }
 import widgets/relative_time { RelativeTime }
 import widgets/tabs
+import ../../share/days { has_passed }
 import ../../share/limits { Limits, judge }
 import ../../share/money { dollars, percent }
-import ../../share/status { status_of }
+import ../../share/status { Stage, status_of }
 import ../../src/history { Activity, Past, PastRevision }
-import ./standing { Bar }
+import ./standing { Bar, deadline_text }
 import ./status_badge { StatusBadge }
 
 table Tab   | label: Str {
@@ -15,7 +16,7 @@ table Tab   | label: Str {
   activity  | "Activity"
 }
 
-pub view PastView(id: Str, past: Past, limits: Limits?) {
+pub view PastView(id: Str, past: Past, limits: Limits?, today: Date) {
   var shown = Tab.revisions
 
   // The bars share a scale, so that they show how the haggling has gone.
@@ -38,7 +39,13 @@ pub view PastView(id: Str, past: Past, limits: Limits?) {
       <ul class="list">
         if @shown is :revisions {
           for revision in past.revisions {
-            <RevisionRow id={id} revision={revision} limits={limits} largest={@largest}/>
+            <RevisionRow
+              id={id}
+              revision={revision}
+              limits={limits}
+              today={today}
+              largest={@largest}
+            />
           }
         } else {
           for activity in past.activity { <ActivityRow activity={activity}/> }
@@ -48,8 +55,10 @@ pub view PastView(id: Str, past: Past, limits: Limits?) {
   </div>
 }
 
-view RevisionRow(id: Str, revision: PastRevision, limits: Limits?, largest: F64) {
+view RevisionRow(id: Str, revision: PastRevision, limits: Limits?, today: Date, largest: F64) {
   live verdict = judge(revision.figures, limits, revision.is_behind)
+  live stage: Stage = if revision.was_sent { :sent } else { :draft }
+  live is_overdue = has_passed(revision.valid_until, today)
 
   <li class="revision">
     <div>
@@ -69,8 +78,10 @@ view RevisionRow(id: Str, revision: PastRevision, limits: Limits?, largest: F64)
       />
     </div>
     <div class="verdict">
-      <StatusBadge status={if revision.was_sent { :sent } else { status_of(:draft, @verdict) }}/>
-      if revision.valid_until is some(day) { <p class="under">"Valid until {locale.date(day)}"</p> }
+      <StatusBadge status={status_of(@stage, @verdict, is_overdue: @is_overdue)}/>
+      if revision.valid_until is some(day) {
+        <p class="under">{deadline_text(day, @is_overdue)}</p>
+      }
     </div>
   </li>
 }

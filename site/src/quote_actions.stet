@@ -3,6 +3,7 @@ import calls
 import locale
 import router
 import time { Date }
+import ../../share/days { has_passed }
 import ../../share/limits { judge }
 import ../../share/pricing { figures_of }
 import ../../src/outcomes
@@ -11,8 +12,8 @@ import ./form_parts { Field, FormButtons, FormDialog }
 
 pub view QuoteActions(quote: QuoteDetails) {
   live decision = calls.deciding_on(quote.progress)
-  live is_ready =
-    judge(figures_of(quote.offer), quote.limits, not quote.behind.is_empty()) is :ready
+  live is_overdue = has_passed(quote.valid_until, quote.today)
+  live can_send = is_ready(quote) and not quote.window.is_empty()
   var is_sending = false
 
   if quote.stage is :won | :lost {
@@ -21,10 +22,13 @@ pub view QuoteActions(quote: QuoteDetails) {
     <button class="ghost" on.click={await Server.outcomes.lose(@decision.seen)}>"Mark lost"</button>
     <a class="button" href="/quotes/{quote.id}/revise">"Revise"</a>
   }
-  if quote.stage is :sent {
+  if quote.stage is :sent and @can_send {
+    <button class.primary={@is_overdue} on.click={@is_sending = true}>"Send again"</button>
+  }
+  if quote.stage is :sent and not @is_overdue {
     <button class="primary" on.click={await Server.outcomes.win(@decision.seen)}>"Mark won"</button>
   }
-  if quote.stage is :draft and @is_ready {
+  if quote.stage is :draft and @can_send {
     <button class="primary" on.click={@is_sending = true}>"Mark sent and get copy"</button>
   }
   if @is_sending {
@@ -39,10 +43,27 @@ pub view QuoteActions(quote: QuoteDetails) {
   }
 }
 
+// Whether the latest revision could go out today, if it were a draft.
+fn is_ready(quote: QuoteDetails) -> Bool {
+  judge(figures_of(quote.offer), quote.limits, not quote.behind.is_empty()) is :ready
+}
+
+// Says why there's no "Send again".
+pub view SendAgainHint(quote: QuoteDetails) {
+  live is_held_by_limits = quote.window.is_empty() and quote.window.is_cut_short
+
+  if quote.stage is :sent and (not is_ready(quote) or @is_held_by_limits) {
+    <p class="under">"It can't be sent again with a later day until a manager signs for that."</p>
+  }
+}
+
 view SendDialog(quote: QuoteDetails, on.send: Date, on.close) {
   fn send(valid_until: Date) { await on.send(valid_until) }
 
-  <FormDialog title="Send revision {quote.revision}" on.close={on.close()}>
+  <FormDialog
+    title="Send revision {quote.revision}{if quote.stage is :sent { " again" } else { "" }}"
+    on.close={on.close()}
+  >
     // allow(unchecked-edit): the day is only a suggestion, and the call takes a Seen.
     <form on.submit={await send(form)}>
       <p class="muted">

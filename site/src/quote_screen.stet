@@ -1,4 +1,5 @@
 // One quote: its latest revision, where that stands, and how it got there.
+import ../../share/days { has_passed }
 import ../../share/listing { PriceChange }
 import ../../share/pricing { figures_of }
 import ../../src/history
@@ -7,15 +8,17 @@ import ./layout { Shell }
 import ./limits_panel { LimitsPanel }
 import ./offer_view { LinesTable, Sums }
 import ./past_view { PastView }
-import ./quote_actions { QuoteActions }
-import ./standing { Standing }
+import ./quote_actions { QuoteActions, SendAgainHint }
+import ./standing { Standing, needs_sending }
 
 view QuoteScreen(id: Text) at "/quotes/{id}" in Shell {
   live quote = await Server.quotes.one(id)
   live past = await Server.history.past(id)
+  live is_overdue = has_passed(@quote.valid_until, @quote.today)
 
   // A quote that needs limits names its old prices beside the verdict.
-  live already_named: List<PriceChange> = if @quote.stage is :draft and @quote.limits is none {
+  live already_named: List<PriceChange> = if needs_sending(@quote.stage, @is_overdue)
+      and @quote.limits is none {
     @quote.behind
   } else {
     []
@@ -43,7 +46,9 @@ view QuoteScreen(id: Text) at "/quotes/{id}" in Shell {
           behind={@quote.behind}
           stage={@quote.stage}
           valid_until={@quote.valid_until}
+          is_overdue={@is_overdue}
         />
+        if @quote.may_work { <SendAgainHint quote={@quote}/> }
         <LimitsPanel quote={@quote} reply={@past.reply}/>
       </div>
     </aside>
@@ -53,7 +58,7 @@ view QuoteScreen(id: Text) at "/quotes/{id}" in Shell {
       for change in @quote.price_changes if not @already_named.has(change) {
         <PriceNotice change={change}/>
       }
-      <PastView id={id} past={@past} limits={@quote.limits}/>
+      <PastView id={id} past={@past} limits={@quote.limits} today={@quote.today}/>
     </div>
   </div>
 }

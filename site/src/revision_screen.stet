@@ -3,6 +3,7 @@ import calls
 import router
 import extra/diff_view
 import extra/prose_diff { Paragraph, Span }
+import ../../share/days { has_passed }
 import ../../share/money { dollars, percent }
 import ../../share/offer { Offer }
 import ../../share/pricing { figures_of }
@@ -58,6 +59,7 @@ view RevisionScreen(id: Text, number: Int) at "/quotes/{id}/revisions/{number}" 
         behind={@shown.behind}
         stage={if @shown.was_sent { :sent } else { :draft }}
         valid_until={@shown.valid_until}
+        is_overdue={has_passed(@shown.valid_until, @quote.today)}
       />
     </aside>
     <div class="stack">

@@ -14,22 +14,22 @@ pub view Standing(
   behind: List<PriceChange>,
   stage: Stage = :draft,
   valid_until: Date? = none,
+  is_overdue: Bool = false,
 ) {
-  // The price list has no say over what has already been sent.
-  live held_back: List<PriceChange> = if stage is :draft { behind } else { [] }
+  live held_back: List<PriceChange> = if needs_sending(stage, is_overdue) { behind } else { [] }
   live verdict = judge(figures, limits, not @held_back.is_empty())
 
   <div class="stack standing">
     <div>
       <div class="row spread">
         <span class="muted">"Effective discount"</span>
-        <StatusBadge status={status_of(stage, @verdict)}/>
+        <StatusBadge status={status_of(stage, @verdict, is_overdue: is_overdue)}/>
       </div>
       <p class="headline">{percent(figures.discount())}</p>
       <p class="paying">
         <strong>{dollars(figures.total)}</strong>" of {dollars(figures.full_price)}"
       </p>
-      if valid_until is some(day) { <p class="deadline">"Valid until {locale.date(day)}"</p> }
+      if valid_until is some(day) { <p class="deadline">{deadline_text(day, is_overdue)}</p> }
     </div>
     if limits is some(granted) { <Gauges figures={figures} limits={granted}/> }
     if stage is :draft | :sent {
@@ -38,6 +38,15 @@ pub view Standing(
       </div>
     }
   </div>
+}
+
+// The price list has no say over what has been sent, until that has expired.
+pub fn needs_sending(stage: Stage, is_overdue: Bool) -> Bool {
+  stage is :draft or (stage is :sent and is_overdue)
+}
+
+pub fn deadline_text(day: Date, is_overdue: Bool) -> Text {
+  "{if is_overdue { "Was valid" } else { "Valid" }} until {locale.date(day)}"
 }
 
 view Gauges(figures: Figures, limits: Limits) {

@@ -69,7 +69,7 @@ test "a salesperson can't tell that another has a quote, a request or limits" wi
     bo.send(Server.outcomes.lose(desk.progress(own)))
     bo.send(Server.outcomes.reopen(desk.progress(own)))
     bo.send(Server.outcomes.send(desk.progress(own), day(3, 31)))
-    bo.send(Server.outcomes.win(desk.progress(own)))
+    bo.send(Server.outcomes.win(desk.progress(own), 3))
   })
 }
 
@@ -165,7 +165,11 @@ fn haggle(desk: Desk, customer: Str) {
   desk.send(won)
   desk.ann.send(Server.outcomes.lose(desk.progress(won)))
   desk.ann.send(Server.outcomes.reopen(desk.progress(won)))
-  desk.ann.send(Server.outcomes.win(desk.progress(won)))
+  desk.win(won)
+  desk.ann.send(Server.outcomes.reopen(desk.progress(won)))
+  desk.revise(won, desk.deal(quantity: 5, customer: customer))
+  desk.send(won)
+  desk.win(won, 1)
   desk.ann.send(Server.outcomes.reopen(desk.progress(won)))
 }
 

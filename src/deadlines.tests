@@ -157,8 +157,7 @@ test "after that it's expired, but open, and reopening gives it no more time" wi
     tab = desk.ann.open_tab("/quotes/{id}")
     expect tab.texts(css(".standing .badge")) == ["Sent"]
     wait_until(day(4, 1), 8h)
-    expect desk.ann.send(Server.outcomes.win(desk.progress(id))) fails e
-      and e.message.contains("was only valid until Mar 31, 2027.")
+    expect desk.win(id) fails e and e.message.contains("was only valid until Mar 31, 2027.")
     expect becomes_true(5s, () => tab.texts(css("main .badge")) == ["Expired", "Expired"])
 
     for button in ["Mark lost", "Reopen"] { tab.click(button) }

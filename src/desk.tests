@@ -96,6 +96,12 @@ pub fn Desk.send(self, id: Str, until: Date? = none) {
   @ann.send(Server.outcomes.send(Seen.of(shown.progress), valid_until))
 }
 
+// Without `number`, that's the latest revision.
+pub fn Desk.win(self, id: Str, number: Int? = none) {
+  shown = @read(id)
+  @ann.send(Server.outcomes.win(Seen.of(shown.progress), number else shown.revision))
+}
+
 // Has Ann restore a revision, and returns the warning that she went past.
 pub fn Desk.restore(self, id: Str, number: Int) -> RestorePlan? {
   told = @ann.send(Server.drafting.restore_warning(id, number))

@@ -15,6 +15,7 @@ import ./state { State }
 
 pub data PastRevision {
   key number: Int,
+  customer: Text,
   figures: Figures,
   is_behind: Bool,
   was_sent: Bool,
@@ -50,6 +51,7 @@ fn past_in(db: State, entries: [Entry], authors: [Text]) -> Past {
       (number, figures) = (revision.number, figures_of(revision.offer))
       found.revisions.push(PastRevision {
         number,
+        customer: revision.offer.customer,
         figures,
         is_behind: is_behind(db, revision.offer),
         was_sent: sent.has(number),

@@ -189,7 +189,7 @@ fn perform(desk: Desk, id: Str, step: Step) {
     :grant(room) => desk.grant(id, limits_of(room))
     :decline => desk.mo.send(Server.approvals.decline(Seen.of(desk.read(id).review), ""))
     :send => desk.send(id)
-    :win => desk.ann.send(Server.outcomes.win(desk.progress(id)))
+    :win => desk.win(id)
     :lose => desk.ann.send(Server.outcomes.lose(desk.progress(id)))
     :reopen => desk.ann.send(Server.outcomes.reopen(desk.progress(id)))
     :reprice_and_retire_seats => raise_price(desk, desk.seats, retire: true)

@@ -9,8 +9,9 @@ import ../share/pricing { figures_of }
 import ../share/status { Stage }
 import ./access { Opened }
 import ./changes
+import ./history
 import ./old_prices { is_behind, products_behind, verdict_on }
-import ./quote { Quote }
+import ./quote { Entry, Quote, Revision }
 import ./state { State }
 
 // How far a quote had got when its salesperson looked, so that they never send a revision unseen.
@@ -70,21 +71,49 @@ fn check_can_send(db: State, opened: Opened, today: Date) {
   }
 }
 
-// The customer may accept what they were sent, even if the limits have been tightened since.
-export mutation win(user: User, edit db: State, edit tx: Tx, seen: Seen<Progress>) {
+// The customer may accept any offer that still stands, whatever has since been drafted, tightened
+// or repriced.
+export mutation win(user: User, edit db: State, edit tx: Tx, seen: Seen<Progress>, number: Int) {
   var opened = open_as_seen(db, user, seen)
   changes.check_not_closed(opened)
-  if opened.quote.stage is not :sent {
-    fail calls.invalid("Send this revision before you mark it as won.")
-  }
-
-  if opened.quote.valid_until is some(day) and day < day_at(tx.now) {
-    fail calls.invalid("This revision was only valid until {day_text(day)}.")
+  today = day_at(tx.now)
+  opened.quote.won_earlier = if number == opened.quote.revision {
+    check_latest_stands(opened.quote, today)
+    none
+  } else {
+    earlier_offer(access.history(db, user, opened), number, opened.quote.offer.customer, today)
   }
 
   opened.quote.stage = :won
   opened.quote.request = none
-  changes.save(edit db, edit tx, opened, :won(opened.quote.revision))
+  changes.save(edit db, edit tx, opened, :won(number))
+}
+
+fn check_latest_stands(saved: Quote, today: Date) {
+  if saved.stage is not :sent {
+    fail calls.invalid("Send this revision before you mark it as won.")
+  }
+
+  if saved.valid_until is some(day) and day < today { fail expired(saved.revision, day) }
+}
+
+// Gives an earlier revision, or fails with why the customer can't accept it.
+fn earlier_offer(entries: [Entry], number: Int, customer: Str, today: Date) -> Revision {
+  deal = history.offer_in(entries, number)
+  sendings = entries.filter(it => it.event == :sent(number))
+  if sendings.is_empty() { fail calls.invalid("Revision {number} was never sent.") }
+  if deal.customer != customer {
+    fail calls.invalid("Revision {number} was sent to {deal.customer}, and not to {customer}.")
+  }
+
+  deadline = sendings.filter_map(it => it.last_day).max()
+    else fail calls.invalid("Revision {number} had no deadline, so it only stood until the next.")
+  if deadline < today { fail expired(number, deadline) }
+  Revision { number, offer: deal }
+}
+
+fn expired(number: Int, deadline: Date) -> calls.CallError {
+  calls.invalid("Revision {number} was only valid until {day_text(deadline)}.")
 }
 
 export mutation lose(user: User, edit db: State, edit tx: Tx, seen: Seen<Progress>) {
@@ -98,9 +127,10 @@ export mutation lose(user: User, edit db: State, edit tx: Tx, seen: Seen<Progres
 export mutation reopen(user: User, edit db: State, edit tx: Tx, seen: Seen<Progress>) {
   var opened = open_as_seen(db, user, seen)
   if not opened.quote.is_closed() { fail calls.invalid("This quote is already open.") }
-  was_sent = opened.quote.stage is :won
+  was_sent = (opened.quote.stage is :won and opened.quote.won_earlier is none)
     or access.has_own_entry(db, user, opened.id, :sent(opened.quote.revision))
   opened.quote.stage = if was_sent { :sent } else { :draft }
+  opened.quote.won_earlier = none
   opened.quote.reopenings += 1
   changes.save(edit db, edit tx, opened, :reopened)
 }

@@ -43,16 +43,15 @@ test "limits outlast a restart, and a year" {
   })
 }
 
-test "only the revision that was sent can be won" {
+test "only a revision that was sent can be won" {
   play(() => {
     desk = open_desk()
     id = desk.begin(desk.deal())
     desk.send(id)
     as_sent = desk.progress(id)
     desk.revise(id, desk.deal(discount: 60))
-    expect desk.ann.send(Server.outcomes.win(as_sent)) fails e and e.code == "changed_elsewhere"
-    expect desk.ann.send(Server.outcomes.win(desk.progress(id))) fails e
-      and e.message == "Send this revision before you mark it as won."
+    expect desk.ann.send(Server.outcomes.win(as_sent, 1)) fails e and e.code == "changed_elsewhere"
+    expect desk.win(id) fails e and e.message == "Send this revision before you mark it as won."
   })
 }
 
@@ -63,7 +62,7 @@ test "tighter limits don't take back what the customer was sent" {
     desk.grant(id, room)
     desk.send(id)
     desk.grant(id, Limits { ceiling: 0, minimum: 0 })
-    desk.ann.send(Server.outcomes.win(desk.progress(id)))
+    desk.win(id)
   })
 }
 
@@ -77,7 +76,7 @@ test "reopening undoes a mistaken Mark lost, even after the limits were tightene
     desk.ann.send(Server.outcomes.lose(desk.progress(id)))
     desk.ann.send(Server.outcomes.reopen(desk.progress(id)))
     expect desk.read(id).stage == :sent
-    desk.ann.send(Server.outcomes.win(desk.progress(id)))
+    desk.win(id)
   })
 }
 
@@ -104,7 +103,7 @@ test "only its salesperson sends, closes or reopens a quote" {
     seen = desk.progress(desk.begin(desk.deal()))
     for call in [
       Server.outcomes.send(seen, day(3, 31)),
-      Server.outcomes.win(seen),
+      Server.outcomes.win(seen, 1),
       Server.outcomes.lose(seen),
       Server.outcomes.reopen(seen),
     ] {

@@ -117,14 +117,19 @@ fn summaries(db: State, user: User, today: Date) -> List<Summary> {
 
 pub fn summary_of(db: State, opened: Opened, today: Date) -> Summary {
   saved = opened.quote
-  figures = figures_of(saved.offer)
+  figures = if saved.won_earlier is some(won) {
+    figures_of(won.offer)
+  } else {
+    figures_of(saved.offer)
+  }
+
   Summary {
     id: opened.id,
     reference: reference_for(opened.id),
     customer: saved.offer.customer,
     owner_id: opened.owner_id,
     salesperson: account.name_of(db, opened.owner_id),
-    revision: saved.revision,
+    revision: saved.won_earlier?.number else saved.revision,
     full_price: figures.full_price,
     total: figures.total,
     discount: figures.discount(),

@@ -17,7 +17,7 @@ fn busy_desk() -> Desk {
   won = desk.begin(desk.deal(discount: 10, customer: "Wren"))
   desk.grant(won, Limits { ceiling: 15, minimum: 0 })
   desk.send(won)
-  desk.ann.send(Server.outcomes.win(desk.progress(won)))
+  desk.win(won)
   desk.ann.send(Server.outcomes.lose(desk.progress(desk.begin(desk.deal(customer: "Lark")))))
   desk.send(desk.begin(desk.deal(quantity: 9, customer: "Swift")))
   _ = desk.begin(desk.deal(quantity: 1, customer: "Robin"))

@@ -135,7 +135,7 @@ pub type Write =
   | grant(seen: Seen<Review>, limits: Limits, last_day: Date?, note: Note)
   | decline(seen: Seen<Review>, note: Note)
   | send(seen: Seen<Progress>, valid_until: Date)
-  | win(Seen<Progress>)
+  | win(seen: Seen<Progress>, number: Int)
   | lose(Seen<Progress>)
   | reopen(Seen<Progress>)
 
@@ -150,7 +150,7 @@ pub fn of_write(
   proved require look_alike(a, b, user) and a_tx.now == b_tx.now
   claim result
 
-  if write is :restore(seen, _, _) {
+  if write is :restore(seen, _, _) | :win(seen, _) {
     proof same_history(a, b, user, seen.value.id)
   }
 
@@ -168,7 +168,7 @@ fn make(user: User, edit db: State, edit tx: Tx, write: Write) -> Proposal? {
       approvals.grant(user, edit db, edit tx, seen, limits, last_day, note)
     :decline(seen, note) => approvals.decline(user, edit db, edit tx, seen, note)
     :send(seen, valid_until) => outcomes.send(user, edit db, edit tx, seen, valid_until)
-    :win(seen) => outcomes.win(user, edit db, edit tx, seen)
+    :win(seen, number) => outcomes.win(user, edit db, edit tx, seen, number)
     :lose(seen) => outcomes.lose(user, edit db, edit tx, seen)
     :reopen(seen) => outcomes.reopen(user, edit db, edit tx, seen)
   }

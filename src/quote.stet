@@ -19,7 +19,8 @@ pub data Quote {
   revision: Int = 1,
   stage: Stage = :draft,
   valid_until: Date? = none,  // A revision that was sent before there were deadlines has none.
-  reopenings: Int = 0,        // This tells a stage that has come back from one that never changed.
+  won_earlier: Revision? = none,  // the revision that was won, unless that's the latest
+  reopenings: Int = 0,  // This tells a stage that has come back from one that never changed.
   grant: Grant? = none,
   request: Request? = none,
   changed_at: Moment,

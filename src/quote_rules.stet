@@ -3,17 +3,24 @@ import time { Date }
 import ../share/days { day_at, has_passed }
 import ../share/deadlines { longest_stand }
 import ../share/offer { Line, prices_agree }
-import ./quote { Entry, Grant, Quote, Request }
+import ./quote { Entry, Grant, Quote, Request, Revision }
 import ./roles { Role }
 
 pub data Change {
   owner_id: Text,
   was: Quote?,  // This is none for a new quote.
   now: Quote,
-  was_lost_after_sending: Bool = false,
+  was_closed_after_sending: Bool = false,
 }
 
-fn Change.was_sent(self) -> Bool { @was?.stage is some(:sent | :won) or @was_lost_after_sending }
+// Whether the latest revision had been sent.
+fn Change.was_sent(self) -> Bool {
+  was = @was else return false
+  was.stage is :sent or (was.stage is :won and was.won_earlier is none) or @was_closed_after_sending
+}
+
+// `State.wins_what_stands` judges such a change, since that takes the history.
+pub fn Change.wins_earlier(self) -> Bool { @now.stage is :won and @now.won_earlier is not none }
 
 // Sending an offer again with another day is a new promise, so that doesn't count.
 pub fn Change.offer_was_sent(self) -> Bool {
@@ -57,7 +64,7 @@ pub fn Change.limits_keep_customer(self) -> Bool {
 pub fn Change.goes_out_within_limits(self, is_behind: Bool, today: Date) -> Bool {
   match @now.stage {
     :sent => @offer_was_sent() or @now.verdict(is_behind, today) is :ready
-    :won => @offer_was_sent()
+    :won => @offer_was_sent() or @wins_earlier()
     :draft | :lost => true
   }
 }
@@ -87,7 +94,8 @@ pub fn Change.is_told_by(self, entry: Entry) -> Bool {
   if is_answer == (entry.author_id == @owner_id) { return false }
   if not has_fitting_day(entry) { return false }
   if @was is some(was) {
-    return can_happen(entry, was) and @now == replayed(entry, was, @was_sent())
+    return can_happen(entry, was, @now.won_earlier)
+      and @now == replayed(entry, was, @was_sent(), @now.won_earlier)
   }
 
   entry.event is :revised(first)
@@ -103,16 +111,14 @@ fn has_fitting_day(entry: Entry) -> Bool {
   }
 }
 
-fn can_happen(entry: Entry, was: Quote) -> Bool {
+fn can_happen(entry: Entry, was: Quote, won_earlier: Revision?) -> Bool {
   match entry.event {
     :revised(revision) => revision.number > was.revision
     :asked(_) | :granted(_) | :lost => was.stage is :draft | :sent
     :declined => was.request is not none
     :sent(number) =>
       not was.is_closed() and number == was.revision and is_later(entry.last_day, was.valid_until)
-    :won(number) => was.stage is :sent
-      and number == was.revision
-      and not has_passed(was.valid_until, day_at(entry.at))
+    :won(number) => not was.is_closed() and number == (won_earlier?.number else was.revision)
     :reopened => was.stage is :won | :lost
   }
 }
@@ -122,7 +128,7 @@ fn is_later(new: Date?, earlier: Date?) -> Bool {
 }
 
 // The mutations mustn't call this, since it's what they're checked against.
-fn replayed(entry: Entry, was: Quote, was_sent: Bool) -> Quote {
+fn replayed(entry: Entry, was: Quote, was_sent: Bool, won_earlier: Revision?) -> Quote {
   Entry { author_id, at, event, note, last_day } = entry
   next = Quote { ..was, changed_at: at }
   match event {
@@ -141,11 +147,12 @@ fn replayed(entry: Entry, was: Quote, was_sent: Bool) -> Quote {
     }
     :declined => Quote { ..next, request: none }
     :sent(_) => Quote { ..next, stage: :sent, valid_until: last_day }
-    :won(_) => Quote { ..next, stage: :won, request: none }
+    :won(_) => Quote { ..next, stage: :won, won_earlier, request: none }
     :lost => Quote { ..next, stage: :lost, request: none }
     :reopened => Quote {
       ..next,
       stage: if was_sent { :sent } else { :draft },
+      won_earlier: none,
       reopenings: was.reopenings + 1,
     }
   }

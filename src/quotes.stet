@@ -12,7 +12,7 @@ import ./account
 import ./approvals { Review, review_of }
 import ./old_prices { price_changes, products_behind }
 import ./outcomes { Progress, progress_of, window_for }
-import ./quote { Request }
+import ./quote { Request, Revision }
 import ./state { State }
 
 pub data Signature { limits: Limits, manager: Text, at: Moment, last_day: Date? }
@@ -24,13 +24,14 @@ pub data QuoteDetails {
   revision: Int,
   offer: Offer,
   stage: Stage,
+  won_earlier: Revision?,  // The screen shows this in place of the latest revision.
   today: Date,
   valid_until: Date?,
   window: Window,
   signature: Signature?,
   limits: Limits?,  // those of the signature, unless they've ended
   request: Request?,
-  price_changes: List<PriceChange>,
+  price_changes: List<PriceChange>,  // for the revision that's shown
   behind: List<PriceChange>,
   review: Review,
   progress: Progress,
@@ -48,6 +49,7 @@ export query one(user: User, db: State, now: Now, id: Text) -> QuoteDetails {
     revision: saved.revision,
     offer: saved.offer,
     stage: saved.stage,
+    won_earlier: saved.won_earlier,
     today,
     valid_until: saved.valid_until,
     window: window_for(db, saved, today),
@@ -59,7 +61,7 @@ export query one(user: User, db: State, now: Now, id: Text) -> QuoteDetails {
     }),
     limits: saved.limits_on(today),
     request: saved.request,
-    price_changes: price_changes(db, saved.offer),
+    price_changes: price_changes(db, saved.won_earlier?.offer else saved.offer),
     behind: products_behind(db, saved.offer),
     review: review_of(db, opened),
     progress: progress_of(opened),

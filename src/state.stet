@@ -7,7 +7,7 @@ import server/members
 import server/private_rows { Private }
 import server/saved_state
 import server/store
-import ../share/days { day_at }
+import ../share/days { day_at, has_passed }
 import ../share/listing { Listing }
 import ../share/offer { prices_agree }
 import ../share/pricing { figures_of }
@@ -126,6 +126,14 @@ pub State is saved_state.Stored {
       tx.keeps_rule("nothing goes out under the list for longer than was signed", at_list)
     proved require kept_at_list
 
+    standing = quotes.all_changes(before.quotes, (id, _, now) => {
+      row = now else return true
+      before.wins_what_stands(id, before.change_to(id, row), today)
+    })
+
+    kept_standing = tx.keeps_rule("only an offer that still stands is won", standing)
+    proved require kept_standing
+
     closed = all_quote_changes(before, after, it => it.leaves_closed_offer())
     kept_closed = tx.keeps_rule("a closed quote isn't revised", closed)
     proved require kept_closed
@@ -205,9 +213,10 @@ fn all_quote_changes(before: State, after: State, is_allowed: fn(Change) -> Bool
 
 fn State.change_to(self, id: Str, now: Private<Quote>) -> Change {
   was = @quotes.get(id).map(it => contents(it))
-  was_lost_after_sending =
-    was is some(saved) and saved.stage is :lost and @has_entry(id, now.owner, :sent(saved.revision))
-  Change { owner_id: now.owner, was, now: contents(now), was_lost_after_sending }
+  was_closed_after_sending = was is some(saved)
+    and (saved.stage is :lost or (saved.stage is :won and saved.won_earlier is not none))
+    and @has_entry(id, now.owner, :sent(saved.revision))
+  Change { owner_id: now.owner, was, now: contents(now), was_closed_after_sending }
 }
 
 fn State.has_entry(self, id: Text, owner_id: Text, event: Event) -> Bool {
@@ -216,6 +225,23 @@ fn State.has_entry(self, id: Text, owner_id: Text, event: Event) -> Bool {
   @history.keys_in(:under(id)).any(key => {
     @history.get(key) is some(row) and row.owner == owner_id and contents(row).event == event
   })
+}
+
+fn State.wins_what_stands(self, id: Text, change: Change, today: Date) -> Bool {
+  if change.now.stage is not :won { return true }
+  was = change.was else return false
+  won = change.now.won_earlier
+    else return was.stage is :sent and not has_passed(was.valid_until, today)
+  won.offer.customer == was.offer.customer
+    and @any_entry(id, it => it.event == :revised(won))
+    and @any_entry(
+      id,
+      it => it.event == :sent(won.number) and it.last_day is some(day) and today <= day,
+    )
+}
+
+fn State.any_entry(self, id: Text, fits: fn(Entry) -> Bool) -> Bool {
+  @history.keys_in(:under(id)).any(key => @history.get(key) is some(row) and fits(contents(row)))
 }
 
 fn State.has_prices_for(self, change: Change) -> Bool {
@@ -228,7 +254,7 @@ fn State.has_prices_for(self, change: Change) -> Bool {
 // This reads the price list itself and doesn't ask for a verdict, so it would notice a wrong one.
 fn State.gives_nothing_unsigned(self, change: Change) -> Bool {
   Quote { offer: deal, stage, grant, .. } = change.now
-  if stage is :draft | :lost or change.offer_was_sent() { return true }
+  if stage is :draft | :lost or change.offer_was_sent() or change.wins_earlier() { return true }
   deadline = change.now.valid_until else return false
   if grant is some(signed) and deadline <= (signed.last_day else deadline) { return true }
   figures_of(deal).total == figures_of(deal).full_price and deal.lines.all(line => {

@@ -296,6 +296,56 @@ test "a lost quote reopens as sent exactly if its latest revision was sent" {
   expect (broken_rule(before, after, "ann", 0) is none) == ((number == 2) == (stage is :sent))
 }
 
+const first = Revision { number: 1, offer: granted.offer }
+const still_stands = "only an offer that still stands is won"
+
+// A desk whose quote is now `second`, after its first revision was sent once for each day.
+fn desk_after_sending(days: [Date?], second: Quote) -> State {
+  var desk = desk_with(granted)
+  for last_day in days { record(edit desk, "ann", :sent(1), last_day: last_day) }
+  save(edit desk, "ann", second)
+  desk
+}
+
+fn stopped_from_winning(before: State, second: Quote, won: Revision, told: Int = 1) -> Text? {
+  var after = copy before
+  save(edit after, "ann", Quote { ..second, stage: :won, won_earlier: won }, :won(told))
+  broken_rule(before, after, "ann", 0)
+}
+
+test "an earlier revision is only won if it was sent with a day that hasn't passed" {
+  (days, stands) = each<(List<Date?>, Bool)>(
+    ([today], true),
+    ([none, in_days(-1), today], true),
+    ([], false),
+    ([none], false),
+    ([none, in_days(-1)], false),
+  )
+
+  second = revised(granted, cheaper)
+  expect stopped_from_winning(desk_after_sending(days, second), second, first)
+    == if stands { none } else { still_stands }
+}
+
+test "an earlier revision is only won as it was sent, and for the same customer" {
+  second = revised(granted, cheaper)
+  before = desk_after_sending([today], second)
+  expect stopped_from_winning(before, second, Revision { ..first, offer: cheaper }) == still_stands
+  expect stopped_from_winning(before, second, first, told: 2) == tells_the_change
+
+  renamed = revised(granted, Offer { ..cheaper, customer: "Globex" })
+  expect stopped_from_winning(desk_after_sending([today], renamed), renamed, first) == still_stands
+}
+
+test "winning an earlier revision doesn't make the latest count as sent" {
+  second = revised(granted, cheaper)
+  before = desk_after_sending([today], Quote { ..second, stage: :won, won_earlier: first })
+  (stage, won_earlier) = (each(Stage.draft, Stage.sent), each(none, first))
+  var after = copy before
+  save(edit after, "ann", Quote { ..second, stage, won_earlier, reopenings: 1 }, :reopened)
+  expect (broken_rule(before, after, "ann", 0) is none) == (stage is :draft and won_earlier is none)
+}
+
 test "a closed quote isn't revised" {
   closed = Quote { ..granted, stage: each(Stage.won, Stage.lost) }
   expect stopped_by("ann", closed, revised(granted, cheaper)) == "a closed quote isn't revised"

@@ -26,7 +26,9 @@ pub view QuoteActions(quote: QuoteDetails) {
     <button class.primary={@is_overdue} on.click={@is_sending = true}>"Send again"</button>
   }
   if quote.stage is :sent and not @is_overdue {
-    <button class="primary" on.click={await Server.outcomes.win(@decision.seen)}>"Mark won"</button>
+    <button class="primary" on.click={await Server.outcomes.win(@decision.seen, quote.revision)}>
+      "Mark won"
+    </button>
   }
   if quote.stage is :draft and @can_send {
     <button class="primary" on.click={@is_sending = true}>"Mark sent and get copy"</button>

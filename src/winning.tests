@@ -1,0 +1,112 @@
+// Winning whichever offer the customer picks.
+import tasks
+import extra/data_table { Query }
+import server/scenarios
+import ../share/limits { Limits }
+import ../share/listing { Listing }
+import ../share/pricing { Figures, onboarding }
+import ../share/proposal { ProposedLine }
+import ./desk { Desk, day, open_desk }
+import ./history
+import ./main { play }
+import ./outcomes
+import ./pipeline { Summary }
+
+with scenarios
+
+// Revision 1 is $12,000 of $14,000, sent until March 31. Revision 2 is $16,200, sent until March
+// 10, and 3 is a draft at $10,800. Onboarding has since risen, and the ceiling has been cut to 5%.
+fn three_offers(desk: Desk) -> Text {
+  var first = desk.deal()
+  first.lines.push(ProposedLine { id: 2, product_id: desk.setup, discount: 100 })
+  id = desk.begin(first)
+  desk.grant(id, Limits { ceiling: 15, minimum: 10_000 })
+  desk.send(id, until: day(3, 31))
+  desk.revise(id, desk.deal(discount: 10, quantity: 30))
+  desk.send(id, until: day(3, 10))
+  desk.revise(id, desk.deal(discount: 40, quantity: 30))
+  desk.relist(desk.setup, Listing { ..onboarding, price: 3_000 })
+  desk.grant(id, Limits { ceiling: 5, minimum: 10_000 })
+  id
+}
+
+fn listed(desk: Desk) -> Summary { copy desk.ann.send(Server.pipeline.list(Query {})).rows[0] }
+
+fn reopen(desk: Desk, id: Str) { desk.ann.send(Server.outcomes.reopen(desk.progress(id))) }
+
+test "an earlier offer is won at its own prices, until its day has passed" {
+  play(() => {
+    var desk = open_desk()
+    id = three_offers(desk)
+    desk.skip_to(day(3, 11))
+    expect desk.win(id, 2) fails e and e.message == "Revision 2 was only valid until Mar 10, 2027."
+    expect desk.win(id, 3) fails e and e.message == "Send this revision before you mark it as won."
+    expect desk.win(id, each(0, 4)) fails e and e.kind is :not_found
+    desk.win(id, 1)
+
+    desk.skip_to(day(4, 1))
+    won = listed(desk)
+    expect (won.status, won.revision, won.total, won.discount) == (:won, 1, 12_000, 14.29)
+    expect desk.ann.send(Server.pipeline.overview()).won.sum
+      == Figures { full_price: 14_000, total: 12_000 }
+    expect desk.ann.send(Server.history.past(id)).revisions.size == 3
+
+    reopen(desk, id)
+    open = listed(desk)
+    expect (open.status, open.revision, open.total) == (:over_ceiling, 3, 10_800)
+    expect desk.win(id, 1) fails e and e.message == "Revision 1 was only valid until Mar 31, 2027."
+  })
+}
+
+test "an earlier revision stands until its last sending's day, and only if it was sent" {
+  play(() => {
+    var desk = open_desk()
+    id = desk.begin(desk.deal(quantity: 1))
+    desk.revise(id, desk.deal(quantity: 2))
+    for until in [day(3, 5), day(3, 10)] { desk.send(id, until: until) }
+    desk.revise(id, desk.deal(quantity: 3))
+    desk.skip_to(day(3, 11), 7h + 59m)
+    expect desk.win(id, 1) fails e and e.message == "Revision 1 was never sent."
+    desk.win(id, 2)
+    expect listed(desk).total == 1_200
+  })
+}
+
+test "reopening goes back to the latest revision, as sent or expired if it was sent" {
+  play(() => {
+    var desk = open_desk()
+    id = desk.begin(desk.deal())
+    desk.send(id, until: day(3, 31))
+    desk.revise(id, desk.deal(quantity: 5))
+    desk.send(id, until: day(3, 10))
+    desk.win(id, 1)
+    is_late = each(false, true)
+    desk.skip_to(day(3, if is_late { 11 } else { 10 }))
+    reopen(desk, id)
+    expect listed(desk).status == if is_late { :expired } else { :sent }
+    expect listed(desk).total == 3_000
+  })
+}
+
+test "a revision that was sent to another customer keeps its copy, and can't be won" {
+  play(() => {
+    desk = open_desk()
+    id = desk.begin(desk.deal(quantity: 10))
+    desk.send(id, until: day(3, 31))
+    desk.revise(id, desk.deal(quantity: 10, customer: "Bolt"))
+    expect desk.ann.send(Server.history.customer_copy(id, 1)).offer.customer == "Acme"
+    expect desk.win(id, 1) fails e and e.message == "Revision 1 was sent to Acme, and not to Bolt."
+  })
+}
+
+test "of two offers that are marked won at once, just one is" {
+  play(() => {
+    desk = open_desk()
+    seen = desk.progress(three_offers(desk))
+    simulate(only: [], () => {
+      replies = tasks.map_index(2, i => desk.ann.post_call(Server.outcomes.win(seen, i + 1)))
+      expect replies.count(reply => reply.status() == 200) == 1
+      expect listed(desk).total == if replies[0].status() == 200 { 12_000 } else { 16_200 }
+    })
+  })
+}

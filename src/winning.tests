@@ -1,12 +1,13 @@
 // Winning whichever offer the customer picks.
 import tasks
+import test_tabs { css }
 import extra/data_table { Query }
-import server/scenarios
+import server/scenarios { wait }
 import ../share/limits { Limits }
 import ../share/listing { Listing }
 import ../share/pricing { Figures, onboarding }
 import ../share/proposal { ProposedLine }
-import ./desk { Desk, day, open_desk }
+import ./desk { Desk, day, open_desk, wait_until }
 import ./history
 import ./main { play }
 import ./outcomes
@@ -108,5 +109,79 @@ test "of two offers that are marked won at once, just one is" {
       expect replies.count(reply => reply.status() == 200) == 1
       expect listed(desk).total == if replies[0].status() == 200 { 12_000 } else { 16_200 }
     })
+  })
+}
+
+// ## Through the page
+
+const first_offer = "Revision 1, $12,000.00 Valid until Mar 31, 2027"
+const second_offer = "Revision 2, $16,200.00 Valid until Mar 10, 2027"
+
+test "Mark won offers what still stands, and the screens show what was won" with test_tabs {
+  play(() => {
+    var desk = open_desk()
+    id = three_offers(desk)
+    desk.skip_to(day(3, 10))
+    tab = desk.ann.open_tab("/quotes/{id}")
+    tab.click("Mark won")
+    expect tab.texts(css("dialog .offer")) == [second_offer, first_offer]
+    tab.click("Cancel")
+    wait_until(day(3, 11))
+    wait(5s)
+    tab.click("Mark won")
+    expect tab.texts(css("dialog .offer")) == [first_offer]
+    tab.click(css("dialog .offer input"))
+    tab.click("Mark this one won")
+
+    expect tab.count(css("dialog")) == 0 and tab.has_text(css("main hgroup"), "· revision 1 ·")
+    expect tab.texts(css(".standing .badge, .headline, .paying, .deadline"))
+      == ["Won", "14.29%", "$12,000.00 of $14,000.00", "Valid until Mar 31, 2027"]
+    expect tab.texts(css(".offer-lines td .under"))
+      == ["$50.00 per seat a month", "$2,000.00 per project, once"]
+    expect tab.has_text(css(".alert"), "Onboarding now lists at $3,000.00")
+    expect tab.texts(css(".revision .badge")) == ["Over the ceiling", "Expired", "Won"]
+    tab.click("Customer's copy")
+    expect tab.texts(css(".total")) == ["Total for 12 months $12,000.00"]
+    tab.visit("/quotes/{id}/revisions/1")
+    expect tab.texts(css("h1, .standing .badge")) == ["Revision 1 of 3", "Won"]
+    tab.visit("/")
+    expect tab.texts(css("td"))[1..4] == ["Won", "14.29% ceiling 5%", "$12,000.00"]
+    expect tab.texts(css(".stats div"))[3] == "Won $12,000.00 1 quote, 14.29% off"
+
+    tab.click("Acme")
+    tab.click("Reopen")
+    expect tab.texts(css(".standing .badge, .headline, .paying, .deadline"))
+      == ["Over the ceiling", "40%", "$10,800.00 of $18,000.00"]
+  })
+}
+
+test "an offer that expires once it's been picked isn't swapped for another" with test_tabs {
+  play(() => {
+    var desk = open_desk()
+    id = three_offers(desk)
+    desk.skip_to(day(3, 11), 7h + 59m)
+    tab = desk.ann.open_tab("/quotes/{id}")
+    tab.click("Mark won")
+    tab.click(css("dialog input[value='2']"))
+    wait_until(day(3, 11), 8h + each(0s, 10s))
+    tab.click("Mark this one won")
+    expect desk.read(id).stage is :draft
+  })
+}
+
+test "Mark won is one click if only the latest stands, and is gone if none does" with test_tabs {
+  play(() => {
+    var desk = open_desk()
+    id = desk.begin(desk.deal(quantity: 10))
+    desk.send(id, until: day(3, 5))
+    is_renamed = each(false, true)
+    desk.revise(id, desk.deal(customer: if is_renamed { "Bolt" } else { "Acme" }))
+    if not is_renamed { desk.skip_to(day(3, 6)) }
+    tab = desk.ann.open_tab("/quotes/{id}")
+    expect not tab.is_visible("Mark won")
+    desk.send(id)
+    tab.reload()
+    tab.click("Mark won")
+    expect listed(desk).status is :won and listed(desk).total == 12_000
   })
 }

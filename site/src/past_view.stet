@@ -1,14 +1,14 @@
 // A quote's revisions, and everything else that has happened to it.
 import avatar { Avatar }
-import time { Date }
 import widgets/relative_time { RelativeTime }
 import widgets/tabs
 import ../../share/days { has_passed }
-import ../../share/limits { Limits, judge }
+import ../../share/limits { judge }
 import ../../share/money { dollars, percent }
-import ../../share/status { Stage, status_of }
+import ../../share/status { status_of }
 import ../../src/history { Activity, Past, PastRevision }
-import ./standing { Bar, deadline_text }
+import ../../src/quotes { QuoteDetails }
+import ./standing { Bar, deadline_text, stage_of_revision }
 import ./status_badge { StatusBadge }
 
 table Tab   | label: Str {
@@ -16,13 +16,13 @@ table Tab   | label: Str {
   activity  | "Activity"
 }
 
-pub view PastView(id: Str, past: Past, limits: Limits?, today: Date) {
+pub view PastView(quote: QuoteDetails, past: Past) {
   var shown = Tab.revisions
 
   // The bars share a scale, so that they show how the haggling has gone.
   live largest = max(
     past.revisions.map(it => F64(it.figures.discount())).max() else 0.0,
-    F64(limits?.ceiling else 0),
+    F64(quote.limits?.ceiling else 0),
   )
 
   <div class="past">
@@ -39,13 +39,7 @@ pub view PastView(id: Str, past: Past, limits: Limits?, today: Date) {
       <ul class="list">
         if @shown is :revisions {
           for revision in past.revisions {
-            <RevisionRow
-              id={id}
-              revision={revision}
-              limits={limits}
-              today={today}
-              largest={@largest}
-            />
+            <RevisionRow quote={quote} revision={revision} largest={@largest}/>
           }
         } else {
           for activity in past.activity { <ActivityRow activity={activity}/> }
@@ -55,14 +49,16 @@ pub view PastView(id: Str, past: Past, limits: Limits?, today: Date) {
   </div>
 }
 
-view RevisionRow(id: Str, revision: PastRevision, limits: Limits?, today: Date, largest: F64) {
-  live verdict = judge(revision.figures, limits, revision.is_behind)
-  live stage: Stage = if revision.was_sent { :sent } else { :draft }
-  live is_overdue = has_passed(revision.valid_until, today)
+view RevisionRow(quote: QuoteDetails, revision: PastRevision, largest: F64) {
+  live verdict = judge(revision.figures, quote.limits, revision.is_behind)
+  live stage = stage_of_revision(quote, revision.number, revision.was_sent)
+  live is_overdue = has_passed(revision.valid_until, quote.today)
 
   <li class="revision">
     <div>
-      <p><a href="/quotes/{id}/revisions/{revision.number}">"Revision {revision.number}"</a></p>
+      <p>
+        <a href="/quotes/{quote.id}/revisions/{revision.number}">"Revision {revision.number}"</a>
+      </p>
       if not revision.note.is_blank() { <p class="under">{revision.note}</p> }
     </div>
     <div>
@@ -72,7 +68,7 @@ view RevisionRow(id: Str, revision: PastRevision, limits: Limits?, today: Date, 
       </div>
       <Bar
         value={F64(revision.figures.discount())}
-        limit={limits.map(it => F64(it.ceiling))}
+        limit={quote.limits.map(it => F64(it.ceiling))}
         largest={largest}
         is_crossed={@verdict is :over_ceiling | :past_both}
       />

@@ -5,16 +5,28 @@ import router
 import time { Date }
 import ../../share/days { has_passed }
 import ../../share/limits { judge }
+import ../../share/money { dollars }
 import ../../share/pricing { figures_of }
+import ../../src/history { PastRevision }
 import ../../src/outcomes
 import ../../src/quotes { QuoteDetails }
 import ./form_parts { Field, FormButtons, FormDialog }
 
-pub view QuoteActions(quote: QuoteDetails) {
+pub view QuoteActions(quote: QuoteDetails, revisions: List<PastRevision>) {
   live decision = calls.deciding_on(quote.progress)
   live is_overdue = has_passed(quote.valid_until, quote.today)
   live can_send = is_ready(quote) and not quote.window.is_empty()
+  live offers = revisions.filter(it => still_stands(it, quote))
   var is_sending = false
+  var is_choosing = false
+
+  fn win_or_choose() {
+    if @offers.all(it => it.number == quote.revision) {
+      await Server.outcomes.win(@decision.seen, quote.revision)
+    } else {
+      @is_choosing = true
+    }
+  }
 
   if quote.stage is :won | :lost {
     <button on.click={await Server.outcomes.reopen(@decision.seen)}>"Reopen"</button>
@@ -25,8 +37,11 @@ pub view QuoteActions(quote: QuoteDetails) {
   if quote.stage is :sent and @can_send {
     <button class.primary={@is_overdue} on.click={@is_sending = true}>"Send again"</button>
   }
-  if quote.stage is :sent and not @is_overdue {
-    <button class="primary" on.click={await Server.outcomes.win(@decision.seen, quote.revision)}>
+  if quote.stage is :draft | :sent and not @offers.is_empty() {
+    <button
+      class.primary={quote.stage is :sent and not @is_overdue}
+      on.click={await win_or_choose()}
+    >
       "Mark won"
     </button>
   }
@@ -43,6 +58,48 @@ pub view QuoteActions(quote: QuoteDetails) {
       on.close={@is_sending = false}
     />
   }
+  if @is_choosing {
+    <WinDialog
+      offers={@offers}
+      on.win={
+        await Server.outcomes.win(@decision.seen, value)
+        @is_choosing = false
+      }
+      on.close={@is_choosing = false}
+    />
+  }
+}
+
+// One that was sent with no deadline only stands while it's the latest.
+fn still_stands(revision: PastRevision, quote: QuoteDetails) -> Bool {
+  if not revision.was_sent or revision.customer != quote.offer.customer { return false }
+  day = revision.valid_until else return revision.number == quote.revision
+  quote.today <= day
+}
+
+view WinDialog(offers: List<PastRevision>, on.win: Int, on.close) {
+  fn win(number: Int) { await on.win(number) }
+
+  <FormDialog title="Which offer did the customer accept?" on.close={on.close()}>
+    <form on.submit={await win(form)}>
+      for offer in offers {
+        <label class="offer">
+          <input type="radio" name="number" value="{offer.number}" required/>
+          <span>
+            "Revision {offer.number}, " <strong>{dollars(offer.figures.total)}</strong>
+            <small class="under">
+              if offer.valid_until is some(day) {
+                "Valid until {locale.date(day)}"
+              } else {
+                "No deadline"
+              }
+            </small>
+          </span>
+        </label>
+      }
+      <FormButtons submit="Mark this one won" on.cancel={on.close()}/>
+    </form>
+  </FormDialog>
 }
 
 // Whether the latest revision could go out today, if it were a draft.

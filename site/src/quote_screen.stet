@@ -14,7 +14,10 @@ import ./standing { Standing, needs_sending }
 view QuoteScreen(id: Text) at "/quotes/{id}" in Shell {
   live quote = await Server.quotes.one(id)
   live past = await Server.history.past(id)
-  live is_overdue = has_passed(@quote.valid_until, @quote.today)
+  live number = @quote.won_earlier?.number else @quote.revision
+  live deal = @quote.won_earlier?.offer else @quote.offer
+  live valid_until = @past.revisions.first_where(it => it.number == @number)?.valid_until
+  live is_overdue = has_passed(@valid_until, @quote.today)
 
   // A quote that needs limits names its old prices beside the verdict.
   live already_named: List<PriceChange> = if needs_sending(@quote.stage, @is_overdue)
@@ -28,24 +31,26 @@ view QuoteScreen(id: Text) at "/quotes/{id}" in Shell {
   <header>
     <hgroup>
       <h1>{@quote.offer.customer}</h1>
-      <p>"{@quote.reference} · revision {@quote.revision} · {@quote.salesperson}"</p>
+      <p>"{@quote.reference} · revision {@number} · {@quote.salesperson}"</p>
     </hgroup>
     <div class="row actions">
       if @quote.stage is :sent | :won {
-        <a class="button ghost" href="/quotes/{id}/copies/{@quote.revision}">"Customer's copy"</a>
+        <a class="button ghost" href="/quotes/{id}/copies/{@number}">"Customer's copy"</a>
       }
-      if @quote.may_work { <QuoteActions quote={@quote}/> }
+      if @quote.may_work {
+        <QuoteActions quote={@quote} revisions={@past.revisions}/>
+      }
     </div>
   </header>
   <div class="workspace">
     <aside class="stack">
       <div class="card stack">
         <Standing
-          figures={figures_of(@quote.offer)}
+          figures={figures_of(@deal)}
           limits={@quote.limits}
           behind={@quote.behind}
           stage={@quote.stage}
-          valid_until={@quote.valid_until}
+          valid_until={@valid_until}
           is_overdue={@is_overdue}
         />
         if @quote.may_work { <SendAgainHint quote={@quote}/> }
@@ -53,12 +58,12 @@ view QuoteScreen(id: Text) at "/quotes/{id}" in Shell {
       </div>
     </aside>
     <div class="stack">
-      <LinesTable deal={@quote.offer}/>
-      <Sums deal={@quote.offer}/>
+      <LinesTable deal={@deal}/>
+      <Sums deal={@deal}/>
       for change in @quote.price_changes if not @already_named.has(change) {
         <PriceNotice change={change}/>
       }
-      <PastView id={id} past={@past} limits={@quote.limits} today={@quote.today}/>
+      <PastView quote={@quote} past={@past}/>
     </div>
   </div>
 }

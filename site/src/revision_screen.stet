@@ -13,7 +13,7 @@ import ../../src/quotes
 import ./form_parts { FormButtons, FormDialog }
 import ./layout { Shell }
 import ./offer_view { LinesTable, Sums, concessions_text }
-import ./standing { Standing }
+import ./standing { Standing, stage_of_revision }
 
 view RevisionScreen(id: Text, number: Int) at "/quotes/{id}/revisions/{number}" in Shell {
   live quote = await Server.quotes.one(id)
@@ -57,7 +57,7 @@ view RevisionScreen(id: Text, number: Int) at "/quotes/{id}/revisions/{number}" 
         figures={figures_of(@shown.offer)}
         limits={@quote.limits}
         behind={@shown.behind}
-        stage={if @shown.was_sent { :sent } else { :draft }}
+        stage={stage_of_revision(@quote, number, @shown.was_sent)}
         valid_until={@shown.valid_until}
         is_overdue={has_passed(@shown.valid_until, @quote.today)}
       />

@@ -6,6 +6,7 @@ import ../../share/listing { PriceChange }
 import ../../share/money { dollars, percent }
 import ../../share/pricing { Figures }
 import ../../share/status { Stage, status_of }
+import ../../src/quotes { QuoteDetails }
 import ./status_badge { StatusBadge }
 
 pub view Standing(
@@ -38,6 +39,14 @@ pub view Standing(
       </div>
     }
   </div>
+}
+
+pub fn stage_of_revision(quote: QuoteDetails, number: Int, was_sent: Bool) -> Stage {
+  if quote.stage is :won and number == (quote.won_earlier?.number else quote.revision) {
+    return :won
+  }
+
+  if was_sent { :sent } else { :draft }
 }
 
 // The price list has no say over what has been sent, until that has expired.

@@ -1,0 +1,1 @@
+.offer small { display: block }

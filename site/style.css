@@ -29,6 +29,9 @@ h1 { overflow-wrap: anywhere }
   .workspace > aside { order: 1 }
 }
 
+/* So that a field with the focus isn't left under the editor's discount. */
+@media (width < 64rem) { html:has(.glance) { scroll-padding-top: 8rem } }
+
 .request { display: grid; gap: .375rem; padding: .75rem; border-radius: var(--radius); background: var(--muted) }
 .prices { display: grid; gap: .375rem; overflow-wrap: anywhere }
 .note { padding-inline-start: .625rem; border-inline-start: 2px solid var(--border); color: var(--muted-foreground); white-space: pre-line; overflow-wrap: anywhere }

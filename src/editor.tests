@@ -5,7 +5,7 @@ import server/scenarios { wait }
 import ../share/limits { Limits }
 import ../share/listing { Listing }
 import ../share/pricing { platform }
-import ../share/proposal { Proposal, proposal_for }
+import ../share/proposal { Proposal, ProposedLine, proposal_for }
 import ./account { joined }
 import ./desk { open_desk }
 import ./main { play }
@@ -250,5 +250,39 @@ test "whatever happens meanwhile, a revision can still be corrected and saved" w
     tab.click("Save revision")
     expect proposal_for(desk.read(id).offer)
       == Proposal { ..desk.deal(discount: 10, quantity: 30), credit: 100 }
+  })
+}
+
+// ## On a phone, which takes Chromium
+
+test "the discount and the verdict stay in sight, and clear of the field that's typed in"
+    with test_tabs {
+  set_time_limit(2m)
+  play(() => {
+    desk = open_desk()
+    lines = List.filled_by(8, id => ProposedLine { id, product_id: desk.seats })
+    id = desk.begin(Proposal { customer: "Acme", lines })
+    desk.grant(id, Limits { ceiling: 15, minimum: 4_000 })
+    tab = desk.ann.open_tab("/quotes/{id}/revise")
+    tab.resize(each(320, 390, 800), 450)  // about what a keyboard leaves
+    steps: List<(Text, Text, Text)> = [
+      ("Discount (%), line 8", "80", "10% off Ready to send"),
+      ("Discount (%), line 7", "x", "No discount to show yet"),
+      ("Discount (%), line 7", "48", "16% off Over the ceiling"),
+      ("Credit ($)", "432", "25% off Over ceiling, under minimum"),
+      ("Quantity, line 1", "21", "7.15% off Ready to send"),
+    ]
+
+    for (field, typed, shown) in steps {
+      tab.type(field, typed)
+      expect tab.texts(css(".glance > *")).join(" ") == shown
+      (header, glance) =
+        (tab.bounding_box(css(".shell > header")), tab.bounding_box(css(".glance")))
+      expect header.y + header.height <= glance.y + 1.0
+      expect glance.y + glance.height <= tab.bounding_box(field).y < 450.0
+    }
+
+    tab.resize(1_280, 800)
+    expect not tab.is_visible(css(".glance"))
   })
 }

@@ -3,16 +3,18 @@ import editing { Draft }
 import locale
 import text_search
 import widgets/combobox { Combobox }
-import ../../share/limits { Limits }
+import ../../share/limits { Limits, judge }
 import ../../share/listing { PriceChange }
-import ../../share/money { dollars }
+import ../../share/money { dollars, percent }
 import ../../share/offer { Offer }
 import ../../share/pricing { figures_of }
 import ../../share/proposal { Choice, Proposal, ProposedLine }
+import ../../share/status { status_of }
 import ./editor_lines { LineFields, new_line_id }
 import ./form_parts { Field }
 import ./offer_view { Sums }
 import ./standing { Standing }
+import ./status_badge { StatusBadge }
 
 type Preview = priced(Offer) | unfinished(why: Text)
 
@@ -42,6 +44,7 @@ pub view Editor(
 
   <div class="workspace">
     <div class="stack">
+      <Glance deal={@deal} limits={limits} behind={behind}/>
       <div class="heading-fields">
         // This isn't locked by a grant, which may come after another name has been typed.
         <Field label="Customer" value={edit @draft.customer} required autocomplete="off"/>
@@ -74,6 +77,21 @@ pub view Editor(
       }
       children()
     </aside>
+  </div>
+}
+
+// On a narrow screen the panel is below the fields, so this stays in sight above them. A screen
+// reader already hears the panel's verdict.
+view Glance(deal: Offer?, limits: Limits?, behind: List<PriceChange>) {
+  <div class="row spread glance" aria-hidden="true">
+    if deal is some(priced) {
+      figures = figures_of(priced)
+      verdict = judge(figures, limits, not still_on(priced, behind).is_empty())
+      <strong>"{percent(figures.discount())} off"</strong>
+      <StatusBadge status={status_of(:draft, verdict)}/>
+    } else {
+      <p class="muted">"No discount to show yet"</p>
+    }
   </div>
 }
 

@@ -1,6 +1,8 @@
 // Haggles over one quote at random, on the real server and on a plain model of NOTES.md. The model
 // has its own arithmetic, so don't have it call anything from share/.
 import calls { Seen }
+import test_tabs { css }
+import time { Date }
 import extra/data_table { Query }
 import server/scenarios { kill, start }
 import ../share/limits { Limits }
@@ -10,8 +12,8 @@ import ../share/pricing { figures_of, platform }
 import ../share/proposal { Proposal, ProposedLine, proposal_for }
 import ../share/status { Stage, Status }
 import ./approvals { Review }
-import ./desk { Desk, open_desk }
-import ./history
+import ./desk { Desk, day, open_desk }
+import ./history { CustomerCopy }
 import ./main { play }
 import ./outcomes { Progress }
 import ./pipeline
@@ -47,6 +49,28 @@ table Relisting | is_ahead: Bool {
   billed_once   | true
 }
 
+// How far from today a last day is, or how long everyone waits.
+table Span  | days: Int {
+  yesterday | -1
+  today     | 0
+  tomorrow  | 1
+  week      | 7
+  eight     | 8
+  longest   | 90
+  too_long  | 91
+}
+
+// Which revision the customer accepts.
+type Pick = latest | previous | first
+
+fn Pick.among(self, count: Int) -> Int {
+  match self {
+    :latest => count
+    :previous => max(count - 1, 1)
+    :first => 1
+  }
+}
+
 // A year of 20 seats, perhaps on two lines, and perhaps with $2,000 of onboarding at half price.
 data Deal { concession: Concession, is_split: Bool, has_setup: Bool }
 
@@ -54,15 +78,16 @@ type Step =
   | revise(Deal)
   | restore_first
   | ask(Room)
-  | grant(Room)
+  | grant(room: Room, last_day: Span?)
   | decline
-  | send
-  | win
+  | send(Span)
+  | win(Pick)
   | lose
   | reopen
   | reprice_and_retire_seats
   | relist_seats(Relisting)
   | reprice_setup
+  | wait(Span)
   | crash
 
 // Few random steps would get a quote sent, so each round ends with a revision and a Send.
@@ -70,9 +95,9 @@ data Round { steps: [Step; 3], deal: Deal }
 
 type Rounds = List<Round> where 1 <= it.size <= 5
 
-// ## The model, in whole dollars
+// ## The model, in whole dollars, and days since March 1
 
-data Version { deal: Deal, setup_price: Int, was_sent: Bool = false }
+data Version { deal: Deal, setup_price: Int, sent_until: Int? = none }
 
 fn Version.full_price(self) -> Int { 12_000 + @setup_price }
 
@@ -84,18 +109,35 @@ fn Version.total(self) -> Int {
 data Model {
   versions: List<Version> = [],
   stage: Stage = :draft,
+  won: Int? = none,
+  today: Int = 0,
   room: Room? = none,
+  last_day: Int? = none,
   is_waiting: Bool = false,
   listed_setup_price: Int = 2_000,
   are_seats_behind: Bool = false,
 }
 
+fn Model.latest(self) -> Version { @versions.last() else never }
+
+fn Model.is_behind(self) -> Bool {
+  @are_seats_behind or 0 < @latest().setup_price < @listed_setup_price
+}
+
+fn Model.stands(self, number: Int) -> Bool {
+  @versions[number - 1].sent_until is some(last) and last >= @today
+}
+
 fn Model.status(self) -> Status {
-  if @stage is not :draft { return Status.from_name(@stage.name) else never }
-  latest = @versions.last() else never
+  if @stage is :sent and not @stands(@versions.size) { return :expired }
+  if @stage is :draft { @status_as_draft() } else { Status.from_name(@stage.name) else never }
+}
+
+fn Model.status_as_draft(self) -> Status {
+  latest = @latest()
   given = latest.full_price() - latest.total()
-  is_behind = @are_seats_behind or 0 < latest.setup_price < @listed_setup_price
-  room = @room else return if given == 0 and not is_behind { :ready } else { :needs_limits }
+  in_force = if @last_day is some(last) and last < @today { none } else { @room }
+  room = in_force else return if given == 0 and not @is_behind() { :ready } else { :needs_limits }
   match (given * 100 > room.ceiling * latest.full_price(), latest.total() < room.minimum) {
     (false, false) => :ready
     (true, false) => :over_ceiling
@@ -104,18 +146,29 @@ fn Model.status(self) -> Status {
   }
 }
 
+fn Model.can_send_until(self, deadline: Int) -> Bool {
+  if @status_as_draft() is not :ready or deadline < @today or deadline > @today + 90 {
+    return false
+  }
+
+  if @latest().sent_until is some(earlier) and deadline <= earlier { return false }
+  is_favor = @latest().total() < @latest().full_price() or @is_behind()
+  not (is_favor and @last_day is some(last) and deadline > last)
+}
+
 fn Model.allows(self, step: Step) -> Bool {
   is_open = @stage is :draft | :sent
   match step {
     :revise(deal) => is_open and @versions.last()?.deal != deal
     :restore_first => is_open and @versions.last()?.deal != @versions[0].deal
-    :ask(room) => is_open and @room != room
-    :grant(_) | :lose => is_open
+    :ask(room) => is_open and (@room != room or @last_day is not none)
+    :grant(_, last_day) => is_open and last_day != :yesterday
+    :lose => is_open
     :decline => @is_waiting
-    :send => is_open and Model { ..self, stage: :draft }.status() is :ready
-    :win => @stage is :sent
+    :send(span) => is_open and @can_send_until(@today + span.days)
+    :win(pick) => is_open and @stands(pick.among(@versions.size))
     :reopen => not is_open
-    :reprice_and_retire_seats | :relist_seats(_) | :reprice_setup | :crash => true
+    :reprice_and_retire_seats | :relist_seats(_) | :reprice_setup | :wait(_) | :crash => true
   }
 }
 
@@ -124,18 +177,25 @@ fn Model.follow(edit self, step: Step) {
     :revise(deal) => @add(deal)
     :restore_first => @add(copy @versions[0].deal)
     :ask(_) => @is_waiting = true
-    :grant(room) => (@room, @is_waiting) = (room, false)
-    :decline => @is_waiting = false
-    :send => {
-      @stage = :sent
-      @versions[@versions.size - 1].was_sent = true
+    :grant(room, last_day) => {
+      (@room, @is_waiting) = (room, false)
+      @last_day = last_day.map(it => @today + it.days)
     }
-    :win => (@stage, @is_waiting) = (:won, false)
+    :decline => @is_waiting = false
+    :send(span) => {
+      @stage = :sent
+      @versions[@versions.size - 1].sent_until = @today + span.days
+    }
+    :win(pick) => (@stage, @won, @is_waiting) = (:won, pick.among(@versions.size), false)
     :lose => (@stage, @is_waiting) = (:lost, false)
-    :reopen => @stage = if @versions.last()?.was_sent == true { :sent } else { :draft }
+    :reopen => {
+      @stage = if @latest().sent_until is none { :draft } else { :sent }
+      @won = none
+    }
     :reprice_setup => @listed_setup_price += 1_000
     :reprice_and_retire_seats => @are_seats_behind = true
     :relist_seats(relisting) => @are_seats_behind = relisting.is_ahead
+    :wait(span) => @today += span.days.abs()
     :crash => {}
   }
 }
@@ -181,20 +241,27 @@ table listing_for(relisting: Relisting) -> Listing {
   :billed_once   => Listing { ..platform, billing: :once }
 }
 
-fn perform(desk: Desk, id: Str, step: Step) {
+fn date_after(start: Date, days: Int) -> Date { start.plus_days(days) else never }
+
+// The scene is always between 09:00 UTC and midnight, when UTC's date is the desk's.
+fn from_today(days: Int) -> Date { date_after(time.date(Clock.now()), days) }
+
+fn perform(edit desk: Desk, id: Str, step: Step) {
   match step {
     :revise(deal) => desk.revise(id, typed(desk, deal))
     :restore_first => _ = desk.restore(id, 1)
     :ask(room) => desk.ann.send(Server.approvals.ask(id, limits_of(room), ""))
-    :grant(room) => desk.grant(id, limits_of(room))
+    :grant(room, last_day) =>
+      desk.grant(id, limits_of(room), until: last_day.map(it => from_today(it.days)))
     :decline => desk.mo.send(Server.approvals.decline(Seen.of(desk.read(id).review), ""))
-    :send => desk.send(id)
-    :win => desk.win(id)
+    :send(span) => desk.send(id, until: from_today(span.days))
+    :win(pick) => desk.win(id, pick.among(desk.read(id).revision))
     :lose => desk.ann.send(Server.outcomes.lose(desk.progress(id)))
     :reopen => desk.ann.send(Server.outcomes.reopen(desk.progress(id)))
     :reprice_and_retire_seats => raise_price(desk, desk.seats, retire: true)
     :relist_seats(relisting) => desk.relist(desk.seats, listing_for(relisting))
     :reprice_setup => raise_price(desk, desk.setup)
+    :wait(span) => if span.days != 0 { desk.skip_to(from_today(span.days.abs())) }
     :crash => {
       kill()
       start([])
@@ -209,20 +276,22 @@ fn raise_price(desk: Desk, id: Str, retire: Bool = false) {
 }
 
 fn compare(desk: Desk, id: Str, model: Model) {
-  latest = model.versions.last() else never
+  number = model.won else model.versions.size
+  shown = model.versions[number - 1]
   listed = copy desk.ann.send(Server.pipeline.list(Query {})).rows[0]
-  expect (listed.status, listed.revision) == (model.status(), model.versions.size)
+  expect (listed.status, listed.revision) == (model.status(), number)
   expect (listed.full_price.units, listed.total.units)
-    == (latest.full_price() * 100, latest.total() * 100)
-  expect proposal_for(desk.read(id).offer) == typed(desk, latest.deal)
+    == (shown.full_price() * 100, shown.total() * 100)
+  expect proposal_for(desk.read(id).offer) == typed(desk, model.latest().deal)
   expect desk.mo.send(Server.requests.count()) == if model.is_waiting { 1 } else { 0 }
 }
 
 fn compare_copies(desk: Desk, id: Str, model: Model) {
   for i, version in model.versions {
     copying = Server.history.customer_copy(id, i + 1)
-    if version.was_sent {
-      offer = desk.ann.send(copying).offer
+    if version.sent_until is some(deadline) {
+      CustomerCopy { offer, valid_until, .. } = desk.ann.send(copying)
+      expect valid_until == date_after(day(3, 1), deadline)
       expect proposal_for(offer) == typed(desk, version.deal)
       expect figures_of(offer).total.units == version.total() * 100
     } else {
@@ -231,8 +300,26 @@ fn compare_copies(desk: Desk, id: Str, model: Model) {
   }
 }
 
-fn haggle(first: Deal, room: Room?, steps: [Step]) {
-  desk = open_desk()
+fn compare_offers(desk: Desk, id: Str, model: Model) {
+  count = model.versions.size
+  standing = List.filled_by(count, i => count - i).filter(it => model.stands(it))
+  tab = desk.ann.open_tab("/quotes/{id}")
+  if standing.is_empty() or model.stage is :won | :lost {
+    expect not tab.is_visible("Mark won")
+    return
+  }
+
+  tab.click("Mark won")
+  offered = tab.texts(css("dialog .offer")).map(it => Text(it.cut(',').0))
+  if standing == [count] {
+    expect offered.is_empty() and desk.read(id).stage is :won
+  } else {
+    expect offered == standing.map(it => "Revision {it}")
+  }
+}
+
+fn haggle(first: Deal, room: Room?, steps: [Step]) -> (Desk, Text, Model) {
+  var desk = open_desk()
   id = desk.begin(typed(desk, first))
   var model = Model { room }
   model.add(first)
@@ -241,48 +328,71 @@ fn haggle(first: Deal, room: Room?, steps: [Step]) {
 
   for step in steps {
     if model.allows(step) {
-      perform(desk, id, step)
+      perform(edit desk, id, step)
       model.follow(step)
     } else {
-      expect perform(desk, id, step) fails e and e.kind is :invalid
+      expect perform(edit desk, id, step) fails e and e.kind is :invalid
     }
 
     compare(desk, id, model)
   }
 
   compare_copies(desk, id, model)
+  (desk, id, model)
 }
 
 test "the server agrees with a plain model" (first: Deal, room: Room?, rounds: Rounds) {
   set_time_limit(5m)
-  steps = rounds.flat_map(it => it.steps[..] + [Step.revise(it.deal), :send])
-  play(() => haggle(first, room, steps))
+  steps = rounds.flat_map(it => it.steps[..] + [Step.revise(it.deal), :send(:week)])
+  play(() => { _ = haggle(first, room, steps) })
 }
 
 // Few random deals are at full price with no limits, and only there does the list decide.
 test "it agrees as the list moves under a quote at full price" (before: Step, after: [Step; 4]) {
   set_time_limit(5m)
   full_price = Deal { concession: :nothing, is_split: true, has_setup: false }
-  steps = [before, :relist_seats(each(Relisting.all)), :send][..] + after
-  play(() => haggle(full_price, none, steps))
+  steps = [before, :relist_seats(each(Relisting.all)), :send(:week)][..] + after
+  play(() => { _ = haggle(full_price, none, steps) })
+}
+
+// Few random steps would leave several offers standing, so each spell sends one and waits.
+data Spell { last_day: Span?, deal: Deal, sent: Span, wait: Span, again: Span, pick: Pick }
+
+fn Spell.steps(self) -> List<Step> {
+  [
+    :grant(:generous, @last_day), :revise(@deal), :send(@sent), :wait(@wait), :send(@again),
+    :win(@pick), :reopen,
+  ]
+}
+
+test "it agrees as offers and limits run out, and so does Mark won" (
+  first: Deal,
+  spells: [Spell; 3],
+  last: Step,
+) with test_tabs {
+  set_time_limit(5m)
+  play(() => {
+    (desk, id, model) = haggle(first, none, spells.flat_map(it => it.steps()) + [last])
+    compare_offers(desk, id, model)
+  })
 }
 
 // Once a step has been taken, anything that was decided on an earlier screen must be refused.
 test "a quote never again looks as it did before a decision" (steps: [Step; 40]) {
   set_time_limit(5m)
   play(() => {
-    desk = open_desk()
+    var desk = open_desk()
     id = desk.begin(desk.deal())
     var spent_progress = List<Progress>(), spent_reviews = List<Review>()
     for step in steps {
       before = desk.read(id)
-      perform(desk, id, step) catch refusal {
+      perform(edit desk, id, step) catch refusal {
         expect refusal.kind is :invalid
         continue
       }
 
-      if step is :grant(_) | :decline { spent_reviews.push(before.review) }
-      if step is :restore_first | :send | :win | :lose | :reopen {
+      if step is :grant(_, _) | :decline { spent_reviews.push(before.review) }
+      if step is :restore_first | :send(_) | :win(_) | :lose | :reopen {
         spent_progress.push(before.progress)
       }
 

@@ -1,0 +1,2 @@
+
+3448780905 17759 24 2 5061

@@ -1,7 +1,7 @@
 #!/usr/bin/env python3
 # Fills the built server with 2,000 of the largest quotes. Together they come to more than an amount
 # can hold, which mustn't break anyone's list. It then sends the longest texts that fit in a request,
-# and gives one quote 1,000 of the largest revisions.
+# and gives one quote 1,000 of the largest revisions, each of which is sent.
 import json, os, subprocess, time, urllib.error, urllib.request, uuid
 from decimal import Decimal
 
@@ -106,10 +106,13 @@ def revise_and_restore(proposal, listing):
     listings = [listing | {"name": f"{i:080}", "price": 999_999} for i in range(50)]
     products = [call("prices/add", listing=it) for it in listings]
     lines = [line | {"product_id": it} for line, it in zip(proposal["lines"], products)]
+    lines[0]["quantity"] = 1
     was = proposal | {"lines": lines, "credit": None}
     id = call("drafting/create", proposal=was)
-    for credit in range(1, REVISIONS):
-        now = was | {"credit": credit}
+    for quantity in range(2, REVISIONS + 1):
+        shown = call("quotes/one", id=id)
+        call("outcomes/send", seen=shown["progress"], valid_until=shown["window"]["last"])
+        now = was | {"lines": [lines[0] | {"quantity": quantity}] + lines[1:]}
         call("drafting/revise", id=id, change={"was": was, "now": now}, note="n" * 500)
         was = now
 
@@ -127,6 +130,16 @@ def revise_and_restore(proposal, listing):
     restored = call("quotes/one", id=id)
     assert restored["offer"] == told["offer"]
     timed("outcomes/send", seen=restored["progress"], valid_until=restored["window"]["last"])
+    return id
+
+
+def win_and_reopen(id):
+    for number in [1, REVISIONS - 1, REVISIONS + 2]:
+        timed("outcomes/win", seen=call("quotes/one", id=id)["progress"], number=number)
+        won = call("pipeline/list", query={"filter": "status:won"})["rows"]
+        assert [it["revision"] for it in won] == [number]
+        assert timed("history/customer_copy", id=id, number=number)["valid_until"]
+        timed("outcomes/reopen", seen=call("quotes/one", id=id)["progress"])
 
 
 settings = {"ADMIN_EMAIL": "admin@example.com", "ADMIN_PASSWORD": "a-long-password"}
@@ -136,7 +149,7 @@ with open("server.log", "w") as log:
         wait_for_server()
         id, proposal, listing = fill_and_read()
         send_long_texts(id, proposal, listing)
-        revise_and_restore(proposal, listing)
+        win_and_reopen(revise_and_restore(proposal, listing))
     finally:
         server.terminate()
         server.wait()

@@ -95,6 +95,20 @@ pub fn history(db: State, user: User, opened: Opened) -> List<Entry> {
   readable_entries(user, history_rows(db, opened.id))
 }
 
+// The same, for a proof that needs to know which entries it has. On `history` itself, these claims
+// would lose the proof of `State.rules`.
+pub fn exact_history(db: State, user: User, opened: Opened) -> List<Entry> {
+  claim every entry in result { db.records(opened.id, entry.event) }
+  claim every entry in result { db.has_recorded(opened.id, entry) }
+  claim every key: (Text, Text) {
+    if key.0 == opened.id and db.history.row(key)?.owner == user.id {
+      db.entry_at(key) is some(entry) and result.has(entry)
+    }
+  }
+
+  history(db, user, opened)
+}
+
 pub fn has_own_entry(db: State, user: User, id: Text, event: Event) -> Bool {
   claim result == db.records_for(user.id, id, event)
 

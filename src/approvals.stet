@@ -2,7 +2,7 @@
 import calls { Seen }
 import time { Date }
 import server/backend { Tx, User }
-import ../share/days { day_at, day_text }
+import ../share/days { day_at, day_text, has_passed }
 import ../share/limits { Limits }
 import ../share/listing { PriceChange }
 import ./access { Opened }
@@ -60,17 +60,21 @@ export mutation grant(
   note: Note,
 ) {
   var opened = open_to_decide(db, user, seen)
-  today = day_at(tx.now)
-  if last_day is some(day) and day < today {
+  check_not_past(last_day, day_at(tx.now))
+  opened.quote.grant = Grant { limits, manager_id: user.id, at: tx.now, last_day }
+  opened.quote.request = none
+  changes.save(edit db, edit tx, opened, :granted(limits), note: note, last_day: last_day)
+}
+
+fn check_not_past(last_day: Date?, today: Date) {
+  claim fails == has_passed(last_day, today)
+
+  if has_passed(last_day, today) {
     fail calls.invalid(
       "Choose {day_text(today)} or later, or leave the last day blank.",
       field: "last_day",
     )
   }
-
-  opened.quote.grant = Grant { limits, manager_id: user.id, at: tx.now, last_day }
-  opened.quote.request = none
-  changes.save(edit db, edit tx, opened, :granted(limits), note: note, last_day: last_day)
 }
 
 export mutation decline(user: User, edit db: State, edit tx: Tx, seen: Seen<Review>, note: Note) {

@@ -18,7 +18,11 @@ pub fn save(
 ) {
   entry = Entry { author_id: tx.user_id, at: tx.now, event, note, last_day }
   db.quotes.put(opened.id, Private(opened.owner_id, Quote { ..opened.quote, changed_at: tx.now }))
-  db.history.insert((opened.id, tx.new_id()), Private(opened.owner_id, entry))
+  key = (opened.id, tx.new_id())
+  db.history.insert(key, Private(opened.owner_id, entry))
+
+  // This gives promises.stet the key under which a sending is recorded.
+  prove db.entry_at(key) is some(saved) and saved.event == event and saved.last_day == last_day
 }
 
 pub fn check_not_closed(opened: Opened) {

@@ -48,6 +48,37 @@ pub spec fn State.records(self, id: Text, event: Event) -> Bool {
   any key: (Text, Text) { key.0 == id and @entry_at(key)?.event == event }
 }
 
+pub spec fn State.has_recorded(self, id: Text, entry: Entry) -> Bool {
+  opaque
+
+  any key: (Text, Text) { key.0 == id and @entry_at(key) == entry }
+}
+
+// Whether the history has a sending of that revision with that deadline.
+pub spec fn State.records_sending(self, id: Text, number: Int, deadline: Date?) -> Bool {
+  opaque
+
+  any key: (Text, Text) {
+    key.0 == id
+      and @entry_at(key) is some(entry)
+      and entry.event == :sent(number)
+      and entry.last_day == deadline
+  }
+}
+
+// Whether it has a sending of that revision whose deadline is today or later.
+pub spec fn State.records_standing(self, id: Text, number: Int, today: Date) -> Bool {
+  opaque
+
+  any key: (Text, Text) {
+    key.0 == id
+      and @entry_at(key) is some(entry)
+      and entry.event == :sent(number)
+      and entry.last_day is some(day)
+      and today <= day
+  }
+}
+
 pub spec fn State.records_for(self, owner_id: Text, id: Text, event: Event) -> Bool {
   opaque
 
@@ -65,6 +96,23 @@ pub spec fn State.history_fits_quotes(self) -> Bool {
 }
 
 pub proof fn a_new_desks_history_fits() { claim State {}.history_fits_quotes() }
+
+// The proof of `State.invariants` doesn't find this by itself for `outcomes.send`.
+pub proof fn a_sending_fits(before: State, after: State, id: Text) {
+  require before.history_fits_quotes() and after.quotes.differs_only_at(before.quotes, id)
+  require before.quote_at(id) is some(was)
+    and after.quote_at(id) is some(now)
+    and now.revision == was.revision
+    and now.offer == was.offer
+  require every key: (Text, Text) {
+    identical(after.history.row(key), before.history.row(key))
+      or (key.0 == id
+        and after.entry_at(key)?.event is some(:sent(number))
+        and after.quote_at(id)?.revision == number)
+  }
+
+  claim after.history_fits_quotes()
+}
 
 fn State.all_entries_fit(self) -> Bool {
   claim result == @history_fits_quotes()

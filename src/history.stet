@@ -117,9 +117,10 @@ pub data CustomerCopy {
 // Only a revision that was sent has a copy, so there's never one of a deal that crossed a limit.
 export query customer_copy(user: User, db: State, id: Text, number: Int) -> CustomerCopy {
   claim if succeeds { db.has_copy(id, Revision { number, offer: result.offer }) }
+  claim if succeeds { db.records_sending(id, number, result.valid_until) }
 
   opened = access.open(db, user, id, :read)
-  entries = access.history(db, user, opened)
+  entries = access.exact_history(db, user, opened)
   sending = last_sending(entries, number)
     else fail calls.not_found("That revision hasn't been sent, so it has no customer's copy.")
 

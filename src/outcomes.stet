@@ -2,7 +2,7 @@
 import calls { Seen }
 import time { Date }
 import server/backend { Tx, User }
-import ../share/days { day_at, day_text }
+import ../share/days { day_at, day_text, days_from }
 import ../share/deadlines { Window, window_on }
 import ../share/limits { reasons }
 import ../share/pricing { figures_of }
@@ -31,11 +31,13 @@ export mutation send(
   valid_until: Date,
 ) {
   var opened = open_as_seen(db, user, seen)
-  check_can_send(db, opened, day_at(tx.now))
-  check_is_in(window_for(db, opened.quote, day_at(tx.now)), valid_until)
-  opened.quote.stage = :sent
-  opened.quote.valid_until = valid_until
+  today = day_at(tx.now)
+  check_can_send(db, opened, today)
+  check_day(db, opened.quote, today, valid_until)
+  opened.quote = Quote { ..opened.quote, stage: :sent, valid_until }
+  spec before = db
   changes.save(edit db, edit tx, opened, :sent(opened.quote.revision), last_day: valid_until)
+  proof if before.history_fits_quotes() { state.a_sending_fits(before, db, opened.id) }
 }
 
 // An offer at today's full price owes nothing to the limits, so it may outlast them.
@@ -44,14 +46,27 @@ pub fn window_for(db: State, saved: Quote, today: Date) -> Window {
   window_on(today, saved.valid_until, if needs_limits { saved.grant?.last_day } else { none })
 }
 
-fn check_is_in(window: Window, valid_until: Date) {
-  if window.has(valid_until) { return }
+fn check_day(db: State, saved: Quote, today: Date, valid_until: Date) {
+  spec figures = figures_of(saved.offer)
+  spec is_at_list = figures.total == figures.full_price and not is_behind(db, saved.offer)
+  claim succeeds
+    == (0 <= days_from(today, valid_until) <= 90
+      and (if saved.valid_until is some(earlier) { earlier < valid_until })
+      and (if saved.grant?.last_day is some(last) { is_at_list or valid_until <= last }))
+
+  window = window_for(db, saved, today)
+  if not window.has(valid_until) { fail outside(window) }
+}
+
+fn outside(window: Window) -> calls.CallError {
   if window.is_empty() {
-    fail calls.invalid("This revision has already been sent with the latest day that it can have.")
+    return calls.invalid(
+      "This revision has already been sent with the latest day that it can have."
+    )
   }
 
   why = if window.is_cut_short { ", the last day of its limits" } else { "" }
-  fail calls.invalid(
+  calls.invalid(
     "Choose a day from {day_text(window.first)} to {day_text(window.last)}{why}.",
     field: "valid_until",
   )
@@ -81,7 +96,7 @@ export mutation win(user: User, edit db: State, edit tx: Tx, seen: Seen<Progress
     check_latest_stands(opened.quote, today)
     none
   } else {
-    earlier_offer(access.history(db, user, opened), number, opened.quote.offer.customer, today)
+    standing_revision(db, user, opened, number, today)
   }
 
   opened.quote.stage = :won
@@ -98,7 +113,38 @@ fn check_latest_stands(saved: Quote, today: Date) {
 }
 
 // Gives an earlier revision, or fails with why the customer can't accept it.
+fn standing_revision(db: State, user: User, opened: Opened, number: Int, today: Date) -> Revision {
+  claim if succeeds {
+    result.number == number
+      and result.offer.customer == opened.quote.offer.customer
+      and db.records(opened.id, :revised(result))
+      and db.records_standing(opened.id, number, today)
+  }
+
+  earlier_offer(access.exact_history(db, user, opened), number, opened.quote.offer.customer, today)
+}
+
 fn earlier_offer(entries: [Entry], number: Int, customer: Str, today: Date) -> Revision {
+  spec stands = any entry in entries {
+    entry.event == :sent(number) and entry.last_day is some(day) and today <= day
+  }
+
+  claim if succeeds {
+    stands
+      and result.number == number
+      and result.offer.customer == customer
+      and entries.any(it => it.event == :revised(result))
+  }
+
+  claim if fails and stands {
+    not entries.any(it => it.event is :revised(saved) and saved.number == number)
+      or entries.any(
+        it => it.event is :revised(saved)
+          and saved.number == number
+          and saved.offer.customer != customer
+      )
+  }
+
   deal = history.offer_in(entries, number)
   sendings = entries.filter(it => it.event == :sent(number))
   if sendings.is_empty() { fail calls.invalid("Revision {number} was never sent.") }

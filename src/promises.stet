@@ -4,7 +4,7 @@
 import calls { Edit, Seen }
 import time { Date }
 import server/backend { Tx, User }
-import ../share/days { day_at, has_passed }
+import ../share/days { day_at, days_from, has_passed }
 import ../share/limits { Limits, judge }
 import ../share/listing { PriceChange }
 import ../share/offer { Offer, prices_agree }
@@ -166,7 +166,7 @@ pub fn a_manager_grants_just_what_they_typed(
 // The days that a revision may be sent with, as NOTES.md gives them.
 spec fn may_stand_until(db: State, deal: Offer, grant: Grant?, today: Date, day: Date) -> Bool {
   is_at_list = figures_of(deal).total == figures_of(deal).full_price and not is_behind(db, deal)
-  0 <= time.days_between(today, day) <= 90 and (is_at_list or day <= (grant?.last_day else day))
+  0 <= days_from(today, day) <= 90 and (is_at_list or day <= (grant?.last_day else day))
 }
 
 // That covers sending it again, with a later day.
@@ -188,6 +188,30 @@ pub fn a_ready_revision_can_be_sent(
 
   seen = Seen.of(outcomes.progress_of(Opened { id, owner_id: user.id, quote: was }))
   outcomes.send(user, edit db, edit tx, seen, day)
+}
+
+pub fn a_sending_is_recorded(user: User, edit db: State, edit tx: Tx, seen: Progress, day: Date) {
+  claim if succeeds { db.records_sending(seen.id, seen.revision, day) }
+
+  outcomes.send(user, edit db, edit tx, Seen.of(seen), day)
+}
+
+pub fn nothing_is_sent_for_longer_than_allowed(
+  user: User,
+  edit db: State,
+  edit tx: Tx,
+  seen: Progress,
+  day: Date,
+) {
+  claim if succeeds {
+    (old db).quote_at(seen.id) is some(was)
+      and may_stand_until(old db, was.offer, was.grant, day_at(old tx.now), day)
+      and (if was.valid_until is some(earlier) { earlier < day })
+      and db.quote_at(seen.id)
+        == Quote { ..was, stage: :sent, valid_until: day, changed_at: old tx.now }
+  }
+
+  outcomes.send(user, edit db, edit tx, Seen.of(seen), day)
 }
 
 // No manager takes part in this, and `db` has any price list at all.
@@ -214,6 +238,28 @@ pub fn a_revision_within_its_limits_goes_out(
     and now.offer == deal
     and now.grant == was.grant
 
+  next = a_valid_revision_is_accepted(user, edit db, edit tx, call, was, deal)
+  a_ready_revision_can_be_sent(user, edit db, edit tx, call.id, next, day)
+}
+
+// Returns the quote as it's then saved.
+fn a_valid_revision_is_accepted(
+  user: User,
+  edit db: State,
+  edit tx: Tx,
+  call: Revising,
+  was: Quote,
+  deal: Offer,
+) -> Quote {
+  proved require db.quote_at(call.id) == was and db.quotes.row(call.id)?.owner == user.id
+  proved require was.stage is :draft | :sent and call.shown == proposal_for(was.offer)
+  proved require call.typed.describes(deal) and drafting.can_be_offered(db, was.offer.lines, deal)
+  proved require deal != was.offer and deal.customer == was.offer.customer
+  claim succeeds and db.quote_at(call.id) == result and db.quotes.row(call.id)?.owner == user.id
+  claim succeeds and result.offer == deal and result.grant == was.grant
+  claim succeeds and result.stage is :draft and result.valid_until is none
+  claim identical(db.products, old db.products) and tx.now == old tx.now
+
   next = Quote {
     ..was,
     offer: deal,
@@ -224,7 +270,7 @@ pub fn a_revision_within_its_limits_goes_out(
   }
 
   _ = drafting.revise(user, edit db, edit tx, call.id, Edit.of(call.shown, call.typed), call.note)
-  a_ready_revision_can_be_sent(user, edit db, edit tx, call.id, next, day)
+  next
 }
 
 // The customer has had this revision, so it makes no difference what the limits or the list now
@@ -234,6 +280,91 @@ pub fn a_sent_revision_reopens_as_sent(user: User, edit db: State, edit tx: Tx, 
   proved require db.quotes.row(opened.id)?.owner == user.id
   proved require db.records_for(user.id, opened.id, :sent(opened.quote.revision))
   claim succeeds and db.quote_at(opened.id)?.stage == :sent
+  claim db.quote_at(opened.id)?.valid_until == opened.quote.valid_until
 
   outcomes.reopen(user, edit db, edit tx, Seen.of(outcomes.progress_of(opened)))
+}
+
+// The quote keeps its revisions and its limits, and has the one that was asked for as won.
+pub fn only_a_standing_offer_is_won(
+  user: User,
+  edit db: State,
+  edit tx: Tx,
+  seen: Progress,
+  number: Int,
+) {
+  spec today = day_at(old tx.now)
+  claim if succeeds {
+    (old db).quote_at(seen.id) is some(was)
+      and db.quote_at(seen.id) is some(now)
+      and now == Quote {
+        ..was,
+        stage: :won,
+        won_earlier: now.won_earlier,
+        request: none,
+        changed_at: old tx.now,
+      }
+      and if now.won_earlier is some(won) {
+        won.number == number
+          and won.offer.customer == was.offer.customer
+          and (old db).records(seen.id, :revised(won))
+          and (old db).records_standing(seen.id, number, today)
+      } else {
+        number == was.revision and was.stage is :sent and today <= (was.valid_until else today)
+      }
+  }
+
+  outcomes.win(user, edit db, edit tx, Seen.of(seen), number)
+}
+
+// Here and below, the quote has any limits or none, and `db` has any price list at all.
+pub fn the_latest_offer_can_be_won(user: User, edit db: State, edit tx: Tx, opened: Opened) {
+  proved require db.quote_at(opened.id) == opened.quote and opened.quote.stage is :sent
+  proved require db.quotes.row(opened.id)?.owner == user.id
+  proved require if opened.quote.valid_until is some(day) { day_at(tx.now) <= day }
+  claim succeeds
+
+  seen = Seen.of(outcomes.progress_of(opened))
+  outcomes.win(user, edit db, edit tx, seen, opened.quote.revision)
+}
+
+// `saving` and `sending` are the keys of two entries in the quote's history.
+pub fn an_earlier_offer_can_be_won(
+  user: User,
+  edit db: State,
+  edit tx: Tx,
+  opened: Opened,
+  offered: Revision,
+  saving: (Text, Text),
+  sending: (Text, Text),
+) {
+  proved require db.quote_at(opened.id) == opened.quote and opened.quote.stage is :draft | :sent
+  proved require db.quotes.row(opened.id)?.owner == user.id
+  proved require saving.0 == opened.id and db.history.row(saving)?.owner == user.id
+  proved require sending.0 == opened.id and db.history.row(sending)?.owner == user.id
+  proved require db.entry_at(saving)?.event == :revised(offered)
+  proved require db.entry_at(sending) is some(entry)
+    and entry.event == :sent(offered.number)
+    and entry.last_day is some(day)
+    and day_at(tx.now) <= day
+  proved require offered.number < opened.quote.revision
+    and offered.offer.customer == opened.quote.offer.customer
+
+  // A number stands for one offer.
+  proved require every other: Offer {
+    if db.records(opened.id, :revised(Revision { ..offered, offer: other })) {
+      other == offered.offer
+    }
+  }
+
+  claim succeeds and db.quote_at(opened.id)?.won_earlier == offered
+
+  entries = access.exact_history(db, user, opened)
+  prove entries.any(it => it.event == :revised(offered))
+  prove db.entry_at(sending) is some(entry) and entries.has(entry)
+  prove every entry in entries {
+    if entry.event is :revised(it) and it.number == offered.number { it == offered }
+  }
+
+  outcomes.win(user, edit db, edit tx, Seen.of(outcomes.progress_of(opened)), offered.number)
 }

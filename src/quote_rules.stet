@@ -1,9 +1,9 @@
 // How a quote may change. `State.rules` holds every change to each of these.
 import time { Date }
-import ../share/days { day_at, has_passed }
+import ../share/days { days_from, has_passed }
 import ../share/deadlines { longest_stand }
 import ../share/offer { Line, prices_agree }
-import ./quote { Entry, Grant, Quote, Request, Revision }
+import ./quote { Entry, Event, Grant, Quote, Request, Revision }
 import ./roles { Role }
 
 pub data Change {
@@ -88,13 +88,23 @@ pub fn Change.had_price_of(self, line: Line) -> Bool {
     and was.offer.lines.any(it => it.product_id == line.product_id and it.listing == line.listing)
 }
 
+// `was_until` is the deadline that the quote's latest revision had before this entry.
+pub fn has_allowed_day(entry: Entry, was_until: Date?, today: Date) -> Bool {
+  match entry.event {
+    :granted(_) => not has_passed(entry.last_day, today)
+    :sent(_) => entry.last_day is some(day)
+      and 0 <= days_from(today, day) <= longest_stand
+      and (was_until is none or has_passed(was_until, day))
+    else => entry.last_day is none
+  }
+}
+
 // The entry has to account for the whole change, so a quote is just what its history adds up to.
 pub fn Change.is_told_by(self, entry: Entry) -> Bool {
   is_answer = entry.event is :granted(_) | :declined
   if is_answer == (entry.author_id == @owner_id) { return false }
-  if not has_fitting_day(entry) { return false }
   if @was is some(was) {
-    return can_happen(entry, was, @now.won_earlier)
+    return can_happen(entry.event, was, @now.won_earlier)
       and @now == replayed(entry, was, @was_sent(), @now.won_earlier)
   }
 
@@ -102,29 +112,15 @@ pub fn Change.is_told_by(self, entry: Entry) -> Bool {
     and @now == Quote { offer: first.offer, revision: first.number, changed_at: entry.at }
 }
 
-fn has_fitting_day(entry: Entry) -> Bool {
-  match entry.event {
-    :granted(_) => not has_passed(entry.last_day, day_at(entry.at))
-    :sent(_) =>
-      entry.last_day is some(day) and 0 <= time.days_between(day_at(entry.at), day) <= longest_stand
-    else => entry.last_day is none
-  }
-}
-
-fn can_happen(entry: Entry, was: Quote, won_earlier: Revision?) -> Bool {
-  match entry.event {
+fn can_happen(event: Event, was: Quote, won_earlier: Revision?) -> Bool {
+  match event {
     :revised(revision) => revision.number > was.revision
     :asked(_) | :granted(_) | :lost => was.stage is :draft | :sent
     :declined => was.request is not none
-    :sent(number) =>
-      not was.is_closed() and number == was.revision and is_later(entry.last_day, was.valid_until)
+    :sent(number) => not was.is_closed() and number == was.revision
     :won(number) => not was.is_closed() and number == (won_earlier?.number else was.revision)
     :reopened => was.stage is :won | :lost
   }
-}
-
-fn is_later(new: Date?, earlier: Date?) -> Bool {
-  new is some(day) and (earlier is none or has_passed(earlier, day))
 }
 
 // The mutations mustn't call this, since it's what they're checked against.

@@ -13,7 +13,7 @@ import ../share/offer { prices_agree }
 import ../share/pricing { figures_of }
 import ./old_prices { is_behind, verdict_on }
 import ./quote { Entry, Event, Quote, Revision }
-import ./quote_rules { Change }
+import ./quote_rules { Change, has_allowed_day }
 import ./roles { Role }
 
 // A form shows the message that follows each `where`.
@@ -179,6 +179,15 @@ pub State is saved_state.Stored {
     kept_told = tx.keeps_rule("an entry tells the change that was made", told)
     proved require kept_told
 
+    allowed_days = history.all_changes(before.history, (key, _, now) => {
+      entry = now else return true
+      was = before.quotes.get(key.0).map(it => contents(it))
+      has_allowed_day(contents(entry), was?.valid_until, today)
+    })
+
+    kept_allowed_days = tx.keeps_rule("a day that's signed or sent is in range", allowed_days)
+    proved require kept_allowed_days
+
     // copy_rules.stet shows from this that no customer's copy is beyond its limits.
     if not tx.skips_proof {
       proved require adds_only_safe_entries(before, after, today)
@@ -233,11 +242,20 @@ fn State.wins_what_stands(self, id: Text, change: Change, today: Date) -> Bool {
   won = change.now.won_earlier
     else return was.stage is :sent and not has_passed(was.valid_until, today)
   won.offer.customer == was.offer.customer
-    and @any_entry(id, it => it.event == :revised(won))
-    and @any_entry(
-      id,
-      it => it.event == :sent(won.number) and it.last_day is some(day) and today <= day,
-    )
+    and @has_revision(id, won)
+    and @was_sent_to_stand(id, won.number, today)
+}
+
+fn State.has_revision(self, id: Text, revision: Revision) -> Bool {
+  claim result == @records(id, :revised(revision))
+
+  @any_entry(id, it => it.event == :revised(revision))
+}
+
+fn State.was_sent_to_stand(self, id: Text, number: Int, today: Date) -> Bool {
+  claim result == @records_standing(id, number, today)
+
+  @any_entry(id, it => it.event == :sent(number) and it.last_day is some(day) and today <= day)
 }
 
 fn State.any_entry(self, id: Text, fits: fn(Entry) -> Bool) -> Bool {

@@ -162,6 +162,8 @@ test "only a manager sets limits, in their own name, and never on their own quot
   expect stopped_by("ann", discounted, self_signed, granting, role: role) == rule
 }
 
+const day_in_range = "a day that's signed or sent is in range"
+
 fn granted_until(last_day: Date?) -> Quote {
   Quote { ..discounted, grant: Grant { ..mos_grant, last_day } }
 }
@@ -172,8 +174,7 @@ test "only a manager moves the last day of limits, and never into the past" {
   expect stopped_by("mo", was, now, granting, role: manager) is none
   expect stopped_by("ann", was, now, granting, role: each(0, manager))
     == "only a manager sets limits, and never their own"
-  expect stopped_by("mo", was, granted_until(in_days(-1)), granting, role: manager)
-    == tells_the_change
+  expect stopped_by("mo", was, granted_until(in_days(-1)), granting, role: manager) == day_in_range
 }
 
 test "limits that have ended let nothing out" {
@@ -219,7 +220,7 @@ test "every sending has a deadline, from today to 90 days on" {
 test "sending again takes a later day, and a revision that's ready" {
   was = sent_until(granted, in_days(5))
   expect stopped_by("ann", was, sent_until(was, in_days(6)), :sent(1)) is none
-  expect stopped_by("ann", was, sent_until(was, in_days(each(4, 5))), :sent(1)) == tells_the_change
+  expect stopped_by("ann", was, sent_until(was, in_days(each(4, 5))), :sent(1)) == day_in_range
 
   unsigned = Quote { ..was, grant: none }
   expect stopped_by("ann", unsigned, sent_until(unsigned, in_days(6)), :sent(1))

@@ -130,6 +130,23 @@ test "a manager who only edits the ceiling keeps the last day" with test_tabs {
   })
 }
 
+test "a last day that's half rubbed out isn't taken for a blank one" with test_tabs {
+  set_time_limit(2m)
+  play(() => {
+    desk = open_desk()
+    id = signed_until_the_15th(desk)
+    tab = desk.mo.open_tab("/quotes/{id}")
+    tab.click("Change limits")
+
+    // Asking about the layout has this run in Chromium, whose date fields have parts.
+    expect not tab.overflows_horizontally(css("dialog"))
+    tab.press_in(last_day, "backspace")
+    expect tab.value(last_day).is_empty()
+    tab.click("Sign and grant")
+    expect tab.count(css("dialog")) == 1 and desk.read(id).signature?.last_day == day(3, 15)
+  })
+}
+
 test "a manager is stopped once if another moves the last day meanwhile" with test_tabs {
   play(() => {
     desk = open_desk()

@@ -59,6 +59,22 @@ test "an earlier offer is won at its own prices, until its day has passed" {
   })
 }
 
+test "a discount is won on its last day, though its limits were ended sooner" {
+  play(() => {
+    var desk = open_desk()
+    (id, room) = (desk.begin(desk.deal(discount: 20)), Limits { ceiling: 20, minimum: 9_000 })
+    desk.grant(id, room, until: day(3, 15))
+    desk.send(id, until: day(3, 15))
+    desk.skip_to(day(3, 10))
+    desk.grant(id, room, until: day(3, 10))
+    desk.skip_to(day(3, 15))
+    expect desk.ann.send(Server.history.customer_copy(id, 1)).valid_until == day(3, 15)
+    desk.win(id)
+    desk.skip_to(day(4, 1))
+    expect listed(desk).status is :won and listed(desk).total == 9_600
+  })
+}
+
 test "an earlier revision stands until its last sending's day, and only if it was sent" {
   play(() => {
     var desk = open_desk()

@@ -109,6 +109,7 @@
   changed on the price list.
 - A closed quote can be reopened, with its limits, at its latest revision. That's sent or expired if
   it had been sent, and otherwise a draft. Quotes are never deleted.
+- The dates of a signature and of a copy are the desk's days too, and not the reader's.
 - A won quote can be reopened and revised within its limits, and its history shows that.
 - A reference such as Q-3FA2C1 is six random characters, so two quotes can share one.
 - Nobody takes over a leaver's quotes. They stay as they are, and count in the totals.

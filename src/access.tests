@@ -175,7 +175,7 @@ fn haggle(desk: Desk, customer: Str) {
 
 fn restore_at_a_new_price(desk: Desk, customer: Str) {
   id = desk.begin(Proposal { ..desk.mixed_deal(), customer })
-  desk.grant(id, Limits { ceiling: 35, minimum: 0 })
+  desk.grant(id, Limits { ceiling: 35, minimum: 0 }, until: day(12, 31))
   desk.revise(id, desk.deal(customer: customer))
   desk.relist(desk.setup, Listing { ..onboarding, price: 3_000 })
   expect desk.restore(id, 1) is not none

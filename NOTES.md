@@ -1,9 +1,10 @@
 # Notes
 
 ## Open questions
-- **Should a mistaken Reopen be undoable after the deadline?** It isn't, since nothing is won after
-  its deadline. A won quote that's reopened after that day has to be sent again before it can be won,
-  which may need a new signature.
+- **Is it enough that each salesperson's references count up by themselves?** They do, so references
+  only show which of two quotes came first if one person began both. With one count for the whole
+  desk, the gaps in a salesperson's numbers would tell them how many quotes the others had begun, and
+  when, which rule 11 forbids.
 
 ## Rules that always hold
 
@@ -54,6 +55,10 @@
     offer's deadline. Until then, it can be won with no new signature.
 19. No discount or old price is sent, or sent again, with a deadline beyond the limits that allow it.
 20. Only sending a revision again moves its deadline, and only to a later day.
+
+### The references
+21. No new quote has the same reference as any other quote on the desk.
+22. A quote's reference never changes.
 
 ## Other rules
 - Amounts are in US dollars.
@@ -111,7 +116,17 @@
   it had been sent, and otherwise a draft. Quotes are never deleted.
 - The dates of a signature and of a copy are the desk's days too, and not the reader's.
 - A won quote can be reopened and revised within its limits, and its history shows that.
-- A reference such as Q-3FA2C1 is six random characters, so two quotes can share one.
+- If the offer that was won is past its day, Reopen first says that it has expired and can't be marked
+  won again as it stands. Any other Reopen is one click. If the day passes just as they press it,
+  nothing is reopened, and their next press gets the warning.
+- A reference such as Q4821-17 is a salesperson's series and then their own running number, which
+  starts at 1. A quote that's refused uses up no number.
+- A series is drawn at random with a person's first such quote, and stays theirs whatever their name
+  or role. It has four digits, or seven if the desk is running out of those.
+- A quote from before there were running numbers keeps a reference such as Q-3FA2C1, which two of them
+  can share. Those quotes aren't counted, so everyone's next one ends in -1.
+- If a word in a search is the whole reference of a quote that the person can see, in capitals or not,
+  it doesn't match longer references, whatever the filters or the other words. It still matches names.
 - Nobody takes over a leaver's quotes. They stay as they are, and count in the totals.
 - Managers are trusted with the price list and with invitations. Neither needs a second person.
 - There's no quota, since everyone is an invited colleague who can be disabled. One quote is known

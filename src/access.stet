@@ -3,7 +3,7 @@
 import calls
 import server/backend { User }
 import server/private_rows { Private }
-import ./quote { Entry, Event, Quote }
+import ./quote { Entry, Event, Quote, Reference }
 import ./roles { Role }
 import ./state { State }
 
@@ -76,6 +76,12 @@ pub fn own_ids(db: State, user: User) -> List<Text> {
   claim every i in 1..result.size { result[i - 1] < result[i] }
 
   db.quotes.all_with_key(it => it.owner, user.id).keys()
+}
+
+// The last one that the user was given.
+pub fn last_reference(db: State, user: User) -> Reference? {
+  (series, row) = try db.counters.find(it => it.owner, user.id)
+  Reference { series, number: (look_inside(user, row) else never).last }
 }
 
 // The quotes whose requests this user could answer, with the longest wait first.

@@ -13,7 +13,8 @@ import ./changes
 import ./history
 import ./old_prices { changes_to, is_behind, products_behind }
 import ./outcomes { Progress, open_as_seen }
-import ./quote { Note, Quote, Revision }
+import ./quote { Note, Quote, Revision, Series }
+import ./references
 import ./state { Product, State }
 
 // The products for a quote's next revision, or with no id, for a new quote.
@@ -75,15 +76,17 @@ fn offer_after(db: State, lines: [Line], typed: Proposal) -> Offer {
 
 // The id is random, since one from `tx.new_id` would hint at how many quotes other people have.
 export mutation create(_: User, proposal: Proposal) -> After<NewQuote, Text> {
-  After(NewQuote { id: codec.hex(Random.bytes(10)), proposal })
+  After(NewQuote { id: codec.hex(Random.bytes(10)), drawn: references.draw_series(), proposal })
 }
 
-pub data NewQuote { id: Text, proposal: Proposal }
+pub data NewQuote { id: Text, drawn: List<Series>, proposal: Proposal }
 
 pub NewQuote is backend.Change {
   fn save(self, user: User, edit db: State, edit tx: Tx) -> Text {
     if db.quotes.has(@id) { fail calls.invalid("That wasn't saved. Please try again.") }
-    first = Quote { offer: offer_after(db, [], @proposal), changed_at: tx.now }
+    deal = offer_after(db, [], @proposal)
+    reference = references.take_next(edit db, user, @drawn)
+    first = Quote { reference, offer: deal, changed_at: tx.now }
     opened = Opened { id: @id, owner_id: user.id, quote: first }
     changes.save(edit db, edit tx, opened, :revised(Revision { number: 1, offer: first.offer }))
     @id

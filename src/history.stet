@@ -10,7 +10,7 @@ import ./access
 import ./account
 import ./old_prices { is_behind, products_behind }
 import ./quote { Entry, Revision }
-import ./quotes { reference_for }
+import ./references { reference_for }
 import ./state { State }
 
 pub data PastRevision {
@@ -125,7 +125,7 @@ export query customer_copy(user: User, db: State, id: Text, number: Int) -> Cust
     else fail calls.not_found("That revision hasn't been sent, so it has no customer's copy.")
 
   CustomerCopy {
-    reference: reference_for(id),
+    reference: reference_for(opened),
     salesperson: account.name_of(db, opened.owner_id),
     offer: offer_in(entries, number),
     sent_at: sending.at,

@@ -13,7 +13,7 @@ import ../share/status { Status, status_of }
 import ./access { Opened }
 import ./account
 import ./old_prices { verdict_on }
-import ./quotes { reference_for }
+import ./references { reference_for }
 import ./state { State }
 
 pub data Summary {
@@ -125,7 +125,7 @@ pub fn summary_of(db: State, opened: Opened, today: Date) -> Summary {
 
   Summary {
     id: opened.id,
-    reference: reference_for(opened.id),
+    reference: reference_for(opened),
     customer: saved.offer.customer,
     owner_id: opened.owner_id,
     salesperson: account.name_of(db, opened.owner_id),

@@ -14,8 +14,14 @@ pub data Grant { limits: Limits, manager_id: Text, at: Moment, last_day: Date? =
 // Limits that a salesperson has asked for. They allow nothing until a manager grants them.
 pub data Request { limits: Limits, note: Note, at: Moment }
 
+// With a number of up to five digits, seven here make a reference of 14 characters.
+pub type Series = Int where 1_000 <= it <= 9_999_999
+
+pub data Reference { series: Series, number: Int } where number >= 1
+
 pub data Quote {
-  offer: Offer,  // the latest revision
+  reference: Reference? = none,  // A quote from before there were running numbers has none.
+  offer: Offer,                  // the latest revision
   revision: Int = 1,
   stage: Stage = :draft,
   valid_until: Date? = none,  // A revision that was sent before there were deadlines has none.

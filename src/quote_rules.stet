@@ -109,7 +109,12 @@ pub fn Change.is_told_by(self, entry: Entry) -> Bool {
   }
 
   entry.event is :revised(first)
-    and @now == Quote { offer: first.offer, revision: first.number, changed_at: entry.at }
+    and @now == Quote {
+      reference: @now.reference,
+      offer: first.offer,
+      revision: first.number,
+      changed_at: entry.at,
+    }
 }
 
 fn can_happen(event: Event, was: Quote, won_earlier: Revision?) -> Bool {

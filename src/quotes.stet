@@ -13,6 +13,7 @@ import ./approvals { Review, review_of }
 import ./old_prices { price_changes, products_behind }
 import ./outcomes { Progress, progress_of, window_for }
 import ./quote { Request, Revision }
+import ./references { reference_for }
 import ./state { State }
 
 pub data Signature { limits: Limits, manager: Text, at: Moment, last_day: Date? }
@@ -44,7 +45,7 @@ export query one(user: User, db: State, now: Now, id: Text) -> QuoteDetails {
   (saved, today) = (opened.quote, day_at(now))
   QuoteDetails {
     id,
-    reference: reference_for(id),
+    reference: reference_for(opened),
     salesperson: account.name_of(db, opened.owner_id),
     revision: saved.revision,
     offer: saved.offer,
@@ -69,6 +70,3 @@ export query one(user: User, db: State, now: Now, id: Text) -> QuoteDetails {
     may_set_limits: access.may(user, :set_limits, opened.owner_id),
   }
 }
-
-// A name that's short enough to read out on the phone.
-pub fn reference_for(id: Str) -> Text { "Q-{id.first_bytes(6).upper_ascii()}" }

@@ -12,7 +12,7 @@ import ../share/listing { Listing }
 import ../share/offer { prices_agree }
 import ../share/pricing { figures_of }
 import ./old_prices { is_behind, verdict_on }
-import ./quote { Entry, Event, Quote, Revision }
+import ./quote { Entry, Event, Quote, Revision, Series }
 import ./quote_rules { Change, has_allowed_day }
 import ./roles { Role }
 
@@ -32,6 +32,15 @@ pub QuoteIndexes is store.Indexes<Text, Private<Quote>> {
   }
 }
 
+// The last number that a series has given out.
+pub data Counter { last: Int } where last >= 1
+
+pub data CounterIndexes { owner: store.Index<Text> }
+
+pub CounterIndexes is store.Indexes<Series, Private<Counter>> {
+  fn add_keys(edit self, _series: Series, row: Private<Counter>) { @owner.add_unique(row.owner) }
+}
+
 pub type State {
   // By user id. Show these to others, and not email addresses.
   pub names: store.Table<Text, UserName> = store.Table(),
@@ -40,6 +49,8 @@ pub type State {
   // These are private to each quote's salesperson. An entry's key begins with its quote's id.
   pub quotes: store.Table<Text, Private<Quote>, store.InMemory, QuoteIndexes> = store.Table(),
   pub history: store.Table<(Text, Text), Private<Entry>> = store.Table(),
+  pub counters: store.Table<Series, Private<Counter>, store.InMemory, CounterIndexes> =
+    store.Table(),
 }
 
 pub State is store.Tables
@@ -66,7 +77,7 @@ pub State is saved_state.Stored {
   // nothing is saved. To add a rule, copy one of these, and test it in state.tests.
   fn rules(before: State, after: State, edit tx: saved_state.Tx) {
     // A new table won't compile until it's listed here. Give it a rule, or write `name: _`.
-    State { names, products, quotes, history } = after
+    State { names, products, quotes, history, counters: _ } = after
     today = day_at(tx.now)
 
     only_own_name = names.all_changes(before.names, (member_id, _, _) => member_id == tx.user_id)

@@ -50,18 +50,26 @@ export query list(user: User, db: State, now: Now, query: Query) -> ServerPage<S
   (words, statuses, owners) =
     (query.search_words(), query.filter_values("status"), query.filter_values("salesperson"))
   var found = summaries(db, user, day_at(now))
+
+  // This comes before the filters, which may hide the quote that has the reference.
+  references = words.filter(word => found.any(it => it.reference.equals_no_case_ascii(word)))
   found.retain(it => statuses.is_empty() or statuses.has(it.status.name))
   found.retain(it => owners.is_empty() or owners.has(it.owner_id))
-  found.retain(
-    it => words.all(
-      word => text_search.contains("{it.customer} {it.reference} {it.salesperson}", word)
-    )
-  )
+  found.retain(it => words.all(word => it.has_word(word, is_reference: references.has(word))))
 
   order = query.order("-changed_at")
   sort_by_column(edit found, order.field)
   if order.is_descending { found.reverse() }
   query.page_of(found)
+}
+
+// A search for Q4821-1 mustn't find Q4821-10, though one for part of a reference does.
+fn Summary.has_word(self, word: Str, is_reference: Bool) -> Bool {
+  if is_reference and not @reference.equals_no_case_ascii(word) {
+    return text_search.contains("{@customer} {@salesperson}", word)
+  }
+
+  text_search.contains("{@customer} {@reference} {@salesperson}", word)
 }
 
 // The time to read a Query grows with the square of its size. The filter has room for over 1,000

@@ -30,8 +30,10 @@ pub fn number_in(reference: Str) -> Int? {
 
 fn Desk.number_of(self, id: Str) -> Int? { number_in(@read(id).reference) }
 
-fn Desk.listed_numbers(self) -> List<Int> {
-  @mo.send(Server.pipeline.list(Query {})).rows.map(it => number_in(it.reference) else 0).sorted()
+fn Desk.listed_numbers(self, search: Str = "", filter: Str = "") -> List<Int> {
+  @mo.send(Server.pipeline.list(Query { search, filter })).rows
+    .map(it => number_in(it.reference) else 0)
+    .sorted()
 }
 
 fn Desk.begin_three(self) -> List<Text> {
@@ -127,6 +129,50 @@ test "a crash neither skips a number nor repeats one" {
     _ = same_call.send(creating)
     _ = desk.begin(desk.deal())
     expect desk.listed_numbers() == [1, 2]
+  })
+}
+
+// Ann begins 12 quotes for Acme, and this gives the first one's reference.
+fn Desk.begin_twelve(self) -> Text {
+  ids = List.filled_by(12, _ => @begin(@deal()))
+  copy @read(ids[0]).reference
+}
+
+test "a search for a whole reference lists just that quote" with test_tabs {
+  play(() => {
+    desk = open_desk()
+    first = desk.begin_twelve()
+    tab = each(desk.ann, desk.mo).open_tab("/")
+    for typed in [first, first.lower_ascii(), " {first} ", "acme {first}"] {
+      tab.type(css("input[type=search]"), typed)
+      wait(2s)
+      expect tab.texts(css("td:first-child .under")) == ["{first} · revision 1"]
+    }
+
+    tab.type(css("input[type=search]"), "acme")
+    wait(2s)
+    expect tab.count(css("td strong")) == 12
+  })
+}
+
+test "a filter that hides that quote doesn't bring the longer references back" {
+  play(() => {
+    desk = open_desk()
+    first = desk.begin_twelve()
+    desk.send(desk.mo.send(Server.pipeline.list(Query { search: first })).rows[0].id)
+    expect desk.listed_numbers(search: first, filter: "status:sent") == [1]
+    expect desk.listed_numbers(search: first, filter: "status:ready").is_empty()
+  })
+}
+
+test "a search still finds part of a reference, and a name that has a whole one in it" {
+  play(() => {
+    desk = open_desk()
+    first = desk.begin_twelve()
+    expect desk.listed_numbers(search: first[1..]) == [1, 10, 11, 12]
+    expect desk.listed_numbers(search: first[..first.size - 1]).size == 12
+    _ = desk.begin(desk.deal(customer: "Acme, renewing {first}"))
+    expect desk.listed_numbers(search: first) == [1, 13]
   })
 }
 

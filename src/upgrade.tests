@@ -1,11 +1,7 @@
-// Quotes from before there were deadlines. test/before_deadlines is a data folder that the release
-// before them wrote, with the zeros cut from the end of its log.
-//
-// It has three quotes of Ann's, each for 20 seats at 10% off, and sent under limits of 10% and
-// $10,000. Acme's is still open, Wren's was won and Lark's was lost.
+// Data folders that earlier releases wrote, with the zeros cut from the end of their logs.
 import test_tabs { css }
 import extra/data_table { Query }
-import server/scenarios { TestClient, anonymous, checkpoint, start, wait, write_file }
+import server/scenarios { TestClient, anonymous, checkpoint, kill, start, wait, write_file }
 import ../share/limits { Limits }
 import ./account { mailed_code, signed_in }
 import ./desk { Desk }
@@ -14,13 +10,10 @@ import ./main { play }
 import ./outcomes
 import ./pipeline
 import ./prices
+import ./references { number_in }
 import ./reset
 
 with scenarios
-
-const first_log: [u8] = embed "../test/before_deadlines/state.0"
-const second_log: [u8] = embed "../test/before_deadlines/state.1"
-const log_end: [u8] = embed "../test/before_deadlines/state.end"
 
 // A scene can't check a password that a real server hashed.
 fn with_new_password(name: Str) -> TestClient {
@@ -30,7 +23,7 @@ fn with_new_password(name: Str) -> TestClient {
   signed_in(name)
 }
 
-fn old_desk_a_year_on() -> Desk {
+fn desk_a_year_on(first_log: [u8], second_log: [u8], log_end: [u8]) -> Desk {
   write_file("data/state.0", first_log)
   write_file("data/state.1", second_log)
   write_file("data/state.end", log_end)
@@ -42,6 +35,18 @@ fn old_desk_a_year_on() -> Desk {
 
 fn quote_for(desk: Desk, customer: Str) -> Text {
   copy desk.ann.send(Server.pipeline.list(Query { search: customer })).rows[0].id
+}
+
+// ## From before there were deadlines
+
+const before_deadlines_0: [u8] = embed "../test/before_deadlines/state.0"
+const before_deadlines_1: [u8] = embed "../test/before_deadlines/state.1"
+const before_deadlines_end: [u8] = embed "../test/before_deadlines/state.end"
+
+// It has three quotes of Ann's, each for 20 seats at 10% off, and sent under limits of 10% and
+// $10,000. Acme's is still open, Wren's was won and Lark's was lost.
+fn old_desk_a_year_on() -> Desk {
+  desk_a_year_on(before_deadlines_0, before_deadlines_1, before_deadlines_end)
 }
 
 test "old limits hold, and an old offer has no deadline and can be won" with test_tabs {
@@ -91,5 +96,36 @@ test "an old quote that was closed reopens as sent" {
     desk.ann.send(Server.outcomes.reopen(desk.progress(id)))
     expect desk.read(id).stage is :sent and desk.read(id).valid_until is none
     desk.win(id)
+  })
+}
+
+// ## From before there were running numbers
+
+const before_references_0: [u8] = embed "../test/before_references/state.0"
+const before_references_1: [u8] = embed "../test/before_references/state.1"
+const before_references_end: [u8] = embed "../test/before_references/state.end"
+
+// Ann has sent a quote to Acme and drafted one for Wren. That release was made to draw ids that
+// begin alike, so both are Q-3FA2C1.
+fn desk_with_old_references() -> Desk {
+  desk_a_year_on(before_references_0, before_references_1, before_references_end)
+}
+
+test "an old quote keeps its reference, and the next one has a running number" with test_tabs {
+  play(autostart: false, () => {
+    desk = desk_with_old_references()
+    id = quote_for(desk, "Acme")
+    if each(false, true) { desk.revise(id, desk.deal(quantity: 5)) }
+    new = desk.begin(desk.deal(customer: "Bolt"))
+    kill()
+    start([])
+    expect number_in(desk.read(new).reference) == 1
+    expect desk.ann.open_tab("/quotes/{id}").has_text(css("main hgroup"), "Q-3FA2C1 · revision")
+    expect desk.ann.open_tab("/quotes/{id}/copies/1").is_visible("Q-3FA2C1, revision 1")
+
+    for search in ["q-3fa2c1", "3FA"] {
+      found = desk.ann.send(Server.pipeline.list(Query { search, sort: "customer" })).rows
+      expect found.map(it => "{it.customer} {it.reference}") == ["Acme Q-3FA2C1", "Wren Q-3FA2C1"]
+    }
   })
 }

@@ -1,0 +1,2 @@
+
+553420811 11524 16 2 5221

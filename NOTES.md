@@ -117,8 +117,7 @@
 - The dates of a signature and of a copy are the desk's days too, and not the reader's.
 - A won quote can be reopened and revised within its limits, and its history shows that.
 - If the offer that was won is past its day, Reopen first says that it has expired and can't be marked
-  won again as it stands. Any other Reopen is one click. If the day passes just as they press it,
-  nothing is reopened, and their next press gets the warning.
+  won again as it stands. Going ahead can't be undone. Any other Reopen is one click.
 - A reference such as Q4821-17 is a salesperson's series and then their own running number, which
   starts at 1. A quote that's refused uses up no number.
 - A series is drawn at random with a person's first such quote, and stays theirs whatever their name

@@ -5,6 +5,9 @@ import ./days { days_from }
 pub const longest_stand = 90
 const usual_stand = 30
 
+// The code of the refusal that the page shows as Reopen's warning.
+pub const won_offer_expired = "won_offer_expired"
+
 // It's empty if `first` is after `last`. `is_cut_short` says that `last` is the last day of the
 // limits that the offer needs.
 pub data Window { first: Date, last: Date, is_cut_short: Bool }

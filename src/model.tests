@@ -84,6 +84,7 @@ type Step =
   | win(Pick)
   | lose
   | reopen
+  | reopen_anyway
   | reprice_and_retire_seats
   | relist_seats(Relisting)
   | reprice_setup
@@ -167,7 +168,8 @@ fn Model.allows(self, step: Step) -> Bool {
     :decline => @is_waiting
     :send(span) => is_open and @can_send_until(@today + span.days)
     :win(pick) => is_open and @stands(pick.among(@versions.size))
-    :reopen => not is_open
+    :reopen => not is_open and (if @won is some(number) { @stands(number) } else { true })
+    :reopen_anyway => not is_open
     :reprice_and_retire_seats | :relist_seats(_) | :reprice_setup | :wait(_) | :crash => true
   }
 }
@@ -188,7 +190,7 @@ fn Model.follow(edit self, step: Step) {
     }
     :win(pick) => (@stage, @won, @is_waiting) = (:won, pick.among(@versions.size), false)
     :lose => (@stage, @is_waiting) = (:lost, false)
-    :reopen => {
+    :reopen | :reopen_anyway => {
       @stage = if @latest().sent_until is none { :draft } else { :sent }
       @won = none
     }
@@ -258,6 +260,7 @@ fn perform(edit desk: Desk, id: Str, step: Step) {
     :win(pick) => desk.win(id, pick.among(desk.read(id).revision))
     :lose => desk.ann.send(Server.outcomes.lose(desk.progress(id)))
     :reopen => desk.ann.send(Server.outcomes.reopen(desk.progress(id)))
+    :reopen_anyway => desk.ann.send(Server.outcomes.reopen(desk.progress(id), true))
     :reprice_and_retire_seats => raise_price(desk, desk.seats, retire: true)
     :relist_seats(relisting) => desk.relist(desk.seats, listing_for(relisting))
     :reprice_setup => raise_price(desk, desk.setup)
@@ -356,12 +359,20 @@ test "it agrees as the list moves under a quote at full price" (before: Step, af
 }
 
 // Few random steps would leave several offers standing, so each spell sends one and waits.
-data Spell { last_day: Span?, deal: Deal, sent: Span, wait: Span, again: Span, pick: Pick }
+data Spell {
+  last_day: Span?,
+  deal: Deal,
+  sent: Span,
+  wait: Span,
+  again: Span,
+  pick: Pick,
+  stays_won: Span,
+}
 
 fn Spell.steps(self) -> List<Step> {
   [
     :grant(:generous, @last_day), :revise(@deal), :send(@sent), :wait(@wait), :send(@again),
-    :win(@pick), :reopen,
+    :win(@pick), :wait(@stays_won), :reopen, :reopen_anyway,
   ]
 }
 
@@ -392,7 +403,7 @@ test "a quote never again looks as it did before a decision" (steps: [Step; 40])
       }
 
       if step is :grant(_, _) | :decline { spent_reviews.push(before.review) }
-      if step is :restore_first | :send(_) | :win(_) | :lose | :reopen {
+      if step is :restore_first | :send(_) | :win(_) | :lose | :reopen | :reopen_anyway {
         spent_progress.push(before.progress)
       }
 

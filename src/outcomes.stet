@@ -3,7 +3,7 @@ import calls { Seen }
 import time { Date }
 import server/backend { Tx, User }
 import ../share/days { day_at, day_text, days_from }
-import ../share/deadlines { Window, window_on }
+import ../share/deadlines { Window, window_on, won_offer_expired }
 import ../share/limits { reasons }
 import ../share/pricing { figures_of }
 import ../share/status { Stage }
@@ -146,16 +146,23 @@ fn earlier_offer(entries: [Entry], number: Int, customer: Str, today: Date) -> R
   }
 
   deal = history.offer_in(entries, number)
-  sendings = entries.filter(it => it.event == :sent(number))
-  if sendings.is_empty() { fail calls.invalid("Revision {number} was never sent.") }
+  if not entries.any(it => it.event == :sent(number)) {
+    fail calls.invalid("Revision {number} was never sent.")
+  }
+
   if deal.customer != customer {
     fail calls.invalid("Revision {number} was sent to {deal.customer}, and not to {customer}.")
   }
 
-  deadline = sendings.filter_map(it => it.last_day).max()
+  deadline = deadline_in(entries, number)
     else fail calls.invalid("Revision {number} had no deadline, so it only stood until the next.")
   if deadline < today { fail expired(number, deadline) }
   Revision { number, offer: deal }
+}
+
+// The latest day that the revision was sent with.
+fn deadline_in(entries: [Entry], number: Int) -> Date? {
+  entries.filter(it => it.event == :sent(number)).filter_map(it => it.last_day).max()
 }
 
 fn expired(number: Int, deadline: Date) -> calls.CallError {
@@ -170,15 +177,41 @@ export mutation lose(user: User, edit db: State, edit tx: Tx, seen: Seen<Progres
   changes.save(edit db, edit tx, opened, :lost)
 }
 
-export mutation reopen(user: User, edit db: State, edit tx: Tx, seen: Seen<Progress>) {
+// Without `was_warned`, this is refused if it would give up a deal that can't be won again.
+export mutation reopen(
+  user: User,
+  edit db: State,
+  edit tx: Tx,
+  seen: Seen<Progress>,
+  was_warned: Bool = false,
+) {
   var opened = open_as_seen(db, user, seen)
   if not opened.quote.is_closed() { fail calls.invalid("This quote is already open.") }
+  if opened.quote.stage is :won and not was_warned {
+    check_can_win_again(db, user, opened, day_at(tx.now))
+  }
+
   was_sent = (opened.quote.stage is :won and opened.quote.won_earlier is none)
     or access.has_own_entry(db, user, opened.id, :sent(opened.quote.revision))
   opened.quote.stage = if was_sent { :sent } else { :draft }
   opened.quote.won_earlier = none
   opened.quote.reopenings += 1
   changes.save(edit db, edit tx, opened, :reopened)
+}
+
+// The page shows this refusal as its warning, so a screen that's a day behind gets it too.
+fn check_can_win_again(db: State, user: User, opened: Opened, today: Date) {
+  (number, deadline) = if opened.quote.won_earlier is some(won) {
+    (won.number, deadline_in(access.exact_history(db, user, opened), won.number))
+  } else {
+    (opened.quote.revision, opened.quote.valid_until)
+  }
+
+  if deadline is some(day) and day < today {
+    why = "Revision {number} was only valid until {day_text(day)}."
+    fail calls.invalid("{why} This offer has expired, and can't be marked won again as it stands.")
+      .with_code(won_offer_expired)
+  }
 }
 
 pub fn open_as_seen(db: State, user: User, seen: Seen<Progress>) -> Opened {

@@ -137,7 +137,7 @@ pub type Write =
   | send(seen: Seen<Progress>, valid_until: Date)
   | win(seen: Seen<Progress>, number: Int)
   | lose(Seen<Progress>)
-  | reopen(Seen<Progress>)
+  | reopen(seen: Seen<Progress>, was_warned: Bool)
 
 pub fn of_write(
   edit a: State,
@@ -150,7 +150,7 @@ pub fn of_write(
   proved require look_alike(a, b, user) and a_tx.now == b_tx.now
   claim result
 
-  if write is :restore(seen, _, _) | :win(seen, _) {
+  if write is :restore(seen, _, _) | :win(seen, _) | :reopen(seen, _) {
     proof same_history(a, b, user, seen.value.id)
   }
 
@@ -170,7 +170,7 @@ fn make(user: User, edit db: State, edit tx: Tx, write: Write) -> Proposal? {
     :send(seen, valid_until) => outcomes.send(user, edit db, edit tx, seen, valid_until)
     :win(seen, number) => outcomes.win(user, edit db, edit tx, seen, number)
     :lose(seen) => outcomes.lose(user, edit db, edit tx, seen)
-    :reopen(seen) => outcomes.reopen(user, edit db, edit tx, seen)
+    :reopen(seen, was_warned) => outcomes.reopen(user, edit db, edit tx, seen, was_warned)
   }
 
   none

@@ -282,7 +282,7 @@ pub fn a_sent_revision_reopens_as_sent(user: User, edit db: State, edit tx: Tx, 
   claim succeeds and db.quote_at(opened.id)?.stage == :sent
   claim db.quote_at(opened.id)?.valid_until == opened.quote.valid_until
 
-  outcomes.reopen(user, edit db, edit tx, Seen.of(outcomes.progress_of(opened)))
+  outcomes.reopen(user, edit db, edit tx, Seen.of(outcomes.progress_of(opened)), was_warned: true)
 }
 
 // The quote keeps its revisions and its limits, and has the one that was asked for as won.

@@ -52,7 +52,8 @@ test "an earlier offer is won at its own prices, until its day has passed" {
       == Figures { full_price: 14_000, total: 12_000 }
     expect desk.ann.send(Server.history.past(id)).revisions.size == 3
 
-    reopen(desk, id)
+    expect reopen(desk, id) fails e and e.code == "won_offer_expired"
+    desk.ann.send(Server.outcomes.reopen(desk.progress(id), true))
     open = listed(desk)
     expect (open.status, open.revision, open.total) == (:over_ceiling, 3, 10_800)
     expect desk.win(id, 1) fails e and e.message == "Revision 1 was only valid until Mar 31, 2027."

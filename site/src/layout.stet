@@ -3,6 +3,7 @@ import avatar { Avatar }
 import drafts
 import icons { Icon }
 import router
+import widgets/dialog
 import widgets/toasts
 import ../../src/account
 import ../../src/requests
@@ -73,5 +74,6 @@ pub view Shell(children: view()) in Layout {
     </header>
     <main class="flow">children() <drafts.UnsavedDrafts/></main>
   </div>
+  <dialog.ConfirmDialog/>
   <toasts.ToastList/>
 }

@@ -3,7 +3,9 @@ import calls
 import locale
 import router
 import time { Date }
+import widgets/dialog
 import ../../share/days { has_passed }
+import ../../share/deadlines { won_offer_expired }
 import ../../share/limits { judge }
 import ../../share/money { dollars }
 import ../../share/pricing { figures_of }
@@ -28,8 +30,22 @@ pub view QuoteActions(quote: QuoteDetails, revisions: List<PastRevision>) {
     }
   }
 
+  fn reopen_or_warn() {
+    await Server.outcomes.reopen(@decision.seen, false) catch refusal {
+      if refusal.code != won_offer_expired { fail refusal }
+      goes_ahead = await dialog.confirm(
+        "Reopen this quote?",
+        detail: refusal.message,
+        accept: "Reopen anyway",
+        is_destructive: true,
+      )
+
+      if goes_ahead { await Server.outcomes.reopen(@decision.seen, true) }
+    }
+  }
+
   if quote.stage is :won | :lost {
-    <button on.click={await Server.outcomes.reopen(@decision.seen)}>"Reopen"</button>
+    <button on.click={await reopen_or_warn()}>"Reopen"</button>
   } else {
     <button class="ghost" on.click={await Server.outcomes.lose(@decision.seen)}>"Mark lost"</button>
     <a class="button" href="/quotes/{quote.id}/revise">"Revise"</a>

@@ -1,0 +1,117 @@
+// The warning before a won quote is reopened too late to be won again.
+import test_tabs { BrowserTab, css }
+import server/scenarios { wait }
+import ./desk { Desk, day, open_desk, wait_until }
+import ./history
+import ./main { play }
+import ./outcomes
+import ./pipeline
+import ../share/money { Usd }
+
+with scenarios
+
+// 10 seats, sent until March 31.
+fn Desk.sent_offer(self) -> Text {
+  id = @begin(@deal(quantity: 10))
+  @send(id, until: day(3, 31))
+  id
+}
+
+fn Desk.won_total(self) -> Usd? { @ann.send(Server.pipeline.overview()).won.sum?.total }
+
+fn badge(tab: BrowserTab) -> List<Text> { tab.texts(css(".standing .badge")) }
+
+fn warns_of(tab: BrowserTab, number: Int, deadline: Str) -> Bool {
+  tab.has_text(
+    css("dialog"),
+    "Revision {number} was only valid until {deadline}. This offer has expired, and can't be marked won again as it stands.",
+  )
+}
+
+test "Reopen is one click on the won offer's last day, and warns on the next" with test_tabs {
+  play(() => {
+    var desk = open_desk()
+    id = desk.sent_offer()
+    desk.win(id)
+    desk.skip_to(day(3, 31))
+    tab = desk.ann.open_tab("/quotes/{id}")
+    tab.click("Reopen")
+    expect tab.count(css("dialog")) == 0 and badge(tab) == ["Sent"]
+    tab.click("Mark won")
+
+    wait_until(day(4, 1))
+    past = desk.ann.send(Server.history.past(id))
+    tab.click("Reopen")
+    expect warns_of(tab, 1, "Mar 31, 2027")
+    if each(false, true) { tab.click("Cancel") } else { tab.press("escape") }
+    expect tab.count(css("dialog")) == 0 and badge(tab) == ["Won"] and desk.won_total() == 6_000
+    expect desk.ann.send(Server.history.past(id)) == past
+
+    tab.click("Reopen")
+    tab.click("Reopen anyway")
+    expect badge(tab) == ["Expired"] and desk.won_total() is none
+    expect not tab.is_visible("Mark won")
+  })
+}
+
+test "a lost quote reopens with one click after its day" with test_tabs {
+  play(() => {
+    var desk = open_desk()
+    id = desk.sent_offer()
+    desk.ann.send(Server.outcomes.lose(desk.progress(id)))
+    desk.skip_to(day(4, 1))
+    tab = desk.ann.open_tab("/quotes/{id}")
+    tab.click("Reopen")
+    expect tab.count(css("dialog")) == 0 and badge(tab) == ["Expired"]
+  })
+}
+
+test "the warning goes by the last day of the offer that was won" with test_tabs {
+  play(() => {
+    var desk = open_desk()
+    id = desk.begin(desk.deal(quantity: 10))
+    for until in [day(3, 5), day(3, 20)] { desk.send(id, until: until) }
+    desk.revise(id, desk.deal())
+    desk.send(id, until: day(3, each(10, 31)))
+    desk.win(id, 1)
+    is_late = each(false, true)
+    desk.skip_to(day(3, if is_late { 21 } else { 20 }))
+    tab = desk.ann.open_tab("/quotes/{id}")
+    tab.click("Reopen")
+    expect if is_late { warns_of(tab, 1, "Mar 20, 2027") } else { tab.count(css("dialog")) == 0 }
+    expect (desk.read(id).stage is :won) == is_late
+  })
+}
+
+test "a Reopen that's pressed in time but arrives too late still warns" with test_tabs {
+  play(() => {
+    var desk = open_desk()
+    id = desk.sent_offer()
+    desk.win(id)
+    desk.skip_to(day(4, 1), 7h + 59m)
+    tab = desk.ann.open_tab("/quotes/{id}")
+    wait_until(day(4, 1), 8h - 2s)
+    tab.set_network(:late_request(5s))
+    tab.click("Reopen")
+    tab.set_network(:ok)
+    wait(30s)
+    expect warns_of(tab, 1, "Mar 31, 2027") and desk.won_total() == 6_000
+  })
+}
+
+test "going ahead doesn't undo a win that came after the warning" with test_tabs {
+  play(() => {
+    var desk = open_desk()
+    id = desk.sent_offer()
+    desk.win(id)
+    desk.skip_to(day(4, 1))
+    tab = desk.ann.open_tab("/quotes/{id}")
+    tab.click("Reopen")
+    desk.ann.send(Server.outcomes.reopen(desk.progress(id), true))
+    desk.send(id)
+    desk.win(id)
+    wait(each(0s, 10s))
+    if tab.is_visible("Reopen anyway") { tab.click("Reopen anyway") }
+    expect desk.won_total() == 6_000
+  })
+}

@@ -16,6 +16,7 @@ import ./approvals
 import ./outcomes
 import ./drafting
 import ./requests
+import ./quotes
 
 // This fails if a salesperson can see or change what's another's, or use what's only for managers.
 // It finds each export by itself.
@@ -70,6 +71,19 @@ test "a salesperson can't tell that another has a quote, a request or limits" wi
     bo.send(Server.outcomes.reopen(desk.progress(own)))
     bo.send(Server.outcomes.send(desk.progress(own), day(3, 31)))
     bo.send(Server.outcomes.win(desk.progress(own), 3))
+  })
+}
+
+// Here both have begun one already, so the secret is only how far Ann's count has got.
+test "a salesperson's references don't count another's quotes" with scenarios {
+  set_time_limit(5m)
+  two_worlds.run(play, worlds => {
+    (desk, bo) = (open_desk(), joined("bo"))
+    haggle(Desk { ..desk, ann: bo }, "Bolt")
+    _ = desk.begin(desk.deal())
+    creating = Server.drafting.create(desk.deal())
+    _ = worlds.secretly(owner: desk.ann, outsiders: [bo], () => desk.ann.post_call(creating))
+    _ = bo.send(Server.quotes.one(bo.send(creating)))
   })
 }
 

@@ -51,6 +51,11 @@ pub fn Change.numbers_its_offer(self) -> Bool {
   i128(@now.revision) - was.revision == if @now.offer == was.offer { 0 } else { 1 }
 }
 
+pub fn Change.keeps_its_reference(self) -> Bool {
+  was = @was else return true
+  @now.reference == was.reference
+}
+
 pub fn Change.revision_keeps_limits(self) -> Bool {
   was = @was else return true
   @now.offer == was.offer or @now.grant == was.grant

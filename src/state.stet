@@ -12,7 +12,7 @@ import ../share/listing { Listing }
 import ../share/offer { prices_agree }
 import ../share/pricing { figures_of }
 import ./old_prices { is_behind, verdict_on }
-import ./quote { Entry, Event, Quote, Revision, Series }
+import ./quote { Entry, Event, Quote, Reference, Revision, Series }
 import ./quote_rules { Change, has_allowed_day }
 import ./roles { Role }
 
@@ -77,7 +77,7 @@ pub State is saved_state.Stored {
   // nothing is saved. To add a rule, copy one of these, and test it in state.tests.
   fn rules(before: State, after: State, edit tx: saved_state.Tx) {
     // A new table won't compile until it's listed here. Give it a rule, or write `name: _`.
-    State { names, products, quotes, history, counters: _ } = after
+    State { names, products, quotes, history, counters } = after
     today = day_at(tx.now)
 
     only_own_name = names.all_changes(before.names, (member_id, _, _) => member_id == tx.user_id)
@@ -157,6 +157,24 @@ pub State is saved_state.Stored {
     kept_steady = tx.keeps_rule("a product keeps its price while it's on the quote", steady)
     proved require kept_steady
 
+    same_reference = all_quote_changes(before, after, it => it.keeps_its_reference())
+    kept_same_reference = tx.keeps_rule("a quote's reference never changes", same_reference)
+    proved require kept_same_reference
+
+    next_number = all_quote_changes(before, after, it => takes_next_number(before, after, it))
+    kept_next_number = tx.keeps_rule("a new quote gets its salesperson's next number", next_number)
+    proved require kept_next_number
+
+    by_one = counters.all_changes(before.counters, (series, was, now) => {
+      now?.owner == tx.user_id
+        and (was is none or was?.owner == tx.user_id)
+        and after.last_number(series) - before.last_number(series) == 1
+        and quotes.size() - before.quotes.size() == 1
+    })
+
+    kept_by_one = tx.keeps_rule("a number is only used up by its owner's new quote", by_one)
+    proved require kept_by_one
+
     recorded = quotes.all_changes(
       before.quotes,
       (id, _, _) => history.count_under(id) == before.history.count_under(id) + 1,
@@ -205,7 +223,7 @@ pub State is saved_state.Stored {
     }
   }
 
-  // The proofs about copies and prices rest on these, so a start tests them of older rows too.
+  // The proofs about copies, prices and references rest on these, so a start tests older rows too.
   fn invariants(before: State, after: State, edit checks: saved_state.Checks) {
     one_price = after.quotes.all_new_values(
       before.quotes,
@@ -214,6 +232,14 @@ pub State is saved_state.Stored {
     )
     kept_one_price = checks.keeps_rule("a product has one price on a quote", one_price)
     proved require kept_one_price
+
+    counted = after.quotes.all_new_values(
+      before.quotes,
+      row => contents(row).reference,
+      reference => after.has_counted(reference),
+    )
+    kept_counted = checks.keeps_rule("a reference is never ahead of its counter", counted)
+    proved require kept_counted
 
     // Only a start needs the walk, since each change is proved to keep this true.
     fits = before.history.size() > 0 or after.all_entries_fit()
@@ -237,6 +263,23 @@ fn State.change_to(self, id: Str, now: Private<Quote>) -> Change {
     and (saved.stage is :lost or (saved.stage is :won and saved.won_earlier is not none))
     and @has_entry(id, now.owner, :sent(saved.revision))
   Change { owner_id: now.owner, was, now: contents(now), was_closed_after_sending }
+}
+
+fn State.last_number(self, series: Series) -> Int {
+  if @counters.get(series) is some(row) { contents(row).last } else { 0 }
+}
+
+fn State.has_counted(self, reference: Reference?) -> Bool {
+  given = reference else return true
+  given.number <= @last_number(given.series)
+}
+
+fn takes_next_number(before: State, after: State, change: Change) -> Bool {
+  if change.was is not none { return true }
+  Reference { series, number } = change.now.reference else return false
+  number - before.last_number(series) == 1
+    and number == after.last_number(series)
+    and after.counters.get(series)?.owner == change.owner_id
 }
 
 fn State.has_entry(self, id: Text, owner_id: Text, event: Event) -> Bool {

@@ -89,6 +89,13 @@ fn save(
   record(edit desk, author_id, told, id: id, owner_id: owner_id, last_day: last_day)
 }
 
+// Saves a new quote with that reference, and moves the counter to it.
+fn begin(edit desk: State, owner_id: Str, series: Series, number: Int) {
+  new = Quote { ..discounted, reference: Reference { series, number } }
+  save(edit desk, owner_id, new, id: "new {desk.quotes.size()}", owner_id: owner_id)
+  desk.counters.put(series, Private(owner_id, Counter { last: number }))
+}
+
 fn record(
   edit desk: State,
   author_id: Str,
@@ -129,7 +136,7 @@ test "a product is never deleted" {
 }
 
 test "a quote stays with whoever began it" {
-  expect is_allowed("bo", desk => save(edit desk, "bo", discounted, id: "new", owner_id: "bo"))
+  expect is_allowed("bo", desk => begin(edit desk, "bo", 2_222, 1))
   expect rule_against("bo", desk => save(edit desk, "bo", discounted, id: "new"))
     == "only its salesperson works on a quote"
 
@@ -415,6 +422,58 @@ test "a product has one price on a quote" {
   mixed = Quote { ..discounted, offer: year_of([line_of(platform, 5), line_of(dearer, 5)]) }
   expect stopped_by("ann", mixed, revised(mixed, year_of(mixed.offer.lines.reversed())))
     == "a product has one price on a quote"
+}
+
+const anns_first = Reference { series: 1_111, number: 1 }
+
+test "a quote's reference never changes" {
+  references: List<Reference?> = [none, anns_first, Reference { ..anns_first, number: 2 }]
+  (was, now) = (Quote { ..discounted, reference: each(references) }, each(references))
+  var before = desk_with(was)
+  before.counters.put(1_111, Private("ann", Counter { last: 2 }))
+  var after = copy before
+  save(edit after, "ann", Quote { ..revised(was, cheaper), reference: now })
+  expect broken_rule(before, after, "ann", 0)
+    == if now == was.reference { none } else { "a quote's reference never changes" }
+}
+
+// Returns the rule that stops this edit, once Ann has begun Q1111-1.
+fn rule_after_anns_first(user_id: Str, make_edit: fn(edit State)) -> Text? {
+  var before = desk_with(discounted)
+  begin(edit before, "ann", 1_111, 1)
+  var after = copy before
+  make_edit(edit after)
+  broken_rule(before, after, user_id, 0)
+}
+
+test "a new quote gets its salesperson's next number" {
+  rule = "a new quote gets its salesperson's next number"
+  expect rule_after_anns_first("ann", desk => begin(edit desk, "ann", 1_111, 2)) is none
+  number = each(1, 3)
+  expect rule_after_anns_first("ann", desk => begin(edit desk, "ann", 1_111, number)) == rule
+  expect rule_after_anns_first("bo", desk => begin(edit desk, "bo", 2_222, 2)) == rule
+
+  uncounted = Quote { ..discounted, reference: each(none, Reference { ..anns_first, number: 2 }) }
+  expect rule_after_anns_first("ann", desk => save(edit desk, "ann", uncounted, id: "new")) == rule
+}
+
+test "a number is only used up by its owner's new quote" {
+  rule = "a number is only used up by its owner's new quote"
+  expect rule_after_anns_first("bo", desk => begin(edit desk, "bo", 1_111, 2)) == rule
+  expect rule_after_anns_first("ann", desk => desk.counters.remove(1_111)) == rule
+  skipped = Private("ann", Counter { last: 2 })
+  expect rule_after_anns_first("ann", desk => desk.counters.put(1_111, skipped)) == rule
+  expect rule == rule_after_anns_first("ann", desk => {
+    for _ in 0..2 { begin(edit desk, "ann", 1_111, 2) }
+  })
+}
+
+test "a start would notice a reference that's ahead of its counter" {
+  var desk = desk_with(discounted)
+  expect desk.has_counted(none) and not desk.has_counted(anns_first)
+  begin(edit desk, "ann", 1_111, 1)
+  expect desk.has_counted(anns_first)
+  expect not desk.has_counted(Reference { ..anns_first, number: 2 })
 }
 
 test "every change is in the history once" {

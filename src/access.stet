@@ -3,7 +3,7 @@
 import calls
 import server/backend { User }
 import server/private_rows { Private }
-import ./quote { Entry, Event, Quote, Reference }
+import ./quote { Entry, Event, Quote, Reference, Series }
 import ./roles { Role }
 import ./state { State }
 
@@ -80,6 +80,12 @@ pub fn own_ids(db: State, user: User) -> List<Text> {
 
 // The last one that the user was given.
 pub fn last_reference(db: State, user: User) -> Reference? {
+  claim if result is some(last) {
+    db.counters.row(last.series)?.owner == user.id and db.last_number(last.series) == last.number
+  } else {
+    every series: Series { db.counters.row(series)?.owner != user.id }
+  }
+
   (series, row) = try db.counters.find(it => it.owner, user.id)
   Reference { series, number: (look_inside(user, row) else never).last }
 }

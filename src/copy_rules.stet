@@ -114,6 +114,23 @@ pub proof fn a_sending_fits(before: State, after: State, id: Text) {
   claim after.history_fits_quotes()
 }
 
+// Nor for `drafting.restore`.
+pub proof fn a_revision_fits(before: State, after: State, id: Text) {
+  require before.history_fits_quotes() and after.quotes.differs_only_at(before.quotes, id)
+  require before.quote_at(id) is some(was)
+    and after.quote_at(id) is some(now)
+    and now.revision > was.revision
+  require every key: (Text, Text) {
+    identical(after.history.row(key), before.history.row(key))
+      or (key.0 == id
+        and after.entry_at(key)?.event is some(:revised(it))
+        and after.quote_at(id)?.revision == it.number
+        and after.quote_at(id)?.offer == it.offer)
+  }
+
+  claim after.history_fits_quotes()
+}
+
 fn State.all_entries_fit(self) -> Bool {
   claim result == @history_fits_quotes()
 

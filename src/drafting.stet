@@ -149,7 +149,9 @@ export mutation restore(
     )
   }
 
+  spec before = db
   add_revision(edit db, edit tx, edit opened, plan.offer, "Restored from revision {number}.")
+  proof if before.history_fits_quotes() { state.a_revision_fits(before, db, opened.id) }
 }
 
 pub spec fn has_each_new_price(repriced: [PriceChange], earlier: Offer, saved: Offer) -> Bool {

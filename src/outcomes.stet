@@ -162,6 +162,16 @@ fn earlier_offer(entries: [Entry], number: Int, customer: Str, today: Date) -> R
 
 // The latest day that the revision was sent with.
 fn deadline_in(entries: [Entry], number: Int) -> Date? {
+  claim if result is some(last) {
+    entries.any(it => it.event == :sent(number) and it.last_day == last)
+  }
+
+  claim every entry in entries {
+    if entry.event == :sent(number) and entry.last_day is some(day) {
+      result is some(last) and day <= last
+    }
+  }
+
   entries.filter(it => it.event == :sent(number)).filter_map(it => it.last_day).max()
 }
 

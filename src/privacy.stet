@@ -14,8 +14,9 @@ import ./history
 import ./outcomes { Progress }
 import ./pipeline
 import ./prices
-import ./quote { Note }
+import ./quote { Note, Series }
 import ./quotes
+import ./references
 import ./requests
 import ./roles { Role }
 import ./state { State }
@@ -174,6 +175,29 @@ fn make(user: User, edit db: State, edit tx: Tx, write: Write) -> Proposal? {
   }
 
   none
+}
+
+// This is the part of `drafting.create` that gives out a reference. The other people's counters may
+// differ in any way, and only matter if a first quote happens to draw a series that's taken.
+pub fn of_next_reference(
+  edit a: State,
+  edit b: State,
+  user: User,
+  drawn: [Series],
+) -> ProofOnly<Bool> fails nothing {
+  proved require every series: Series {
+    if a.counters.row(series)?.owner == user.id or b.counters.row(series)?.owner == user.id {
+      identical(a.counters.row(series), b.counters.row(series))
+    }
+  }
+
+  proved require access.last_reference(a, user) is not none
+    or (drawn.size > 0 and a.counters.row(drawn[0]) is none and b.counters.row(drawn[0]) is none)
+  claim result
+
+  first = outcome(() => references.take_next(edit a, user, drawn))
+  second = outcome(() => references.take_next(edit b, user, drawn))
+  proof_only(identical(first, second))
 }
 
 // ## Comparing

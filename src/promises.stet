@@ -16,7 +16,7 @@ import ./approvals { Review }
 import ./drafting { NewQuote, RestorePlan }
 import ./old_prices { is_behind, verdict_on }
 import ./outcomes { Progress }
-import ./quote { Grant, Note, Quote, Revision }
+import ./quote { Grant, Note, Quote, Revision, Series }
 import ./roles { Role }
 import ./state { State }
 
@@ -42,6 +42,21 @@ pub fn a_new_quote_is_saved_as_typed(user: User, edit db: State, edit tx: Tx, ne
       and db.quotes.row(new.id)?.owner == user.id
       and db.quote_at(new.id) is some(saved)
       and new.proposal.describes(saved.offer)
+  }
+
+  _ = new.save(user, edit db, edit tx)
+}
+
+// A person only gets a new series if they have none, so their numbers never start over.
+pub fn a_new_quote_goes_on_from_the_last(user: User, edit db: State, edit tx: Tx, new: NewQuote) {
+  claim if succeeds {
+    db.quote_at(new.id)?.reference is some(given)
+      and if (old db).counters.row(given.series) is some(row) {
+        row.owner == user.id and given.number == (old db).last_number(given.series) + 1
+      } else {
+        given.number == 1
+          and every series: Series { (old db).counters.row(series)?.owner != user.id }
+      }
   }
 
   _ = new.save(user, edit db, edit tx)
@@ -283,6 +298,58 @@ pub fn a_sent_revision_reopens_as_sent(user: User, edit db: State, edit tx: Tx, 
   claim db.quote_at(opened.id)?.valid_until == opened.quote.valid_until
 
   outcomes.reopen(user, edit db, edit tx, Seen.of(outcomes.progress_of(opened)), was_warned: true)
+}
+
+// An earlier revision can only have been won if it was sent with a deadline.
+pub fn no_expired_win_is_reopened_unwarned(
+  user: User,
+  edit db: State,
+  edit tx: Tx,
+  seen: Progress,
+) {
+  spec today = day_at(old tx.now)
+  claim if succeeds and (old db).quote_at(seen.id) is some(was) and was.stage is :won {
+    if was.won_earlier is some(won) {
+      (old db).records_standing(seen.id, won.number, today) or every key: (Text, Text) {
+        if key.0 == seen.id
+            and (old db).history.row(key)?.owner == user.id
+            and (old db).entry_at(key) is some(entry) {
+          entry.event != :sent(won.number) or entry.last_day is none
+        }
+      }
+    } else {
+      today <= (was.valid_until else today)
+    }
+  }
+
+  outcomes.reopen(user, edit db, edit tx, Seen.of(seen), was_warned: false)
+}
+
+// `sending` only matters if an earlier revision was won, and is then the key of its sending.
+pub fn any_other_reopen_needs_no_warning(
+  user: User,
+  edit db: State,
+  edit tx: Tx,
+  opened: Opened,
+  sending: (Text, Text),
+) {
+  proved require db.quote_at(opened.id) == opened.quote and opened.quote.is_closed()
+  proved require db.quotes.row(opened.id)?.owner == user.id
+  proved require opened.quote.stage is :lost
+    or if opened.quote.won_earlier is some(won) {
+      sending.0 == opened.id
+        and db.history.row(sending)?.owner == user.id
+        and db.entry_at(sending) is some(entry)
+        and entry.event == :sent(won.number)
+        and entry.last_day is some(day)
+        and day_at(tx.now) <= day
+    } else {
+      not has_passed(opened.quote.valid_until, day_at(tx.now))
+    }
+
+  claim succeeds and db.quote_at(opened.id)?.stage is some(:draft | :sent)
+
+  outcomes.reopen(user, edit db, edit tx, Seen.of(outcomes.progress_of(opened)), was_warned: false)
 }
 
 // The quote keeps its revisions and its limits, and has the one that was asked for as won.

@@ -13,6 +13,12 @@ pub fn reference_for(opened: Opened) -> Text {
   "Q{reference.series}-{reference.number}"
 }
 
+// That covers an older quote too, whatever its id.
+pub proof fn no_other_reference_reads_the_same(new: Opened, other: Opened) {
+  require new.quote.reference is not none and other.quote.reference != new.quote.reference
+  claim reference_for(new) != reference_for(other)
+}
+
 // Some series for a first quote to try. They're random, so the one that a salesperson gets says
 // nothing about who has the others. The long one is for a desk that's running out of short ones.
 pub fn draw_series() -> List<Series> {

@@ -5,7 +5,7 @@ import test_tabs { BrowserTab, css }
 import extra/data_table { Query }
 import server/saved_state
 import server/scenarios { kill, start, wait }
-import ../share/pricing { platform }
+import ../share/pricing { line_of, platform, year_of }
 import ../share/proposal { Proposal, ProposedLine }
 import ./account { joined, signed_in }
 import ./desk { Desk, open_desk }
@@ -14,6 +14,7 @@ import ./main { play }
 import ./outcomes
 import ./people
 import ./pipeline
+import ./quote { Quote }
 import ./state { Product }
 
 with scenarios
@@ -198,4 +199,10 @@ test "a salesperson's new name changes neither their references nor their series
   db.names.put("ann", "Zoe")
   _ = NewQuote { id: "second", drawn: [2_222], proposal }.save(ann, edit db, edit tx)
   expect access.readable_quotes(db, ann).map(reference_for) == ["Q1111-1", "Q1111-2"]
+}
+
+test "the longest series still fits number 99,999 in 14 characters" {
+  reference = Reference { series: 9_999_999, number: 99_999 }
+  quote = Quote { reference, offer: year_of([line_of(platform, 1)]), changed_at: Moment.epoch() }
+  expect number_in(reference_for(Opened { id: "q", owner_id: "ann", quote })) == 99_999
 }

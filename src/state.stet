@@ -1,6 +1,7 @@
 // What the server saves, and the rules that it follows. Rows are held in memory, and each change is
 // synced to a log on disk before the reply is sent.
 part copy_rules
+part reference_rules
 
 import time { Date }
 import server/members
@@ -217,9 +218,12 @@ pub State is saved_state.Stored {
     kept_allowed_days = tx.keeps_rule("a day that's signed or sent is in range", allowed_days)
     proved require kept_allowed_days
 
-    // copy_rules.stet shows from this that no customer's copy is beyond its limits.
     if not tx.skips_proof {
+      // copy_rules.stet shows from this that no customer's copy is beyond its limits.
       proved require adds_only_safe_entries(before, after, today)
+
+      // reference_rules.stet shows from this that no new quote has another's reference.
+      proved require counts_each_new_reference(before, after)
     }
   }
 
@@ -233,20 +237,15 @@ pub State is saved_state.Stored {
     kept_one_price = checks.keeps_rule("a product has one price on a quote", one_price)
     proved require kept_one_price
 
-    counted = after.quotes.all_new_values(
-      before.quotes,
-      row => contents(row).reference,
-      reference => after.has_counted(reference),
-    )
-    kept_counted = checks.keeps_rule("a reference is never ahead of its counter", counted)
-    proved require kept_counted
-
-    // Only a start needs the walk, since each change is proved to keep this true.
+    // Only a start needs these walks, since each change is proved to keep them true.
     fits = before.history.size() > 0 or after.all_entries_fit()
     checks.guard_rule("a history is never ahead of its quote", fits)
     proved require if before.history_fits_quotes() and fits and checks.have_passed() {
       after.history_fits_quotes()
     }
+
+    counted = before.quotes.size() > 0 or after.all_references_counted()
+    checks.guard_rule("a reference is never ahead of its counter", counted)
   }
 }
 
@@ -265,13 +264,8 @@ fn State.change_to(self, id: Str, now: Private<Quote>) -> Change {
   Change { owner_id: now.owner, was, now: contents(now), was_closed_after_sending }
 }
 
-fn State.last_number(self, series: Series) -> Int {
+pub fn State.last_number(self, series: Series) -> Int {
   if @counters.get(series) is some(row) { contents(row).last } else { 0 }
-}
-
-fn State.has_counted(self, reference: Reference?) -> Bool {
-  given = reference else return true
-  given.number <= @last_number(given.series)
 }
 
 fn takes_next_number(before: State, after: State, change: Change) -> Bool {

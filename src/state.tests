@@ -470,10 +470,11 @@ test "a number is only used up by its owner's new quote" {
 
 test "a start would notice a reference that's ahead of its counter" {
   var desk = desk_with(discounted)
-  expect desk.has_counted(none) and not desk.has_counted(anns_first)
   begin(edit desk, "ann", 1_111, 1)
-  expect desk.has_counted(anns_first)
-  expect not desk.has_counted(Reference { ..anns_first, number: 2 })
+  expect desk.all_references_counted()
+  ahead = each(Reference { ..anns_first, number: 2 }, Reference { ..anns_first, series: 2_222 })
+  save(edit desk, "ann", Quote { ..discounted, reference: ahead }, id: "ahead")
+  expect not desk.all_references_counted()
 }
 
 test "every change is in the history once" {

@@ -56,7 +56,18 @@ def fill_and_read():
     assert page["rows"][0]["total"] == Decimal("299999999999999.99")
     tally = call("pipeline/overview")["open"]
     assert tally["count"] == COUNT and tally.get("sum") is None
+    search_references(page["rows"][0]["reference"].split("-")[0])
     return page["rows"][0]["id"], proposal, listing
+
+
+def search_references(series):
+    for number in [1, 20, COUNT]:
+        found = timed("pipeline/list", query={"search": f"{series}-{number}".lower()})["rows"]
+        assert [it["reference"] for it in found] == [f"{series}-{number}"]
+    assert call("pipeline/list", query={"search": f"{series}-{COUNT + 1}"})["total"] == 0
+
+    # The longest search, in which every word is on every row.
+    assert timed("pipeline/list", query={"search": "q " * 250})["total"] == COUNT
 
 
 # Gives a copy of `value` for each text in it, with `long` in that text's place.

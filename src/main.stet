@@ -19,7 +19,7 @@ import ./promises
 import ./routes
 import ./state { database }
 
-// Nothing else can look inside a saved quote or its history.
+// Nothing else can look inside a saved quote, its history or a counter.
 claim never uses private_rows.read_as except [
   access.look_inside,
   state.State.rules,

@@ -15,49 +15,59 @@ To check it, run `stet prove --thorough` and `stet test --thorough --scripts`. A
 - Managers are trusted with the price list and with invitations. A manager can't sign their own quote, but can cut a list price, quote it and put it back, which leaves no history, or invite a second account and sign its quotes.
 - There's no quota, since everyone is an invited colleague who can be disabled. One quote is known to work with 1,000 of the largest revisions, which take about 20 KB of the server's memory each. With 10,000 it doesn't open.
 - A product keeps its price while it's on the quote, so a draft can't take today's price in one step. To get it, save a revision without the product and then add it again, or begin a new quote.
+- Limits also let out a quote's old prices, in any quantity, even if the list rose after they were signed. The gap to the list doesn't count as a discount.
 - A won quote can be reopened and revised within its limits, with no new signature, and its history shows that. The deal that was won then drops out of the Won total, and once its deadline has passed it can't be won again until it's sent again. Reopen warns of that first.
 - Each salesperson has a count of their own, so references don't show which of two people's quotes came first. A customer who has two from one salesperson can tell how many that person began in between. Quotes from before there were running numbers keep their references, which two of them can share.
 - So that quotes expire on an open screen, the server reads the list and its totals again every 2 seconds for each tab that's showing them. With 2,000 of the largest quotes, each of the two takes about 50 ms.
 
 ## What's proved
+In these rules:
+- A discount is measured against the prices on the quote, a person is an account, and a customer is the name that's typed on the quote. "Its limits", above, says what this leaves open.
+- A line is *behind the list* if its product now has a higher price, or another unit or billing. That a lower price doesn't also count is only tested.
+- An offer *still stands* if it was sent, its deadline hasn't passed, and it has exactly the customer's name that the quote now has. One from before there were deadlines only stands while it's the latest.
+- Whatever is said to be accepted is accepted from an up-to-date screen.
+- Nothing is proved about the screens. That they show the right figures, references and warnings is only tested.
+
 About the arithmetic, which the server and the page share:
 - The total is what's left after every concession, rounded up to a cent. The effective discount is the share of the full price that isn't paid, rounded up to 0.01%.
 - No offer overflows those sums, and no total is below zero or above the full price.
 - At the same prices, splitting a line changes neither the total nor the discount. Nor does swapping a line's discount, or the overall one, for free months of equal value.
-- A revision is judged ready exactly when it's within both limits, or has no limits and is at full price with no line behind the list. The server counts limits through their last day, and then as none. Any other verdict says which limits it crosses, or that it needs some, and a draft's status is that verdict. Only a sent quote can show as Expired. Which limits, old prices and days a screen passes in is only tested. The room that's left is right to the cent.
+- A revision with limits is ready exactly when it's within both. One with none is ready exactly when it's at full price, with no line behind the list. Limits count through their last day, and then as none.
+- A draft's status says that it's ready, that it needs limits, or which ones it crosses. Only a sent quote can be Expired.
+- The room that's left within the limits is right to the cent.
 - A day runs from 08:00 UTC to the next 08:00, from 1970 to 9999.
 
 About every change that the server can save:
-- Only a manager sets limits or moves their last day, in their own name, and never on their own account's quote. That day hasn't passed when it's signed. Revising leaves the limits alone, and a quote with limits keeps its customer's name, even once they've ended.
-- A revision is only sent, or sent again, if it's ready. A quote is otherwise only marked sent when it's reopened with a latest revision that was sent. A customer's copy only ever has an offer that was ready when it was sent.
+- Only a manager sets limits or moves their last day, in their own name, and never on their own quote. That day hasn't passed when it's signed.
+- Revising leaves the limits alone. A quote that has had limits keeps its customer, even once they've ended.
+- A revision is only sent, or sent again, if it's ready, and a customer's copy only ever has such an offer. Reopening only makes a quote Sent if its latest revision had been sent.
 - Each sending has a deadline from today to 90 days on, which is later than any that the revision had. Nothing else moves a deadline.
-- A discount is never sent, or sent again, without limits that last through its deadline. Nor is a line whose product now lists at a higher price, or with another unit or billing.
-- A quote is only won with its latest revision, if that's sent and its deadline hasn't passed, or with exactly an earlier one that has the same customer and was sent with a deadline that hasn't passed.
-- Only a quote's own salesperson revises, sends or closes it, and a closed one isn't revised. Only they write its request, and only they or a manager remove that.
-- A changed offer gets the next revision number, and nothing else changes the number.
-- A new quote's reference reads differently from that of every other quote, old or new, and no quote's reference changes. Its number is the next in a series that's its salesperson's alone, and nothing else uses up a number. That each screen shows it, and its form and length, are only tested.
-- Only a manager changes the price list, and no product is deleted. A product goes on a quote at its list price, and not if it's retired. It keeps that one price while it's there, and an old price can't pass to another customer.
-- Each change to a quote adds one entry to its history, which tells just that change, with its author and time, and belongs to the quote's salesperson. No entry is changed or removed.
+- Neither a discount nor a line that's behind the list is sent, or sent again, without limits that last through the deadline.
+- A quote is only won with an offer that still stands, exactly as it was sent.
+- Only a quote's own salesperson revises, sends or closes it, and a closed one isn't revised. Only they ask for limits, and only they or a manager remove that request.
+- A changed offer gets the next revision number, and nothing else changes the number. Removing a line and adding it back counts as a change, even if the offer then reads the same.
+- A new quote's reference differs from that of every other quote on the desk, old or new. Its number is the next in a series that's its salesperson's alone, and nothing else uses up a number.
+- A quote's series and number never change. How a reference is written is only tested, and so is that an older quote still has the one on its customer's paper.
+- Only a manager changes the price list, and no product is deleted.
+- A product goes on a quote at its list price, and not if it's retired. It keeps that one price while it's there, and an old price can't pass to another customer.
+- Each change to a quote adds one entry to its history, which tells just that change, with its author and time. No entry is changed or removed.
 
 About the calls that people make, in src/promises.stet:
-- Revising saves the customer, term, quantities and concessions that were typed. If that splits one line, or swaps a monthly line's concessions for equal ones, the saved total and discount stay the same, whatever the price list now says.
-- A revision within its granted limits is accepted, and can then be sent with no new signature, whatever the price list says. That's for an open quote, limits that haven't ended, a day that's allowed and an up-to-date screen. The revision has to change something, keep the customer, use products that the quote may have, and give no impossible free months or credit.
-- A new quote is saved as it was typed, for whoever typed it. A restored one has the earlier revision's term, quantities and concessions.
-- A salesperson's first running number is 1, and they only get a new series if they have none.
-- Restore only gives a line another price, unit or billing if the call brings a warning that has that product with both prices. It then saves just the warning's offer, with the same verdict.
-- A grant is only accepted if the call names each product that's behind the list, with both prices. That the page shows these, and Restore's warning, is only tested.
+- A new quote is saved as it was typed, for whoever typed it. A salesperson's first number is 1, and they never get a second series.
+- Revising saves the customer, term, quantities and concessions that were typed. If that splits one line, or swaps a monthly line's concessions for equal ones, the total and the discount stay the same, whatever the price list now says.
+- An open quote can be revised within limits that haven't ended, and then sent with no new signature, whatever the price list says. The revision has to change something, keep the customer, use products that the quote may have, and give no impossible free months or credit.
+- Restore saves the earlier revision's term, quantities and concessions. It only gives a line another price, unit or billing after a warning that has that product with both prices. It then saves just the warning's offer, with the same verdict.
+- A manager can grant limits on anyone else's open quote, unless the last day has passed, and the quote gets just what they typed. The grant has to name each product that's behind the list at that moment, with both prices.
+- A salesperson can send the latest revision of their open quote, or send it again, if it's ready and the day is allowed. The quote and its history get that day.
+- A copy's deadline is one that its revision was sent with. That it's the last of them is only tested.
+- A salesperson can win their open quote with any offer that still stands, whatever its limits or the price list now say. That wins the revision that they named, and adds none. For an earlier revision, the proof assumes that the history has just one offer with that number.
 - A closed quote whose latest revision was sent reopens as sent, with the same deadline, whatever its limits or the price list now say.
-- A won quote whose winning offer is past its day only reopens if the call says that the warning was seen. A lost one, or a won one whose offer is still in time, reopens without that. That the page shows the warning is only tested.
-- A salesperson can send the latest revision of an open quote of theirs, or send it again, if it's ready and the day is allowed. The quote and its history get that day. A copy's day is one that its revision was sent with, and that it's the last of them is only tested.
-- A salesperson can win their open quote with any offer that still stands, whatever its limits or the price list now say. That wins the revision that they named, and adds none. For an earlier revision, the proof takes it as given that the history has just one offer with that number.
-- A manager's grant on someone else's open quote is accepted unless its last day has passed, with the limits and the day that they typed.
+- A won quote whose winning offer is past its day only reopens if the call says that the warning was seen. Any other closed quote reopens with no warning.
 
 About what a salesperson can learn, in src/privacy.stet:
-- Other people's quotes make no difference to any query's reply or refusal, including the list, its totals and the request queue. The same goes for each mutation that names a quote. The proof lists today's exports, and takes one call at a time. It leaves out creating a quote, and how long a reply takes.
+- Other people's quotes make no difference to any answer or refusal that a salesperson gets, including the list, its totals and the request queue. That covers each of today's calls, one at a time. It leaves out creating a quote, and how long an answer takes.
 - How many quotes other people have begun makes no difference to the reference that a salesperson gets. The exception is a first quote whose random series is already someone's, which takes another random one without saying so.
-- Any export, even a later one, can only look inside a saved quote or its history, or at a salesperson's count, through one function, which lets in just its salesperson and managers.
-
-A discount is measured against the prices on the quote, and a person is an account. "Its limits", above, says what this leaves open.
+- No call, even one that's added later, can look inside a quote, its history or a salesperson's count, except for that salesperson or a manager. A later call could still give away that a quote exists, and whose it is.
 
 The proofs trust Stet's store and its sign-in. Apart from an offer's sums, they don't rule out a panic, which would fail that one request.
 
@@ -65,7 +75,7 @@ The proofs trust Stet's store and its sign-in. Apart from an offer's sums, they 
 Each change is checked for setting someone else's name, which only a manager may do, and for giving a person a second series. The proofs about copies, splits and references rest on three facts: a history is never ahead of its quote, a product has one price on a quote, and a reference is never ahead of its series' count. Every change is proved to keep those true. Rows that another release saved are checked for them at the start, and the server won't start if they fail.
 
 ## What's only tested
-Everything on the page, including the editor's preview, the limits and the day that each form opens with, the offers that "Mark won" lists, the wording of each limit and the look of the customer's copy. So are the amounts of single lines, the list's statuses, totals and search, that they and the quote show the revision that was won, how the history is shown, and accounts. It's also only tested that a valid new or restored quote is accepted, that Restore gives no needless warning, that each sent revision has a copy, and that creating a quote gives nobody else's away. src/model.tests compares the server with a plain model, over random rounds of haggling and waiting. src/upgrade.tests opens data that was written before there were deadlines, and before there were running numbers. The tests also cover screens that are out of date, decisions that arrive late, people acting at once, lost replies, crashes, generated requests that might panic, very long texts, 2,000 of the largest quotes, and one with 1,000 of the largest revisions.
+Everything on the page, including the editor's preview, the limits and the day that each form opens with, the offers that "Mark won" lists, the wording of each limit and the look of the customer's copy. So are the amounts of single lines, the list's statuses, totals and search, that they and the quote show the revision that was won, how the history is shown, and accounts. It's also only tested that a valid new quote or restored revision is accepted, that Restore gives no needless warning, that each sent revision has a copy, and that creating a quote gives nobody else's away. src/model.tests compares the server with a plain model, over random rounds of haggling and waiting. src/upgrade.tests opens data that was written before there were deadlines, and before there were running numbers. The tests also cover screens that are out of date, decisions that arrive late, people acting at once, lost replies, crashes, generated requests that might panic, very long texts, 2,000 of the largest quotes, and one with 1,000 of the largest revisions.
 
 `stet test` lists the request queue's two queries under "Not tested". That's the access test, which expects each read to show a salesperson something of their own, and their queue is always empty. It still fails if the queue leaks, as do two other tests in src/access.tests and the proof.
 

@@ -1,10 +1,7 @@
 # Notes
 
 ## Open questions
-- **Is it enough that each salesperson's references count up by themselves?** They do, so references
-  only show which of two quotes came first if one person began both. With one count for the whole
-  desk, the gaps in a salesperson's numbers would tell them how many quotes the others had begun, and
-  when, which rule 11 forbids.
+None.
 
 ## Rules that always hold
 
@@ -59,6 +56,10 @@
 ### The references
 21. No new quote has the same reference as any other quote on the desk.
 22. A quote's reference never changes.
+
+### The invitations
+23. No invitation can be accepted once the person that it belongs to has been disabled or demoted.
+    It belongs to whoever last sent it or changed its role.
 
 ## Other rules
 - Amounts are in US dollars.
@@ -127,6 +128,8 @@
 - If a word in a search is the whole reference of a quote that the person can see, in capitals or not,
   it doesn't match longer references, whatever the filters or the other words. It still matches names.
 - Nobody takes over a leaver's quotes. They stay as they are, and count in the totals.
+- Disabling someone, or lowering their role, withdraws their invitations that haven't been accepted,
+  even one that they could still send. Undoing that doesn't bring them back.
 - Managers are trusted with the price list and with invitations. Neither needs a second person.
 - There's no quota, since everyone is an invited colleague who can be disabled. One quote is known
   to work with 1,000 of the largest revisions.

@@ -13,6 +13,7 @@ To check it, run `stet prove --thorough` and `stet test --thorough --scripts`. A
 ## Its limits
 - Days are counted at UTC−8 all year, wherever people are, so a last day ends at 08:00 UTC on the day after it. That's midnight in California in winter, and 1 a.m. in summer.
 - Managers are trusted with the price list and with invitations. A manager can't sign their own quote, but can cut a list price, quote it and put it back, which leaves no history, or invite a second account and sign its quotes.
+- Disabling or demoting someone withdraws their open invitations, but people who have already joined stay. So do invitations from before the desk recorded who sent them, which belong to nobody until they're sent again or given another role. So when someone leaves, look through People, and withdraw or disable those by hand.
 - There's no quota, since everyone is an invited colleague who can be disabled. One quote is known to work with 1,000 of the largest revisions, which take about 20 KB of the server's memory each. With 10,000 it doesn't open.
 - A product keeps its price while it's on the quote, so a draft can't take today's price in one step. To get it, save a revision without the product and then add it again, or begin a new quote.
 - Limits also let out a quote's old prices, in any quantity, even if the list rose after they were signed. The gap to the list doesn't count as a discount.

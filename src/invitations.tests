@@ -77,6 +77,18 @@ test "a demotion withdraws the invitations that they last sent or gave a role" {
   })
 }
 
+test "an invitation doesn't change hands unless its role really changes" {
+  play(() => {
+    ((mo, mo_id), admin) = (invited("mo", :manager), signed_in("admin"))
+    _ = invite(mo, "kit")
+    kit_id = id_of(admin, "kit")
+    admin.send(Server.people.set_role(kit_id, :salesperson))
+    admin.send(Server.people.set_disabled(kit_id, each(false, true)))
+    admin.send(Server.people.set_disabled(mo_id, true))
+    expect admin.send(Server.people.list()).map(it => it.name) == ["Admin", "mo"]
+  })
+}
+
 // ## Against a plain model
 
 type Colleague = admin | pat | mo

@@ -68,6 +68,7 @@ Invitation is backend.Change {
     member = password_reset.invite(edit tx, @email, members.as_staff(staff), database)
     members.set_role(edit tx, member.id, @role.rank(), members.as_staff(staff), database)
     db.names.put(member.id, @name)
+    db.inviters.put(member.id, staff.id)
   }
 }
 
@@ -75,23 +76,38 @@ Invitation is backend.Change {
 export mutation withdraw(staff: Staff, edit db: State, edit tx: Tx, id: Text) {
   members.withdraw_invitation(edit tx, id, members.as_staff(staff), database)
   db.names.remove(id)
+  db.inviters.remove(id)
 }
 
-export mutation set_role(staff: Staff, edit _db: State, edit tx: Tx, id: Text, role: Role) {
+// Otherwise someone could get back what they've lost, by a link to another address of their own.
+fn withdraw_invitations_of(staff: Staff, edit db: State, edit tx: Tx, inviter_id: Str) {
+  for id in db.inviters.all().keys() {
+    if db.inviters.get(id) == inviter_id and tx.members.get(id)?.invited == true {
+      withdraw(staff, edit db, edit tx, id)
+    }
+  }
+}
+
+export mutation set_role(staff: Staff, edit db: State, edit tx: Tx, id: Text, role: Role) {
   roles.check_at_least(staff.role, :admin)
+  found = tx.members.get(id)
   members.set_role(edit tx, id, role.rank(), members.as_staff(staff), database)
+  was = found else panic("only a member can be given a role")
+  if was.invited and role.rank() != was.role { db.inviters.put(id, staff.id) }
+  if role.rank() < was.role { withdraw_invitations_of(staff, edit db, edit tx, id) }
 }
 
 // For someone who has left. They're signed out and can't sign in, and their rows stay.
 export mutation set_disabled(
   staff: Staff,
-  edit _db: State,
+  edit db: State,
   edit tx: Tx,
   id: Text,
   is_disabled: Bool,
 ) {
   if is_disabled {
     members.disable(edit tx, id, members.as_staff(staff), database)
+    withdraw_invitations_of(staff, edit db, edit tx, id)
   } else {
     members.enable(edit tx, id, members.as_staff(staff), database)
   }

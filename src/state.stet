@@ -45,6 +45,10 @@ pub CounterIndexes is store.Indexes<Series, Private<Counter>> {
 pub type State {
   // By user id. Show these to others, and not email addresses.
   pub names: store.Table<Text, UserName> = store.Table(),
+
+  // By user id, the id of whoever last sent that person's invitation or changed its role. The row
+  // stays once they've joined. An invitation from before this table has none.
+  pub inviters: store.Table<Text, Text> = store.Table(),
   pub products: store.Table<Text, Product> = store.Table(),  // by id
 
   // These are private to each quote's salesperson. An entry's key begins with its quote's id.
@@ -78,7 +82,7 @@ pub State is saved_state.Stored {
   // nothing is saved. To add a rule, copy one of these, and test it in state.tests.
   fn rules(before: State, after: State, edit tx: saved_state.Tx) {
     // A new table won't compile until it's listed here. Give it a rule, or write `name: _`.
-    State { names, products, quotes, history, counters } = after
+    State { names, inviters, products, quotes, history, counters } = after
     today = day_at(tx.now)
 
     only_own_name = names.all_changes(before.names, (member_id, _, _) => member_id == tx.user_id)
@@ -86,6 +90,12 @@ pub State is saved_state.Stored {
       "only a manager can set someone else's name",
       only_own_name or tx.role >= Role.manager.rank(),
     )
+
+    own_invitation = inviters.all_changes(
+      before.inviters,
+      (_, _, now) => tx.role >= Role.manager.rank() and (now is none or now == tx.user_id),
+    )
+    tx.guard_rule("an invitation belongs to the manager who last changed it", own_invitation)
 
     only_managers =
       products.all_changes(before.products, (_, _, _) => tx.role >= Role.manager.rank())

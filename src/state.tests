@@ -122,6 +122,12 @@ test "only a manager can set someone else's name" {
   expect is_allowed("bo", manager, current => current.names.put("ann", "Ann"))
 }
 
+test "an invitation belongs to the manager who last changed it" {
+  expect is_allowed("mo", manager, current => current.inviters.put("kit", "mo"))
+  expect not is_allowed("mo", manager, current => current.inviters.put("kit", "pat"))
+  expect not is_allowed("ann", current => current.inviters.put("kit", "ann"))
+}
+
 test "only a manager changes the price list" {
   retired = Product { listing: platform, is_retired: true }
   id = each("Platform", "new")

@@ -8,6 +8,7 @@ import ./desk { Desk }
 import ./history
 import ./main { play }
 import ./outcomes
+import ./people { id_of }
 import ./pipeline
 import ./prices
 import ./references { number_in }
@@ -23,11 +24,15 @@ fn with_new_password(name: Str) -> TestClient {
   signed_in(name)
 }
 
-fn desk_a_year_on(first_log: [u8], second_log: [u8], log_end: [u8]) -> Desk {
+fn start_from(first_log: [u8], second_log: [u8], log_end: [u8]) {
   write_file("data/state.0", first_log)
   write_file("data/state.1", second_log)
   write_file("data/state.end", log_end)
   start([])
+}
+
+fn desk_a_year_on(first_log: [u8], second_log: [u8], log_end: [u8]) -> Desk {
+  start_from(first_log, second_log, log_end)
   wait(24h * 366)
   ann = with_new_password("ann")
   Desk { ann, mo: ann, seats: ann.send(Server.prices.list())[0].id, setup: "" }
@@ -127,5 +132,32 @@ test "an old quote keeps its reference, and the next one has a running number" w
       found = desk.ann.send(Server.pipeline.list(Query { search, sort: "customer" })).rows
       expect found.map(it => "{it.customer} {it.reference}") == ["Acme Q-3FA2C1", "Wren Q-3FA2C1"]
     }
+  })
+}
+
+// ## From before invitations belonged to anyone
+
+const before_inviters_0: [u8] = embed "../test/before_inviters/state.0"
+const before_inviters_1: [u8] = embed "../test/before_inviters/state.1"
+const before_inviters_end: [u8] = embed "../test/before_inviters/state.end"
+
+// Mo has invited Kit and Lee, and listed Seat at $50 with the unit "seat ". Ann has four quotes,
+// each begun with 10 seats at full price:
+// - Revision 1 went to "Acme " until March 31, and revision 2 is for "Acme", with 20.
+// - "Bolt " has a draft with limits, and Cora has one with none.
+// - Dune's revision 2 only removed the line and added it back.
+fn desk_before_inviters() -> Desk {
+  start_from(before_inviters_0, before_inviters_1, before_inviters_end)
+  (ann, mo) = (with_new_password("ann"), with_new_password("mo"))
+  Desk { ann, mo, seats: ann.send(Server.prices.list())[0].id, setup: "" }
+}
+
+// Kit's link is over a week old by now, so this can only look for it under People.
+test "an old invitation outlasts its sender, unless they've since sent it again" {
+  play(autostart: false, () => {
+    (desk, admin) = (desk_before_inviters(), with_new_password("admin"))
+    desk.mo.send(Server.people.invite("lee", "lee@example.com", :salesperson))
+    admin.send(Server.people.set_disabled(id_of(admin, "mo"), true))
+    expect admin.send(Server.people.list()).map(it => it.name) == ["Admin", "ann", "mo", "kit"]
   })
 }

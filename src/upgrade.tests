@@ -3,6 +3,7 @@ import test_tabs { css }
 import extra/data_table { Query }
 import server/scenarios { TestClient, anonymous, checkpoint, kill, start, wait, write_file }
 import ../share/limits { Limits }
+import ../share/listing { Listing }
 import ./account { mailed_code, signed_in }
 import ./desk { Desk }
 import ./history
@@ -159,5 +160,19 @@ test "an old invitation outlasts its sender, unless they've since sent it again"
     desk.mo.send(Server.people.invite("lee", "lee@example.com", :salesperson))
     admin.send(Server.people.set_disabled(id_of(admin, "mo"), true))
     expect admin.send(Server.people.list()).map(it => it.name) == ["Admin", "ann", "mo", "kit"]
+  })
+}
+
+test "spaces that were saved at the end of a name or a unit make no difference" with test_tabs {
+  play(autostart: false, () => {
+    desk = desk_before_inviters()
+    desk.relist(desk.seats, Listing { name: "Seat", unit: "seat", price: 50 })
+    desk.win(quote_for(desk, "Acme"), 1)
+    expect desk.ann.send(Server.pipeline.overview()).won.sum?.total == 6_000
+    desk.revise(quote_for(desk, "Bolt"), desk.deal(customer: each("Bolt", "Bolt ")))
+
+    tab = desk.ann.open_tab("/quotes/{quote_for(desk, "Cora")}")
+    expect tab.texts(css(".standing .badge")) == ["Ready to send"]
+    expect not tab.screen().contains("now lists")
   })
 }

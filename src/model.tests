@@ -44,6 +44,7 @@ table Relisting | is_ahead: Bool {
   as_quoted     | false
   a_cent_less   | false
   renamed       | false
+  padded        | false
   a_cent_more   | true
   less_per_user | true
   billed_once   | true
@@ -71,8 +72,18 @@ fn Pick.among(self, count: Int) -> Int {
   }
 }
 
+// The spaces that are typed around the customer's name.
+table Padding | before: Str | after: Str {
+  bare        | ""          | ""
+  trailing    | ""          | " "
+  both_ends   | " \t"       | "\u{a0}"
+}
+
+// How a deal happens to be typed, which makes no difference to any rule.
+data Typing { padding: Padding = :bare }
+
 // A year of 20 seats, perhaps on two lines, and perhaps with $2,000 of onboarding at half price.
-data Deal { concession: Concession, is_split: Bool, has_setup: Bool }
+data Deal { concession: Concession, is_split: Bool, has_setup: Bool, typing: Typing = Typing {} }
 
 type Step =
   | revise(Deal)
@@ -121,6 +132,10 @@ data Model {
 
 fn Model.latest(self) -> Version { @versions.last() else never }
 
+fn Model.is_latest(self, deal: Deal) -> Bool {
+  Deal { ..deal, typing: @latest().deal.typing } == @latest().deal
+}
+
 fn Model.is_behind(self) -> Bool {
   @are_seats_behind or 0 < @latest().setup_price < @listed_setup_price
 }
@@ -160,8 +175,8 @@ fn Model.can_send_until(self, deadline: Int) -> Bool {
 fn Model.allows(self, step: Step) -> Bool {
   is_open = @stage is :draft | :sent
   match step {
-    :revise(deal) => is_open and @versions.last()?.deal != deal
-    :restore_first => is_open and @versions.last()?.deal != @versions[0].deal
+    :revise(deal) => is_open and not @is_latest(deal)
+    :restore_first => is_open and not @is_latest(@versions[0].deal)
     :ask(room) => is_open and (@room != room or @last_day is not none)
     :grant(_, last_day) => is_open and last_day != :yesterday
     :lose => is_open
@@ -177,7 +192,7 @@ fn Model.allows(self, step: Step) -> Bool {
 fn Model.follow(edit self, step: Step) {
   match step {
     :revise(deal) => @add(deal)
-    :restore_first => @add(copy @versions[0].deal)
+    :restore_first => @add(Deal { ..@versions[0].deal, typing: @latest().deal.typing })
     :ask(_) => @is_waiting = true
     :grant(room, last_day) => {
       (@room, @is_waiting) = (room, false)
@@ -227,7 +242,8 @@ fn typed(desk: Desk, deal: Deal) -> Proposal {
   }
 
   if deal.is_split { lines.push(ProposedLine { ..seats, id: 3, quantity: 7 }) }
-  Proposal { customer: "Acme", lines }
+  padding = deal.typing.padding
+  Proposal { customer: "{padding.before}Acme{padding.after}", lines }
 }
 
 fn limits_of(room: Room) -> Limits {
@@ -238,6 +254,7 @@ table listing_for(relisting: Relisting) -> Listing {
   :as_quoted     => platform
   :a_cent_less   => Listing { ..platform, price: 49.99 }
   :renamed       => Listing { ..platform, name: "Seat" }
+  :padded        => Listing { ..platform, name: " Platform", unit: "seat " }
   :a_cent_more   => Listing { ..platform, price: 50.01 }
   :less_per_user => Listing { ..platform, unit: "user", price: 40 }
   :billed_once   => Listing { ..platform, billing: :once }
@@ -356,6 +373,21 @@ test "it agrees as the list moves under a quote at full price" (before: Step, af
   full_price = Deal { concession: :nothing, is_split: true, has_setup: false }
   steps = [before, :relist_seats(each(Relisting.all)), :send(:week)][..] + after
   play(() => { _ = haggle(full_price, none, steps) })
+}
+
+// Few random revisions would differ from the latest only in how they're typed.
+test "it agrees however a deal is typed" (deal: Deal, room: Room?, typing: Typing, next: Deal)
+    with test_tabs {
+  set_time_limit(5m)
+  steps: List<Step> = [
+    :send(:week), :revise(Deal { ..deal, typing }), :relist_seats(:padded), :revise(next),
+    :send(:week), :win(:first), :reopen, :restore_first,
+  ]
+
+  play(() => {
+    (desk, id, model) = haggle(deal, room, steps)
+    compare_offers(desk, id, model)
+  })
 }
 
 // Few random steps would leave several offers standing, so each spell sends one and waits.

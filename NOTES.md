@@ -63,6 +63,9 @@ None.
 
 ## Other rules
 - Amounts are in US dollars.
+- Spaces at either end of a customer's name, a product's name or a unit are never a difference, in
+  any rule here. That includes tabs and no-break spaces. Capitals and inner spaces do count, except
+  that two products can't have names that differ only in capitals.
 - A total is rounded once, up to the next cent. The effective discount is shown rounded up to a
   hundredth of a percent, so one that looks within its ceiling is within it.
 - Concessions apply in this order: free months, a line's discount, the overall discount, the credit.
@@ -88,7 +91,7 @@ None.
 - An open quote's latest revision can be sent again with a later day, if it would be ready as a
   draft. It keeps its number, and its copy has the new day and the date of that sending.
 - "Mark won" offers each sent revision whose day hasn't passed, and is one click if that's just the
-  latest. The customer's name on it has to be exactly the one that the quote now has.
+  latest. The customer's name on it has to be the one that the quote now has.
 - Winning adds no revision. The quote, the list and the Won total show the revision that was won,
   which never expires.
 - A revision that was sent before there were deadlines has none, and can only be won while it's the

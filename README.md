@@ -23,9 +23,9 @@ To check it, run `stet prove --thorough` and `stet test --thorough --scripts`. A
 
 ## What's proved
 In these rules:
-- A discount is measured against the prices on the quote, a person is an account, and a customer is the name that's typed on the quote. "Its limits", above, says what this leaves open.
+- A discount is measured against the prices on the quote, a person is an account, and a customer is the name that's typed on the quote. Names and units are compared without the spaces at their ends. "Its limits", above, says what this leaves open.
 - A line is *behind the list* if its product now has a higher price, or another unit or billing. That a lower price doesn't also count is only tested.
-- An offer *still stands* if it was sent, its deadline hasn't passed, and it has exactly the customer's name that the quote now has. One from before there were deadlines only stands while it's the latest.
+- An offer *still stands* if it was sent, its deadline hasn't passed, and it has the customer's name that the quote now has. One from before there were deadlines only stands while it's the latest.
 - Whatever is said to be accepted is accepted from an up-to-date screen.
 - Nothing is proved about the screens. That they show the right figures, references and warnings is only tested.
 

@@ -1,6 +1,7 @@
 // What one revision of a quote offers the customer.
 import ./listing { Listing }
 import ./money { Amount, Percent }
+import ./names { is_same_name }
 
 pub const max_lines = 50
 pub const max_term = 60
@@ -31,6 +32,13 @@ pub data Offer {
   discount: Percent = 0,
   credit: Amount = 0,
 } where 1 <= lines.size <= max_lines and lines.all(line => line.free_months <= term)
+
+pub fn Offer.has_customer_of(self, other: Offer) -> Bool { is_same_name(@customer, other.customer) }
+
+// Whether one would change nothing, as a revision of the other.
+pub fn Offer.is_same_as(self, other: Offer) -> Bool {
+  @has_customer_of(other) and Offer { ..self, customer: other.customer } == other
+}
 
 // Whether each product that's in both has the same price throughout.
 pub fn prices_agree(some_lines: [Line], other_lines: [Line]) -> Bool {

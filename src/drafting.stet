@@ -15,7 +15,7 @@ import ./old_prices { changes_to, is_behind, products_behind }
 import ./outcomes { Progress, open_as_seen }
 import ./quote { Note, Quote, Revision, Series }
 import ./references
-import ./state { Product, State }
+import ./state { State }
 
 // The products for a quote's next revision, or with no id, for a new quote.
 export query choices(user: User, db: State, id: Text?) -> List<Choice> {
@@ -27,12 +27,12 @@ export query choices(user: User, db: State, id: Text?) -> List<Choice> {
 spec fn price_after(db: State, lines: [Line], product_id: Text) -> Listing? {
   product = db.products.row(product_id) else return none
   if lines.first_where(it => it.product_id == product_id) is some(line) { return line.listing }
-  if product.is_retired { none } else { product.listing }
+  if product.is_retired { none } else { product.listing.trimmed() }
 }
 
 fn choices_after(db: State, lines: [Line]) -> List<Choice> {
   claim every choice in result {
-    db.products.row(choice.id)?.listing == choice.listing
+    db.products.row(choice.id)?.listing.trimmed() == choice.listing
       or lines.any(it => it.product_id == choice.id and it.listing == choice.listing)
   }
 
@@ -43,7 +43,8 @@ fn choices_after(db: State, lines: [Line]) -> List<Choice> {
     if lines.first_where(it => it.product_id == id) is some(line) {
       found.push(Choice { id, listing: line.listing })
     } else if db.products.get(id) is some(product) and not product.is_retired {
-      found.push(Choice { id, listing: product.listing })
+      // This is trimmed, so that tidying the list doesn't put Restore's warning out of date.
+      found.push(Choice { id, listing: product.listing.trimmed() })
     }
   }
 
@@ -157,7 +158,7 @@ export mutation restore(
 pub spec fn has_each_new_price(repriced: [PriceChange], earlier: Offer, saved: Offer) -> Bool {
   saved.lines.size == earlier.lines.size and every i in 0..saved.lines.size {
     (quoted, current) = (earlier.lines[i].listing, saved.lines[i].listing)
-    current == Listing { ..quoted, name: current.name }
+    current.trimmed() == Listing { ..quoted, name: current.name }.trimmed()
       or repriced.has(PriceChange { product_id: saved.lines[i].product_id, quoted, current })
   }
 }
@@ -195,11 +196,11 @@ fn next_offer(db: State, opened: Opened, typed: Proposal) -> Offer {
   changes.check_not_closed(opened)
   was = opened.quote
   deal = offer_after(db, was.offer.lines, typed)
-  if deal == was.offer {
+  if deal.is_same_as(was.offer) {
     fail calls.invalid("That's the same as revision {was.revision}.")
   }
 
-  if deal.customer != was.offer.customer { check_can_rename(db, was, deal) }
+  if not deal.has_customer_of(was.offer) { check_can_rename(db, was, deal) }
   deal
 }
 
@@ -226,10 +227,15 @@ fn check_can_rename(db: State, was: Quote, deal: Offer) {
     )
   }
 
-  if deal.lines.any(line => db.products.get(line.product_id) != Product { listing: line.listing }) {
+  if not deal.lines.all(line => is_still_listed(db, line)) {
     fail calls.invalid(
       "This quote has old prices, which were kept for {was.offer.customer}. {advice}",
       field: "customer",
     )
   }
+}
+
+fn is_still_listed(db: State, line: Line) -> Bool {
+  product = db.products.get(line.product_id) else return false
+  not product.is_retired and product.listing.trimmed() == line.listing.trimmed()
 }

@@ -20,7 +20,7 @@ pub fn products_behind(db: State, deal: Offer) -> List<PriceChange> {
   // The page judges a quote by this list, and the server by `is_behind`.
   claim result.is_empty() != is_behind(db, deal)
   claim every line in deal.lines {
-    if db.products.row(line.product_id)?.listing is some(current)
+    if db.products.row(line.product_id)?.listing.trimmed() is some(current)
         and line.listing.is_behind(current) {
       result.has(PriceChange { product_id: line.product_id, quoted: line.listing, current })
     }
@@ -29,8 +29,9 @@ pub fn products_behind(db: State, deal: Offer) -> List<PriceChange> {
   price_changes(db, deal).filter(it => it.quoted.is_behind(it.current))
 }
 
+// The listings are trimmed, so that tidying one doesn't put a manager's form out of date.
 pub fn price_changes(db: State, deal: Offer) -> List<PriceChange> {
-  changes_to(deal, id => db.products.get(id)?.listing)
+  changes_to(deal, id => db.products.get(id)?.listing.trimmed())
 }
 
 // `price_of` takes a product's id. A product is named once, however many lines it's on.

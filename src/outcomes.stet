@@ -5,6 +5,7 @@ import server/backend { Tx, User }
 import ../share/days { day_at, day_text, days_from }
 import ../share/deadlines { Window, window_on, won_offer_expired }
 import ../share/limits { reasons }
+import ../share/names { is_same_name }
 import ../share/pricing { figures_of }
 import ../share/status { Stage }
 import ./access { Opened }
@@ -116,7 +117,7 @@ fn check_latest_stands(saved: Quote, today: Date) {
 fn standing_revision(db: State, user: User, opened: Opened, number: Int, today: Date) -> Revision {
   claim if succeeds {
     result.number == number
-      and result.offer.customer == opened.quote.offer.customer
+      and result.offer.has_customer_of(opened.quote.offer)
       and db.records(opened.id, :revised(result))
       and db.records_standing(opened.id, number, today)
   }
@@ -132,7 +133,7 @@ fn earlier_offer(entries: [Entry], number: Int, customer: Str, today: Date) -> R
   claim if succeeds {
     stands
       and result.number == number
-      and result.offer.customer == customer
+      and is_same_name(result.offer.customer, customer)
       and entries.any(it => it.event == :revised(result))
   }
 
@@ -141,7 +142,7 @@ fn earlier_offer(entries: [Entry], number: Int, customer: Str, today: Date) -> R
       or entries.any(
         it => it.event is :revised(saved)
           and saved.number == number
-          and saved.offer.customer != customer
+          and not is_same_name(saved.offer.customer, customer)
       )
   }
 
@@ -150,7 +151,7 @@ fn earlier_offer(entries: [Entry], number: Int, customer: Str, today: Date) -> R
     fail calls.invalid("Revision {number} was never sent.")
   }
 
-  if deal.customer != customer {
+  if not is_same_name(deal.customer, customer) {
     fail calls.invalid("Revision {number} was sent to {deal.customer}, and not to {customer}.")
   }
 

@@ -118,7 +118,7 @@ pub fn no_old_price_is_signed_unseen(
 ) {
   claim if succeeds {
     db.quote_at(seen.id)?.offer is some(signed) and every line in signed.lines {
-      if db.products.row(line.product_id)?.listing is some(current)
+      if db.products.row(line.product_id)?.listing.trimmed() is some(current)
           and line.listing.is_behind(current) {
         seen.behind.has(PriceChange { product_id: line.product_id, quoted: line.listing, current })
       }
@@ -242,7 +242,7 @@ pub fn a_revision_within_its_limits_goes_out(
   proved require db.quote_at(call.id) == was and db.quotes.row(call.id)?.owner == user.id
   proved require was.stage is :draft | :sent and call.shown == proposal_for(was.offer)
   proved require call.typed.describes(deal) and drafting.can_be_offered(db, was.offer.lines, deal)
-  proved require deal != was.offer and deal.customer == was.offer.customer
+  proved require not deal.is_same_as(was.offer) and deal.has_customer_of(was.offer)
   proved require was.limits_on(day_at(tx.now)) is some(limits)
     and figures_of(deal).discount() <= limits.ceiling
     and figures_of(deal).total >= limits.minimum
@@ -269,7 +269,7 @@ fn a_valid_revision_is_accepted(
   proved require db.quote_at(call.id) == was and db.quotes.row(call.id)?.owner == user.id
   proved require was.stage is :draft | :sent and call.shown == proposal_for(was.offer)
   proved require call.typed.describes(deal) and drafting.can_be_offered(db, was.offer.lines, deal)
-  proved require deal != was.offer and deal.customer == was.offer.customer
+  proved require not deal.is_same_as(was.offer) and deal.has_customer_of(was.offer)
   claim succeeds and db.quote_at(call.id) == result and db.quotes.row(call.id)?.owner == user.id
   claim succeeds and result.offer == deal and result.grant == was.grant
   claim succeeds and result.stage is :draft and result.valid_until is none
@@ -373,7 +373,7 @@ pub fn only_a_standing_offer_is_won(
       }
       and if now.won_earlier is some(won) {
         won.number == number
-          and won.offer.customer == was.offer.customer
+          and won.offer.has_customer_of(was.offer)
           and (old db).records(seen.id, :revised(won))
           and (old db).records_standing(seen.id, number, today)
       } else {
@@ -415,7 +415,7 @@ pub fn an_earlier_offer_can_be_won(
     and entry.last_day is some(day)
     and day_at(tx.now) <= day
   proved require offered.number < opened.quote.revision
-    and offered.offer.customer == opened.quote.offer.customer
+    and offered.offer.has_customer_of(opened.quote.offer)
 
   // A number stands for one offer.
   proved require every other: Offer {

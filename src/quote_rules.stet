@@ -63,7 +63,7 @@ pub fn Change.revision_keeps_limits(self) -> Bool {
 
 pub fn Change.limits_keep_customer(self) -> Bool {
   was = @was else return true
-  was.grant is none or @now.offer.customer == was.offer.customer
+  was.grant is none or @now.offer.has_customer_of(was.offer)
 }
 
 pub fn Change.goes_out_within_limits(self, is_behind: Bool, today: Date) -> Bool {
@@ -89,7 +89,7 @@ pub fn Change.keeps_its_prices(self) -> Bool {
 // An old price only counts for the customer that it was quoted to.
 pub fn Change.had_price_of(self, line: Line) -> Bool {
   was = @was else return false
-  was.offer.customer == @now.offer.customer
+  @now.offer.has_customer_of(was.offer)
     and was.offer.lines.any(it => it.product_id == line.product_id and it.listing == line.listing)
 }
 

@@ -10,6 +10,7 @@ import server/saved_state
 import server/store
 import ../share/days { day_at, has_passed }
 import ../share/listing { Listing }
+import ../share/names { is_same_name }
 import ../share/offer { prices_agree }
 import ../share/pricing { figures_of }
 import ./old_prices { is_behind, verdict_on }
@@ -299,7 +300,7 @@ fn State.wins_what_stands(self, id: Text, change: Change, today: Date) -> Bool {
   was = change.was else return false
   won = change.now.won_earlier
     else return was.stage is :sent and not has_passed(was.valid_until, today)
-  won.offer.customer == was.offer.customer
+  won.offer.has_customer_of(was.offer)
     and @has_revision(id, won)
     and @was_sent_to_stand(id, won.number, today)
 }
@@ -323,7 +324,9 @@ fn State.any_entry(self, id: Text, fits: fn(Entry) -> Bool) -> Bool {
 fn State.has_prices_for(self, change: Change) -> Bool {
   change.now.offer.lines.all(
     line => change.had_price_of(line)
-      or @products.get(line.product_id) == Product { listing: line.listing, is_retired: false }
+      or (@products.get(line.product_id) is some(product)
+        and not product.is_retired
+        and product.listing.trimmed() == line.listing.trimmed())
   )
 }
 
@@ -336,7 +339,9 @@ fn State.gives_nothing_unsigned(self, change: Change) -> Bool {
   figures_of(deal).total == figures_of(deal).full_price and deal.lines.all(line => {
     listed = @products.get(line.product_id)?.listing else return true  // None is ever deleted.
     quoted = line.listing
-    quoted.price >= listed.price and quoted.unit == listed.unit and quoted.billing == listed.billing
+    quoted.price >= listed.price
+      and is_same_name(quoted.unit, listed.unit)
+      and quoted.billing == listed.billing
   })
 }
 

@@ -287,9 +287,11 @@ test "revising a quote never changes its limits" {
 
 test "limits stay with their customer" {
   var moved = copy discounted.offer
-  moved.customer = "Globex"
+  moved.customer = each("Globex", "ACME", "Ac me")
   expect stopped_by("ann", discounted, revised(discounted, moved)) is none
   expect stopped_by("ann", granted, revised(granted, moved)) == "limits stay with their customer"
+  expect stopped_by("ann", granted, revised(granted, Offer { ..cheaper, customer: " Acme " }))
+    is none
 }
 
 test "nothing goes out beyond its limits" {

@@ -8,6 +8,7 @@ import ../../share/days { has_passed }
 import ../../share/deadlines { won_offer_expired }
 import ../../share/limits { judge }
 import ../../share/money { dollars }
+import ../../share/names { is_same_name }
 import ../../share/pricing { figures_of }
 import ../../src/history { PastRevision }
 import ../../src/outcomes
@@ -88,7 +89,7 @@ pub view QuoteActions(quote: QuoteDetails, revisions: List<PastRevision>) {
 
 // One that was sent with no deadline only stands while it's the latest.
 fn still_stands(revision: PastRevision, quote: QuoteDetails) -> Bool {
-  if not revision.was_sent or revision.customer != quote.offer.customer { return false }
+  if not revision.was_sent or not is_same_name(revision.customer, quote.offer.customer) { return false }
   day = revision.valid_until else return revision.number == quote.revision
   quote.today <= day
 }

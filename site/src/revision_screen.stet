@@ -1,6 +1,7 @@
 // One revision, what it changed, and the way to go back to it.
 import calls
 import router
+import unicode
 import extra/diff_view
 import extra/prose_diff { Paragraph, Span }
 import ../../share/days { has_passed }
@@ -20,7 +21,7 @@ view RevisionScreen(id: Text, number: Int) at "/quotes/{id}/revisions/{number}" 
   live shown = await Server.history.comparison(id, number)
   live decision = calls.deciding_on(@quote.progress)
   live can_restore =
-    @quote.may_work and @quote.stage is :draft | :sent and @shown.offer != @quote.offer
+    @quote.may_work and @quote.stage is :draft | :sent and not @shown.offer.is_same_as(@quote.offer)
   var warning: RestorePlan? = none
 
   fn warn_or_restore() {
@@ -108,10 +109,11 @@ view RestoreWarning(number: Int, warning: RestorePlan, on.accept, on.close) {
 }
 
 fn described(deal: Offer) -> List<Paragraph> {
-  var sentences: List<Text> = ["For {deal.customer}, over {deal.term.with_noun("month", "months")}"]
+  customer = unicode.trim(deal.customer)
+  var sentences: List<Text> = ["For {customer}, over {deal.term.with_noun("month", "months")}"]
   for line in deal.lines {
     bought = "{line.quantity.with_commas()} at {dollars(line.listing.price)}"
-    sentences.push("{line.listing.name}: {bought}, {concessions_text(line) else "full price"}")
+    sentences.push("{unicode.trim(line.listing.name)}: {bought}, {concessions_text(line) else "full price"}")
   }
 
   sentences.push("Overall discount: {percent(deal.discount)}")

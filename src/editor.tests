@@ -14,7 +14,7 @@ import ./prices
 
 with scenarios
 
-fn add_product(tab: BrowserTab, name: Str) {
+pub fn add_product(tab: BrowserTab, name: Str) {
   tab.type("Add a product", name)
   tab.press_in("Add a product", "enter")
 }

@@ -23,6 +23,9 @@ pub data Line {
   free_months: FreeMonths = 0,
 }
 
+// What the line offers. Its id only tells the editor's rows apart.
+pub fn Line.terms(self) -> Line { Line { ..self, id: 0, listing: @listing.trimmed() } }
+
 // `discount` is for the whole quote, and comes off after those of the lines. `credit` comes off
 // last.
 pub data Offer {
@@ -37,6 +40,13 @@ pub fn Offer.has_customer_of(self, other: Offer) -> Bool { is_same_name(@custome
 
 // Whether one would change nothing, as a revision of the other.
 pub fn Offer.is_same_as(self, other: Offer) -> Bool {
+  claim result
+    == (@has_customer_of(other)
+      and @term == other.term
+      and @discount == other.discount
+      and @credit == other.credit
+      and is_permutation(@lines.map(it => it.terms()), other.lines.map(it => it.terms())))
+
   @has_customer_of(other) and Offer { ..self, customer: other.customer } == other
 }
 

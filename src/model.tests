@@ -80,7 +80,7 @@ table Padding | before: Str | after: Str {
 }
 
 // How a deal happens to be typed, which makes no difference to any rule.
-data Typing { padding: Padding = :bare }
+data Typing { padding: Padding = :bare, are_lines_new: Bool = false, is_reversed: Bool = false }
 
 // A year of 20 seats, perhaps on two lines, and perhaps with $2,000 of onboarding at half price.
 data Deal { concession: Concession, is_split: Bool, has_setup: Bool, typing: Typing = Typing {} }
@@ -192,7 +192,11 @@ fn Model.allows(self, step: Step) -> Bool {
 fn Model.follow(edit self, step: Step) {
   match step {
     :revise(deal) => @add(deal)
-    :restore_first => @add(Deal { ..@versions[0].deal, typing: @latest().deal.typing })
+    :restore_first => {
+      var deal = copy @versions[0].deal
+      deal.typing.padding = @latest().deal.typing.padding
+      @add(deal)
+    }
     :ask(_) => @is_waiting = true
     :grant(room, last_day) => {
       (@room, @is_waiting) = (room, false)
@@ -242,6 +246,11 @@ fn typed(desk: Desk, deal: Deal) -> Proposal {
   }
 
   if deal.is_split { lines.push(ProposedLine { ..seats, id: 3, quantity: 7 }) }
+  if deal.typing.are_lines_new {
+    for edit line in lines { line.id += 10 }
+  }
+
+  if deal.typing.is_reversed { lines.reverse() }
   padding = deal.typing.padding
   Proposal { customer: "{padding.before}Acme{padding.after}", lines }
 }
@@ -376,9 +385,10 @@ test "it agrees as the list moves under a quote at full price" (before: Step, af
 }
 
 // Few random revisions would differ from the latest only in how they're typed.
-test "it agrees however a deal is typed" (deal: Deal, room: Room?, typing: Typing, next: Deal)
+test "it agrees however a deal is typed" (deal: Deal, room: Room?, padding: Padding, next: Deal)
     with test_tabs {
   set_time_limit(5m)
+  typing = Typing { padding, are_lines_new: each(false, true), is_reversed: each(false, true) }
   steps: List<Step> = [
     :send(:week), :revise(Deal { ..deal, typing }), :relist_seats(:padded), :revise(next),
     :send(:week), :win(:first), :reopen, :restore_first,

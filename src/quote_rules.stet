@@ -51,6 +51,11 @@ pub fn Change.numbers_its_offer(self) -> Bool {
   i128(@now.revision) - was.revision == if @now.offer == was.offer { 0 } else { 1 }
 }
 
+pub fn Change.revises_something(self) -> Bool {
+  was = @was else return true
+  @now.revision == was.revision or not @now.offer.is_same_as(was.offer)
+}
+
 pub fn Change.keeps_its_reference(self) -> Bool {
   was = @was else return true
   @now.reference == was.reference

@@ -128,6 +128,10 @@ pub State is saved_state.Stored {
     kept_numbered = tx.keeps_rule("only a changed offer gets a number, and it's the next", numbered)
     proved require kept_numbered
 
+    differs = all_quote_changes(before, after, it => it.revises_something())
+    kept_differs = tx.keeps_rule("a revision that changes nothing isn't saved", differs)
+    proved require kept_differs
+
     limits_last = all_quote_changes(before, after, it => it.revision_keeps_limits())
     kept_limits_last = tx.keeps_rule("revising a quote never changes its limits", limits_last)
     proved require kept_limits_last

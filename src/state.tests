@@ -2,7 +2,7 @@
 // would notice if a rule were weakened or removed. The same works for a rule that you add.
 
 import ../share/limits { Limits }
-import ../share/offer { Offer }
+import ../share/offer { Line, Offer }
 import ../share/pricing { line_of, platform, year_of }
 import ../share/status { Stage }
 import ./quote { Event, Grant, Request, Revision }
@@ -280,6 +280,19 @@ test "only a changed offer gets a number, and it's the next" {
   expect rule_against("ann", desk => save(edit desk, "ann", fifth, id: "new")) == rule
 }
 
+test "a revision that changes nothing isn't saved" {
+  (five, six) = (line_of(platform, 5), Line { ..line_of(platform, 6), id: 1 })
+  was = Quote { ..discounted, offer: year_of([five, six]) }
+  offer = each(
+    Offer { ..was.offer, customer: "Acme " },
+    year_of([six, five]),
+    year_of([five, Line { ..six, id: 2 }]),
+  )
+
+  expect stopped_by("ann", was, revised(was, offer))
+    == "a revision that changes nothing isn't saved"
+}
+
 test "revising a quote never changes its limits" {
   change = Change { owner_id: "ann", was: granted, now: Quote { ..discounted, offer: cheaper } }
   expect not change.revision_keeps_limits()
@@ -428,8 +441,11 @@ test "nothing goes out under the list unsigned" {
 
 test "a product has one price on a quote" {
   mixed = Quote { ..discounted, offer: year_of([line_of(platform, 5), line_of(dearer, 5)]) }
-  expect stopped_by("ann", mixed, revised(mixed, year_of(mixed.offer.lines.reversed())))
-    == "a product has one price on a quote"
+  expect stopped_by("ann", mixed, revised(mixed, Offer {
+    ..mixed.offer,
+    lines: mixed.offer.lines.reversed(),
+    term: 6,
+  })) == "a product has one price on a quote"
 }
 
 const anns_first = Reference { series: 1_111, number: 1 }

@@ -42,7 +42,8 @@ None.
 14. A closed quote isn't revised.
 15. Every change to a quote goes in its history, under the name of whoever made it, and the history
     is never rewritten. Each entry tells just the change that was made.
-16. Revisions are numbered from 1 with no gaps, and a number always stands for the same offer.
+16. Revisions are numbered from 1 with no gaps, and a number always stands for the same offer. A
+    revision that changes nothing is never saved.
 17. Restore never gives a line another price, unit or billing until the salesperson has been told
     each such product with both prices, and the new total, effective discount and verdict. Going
     ahead saves just that.
@@ -101,7 +102,10 @@ None.
 - The lines' amounts are rounded so that they add up, so two equal lines can differ by a cent.
 - On a narrow screen, the editor keeps the effective discount and the verdict in sight.
 - The editor only offers to swap a discount and free months when they're worth exactly the same.
-- A revision that crosses a limit is saved, but can't be sent. One that changes nothing is refused.
+- A revision that crosses a limit is saved, but can't be sent.
+- A revision or a Restore is refused if it has the latest one's customer, term, concessions and
+  lines, however the lines got there and in whatever order. Splitting a line, joining two, and
+  swapping a discount for free months are changes.
 - Every revision is shown against today's limits and price list, and only the latest can be sent.
   Restoring an earlier one makes a new revision, priced as if it were typed in again.
 - Restore warns of a lower price as well as a higher one. If no line gets another price, unit or

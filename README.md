@@ -46,7 +46,7 @@ About every change that the server can save:
 - Neither a discount nor a line that's behind the list is sent, or sent again, without limits that last through the deadline.
 - A quote is only won with an offer that still stands, exactly as it was sent.
 - Only a quote's own salesperson revises, sends or closes it, and a closed one isn't revised. Only they ask for limits, and only they or a manager remove that request.
-- A changed offer gets the next revision number, and nothing else changes the number. Removing a line and adding it back counts as a change, even if the offer then reads the same.
+- A changed offer gets the next revision number, and nothing else changes the number. No revision is saved that has the latest one's customer, term, concessions and lines, in whatever order.
 - A new quote's reference differs from that of every other quote on the desk, old or new. Its number is the next in a series that's its salesperson's alone, and nothing else uses up a number.
 - A quote's series and number never change. How a reference is written is only tested, and so is that an older quote still has the one on its customer's paper.
 - Only a manager changes the price list, and no product is deleted.

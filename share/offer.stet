@@ -47,7 +47,21 @@ pub fn Offer.is_same_as(self, other: Offer) -> Bool {
       and @credit == other.credit
       and is_permutation(@lines.map(it => it.terms()), other.lines.map(it => it.terms())))
 
-  @has_customer_of(other) and Offer { ..self, customer: other.customer } == other
+  @has_customer_of(other)
+    and (@term, @discount, @credit) == (other.term, other.discount, other.credit)
+    and are_reordered(@lines.map(it => it.terms()), other.lines.map(it => it.terms()))
+}
+
+fn are_reordered(these: [Line], those: [Line]) -> Bool {
+  claim result == is_permutation(these, those)
+
+  (these + those).all(line => copies_in(these, line) == copies_in(those, line))
+}
+
+fn copies_in(lines: [Line], line: Line) -> Int {
+  claim result == lines.count_of(line)
+
+  lines.count(it => it == line)
 }
 
 // Whether each product that's in both has the same price throughout.

@@ -1,6 +1,6 @@
 // The ways of rewriting a deal that can't change its full price or its total, and so can't change
 // its effective discount. These are proved, and never run.
-import ./offer { Line, Offer }
+import ./offer { Line, Offer, Term }
 import ./pricing { exact_value, figures_of, full_cents }
 
 // The two parts may go anywhere among the lines.
@@ -52,6 +52,24 @@ pub proof fn swapping_the_overall_discount_changes_nothing(before: Offer, after:
     == value_of_lines(before) * before.discount.units
   claim figures_of(after) == figures_of(before)
   claim figures_of(after).discount() == figures_of(before).discount()
+}
+
+// So a revision isn't refused as unchanged if it moves a figure, or splits or joins a line.
+pub proof fn the_same_offer_costs_the_same(a: Offer, b: Offer) {
+  require a.is_same_as(b)
+  claim a.lines.size == b.lines.size and figures_of(a) == figures_of(b)
+
+  (these, those) = (a.lines.map(it => it.terms()), b.lines.map(it => it.terms()))
+  permutation_sum(these, those, line => full_cents(line, a.term))
+  permutation_sum(these, those, line => exact_value(line, a.term))
+  terms_cost_the_same(a.lines, a.term)
+  terms_cost_the_same(b.lines, b.term)
+}
+
+proof fn terms_cost_the_same(lines: [Line], term: Term) {
+  spec terms = lines.map(it => it.terms())
+  claim terms.sum(line => full_cents(line, term)) == lines.sum(line => full_cents(line, term))
+  claim terms.sum(line => exact_value(line, term)) == lines.sum(line => exact_value(line, term))
 }
 
 // Any lines can stand in for one, if their full price and their value add up to the same.

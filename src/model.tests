@@ -3,6 +3,7 @@
 import calls { Seen }
 import test_tabs { css }
 import time { Date }
+import unicode
 import extra/data_table { Query }
 import server/scenarios { kill, start }
 import ../share/limits { Limits }
@@ -39,15 +40,15 @@ table Room     | ceiling: Int | minimum: Int {
   high_minimum | 30           | 10_800
 }
 
-// What the list may come to say about seats, and whether that leaves one at $50 behind.
-table Relisting | is_ahead: Bool {
-  as_quoted     | false
-  a_cent_less   | false
-  renamed       | false
-  padded        | false
-  a_cent_more   | true
-  less_per_user | true
-  billed_once   | true
+// What the list may come to say about seats, and how that compares with one at $50.
+table Relisting | is_ahead: Bool | is_same_price: Bool {
+  as_quoted     | false          | true
+  a_cent_less   | false          | false
+  renamed       | false          | true
+  padded        | false          | true
+  a_cent_more   | true           | false
+  less_per_user | true           | false
+  billed_once   | true           | false
 }
 
 // How far from today a last day is, or how long everyone waits.
@@ -88,6 +89,7 @@ data Deal { concession: Concession, is_split: Bool, has_setup: Bool, typing: Typ
 type Step =
   | revise(Deal)
   | restore_first
+  | change_customer
   | ask(Room)
   | grant(room: Room, last_day: Span?)
   | decline
@@ -109,7 +111,7 @@ type Rounds = List<Round> where 1 <= it.size <= 5
 
 // ## The model, in whole dollars, and days since March 1
 
-data Version { deal: Deal, setup_price: Int, sent_until: Int? = none }
+data Version { deal: Deal, customer: Text, setup_price: Int, sent_until: Int? = none }
 
 fn Version.full_price(self) -> Int { 12_000 + @setup_price }
 
@@ -120,6 +122,7 @@ fn Version.total(self) -> Int {
 
 data Model {
   versions: List<Version> = [],
+  customer: Text = "Acme",
   stage: Stage = :draft,
   won: Int? = none,
   today: Int = 0,
@@ -128,6 +131,8 @@ data Model {
   is_waiting: Bool = false,
   listed_setup_price: Int = 2_000,
   are_seats_behind: Bool = false,
+  are_seats_repriced: Bool = false,
+  are_seats_retired: Bool = false,
 }
 
 fn Model.latest(self) -> Version { @versions.last() else never }
@@ -140,8 +145,13 @@ fn Model.is_behind(self) -> Bool {
   @are_seats_behind or 0 < @latest().setup_price < @listed_setup_price
 }
 
+fn Model.has_old_prices(self) -> Bool {
+  @are_seats_repriced or @are_seats_retired or 0 < @latest().setup_price < @listed_setup_price
+}
+
 fn Model.stands(self, number: Int) -> Bool {
-  @versions[number - 1].sent_until is some(last) and last >= @today
+  version = @versions[number - 1]
+  version.customer == @customer and version.sent_until is some(last) and last >= @today
 }
 
 fn Model.status(self) -> Status {
@@ -177,6 +187,7 @@ fn Model.allows(self, step: Step) -> Bool {
   match step {
     :revise(deal) => is_open and not @is_latest(deal)
     :restore_first => is_open and not @is_latest(@versions[0].deal)
+    :change_customer => is_open and @room is none and not @has_old_prices()
     :ask(room) => is_open and (@room != room or @last_day is not none)
     :grant(_, last_day) => is_open and last_day != :yesterday
     :lose => is_open
@@ -197,6 +208,10 @@ fn Model.follow(edit self, step: Step) {
       deal.typing.padding = @latest().deal.typing.padding
       @add(deal)
     }
+    :change_customer => {
+      @customer = other_than(@customer)
+      @add(@latest().deal)
+    }
     :ask(_) => @is_waiting = true
     :grant(room, last_day) => {
       (@room, @is_waiting) = (room, false)
@@ -214,8 +229,9 @@ fn Model.follow(edit self, step: Step) {
       @won = none
     }
     :reprice_setup => @listed_setup_price += 1_000
-    :reprice_and_retire_seats => @are_seats_behind = true
-    :relist_seats(relisting) => @are_seats_behind = relisting.is_ahead
+    :reprice_and_retire_seats => (@are_seats_behind, @are_seats_retired) = (true, true)
+    :relist_seats(relisting) =>
+      (@are_seats_behind, @are_seats_repriced) = (relisting.is_ahead, not relisting.is_same_price)
     :wait(span) => @today += span.days.abs()
     :crash => {}
   }
@@ -224,13 +240,17 @@ fn Model.follow(edit self, step: Step) {
 fn Model.add(edit self, deal: Deal) {
   kept = @versions.last()?.setup_price else 0
   setup_price = if not deal.has_setup { 0 } else if kept > 0 { kept } else { @listed_setup_price }
-  @versions.push(Version { deal, setup_price })
+  @versions.push(Version { deal, customer: @customer, setup_price })
   @stage = :draft
+}
+
+fn other_than(customer: Str) -> Text {
+  if customer.contains("Acme") { "Bolt" } else { "Acme" }
 }
 
 // ## The server
 
-fn typed(desk: Desk, deal: Deal) -> Proposal {
+fn typed(desk: Desk, deal: Deal, customer: Str) -> Proposal {
   given = deal.concession
   seats = ProposedLine {
     id: 1,
@@ -252,7 +272,7 @@ fn typed(desk: Desk, deal: Deal) -> Proposal {
 
   if deal.typing.is_reversed { lines.reverse() }
   padding = deal.typing.padding
-  Proposal { customer: "{padding.before}Acme{padding.after}", lines }
+  Proposal { customer: "{padding.before}{customer}{padding.after}", lines }
 }
 
 fn limits_of(room: Room) -> Limits {
@@ -275,8 +295,14 @@ fn date_after(start: Date, days: Int) -> Date { start.plus_days(days) else never
 fn from_today(days: Int) -> Date { date_after(time.date(Clock.now()), days) }
 
 fn perform(edit desk: Desk, id: Str, step: Step) {
+  shown = proposal_for(desk.read(id).offer)
+  customer = unicode.trim(shown.customer)
   match step {
-    :revise(deal) => desk.revise(id, typed(desk, deal))
+    :revise(deal) => desk.revise(id, typed(desk, deal, customer))
+    :change_customer => desk.revise(id, Proposal {
+      ..shown,
+      customer: shown.customer.replace(customer, other_than(customer)),
+    })
     :restore_first => _ = desk.restore(id, 1)
     :ask(room) => desk.ann.send(Server.approvals.ask(id, limits_of(room), ""))
     :grant(room, last_day) =>
@@ -311,7 +337,7 @@ fn compare(desk: Desk, id: Str, model: Model) {
   expect (listed.status, listed.revision) == (model.status(), number)
   expect (listed.full_price.units, listed.total.units)
     == (shown.full_price() * 100, shown.total() * 100)
-  expect proposal_for(desk.read(id).offer) == typed(desk, model.latest().deal)
+  expect proposal_for(desk.read(id).offer) == typed(desk, model.latest().deal, model.customer)
   expect desk.mo.send(Server.requests.count()) == if model.is_waiting { 1 } else { 0 }
 }
 
@@ -321,7 +347,7 @@ fn compare_copies(desk: Desk, id: Str, model: Model) {
     if version.sent_until is some(deadline) {
       CustomerCopy { offer, valid_until, .. } = desk.ann.send(copying)
       expect valid_until == date_after(day(3, 1), deadline)
-      expect proposal_for(offer) == typed(desk, version.deal)
+      expect proposal_for(offer) == typed(desk, version.deal, version.customer)
       expect figures_of(offer).total.units == version.total() * 100
     } else {
       expect desk.ann.send(copying) fails e and e.kind is :not_found
@@ -349,7 +375,7 @@ fn compare_offers(desk: Desk, id: Str, model: Model) {
 
 fn haggle(first: Deal, room: Room?, steps: [Step]) -> (Desk, Text, Model) {
   var desk = open_desk()
-  id = desk.begin(typed(desk, first))
+  id = desk.begin(typed(desk, first, "Acme"))
   var model = Model { room }
   model.add(first)
   if room is some(granted) { desk.grant(id, limits_of(granted)) }
@@ -380,7 +406,7 @@ test "the server agrees with a plain model" (first: Deal, room: Room?, rounds: R
 test "it agrees as the list moves under a quote at full price" (before: Step, after: [Step; 4]) {
   set_time_limit(5m)
   full_price = Deal { concession: :nothing, is_split: true, has_setup: false }
-  steps = [before, :relist_seats(each(Relisting.all)), :send(:week)][..] + after
+  steps = [before, :relist_seats(each(Relisting.all)), :change_customer, :send(:week)][..] + after
   play(() => { _ = haggle(full_price, none, steps) })
 }
 

@@ -7,6 +7,7 @@ import server/backend { Tx, User }
 import ../share/days { day_at, days_from, has_passed }
 import ../share/limits { Limits, judge }
 import ../share/listing { PriceChange }
+import ../share/names { is_same_name }
 import ../share/offer { Offer, prices_agree }
 import ../share/pricing { figures_of }
 import ../share/proposal { Proposal, ProposedLine, proposal_for }
@@ -286,6 +287,30 @@ fn a_valid_revision_is_accepted(
 
   _ = drafting.revise(user, edit db, edit tx, call.id, Edit.of(call.shown, call.typed), call.note)
   next
+}
+
+// So limits and old prices never pass to another customer, and nothing else stops a correction.
+pub fn a_customer_changes_just_if_no_favor_goes_along(
+  user: User,
+  edit db: State,
+  edit tx: Tx,
+  call: Revising,
+  was: Quote,
+  deal: Offer,
+) {
+  proved require db.quote_at(call.id) == was and db.quotes.row(call.id)?.owner == user.id
+  proved require was.stage is :draft | :sent and call.shown == proposal_for(was.offer)
+  proved require call.typed.describes(deal) and drafting.can_be_offered(db, was.offer.lines, deal)
+  proved require not deal.has_customer_of(was.offer)
+  claim succeeds == (was.grant is none and every line in deal.lines {
+    (old db).products.row(line.product_id) is some(product)
+      and not product.is_retired
+      and product.listing.price == line.listing.price
+      and product.listing.billing == line.listing.billing
+      and is_same_name(product.listing.unit, line.listing.unit)
+  })
+
+  _ = drafting.revise(user, edit db, edit tx, call.id, Edit.of(call.shown, call.typed), call.note)
 }
 
 // The customer has had this revision, so it makes no difference what the limits or the list now

@@ -119,7 +119,9 @@ None.
   with that. Otherwise a first grant or a request opens with the least that the revision needs. The
   manager's form always opens with the last day that the limits have, even one that has passed.
 - A customer's name can be corrected until the quote has had limits, or has a product that has since
-  changed on the price list.
+  been retired or given another price, unit or billing.
+- A product that's renamed keeps its old name on the quotes that have it, and on their copies. Their
+  editor finds it by either name, and offers it as "Gold (now Premium)".
 - A closed quote can be reopened, with its limits, at its latest revision. That's sent or expired if
   it had been sent, and otherwise a draft. Quotes are never deleted.
 - The dates of a signature and of a copy are the desk's days too, and not the reader's.

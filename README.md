@@ -57,6 +57,7 @@ About the calls that people make, in src/promises.stet:
 - A new quote is saved as it was typed, for whoever typed it. A salesperson's first number is 1, and they never get a second series.
 - Revising saves the customer, term, quantities and concessions that were typed. If that splits one line, or swaps a monthly line's concessions for equal ones, the total and the discount stay the same, whatever the price list now says.
 - An open quote can be revised within limits that haven't ended, and then sent with no new signature, whatever the price list says. The revision has to change something, keep the customer, use products that the quote may have, and give no impossible free months or credit.
+- A valid revision for another customer is accepted exactly if the quote has never had limits, and each product on it is still on sale at the quoted price, unit and billing. A product's new name makes no difference.
 - Restore saves the earlier revision's term, quantities and concessions. It only gives a line another price, unit or billing after a warning that has that product with both prices. It then saves just the warning's offer, with the same verdict.
 - A manager can grant limits on anyone else's open quote, unless the last day has passed, and the quote gets just what they typed. The grant has to name each product that's behind the list at that moment, with both prices.
 - A salesperson can send the latest revision of their open quote, or send it again, if it's ready and the day is allowed. The quote and its history get that day.

@@ -22,8 +22,9 @@ pub data Proposal {
   credit: Amount? = none,
 }
 
-// A product that a quote may use, at the price that it has on that quote.
-pub data Choice { key id: Text, listing: Listing }
+// A product that a quote may use, with the name and the price that it has on that quote. `new_name`
+// is what the price list now calls it, if that's something else.
+pub data Choice { key id: Text, listing: Listing, new_name: Text? = none }
 
 pub spec fn price_in(choices: [Choice], product_id: Text) -> Listing? {
   choices.first_where(it => it.id == product_id)?.listing

@@ -6,6 +6,7 @@ import server/backend { After, Now, Tx, User }
 import ../share/days { day_at }
 import ../share/limits { Limits }
 import ../share/listing { Listing, PriceChange }
+import ../share/names { is_same_name }
 import ../share/offer { Line, Offer, prices_agree }
 import ../share/proposal { Choice, Proposal, is_well_formed, price_in, proposal_for }
 import ./access { Opened }
@@ -40,11 +41,15 @@ fn choices_after(db: State, lines: [Line]) -> List<Choice> {
 
   var found = List<Choice>()
   for id in db.products.all().keys() {
+    product = db.products.get(id) else never
+
+    // This is trimmed, so that tidying the list doesn't put Restore's warning out of date.
+    listed = product.listing.trimmed()
     if lines.first_where(it => it.product_id == id) is some(line) {
-      found.push(Choice { id, listing: line.listing })
-    } else if db.products.get(id) is some(product) and not product.is_retired {
-      // This is trimmed, so that tidying the list doesn't put Restore's warning out of date.
-      found.push(Choice { id, listing: product.listing.trimmed() })
+      new_name = if is_same_name(listed.name, line.listing.name) { none } else { some(listed.name) }
+      found.push(Choice { id, listing: line.listing, new_name })
+    } else if not product.is_retired {
+      found.push(Choice { id, listing: listed })
     }
   }
 
@@ -227,7 +232,7 @@ fn check_can_rename(db: State, was: Quote, deal: Offer) {
     )
   }
 
-  if not deal.lines.all(line => is_still_listed(db, line)) {
+  if not deal.lines.all(line => is_at_list_price(db, line)) {
     fail calls.invalid(
       "This quote has old prices, which were kept for {was.offer.customer}. {advice}",
       field: "customer",
@@ -235,7 +240,7 @@ fn check_can_rename(db: State, was: Quote, deal: Offer) {
   }
 }
 
-fn is_still_listed(db: State, line: Line) -> Bool {
+fn is_at_list_price(db: State, line: Line) -> Bool {
   product = db.products.get(line.product_id) else return false
-  not product.is_retired and product.listing.trimmed() == line.listing.trimmed()
+  not product.is_retired and product.listing.is_priced_like(line.listing)
 }

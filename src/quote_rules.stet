@@ -93,9 +93,12 @@ pub fn Change.keeps_its_prices(self) -> Bool {
 
 // An old price only counts for the customer that it was quoted to.
 pub fn Change.had_price_of(self, line: Line) -> Bool {
+  @was is some(was) and @now.offer.has_customer_of(was.offer) and @had_listing_of(line)
+}
+
+pub fn Change.had_listing_of(self, line: Line) -> Bool {
   was = @was else return false
-  @now.offer.has_customer_of(was.offer)
-    and was.offer.lines.any(it => it.product_id == line.product_id and it.listing == line.listing)
+  was.offer.lines.any(it => it.product_id == line.product_id and it.listing == line.listing)
 }
 
 // `was_until` is the deadline that the quote's latest revision had before this entry.

@@ -326,12 +326,13 @@ fn State.any_entry(self, id: Text, fits: fn(Entry) -> Bool) -> Bool {
 }
 
 fn State.has_prices_for(self, change: Change) -> Bool {
-  change.now.offer.lines.all(
-    line => change.had_price_of(line)
-      or (@products.get(line.product_id) is some(product)
-        and not product.is_retired
-        and product.listing.trimmed() == line.listing.trimmed())
-  )
+  change.now.offer.lines.all(line => {
+    if change.had_price_of(line) { return true }
+    product = @products.get(line.product_id) else return false
+    not product.is_retired
+      and product.listing.is_priced_like(line.listing)
+      and (is_same_name(product.listing.name, line.listing.name) or change.had_listing_of(line))
+  })
 }
 
 // This reads the price list itself and doesn't ask for a verdict, so it would notice a wrong one.

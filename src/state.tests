@@ -407,6 +407,14 @@ test "an old price stays on its quote, and can't reach another quote or customer
   expect stopped_after_relisting(product, renamed) == rule
 }
 
+test "an old name stays on its quote, whoever the customer is, and can't reach another quote" {
+  product = Product { listing: Listing { ..platform, name: "Premium" } }
+  renamed = revised(discounted, Offer { ..cheaper, customer: "Globex" })
+  expect stopped_after_relisting(product, renamed) is none
+  expect stopped_after_relisting(product, discounted, id: "new")
+    == "every price came from the price list"
+}
+
 test "a product keeps its price while it's on the quote" {
   repriced = year_of([line_of(each(platform, dearer), 5), line_of(dearer, 5)])
   expect stopped_after_relisting(Product { listing: dearer }, revised(discounted, repriced))

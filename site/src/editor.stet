@@ -119,6 +119,7 @@ view ProductPicker(choices: List<Choice>, on.pick: Choice) {
       view row(choice) {
         <div class="choice">
           {choice.listing.name}
+          if choice.new_name is some(name) { " (now {name})" }
           <div class="under">"{dollars(choice.listing.price)} {choice.listing.basis()}"</div>
         </div>
       }
@@ -127,7 +128,11 @@ view ProductPicker(choices: List<Choice>, on.pick: Choice) {
 }
 
 fn matching(choices: [Choice], typed: Str) -> List<Choice> {
-  var found = choices.filter(it => text_search.contains(it.listing.name, typed))
+  var found = choices.filter(it => {
+    text_search.contains(it.listing.name, typed)
+      or (it.new_name is some(name) and text_search.contains(name, typed))
+  })
+
   locale.sort_by(edit found, it => it.listing.name)
   found
 }

@@ -44,3 +44,78 @@ test "it shows a change of unit" with test_tabs {
     expect tab.texts(css(".changes del, .changes ins")) == ["site", "user"]
   })
 }
+
+// ## Every saved revision shows a change
+
+// Each thing that an offer says. Those from `name` on take another product, and `product` takes
+// one that's listed just like the first.
+type Part =
+  | customers_capitals
+  | customers_inner_space
+  | term
+  | overall_discount
+  | credit
+  | quantity
+  | discount
+  | free_months
+  | split
+  | name
+  | price
+  | unit
+  | units_inner_space
+  | billing
+  | product
+
+const rack_support = Listing { ..support, unit: "full rack" }
+
+table listing_with_other(part: Part) -> Listing? {
+  :name              => Listing { ..rack_support, name: "SUPPORT" }
+  :price             => Listing { ..rack_support, price: 500.01 }
+  :unit              => Listing { ..rack_support, unit: "Full rack" }
+  :units_inner_space => Listing { ..rack_support, unit: "full  rack" }
+  :billing           => Listing { ..rack_support, billing: :monthly }
+  :product           => rack_support
+  else               => none
+}
+
+// The first line is for seats, and the last for support.
+fn change(desk: Desk, edit typed: Proposal, part: Part) {
+  edit support_line = typed.lines[typed.lines.size - 1]
+  if listing_with_other(part) is some(listing) {
+    support_line.product_id = supersede(desk, support_line.product_id, listing)
+    return
+  }
+
+  match part {
+    :customers_capitals => typed.customer = "ACME Inc"
+    :customers_inner_space => typed.customer = "Acme  Inc"
+    :term => typed.term += 1
+    :overall_discount => typed.discount = (typed.discount else 0) + 0.01
+    :credit => typed.credit = (typed.credit else 0) + 0.01
+    :quantity => typed.lines[0].quantity += 1
+    :discount => typed.lines[0].discount = (typed.lines[0].discount else 0) + 0.01
+    :free_months => typed.lines[0].free_months = (typed.lines[0].free_months else 0) + 1
+    else => {
+      typed.lines[0].quantity /= 2
+      typed.lines.push(ProposedLine { ..typed.lines[0], id: 9 })
+    }
+  }
+}
+
+test "whichever one thing a revision changes, its page marks a change" with test_tabs {
+  set_time_limit(5m)
+  play(() => {
+    desk = open_desk()
+    var typed = if each(false, true) { desk.mixed_deal() } else { desk.deal() }
+    typed.customer = "Acme Inc"
+    product_id = desk.mo.send(Server.prices.add(rack_support))
+    typed.lines.push(ProposedLine { id: 3, product_id })
+    id = desk.begin(typed)
+    change(desk, edit typed, each(Part.all))
+    desk.revise(id, typed)
+
+    tab = desk.mo.open_tab("/quotes/{id}/revisions/2")
+    expect not tab.screen().contains("No changes")
+    expect tab.count(css(".changes del, .changes ins")) > 0
+  })
+}

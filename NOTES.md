@@ -1,7 +1,9 @@
 # Notes
 
 ## Open questions
-None.
+- **Is it a change to swap a product for another with the same name, price, unit and billing?** It's
+  taken to be one, since the two can be repriced or retired apart, though the customer's copy reads
+  the same. So the revision is saved, and "What changed" marks its line "(another product)".
 
 ## Rules that always hold
 
@@ -43,7 +45,8 @@ None.
 15. Every change to a quote goes in its history, under the name of whoever made it, and the history
     is never rewritten. Each entry tells just the change that was made.
 16. Revisions are numbered from 1 with no gaps, and a number always stands for the same offer. A
-    revision that changes nothing is never saved.
+    revision that changes nothing is never saved, and one that changes what the customer gets or
+    pays never shows as "No changes".
 17. Restore never gives a line another price, unit or billing until the salesperson has been told
     each such product with both prices, and the new total, effective discount and verdict. Going
     ahead saves just that.
@@ -106,6 +109,8 @@ None.
 - A revision or a Restore is refused if it has the latest one's customer, term, concessions and
   lines, however the lines got there and in whatever order. Splitting a line, joining two, and
   swapping a discount for free months are changes.
+- "What changed" on a revision's page covers the customer, the term and the concessions, and each
+  line's product, quantity, price, unit and billing.
 - Every revision is shown against today's limits and price list, and only the latest can be sent.
   Restoring an earlier one makes a new revision, priced as if it were typed in again.
 - Restore warns of a lower price as well as a higher one. If no line gets another price, unit or

@@ -176,3 +176,13 @@ test "spaces that were saved at the end of a name or a unit make no difference" 
     expect not tab.screen().contains("now lists")
   })
 }
+
+test "an old revision that changed nothing stays, and can still be sent" with test_tabs {
+  play(autostart: false, () => {
+    desk = desk_before_inviters()
+    id = quote_for(desk, "Dune")
+    expect desk.ann.open_tab("/quotes/{id}/revisions/2").screen().contains("No changes")
+    desk.send(id)
+    desk.win(id, 2)
+  })
+}

@@ -45,6 +45,24 @@ test "it shows a change of unit" with test_tabs {
   })
 }
 
+test "it says if another product reads the same, but only as that's put on" with test_tabs {
+  play(() => {
+    desk = open_desk()
+    var typed = one_of(desk.mo.send(Server.prices.add(support)))
+    id = desk.begin(typed)
+    product_id = supersede(desk, typed.lines[0].product_id, support)
+    typed.lines.push(ProposedLine { id: 2, product_id })
+    desk.revise(id, typed)
+    desk.revise(id, Proposal { ..typed, term: 24 })
+
+    tab = desk.mo.open_tab("/quotes/{id}/revisions/2")
+    expect tab.texts(css(".changes del, .changes ins"))
+      == ["Support: 1 at $500.00 per site, once; full price (another product)"]
+    tab.visit("/quotes/{id}/revisions/3")
+    expect tab.texts(css(".changes del, .changes ins")) == ["12", "24"]
+  })
+}
+
 // ## Every saved revision shows a change
 
 // Each thing that an offer says. Those from `name` on take another product, and `product` takes

@@ -6,7 +6,7 @@ import extra/diff_view
 import extra/prose_diff { Paragraph, Span }
 import ../../share/days { has_passed }
 import ../../share/money { dollars, percent }
-import ../../share/offer { Offer }
+import ../../share/offer { Line, Offer }
 import ../../share/pricing { figures_of }
 import ../../src/drafting { RestorePlan }
 import ../../src/history
@@ -71,7 +71,7 @@ view RevisionScreen(id: Text, number: Int) at "/quotes/{id}/revisions/{number}" 
         <diff_view.Prose
           class="changes"
           before={described(previous)}
-          after={described(@shown.offer)}
+          after={described(@shown.offer, earlier: previous.lines)}
           whole_text={true}
         />
       }
@@ -108,15 +108,27 @@ view RestoreWarning(number: Int, warning: RestorePlan, on.accept, on.close) {
   </FormDialog>
 }
 
-fn described(deal: Offer) -> List<Paragraph> {
+fn described(deal: Offer, earlier: [Line] = []) -> List<Paragraph> {
   customer = unicode.trim(deal.customer)
   var sentences: List<Text> = ["For {customer}, over {deal.term.with_noun("month", "months")}"]
   for line in deal.lines {
-    bought = "{line.quantity.with_commas()} at {dollars(line.listing.price)}"
-    sentences.push("{unicode.trim(line.listing.name)}: {bought}, {concessions_text(line) else "full price"}")
+    remark = if replaces_lookalike(line, deal.lines, earlier) { " (another product)" } else { "" }
+    sentences.push("{line_text(line)}{remark}")
   }
 
   sentences.push("Overall discount: {percent(deal.discount)}")
   sentences.push("Credit: {dollars(deal.credit)}")
   sentences.map(text => Paragraph { spans: [Span { text }] })
+}
+
+fn line_text(line: Line) -> Text {
+  bought = "{line.quantity.with_commas()} at {line.listing.rate()}"
+  "{unicode.trim(line.listing.name)}: {bought}; {concessions_text(line) else "full price"}"
+}
+
+// A product's name can be reused, so a new line may read just like one for another product.
+fn replaces_lookalike(line: Line, lines: [Line], earlier: [Line]) -> Bool {
+  (terms, text) = (line.terms(), line_text(line))
+  lines.count(it => it.terms() == terms) > earlier.count(it => it.terms() == terms)
+    and earlier.any(it => it.product_id != line.product_id and line_text(it) == text)
 }

@@ -168,18 +168,20 @@ pub spec fn has_each_new_price(repriced: [PriceChange], earlier: Offer, saved: O
   }
 }
 
+// This is opaque so that it stays out of the way of the proof of `State.rules`.
+spec fn RestorePlan.restores(self, db: State, id: Text, number: Int) -> Bool {
+  opaque
+
+  any source: Offer {
+    db.records(id, :revised(Revision { number, offer: source }))
+      and Proposal { ..proposal_for(source), customer: @offer.customer }.describes(@offer)
+      and has_each_new_price(@repriced, source, @offer)
+  }
+}
+
 // The earlier revision is priced just as if it had been typed in again.
 fn plan_restore(db: State, user: User, opened: Opened, number: Int, today: Date) -> RestorePlan {
-  claim if succeeds {
-    any source: Offer {
-      db.records(opened.id, :revised(Revision { number, offer: source }))
-        and Proposal { ..proposal_for(source), customer: result.offer.customer }.describes(
-          result.offer
-        )
-        and has_each_new_price(result.repriced, source, result.offer)
-    }
-  }
-
+  claim if succeeds { result.restores(db, opened.id, number) }
   claim if succeeds {
     result.limits == opened.quote.limits_on(today)
       and result.behind.is_empty() != is_behind(db, result.offer)

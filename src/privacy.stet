@@ -128,10 +128,10 @@ pub fn of_customer_copy(a: State, b: State, user: User, id: Text, number: Int) -
 
 // ## Mutations
 
-// Each one that names a quote. `drafting.create` draws a random id, so a proof can't call it.
+// Each one that names a quote, apart from `drafting.restore`, which is below. `drafting.create`
+// draws a random id, so a proof can't call it.
 pub type Write =
   | revise(id: Text, change: Edit<Proposal>, note: Note)
-  | restore(seen: Seen<Progress>, number: Int, told: RestorePlan?)
   | ask(id: Text, limits: Limits, note: Note)
   | grant(seen: Seen<Review>, limits: Limits, last_day: Date?, note: Note)
   | decline(seen: Seen<Review>, note: Note)
@@ -151,7 +151,7 @@ pub fn of_write(
   proved require look_alike(a, b, user) and a_tx.now == b_tx.now
   claim result
 
-  if write is :restore(seen, _, _) | :win(seen, _) | :reopen(seen, _) {
+  if write is :win(seen, _) | :reopen(seen, _) {
     proof same_history(a, b, user, seen.value.id)
   }
 
@@ -163,7 +163,6 @@ pub fn of_write(
 fn make(user: User, edit db: State, edit tx: Tx, write: Write) -> Proposal? {
   match write {
     :revise(id, change, note) => return drafting.revise(user, edit db, edit tx, id, change, note)
-    :restore(seen, number, told) => drafting.restore(user, edit db, edit tx, seen, number, told)
     :ask(id, limits, note) => approvals.ask(user, edit db, edit tx, id, limits, note)
     :grant(seen, limits, last_day, note) =>
       approvals.grant(user, edit db, edit tx, seen, limits, last_day, note)
@@ -175,6 +174,26 @@ fn make(user: User, edit db: State, edit tx: Tx, write: Write) -> Proposal? {
   }
 
   none
+}
+
+// Among the other writes, this would be too much for one search.
+pub fn of_restore(
+  edit a: State,
+  edit b: State,
+  edit a_tx: Tx,
+  edit b_tx: Tx,
+  user: User,
+  seen: Seen<Progress>,
+  number: Int,
+  told: RestorePlan?,
+) -> ProofOnly<Bool> fails nothing {
+  proved require look_alike(a, b, user) and a_tx.now == b_tx.now
+  claim result
+
+  proof same_history(a, b, user, seen.value.id)
+  first = outcome(() => drafting.restore(user, edit a, edit a_tx, seen, number, told))
+  second = outcome(() => drafting.restore(user, edit b, edit b_tx, seen, number, told))
+  proof_only(identical(first, second))
 }
 
 // This is the part of `drafting.create` that gives out a reference. The other people's counters may

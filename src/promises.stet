@@ -302,13 +302,14 @@ pub fn a_customer_changes_just_if_no_favor_goes_along(
   proved require was.stage is :draft | :sent and call.shown == proposal_for(was.offer)
   proved require call.typed.describes(deal) and drafting.can_be_offered(db, was.offer.lines, deal)
   proved require not deal.has_customer_of(was.offer)
-  claim succeeds == (was.grant is none and every line in deal.lines {
-    (old db).products.row(line.product_id) is some(product)
-      and not product.is_retired
-      and product.listing.price == line.listing.price
-      and product.listing.billing == line.listing.billing
-      and is_same_name(product.listing.unit, line.listing.unit)
-  })
+  claim succeeds
+    == (was.grant is none and every line in deal.lines {
+      (old db).products.row(line.product_id) is some(product)
+        and not product.is_retired
+        and product.listing.price == line.listing.price
+        and product.listing.billing == line.listing.billing
+        and is_same_name(product.listing.unit, line.listing.unit)
+    })
 
   _ = drafting.revise(user, edit db, edit tx, call.id, Edit.of(call.shown, call.typed), call.note)
 }

@@ -237,6 +237,14 @@ pub State is saved_state.Stored {
       // copy_rules.stet shows from this that no customer's copy is beyond its limits.
       proved require adds_only_safe_entries(before, after, today)
 
+      // The next proof doesn't find this by itself for `drafting.create`.
+      proved require every id: Text {
+        if before.quotes.row(id) is none and after.quote_at(id) is some(now) {
+          now.reference is some(given)
+            and before.last_number(given.series) < given.number <= after.last_number(given.series)
+        }
+      }
+
       // reference_rules.stet shows from this that no new quote has another's reference.
       proved require counts_each_new_reference(before, after)
     }

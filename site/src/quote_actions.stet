@@ -89,7 +89,10 @@ pub view QuoteActions(quote: QuoteDetails, revisions: List<PastRevision>) {
 
 // One that was sent with no deadline only stands while it's the latest.
 fn still_stands(revision: PastRevision, quote: QuoteDetails) -> Bool {
-  if not revision.was_sent or not is_same_name(revision.customer, quote.offer.customer) { return false }
+  if not revision.was_sent or not is_same_name(revision.customer, quote.offer.customer) {
+    return false
+  }
+
   day = revision.valid_until else return revision.number == quote.revision
   quote.today <= day
 }

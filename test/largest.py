@@ -1,8 +1,9 @@
 #!/usr/bin/env python3
 # Fills the built server with 2,000 of the largest quotes. Together they come to more than an amount
 # can hold, which mustn't break anyone's list. It then sends the longest texts that fit in a request,
-# and gives one quote 1,000 of the largest revisions, each of which is sent.
-import json, os, subprocess, time, urllib.error, urllib.request, uuid
+# and gives one quote 1,000 of the largest revisions, each of which is sent. Last, it disables an
+# admin who has 2,000 open invitations.
+import json, os, re, subprocess, time, urllib.error, urllib.request, uuid
 from decimal import Decimal
 
 COUNT = 2000
@@ -11,7 +12,7 @@ URL = os.environ["URL"].rstrip("/")
 cookie = ""
 
 
-def call(name, may_refuse=False, **arguments):
+def call(name, /, may_refuse=False, **arguments):
     global cookie
     headers = {
         "content-type": "application/json",
@@ -153,14 +154,60 @@ def win_and_reopen(id):
         timed("outcomes/reopen", seen=call("quotes/one", id=id)["progress"])
 
 
-settings = {"ADMIN_EMAIL": "admin@example.com", "ADMIN_PASSWORD": "a-long-password"}
+# Each of 50 products is renamed, and the same lines come back in reverse with new ids.
+def retype_and_correct(proposal, listing):
+    listings = [listing | {"name": f"Gold {i:075}"} for i in range(50)]
+    products = [call("prices/add", listing=it) for it in listings]
+    lines = [line | {"product_id": it} for line, it in zip(proposal["lines"], products)]
+    was = proposal | {"lines": lines}
+    id = call("drafting/create", proposal=was)
+    for product, it in zip(products, listings):
+        now = it | {"name": it["name"].replace("Gold", "Plus")}
+        call("prices/update", id=product, change={"was": it, "now": now})
+    assert sum(bool(it.get("new_name")) for it in timed("drafting/choices", id=id)) == 50
+
+    retyped = [it | {"id": it["id"] + 50} for it in reversed(lines)]
+    change = {"was": was, "now": was | {"lines": retyped}}
+    assert not timed("drafting/revise", may_refuse=True, id=id, change=change, note="")
+    change["now"]["customer"] = "D" * 100
+    timed("drafting/revise", id=id, change=change, note="")
+    assert call("quotes/one", id=id)["revision"] == 2
+
+
+def printed_code():
+    for _ in range(300):
+        with open("server.log") as printed:
+            if found := re.search(r"/reset#([\w-]+)", printed.read()):
+                return found[1]
+        time.sleep(0.1)
+    raise SystemExit("The invitation wasn't printed.")
+
+
+def disable_an_inviter():
+    call("people/invite", name="Pat", email="pat@example.com", role="admin")
+    call("reset/set_password", code=printed_code(), password="a-long-password")
+    call("account/sign_in", email="pat@example.com", password="a-long-password")
+    for i in range(COUNT):
+        call("people/invite", name="K" * 100, email=f"kit{i}@example.com", role="admin")
+
+    call("account/sign_in", email="admin@example.com", password="a-long-password")
+    everyone = call("people/list")
+    assert len(everyone) == COUNT + 2
+    timed("people/set_disabled", id=everyone[1]["id"], is_disabled=True)
+    assert [it["name"] for it in call("people/list")] == ["Admin", "Pat"]
+
+
+settings = {"ADMIN_EMAIL": "admin@example.com", "ADMIN_PASSWORD": "a-long-password", "SMTP": "log"}
 with open("server.log", "w") as log:
-    server = subprocess.Popen([os.environ["PROGRAM"]], env=os.environ | settings, stderr=log)
+    environment = os.environ | settings
+    server = subprocess.Popen([os.environ["PROGRAM"]], env=environment, stdout=log, stderr=log)
     try:
         wait_for_server()
         id, proposal, listing = fill_and_read()
         send_long_texts(id, proposal, listing)
         win_and_reopen(revise_and_restore(proposal, listing))
+        retype_and_correct(proposal, listing)
+        disable_an_inviter()
     finally:
         server.terminate()
         server.wait()

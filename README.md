@@ -13,17 +13,22 @@ To check it, run `stet prove --thorough` and `stet test --thorough --scripts`. A
 ## Its limits
 - Days are counted at UTC−8 all year, wherever people are, so a last day ends at 08:00 UTC on the day after it. That's midnight in California in winter, and 1 a.m. in summer.
 - Managers are trusted with the price list and with invitations. A manager can't sign their own quote, but can cut a list price, quote it and put it back, which leaves no history, or invite a second account and sign its quotes.
+- Two people can have the same name, and signatures and histories show only names. So an admin can invite a second account with a colleague's name, and use it to sign their own quote.
+- Nobody can correct a person's name once they've joined, and it's on each of their customers' copies.
+- Nobody can win, lose or take over a leaver's quote, so an open one stays in the Open total.
 - Disabling or demoting someone withdraws their open invitations, but people who have already joined stay. So do invitations from before the desk recorded who sent them, which belong to nobody until they're sent again or given another role. So when someone leaves, look through People, and withdraw or disable those by hand.
 - There's no quota, since everyone is an invited colleague who can be disabled. One quote is known to work with 1,000 of the largest revisions, which take about 20 KB of the server's memory each. With 10,000 it doesn't open.
 - A product keeps its price while it's on the quote, so a draft can't take today's price in one step. To get it, save a revision without the product and then add it again, or begin a new quote.
 - Limits also let out a quote's old prices, in any quantity, even if the list rose after they were signed. The gap to the list doesn't count as a discount.
-- A won quote can be reopened and revised within its limits, with no new signature, and its history shows that. The deal that was won then drops out of the Won total, and once its deadline has passed it can't be won again until it's sent again. Reopen warns of that first.
+- Correcting a customer's name, by more than the spaces at its ends, means that the offers sent under the old name can't be won, even in time. Nothing warns of that, and once the quote has had limits the name can't be put back.
+- A won quote can be reopened, revised and won again for less, within its limits. That needs no new signature, no manager is told, and only its history shows it. The deal that was won then drops out of the Won total, and once its deadline has passed it can't be won again until it's sent again. Reopen warns of that first.
 - Each salesperson has a count of their own, so references don't show which of two people's quotes came first. A customer who has two from one salesperson can tell how many that person began in between. Quotes from before there were running numbers keep their references, which two of them can share.
+- Going back to a backup gives out again the references of quotes that were begun after it, though customers may have those on paper. There's no way to skip numbers.
 - So that quotes expire on an open screen, the server reads the list and its totals again every 2 seconds for each tab that's showing them. With 2,000 of the largest quotes, each of the two takes about 50 ms.
 
 ## What's proved
 In these rules:
-- A discount is measured against the prices on the quote, a person is an account, and a customer is the name that's typed on the quote. Names and units are compared without the spaces at their ends. "Its limits", above, says what this leaves open.
+- A discount is measured against the prices on the quote, a person is an account, and a customer is the name that's typed on the quote. Names and units are compared without the spaces at their ends, and that just those are ignored is only tested. "Its limits", above, says what this leaves open.
 - A line is *behind the list* if its product now has a higher price, or another unit or billing. That a lower price doesn't also count is only tested.
 - An offer *still stands* if it was sent, its deadline hasn't passed, and it has the customer's name that the quote now has. One from before there were deadlines only stands while it's the latest.
 - Whatever is said to be accepted is accepted from an up-to-date screen.
@@ -33,6 +38,7 @@ About the arithmetic, which the server and the page share:
 - The total is what's left after every concession, rounded up to a cent. The effective discount is the share of the full price that isn't paid, rounded up to 0.01%.
 - No offer overflows those sums, and no total is below zero or above the full price.
 - At the same prices, splitting a line changes neither the total nor the discount. Nor does swapping a line's discount, or the overall one, for free months of equal value.
+- Two offers count as the same exactly if they have the same customer, term, concessions and lines, in any order. They then have as many lines, and the same full price and total.
 - A revision with limits is ready exactly when it's within both. One with none is ready exactly when it's at full price, with no line behind the list. Limits count through their last day, and then as none.
 - A draft's status says that it's ready, that it needs limits, or which ones it crosses. Only a sent quote can be Expired.
 - The room that's left within the limits is right to the cent.
@@ -46,7 +52,7 @@ About every change that the server can save:
 - Neither a discount nor a line that's behind the list is sent, or sent again, without limits that last through the deadline.
 - A quote is only won with an offer that still stands, exactly as it was sent.
 - Only a quote's own salesperson revises, sends or closes it, and a closed one isn't revised. Only they ask for limits, and only they or a manager remove that request.
-- A changed offer gets the next revision number, and nothing else changes the number. No revision is saved that has the latest one's customer, term, concessions and lines, in whatever order.
+- A changed offer gets the next revision number, and nothing else changes the number. No revision is saved that's the same as the latest.
 - A new quote's reference differs from that of every other quote on the desk, old or new. Its number is the next in a series that's its salesperson's alone, and nothing else uses up a number.
 - A quote's series and number never change. How a reference is written is only tested, and so is that an older quote still has the one on its customer's paper.
 - Only a manager changes the price list, and no product is deleted.
@@ -74,10 +80,10 @@ About what a salesperson can learn, in src/privacy.stet:
 The proofs trust Stet's store and its sign-in. Apart from an offer's sums, they don't rule out a panic, which would fail that one request.
 
 ## What's checked as it runs
-Each change is checked for setting someone else's name, which only a manager may do, and for giving a person a second series. The proofs about copies, splits and references rest on three facts: a history is never ahead of its quote, a product has one price on a quote, and a reference is never ahead of its series' count. Every change is proved to keep those true. Rows that another release saved are checked for them at the start, and the server won't start if they fail.
+Each change is checked for setting someone else's name, which only a manager may do, for putting an invitation in anyone's name but that of the manager who makes the change, and for giving a person a second series. The proofs about copies, splits and references rest on three facts: a history is never ahead of its quote, a product has one price on a quote, and a reference is never ahead of its series' count. Every change is proved to keep those true. Rows that another release saved are checked for them at the start, and the server won't start if they fail.
 
 ## What's only tested
-Everything on the page, including the editor's preview, the limits and the day that each form opens with, the offers that "Mark won" lists, the wording of each limit and the look of the customer's copy. So are the amounts of single lines, the list's statuses, totals and search, that they and the quote show the revision that was won, how the history is shown, and accounts. It's also only tested that a valid new quote or restored revision is accepted, that Restore gives no needless warning, that each sent revision has a copy, and that creating a quote gives nobody else's away. src/model.tests compares the server with a plain model, over random rounds of haggling and waiting. src/upgrade.tests opens data that was written before there were deadlines, and before there were running numbers. The tests also cover screens that are out of date, decisions that arrive late, people acting at once, lost replies, crashes, generated requests that might panic, very long texts, 2,000 of the largest quotes, and one with 1,000 of the largest revisions.
+Everything on the page, including the editor's preview, the limits and the day that each form opens with, the offers that "Mark won" lists, the wording of each limit, the editor's search for a product, that "What changed" shows every change, and the look of the customer's copy. So are the amounts of single lines, the list's statuses, totals and search, that they and the quote show the revision that was won, how the history is shown, and accounts, including that a leaver's invitations are withdrawn. It's also only tested that a valid new quote or restored revision is accepted, that Restore gives no needless warning, that each sent revision has a copy, and that creating a quote gives nobody else's away. src/model.tests compares the server with a plain model, over random rounds of haggling and waiting, and src/invitations.tests does so for invitations. src/upgrade.tests opens data that was written before there were deadlines, before there were running numbers, and before invitations belonged to anyone. The tests also cover screens that are out of date, decisions that arrive late, people acting at once, lost replies, crashes, generated requests that might panic, very long texts, 2,000 of the largest quotes, one with 1,000 of the largest revisions, and 2,000 open invitations.
 
 `stet test` lists the request queue's two queries under "Not tested". That's the access test, which expects each read to show a salesperson something of their own, and their queue is always empty. It still fails if the queue leaks, as do two other tests in src/access.tests and the proof.
 

@@ -1,4 +1,4 @@
-import calls { Edit, Seen }
+import calls { Seen }
 import server/access_test { Customer }
 import server/request_search
 import server/scenarios { anonymous }
@@ -13,7 +13,6 @@ import ./main { play }
 import ./people { invited }
 import ./prices
 import ./approvals
-import ./outcomes
 import ./drafting
 import ./requests
 import ./quotes
@@ -64,13 +63,14 @@ test "a salesperson can't tell that another has a quote, a request or limits" wi
     _ = desk.mo.send(Server.prices.add(Listing { ..platform, name: "Support" }))
 
     // Bo quotes the same customer, which tells him nothing either.
-    own = bo.send(Server.drafting.create(desk.deal()))
-    _ = bo.send(Server.drafting.revise(own, Edit.of(desk.deal(), desk.deal(quantity: 5)), ""))
+    bos_desk = Desk { ..desk, ann: bo }
+    own = bos_desk.begin(desk.deal())
+    bos_desk.revise(own, desk.deal(quantity: 5))
     bo.send(Server.drafting.restore(desk.progress(own), 1, none))
-    bo.send(Server.outcomes.lose(desk.progress(own)))
-    bo.send(Server.outcomes.reopen(desk.progress(own)))
-    bo.send(Server.outcomes.send(desk.progress(own), day(3, 31)))
-    bo.send(Server.outcomes.win(desk.progress(own), 3))
+    bos_desk.lose(own)
+    bos_desk.reopen(own)
+    bos_desk.send(own, until: day(3, 31))
+    bos_desk.win(own, 3)
   })
 }
 
@@ -94,7 +94,7 @@ test "a salesperson can't tell what's in the managers' queue" with scenarios {
     (desk, bo, room) = (open_desk(), joined("bo"), Limits { ceiling: 25, minimum: 0 })
     haggle(Desk { ..desk, ann: bo }, "Bolt")
     id = desk.begin(desk.deal(discount: 10))
-    desk.ann.send(Server.approvals.ask(id, room, "Rival"))
+    desk.ask(id, room, note: "Rival")
     expect desk.mo.send(Server.requests.count()) == 2
 
     declining = Server.approvals.decline(Seen.of(desk.read(id).review), "")
@@ -147,9 +147,7 @@ fn set_up_users(name: Str) -> Customer {
 
   // The search seldom gets these to save anything unless it has them to copy.
   admin.send(Server.people.set_role(invited("promoted-{name}").1, :manager))
-  for is_retired in [true, false] {
-    admin.send(Server.prices.set_retired(Seen.of(desk.product(desk.setup)), is_retired))
-  }
+  for is_retired in [true, false] { desk.retire(desk.setup, is_retired: is_retired) }
 
   restore_at_a_new_price(desk, "{name} and daughters")
   haggle(desk, "{name} and sons")
@@ -171,20 +169,20 @@ fn haggle(desk: Desk, customer: Str) {
   id = desk.begin(Proposal { ..desk.deal(customer: customer), discount: 1, credit: 5 })
   desk.revise(id, Proposal { ..desk.deal(customer: customer), discount: 2, credit: 9 })
   desk.ann.send(Server.drafting.restore(desk.progress(id), 1, none))
-  desk.ann.send(Server.approvals.ask(id, Limits { ceiling: 30, minimum: 0 }, "For {customer}"))
-  desk.mo.send(Server.approvals.decline(Seen.of(desk.read(id).review), "Not for {customer}"))
-  desk.ann.send(Server.approvals.ask(id, Limits { ceiling: 15, minimum: 0 }, "For {customer}"))
+  desk.ask(id, Limits { ceiling: 30, minimum: 0 }, note: "For {customer}")
+  desk.decline(id, note: "Not for {customer}")
+  desk.ask(id, Limits { ceiling: 15, minimum: 0 }, note: "For {customer}")
 
   won = desk.begin(desk.deal(customer: customer))
   desk.send(won)
-  desk.ann.send(Server.outcomes.lose(desk.progress(won)))
-  desk.ann.send(Server.outcomes.reopen(desk.progress(won)))
+  desk.lose(won)
+  desk.reopen(won)
   desk.win(won)
-  desk.ann.send(Server.outcomes.reopen(desk.progress(won)))
+  desk.reopen(won)
   desk.revise(won, desk.deal(quantity: 5, customer: customer))
   desk.send(won)
   desk.win(won, 1)
-  desk.ann.send(Server.outcomes.reopen(desk.progress(won)))
+  desk.reopen(won)
 }
 
 fn restore_at_a_new_price(desk: Desk, customer: Str) {

@@ -3,13 +3,11 @@ import server/scenarios
 import ../share/limits { Verdict, judge }
 import ../share/pricing { figures_of }
 import ./account { joined, signed_in }
-import ./desk { Desk, open_desk }
+import ./desk { Desk, open_desk, room }
 import ./drafting
 import ./main { play }
 
 with scenarios
-
-const room = Limits { ceiling: 20, minimum: 9_000 }
 
 fn verdict(desk: Desk, id: Str) -> Verdict {
   details = desk.read(id)
@@ -36,9 +34,9 @@ test "asking allows nothing, and declining takes nothing away" {
     desk = open_desk()
     id = desk.begin(desk.deal(discount: 22))
     desk.grant(id, room)
-    desk.ann.send(Server.approvals.ask(id, Limits { ceiling: 50, minimum: 0 }, "Please?"))
+    desk.ask(id, Limits { ceiling: 50, minimum: 0 }, note: "Please?")
     expect verdict(desk, id) is :over_ceiling
-    desk.mo.send(Server.approvals.decline(Seen.of(desk.read(id).review), "No."))
+    desk.decline(id, note: "No.")
     expect desk.read(id).signature?.limits == room and desk.read(id).request is none
   })
 }
@@ -47,7 +45,7 @@ test "a request stays open while its quote is revised" {
   play(() => {
     desk = open_desk()
     id = desk.begin(desk.deal(discount: 10))
-    desk.ann.send(Server.approvals.ask(id, room, ""))
+    desk.ask(id, room)
     desk.revise(id, desk.deal(discount: 12))
     expect desk.read(id).request?.limits == room
   })
@@ -57,7 +55,7 @@ test "a salesperson can't set the limits of any quote" {
   play(() => {
     (desk, bo) = (open_desk(), joined("bo"))
     id = desk.begin(desk.deal(discount: 10))
-    desk.ann.send(Server.approvals.ask(id, room, ""))
+    desk.ask(id, room)
     seen = Seen.of(desk.read(id).review)
     for deciding in [
       Server.approvals.grant(seen, room, none, ""),

@@ -6,14 +6,13 @@ import ../share/limits { Limits }
 import ../share/listing { Listing }
 import ../share/pricing { platform }
 import ./account { sign_in_by_form }
-import ./desk { Desk, day, open_desk, wait_until }
+import ./desk { Desk, day, open_desk, room, wait_until }
 import ./history
 import ./main { play }
 import ./outcomes
 
 with scenarios
 
-const room = Limits { ceiling: 20, minimum: 9_000 }
 const a_cent_more = Listing { ..platform, price: 50.01 }
 
 fn open_send_form(desk: Desk, id: Str) -> BrowserTab {
@@ -126,17 +125,10 @@ test "later limits, prices and revisions don't move a deadline" {
 
 // ## Expiring, and sending again
 
-// Returns a quote for 10 seats at full price, $6,000.
-fn sent_until_the_31st(desk: Desk) -> Text {
-  id = desk.begin(desk.deal(quantity: 10))
-  desk.send(id, until: day(3, 31))
-  id
-}
-
 test "an offer can be won in the last minute of its day, and then never expires" with test_tabs {
   play(() => {
     var desk = open_desk()
-    id = sent_until_the_31st(desk)
+    id = desk.sent_offer()
     desk.skip_to(day(4, 1), 7h + 59m)
     tab = desk.ann.open_tab("/quotes/{id}")
     tab.click("Mark won")
@@ -151,7 +143,7 @@ test "an offer can be won in the last minute of its day, and then never expires"
 test "after that it's expired, but open, and reopening gives it no more time" with test_tabs {
   play(() => {
     var desk = open_desk()
-    id = sent_until_the_31st(desk)
+    id = desk.sent_offer()
     desk.send(desk.begin(desk.deal(quantity: 1, customer: "Bolt")), until: day(4, 1))
     desk.skip_to(day(4, 1), 7h + 59m)
     tab = desk.ann.open_tab("/quotes/{id}")
@@ -183,7 +175,7 @@ test "after that it's expired, but open, and reopening gives it no more time" wi
 test "an expired revision is sent again under its own number" with test_tabs {
   play(() => {
     var desk = open_desk()
-    id = sent_until_the_31st(desk)
+    id = desk.sent_offer()
     desk.skip_to(day(4, 5))
     tab = desk.ann.open_tab("/quotes/{id}")
     tab.click("Send again")
@@ -214,7 +206,7 @@ const needs_a_manager = "It can't be sent again with a later day until a manager
 test "an old price can't be sent again without limits" with test_tabs {
   play(() => {
     var desk = open_desk()
-    id = sent_until_the_31st(desk)
+    id = desk.sent_offer()
     (today, badge) = each((day(4, 5), "Expired"), (day(3, 20), "Sent"))
     desk.skip_to(today)
     desk.relist(desk.seats, a_cent_more)
@@ -248,7 +240,7 @@ test "a discount isn't sent again beyond its limits, or under tighter ones" with
 test "of two sendings at once, one is told of the other, and the copy has the day that was saved" {
   play(() => {
     desk = open_desk()
-    id = sent_until_the_31st(desk)
+    id = desk.sent_offer()
     (seen, days) = (desk.progress(id), [day(4, 10), day(4, 20)])
     simulate(only: [], () => {
       replies = tasks.map_index(2, i => desk.ann.post_call(Server.outcomes.send(seen, days[i])))

@@ -4,7 +4,7 @@ import time { Date }
 import server/scenarios { TestClient, wait }
 import ../share/limits { Limits }
 import ../share/listing { Listing }
-import ../share/money { Percent }
+import ../share/money { Percent, Usd }
 import ../share/pricing { onboarding, platform }
 import ../share/proposal { Proposal, ProposedLine, proposal_for }
 import ./account { signed_in }
@@ -12,6 +12,7 @@ import ./approvals
 import ./drafting { RestorePlan }
 import ./outcomes { Progress }
 import ./people { invited }
+import ./pipeline
 import ./prices { Product }
 import ./quotes { QuoteDetails }
 
@@ -27,6 +28,9 @@ pub fn open_desk() -> Desk {
     setup: mo.send(Server.prices.add(onboarding)),
   }
 }
+
+// The limits that most quotes get. The usual 20 seats are within them at up to 20% off.
+pub const room = Limits { ceiling: 20, minimum: 9_000 }
 
 // A day in 2027. A scene begins on March 1.
 pub fn day(month: Int, number: Int) -> Date { Date.of(2027, month, number) else never }
@@ -49,6 +53,11 @@ pub fn Desk.product(self, id: Str) -> Product {
 // Has Mo change what the price list says about a product.
 pub fn Desk.relist(self, id: Str, listing: Listing) {
   _ = @mo.send(Server.prices.update(id, Edit.of(@product(id).listing, listing)))
+}
+
+// Has Mo retire a product, or put it back on sale.
+pub fn Desk.retire(self, id: Str, is_retired: Bool = true) {
+  @mo.send(Server.prices.set_retired(Seen.of(@product(id)), is_retired))
 }
 
 // A year of seats at $50 a month. The usual 20 have a full price of $12,000.
@@ -83,8 +92,16 @@ pub fn Desk.revise(self, id: Str, typed: Proposal, note: Str = "") {
   _ = @ann.send(Server.drafting.revise(id, Edit.of(proposal_for(@read(id).offer), typed), note))
 }
 
-pub fn Desk.grant(self, id: Str, room: Limits, note: Str = "", until: Date? = none) {
-  @mo.send(Server.approvals.grant(Seen.of(@read(id).review), room, until, note))
+pub fn Desk.ask(self, id: Str, limits: Limits, note: Str = "") {
+  @ann.send(Server.approvals.ask(id, limits, note))
+}
+
+pub fn Desk.grant(self, id: Str, limits: Limits, note: Str = "", until: Date? = none) {
+  @mo.send(Server.approvals.grant(Seen.of(@read(id).review), limits, until, note))
+}
+
+pub fn Desk.decline(self, id: Str, note: Str = "") {
+  @mo.send(Server.approvals.decline(Seen.of(@read(id).review), note))
 }
 
 pub fn Desk.progress(self, id: Str) -> Seen<Progress> { Seen.of(@read(id).progress) }
@@ -96,10 +113,25 @@ pub fn Desk.send(self, id: Str, until: Date? = none) {
   @ann.send(Server.outcomes.send(Seen.of(shown.progress), valid_until))
 }
 
+// Returns a quote for 10 seats at full price, $6,000, that's been sent until March 31.
+pub fn Desk.sent_offer(self) -> Text {
+  id = @begin(@deal(quantity: 10))
+  @send(id, until: day(3, 31))
+  id
+}
+
 // Without `number`, that's the latest revision.
 pub fn Desk.win(self, id: Str, number: Int? = none) {
   shown = @read(id)
   @ann.send(Server.outcomes.win(Seen.of(shown.progress), number else shown.revision))
+}
+
+pub fn Desk.won_total(self) -> Usd? { @ann.send(Server.pipeline.overview()).won.sum?.total }
+
+pub fn Desk.lose(self, id: Str) { @ann.send(Server.outcomes.lose(@progress(id))) }
+
+pub fn Desk.reopen(self, id: Str, was_warned: Bool = false) {
+  @ann.send(Server.outcomes.reopen(@progress(id), was_warned))
 }
 
 // Has Ann restore a revision, and returns the warning that she went past.

@@ -1,4 +1,3 @@
-import calls { Seen }
 import server/scenarios { kill, start }
 import ../share/listing { Listing, Price }
 import ../share/offer { Quantity }
@@ -42,11 +41,7 @@ test "a quote keeps its prices when the list changes, and a new quote gets the n
   play(() => {
     desk = open_desk()
     id = desk.begin(desk.deal())
-    _ = desk.mo.send(Server.prices.update(desk.seats, Edit.of(platform, Listing {
-      ..platform,
-      price: 60,
-    })))
-
+    desk.relist(desk.seats, Listing { ..platform, price: 60 })
     desk.revise(id, desk.deal(quantity: 10))
     expect figures_of(desk.read(id).offer).full_price == 6_000
     expect desk.read(id).price_changes[0].current.price == 60
@@ -58,11 +53,7 @@ test "an old price can't be passed on to another customer" {
   play(() => {
     desk = open_desk()
     id = desk.begin(desk.deal())
-    _ = desk.mo.send(Server.prices.update(desk.seats, Edit.of(platform, Listing {
-      ..platform,
-      price: 60,
-    })))
-
+    desk.relist(desk.seats, Listing { ..platform, price: 60 })
     expect desk.revise(id, desk.deal(customer: "Globex")) fails e
       and e.message.contains("old prices, which were kept for Acme")
   })
@@ -72,7 +63,7 @@ test "a retired product stays on its quotes, and can't go on others" {
   play(() => {
     desk = open_desk()
     id = desk.begin(desk.deal())
-    desk.mo.send(Server.prices.set_retired(Seen.of(desk.mo.send(Server.prices.list())[0]), true))
+    desk.retire(desk.seats)
     desk.revise(id, desk.deal(discount: 5))
     expect desk.begin(desk.deal()) fails e and e.message.contains("no longer on the price list")
   })
@@ -113,8 +104,7 @@ test "swapping the overall discount for free months keeps the figures" (
     lines = desk.deal().lines + [ProposedLine { id: 2, product_id, quantity, discount: 7.77 }]
     id = desk.begin(Proposal { customer: "Acme", lines, discount: 25, credit: 99.99 })
     before = figures_of(desk.read(id).offer)
-    relisted = Listing { ..listing, price: new_price }
-    _ = desk.mo.send(Server.prices.update(product_id, Edit.of(listing, relisted)))
+    desk.relist(product_id, Listing { ..listing, price: new_price })
 
     swapped = lines.map(it => ProposedLine { ..it, free_months: 3 })
     desk.revise(id, Proposal { customer: "Acme", lines: swapped, credit: 99.99 })

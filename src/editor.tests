@@ -1,5 +1,4 @@
 // Writing and revising quotes through the page.
-import calls { Edit, Seen }
 import test_tabs { BrowserTab, css }
 import server/scenarios { wait }
 import ../share/limits { Limits }
@@ -7,10 +6,8 @@ import ../share/listing { Listing }
 import ../share/pricing { platform }
 import ../share/proposal { Proposal, ProposedLine, proposal_for }
 import ./account { joined }
-import ./desk { open_desk }
+import ./desk { open_desk, room }
 import ./main { play }
-import ./outcomes
-import ./prices
 
 with scenarios
 
@@ -50,7 +47,7 @@ test "the editor shows the room that's left, and each limit as it's crossed" wit
   play(() => {
     desk = open_desk()
     id = desk.begin(desk.deal(discount: 10))
-    desk.grant(id, Limits { ceiling: 20, minimum: 9_000 })
+    desk.grant(id, room)
     tab = desk.ann.open_tab("/quotes/{id}")
     tab.click("Revise")
     expect tab.is_visible("Up to $1,200.00 more can come off with no new signature.")
@@ -88,9 +85,8 @@ test "a split and a swap keep the figures after the price list has changed" with
     id = desk.begin(desk.mixed_deal())
     desk.grant(id, Limits { ceiling: 35, minimum: 9_100 })
     relisted = each(Listing { ..platform, price: 80 }, Listing { ..platform, billing: :once })
-    _ = desk.mo.send(Server.prices.update(desk.seats, Edit.of(platform, relisted)))
-    seats = Seen.of(desk.mo.send(Server.prices.list())[0])
-    desk.mo.send(Server.prices.set_retired(seats, each(false, true)))
+    desk.relist(desk.seats, relisted)
+    desk.retire(desk.seats, is_retired: each(false, true))
 
     tab = desk.ann.open_tab("/quotes/{id}/revise")
     for (line, item) in [
@@ -230,17 +226,11 @@ test "whatever happens meanwhile, a revision can still be corrected and saved" w
     match each(Interruption.all) {
       :granted => desk.grant(id, Limits { ceiling: 20, minimum: 0 })
       :sent => desk.send(id)
-      :repriced => {
-        relisted = Listing { ..platform, price: 80, billing: :once }
-        _ = desk.mo.send(Server.prices.update(desk.seats, Edit.of(platform, relisted)))
-      }
-      :retired => {
-        seats = Seen.of(desk.mo.send(Server.prices.list())[0])
-        desk.mo.send(Server.prices.set_retired(seats, true))
-      }
+      :repriced => desk.relist(desk.seats, Listing { ..platform, price: 80, billing: :once })
+      :retired => desk.retire(desk.seats)
       :closed_and_reopened => {
-        desk.ann.send(Server.outcomes.lose(desk.progress(id)))
-        desk.ann.send(Server.outcomes.reopen(desk.progress(id)))
+        desk.lose(id)
+        desk.reopen(id)
       }
     }
 

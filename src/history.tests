@@ -1,9 +1,7 @@
-import calls { Seen }
 import test_tabs { css }
 import server/scenarios
 import ../share/limits { Limits }
-import ./approvals
-import ./desk { Desk, open_desk }
+import ./desk { Desk, open_desk, room }
 import ./main { play }
 import ./drafting
 
@@ -12,11 +10,11 @@ with scenarios
 // Returns a quote with four revisions, of which only the first was sent.
 fn haggled(desk: Desk) -> Text {
   id = desk.begin(desk.deal(discount: 10))
-  desk.grant(id, Limits { ceiling: 20, minimum: 9_000 }, note: "Hold firm")
+  desk.grant(id, room, note: "Hold firm")
   desk.send(id)
   desk.revise(id, desk.deal(discount: 40, quantity: 30), note: "They pushed")
-  desk.ann.send(Server.approvals.ask(id, Limits { ceiling: 40, minimum: 9_500 }, ""))
-  desk.mo.send(Server.approvals.decline(Seen.of(desk.read(id).review), "Too deep"))
+  desk.ask(id, Limits { ceiling: 40, minimum: 9_500 })
+  desk.decline(id, note: "Too deep")
   desk.revise(id, desk.deal(discount: 5, quantity: 10))
   desk.revise(id, desk.deal(discount: 20))
   id

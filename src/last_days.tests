@@ -2,18 +2,16 @@
 import calls { Seen }
 import test_tabs { BrowserTab, css }
 import server/scenarios { becomes_true, wait }
-import ../share/limits { Limits }
 import ../share/listing { Listing }
 import ../share/pricing { onboarding }
 import ./account { signed_in }
 import ./approvals
-import ./desk { Desk, day, open_desk, wait_until }
+import ./desk { Desk, day, open_desk, room, wait_until }
 import ./drafting
 import ./main { play }
 
 with scenarios
 
-const room = Limits { ceiling: 20, minimum: 9_000 }
 const last_day = "Last day (optional)"
 
 // Returns a draft at 20% off, $9,600, whose limits last until March 15.
@@ -180,10 +178,9 @@ test "the limits that a quote has can only be asked for if they have a last day"
   play(() => {
     desk = open_desk()
     id = signed_until_the_15th(desk)
-    desk.ann.send(Server.approvals.ask(id, room, ""))
+    desk.ask(id, room)
     desk.grant(id, room)
-    expect desk.ann.send(Server.approvals.ask(id, room, "")) fails e
-      and e.message == "This quote already has those limits."
+    expect desk.ask(id, room) fails e and e.message == "This quote already has those limits."
   })
 }
 

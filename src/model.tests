@@ -1,6 +1,5 @@
 // Haggles over one quote at random, on the real server and on a plain model of NOTES.md. The model
 // has its own arithmetic, so don't have it call anything from share/.
-import calls { Seen }
 import test_tabs { css }
 import time { Date }
 import unicode
@@ -18,7 +17,6 @@ import ./history { CustomerCopy }
 import ./main { play }
 import ./outcomes { Progress }
 import ./pipeline
-import ./prices
 import ./requests
 
 with scenarios
@@ -304,15 +302,15 @@ fn perform(edit desk: Desk, id: Str, step: Step) {
       customer: shown.customer.replace(customer, other_than(customer)),
     })
     :restore_first => _ = desk.restore(id, 1)
-    :ask(room) => desk.ann.send(Server.approvals.ask(id, limits_of(room), ""))
+    :ask(room) => desk.ask(id, limits_of(room))
     :grant(room, last_day) =>
       desk.grant(id, limits_of(room), until: last_day.map(it => from_today(it.days)))
-    :decline => desk.mo.send(Server.approvals.decline(Seen.of(desk.read(id).review), ""))
+    :decline => desk.decline(id)
     :send(span) => desk.send(id, until: from_today(span.days))
     :win(pick) => desk.win(id, pick.among(desk.read(id).revision))
-    :lose => desk.ann.send(Server.outcomes.lose(desk.progress(id)))
-    :reopen => desk.ann.send(Server.outcomes.reopen(desk.progress(id)))
-    :reopen_anyway => desk.ann.send(Server.outcomes.reopen(desk.progress(id), true))
+    :lose => desk.lose(id)
+    :reopen => desk.reopen(id)
+    :reopen_anyway => desk.reopen(id, was_warned: true)
     :reprice_and_retire_seats => raise_price(desk, desk.seats, retire: true)
     :relist_seats(relisting) => desk.relist(desk.seats, listing_for(relisting))
     :reprice_setup => raise_price(desk, desk.setup)
@@ -325,9 +323,9 @@ fn perform(edit desk: Desk, id: Str, step: Step) {
 }
 
 fn raise_price(desk: Desk, id: Str, retire: Bool = false) {
-  product = desk.product(id)
-  desk.mo.send(Server.prices.set_retired(Seen.of(product), retire))
-  desk.relist(id, Listing { ..product.listing, price: product.listing.price + 1_000 })
+  listing = desk.product(id).listing
+  desk.retire(id, is_retired: retire)
+  desk.relist(id, Listing { ..listing, price: listing.price + 1_000 })
 }
 
 fn compare(desk: Desk, id: Str, model: Model) {

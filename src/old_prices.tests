@@ -1,4 +1,3 @@
-import calls { Seen }
 import test_tabs { BrowserTab, css }
 import server/scenarios { wait }
 import ../share/limits { Limits }
@@ -7,9 +6,7 @@ import ../share/pricing { Figures, figures_of, onboarding, platform }
 import ../share/proposal { Proposal, ProposedLine }
 import ./desk { Desk, open_desk }
 import ./main { play }
-import ./outcomes
 import ./pipeline
-import ./prices
 
 with scenarios
 
@@ -105,7 +102,7 @@ test "a lower price, a new name or retirement leaves a draft ready" with test_ta
     )
 
     desk.relist(desk.seats, listing)
-    desk.mo.send(Server.prices.set_retired(Seen.of(desk.product(desk.seats)), is_retired))
+    desk.retire(desk.seats, is_retired: is_retired)
     expect_everywhere(desk.ann.open_tab("/"), id, is_ready: true)
     desk.send(id)
   })
@@ -173,12 +170,12 @@ test "what was sent before the list rose stays sent, has its copy and can be won
       == ["Sent", "At full price, it needs no signature."]
     expect tab.texts(css("button.primary")) == ["Mark won"]
     for button in ["Mark lost", "Reopen", "Mark won"] { tab.click(button) }
-    expect desk.ann.send(Server.pipeline.overview()).won.sum?.total == 6_000
+    expect desk.won_total() == 6_000
     tab.click("Customer's copy")
     expect tab.texts(css(".total")) == ["Total for 12 months $6,000.00"]
 
     // That sending doesn't cover the next revision.
-    desk.ann.send(Server.outcomes.reopen(desk.progress(id)))
+    desk.reopen(id)
     desk.revise(id, desk.deal(quantity: 1_000))
     expect desk.send(id) fails e and e.message.contains(needs_a_manager)
   })

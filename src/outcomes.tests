@@ -5,14 +5,11 @@ import ../share/limits { Limits }
 import ../share/listing { Listing }
 import ../share/proposal { Proposal, ProposedLine }
 import ./account { joined, signed_in }
-import ./approvals
-import ./desk { Desk, day, open_desk }
+import ./desk { Desk, day, open_desk, room }
 import ./main { play }
 import ./prices
 
 with scenarios
-
-const room = Limits { ceiling: 20, minimum: 9_000 }
 
 test "one signature covers every revision within it, and a refusal names the limit" {
   play(() => {
@@ -73,8 +70,8 @@ test "reopening undoes a mistaken Mark lost, even after the limits were tightene
     desk.grant(id, room)
     desk.send(id)
     desk.grant(id, Limits { ceiling: 0, minimum: 0 })
-    desk.ann.send(Server.outcomes.lose(desk.progress(id)))
-    desk.ann.send(Server.outcomes.reopen(desk.progress(id)))
+    desk.lose(id)
+    desk.reopen(id)
     expect desk.read(id).stage == :sent
     desk.win(id)
   })
@@ -84,15 +81,14 @@ test "closing a quote drops its request, and nothing changes until it's reopened
   play(() => {
     desk = open_desk()
     id = desk.begin(desk.deal())
-    desk.ann.send(Server.approvals.ask(id, room, ""))
-    desk.ann.send(Server.outcomes.lose(desk.progress(id)))
+    desk.ask(id, room)
+    desk.lose(id)
     expect desk.read(id).request is none
     expect desk.revise(id, desk.deal(discount: 5)) fails e and e.message.contains("closed as lost")
     expect desk.send(id) fails e and e.message.contains("closed as lost")
     expect desk.grant(id, room) fails e and e.message.contains("closed as lost")
-    expect desk.ann.send(Server.approvals.ask(id, room, "")) fails e
-      and e.message.contains("closed as lost")
-    desk.ann.send(Server.outcomes.reopen(desk.progress(id)))
+    expect desk.ask(id, room) fails e and e.message.contains("closed as lost")
+    desk.reopen(id)
     desk.revise(id, desk.deal(discount: 5))
   })
 }
@@ -196,8 +192,8 @@ test "a Mark lost that arrives late doesn't undo a newer Reopen" with test_tabs 
     tab = desk.ann.open_tab("/quotes/{id}")
     tab.set_network(:late_request(10s))
     tab.click("Mark lost")
-    desk.ann.send(Server.outcomes.lose(desk.progress(id)))
-    desk.ann.send(Server.outcomes.reopen(desk.progress(id)))
+    desk.lose(id)
+    desk.reopen(id)
     wait(20s)
     expect desk.read(id).stage == :draft
   })

@@ -2,11 +2,9 @@ import test_tabs { css }
 import server/scenarios
 import ../share/limits { Limits }
 import ./account { joined }
-import ./approvals
 import ./desk { Desk, open_desk }
 import ./drafting
 import ./main { play }
-import ./outcomes
 
 with scenarios
 
@@ -18,11 +16,11 @@ fn busy_desk() -> Desk {
   desk.grant(won, Limits { ceiling: 15, minimum: 0 })
   desk.send(won)
   desk.win(won)
-  desk.ann.send(Server.outcomes.lose(desk.progress(desk.begin(desk.deal(customer: "Lark")))))
+  desk.lose(desk.begin(desk.deal(customer: "Lark")))
   desk.send(desk.begin(desk.deal(quantity: 9, customer: "Swift")))
   _ = desk.begin(desk.deal(quantity: 1, customer: "Robin"))
   asking = desk.begin(desk.deal(discount: 40, quantity: 30, customer: "Acme"))
-  desk.ann.send(Server.approvals.ask(asking, Limits { ceiling: 40, minimum: 0 }, ""))
+  desk.ask(asking, Limits { ceiling: 40, minimum: 0 })
   desk
 }
 

@@ -1,4 +1,3 @@
-import calls { Edit }
 import test_tabs { css }
 import server/scenarios { becomes_true }
 import ../share/listing { Billing, Listing }
@@ -6,7 +5,7 @@ import ../share/money { Usd }
 import ../share/pricing { platform }
 import ../share/proposal { Proposal, ProposedLine }
 import ./account { joined }
-import ./desk { open_desk }
+import ./desk { open_desk, room }
 import ./main { play }
 import ./prices
 
@@ -36,7 +35,7 @@ test "a grant shows up on an open screen, which names and draws each crossed lim
     desk = open_desk()
     id = desk.begin(desk.deal(discount: 40))
     tab = desk.ann.open_tab("/quotes/{id}")
-    desk.grant(id, Limits { ceiling: 20, minimum: 9_000 })
+    desk.grant(id, room)
     expect becomes_true(15s, () => tab.count(css(".gauge .crossed")) == 2)
     expect tab.texts(css(".reasons p")) == [
       "The 40% discount is over the 20% ceiling by $2,400.00.",
@@ -59,11 +58,7 @@ test "a quote says where the price list has moved on" with test_tabs {
     desk = open_desk()
     id = desk.begin(desk.deal())
     desk.grant(id, Limits { ceiling: 0, minimum: 0 })
-    _ = desk.mo.send(Server.prices.update(desk.seats, Edit.of(platform, Listing {
-      ..platform,
-      price: 60,
-    })))
-
+    desk.relist(desk.seats, Listing { ..platform, price: 60 })
     expect desk.mo.open_tab("/quotes/{id}").texts(css(".alert")) == [
       "Platform now lists at $60.00 per seat a month. This quote keeps its price of $50.00 per seat a month.",
     ]
@@ -99,7 +94,7 @@ test "a quote says that the same price now buys something else" with test_tabs {
     id = desk.begin(desk.deal())
     desk.grant(id, Limits { ceiling: 0, minimum: 0 })
     by_team = Listing { ..platform, unit: "team" }
-    _ = desk.mo.send(Server.prices.update(desk.seats, Edit.of(platform, by_team)))
+    desk.relist(desk.seats, by_team)
     expect desk.mo.open_tab("/quotes/{id}").screen().contains("now lists at $50.00 per team")
   })
 }
@@ -112,7 +107,7 @@ test "a quote gives both prices in full, whichever parts of them differ" with te
     (price, unit) = (each(Usd.units(5_000), Usd.units(6_000)), each("seat", "team"))
     (billing, period) = each((Billing.monthly, " a month"), (Billing.once, ", once"))
     listed = Listing { name: "Platform 2", price, unit, billing }
-    _ = desk.mo.send(Server.prices.update(desk.seats, Edit.of(platform, listed)))
+    desk.relist(desk.seats, listed)
 
     (was, now) = ("$50.00 per seat a month", "${price} per {unit}{period}")
     notices = desk.mo.open_tab("/quotes/{id}").texts(css(".alert"))

@@ -1,5 +1,4 @@
 // References that count up.
-import calls { Edit }
 import tasks
 import test_tabs { BrowserTab, css }
 import extra/data_table { Query }
@@ -11,7 +10,6 @@ import ./account { joined, signed_in }
 import ./desk { Desk, open_desk }
 import ./drafting { NewQuote }
 import ./main { play }
-import ./outcomes
 import ./people
 import ./pipeline
 import ./quote { Quote }
@@ -74,8 +72,8 @@ test "a reference outlasts changes to the quote and its salesperson, and a resta
     were = ids.map(it => desk.read(it).reference)
     desk.revise(ids[1], desk.deal(customer: "Bolt Inc"))
     desk.send(ids[1])
-    desk.ann.send(Server.outcomes.lose(desk.progress(ids[1])))
-    desk.ann.send(Server.outcomes.reopen(desk.progress(ids[1])))
+    desk.lose(ids[1])
+    desk.reopen(ids[1])
     anns_id = copy desk.mo.send(Server.pipeline.overview()).salespeople[0].value
     signed_in("admin").send(Server.people.set_role(anns_id, :manager))
     kill()

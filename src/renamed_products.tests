@@ -1,12 +1,10 @@
 // A product that has had its name changed since it was quoted.
-import calls { Seen }
 import test_tabs { css }
 import server/scenarios
 import ../share/listing { Listing }
 import ../share/pricing { platform }
 import ./desk { Desk, open_desk }
 import ./main { play }
-import ./prices
 
 with scenarios
 
@@ -49,7 +47,7 @@ test "a new price, unit or billing, or retirement, still stops the correction" {
     )
 
     desk.relist(desk.seats, listing)
-    desk.mo.send(Server.prices.set_retired(Seen.of(desk.product(desk.seats)), listing == premium))
+    desk.retire(desk.seats, is_retired: listing == premium)
     expect desk.revise(id, desk.deal(quantity: 10)) fails e
       and e.message.starts_with("This quote has old prices, which were kept for Acm.")
   })
@@ -59,7 +57,7 @@ test "the editor finds it by either name, and shows both" with test_tabs {
   play(() => {
     desk = open_desk()
     id = quoted_as_gold(desk)
-    desk.mo.send(Server.prices.set_retired(Seen.of(desk.product(desk.seats)), each(false, true)))
+    desk.retire(desk.seats, is_retired: each(false, true))
     tab = desk.ann.open_tab("/quotes/{id}/revise")
     for typed in ["prem", "gold"] {
       tab.type("Add a product", typed)

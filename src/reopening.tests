@@ -1,23 +1,11 @@
 // The warning before a won quote is reopened too late to be won again.
 import test_tabs { BrowserTab, css }
 import server/scenarios { wait }
-import ./desk { Desk, day, open_desk, wait_until }
+import ./desk { day, open_desk, wait_until }
 import ./history
 import ./main { play }
-import ./outcomes
-import ./pipeline
-import ../share/money { Usd }
 
 with scenarios
-
-// 10 seats, sent until March 31.
-fn Desk.sent_offer(self) -> Text {
-  id = @begin(@deal(quantity: 10))
-  @send(id, until: day(3, 31))
-  id
-}
-
-fn Desk.won_total(self) -> Usd? { @ann.send(Server.pipeline.overview()).won.sum?.total }
 
 fn badge(tab: BrowserTab) -> List<Text> { tab.texts(css(".standing .badge")) }
 
@@ -58,7 +46,7 @@ test "a lost quote reopens with one click after its day" with test_tabs {
   play(() => {
     var desk = open_desk()
     id = desk.sent_offer()
-    desk.ann.send(Server.outcomes.lose(desk.progress(id)))
+    desk.lose(id)
     desk.skip_to(day(4, 1))
     tab = desk.ann.open_tab("/quotes/{id}")
     tab.click("Reopen")
@@ -107,7 +95,7 @@ test "going ahead doesn't undo a win that came after the warning" with test_tabs
     desk.skip_to(day(4, 1))
     tab = desk.ann.open_tab("/quotes/{id}")
     tab.click("Reopen")
-    desk.ann.send(Server.outcomes.reopen(desk.progress(id), true))
+    desk.reopen(id, was_warned: true)
     desk.send(id)
     desk.win(id)
     wait(each(0s, 10s))

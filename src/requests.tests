@@ -1,18 +1,15 @@
 // Asking for limits and answering, through the page.
-import calls { Seen }
 import test_tabs { BrowserTab, css }
 import server/scenarios { becomes_true, wait }
 import ../share/limits { Limits }
 import ../share/money { Amount, Percent }
 import ../share/offer { Quantity }
 import ./approvals
-import ./desk { open_desk }
+import ./desk { open_desk, room }
 import ./drafting
 import ./main { play }
 
 with scenarios
-
-const room = Limits { ceiling: 20, minimum: 9_000 }
 
 fn typed_limits(tab: BrowserTab) -> (Text, Text) {
   (tab.value("Discount ceiling (%)"), tab.value("Minimum total ($)"))
@@ -72,7 +69,7 @@ test "a manager declines, and the salesperson sees why" with test_tabs {
   play(() => {
     desk = open_desk()
     id = desk.begin(desk.deal(discount: 10))
-    desk.ann.send(Server.approvals.ask(id, room, ""))
+    desk.ask(id, room)
     tab = desk.mo.open_tab("/quotes/{id}")
     tab.click("Decline")
     tab.type("Note", "x".repeat(501))
@@ -93,7 +90,7 @@ test "a manager is stopped once if the quote changes while they're signing" with
     id = desk.begin(desk.deal(discount: 10))
     tab = desk.mo.open_tab("/quotes/{id}")
     tab.click("Grant limits")
-    desk.ann.send(Server.approvals.ask(id, Limits { ceiling: 90, minimum: 0 }, ""))
+    desk.ask(id, Limits { ceiling: 90, minimum: 0 })
     wait(each(0s, 15s))
     tab.click("Sign and grant")
     expect tab.has_text(css("body"), "has changed since") and desk.read(id).signature is none
@@ -104,7 +101,7 @@ test "the queue is oldest first, and has only what its reader may answer" {
   play(() => {
     desk = open_desk()
     for customer in ["Wren", "Acme", "Lark"] {
-      desk.ann.send(Server.approvals.ask(desk.begin(desk.deal(customer: customer)), room, ""))
+      desk.ask(desk.begin(desk.deal(customer: customer)), room)
     }
 
     own = desk.mo.send(Server.drafting.create(desk.deal(customer: "Mole")))
@@ -156,10 +153,8 @@ test "each limit that's signed was typed, asked for or already there" (
     id = desk.begin(desk.deal(discount: discount, quantity: quantity))
     desk.grant(id, had)
     asking = if asked == had { Asking.unasked } else { each(Asking.all) }
-    if asking is not :unasked { desk.ann.send(Server.approvals.ask(id, asked, "")) }
-    if asking is :declined {
-      desk.mo.send(Server.approvals.decline(Seen.of(desk.read(id).review), ""))
-    }
+    if asking is not :unasked { desk.ask(id, asked) }
+    if asking is :declined { desk.decline(id) }
 
     // What was typed in a form that was then closed mustn't come back.
     tab = desk.mo.open_tab("/quotes/{id}")

@@ -1,5 +1,4 @@
 // Restoring a revision whose prices would change.
-import calls { Seen }
 import test_tabs { BrowserTab, css }
 import server/scenarios { wait }
 import ../share/limits { Limits }
@@ -11,7 +10,6 @@ import ./account { joined }
 import ./desk { Desk, open_desk }
 import ./drafting
 import ./main { play }
-import ./prices
 
 with scenarios
 
@@ -175,7 +173,7 @@ test "a revision that can't be restored says why, with no warning" with test_tab
     desk = open_desk()
     id = setup_dropped(desk)
     desk.relist(desk.setup, at_3000)
-    desk.mo.send(Server.prices.set_retired(Seen.of(desk.product(desk.setup)), true))
+    desk.retire(desk.setup)
     tab = press_restore(desk, id)
     expect tab.is_visible("The product on line 2 is no longer on the price list.")
     expect warning_in(tab).is_empty()

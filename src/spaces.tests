@@ -6,10 +6,9 @@ import ../share/limits { Limits }
 import ../share/listing { Listing }
 import ../share/pricing { onboarding, platform }
 import ./approvals
-import ./desk { Desk, day, open_desk }
+import ./desk { day, open_desk }
 import ./drafting
 import ./main { play }
-import ./pipeline
 
 with scenarios
 
@@ -37,7 +36,7 @@ test "a customer is the same with or without a space at the end" with test_tabs 
     expect tab.texts(css("dialog .offer")) == ["Revision 1, $6,000.00 Valid until Mar 31, 2027"]
     tab.click(css("dialog .offer input"))
     tab.click("Mark this one won")
-    expect desk.ann.send(Server.pipeline.overview()).won.sum?.total == 6_000
+    expect desk.won_total() == 6_000
   })
 }
 

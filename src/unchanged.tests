@@ -1,5 +1,5 @@
 // A revision that changes nothing, however its lines got there.
-import test_tabs { css }
+import test_tabs
 import server/scenarios
 import ../share/listing { Listing }
 import ../share/pricing { figures_of, platform }

@@ -8,7 +8,6 @@ import ./account { mailed_code, signed_in }
 import ./desk { Desk }
 import ./history
 import ./main { play }
-import ./outcomes
 import ./people { id_of }
 import ./pipeline
 import ./prices
@@ -67,7 +66,7 @@ test "old limits hold, and an old offer has no deadline and can be won" with tes
     expect tab.texts(css(".total, .deadline")) == ["Total for 12 months $10,800.00"]
     tab.back()
     tab.click("Mark won")
-    expect desk.ann.send(Server.pipeline.overview()).won.sum?.total == 21_600
+    expect desk.won_total() == 21_600
   })
 }
 
@@ -99,7 +98,7 @@ test "an old quote that was closed reopens as sent" {
   play(autostart: false, () => {
     desk = old_desk_a_year_on()
     id = quote_for(desk, each("Wren", "Lark"))
-    desk.ann.send(Server.outcomes.reopen(desk.progress(id)))
+    desk.reopen(id)
     expect desk.read(id).stage is :sent and desk.read(id).valid_until is none
     desk.win(id)
   })
@@ -168,7 +167,7 @@ test "spaces that were saved at the end of a name or a unit make no difference" 
     desk = desk_before_inviters()
     desk.relist(desk.seats, Listing { name: "Seat", unit: "seat", price: 50 })
     desk.win(quote_for(desk, "Acme"), 1)
-    expect desk.ann.send(Server.pipeline.overview()).won.sum?.total == 6_000
+    expect desk.won_total() == 6_000
     desk.revise(quote_for(desk, "Bolt"), desk.deal(customer: each("Bolt", "Bolt ")))
 
     tab = desk.ann.open_tab("/quotes/{quote_for(desk, "Cora")}")

@@ -7,7 +7,7 @@ import ../share/limits { Limits }
 import ../share/listing { Listing }
 import ../share/pricing { Figures, onboarding }
 import ../share/proposal { ProposedLine }
-import ./desk { Desk, day, open_desk, wait_until }
+import ./desk { Desk, day, open_desk, room, wait_until }
 import ./history
 import ./main { play }
 import ./outcomes
@@ -33,8 +33,6 @@ fn three_offers(desk: Desk) -> Text {
 
 fn listed(desk: Desk) -> Summary { copy desk.ann.send(Server.pipeline.list(Query {})).rows[0] }
 
-fn reopen(desk: Desk, id: Str) { desk.ann.send(Server.outcomes.reopen(desk.progress(id))) }
-
 test "an earlier offer is won at its own prices, until its day has passed" {
   play(() => {
     var desk = open_desk()
@@ -52,8 +50,8 @@ test "an earlier offer is won at its own prices, until its day has passed" {
       == Figures { full_price: 14_000, total: 12_000 }
     expect desk.ann.send(Server.history.past(id)).revisions.size == 3
 
-    expect reopen(desk, id) fails e and e.code == "won_offer_expired"
-    desk.ann.send(Server.outcomes.reopen(desk.progress(id), true))
+    expect desk.reopen(id) fails e and e.code == "won_offer_expired"
+    desk.reopen(id, was_warned: true)
     open = listed(desk)
     expect (open.status, open.revision, open.total) == (:over_ceiling, 3, 10_800)
     expect desk.win(id, 1) fails e and e.message == "Revision 1 was only valid until Mar 31, 2027."
@@ -63,7 +61,7 @@ test "an earlier offer is won at its own prices, until its day has passed" {
 test "a discount is won on its last day, though its limits were ended sooner" {
   play(() => {
     var desk = open_desk()
-    (id, room) = (desk.begin(desk.deal(discount: 20)), Limits { ceiling: 20, minimum: 9_000 })
+    id = desk.begin(desk.deal(discount: 20))
     desk.grant(id, room, until: day(3, 15))
     desk.send(id, until: day(3, 15))
     desk.skip_to(day(3, 10))
@@ -100,7 +98,7 @@ test "reopening goes back to the latest revision, as sent or expired if it was s
     desk.win(id, 1)
     is_late = each(false, true)
     desk.skip_to(day(3, if is_late { 11 } else { 10 }))
-    reopen(desk, id)
+    desk.reopen(id)
     expect listed(desk).status == if is_late { :expired } else { :sent }
     expect listed(desk).total == 3_000
   })
@@ -109,8 +107,7 @@ test "reopening goes back to the latest revision, as sent or expired if it was s
 test "a revision that was sent to another customer keeps its copy, and can't be won" {
   play(() => {
     desk = open_desk()
-    id = desk.begin(desk.deal(quantity: 10))
-    desk.send(id, until: day(3, 31))
+    id = desk.sent_offer()
     desk.revise(id, desk.deal(quantity: 10, customer: "Bolt"))
     expect desk.ann.send(Server.history.customer_copy(id, 1)).offer.customer == "Acme"
     expect desk.win(id, 1) fails e and e.message == "Revision 1 was sent to Acme, and not to Bolt."

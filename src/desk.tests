@@ -1,6 +1,7 @@
 // The people, the products and the quote that most scenes begin with.
 import calls { Edit, Seen }
 import time { Date }
+import extra/data_table { Query }
 import server/scenarios { TestClient, wait }
 import ../share/limits { Limits }
 import ../share/listing { Listing }
@@ -12,7 +13,7 @@ import ./approvals
 import ./drafting { RestorePlan }
 import ./outcomes { Progress }
 import ./people { invited }
-import ./pipeline
+import ./pipeline { Summary }
 import ./prices { Product }
 import ./quotes { QuoteDetails }
 
@@ -87,6 +88,9 @@ pub fn Desk.mixed_deal(self) -> Proposal {
 pub fn Desk.begin(self, typed: Proposal) -> Text { @ann.send(Server.drafting.create(typed)) }
 
 pub fn Desk.read(self, id: Str) -> QuoteDetails { @mo.send(Server.quotes.one(id)) }
+
+// The first row of Ann's list, which is for the quote that changed last.
+pub fn Desk.listed(self) -> Summary { copy @ann.send(Server.pipeline.list(Query {})).rows[0] }
 
 pub fn Desk.revise(self, id: Str, typed: Proposal, note: Str = "") {
   _ = @ann.send(Server.drafting.revise(id, Edit.of(proposal_for(@read(id).offer), typed), note))

@@ -8,7 +8,7 @@ import ./drafting
 with scenarios
 
 // Returns a quote with four revisions, of which only the first was sent.
-fn haggled(desk: Desk) -> Text {
+pub fn haggled(desk: Desk) -> Text {
   id = desk.begin(desk.deal(discount: 10))
   desk.grant(id, room, note: "Hold firm")
   desk.send(id)
@@ -55,35 +55,5 @@ test "the activity says who did what, newest first" with test_tabs {
       "Hold firm",
       "ann saved revision 1.",
     ]
-  })
-}
-
-test "a revision shows what it changed" with test_tabs {
-  play(() => {
-    desk = open_desk()
-    tab = desk.mo.open_tab("/quotes/{haggled(desk)}")
-    tab.click("Revision 2")
-    expect tab.texts(css(".headline, .paying")) == ["40%", "$10,800.00 of $18,000.00"]
-    expect tab.texts(css(".changes del")) == ["20", "10"]
-    expect tab.texts(css(".changes ins")) == ["30", "40"]
-    expect not tab.is_visible("Restore as the latest")
-    tab.back()
-    tab.click("Revision 3")
-    expect tab.texts(css(".changes del")) == ["30", "40"]
-  })
-}
-
-test "restoring a revision adds a new one, which is held to the limits" with test_tabs {
-  play(() => {
-    desk = open_desk()
-    id = haggled(desk)
-    expect desk.mo.send(Server.drafting.restore(desk.progress(id), 2, none)) fails e
-      and e.kind is :forbidden
-    expect desk.ann.send(Server.drafting.restore(desk.progress(id), 9, none)) fails e
-      and e.kind is :not_found
-    tab = desk.ann.open_tab("/quotes/{id}/revisions/2")
-    tab.click("Restore as the latest")
-    expect tab.texts(css(".revision"))[0]
-      == "Revision 5 Restored from revision 2. 40% $10,800.00 Over the ceiling"
   })
 }

@@ -2,8 +2,6 @@
 import calls { Seen }
 import test_tabs { BrowserTab, css }
 import server/scenarios { becomes_true, wait }
-import ../share/listing { Listing }
-import ../share/pricing { onboarding }
 import ./account { signed_in }
 import ./approvals
 import ./desk { Desk, day, open_desk, room, wait_until }
@@ -181,21 +179,5 @@ test "the limits that a quote has can only be asked for if they have a last day"
     desk.ask(id, room)
     desk.grant(id, room)
     expect desk.ask(id, room) fails e and e.message == "This quote already has those limits."
-  })
-}
-
-test "a warning from Restore is out of date once the limits have ended" {
-  play(() => {
-    var desk = open_desk()
-    id = desk.begin(desk.mixed_deal())
-    desk.grant(id, room, until: day(3, 15))
-    desk.revise(id, desk.deal())
-    desk.relist(desk.setup, Listing { ..onboarding, price: 3_000 })
-    told = desk.ann.send(Server.drafting.restore_warning(id, 1))
-    expect told?.limits == room
-    desk.skip_to(day(3, 16))
-    expect desk.ann.send(Server.drafting.restore(desk.progress(id), 1, told)) fails e
-      and e.message.contains("Prices or limits have just changed")
-    expect desk.restore(id, 1) is some(plan) and plan.limits is none
   })
 }

@@ -3,7 +3,6 @@
 import test_tabs { css }
 import time { Date }
 import unicode
-import extra/data_table { Query }
 import server/scenarios { kill, start }
 import ../share/limits { Limits }
 import ../share/listing { Listing }
@@ -331,7 +330,7 @@ fn raise_price(desk: Desk, id: Str, retire: Bool = false) {
 fn compare(desk: Desk, id: Str, model: Model) {
   number = model.won else model.versions.size
   shown = model.versions[number - 1]
-  listed = copy desk.ann.send(Server.pipeline.list(Query {})).rows[0]
+  listed = desk.listed()
   expect (listed.status, listed.revision) == (model.status(), number)
   expect (listed.full_price.units, listed.total.units)
     == (shown.full_price() * 100, shown.total() * 100)

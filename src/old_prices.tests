@@ -1,7 +1,8 @@
 import test_tabs { BrowserTab, css }
 import server/scenarios { wait }
 import ../share/limits { Limits }
-import ../share/listing { Listing }
+import ../share/listing { Billing, Listing }
+import ../share/money { Usd }
 import ../share/pricing { Figures, figures_of, onboarding, platform }
 import ../share/proposal { Proposal, ProposedLine }
 import ./desk { Desk, open_desk }
@@ -129,6 +130,38 @@ test "the quote and the editor name each product that's behind, while it's there
     expect tab.texts(css(".reasons p")) == ["At full price, it needs no signature."]
     tab.click("Save revision")
     expect tab.texts(css(".revision .badge")) == ["Ready to send", "Needs limits"]
+  })
+}
+
+test "a quote says where the price list has moved on" with test_tabs {
+  play(() => {
+    desk = open_desk()
+    id = desk.begin(desk.deal())
+    desk.grant(id, Limits { ceiling: 0, minimum: 0 })
+    desk.relist(desk.seats, Listing { ..platform, price: 60 })
+    expect desk.mo.open_tab("/quotes/{id}").texts(css(".alert")) == [
+      "Platform now lists at $60.00 per seat a month. This quote keeps its price of $50.00 per seat a month.",
+    ]
+  })
+}
+
+test "a quote gives both prices in full, whichever parts of them differ" with test_tabs {
+  play(() => {
+    desk = open_desk()
+    id = desk.begin(desk.deal())
+    desk.grant(id, Limits { ceiling: 0, minimum: 0 })
+    (price, unit) = (each(Usd.units(5_000), Usd.units(6_000)), each("seat", "team"))
+    (billing, period) = each((Billing.monthly, " a month"), (Billing.once, ", once"))
+    listed = Listing { name: "Platform 2", price, unit, billing }
+    desk.relist(desk.seats, listed)
+
+    (was, now) = ("$50.00 per seat a month", "${price} per {unit}{period}")
+    notices = desk.mo.open_tab("/quotes/{id}").texts(css(".alert"))
+    if now == was {
+      expect notices.is_empty()
+    } else {
+      expect notices == ["Platform now lists at {now}. This quote keeps its price of {was}."]
+    }
   })
 }
 

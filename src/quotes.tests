@@ -1,7 +1,6 @@
 import test_tabs { css }
 import server/scenarios { becomes_true }
-import ../share/listing { Billing, Listing }
-import ../share/money { Usd }
+import ../share/listing { Listing }
 import ../share/pricing { platform }
 import ../share/proposal { Proposal, ProposedLine }
 import ./account { joined }
@@ -53,18 +52,6 @@ test "a grant shows up on an open screen, which names and draws each crossed lim
   })
 }
 
-test "a quote says where the price list has moved on" with test_tabs {
-  play(() => {
-    desk = open_desk()
-    id = desk.begin(desk.deal())
-    desk.grant(id, Limits { ceiling: 0, minimum: 0 })
-    desk.relist(desk.seats, Listing { ..platform, price: 60 })
-    expect desk.mo.open_tab("/quotes/{id}").texts(css(".alert")) == [
-      "Platform now lists at $60.00 per seat a month. This quote keeps its price of $50.00 per seat a month.",
-    ]
-  })
-}
-
 test "a link to someone else's quote leads nowhere" with test_tabs {
   play(() => {
     desk = open_desk()
@@ -96,25 +83,5 @@ test "a quote says that the same price now buys something else" with test_tabs {
     by_team = Listing { ..platform, unit: "team" }
     desk.relist(desk.seats, by_team)
     expect desk.mo.open_tab("/quotes/{id}").screen().contains("now lists at $50.00 per team")
-  })
-}
-
-test "a quote gives both prices in full, whichever parts of them differ" with test_tabs {
-  play(() => {
-    desk = open_desk()
-    id = desk.begin(desk.deal())
-    desk.grant(id, Limits { ceiling: 0, minimum: 0 })
-    (price, unit) = (each(Usd.units(5_000), Usd.units(6_000)), each("seat", "team"))
-    (billing, period) = each((Billing.monthly, " a month"), (Billing.once, ", once"))
-    listed = Listing { name: "Platform 2", price, unit, billing }
-    desk.relist(desk.seats, listed)
-
-    (was, now) = ("$50.00 per seat a month", "${price} per {unit}{period}")
-    notices = desk.mo.open_tab("/quotes/{id}").texts(css(".alert"))
-    if now == was {
-      expect notices.is_empty()
-    } else {
-      expect notices == ["Platform now lists at {now}. This quote keeps its price of {was}."]
-    }
   })
 }

@@ -1,13 +1,88 @@
-// The warning before a won quote is reopened too late to be won again.
+// Reopening a quote that was won or lost.
 import test_tabs { BrowserTab, css }
 import server/scenarios { wait }
-import ./desk { day, open_desk, wait_until }
+import ../share/limits { Limits }
+import ./desk { day, open_desk, room, wait_until }
 import ./history
 import ./main { play }
 
 with scenarios
 
 fn badge(tab: BrowserTab) -> List<Text> { tab.texts(css(".standing .badge")) }
+
+test "closing a quote drops its request, and nothing changes until it's reopened" {
+  play(() => {
+    desk = open_desk()
+    id = desk.begin(desk.deal())
+    desk.ask(id, room)
+    desk.lose(id)
+    expect desk.read(id).request is none
+    expect desk.revise(id, desk.deal(discount: 5)) fails e and e.message.contains("closed as lost")
+    expect desk.send(id) fails e and e.message.contains("closed as lost")
+    expect desk.grant(id, room) fails e and e.message.contains("closed as lost")
+    expect desk.ask(id, room) fails e and e.message.contains("closed as lost")
+    desk.reopen(id)
+    desk.revise(id, desk.deal(discount: 5))
+  })
+}
+
+test "reopening undoes a mistaken Mark lost, even after the limits were tightened" {
+  play(() => {
+    desk = open_desk()
+    id = desk.begin(desk.deal(discount: 10))
+    desk.grant(id, room)
+    desk.send(id)
+    desk.grant(id, Limits { ceiling: 0, minimum: 0 })
+    desk.lose(id)
+    desk.reopen(id)
+    expect desk.read(id).stage == :sent
+    desk.win(id)
+  })
+}
+
+test "reopening goes back to the latest revision, as sent or expired if it was sent" {
+  play(() => {
+    var desk = open_desk()
+    id = desk.begin(desk.deal())
+    desk.send(id, until: day(3, 31))
+    desk.revise(id, desk.deal(quantity: 5))
+    desk.send(id, until: day(3, 10))
+    desk.win(id, 1)
+    is_late = each(false, true)
+    desk.skip_to(day(3, if is_late { 11 } else { 10 }))
+    desk.reopen(id)
+    expect desk.listed().status == if is_late { :expired } else { :sent }
+    expect desk.listed().total == 3_000
+  })
+}
+
+test "a lost quote reopens with one click after its day" with test_tabs {
+  play(() => {
+    var desk = open_desk()
+    id = desk.sent_offer()
+    desk.lose(id)
+    desk.skip_to(day(4, 1))
+    tab = desk.ann.open_tab("/quotes/{id}")
+    tab.click("Reopen")
+    expect tab.count(css("dialog")) == 0 and badge(tab) == ["Expired"]
+  })
+}
+
+test "a Mark lost that arrives late doesn't undo a newer Reopen" with test_tabs {
+  play(() => {
+    desk = open_desk()
+    id = desk.begin(desk.deal())
+    tab = desk.ann.open_tab("/quotes/{id}")
+    tab.set_network(:late_request(10s))
+    tab.click("Mark lost")
+    desk.lose(id)
+    desk.reopen(id)
+    wait(20s)
+    expect desk.read(id).stage == :draft
+  })
+}
+
+// ## The warning that a deal can't be won again
 
 fn warns_of(tab: BrowserTab, number: Int, deadline: Str) -> Bool {
   tab.has_text(
@@ -39,18 +114,6 @@ test "Reopen is one click on the won offer's last day, and warns on the next" wi
     tab.click("Reopen anyway")
     expect badge(tab) == ["Expired"] and desk.won_total() is none
     expect not tab.is_visible("Mark won")
-  })
-}
-
-test "a lost quote reopens with one click after its day" with test_tabs {
-  play(() => {
-    var desk = open_desk()
-    id = desk.sent_offer()
-    desk.lose(id)
-    desk.skip_to(day(4, 1))
-    tab = desk.ann.open_tab("/quotes/{id}")
-    tab.click("Reopen")
-    expect tab.count(css("dialog")) == 0 and badge(tab) == ["Expired"]
   })
 }
 

@@ -1,4 +1,4 @@
-// Restoring a revision whose prices would change.
+// Restoring an earlier revision.
 import test_tabs { BrowserTab, css }
 import server/scenarios { wait }
 import ../share/limits { Limits }
@@ -7,11 +7,29 @@ import ../share/money { Percent }
 import ../share/pricing { onboarding, platform }
 import ../share/proposal { Proposal, ProposedLine }
 import ./account { joined }
-import ./desk { Desk, open_desk }
+import ./desk { Desk, day, open_desk, room }
 import ./drafting
+import ./history { haggled }
 import ./main { play }
 
 with scenarios
+
+test "restoring a revision adds a new one, which is held to the limits" with test_tabs {
+  play(() => {
+    desk = open_desk()
+    id = haggled(desk)
+    expect desk.mo.send(Server.drafting.restore(desk.progress(id), 2, none)) fails e
+      and e.kind is :forbidden
+    expect desk.ann.send(Server.drafting.restore(desk.progress(id), 9, none)) fails e
+      and e.kind is :not_found
+    tab = desk.ann.open_tab("/quotes/{id}/revisions/2")
+    tab.click("Restore as the latest")
+    expect tab.texts(css(".revision"))[0]
+      == "Revision 5 Restored from revision 2. 40% $10,800.00 Over the ceiling"
+  })
+}
+
+// ## The warning that prices would change
 
 const at_3000 = Listing { ..onboarding, price: 3_000 }
 
@@ -155,6 +173,22 @@ test "a warning that's out of date saves nothing, and the next press gives a new
     expect warning_in(tab) == [setup_would_rise, verdict, "20%", "$12,000.00 of $15,000.00"]
     tab.click("Restore at these prices")
     expect desk.read(id).revision == 3
+  })
+}
+
+test "a warning from Restore is out of date once the limits have ended" {
+  play(() => {
+    var desk = open_desk()
+    id = desk.begin(desk.mixed_deal())
+    desk.grant(id, room, until: day(3, 15))
+    desk.revise(id, desk.deal())
+    desk.relist(desk.setup, at_3000)
+    told = desk.ann.send(Server.drafting.restore_warning(id, 1))
+    expect told?.limits == room
+    desk.skip_to(day(3, 16))
+    expect desk.ann.send(Server.drafting.restore(desk.progress(id), 1, told)) fails e
+      and e.message.contains("Prices or limits have just changed")
+    expect desk.restore(id, 1) is some(plan) and plan.limits is none
   })
 }
 

@@ -4,10 +4,26 @@ import server/scenarios
 import ../share/listing { Listing }
 import ../share/proposal { Proposal, ProposedLine }
 import ./desk { Desk, open_desk }
+import ./history { haggled }
 import ./main { play }
 import ./prices
 
 with scenarios
+
+test "a revision shows what it changed" with test_tabs {
+  play(() => {
+    desk = open_desk()
+    tab = desk.mo.open_tab("/quotes/{haggled(desk)}")
+    tab.click("Revision 2")
+    expect tab.texts(css(".headline, .paying")) == ["40%", "$10,800.00 of $18,000.00"]
+    expect tab.texts(css(".changes del")) == ["20", "10"]
+    expect tab.texts(css(".changes ins")) == ["30", "40"]
+    expect not tab.is_visible("Restore as the latest")
+    tab.back()
+    tab.click("Revision 3")
+    expect tab.texts(css(".changes del")) == ["30", "40"]
+  })
+}
 
 const support = Listing { name: "Support", unit: "site", billing: :once, price: 500 }
 

@@ -1,7 +1,6 @@
 // Winning whichever offer the customer picks.
 import tasks
 import test_tabs { css }
-import extra/data_table { Query }
 import server/scenarios { wait }
 import ../share/limits { Limits }
 import ../share/listing { Listing }
@@ -11,7 +10,7 @@ import ./desk { Desk, day, open_desk, room, wait_until }
 import ./history
 import ./main { play }
 import ./outcomes
-import ./pipeline { Summary }
+import ./pipeline
 
 with scenarios
 
@@ -31,7 +30,28 @@ fn three_offers(desk: Desk) -> Text {
   id
 }
 
-fn listed(desk: Desk) -> Summary { copy desk.ann.send(Server.pipeline.list(Query {})).rows[0] }
+test "only a revision that was sent can be won" {
+  play(() => {
+    desk = open_desk()
+    id = desk.begin(desk.deal())
+    desk.send(id)
+    as_sent = desk.progress(id)
+    desk.revise(id, desk.deal(discount: 60))
+    expect desk.ann.send(Server.outcomes.win(as_sent, 1)) fails e and e.code == "changed_elsewhere"
+    expect desk.win(id) fails e and e.message == "Send this revision before you mark it as won."
+  })
+}
+
+test "tighter limits don't take back what the customer was sent" {
+  play(() => {
+    desk = open_desk()
+    id = desk.begin(desk.deal(discount: 10))
+    desk.grant(id, room)
+    desk.send(id)
+    desk.grant(id, Limits { ceiling: 0, minimum: 0 })
+    desk.win(id)
+  })
+}
 
 test "an earlier offer is won at its own prices, until its day has passed" {
   play(() => {
@@ -44,7 +64,7 @@ test "an earlier offer is won at its own prices, until its day has passed" {
     desk.win(id, 1)
 
     desk.skip_to(day(4, 1))
-    won = listed(desk)
+    won = desk.listed()
     expect (won.status, won.revision, won.total, won.discount) == (:won, 1, 12_000, 14.29)
     expect desk.ann.send(Server.pipeline.overview()).won.sum
       == Figures { full_price: 14_000, total: 12_000 }
@@ -52,7 +72,7 @@ test "an earlier offer is won at its own prices, until its day has passed" {
 
     expect desk.reopen(id) fails e and e.code == "won_offer_expired"
     desk.reopen(id, was_warned: true)
-    open = listed(desk)
+    open = desk.listed()
     expect (open.status, open.revision, open.total) == (:over_ceiling, 3, 10_800)
     expect desk.win(id, 1) fails e and e.message == "Revision 1 was only valid until Mar 31, 2027."
   })
@@ -70,7 +90,7 @@ test "a discount is won on its last day, though its limits were ended sooner" {
     expect desk.ann.send(Server.history.customer_copy(id, 1)).valid_until == day(3, 15)
     desk.win(id)
     desk.skip_to(day(4, 1))
-    expect listed(desk).status is :won and listed(desk).total == 9_600
+    expect desk.listed().status is :won and desk.listed().total == 9_600
   })
 }
 
@@ -84,23 +104,7 @@ test "an earlier revision stands until its last sending's day, and only if it wa
     desk.skip_to(day(3, 11), 7h + 59m)
     expect desk.win(id, 1) fails e and e.message == "Revision 1 was never sent."
     desk.win(id, 2)
-    expect listed(desk).total == 1_200
-  })
-}
-
-test "reopening goes back to the latest revision, as sent or expired if it was sent" {
-  play(() => {
-    var desk = open_desk()
-    id = desk.begin(desk.deal())
-    desk.send(id, until: day(3, 31))
-    desk.revise(id, desk.deal(quantity: 5))
-    desk.send(id, until: day(3, 10))
-    desk.win(id, 1)
-    is_late = each(false, true)
-    desk.skip_to(day(3, if is_late { 11 } else { 10 }))
-    desk.reopen(id)
-    expect listed(desk).status == if is_late { :expired } else { :sent }
-    expect listed(desk).total == 3_000
+    expect desk.listed().total == 1_200
   })
 }
 
@@ -121,7 +125,7 @@ test "of two offers that are marked won at once, just one is" {
     simulate(only: [], () => {
       replies = tasks.map_index(2, i => desk.ann.post_call(Server.outcomes.win(seen, i + 1)))
       expect replies.count(reply => reply.status() == 200) == 1
-      expect listed(desk).total == if replies[0].status() == 200 { 12_000 } else { 16_200 }
+      expect desk.listed().total == if replies[0].status() == 200 { 12_000 } else { 16_200 }
     })
   })
 }
@@ -196,6 +200,6 @@ test "Mark won is one click if only the latest stands, and is gone if none does"
     desk.send(id)
     tab.reload()
     tab.click("Mark won")
-    expect listed(desk).status is :won and listed(desk).total == 12_000
+    expect desk.listed().status is :won and desk.listed().total == 12_000
   })
 }

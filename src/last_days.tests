@@ -1,12 +1,13 @@
 // Limits that end.
 import calls { Seen }
-import test_tabs { BrowserTab, css }
+import test_tabs { css }
 import server/scenarios { becomes_true, wait }
 import ./account { signed_in }
 import ./approvals
 import ./desk { Desk, day, open_desk, room, wait_until }
 import ./drafting
 import ./main { play }
+import ./standing { Written, expect_everywhere }
 
 with scenarios
 
@@ -19,24 +20,6 @@ fn signed_until_the_15th(desk: Desk) -> Text {
   id
 }
 
-// Reads every screen that judges that draft.
-fn expect_everywhere(tab: BrowserTab, id: Str, is_ready: Bool) {
-  badge = if is_ready { "Ready to send" } else { "Needs limits" }
-  for path in ["/revise", "/revisions/1", ""] {
-    tab.visit("/quotes/{id}{path}")
-    expect tab.texts(css(".standing .badge")) == [badge]
-    expect tab.count(css(".gauge")) == if is_ready { 2 } else { 0 }
-  }
-
-  expect tab.texts(css(".revision")) == ["Revision 1 20% $9,600.00 {badge}"]
-  expect tab.is_visible("Mark sent and get copy") == is_ready
-  tab.visit("/")
-  expect tab.texts(css("td .badge")) == [badge]
-  expect tab.texts(css("td:nth-child(3)")) == [if is_ready { "20% ceiling 20%" } else { "20%" }]
-  tally = if is_ready { "$9,600.00 1 quote, 20% off" } else { "— 0 quotes" }
-  expect tab.texts(css(".stats div"))[1] == "Ready to send {tally}"
-}
-
 test "limits count all through their last day, and then nowhere" with test_tabs {
   play(() => {
     var desk = open_desk()
@@ -45,12 +28,13 @@ test "limits count all through their last day, and then nowhere" with test_tabs 
     tab = desk.ann.open_tab("/quotes/{id}")
     expect tab.texts(css(".signature"))
       == ["Limits signed by mo on Mar 1, 2027. Their last day is Mar 15, 2027."]
-    expect_everywhere(tab, id, is_ready: true)
+    figures = Written { discount: "20%", total: "$9,600.00", full_price: "$12,000.00" }
+    expect_everywhere(tab, id, figures, is_ready: true, ceiling: "20%")
 
     // An open screen follows, though nobody has saved anything.
     wait_until(day(3, 16), 8h)
     expect becomes_true(5s, () => tab.texts(css("td .badge")) == ["Needs limits"])
-    expect_everywhere(tab, id, is_ready: false)
+    expect_everywhere(tab, id, figures, is_ready: false)
     tab.click("Acme")
     expect tab.texts(css(".signature"))
       == ["Limits signed by mo on Mar 1, 2027. They ended on Mar 15, 2027."]

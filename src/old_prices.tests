@@ -1,4 +1,4 @@
-import test_tabs { BrowserTab, css }
+import test_tabs { css }
 import server/scenarios { wait }
 import ../share/limits { Limits }
 import ../share/listing { Billing, Listing }
@@ -8,6 +8,7 @@ import ../share/proposal { Proposal, ProposedLine }
 import ./desk { Desk, open_desk }
 import ./main { play }
 import ./pipeline
+import ./standing { Written, expect_everywhere }
 
 with scenarios
 
@@ -56,22 +57,7 @@ fn behind_twice(desk: Desk) -> Text {
   id
 }
 
-// Reads every screen that judges Ann's only quote, which is a first revision of $6,000.
-fn expect_everywhere(tab: BrowserTab, id: Str, is_ready: Bool) {
-  badge = if is_ready { "Ready to send" } else { "Needs limits" }
-  for path in ["/revise", "/revisions/1", ""] {
-    tab.visit("/quotes/{id}{path}")
-    expect tab.texts(css(".standing .badge, .headline, .paying"))
-      == [badge, "0%", "$6,000.00 of $6,000.00"]
-  }
-
-  expect tab.texts(css(".revision")) == ["Revision 1 0% $6,000.00 {badge}"]
-  expect tab.is_visible("Mark sent and get copy") == is_ready
-  tab.visit("/")
-  expect tab.texts(css("td .badge")) == [badge]
-  tally = if is_ready { "$6,000.00 1 quote, 0% off" } else { "— 0 quotes" }
-  expect tab.texts(css(".stats div"))[1] == "Ready to send {tally}"
-}
+const ten_seats = Written { discount: "0%", total: "$6,000.00", full_price: "$6,000.00" }
 
 test "a draft needs limits for just as long as the list is ahead of it" with test_tabs {
   play(() => {
@@ -86,9 +72,9 @@ test "a draft needs limits for just as long as the list is ahead of it" with tes
       ),
     )
 
-    expect_everywhere(tab, id, is_ready: false)
+    expect_everywhere(tab, id, ten_seats, is_ready: false)
     desk.relist(desk.seats, platform)
-    expect_everywhere(tab, id, is_ready: true)
+    expect_everywhere(tab, id, ten_seats, is_ready: true)
   })
 }
 
@@ -104,7 +90,7 @@ test "a lower price, a new name or retirement leaves a draft ready" with test_ta
 
     desk.relist(desk.seats, listing)
     desk.retire(desk.seats, is_retired: is_retired)
-    expect_everywhere(desk.ann.open_tab("/"), id, is_ready: true)
+    expect_everywhere(desk.ann.open_tab("/"), id, ten_seats, is_ready: true)
     desk.send(id)
   })
 }

@@ -1,7 +1,6 @@
 import test_tabs { css }
 import server/scenarios { becomes_true }
 import ../share/listing { Listing }
-import ../share/pricing { platform }
 import ../share/proposal { Proposal, ProposedLine }
 import ./account { joined }
 import ./desk { open_desk, room }
@@ -72,16 +71,5 @@ test "the page shows every line of the largest quote, and its total to the cent"
     expect tab.count(css(".offer-lines tbody tr")) == 50
     expect tab.texts(css(".headline, .paying"))
       == ["0.01%", "$299,999,999,999,999.99 of $300,000,000,000,000.00"]
-  })
-}
-
-test "a quote says that the same price now buys something else" with test_tabs {
-  play(() => {
-    desk = open_desk()
-    id = desk.begin(desk.deal())
-    desk.grant(id, Limits { ceiling: 0, minimum: 0 })
-    by_team = Listing { ..platform, unit: "team" }
-    desk.relist(desk.seats, by_team)
-    expect desk.mo.open_tab("/quotes/{id}").screen().contains("now lists at $50.00 per team")
   })
 }

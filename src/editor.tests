@@ -8,16 +8,13 @@ import ../share/proposal { Proposal, ProposedLine, proposal_for }
 import ./account { joined }
 import ./desk { open_desk, room }
 import ./main { play }
+import ./standing { shown_standing }
 
 with scenarios
 
 pub fn add_product(tab: BrowserTab, name: Str) {
   tab.type("Add a product", name)
   tab.press_in("Add a product", "enter")
-}
-
-fn standing(tab: BrowserTab) -> List<Text> {
-  tab.texts(css(".standing .badge, .headline, .paying"))
 }
 
 test "a salesperson builds a quote, and the saved figures match the typed ones" with test_tabs {
@@ -34,12 +31,12 @@ test "a salesperson builds a quote, and the saved figures match the typed ones" 
     tab.type("Credit ($)", "875")
     expect tab.is_disabled("Free months, line 2")
     expect tab.texts(css(".amount")) == ["$9,000.00", "$1,500.00"]
-    expect standing(tab) == ["Needs limits", "35%", "$9,100.00 of $14,000.00"]
+    expect shown_standing(tab) == ["Needs limits", "35%", "$9,100.00 of $14,000.00"]
 
     tab.type("Customer", "Acme")
     tab.click("Save quote")
     expect tab.texts(css("h1")) == ["Acme"]
-    expect standing(tab) == ["Needs limits", "35%", "$9,100.00 of $14,000.00"]
+    expect shown_standing(tab) == ["Needs limits", "35%", "$9,100.00 of $14,000.00"]
   })
 }
 
@@ -52,12 +49,12 @@ test "the editor shows the room that's left, and each limit as it's crossed" wit
     tab.click("Revise")
     expect tab.is_visible("Up to $1,200.00 more can come off with no new signature.")
     tab.type("Free months, line 1", "2")
-    expect standing(tab) == ["Over the ceiling", "25%", "$9,000.00 of $12,000.00"]
+    expect shown_standing(tab) == ["Over the ceiling", "25%", "$9,000.00 of $12,000.00"]
     tab.type("Free months, line 1", "")
     tab.type("Term (months)", "6")
     tab.click("Save revision")
     expect tab.address() == "/quotes/{id}"
-    expect standing(tab) == ["Under the minimum", "10%", "$5,400.00 of $6,000.00"]
+    expect shown_standing(tab) == ["Under the minimum", "10%", "$5,400.00 of $6,000.00"]
   })
 }
 
@@ -75,7 +72,7 @@ test "a quote at its ceiling is still ready after a split and a swap" with test_
     expect tab.texts(css(".offer-lines td:not(:first-child)")) == [
       "11", "$6,600.00", "25% off", "$4,950.00", "10", "$6,000.00", "3 months free", "$4,500.00",
     ]
-    expect standing(tab) == ["Ready to send", "25%", "$9,450.00 of $12,600.00"]
+    expect shown_standing(tab) == ["Ready to send", "25%", "$9,450.00 of $12,600.00"]
   })
 }
 
@@ -96,11 +93,11 @@ test "a split and a swap keep the figures after the price list has changed" with
     ] {
       tab.click("Change line {line}")
       tab.click(item)
-      expect standing(tab) == ["Ready to send", "35%", "$9,100.00 of $14,000.00"]
+      expect shown_standing(tab) == ["Ready to send", "35%", "$9,100.00 of $14,000.00"]
     }
 
     tab.click("Save revision")
-    expect standing(tab) == ["Ready to send", "35%", "$9,100.00 of $14,000.00"]
+    expect shown_standing(tab) == ["Ready to send", "35%", "$9,100.00 of $14,000.00"]
     expect desk.read(id).offer.lines.map(it => (it.quantity, it.discount, it.free_months))
       == [(10, 25, 0), (10, 0, 3), (1, 25, 0)]
   })
@@ -112,7 +109,7 @@ test "a mistake hides the figures and is explained" with test_tabs {
     tab = desk.ann.open_tab("/quotes/{desk.begin(desk.deal())}/revise")
     tab.type("Overall discount (%)", "150")
     tab.click("Save revision")
-    expect standing(tab).is_empty() and tab.is_visible("Enter a percentage from 0 to 100.")
+    expect shown_standing(tab).is_empty() and tab.is_visible("Enter a percentage from 0 to 100.")
     tab.type("Overall discount (%)", "")
     tab.type("Free months, line 1", "13")
     tab.click("Save revision")

@@ -7,7 +7,7 @@ with scenarios
 
 const platform = Listing { name: "Platform", unit: "seat", price: 50 }
 
-fn add_by_form(tab: BrowserTab, name: Str, price: Str, unit: Str, billing: Str) {
+pub fn add_by_form(tab: BrowserTab, name: Str, price: Str, unit: Str, billing: Str) {
   tab.click("New product")
   tab.type("Name", name)
   tab.type("Price ($)", price)

@@ -5,6 +5,7 @@ import ../share/limits { Limits }
 import ./desk { day, open_desk, room, wait_until }
 import ./history
 import ./main { play }
+import ./standing { shown_standing }
 
 with scenarios
 
@@ -65,6 +66,29 @@ test "a lost quote reopens with one click after its day" with test_tabs {
     tab = desk.ann.open_tab("/quotes/{id}")
     tab.click("Reopen")
     expect tab.count(css("dialog")) == 0 and badge(tab) == ["Expired"]
+  })
+}
+
+test "a quote that's lost after a win was undone shows its latest revision" with test_tabs {
+  play(() => {
+    var desk = open_desk()
+    id = desk.sent_offer()
+    desk.revise(id, desk.deal(quantity: 30))
+    desk.win(id, 1)
+    desk.reopen(id)
+    desk.lose(id)
+    desk.skip_to(day(4, 1))
+    tab = desk.ann.open_tab("/")
+    expect tab.has_text(css("td:first-child"), "· revision 2")
+    expect tab.texts(css("td"))[1..4] == ["Lost", "0%", "$18,000.00"]
+    tab.click("Acme")
+    expect tab.has_text(css("main hgroup"), "· revision 2 ·")
+    expect shown_standing(tab) == ["Lost", "0%", "$18,000.00 of $18,000.00"]
+    expect tab.texts(css(".revision .badge")) == ["Ready to send", "Expired"]
+
+    tab.click("Reopen")
+    expect tab.count(css("dialog")) == 0 and badge(tab) == ["Ready to send"]
+    expect not tab.is_visible("Mark won")
   })
 }
 

@@ -84,6 +84,28 @@ test "a manager declines, and the salesperson sees why" with test_tabs {
   })
 }
 
+test "a quote shows just the latest answer, unless that's a grant with no note" with test_tabs {
+  play(() => {
+    desk = open_desk()
+    id = desk.begin(desk.deal(discount: 10, quantity: 10))
+    desk.ask(id, Limits { ceiling: 10, minimum: 5_400 })
+    desk.decline(id, note: "Too deep")
+    tab = desk.ann.open_tab("/quotes/{id}")
+    expect tab.texts(css(".request p")) == ["mo declined the request.", "Too deep"]
+
+    desk.grant(id, Limits { ceiling: 10, minimum: 5_000 }, note: "Last offer")
+    tab.reload()
+    expect tab.texts(css(".request p"))
+      == ["mo granted a ceiling of 10% and a minimum of $5,000.00.", "Last offer"]
+
+    desk.grant(id, Limits { ceiling: 12, minimum: 5_000 })
+    tab.reload()
+    expect tab.texts(css(".gauge, .signature, .request")) == [
+      "Discount ceiling 12%", "Minimum total $5,000.00", "Limits signed by mo on Mar 1, 2027.",
+    ]
+  })
+}
+
 test "a manager is stopped once if the quote changes while they're signing" with test_tabs {
   play(() => {
     desk = open_desk()

@@ -29,6 +29,20 @@ test "restoring a revision adds a new one, which is held to the limits" with tes
   })
 }
 
+test "a product that had left the quote comes back under its new name" with test_tabs {
+  play(() => {
+    desk = open_desk()
+    id = desk.begin(desk.deal(quantity: 10))
+    lines: List<ProposedLine> = [ProposedLine { id: 2, product_id: desk.setup }]
+    desk.revise(id, Proposal { customer: "Acme", lines })
+    desk.relist(desk.seats, Listing { ..platform, name: "Premium" })
+    tab = press_restore(desk, id)
+    expect tab.texts(css(".revision"))[0]
+      == "Revision 3 Restored from revision 1. 0% $6,000.00 Ready to send"
+    expect tab.texts(css(".offer-lines strong")) == ["Premium"]
+  })
+}
+
 // ## The warning that prices would change
 
 const at_3000 = Listing { ..onboarding, price: 3_000 }

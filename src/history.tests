@@ -3,7 +3,6 @@ import server/scenarios
 import ../share/limits { Limits }
 import ./desk { Desk, open_desk, room }
 import ./main { play }
-import ./drafting
 
 with scenarios
 

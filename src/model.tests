@@ -15,7 +15,6 @@ import ./desk { Desk, day, open_desk }
 import ./history { CustomerCopy }
 import ./main { play }
 import ./outcomes { Progress }
-import ./pipeline
 import ./requests
 
 with scenarios

@@ -1,6 +1,6 @@
 import test_tabs { BrowserTab, css, open_tab }
 import server/scenarios { anonymous }
-import ./account { join_by_form, joined, signed_in }
+import ./account { joined, sign_in_by_form, signed_in }
 import ./main { play }
 
 with scenarios
@@ -19,8 +19,8 @@ pub fn add_by_form(tab: BrowserTab, name: Str, price: Str, unit: Str, billing: S
 test "the price list starts empty, and a visitor can't read it" with test_tabs {
   play(() => {
     expect anonymous().send(Server.prices.list()) fails e and e.kind is :signed_out
-    tab = open_tab("/prices")
-    join_by_form(tab, "ann")
+    (_, tab) = (joined("ann"), open_tab("/prices"))
+    sign_in_by_form(tab, "ann", "a-password")
     expect tab.is_visible("There are no products yet.")
   })
 }

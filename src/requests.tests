@@ -100,9 +100,8 @@ test "a quote shows just the latest answer, unless that's a grant with no note" 
 
     desk.grant(id, Limits { ceiling: 12, minimum: 5_000 })
     tab.reload()
-    expect tab.texts(css(".gauge, .signature, .request")) == [
-      "Discount ceiling 12%", "Minimum total $5,000.00", "Limits signed by mo on Mar 1, 2027.",
-    ]
+    expect tab.texts(css(".gauge, .signature, .request"))
+      == ["Discount ceiling 12%", "Minimum total $5,000.00", "Limits signed by mo on Mar 1, 2027."]
   })
 }
 

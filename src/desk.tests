@@ -11,10 +11,11 @@ import ../share/proposal { Proposal, ProposedLine, proposal_for }
 import ./account { signed_in }
 import ./approvals
 import ./drafting { RestorePlan }
-import ./outcomes { Progress }
+import ./outcomes
 import ./people { invited }
 import ./pipeline { Summary }
 import ./prices { Product }
+import ./progress { Progress }
 import ./quotes { QuoteDetails }
 
 // Ann sells, and Mo is her manager. `seats` and `setup` are the ids of the two products.

@@ -13,7 +13,7 @@ import ./access { Opened }
 import ./changes
 import ./history
 import ./old_prices { changes_to, is_behind, products_behind }
-import ./outcomes { Progress, open_as_seen }
+import ./progress { Progress, open_as_seen }
 import ./quote { Note, Quote, Revision, Series }
 import ./references
 import ./state { State }

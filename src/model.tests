@@ -14,7 +14,7 @@ import ./approvals { Review }
 import ./desk { Desk, day, open_desk }
 import ./history { CustomerCopy }
 import ./main { play }
-import ./outcomes { Progress }
+import ./progress { Progress }
 import ./requests
 
 with scenarios

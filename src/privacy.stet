@@ -11,9 +11,10 @@ import ./account
 import ./approvals { Review }
 import ./drafting { RestorePlan }
 import ./history
-import ./outcomes { Progress }
+import ./outcomes
 import ./pipeline
 import ./prices
+import ./progress { Progress }
 import ./quote { Note, Series }
 import ./quotes
 import ./references

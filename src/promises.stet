@@ -16,7 +16,8 @@ import ./access { Opened }
 import ./approvals { Review }
 import ./drafting { NewQuote, RestorePlan }
 import ./old_prices { is_behind, verdict_on }
-import ./outcomes { Progress }
+import ./outcomes
+import ./progress { Progress, progress_of }
 import ./quote { Grant, Note, Quote, Revision, Series }
 import ./roles { Role }
 import ./state { State }
@@ -202,7 +203,7 @@ pub fn a_ready_revision_can_be_sent(
   claim db.quote_at(id) == Quote { ..was, stage: :sent, valid_until: day, changed_at: old tx.now }
   claim db.records(id, :sent(was.revision))
 
-  seen = Seen.of(outcomes.progress_of(Opened { id, owner_id: user.id, quote: was }))
+  seen = Seen.of(progress_of(Opened { id, owner_id: user.id, quote: was }))
   outcomes.send(user, edit db, edit tx, seen, day)
 }
 
@@ -323,7 +324,7 @@ pub fn a_sent_revision_reopens_as_sent(user: User, edit db: State, edit tx: Tx, 
   claim succeeds and db.quote_at(opened.id)?.stage == :sent
   claim db.quote_at(opened.id)?.valid_until == opened.quote.valid_until
 
-  outcomes.reopen(user, edit db, edit tx, Seen.of(outcomes.progress_of(opened)), was_warned: true)
+  outcomes.reopen(user, edit db, edit tx, Seen.of(progress_of(opened)), was_warned: true)
 }
 
 // An earlier revision can only have been won if it was sent with a deadline.
@@ -375,7 +376,7 @@ pub fn any_other_reopen_needs_no_warning(
 
   claim succeeds and db.quote_at(opened.id)?.stage is some(:draft | :sent)
 
-  outcomes.reopen(user, edit db, edit tx, Seen.of(outcomes.progress_of(opened)), was_warned: false)
+  outcomes.reopen(user, edit db, edit tx, Seen.of(progress_of(opened)), was_warned: false)
 }
 
 // The quote keeps its revisions and its limits, and has the one that was asked for as won.
@@ -417,7 +418,7 @@ pub fn the_latest_offer_can_be_won(user: User, edit db: State, edit tx: Tx, open
   proved require if opened.quote.valid_until is some(day) { day_at(tx.now) <= day }
   claim succeeds
 
-  seen = Seen.of(outcomes.progress_of(opened))
+  seen = Seen.of(progress_of(opened))
   outcomes.win(user, edit db, edit tx, seen, opened.quote.revision)
 }
 
@@ -459,5 +460,5 @@ pub fn an_earlier_offer_can_be_won(
     if entry.event is :revised(it) and it.number == offered.number { it == offered }
   }
 
-  outcomes.win(user, edit db, edit tx, Seen.of(outcomes.progress_of(opened)), offered.number)
+  outcomes.win(user, edit db, edit tx, Seen.of(progress_of(opened)), offered.number)
 }

@@ -11,7 +11,8 @@ import ./access
 import ./account
 import ./approvals { Review, review_of }
 import ./old_prices { price_changes, products_behind }
-import ./outcomes { Progress, progress_of, window_for }
+import ./outcomes { window_for }
+import ./progress { Progress, progress_of }
 import ./quote { Request, Revision }
 import ./references { reference_for }
 import ./state { State }

@@ -1,0 +1,39 @@
+// Reopening a quote that was won or lost.
+part of outcomes
+
+// Without `was_warned`, this is refused if it would give up a deal that can't be won again.
+export mutation reopen(
+  user: User,
+  edit db: State,
+  edit tx: Tx,
+  seen: Seen<Progress>,
+  was_warned: Bool = false,
+) {
+  var opened = open_as_seen(db, user, seen)
+  if not opened.quote.is_closed() { fail calls.invalid("This quote is already open.") }
+  if opened.quote.stage is :won and not was_warned {
+    check_can_win_again(db, user, opened, day_at(tx.now))
+  }
+
+  was_sent = (opened.quote.stage is :won and opened.quote.won_earlier is none)
+    or access.has_own_entry(db, user, opened.id, :sent(opened.quote.revision))
+  opened.quote.stage = if was_sent { :sent } else { :draft }
+  opened.quote.won_earlier = none
+  opened.quote.reopenings += 1
+  changes.save(edit db, edit tx, opened, :reopened)
+}
+
+// The page shows this refusal as its warning, so a screen that's a day behind gets it too.
+fn check_can_win_again(db: State, user: User, opened: Opened, today: Date) {
+  (number, deadline) = if opened.quote.won_earlier is some(won) {
+    (won.number, deadline_in(access.exact_history(db, user, opened), won.number))
+  } else {
+    (opened.quote.revision, opened.quote.valid_until)
+  }
+
+  if deadline is some(day) and day < today {
+    why = "Revision {number} was only valid until {day_text(day)}."
+    fail calls.invalid("{why} This offer has expired, and can't be marked won again as it stands.")
+      .with_code(won_offer_expired)
+  }
+}

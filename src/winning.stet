@@ -1,0 +1,95 @@
+// Winning a quote with one of the offers that its customer was sent.
+part of outcomes
+
+// The customer may accept any offer that still stands, whatever has since been drafted, tightened
+// or repriced.
+export mutation win(user: User, edit db: State, edit tx: Tx, seen: Seen<Progress>, number: Int) {
+  var opened = open_as_seen(db, user, seen)
+  changes.check_not_closed(opened)
+  today = day_at(tx.now)
+  opened.quote.won_earlier = if number == opened.quote.revision {
+    check_latest_stands(opened.quote, today)
+    none
+  } else {
+    standing_revision(db, user, opened, number, today)
+  }
+
+  opened.quote.stage = :won
+  opened.quote.request = none
+  changes.save(edit db, edit tx, opened, :won(number))
+}
+
+fn check_latest_stands(saved: Quote, today: Date) {
+  if saved.stage is not :sent {
+    fail calls.invalid("Send this revision before you mark it as won.")
+  }
+
+  if saved.valid_until is some(day) and day < today { fail expired(saved.revision, day) }
+}
+
+// Gives an earlier revision, or fails with why the customer can't accept it.
+fn standing_revision(db: State, user: User, opened: Opened, number: Int, today: Date) -> Revision {
+  claim if succeeds {
+    result.number == number
+      and result.offer.has_customer_of(opened.quote.offer)
+      and db.records(opened.id, :revised(result))
+      and db.records_standing(opened.id, number, today)
+  }
+
+  earlier_offer(access.exact_history(db, user, opened), number, opened.quote.offer.customer, today)
+}
+
+fn earlier_offer(entries: [Entry], number: Int, customer: Str, today: Date) -> Revision {
+  spec stands = any entry in entries {
+    entry.event == :sent(number) and entry.last_day is some(day) and today <= day
+  }
+
+  claim if succeeds {
+    stands
+      and result.number == number
+      and is_same_name(result.offer.customer, customer)
+      and entries.any(it => it.event == :revised(result))
+  }
+
+  claim if fails and stands {
+    not entries.any(it => it.event is :revised(saved) and saved.number == number)
+      or entries.any(
+        it => it.event is :revised(saved)
+          and saved.number == number
+          and not is_same_name(saved.offer.customer, customer)
+      )
+  }
+
+  deal = history.offer_in(entries, number)
+  if not entries.any(it => it.event == :sent(number)) {
+    fail calls.invalid("Revision {number} was never sent.")
+  }
+
+  if not is_same_name(deal.customer, customer) {
+    fail calls.invalid("Revision {number} was sent to {deal.customer}, and not to {customer}.")
+  }
+
+  deadline = deadline_in(entries, number)
+    else fail calls.invalid("Revision {number} had no deadline, so it only stood until the next.")
+  if deadline < today { fail expired(number, deadline) }
+  Revision { number, offer: deal }
+}
+
+// The latest day that the revision was sent with.
+fn deadline_in(entries: [Entry], number: Int) -> Date? {
+  claim if result is some(last) {
+    entries.any(it => it.event == :sent(number) and it.last_day == last)
+  }
+
+  claim every entry in entries {
+    if entry.event == :sent(number) and entry.last_day is some(day) {
+      result is some(last) and day <= last
+    }
+  }
+
+  entries.filter(it => it.event == :sent(number)).filter_map(it => it.last_day).max()
+}
+
+fn expired(number: Int, deadline: Date) -> calls.CallError {
+  calls.invalid("Revision {number} was only valid until {day_text(deadline)}.")
+}

@@ -2,7 +2,7 @@
 import calls
 import time { Date }
 import server/backend { User }
-import ../share/days { day_text }
+import ../share/days { day_text, has_passed }
 import ../share/listing { PriceChange }
 import ../share/offer { Offer }
 import ../share/pricing { Figures, figures_of }
@@ -39,14 +39,12 @@ export query past(user: User, db: State, id: Text) -> Past {
 }
 
 fn past_in(db: State, entries: [Entry], authors: [Text]) -> Past {
-  var found = Past {}, sent = Map<Int, Date?>()
+  sendings = last_sendings(entries)
+  var found = Past {}
   for position, entry in reverse entries {
     Entry { at, event, note, .. } = entry
     author = authors[position]
     found.activity.push(Activity { position, author, deed: deed_of(entry), note, at })
-
-    // Going backward, a revision's last sending comes first, and then the revision itself.
-    if event is :sent(number) and not sent.has(number) { sent[number] = entry.last_day }
     if event is :revised(revision) {
       (number, figures) = (revision.number, figures_of(revision.offer))
       found.revisions.push(PastRevision {
@@ -54,8 +52,8 @@ fn past_in(db: State, entries: [Entry], authors: [Text]) -> Past {
         customer: revision.offer.customer,
         figures,
         is_behind: is_behind(db, revision.offer),
-        was_sent: sent.has(number),
-        valid_until: sent.get(number) else none,
+        was_sent: sendings.has(number),
+        valid_until: sendings.get(number)?.deadline,
         note,
       })
     }
@@ -95,13 +93,13 @@ pub data Comparison {
 export query comparison(user: User, db: State, id: Text, number: Int) -> Comparison {
   entries = access.history(db, user, access.open(db, user, id, :read))
   deal = offer_in(entries, number)
-  sending = last_sending(entries, number)
+  sendings = last_sendings(entries)
   Comparison {
     offer: deal,
     behind: products_behind(db, deal),
     previous: if number > 1 { offer_in(entries, number - 1) } else { none },
-    was_sent: sending is not none,
-    valid_until: sending?.last_day,
+    was_sent: sendings.has(number),
+    valid_until: sendings.get(number)?.deadline,
   }
 }
 
@@ -121,7 +119,8 @@ export query customer_copy(user: User, db: State, id: Text, number: Int) -> Cust
 
   opened = access.open(db, user, id, :read)
   entries = access.exact_history(db, user, opened)
-  sending = last_sending(entries, number)
+  sendings = last_sendings(entries)
+  sending = sendings.get(number)
     else fail calls.not_found("That revision hasn't been sent, so it has no customer's copy.")
 
   CustomerCopy {
@@ -129,12 +128,43 @@ export query customer_copy(user: User, db: State, id: Text, number: Int) -> Cust
     salesperson: account.name_of(db, opened.owner_id),
     offer: offer_in(entries, number),
     sent_at: sending.at,
-    valid_until: sending.last_day,
+    valid_until: sending.deadline,
   }
 }
 
-fn last_sending(entries: [Entry], number: Int) -> Entry? {
-  entries.last_where(it => it.event == :sent(number))
+// A sending from before there were deadlines has none.
+pub data Sending { at: Moment, deadline: Date? }
+
+// The sending that counts for each revision, by its number. This is the one way to read a deadline
+// from the history, and `Quote.valid_until` has the same day for the latest revision.
+//
+// `State.rules` only lets a revision be sent again with a later day, so its last sending is also
+// the one with the latest deadline. This goes by the deadline, because the proofs about winning
+// aren't told that the entries are in that order.
+pub fn last_sendings(entries: [Entry]) -> Map<Int, Sending> {
+  claim every number: Int {
+    if result.get(number) is some(last) {
+      entries.any(it => it.event == :sent(number) and it.last_day == last.deadline)
+    }
+  }
+
+  claim every entry in entries {
+    if entry.event is :sent(number) {
+      result.get(number) is some(last)
+        and if entry.last_day is some(day) { last.deadline is some(latest) and day <= latest }
+    }
+  }
+
+  var found = Map<Int, Sending>()
+  for entry in entries {
+    :sent(number) = entry.event else continue
+    so_far = found.get(number)?.deadline
+    if so_far is none or (entry.last_day is some(day) and has_passed(so_far, day)) {
+      found[number] = Sending { at: entry.at, deadline: entry.last_day }
+    }
+  }
+
+  found
 }
 
 pub fn offer_in(entries: [Entry], number: Int) -> Offer {

@@ -1,7 +1,7 @@
 import test_tabs { css }
 import server/scenarios
 import ../share/limits { Limits }
-import ./desk { Desk, open_desk, room }
+import ./desk { Desk, day, open_desk, room }
 import ./main { play }
 
 with scenarios
@@ -55,4 +55,26 @@ test "the activity says who did what, newest first" with test_tabs {
       "ann saved revision 1.",
     ]
   })
+}
+
+test "a revision's last sending counts, even among those that had no deadline" {
+  sendings: List<(Int, Date?)> = [
+    (1, none), (1, none), (2, none), (2, day(3, 20)), (3, day(3, 5)), (3, day(3, 10)),
+  ]
+  entries = List.filled_by(sendings.size, i => {
+    (number, last_day) = sendings[i]
+    Entry {
+      author_id: "ann",
+      at: Moment.epoch() + 1s * i,
+      event: :sent(number),
+      note: "",
+      last_day,
+    }
+  })
+
+  found = last_sendings(entries)
+  expect found.size == 3
+  for (number, last) in [(1, entries[1]), (2, entries[3]), (3, entries[5])] {
+    expect found.get(number) == Sending { at: last.at, deadline: last.last_day }
+  }
 }

@@ -26,13 +26,14 @@ export mutation reopen(
 // The page shows this refusal as its warning, so a screen that's a day behind gets it too.
 fn check_can_win_again(db: State, user: User, opened: Opened, today: Date) {
   (number, deadline) = if opened.quote.won_earlier is some(won) {
-    (won.number, deadline_in(access.exact_history(db, user, opened), won.number))
+    sendings = history.last_sendings(access.exact_history(db, user, opened))
+    (won.number, sendings.get(won.number)?.deadline)
   } else {
     (opened.quote.revision, opened.quote.valid_until)
   }
 
   if deadline is some(day) and day < today {
-    why = "Revision {number} was only valid until {day_text(day)}."
+    why = expiry_text(number, day)
     fail calls.invalid("{why} This offer has expired, and can't be marked won again as it stands.")
       .with_code(won_offer_expired)
   }

@@ -24,7 +24,9 @@ fn check_latest_stands(saved: Quote, today: Date) {
     fail calls.invalid("Send this revision before you mark it as won.")
   }
 
-  if saved.valid_until is some(day) and day < today { fail expired(saved.revision, day) }
+  if saved.valid_until is some(day) and day < today {
+    fail calls.invalid(expiry_text(saved.revision, day))
+  }
 }
 
 // Gives an earlier revision, or fails with why the customer can't accept it.
@@ -61,35 +63,19 @@ fn earlier_offer(entries: [Entry], number: Int, customer: Str, today: Date) -> R
   }
 
   deal = history.offer_in(entries, number)
-  if not entries.any(it => it.event == :sent(number)) {
-    fail calls.invalid("Revision {number} was never sent.")
-  }
-
+  sendings = history.last_sendings(entries)
+  sending = sendings.get(number) else fail calls.invalid("Revision {number} was never sent.")
   if not is_same_name(deal.customer, customer) {
     fail calls.invalid("Revision {number} was sent to {deal.customer}, and not to {customer}.")
   }
 
-  deadline = deadline_in(entries, number)
+  deadline = sending.deadline
     else fail calls.invalid("Revision {number} had no deadline, so it only stood until the next.")
-  if deadline < today { fail expired(number, deadline) }
+  if deadline < today { fail calls.invalid(expiry_text(number, deadline)) }
   Revision { number, offer: deal }
 }
 
-// The latest day that the revision was sent with.
-fn deadline_in(entries: [Entry], number: Int) -> Date? {
-  claim if result is some(last) {
-    entries.any(it => it.event == :sent(number) and it.last_day == last)
-  }
-
-  claim every entry in entries {
-    if entry.event == :sent(number) and entry.last_day is some(day) {
-      result is some(last) and day <= last
-    }
-  }
-
-  entries.filter(it => it.event == :sent(number)).filter_map(it => it.last_day).max()
-}
-
-fn expired(number: Int, deadline: Date) -> calls.CallError {
-  calls.invalid("Revision {number} was only valid until {day_text(deadline)}.")
+// Reopen's warning begins with this too.
+fn expiry_text(number: Int, deadline: Date) -> Text {
+  "Revision {number} was only valid until {day_text(deadline)}."
 }

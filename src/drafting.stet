@@ -9,12 +9,13 @@ import ../share/listing { Listing, PriceChange }
 import ../share/names { is_same_name }
 import ../share/offer { Line, Offer, prices_agree }
 import ../share/proposal { Choice, Proposal, is_well_formed, price_in, proposal_for }
+import ../share/revision { Revision }
 import ./access { Opened }
 import ./changes
 import ./history
 import ./old_prices { changes_to, is_behind, products_behind }
 import ./progress { Progress, open_as_seen }
-import ./quote { Note, Quote, Revision, Series }
+import ./quote { Note, Quote, Series }
 import ./references
 import ./state { State }
 

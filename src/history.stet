@@ -6,10 +6,11 @@ import ../share/days { day_text, has_passed }
 import ../share/listing { PriceChange }
 import ../share/offer { Offer }
 import ../share/pricing { Figures, figures_of }
+import ../share/revision { Revision }
 import ./access
 import ./account
 import ./old_prices { is_behind, products_behind }
-import ./quote { Entry, Revision }
+import ./quote { Entry }
 import ./references { reference_for }
 import ./state { State }
 

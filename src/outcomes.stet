@@ -10,12 +10,13 @@ import ../share/deadlines { Window, window_on, won_offer_expired }
 import ../share/limits { reasons }
 import ../share/names { is_same_name }
 import ../share/pricing { figures_of }
+import ../share/revision { Revision }
 import ./access { Opened }
 import ./changes
 import ./history
 import ./old_prices { is_behind, products_behind, verdict_on }
 import ./progress { Progress, open_as_seen }
-import ./quote { Entry, Quote, Revision }
+import ./quote { Entry, Quote }
 import ./state { State }
 
 export mutation lose(user: User, edit db: State, edit tx: Tx, seen: Seen<Progress>) {

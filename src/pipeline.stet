@@ -125,19 +125,15 @@ fn summaries(db: State, user: User, today: Date) -> List<Summary> {
 
 pub fn summary_of(db: State, opened: Opened, today: Date) -> Summary {
   saved = opened.quote
-  figures = if saved.won_earlier is some(won) {
-    figures_of(won.offer)
-  } else {
-    figures_of(saved.offer)
-  }
-
+  shown = saved.shown()
+  figures = figures_of(shown.offer)
   Summary {
     id: opened.id,
     reference: reference_for(opened),
     customer: saved.offer.customer,
     owner_id: opened.owner_id,
     salesperson: account.name_of(db, opened.owner_id),
-    revision: saved.won_earlier?.number else saved.revision,
+    revision: shown.number,
     full_price: figures.full_price,
     total: figures.total,
     discount: figures.discount(),

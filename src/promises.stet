@@ -11,6 +11,7 @@ import ../share/names { is_same_name }
 import ../share/offer { Offer, prices_agree }
 import ../share/pricing { figures_of }
 import ../share/proposal { Proposal, ProposedLine, proposal_for }
+import ../share/revision { Revision }
 import ../share/rewrite_laws { replaces_line, restates_line }
 import ./access { Opened }
 import ./approvals { Review }
@@ -18,7 +19,7 @@ import ./drafting { NewQuote, RestorePlan }
 import ./old_prices { is_behind, verdict_on }
 import ./outcomes
 import ./progress { Progress, progress_of }
-import ./quote { Grant, Note, Quote, Revision, Series }
+import ./quote { Grant, Note, Quote, Series }
 import ./roles { Role }
 import ./state { State }
 

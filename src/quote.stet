@@ -4,6 +4,7 @@ import ../share/days { has_passed }
 import ../share/limits { Limits, Verdict, judge }
 import ../share/offer { Offer }
 import ../share/pricing { figures_of }
+import ../share/revision { Revision, ShownRevision, shown_revision }
 import ../share/status { Stage }
 
 pub type Note = Text where it.char_count() <= 500, "Keep the note to 500 characters."
@@ -34,6 +35,8 @@ pub data Quote {
 
 pub fn Quote.is_closed(self) -> Bool { @stage is :won | :lost }
 
+pub fn Quote.shown(self) -> ShownRevision { shown_revision(@won_earlier, @revision, @offer) }
+
 // The limits that the quote is judged by, which are none once they've ended.
 pub fn Quote.limits_on(self, today: Date) -> Limits? {
   if has_passed(@grant?.last_day, today) { none } else { @grant?.limits }
@@ -51,8 +54,6 @@ pub fn Quote.verdict(self, is_behind: Bool, today: Date) -> Verdict {
 
   judge(figures_of(@offer), @limits_on(today), is_behind)
 }
-
-pub data Revision { number: Int, offer: Offer }
 
 pub type Event =
   | revised(Revision)

@@ -3,7 +3,8 @@ import time { Date }
 import ../share/days { days_from, has_passed }
 import ../share/deadlines { longest_stand }
 import ../share/offer { Line, prices_agree }
-import ./quote { Entry, Event, Grant, Quote, Request, Revision }
+import ../share/revision { Revision }
+import ./quote { Entry, Event, Grant, Quote, Request }
 import ./roles { Role }
 
 pub data Change {

@@ -6,6 +6,7 @@ import ../share/deadlines { Window }
 import ../share/limits { Limits }
 import ../share/listing { PriceChange }
 import ../share/offer { Offer }
+import ../share/revision { Revision }
 import ../share/status { Stage }
 import ./access
 import ./account
@@ -13,7 +14,7 @@ import ./approvals { Review, review_of }
 import ./old_prices { price_changes, products_behind }
 import ./outcomes { window_for }
 import ./progress { Progress, progress_of }
-import ./quote { Request, Revision }
+import ./quote { Request }
 import ./references { reference_for }
 import ./state { State }
 
@@ -26,7 +27,7 @@ pub data QuoteDetails {
   revision: Int,
   offer: Offer,
   stage: Stage,
-  won_earlier: Revision?,  // The screen shows this in place of the latest revision.
+  won_earlier: Revision?,  // for `shown_revision`
   today: Date,
   valid_until: Date?,
   window: Window,
@@ -63,7 +64,7 @@ export query one(user: User, db: State, now: Now, id: Text) -> QuoteDetails {
     }),
     limits: saved.limits_on(today),
     request: saved.request,
-    price_changes: price_changes(db, saved.won_earlier?.offer else saved.offer),
+    price_changes: price_changes(db, saved.shown().offer),
     behind: products_behind(db, saved.offer),
     review: review_of(db, opened),
     progress: progress_of(opened),

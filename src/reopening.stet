@@ -25,11 +25,13 @@ export mutation reopen(
 
 // The page shows this refusal as its warning, so a screen that's a day behind gets it too.
 fn check_can_win_again(db: State, user: User, opened: Opened, today: Date) {
-  (number, deadline) = if opened.quote.won_earlier is some(won) {
-    sendings = history.last_sendings(access.exact_history(db, user, opened))
-    (won.number, sendings.get(won.number)?.deadline)
+  number = opened.quote.shown().number
+
+  // The quote only has its latest revision's deadline.
+  deadline = if opened.quote.won_earlier is none {
+    opened.quote.valid_until
   } else {
-    (opened.quote.revision, opened.quote.valid_until)
+    history.last_sendings(access.exact_history(db, user, opened)).get(number)?.deadline
   }
 
   if deadline is some(day) and day < today {

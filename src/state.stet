@@ -13,8 +13,9 @@ import ../share/listing { Listing }
 import ../share/names { is_same_name }
 import ../share/offer { prices_agree }
 import ../share/pricing { figures_of }
+import ../share/revision { Revision }
 import ./old_prices { is_behind, verdict_on }
-import ./quote { Entry, Event, Quote, Reference, Revision, Series }
+import ./quote { Entry, Event, Quote, Reference, Series }
 import ./quote_rules { Change, has_allowed_day }
 import ./roles { Role }
 

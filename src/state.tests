@@ -5,7 +5,7 @@ import ../share/limits { Limits }
 import ../share/offer { Line, Offer }
 import ../share/pricing { line_of, platform, year_of }
 import ../share/status { Stage }
-import ./quote { Event, Grant, Request, Revision }
+import ./quote { Event, Grant, Request }
 
 const manager = Role.manager.rank()
 

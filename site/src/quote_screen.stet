@@ -1,6 +1,7 @@
 // One quote: its latest revision, where that stands, and how it got there.
 import ../../share/days { has_passed }
 import ../../share/listing { PriceChange }
+import ../../share/offer { Offer }
 import ../../share/pricing { figures_of }
 import ../../src/history
 import ../../src/quotes
@@ -9,13 +10,13 @@ import ./limits_panel { LimitsPanel }
 import ./offer_view { LinesTable, Sums }
 import ./past_view { PastView }
 import ./quote_actions { QuoteActions, SendAgainHint }
-import ./standing { Standing, needs_sending }
+import ./standing { Standing, needs_sending, shown_in }
 
 view QuoteScreen(id: Text) at "/quotes/{id}" in Shell {
   live quote = await Server.quotes.one(id)
   live past = await Server.history.past(id)
-  live number = @quote.won_earlier?.number else @quote.revision
-  live deal = @quote.won_earlier?.offer else @quote.offer
+  live number = shown_in(@quote).number
+  live deal: Offer = shown_in(@quote).offer
   live valid_until = @past.revisions.first_where(it => it.number == @number)?.valid_until
   live is_overdue = has_passed(@valid_until, @quote.today)
 

@@ -5,6 +5,7 @@ import ../../share/limits { Limits, judge, reasons }
 import ../../share/listing { PriceChange }
 import ../../share/money { dollars, percent }
 import ../../share/pricing { Figures }
+import ../../share/revision { ShownRevision, shown_revision }
 import ../../share/status { Stage, status_of }
 import ../../src/quotes { QuoteDetails }
 import ./status_badge { StatusBadge }
@@ -41,10 +42,12 @@ pub view Standing(
   </div>
 }
 
+pub fn shown_in(quote: QuoteDetails) -> ShownRevision {
+  shown_revision(quote.won_earlier, quote.revision, quote.offer)
+}
+
 pub fn stage_of_revision(quote: QuoteDetails, number: Int, was_sent: Bool) -> Stage {
-  if quote.stage is :won and number == (quote.won_earlier?.number else quote.revision) {
-    return :won
-  }
+  if quote.stage is :won and number == shown_in(quote).number { return :won }
 
   if was_sent { :sent } else { :draft }
 }

@@ -3,17 +3,16 @@ import editing { Draft }
 import locale
 import text_search
 import widgets/combobox { Combobox }
-import ../../share/limits { Limits, judge }
+import ../../share/limits { Limits }
 import ../../share/listing { PriceChange }
 import ../../share/money { dollars, percent }
 import ../../share/offer { Offer }
-import ../../share/pricing { figures_of }
 import ../../share/proposal { Choice, Proposal, ProposedLine }
-import ../../share/status { status_of }
 import ./editor_lines { LineFields, new_line_id }
 import ./form_parts { Field }
 import ./offer_view { Sums }
 import ./standing { Standing }
+import ./standing_view { StandingView }
 import ./status_badge { StatusBadge }
 
 type Preview = priced(Offer) | unfinished(why: Text)
@@ -26,8 +25,10 @@ fn preview_of(draft: Draft<Proposal>, choices: [Choice]) -> Preview {
   :priced(typed.priced(choices) catch error { return :unfinished(error.message) })
 }
 
-fn still_on(deal: Offer, behind: [PriceChange]) -> List<PriceChange> {
-  behind.filter(it => deal.lines.any(line => line.product_id == it.product_id))
+// A product that has been taken off the quote is no longer behind.
+fn standing_of(deal: Offer, limits: Limits?, behind: [PriceChange]) -> Standing {
+  still_on = behind.filter(it => deal.lines.any(line => line.product_id == it.product_id))
+  standing.of_draft(deal, limits, still_on)
 }
 
 // `behind` has the saved revision's products that are behind the list, since any other gets today's
@@ -44,7 +45,7 @@ pub view Editor(
 
   <div class="workspace">
     <div class="stack">
-      <Glance deal={@deal} limits={limits} behind={behind}/>
+      <Glance typed={@deal.map(it => standing_of(it, limits, behind))}/>
       <div class="heading-fields">
         // This isn't locked by a grant, which may come after another name has been typed.
         <Field label="Customer" value={edit @draft.customer} required autocomplete="off"/>
@@ -68,11 +69,7 @@ pub view Editor(
     </div>
     <aside class="card stack">
       match @preview {
-        :priced(priced) => <Standing
-          figures={figures_of(priced)}
-          limits={limits}
-          behind={still_on(priced, behind)}
-        />
+        :priced(priced) => <StandingView standing={standing_of(priced, limits, behind)}/>
         :unfinished(why) => <p class="empty">{why}</p>
       }
       children()
@@ -82,13 +79,11 @@ pub view Editor(
 
 // On a narrow screen the panel is below the fields, so this stays in sight above them. A screen
 // reader already hears the panel's verdict.
-view Glance(deal: Offer?, limits: Limits?, behind: List<PriceChange>) {
+view Glance(typed: Standing?) {
   <div class="row spread glance" aria-hidden="true">
-    if deal is some(priced) {
-      figures = figures_of(priced)
-      verdict = judge(figures, limits, not still_on(priced, behind).is_empty())
-      <strong>"{percent(figures.discount())} off"</strong>
-      <StatusBadge status={status_of(:draft, verdict)}/>
+    if typed is some(priced) {
+      <strong>"{percent(priced.figures.discount())} off"</strong>
+      <StatusBadge status={priced.status()}/>
     } else {
       <p class="muted">"No discount to show yet"</p>
     }

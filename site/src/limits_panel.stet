@@ -4,15 +4,14 @@ import editing { Draft }
 import locale
 import time { Date }
 import ../../share/days { day_at, has_passed }
-import ../../share/limits { Limits, judge, reasons }
+import ../../share/limits { Limits }
 import ../../share/listing { PriceChange }
 import ../../share/pricing { figures_of }
-import ../../share/status { status_of }
 import ../../src/approvals { Note }
 import ../../src/history { Activity }
 import ../../src/quotes { QuoteDetails }
 import ./form_parts { Field, FormButtons, FormDialog, NoteField }
-import ./standing { needs_sending }
+import ./standing
 import ./status_badge { StatusBadge }
 
 type Step = asking | granting | declining
@@ -79,16 +78,11 @@ pub view LimitsPanel(quote: QuoteDetails, reply: Activity?) {
 
 view StepButtons(quote: QuoteDetails, on.choose: Step) {
   live is_waiting = quote.request is not none
-  live is_stuck = judge(
-    figures_of(quote.offer),
-    quote.limits,
-    needs_sending(quote.stage, has_passed(quote.valid_until, quote.today))
-      and not quote.behind.is_empty(),
-  ) is not :ready
+  live should_ask = not @is_waiting and not standing.of_latest(quote).is_ready()
 
   <div class="row">
     if quote.may_work {
-      <button class.primary={@is_stuck and not @is_waiting} on.click={on.choose(:asking)}>
+      <button class.primary={@should_ask} on.click={on.choose(:asking)}>
         {asking_label(@is_waiting, quote.limits is not none)}
       </button>
     }
@@ -193,16 +187,14 @@ view OldPrices(behind: List<PriceChange>) {
 }
 
 view Outlook(quote: QuoteDetails, limits: Limits) {
-  live figures = figures_of(quote.offer)
+  live outlook = standing.of_draft(quote.offer, limits, quote.behind)
 
   <div class="request outlook" role="status">
     <div class="row spread">
       <p><strong>"Revision {quote.revision} under these limits"</strong></p>
-      <StatusBadge
-        status={status_of(:draft, judge(@figures, limits, not quote.behind.is_empty()))}
-      />
+      <StatusBadge status={@outlook.status()}/>
     </div>
-    for reason in reasons(@figures, limits, quote.behind) { <p>{reason}</p> }
+    for reason in @outlook.reasons() { <p>{reason}</p> }
   </div>
 }
 

@@ -2,13 +2,11 @@
 import avatar { Avatar }
 import widgets/relative_time { RelativeTime }
 import widgets/tabs
-import ../../share/days { has_passed }
-import ../../share/limits { judge }
 import ../../share/money { dollars, percent }
-import ../../share/status { status_of }
 import ../../src/history { Activity, Past, PastRevision }
 import ../../src/quotes { QuoteDetails }
-import ./standing { Bar, deadline_text, stage_of_revision }
+import ./standing
+import ./standing_view { Bar, deadline_text }
 import ./status_badge { StatusBadge }
 
 table Tab   | label: Str {
@@ -50,9 +48,7 @@ pub view PastView(quote: QuoteDetails, past: Past) {
 }
 
 view RevisionRow(quote: QuoteDetails, revision: PastRevision, largest: F64) {
-  live verdict = judge(revision.figures, quote.limits, revision.is_behind)
-  live stage = stage_of_revision(quote, revision.number, revision.was_sent)
-  live is_overdue = has_passed(revision.valid_until, quote.today)
+  live row = standing.of_row(quote, revision)
 
   <li class="revision">
     <div>
@@ -70,13 +66,13 @@ view RevisionRow(quote: QuoteDetails, revision: PastRevision, largest: F64) {
         value={F64(revision.figures.discount())}
         limit={quote.limits.map(it => F64(it.ceiling))}
         largest={largest}
-        is_crossed={@verdict is :over_ceiling | :past_both}
+        is_crossed={@row.verdict() is :over_ceiling | :past_both}
       />
     </div>
     <div class="verdict">
-      <StatusBadge status={status_of(@stage, @verdict, is_overdue: @is_overdue)}/>
+      <StatusBadge status={@row.status()}/>
       if revision.valid_until is some(day) {
-        <p class="under">{deadline_text(day, @is_overdue)}</p>
+        <p class="under">{deadline_text(day, @row.is_overdue)}</p>
       }
     </div>
   </li>

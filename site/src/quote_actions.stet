@@ -4,21 +4,19 @@ import locale
 import router
 import time { Date }
 import widgets/dialog
-import ../../share/days { has_passed }
 import ../../share/deadlines { won_offer_expired }
-import ../../share/limits { judge }
 import ../../share/money { dollars }
 import ../../share/names { is_same_name }
-import ../../share/pricing { figures_of }
 import ../../src/history { PastRevision }
 import ../../src/outcomes
 import ../../src/quotes { QuoteDetails }
 import ./form_parts { Field, FormButtons, FormDialog }
+import ./standing
 
 pub view QuoteActions(quote: QuoteDetails, revisions: List<PastRevision>) {
   live decision = calls.deciding_on(quote.progress)
-  live is_overdue = has_passed(quote.valid_until, quote.today)
-  live can_send = is_ready(quote) and not quote.window.is_empty()
+  live latest = standing.of_latest(quote)
+  live can_send = @latest.as_draft().is_ready() and not quote.window.is_empty()
   live offers = revisions.filter(it => still_stands(it, quote))
   var is_sending = false
   var is_choosing = false
@@ -52,11 +50,11 @@ pub view QuoteActions(quote: QuoteDetails, revisions: List<PastRevision>) {
     <a class="button" href="/quotes/{quote.id}/revise">"Revise"</a>
   }
   if quote.stage is :sent and @can_send {
-    <button class.primary={@is_overdue} on.click={@is_sending = true}>"Send again"</button>
+    <button class.primary={@latest.is_overdue} on.click={@is_sending = true}>"Send again"</button>
   }
   if quote.stage is :draft | :sent and not @offers.is_empty() {
     <button
-      class.primary={quote.stage is :sent and not @is_overdue}
+      class.primary={quote.stage is :sent and not @latest.is_overdue}
       on.click={await win_or_choose()}
     >
       "Mark won"
@@ -122,16 +120,12 @@ view WinDialog(offers: List<PastRevision>, on.win: Int, on.close) {
   </FormDialog>
 }
 
-// Whether the latest revision could go out today, if it were a draft.
-fn is_ready(quote: QuoteDetails) -> Bool {
-  judge(figures_of(quote.offer), quote.limits, not quote.behind.is_empty()) is :ready
-}
-
 // Says why there's no "Send again".
 pub view SendAgainHint(quote: QuoteDetails) {
+  live would_be_ready = standing.of_latest(quote).as_draft().is_ready()
   live is_held_by_limits = quote.window.is_empty() and quote.window.is_cut_short
 
-  if quote.stage is :sent and (not is_ready(quote) or @is_held_by_limits) {
+  if quote.stage is :sent and (not @would_be_ready or @is_held_by_limits) {
     <p class="under">"It can't be sent again with a later day until a manager signs for that."</p>
   }
 }

@@ -1,8 +1,6 @@
-// One quote: its latest revision, where that stands, and how it got there.
-import ../../share/days { has_passed }
+// One quote: the revision that it shows, where that stands, and how it got there.
 import ../../share/listing { PriceChange }
 import ../../share/offer { Offer }
-import ../../share/pricing { figures_of }
 import ../../src/history
 import ../../src/quotes
 import ./layout { Shell }
@@ -10,23 +8,16 @@ import ./limits_panel { LimitsPanel }
 import ./offer_view { LinesTable, Sums }
 import ./past_view { PastView }
 import ./quote_actions { QuoteActions, SendAgainHint }
-import ./standing { Standing, needs_sending, shown_in }
+import ./standing { shown_in }
+import ./standing_view { StandingView }
 
 view QuoteScreen(id: Text) at "/quotes/{id}" in Shell {
   live quote = await Server.quotes.one(id)
   live past = await Server.history.past(id)
   live number = shown_in(@quote).number
   live deal: Offer = shown_in(@quote).offer
-  live valid_until = @past.revisions.first_where(it => it.number == @number)?.valid_until
-  live is_overdue = has_passed(@valid_until, @quote.today)
-
-  // A quote that needs limits names its old prices beside the verdict.
-  live already_named: List<PriceChange> = if needs_sending(@quote.stage, @is_overdue)
-      and @quote.limits is none {
-    @quote.behind
-  } else {
-    []
-  }
+  live shown = standing.of_shown(@quote, @past.revisions)
+  live blamed = @shown.blamed_prices()
 
   <title>{@quote.offer.customer}</title>
   <header>
@@ -46,14 +37,7 @@ view QuoteScreen(id: Text) at "/quotes/{id}" in Shell {
   <div class="workspace">
     <aside class="stack">
       <div class="card stack">
-        <Standing
-          figures={figures_of(@deal)}
-          limits={@quote.limits}
-          behind={@quote.behind}
-          stage={@quote.stage}
-          valid_until={@valid_until}
-          is_overdue={@is_overdue}
-        />
+        <StandingView standing={@shown}/>
         if @quote.may_work { <SendAgainHint quote={@quote}/> }
         <LimitsPanel quote={@quote} reply={@past.reply}/>
       </div>
@@ -61,7 +45,8 @@ view QuoteScreen(id: Text) at "/quotes/{id}" in Shell {
     <div class="stack">
       <LinesTable deal={@deal}/>
       <Sums deal={@deal}/>
-      for change in @quote.price_changes if not @already_named.has(change) {
+      // A price that's named beside the verdict isn't named again.
+      for change in @quote.price_changes if not @blamed.has(change) {
         <PriceNotice change={change}/>
       }
       <PastView quote={@quote} past={@past}/>

@@ -4,17 +4,16 @@ import router
 import unicode
 import extra/diff_view
 import extra/prose_diff { Paragraph, Span }
-import ../../share/days { has_passed }
 import ../../share/money { dollars, percent }
 import ../../share/offer { Line, Offer }
-import ../../share/pricing { figures_of }
 import ../../src/drafting { RestorePlan }
 import ../../src/history
 import ../../src/quotes
 import ./form_parts { FormButtons, FormDialog }
 import ./layout { Shell }
 import ./offer_view { LinesTable, Sums, concessions_text }
-import ./standing { Standing, stage_of_revision }
+import ./standing
+import ./standing_view { StandingView }
 
 view RevisionScreen(id: Text, number: Int) at "/quotes/{id}/revisions/{number}" in Shell {
   live quote = await Server.quotes.one(id)
@@ -54,14 +53,7 @@ view RevisionScreen(id: Text, number: Int) at "/quotes/{id}/revisions/{number}" 
   </header>
   <div class="workspace">
     <aside class="card">
-      <Standing
-        figures={figures_of(@shown.offer)}
-        limits={@quote.limits}
-        behind={@shown.behind}
-        stage={stage_of_revision(@quote, number, @shown.was_sent)}
-        valid_until={@shown.valid_until}
-        is_overdue={has_passed(@shown.valid_until, @quote.today)}
-      />
+      <StandingView standing={standing.of_comparison(@quote, number, @shown)}/>
     </aside>
     <div class="stack">
       <LinesTable deal={@shown.offer}/>
@@ -98,11 +90,7 @@ view RestoreWarning(number: Int, warning: RestorePlan, on.accept, on.close) {
           </p>
         }
       </div>
-      <Standing
-        figures={figures_of(warning.offer)}
-        limits={warning.limits}
-        behind={warning.behind}
-      />
+      <StandingView standing={standing.of_draft(warning.offer, warning.limits, warning.behind)}/>
       <FormButtons submit="Restore at these prices" on.cancel={on.close()}/>
     </form>
   </FormDialog>

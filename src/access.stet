@@ -97,9 +97,9 @@ pub fn quotes_to_answer(db: State, user: User) -> List<Opened> {
   waiting.filter(it => may(user, :set_limits, it.owner_id))
 }
 
-// The oldest entry comes first.
-pub fn history(db: State, user: User, opened: Opened) -> List<Entry> {
-  claim every entry in result { db.records(opened.id, entry.event) }
+// A quote's history, with the oldest entry first.
+pub fn entries_of(db: State, user: User, opened: Opened) -> List<Entry> {
+  claim every entry in result { db.has_event(opened.id, entry.event) }
   claim every row in history_rows(db, opened.id) {
     if look_inside(user, row) is some(entry) { result.has(entry) }
   }
@@ -107,22 +107,22 @@ pub fn history(db: State, user: User, opened: Opened) -> List<Entry> {
   readable_entries(user, history_rows(db, opened.id))
 }
 
-// The same, for a proof that needs to know which entries it has. On `history` itself, these claims
-// would lose the proof of `State.rules`.
-pub fn exact_history(db: State, user: User, opened: Opened) -> List<Entry> {
-  claim every entry in result { db.records(opened.id, entry.event) }
-  claim every entry in result { db.has_recorded(opened.id, entry) }
+// The same list, for a proof that needs to know just which entries it has. On `entries_of` itself,
+// these claims would lose the proof of `State.rules`.
+pub fn entries_with_full_claims(db: State, user: User, opened: Opened) -> List<Entry> {
+  claim every entry in result { db.has_event(opened.id, entry.event) }
+  claim every entry in result { db.has_entry(opened.id, entry) }
   claim every key: (Text, Text) {
     if key.0 == opened.id and db.history.row(key)?.owner == user.id {
       db.entry_at(key) is some(entry) and result.has(entry)
     }
   }
 
-  history(db, user, opened)
+  entries_of(db, user, opened)
 }
 
-pub fn has_own_entry(db: State, user: User, id: Text, event: Event) -> Bool {
-  claim result == db.records_for(user.id, id, event)
+pub fn has_own_event(db: State, user: User, id: Text, event: Event) -> Bool {
+  claim result == db.has_event_owned_by(user.id, id, event)
 
   db.history.keys_in(:under(id)).any(key => {
     db.history.get(key) is some(row)

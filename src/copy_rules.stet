@@ -39,52 +39,7 @@ spec fn is_safe_to_add(before: State, event: Event, was: Quote?, today: Date) ->
 
 // `history.customer_copy` claims this of whatever it returns.
 pub spec fn State.has_copy(self, id: Text, copied: Revision) -> Bool {
-  @records(id, :revised(copied)) and @records(id, :sent(copied.number))
-}
-
-pub spec fn State.records(self, id: Text, event: Event) -> Bool {
-  opaque
-
-  any key: (Text, Text) { key.0 == id and @entry_at(key)?.event == event }
-}
-
-pub spec fn State.has_recorded(self, id: Text, entry: Entry) -> Bool {
-  opaque
-
-  any key: (Text, Text) { key.0 == id and @entry_at(key) == entry }
-}
-
-// Whether the history has a sending of that revision with that deadline.
-pub spec fn State.records_sending(self, id: Text, number: Int, deadline: Date?) -> Bool {
-  opaque
-
-  any key: (Text, Text) {
-    key.0 == id
-      and @entry_at(key) is some(entry)
-      and entry.event == :sent(number)
-      and entry.last_day == deadline
-  }
-}
-
-// Whether it has a sending of that revision whose deadline is today or later.
-pub spec fn State.records_standing(self, id: Text, number: Int, today: Date) -> Bool {
-  opaque
-
-  any key: (Text, Text) {
-    key.0 == id
-      and @entry_at(key) is some(entry)
-      and entry.event == :sent(number)
-      and entry.last_day is some(day)
-      and today <= day
-  }
-}
-
-pub spec fn State.records_for(self, owner_id: Text, id: Text, event: Event) -> Bool {
-  opaque
-
-  any key: (Text, Text) {
-    key.0 == id and @history.row(key)?.owner == owner_id and @entry_at(key)?.event == event
-  }
+  @has_event(id, :revised(copied)) and @has_event(id, :sent(copied.number))
 }
 
 pub spec fn State.history_fits_quotes(self) -> Bool {
@@ -148,12 +103,4 @@ fn fits_quote(event: Event, saved: Quote) -> Bool {
     :sent(number) => number <= saved.revision
     else => true
   }
-}
-
-pub spec fn State.quote_at(self, id: Text) -> Quote? {
-  if @quotes.row(id) is some(row) { contents(row) } else { none }
-}
-
-pub spec fn State.entry_at(self, key: (Text, Text)) -> Entry? {
-  if @history.row(key) is some(row) { contents(row) } else { none }
 }

@@ -174,7 +174,7 @@ spec fn RestorePlan.restores(self, db: State, id: Text, number: Int) -> Bool {
   opaque
 
   any source: Offer {
-    db.records(id, :revised(Revision { number, offer: source }))
+    db.has_event(id, :revised(Revision { number, offer: source }))
       and Proposal { ..proposal_for(source), customer: @offer.customer }.describes(@offer)
       and has_each_new_price(@repriced, source, @offer)
   }
@@ -188,7 +188,7 @@ fn plan_restore(db: State, user: User, opened: Opened, number: Int, today: Date)
       and result.behind.is_empty() != is_behind(db, result.offer)
   }
 
-  earlier = history.offer_in(access.history(db, user, opened), number)
+  earlier = history.offer_in(access.entries_of(db, user, opened), number)
   typed = Proposal { ..proposal_for(earlier), customer: opened.quote.offer.customer }
   deal = next_offer(db, opened, typed)
   RestorePlan {

@@ -35,7 +35,7 @@ pub data Past {
 }
 
 export query past(user: User, db: State, id: Text) -> Past {
-  entries = access.history(db, user, access.open(db, user, id, :read))
+  entries = access.entries_of(db, user, access.open(db, user, id, :read))
   past_in(db, entries, entries.map(it => account.name_of(db, it.author_id)))
 }
 
@@ -92,7 +92,7 @@ pub data Comparison {
 }
 
 export query comparison(user: User, db: State, id: Text, number: Int) -> Comparison {
-  entries = access.history(db, user, access.open(db, user, id, :read))
+  entries = access.entries_of(db, user, access.open(db, user, id, :read))
   deal = offer_in(entries, number)
   sendings = last_sendings(entries)
   Comparison {
@@ -116,10 +116,10 @@ pub data CustomerCopy {
 // Only a revision that was sent has a copy, so there's never one of a deal that crossed a limit.
 export query customer_copy(user: User, db: State, id: Text, number: Int) -> CustomerCopy {
   claim if succeeds { db.has_copy(id, Revision { number, offer: result.offer }) }
-  claim if succeeds { db.records_sending(id, number, result.valid_until) }
+  claim if succeeds { db.has_sending_until(id, number, result.valid_until) }
 
   opened = access.open(db, user, id, :read)
-  entries = access.exact_history(db, user, opened)
+  entries = access.entries_with_full_claims(db, user, opened)
   sendings = last_sendings(entries)
   sending = sendings.get(number)
     else fail calls.not_found("That revision hasn't been sent, so it has no customer's copy.")

@@ -75,7 +75,7 @@ pub fn a_restored_revision_has_the_earlier_terms(
 ) {
   claim if succeeds {
     db.quote_at(seen.id)?.offer is some(saved) and any earlier: Offer {
-      (old db).records(seen.id, :revised(Revision { number, offer: earlier }))
+      (old db).has_event(seen.id, :revised(Revision { number, offer: earlier }))
         and Proposal { ..proposal_for(earlier), customer: saved.customer }.describes(saved)
     }
   }
@@ -93,7 +93,7 @@ pub fn a_restore_changes_no_price_untold(
 ) {
   claim if succeeds {
     db.quote_at(seen.id)?.offer is some(saved) and any earlier: Offer {
-      (old db).records(seen.id, :revised(Revision { number, offer: earlier }))
+      (old db).has_event(seen.id, :revised(Revision { number, offer: earlier }))
         and drafting.has_each_new_price(told?.repriced else [], earlier, saved)
     }
   }
@@ -202,14 +202,14 @@ pub fn a_ready_revision_can_be_sent(
   proved require was.valid_until is none or has_passed(was.valid_until, day)
   claim succeeds
   claim db.quote_at(id) == Quote { ..was, stage: :sent, valid_until: day, changed_at: old tx.now }
-  claim db.records(id, :sent(was.revision))
+  claim db.has_event(id, :sent(was.revision))
 
   seen = Seen.of(progress_of(Opened { id, owner_id: user.id, quote: was }))
   outcomes.send(user, edit db, edit tx, seen, day)
 }
 
 pub fn a_sending_is_recorded(user: User, edit db: State, edit tx: Tx, seen: Progress, day: Date) {
-  claim if succeeds { db.records_sending(seen.id, seen.revision, day) }
+  claim if succeeds { db.has_sending_until(seen.id, seen.revision, day) }
 
   outcomes.send(user, edit db, edit tx, Seen.of(seen), day)
 }
@@ -321,7 +321,7 @@ pub fn a_customer_changes_just_if_no_favor_goes_along(
 pub fn a_sent_revision_reopens_as_sent(user: User, edit db: State, edit tx: Tx, opened: Opened) {
   proved require db.quote_at(opened.id) == opened.quote and opened.quote.is_closed()
   proved require db.quotes.row(opened.id)?.owner == user.id
-  proved require db.records_for(user.id, opened.id, :sent(opened.quote.revision))
+  proved require db.has_event_owned_by(user.id, opened.id, :sent(opened.quote.revision))
   claim succeeds and db.quote_at(opened.id)?.stage == :sent
   claim db.quote_at(opened.id)?.valid_until == opened.quote.valid_until
 
@@ -338,7 +338,7 @@ pub fn no_expired_win_is_reopened_unwarned(
   spec today = day_at(old tx.now)
   claim if succeeds and (old db).quote_at(seen.id) is some(was) and was.stage is :won {
     if was.won_earlier is some(won) {
-      (old db).records_standing(seen.id, won.number, today) or every key: (Text, Text) {
+      (old db).has_standing_sending(seen.id, won.number, today) or every key: (Text, Text) {
         if key.0 == seen.id
             and (old db).history.row(key)?.owner == user.id
             and (old db).entry_at(key) is some(entry) {
@@ -402,8 +402,8 @@ pub fn only_a_standing_offer_is_won(
       and if now.won_earlier is some(won) {
         won.number == number
           and won.offer.has_customer_of(was.offer)
-          and (old db).records(seen.id, :revised(won))
-          and (old db).records_standing(seen.id, number, today)
+          and (old db).has_event(seen.id, :revised(won))
+          and (old db).has_standing_sending(seen.id, number, today)
       } else {
         number == was.revision and was.stage is :sent and today <= (was.valid_until else today)
       }
@@ -447,14 +447,14 @@ pub fn an_earlier_offer_can_be_won(
 
   // A number stands for one offer.
   proved require every other: Offer {
-    if db.records(opened.id, :revised(Revision { ..offered, offer: other })) {
+    if db.has_event(opened.id, :revised(Revision { ..offered, offer: other })) {
       other == offered.offer
     }
   }
 
   claim succeeds and db.quote_at(opened.id)?.won_earlier == offered
 
-  entries = access.exact_history(db, user, opened)
+  entries = access.entries_with_full_claims(db, user, opened)
   prove entries.any(it => it.event == :revised(offered))
   prove db.entry_at(sending) is some(entry) and entries.has(entry)
   prove every entry in entries {

@@ -16,7 +16,7 @@ export mutation reopen(
   }
 
   was_sent = (opened.quote.stage is :won and opened.quote.won_earlier is none)
-    or access.has_own_entry(db, user, opened.id, :sent(opened.quote.revision))
+    or access.has_own_event(db, user, opened.id, :sent(opened.quote.revision))
   opened.quote.stage = if was_sent { :sent } else { :draft }
   opened.quote.won_earlier = none
   opened.quote.reopenings += 1
@@ -31,7 +31,7 @@ fn check_can_win_again(db: State, user: User, opened: Opened, today: Date) {
   deadline = if opened.quote.won_earlier is none {
     opened.quote.valid_until
   } else {
-    history.last_sendings(access.exact_history(db, user, opened)).get(number)?.deadline
+    history.last_sendings(access.entries_with_full_claims(db, user, opened)).get(number)?.deadline
   }
 
   if deadline is some(day) and day < today {

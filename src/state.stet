@@ -2,6 +2,7 @@
 // synced to a log on disk before the reply is sent.
 part copy_rules
 part reference_rules
+part saved_facts
 
 import time { Date }
 import server/members
@@ -284,7 +285,7 @@ fn State.change_to(self, id: Str, now: Private<Quote>) -> Change {
   was = @quotes.get(id).map(it => contents(it))
   was_closed_after_sending = was is some(saved)
     and (saved.stage is :lost or (saved.stage is :won and saved.won_earlier is not none))
-    and @has_entry(id, now.owner, :sent(saved.revision))
+    and @finds_event_owned_by(now.owner, id, :sent(saved.revision))
   Change { owner_id: now.owner, was, now: contents(now), was_closed_after_sending }
 }
 
@@ -300,8 +301,8 @@ fn takes_next_number(before: State, after: State, change: Change) -> Bool {
     and after.counters.get(series)?.owner == change.owner_id
 }
 
-fn State.has_entry(self, id: Text, owner_id: Text, event: Event) -> Bool {
-  claim result == @records_for(owner_id, id, event)
+fn State.finds_event_owned_by(self, owner_id: Text, id: Text, event: Event) -> Bool {
+  claim result == @has_event_owned_by(owner_id, id, event)
 
   @history.keys_in(:under(id)).any(key => {
     @history.get(key) is some(row) and row.owner == owner_id and contents(row).event == event
@@ -314,18 +315,18 @@ fn State.wins_what_stands(self, id: Text, change: Change, today: Date) -> Bool {
   won = change.now.won_earlier
     else return was.stage is :sent and not has_passed(was.valid_until, today)
   won.offer.has_customer_of(was.offer)
-    and @has_revision(id, won)
-    and @was_sent_to_stand(id, won.number, today)
+    and @finds_revision(id, won)
+    and @finds_standing_sending(id, won.number, today)
 }
 
-fn State.has_revision(self, id: Text, revision: Revision) -> Bool {
-  claim result == @records(id, :revised(revision))
+fn State.finds_revision(self, id: Text, revision: Revision) -> Bool {
+  claim result == @has_event(id, :revised(revision))
 
   @any_entry(id, it => it.event == :revised(revision))
 }
 
-fn State.was_sent_to_stand(self, id: Text, number: Int, today: Date) -> Bool {
-  claim result == @records_standing(id, number, today)
+fn State.finds_standing_sending(self, id: Text, number: Int, today: Date) -> Bool {
+  claim result == @has_standing_sending(id, number, today)
 
   @any_entry(id, it => it.event == :sent(number) and it.last_day is some(day) and today <= day)
 }

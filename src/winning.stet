@@ -34,11 +34,16 @@ fn standing_revision(db: State, user: User, opened: Opened, number: Int, today: 
   claim if succeeds {
     result.number == number
       and result.offer.has_customer_of(opened.quote.offer)
-      and db.records(opened.id, :revised(result))
-      and db.records_standing(opened.id, number, today)
+      and db.has_event(opened.id, :revised(result))
+      and db.has_standing_sending(opened.id, number, today)
   }
 
-  earlier_offer(access.exact_history(db, user, opened), number, opened.quote.offer.customer, today)
+  earlier_offer(
+    access.entries_with_full_claims(db, user, opened),
+    number,
+    opened.quote.offer.customer,
+    today,
+  )
 }
 
 fn earlier_offer(entries: [Entry], number: Int, customer: Str, today: Date) -> Revision {

@@ -2,10 +2,9 @@
 // would notice if a rule were weakened or removed. The same works for a rule that you add.
 
 import ../share/limits { Limits }
-import ../share/offer { Line, Offer }
+import ../share/offer { Offer }
 import ../share/pricing { line_of, platform, year_of }
 import ../share/status { Stage }
-import ./quote { Event, Grant, Request }
 
 const manager = Role.manager.rank()
 

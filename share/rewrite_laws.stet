@@ -47,8 +47,8 @@ pub proof fn restating_a_line_changes_nothing(
   // No product is new, so every typed line has a price in `before`.
   prove every line in typed.lines { before.lines.any(it => it.product_id == line.product_id) }
 
-  is_priced_like(before, shown, before)
-  is_priced_like(before, typed, after)
+  typed_lines_have_the_earlier_prices(before, shown, before)
+  typed_lines_have_the_earlier_prices(before, typed, after)
   parts_add_up(before, shown, at, parts)
   sum_is_kept(shown.lines, typed.lines, at, parts, it => full_price_of(before, it))
   sum_is_kept(shown.lines, typed.lines, at, parts, it => value_of(before, it))
@@ -94,7 +94,7 @@ proof fn equal_sums_give_equal_figures(a: Offer, b: Offer) {
   claim figures_of(a) == figures_of(b)
 }
 
-proof fn is_priced_like(before: Offer, typed: Proposal, after: Offer) {
+proof fn typed_lines_have_the_earlier_prices(before: Offer, typed: Proposal, after: Offer) {
   require typed.describes(after) and prices_agree(before.lines, after.lines)
   require every line in typed.lines { before.lines.any(it => it.product_id == line.product_id) }
   claim after.lines == typed.lines.map(it => priced_like(before, it))

@@ -14,6 +14,9 @@ export mutation send(
   check_can_send(db, opened, today)
   check_day(db, opened.quote, today, valid_until)
   opened.quote = Quote { ..opened.quote, stage: :sent, valid_until }
+
+  // The proof of `State.rules` doesn't find by itself that this edit leaves the verdict alone.
+  prove verdict_on(db, opened.quote, today) is :ready
   spec before = db
   changes.save(edit db, edit tx, opened, :sent(opened.quote.revision), last_day: valid_until)
   proof if before.history_fits_quotes() { state.a_sending_fits(before, db, opened.id) }

@@ -97,9 +97,22 @@ pub State is saved_state.Stored {
     reference_rules(before, after, edit tx)
     history_rules(before, after, edit tx, today)
 
+    // These can't move to rules/. The groups' `proved require` lines only reach the mutations
+    // because this function has some of its own.
     if not tx.skips_proof {
-      require_safe_copies(before, after, today)
-      require_counted_references(before, after)
+      // rules/copies.stet shows from this that no customer's copy is beyond its limits.
+      proved require adds_only_safe_entries(before, after, today)
+
+      // The next proof doesn't find this by itself for `drafting.create`.
+      proved require every id: Text {
+        if before.quotes.row(id) is none and after.quote_at(id) is some(now) {
+          now.reference is some(given)
+            and before.last_number(given.series) < given.number <= after.last_number(given.series)
+        }
+      }
+
+      // rules/references.stet shows from this that no new quote has another's reference.
+      proved require counts_each_new_reference(before, after)
     }
   }
 

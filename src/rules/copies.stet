@@ -2,7 +2,7 @@
 part of state
 
 // A change can only bring about a copy of the offer that its quote had, and only if that was ready.
-// `State.invariants` has every change prove the first condition, and the next function the second.
+// `State.invariants` has every change prove the first condition, and `State.rules` the second.
 pub proof fn new_copies_were_ready(
   before: State,
   after: State,
@@ -17,10 +17,6 @@ pub proof fn new_copies_were_ready(
       and saved.offer == copied.offer
       and verdict_on(before, saved, today) is :ready
   }
-}
-
-fn require_safe_copies(before: State, after: State, today: Date) {
-  proved require adds_only_safe_entries(before, after, today)
 }
 
 spec fn adds_only_safe_entries(before: State, after: State, today: Date) -> Bool {

@@ -41,26 +41,14 @@ pub fn State.last_number(self, series: Series) -> Int {
 
 // ## No reference is given twice
 
-// `require_counted_references` has every change prove the second condition. A start tests the
-// first, and this shows that it then stays true.
+// `State.rules` has every change prove the second condition. A start tests the first, and this
+// shows that it then stays true.
 pub proof fn new_references_are_unused(before: State, after: State, id: Text, other: Text) {
   require before.references_are_counted() and counts_each_new_reference(before, after)
   claim after.references_are_counted()
   claim if before.quote_at(id) is none and after.quote_at(id) is some(new) {
     new.reference is not none and (other == id or after.quote_at(other)?.reference != new.reference)
   }
-}
-
-fn require_counted_references(before: State, after: State) {
-  // The next proof doesn't find this by itself for `drafting.create`.
-  proved require every id: Text {
-    if before.quotes.row(id) is none and after.quote_at(id) is some(now) {
-      now.reference is some(given)
-        and before.last_number(given.series) < given.number <= after.last_number(given.series)
-    }
-  }
-
-  proved require counts_each_new_reference(before, after)
 }
 
 spec fn counts_each_new_reference(before: State, after: State) -> Bool {

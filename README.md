@@ -1,99 +1,88 @@
 # Sales Discount Desk
 
-A quote desk that reduces every concession to one true discount. Salespeople build quotes from the price list, with discounts, free months and credits. A manager grants a quote a discount ceiling and a minimum total, and each later revision is ready to send or names the limit that it crosses. Without limits, neither a discount nor a price that's behind the list can go out. Limits can have a last day. A sent revision has a deadline and a copy to print for the customer, who can accept any offer that still stands. Each salesperson's quotes have references that count up, such as Q4821-17. NOTES.md has the rules.
+This is a web app for a sales team whose customers haggle. A salesperson builds a quote from the price list, and the desk reduces its discounts, free months and credit to one *effective discount*. A manager signs the quote's *limits*, which are a ceiling on that discount and a minimum total. The salesperson can then revise and send the quote as often as they like, with no new signature, and a revision that goes too far names the limit that it crosses.
 
-## Starting it
+A quote keeps its prices when the list changes. If the list has risen, that's an *old price*, which needs a signature just as a discount does. Each offer that's sent has a deadline, and the customer can accept any whose deadline hasn't passed. NOTES.md has the exact rules.
 
-    ADMIN_EMAIL=you@example.com ADMIN_PASSWORD=choose-a-password stet run --watch
+## From starting it to a won quote
 
-Sign in at http://127.0.0.1:8081, add products under Price list, and invite a salesperson under People. `stet run` prints the invitation's link instead of mailing it. Nobody can join uninvited, and admins can demote or disable each other. This and the tests need Node 22.15 or later, and some tests need Chromium.
+You need Stet, and Node 22.15 or later. Start the server from this folder:
 
-To check it, run `stet prove --thorough` and `stet test --thorough --scripts`. After changing a saved type, run `stet accept`.
+    ADMIN_EMAIL=you@example.com ADMIN_PASSWORD=choose-a-password stet run
+
+You'll be the manager in one browser window, and Ann, who sells, in a private one.
+
+1. Open http://127.0.0.1:8080, and sign in with that address and password.
+2. Under **Price list**, press **New product**. Add Platform at 50 for each seat, billed monthly.
+3. Under **People**, press **Invite someone**, and invite Ann at ann@example.com. The server prints her link, since it has no mail settings yet. Open that in the private window, set a password, and sign in with it.
+4. As Ann, press **New quote**. Name Acme as the customer, add Platform, and give its line a quantity of 100 and a discount of 10. Leave the term at 12 months, and save. The quote comes to $54,000.00 of $60,000.00, and says "Needs limits".
+5. As the manager, open Acme under **Quotes**, and press **Grant limits**. Enter a ceiling of 25 and a minimum of 40000, and press **Sign and grant**.
+6. As Ann, press **Revise**, clear the discount, give 3 free months, and save. That's 25% off, or $45,000.00, and it's "Ready to send".
+7. Revise it again, and put the discount of 10 back as well. The total is now $40,500.00, and the quote says "The 32.5% discount is over the 25% ceiling by $4,500.00."
+8. Open **Revision 2**, and press **Restore as the latest**. Press **Mark sent and get copy**, and then **Mark sent**. That gives you the customer's copy to print or save, since the desk doesn't mail customers.
+9. Go **Back to the quote**, and press **Mark won**. Under **Quotes**, the Won total is $45,000.00, and the manager has signed just once.
 
 ## Its limits
-- Days are counted at UTC−8 all year, wherever people are, so a last day ends at 08:00 UTC on the day after it. That's midnight in California in winter, and 1 a.m. in summer.
-- Managers are trusted with the price list and with invitations. A manager can't sign their own quote, but can cut a list price, quote it and put it back, which leaves no history, or invite a second account and sign its quotes.
-- Two people can have the same name, and signatures and histories show only names. So an admin can invite a second account with a colleague's name, and use it to sign their own quote.
+
+**People**
+- Managers are trusted with the price list and with invitations. A manager can't sign their own quote, but can cut a list price, quote it and put it back, which leaves no history. They can also invite a second account and sign its quotes.
+- Any admin can demote or disable the others.
+- Signatures and histories show only names, which two people can share. So an admin can invite a second account with a colleague's name, and use it to sign their own quote.
 - Nobody can correct a person's name once they've joined, and it's on each of their customers' copies.
 - Nobody can win, lose or take over a leaver's quote, so an open one stays in the Open total.
-- Disabling or demoting someone withdraws their open invitations, but people who have already joined stay. So do invitations from before the desk recorded who sent them, which belong to nobody until they're sent again or given another role. So when someone leaves, look through People, and withdraw or disable those by hand.
-- There's no quota, since everyone is an invited colleague who can be disabled. One quote is known to work with 1,000 of the largest revisions, which take about 20 KB of the server's memory each. With 10,000 it doesn't open.
-- A product keeps its price while it's on the quote, so a draft can't take today's price in one step. To get it, save a revision without the product and then add it again, or begin a new quote.
+- The people whom a leaver invited stay if they've joined. So do invitations from before the desk recorded who sent them, until they're sent again or given another role. When someone leaves, look through People for both.
+
+**Quotes**
+- Days are counted at UTC−8 all year, wherever people are. A last day ends at 08:00 UTC on the day after it, which is midnight in California in winter, and 1 a.m. in summer.
+- A draft can't take today's price in one step. Save a revision without the product and then add it again, or begin a new quote.
 - Limits also let out a quote's old prices, in any quantity, even if the list rose after they were signed. The gap to the list doesn't count as a discount.
-- Correcting a customer's name, by more than the spaces at its ends, means that the offers sent under the old name can't be won, even in time. Nothing warns of that, and once the quote has had limits the name can't be put back.
-- A won quote can be reopened, revised and won again for less, within its limits. That needs no new signature, no manager is told, and only its history shows it. The deal that was won then drops out of the Won total, and once its deadline has passed it can't be won again until it's sent again. Reopen warns of that first.
-- Each salesperson has a count of their own, so references don't show which of two people's quotes came first. A customer who has two from one salesperson can tell how many that person began in between. Quotes from before there were running numbers keep their references, which two of them can share.
-- Going back to a backup gives out again the references of quotes that were begun after it, though customers may have those on paper. There's no way to skip numbers.
-- So that quotes expire on an open screen, the server reads the list and its totals again every 2 seconds for each tab that's showing them. With 2,000 of the largest quotes, each of the two takes about 50 ms.
+- Once a customer's name is corrected, the offers that were sent under the old name can't be won. Nothing warns of that, and once the quote has had limits the name can't be put back.
+- A won quote can be reopened, revised and won again for less, within its limits. No manager is told, and only its history shows it. The first deal drops out of the Won total, and after its deadline it can't be won until it's sent again.
+- Each salesperson's references count up by themselves, so they don't show which of two people's quotes came first. A customer who has two can tell how many that person began in between. Two quotes from before there were running numbers can share a reference.
+- Going back to a backup gives out again the references of the quotes that were begun after it, and there's no way to skip numbers.
+
+**Size**
+- There's no quota, since everyone is an invited colleague who can be disabled. A quote works with 1,000 of the largest revisions, which take about 20 KB of the server's memory each. With 10,000 it doesn't open.
+- So that quotes expire on an open screen, the server reads the list and its totals every 2 seconds for each tab that shows them. With 2,000 of the largest quotes, each of the two takes about 50 ms.
 
 ## What's proved
-In these rules:
-- A discount is measured against the prices on the quote, a person is an account, and a customer is the name that's typed on the quote. Names and units are compared without the spaces at their ends, and that just those are ignored is only tested. "Its limits", above, says what this leaves open.
-- A line is *behind the list* if its product now has a higher price, or another unit or billing. That a lower price doesn't also count is only tested.
-- An offer *still stands* if it was sent, its deadline hasn't passed, and it has the customer's name that the quote now has. One from before there were deadlines only stands while it's the latest.
-- Whatever is said to be accepted is accepted from an up-to-date screen.
-- Nothing is proved about the screens. That they show the right figures, references and warnings is only tested.
 
-About the arithmetic, which the server and the page share:
-- The total is what's left after every concession, rounded up to a cent. The effective discount is the share of the full price that isn't paid, rounded up to 0.01%.
-- No offer overflows those sums, and no total is below zero or above the full price.
-- At the same prices, splitting a line changes neither the total nor the discount. Nor does swapping a line's discount, or the overall one, for free months of equal value.
-- Two offers count as the same exactly if they have the same customer, term, concessions and lines, in any order. They then have as many lines, and the same full price and total.
-- A revision with limits is ready exactly when it's within both. One with none is ready exactly when it's at full price, with no line behind the list. Limits count through their last day, and then as none.
-- A draft's status says that it's ready, that it needs limits, or which ones it crosses. Only a sent quote can be Expired.
-- The room that's left within the limits is right to the cent.
-- A day runs from 08:00 UTC to the next 08:00, from 1970 to 9999.
+These hold for every input, on the server and in the arithmetic that it shares with the page. A person here is an account, and a customer is the name on the quote. Whatever is said to be accepted is accepted from an up-to-date screen. The top of src/promises.stet lists the proof of each numbered rule in NOTES.md.
 
-About every change that the server can save:
-- Only a manager sets limits or moves their last day, in their own name, and never on their own quote. That day hasn't passed when it's signed.
-- Revising leaves the limits alone. A quote that has had limits keeps its customer, even once they've ended.
-- A revision is only sent, or sent again, if it's ready, and a customer's copy only ever has such an offer. Reopening only makes a quote Sent if its latest revision had been sent.
-- Each sending has a deadline from today to 90 days on, which is later than any that the revision had. Nothing else moves a deadline.
-- Neither a discount nor a line that's behind the list is sent, or sent again, without limits that last through the deadline.
-- A quote is only won with an offer that still stands, exactly as it was sent.
-- Only a quote's own salesperson revises, sends or closes it, and a closed one isn't revised. Only they ask for limits, and only they or a manager remove that request.
-- A changed offer gets the next revision number, and nothing else changes the number. No revision is saved that's the same as the latest.
-- A new quote's reference differs from that of every other quote on the desk, old or new. Its number is the next in a series that's its salesperson's alone, and nothing else uses up a number.
-- A quote's series and number never change. How a reference is written is only tested, and so is that an older quote still has the one on its customer's paper.
-- Only a manager changes the price list, and no product is deleted.
-- A product goes on a quote at its list price, and not if it's retired. It keeps that one price while it's there, and an old price can't pass to another customer.
-- Each change to a quote adds one entry to its history, which tells just that change, with its author and time. No entry is changed or removed.
+- **The discount.** The total is what's left after every concession, rounded up to a cent, and it's never below zero or above the full price. The effective discount is the share of the full price that isn't paid, rounded up to 0.01%. At the same prices, splitting a line changes neither figure, and nor does swapping a discount for free months of equal value.
+- **The verdict.** A revision is ready exactly when it's within both limits, which count through their last day. With no limits, it's ready exactly when it's at full price and has no old price. The room that's left is right to the cent, and each day begins at 08:00 UTC.
+- **Signing.** Only a manager sets limits, in their own name, and never on their own quote. The quote gets just what they typed, and the call that signs has to name each old price. Revising leaves the limits alone, and neither limits nor old prices pass to another customer.
+- **Revising.** Only a quote's salesperson revises, sends or closes it, and a closed quote isn't revised. A revision is saved as it was typed, under the next number, and never if it's the same as the latest. A valid one for the same customer and within the limits is accepted, and can be sent with no new signature. Restore saves the earlier terms, and only changes a price if it's sent back a warning that has both prices.
+- **Prices.** Only a manager changes the price list, and no product is deleted. A product goes on a quote at its list price, and keeps that price while it's there.
+- **Sending.** A revision is only sent if it's ready, and a customer's copy only has such an offer. Its deadline is from today to 90 days on, and only sending it again moves that, to a later day. No discount or old price is sent for longer than its limits last.
+- **Winning and reopening.** A quote is only won with an offer that its customer was sent, and not after its deadline. Until then, winning is accepted, whatever the limits or the list now say. For an earlier revision, that assumes that the history has just one offer with its number. An offer from before there were deadlines can only be won while it's the latest. Reopening gives no offer more time, and a won offer that has expired only reopens if the call says that the warning was seen.
+- **The records.** Each change to a quote adds one entry to its history, which tells just that change, with its author and time. No entry is changed or removed. A new quote gets its salesperson's next number, which never changes, and no other quote has its reference.
+- **Privacy.** Other people's quotes make no difference to any answer or refusal that a salesperson gets from one of today's calls. That leaves out how long an answer takes, and most of creating a quote. A new quote's reference is covered, unless a person's first quote draws a series that's taken. No call, even one that's added later, can look inside a quote except for its salesperson or a manager. A later call could still give away that a quote exists, and whose it is.
 
-About the calls that people make, in src/promises.stet:
-- A new quote is saved as it was typed, for whoever typed it. A salesperson's first number is 1, and they never get a second series.
-- Revising saves the customer, term, quantities and concessions that were typed. If that splits one line, or swaps a monthly line's concessions for equal ones, the total and the discount stay the same, whatever the price list now says.
-- An open quote can be revised within limits that haven't ended, and then sent with no new signature, whatever the price list says. The revision has to change something, keep the customer, use products that the quote may have, and give no impossible free months or credit.
-- A valid revision for another customer is accepted exactly if the quote has never had limits, and each product on it is still on sale at the quoted price, unit and billing. A product's new name makes no difference.
-- Restore saves the earlier revision's term, quantities and concessions. It only gives a line another price, unit or billing after a warning that has that product with both prices. It then saves just the warning's offer, with the same verdict.
-- A manager can grant limits on anyone else's open quote, unless the last day has passed, and the quote gets just what they typed. The grant has to name each product that's behind the list at that moment, with both prices.
-- A salesperson can send the latest revision of their open quote, or send it again, if it's ready and the day is allowed. The quote and its history get that day.
-- A copy's deadline is one that its revision was sent with. That it's the last of them is only tested.
-- A salesperson can win their open quote with any offer that still stands, whatever its limits or the price list now say. That wins the revision that they named, and adds none. For an earlier revision, the proof assumes that the history has just one offer with that number.
-- A closed quote whose latest revision was sent reopens as sent, with the same deadline, whatever its limits or the price list now say.
-- A won quote whose winning offer is past its day only reopens if the call says that the warning was seen. Any other closed quote reopens with no warning.
+The proofs trust Stet's store and its sign-in. Apart from an offer's sums, they don't rule out a panic, which would fail that one request. Some assume that a history is never ahead of its quote, that a product has one price on a quote, and that no reference is ahead of its count. Every change is proved to keep those true, and the server won't start on another release's rows if they aren't.
 
-About what a salesperson can learn, in src/privacy.stet:
-- Other people's quotes make no difference to any answer or refusal that a salesperson gets, including the list, its totals and the request queue. That covers each of today's calls, one at a time. It leaves out creating a quote, and how long an answer takes.
-- How many quotes other people have begun makes no difference to the reference that a salesperson gets. The exception is a first quote whose random series is already someone's, which takes another random one without saying so.
-- No call, even one that's added later, can look inside a quote, its history or a salesperson's count, except for that salesperson or a manager. A later call could still give away that a quote exists, and whose it is.
-
-The proofs trust Stet's store and its sign-in. Apart from an offer's sums, they don't rule out a panic, which would fail that one request.
-
-## What's checked as it runs
-Each change is checked for setting someone else's name, which only a manager may do, for putting an invitation in anyone's name but that of the manager who makes the change, and for giving a person a second series. The proofs about copies, splits and references rest on three facts: a history is never ahead of its quote, a product has one price on a quote, and a reference is never ahead of its series' count. Every change is proved to keep those true. Rows that another release saved are checked for them at the start, and the server won't start if they fail.
+Three rules are checked on every change, and aren't proved. Only a manager sets someone else's name, an invitation belongs to the manager who last changed it, and nobody has two series of references.
 
 ## What's only tested
-Everything on the page, including the editor's preview, the limits and the day that each form opens with, the offers that "Mark won" lists, the wording of each limit, the editor's search for a product, that "What changed" shows every change, and the look of the customer's copy. So are the amounts of single lines, the list's statuses, totals and search, that they and the quote show the revision that was won, how the history is shown, and accounts, including that a leaver's invitations are withdrawn. It's also only tested that a valid new quote or restored revision is accepted, that Restore gives no needless warning, that each sent revision has a copy, and that creating a quote gives nobody else's away. src/model.tests compares the server with a plain model, over random rounds of haggling and waiting, and src/invitations.tests does so for invitations. src/upgrade.tests opens data that was written before there were deadlines, before there were running numbers, and before invitations belonged to anyone. The tests also cover screens that are out of date, decisions that arrive late, people acting at once, lost replies, crashes, generated requests that might panic, very long texts, 2,000 of the largest quotes, one with 1,000 of the largest revisions, and 2,000 open invitations.
 
-`stet test` lists the request queue's two queries under "Not tested". That's the access test, which expects each read to show a salesperson something of their own, and their queue is always empty. It still fails if the queue leaks, as do two other tests in src/access.tests and the proof.
+Nothing about the screens is proved. Their figures, wording, warnings and buttons are only tested, and so are "What changed" and the look of the customer's copy.
+
+On the server, these are only tested:
+- Accounts work, and a leaver's invitations are withdrawn.
+- The list's statuses, totals and search are right, and they and the quote show the revision that was won.
+- A lower list price isn't an old price, and just the spaces at the ends of a name are ignored.
+- A valid new quote or Restore is accepted, Restore gives no needless warning, and creating a quote gives nobody else's away.
+- Each sent revision has a copy, with its last deadline. References are written as they should be, and an older quote keeps the one on its customer's paper.
+
+The tests compare the server with plain models of haggling and of invitations, and open data that three earlier releases wrote. They also cover stale screens, people acting at once, lost replies, crashes, generated requests and the largest inputs. src/walkthrough.tests follows the example above.
+
+To check it all, run `stet prove --thorough` and then `stet test --thorough --scripts`, which needs Chromium. That lists the request queue's two queries under "Not tested", because a salesperson's queue is always empty. The tests and the proof still fail if it leaks.
 
 ## Reading the code
-- share/ has the arithmetic. Start at pricing.stet, pricing_laws.stet and limits.stet. days.stet and deadlines.stet have the calendar.
-- src/ is the server. state.stet and quote_rules.stet say what may be saved, and access.stet who may see and do what. old_prices.stet finds the lines that are behind the list, and references.stet numbers the quotes. copy_rules.stet, reference_rules.stet, promises.stet and privacy.stet have the proofs that build on those.
-- site/ is the page, which starts in site/src/app.stet.
-- test/ runs the built program. Its play.sh starts the browser through scripts/chromium, which avoids a race as Chromium ends.
 
-The page uses Stet's data table, diff view, dialogs, menus, tabs, toasts and combobox. The editor's lines are form fields and not the table's grid, which only reports a cell once it's finished, since the discount has to follow each keystroke. Revisions are a plain list with a bar each, and the offers under "Mark won" are radio buttons. Lines can't be reordered, so there's no sortable, and the side panel has a fixed width, so there are no panes.
+The arithmetic is in share/, the server in src/ and the page in site/. AGENTS.md says where to start, and what to keep in mind.
+
+The page uses Stet's data table, diff view, dialogs, menus, tabs, toasts and combobox. The editor's lines are form fields and not the table's grid, since the discount has to follow each keystroke. Revisions are a plain list with a bar each, and the offers under "Mark won" are radio buttons. Lines can't be reordered and the side panel has a fixed width, so there's no sortable and there are no panes.
 
 ## Putting it online
 Stet's pages are experimental.

@@ -1,4 +1,4 @@
-// What sending, winning, losing and reopening have in common. Each has a file of its own too.
+// What sending, winning, losing and reopening have in common.
 import test_tabs { css }
 import server/scenarios { wait }
 import ./account { joined }

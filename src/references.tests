@@ -17,7 +17,7 @@ import ./state { Product }
 
 with scenarios
 
-// Gives the running number, if the reference has the form that the ticket asks for.
+// Gives the running number, if the reference has the form of Q4821-17 and fits 14 characters.
 pub fn number_in(reference: Str) -> Int? {
   (front, some(digits)) = reference.cut_last('-') else return none
   is_well_formed = front.starts_with("Q")
